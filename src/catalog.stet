@@ -1,0 +1,127 @@
+// The catalog: which patches there are, how they relate, and which combinations are supported.
+import graph { Graph }
+import json { Json }
+import ./patch_set { PatchId, PatchSet }
+
+// A name is one word, so that it can't be mistaken for more than one thing in a printed plan.
+pub type Name = Text where is_word(it), "must be one word, with no spaces or control characters"
+
+fn is_word(text: Str) -> Bool {
+  not text.is_empty() and text.chars.all(c => not c.is_space() and not c.is_unsafe_to_print())
+}
+
+// A catalog as its author writes it, in which patches go by name.
+pub data Listing is Json { patches: List<ListedPatch>, supported: List<ListedMatrix> = [] }
+
+pub data ListedPatch {
+  name: Name,
+  needs: List<Name> = [],
+  conflicts: List<Name> = [],
+  supersedes: List<Name> = [],
+  reboot: Bool = false,
+  withdrawn: Bool = false,
+}
+
+pub data ListedMatrix { name: Name, patches: List<Name>, combinations: List<List<Name>> }
+
+pub data Patch {
+  name: Text,
+  needs: List<PatchId>,
+  conflicts: PatchSet,
+  // All that supersede this patch, whether directly or through others.
+  replaced_by: PatchSet,
+  // Whether installing or removing this patch takes effect only at the next reboot.
+  needs_reboot: Bool,
+  is_withdrawn: Bool,
+}
+
+// A support matrix. Of its patches, a machine has to have exactly one of the combinations.
+pub data Matrix { name: Text, patches: PatchSet, combinations: List<PatchSet> }
+
+pub type Catalog {
+  pub readonly patches: List<Patch>,
+  pub readonly matrices: List<Matrix>,
+  ids_by_name: Map<Text, PatchId>,
+}
+
+pub type Problem =
+  | unknown_patch(name: Text)
+  | listed_twice(name: Text)
+  | supersedes_itself(name: Text)
+  | conflicts_with_itself(name: Text)
+  | outside_matrix(name: Text, matrix: Text)
+
+Problem is Shown {
+  fn text(self) -> Text {
+    match self {
+      :unknown_patch(name) => "the catalog has no patch named {name}"
+      :listed_twice(name) => "{name} is listed twice"
+      :supersedes_itself(name) => "{name} supersedes itself, directly or through others"
+      :conflicts_with_itself(name) => "{name} conflicts with itself"
+      :outside_matrix(name, matrix) => "matrix {matrix} combines {name}, but doesn't list it"
+    }
+  }
+}
+
+// An unknown field is refused, since a misspelled "withdrawn" would let a bad patch through.
+pub fn Catalog.parse(source: [u8]) -> Catalog { Catalog.new(json.decode_strict<Listing>(source)) }
+
+pub fn Catalog.new(listing: Listing) -> Catalog {
+  var catalog = Catalog { patches: [], matrices: [], ids_by_name: Map() }
+  for at, listed in listing.patches {
+    if catalog.ids_by_name.has(listed.name) { fail Problem.listed_twice(listed.name) }
+    catalog.ids_by_name[listed.name] = PatchId(at)
+  }
+
+  superseders = catalog.superseders(listing.patches)
+  for at, listed in listing.patches {
+    if listed.conflicts.has(listed.name) { fail Problem.conflicts_with_itself(listed.name) }
+    replaced_by = superseders.reachable(superseders.successors(at).map(newer => Int(newer)))
+    if replaced_by.has(u32(at)) { fail Problem.supersedes_itself(listed.name) }
+
+    patch = Patch {
+      name: listed.name,
+      needs: catalog.find_all(listed.needs).ids,
+      conflicts: catalog.find_all(listed.conflicts),
+      replaced_by: PatchSet.of(replaced_by.map(newer => PatchId(Int(newer)))),
+      needs_reboot: listed.reboot,
+      is_withdrawn: listed.withdrawn,
+    }
+
+    catalog.patches.push(patch)
+  }
+
+  catalog.matrices = listing.supported.map(listed => catalog.resolve(listed))
+  catalog
+}
+
+// Returns the graph that leads from each patch to those that directly supersede it.
+fn Catalog.superseders(self, listed: [ListedPatch]) -> Graph {
+  superseded = listed.map(patch => patch.supersedes.map(name => Int(@find(name))))
+  Graph.of_lists(superseded).reversed()
+}
+
+fn Catalog.resolve(self, listed: ListedMatrix) -> Matrix {
+  patches = @find_all(listed.patches)
+  for combination in listed.combinations {
+    if combination.first_where(name => not patches.has(@find(name))) is some(name) {
+      fail Problem.outside_matrix(name, listed.name)
+    }
+  }
+
+  combinations = listed.combinations.map(names => @find_all(names))
+  Matrix { name: listed.name, patches, combinations }
+}
+
+pub fn Catalog.find(self, name: Str) -> PatchId {
+  @ids_by_name.get(name) else fail Problem.unknown_patch(name)
+}
+
+pub fn Catalog.find_all(self, names: [Name]) -> PatchSet {
+  PatchSet.of(names.map(name => @find(name)))
+}
+
+// The id has to come from this catalog.
+pub fn Catalog.patch(self, id: PatchId) -> read Patch { @patches[Int(id)] }
+
+pub fn Catalog.name(self, id: PatchId) -> Str { @patch(id).name }

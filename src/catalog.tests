@@ -1,0 +1,68 @@
+const sample = `
+  {
+    "patches": [
+      {"name": "kernel-3", "supersedes": ["kernel-2"], "needs": ["loader"], "reboot": true},
+      {"name": "kernel-1", "reboot": true},
+      {"name": "kernel-2", "supersedes": ["kernel-1"], "withdrawn": true},
+      {"name": "loader", "conflicts": ["kernel-1"]}
+    ],
+    "supported": [
+      {"name": "boot", "patches": ["kernel-3", "loader"], "combinations": [[], ["loader"]]}
+    ]
+  }
+  `
+
+fn parse_patches(patches: Str) -> Catalog { Catalog.parse("\{\"patches\": [{patches}]}") }
+
+test "every field is read, and a name may be used before it's listed" {
+  catalog = Catalog.parse(sample)
+  loader = catalog.find_all(["loader"])
+  expect catalog.patch(catalog.find("kernel-3")) == Patch {
+    name: "kernel-3",
+    needs: loader.ids,
+    conflicts: PatchSet.empty(),
+    replaced_by: PatchSet.empty(),
+    needs_reboot: true,
+    is_withdrawn: false,
+  }
+
+  expect catalog.patch(catalog.find("kernel-2")).is_withdrawn
+  expect catalog.patch(catalog.find("loader")).conflicts == catalog.find_all(["kernel-1"])
+
+  patches = catalog.find_all(["loader", "kernel-3"])
+  combinations: List<PatchSet> = [PatchSet.empty(), loader]
+  expect catalog.matrices == [Matrix { name: "boot", patches, combinations }]
+}
+
+test "superseding carries through other patches, even withdrawn ones" {
+  catalog = Catalog.parse(sample)
+  expect catalog.patch(catalog.find("kernel-1")).replaced_by
+    == catalog.find_all(["kernel-2", "kernel-3"])
+}
+
+test "an unknown name is refused wherever it's used" {
+  field = each("needs", "conflicts", "supersedes")
+  expect parse_patches("\{\"name\": \"a\", \"{field}\": [\"b\"]}") fails Problem.unknown_patch("b")
+}
+
+test "a catalog that contradicts itself is refused" {
+  expect parse_patches(`{"name": "a"}, {"name": "a"}`) fails Problem.listed_twice("a")
+  expect parse_patches(`{"name": "a", "conflicts": ["a"]}`) fails Problem.conflicts_with_itself("a")
+  expect parse_patches(`{"name": "a", "supersedes": ["a"]}`) fails Problem.supersedes_itself("a")
+  expect parse_patches(
+    `{"name": "a", "supersedes": ["b"]}, {"name": "b", "supersedes": ["a"]}`
+  ) fails Problem.supersedes_itself("a")
+  expect Catalog.parse(sample.replace(`[[], `, `[["kernel-1"], `)) fails Problem.outside_matrix(
+    "kernel-1",
+    "boot",
+  )
+}
+
+test "a misspelled field is refused" {
+  expect parse_patches(`{"name": "a", "withdrawm": true}`) fails json.Error { .. }
+}
+
+test "a name is one word" {
+  name = each("", "a b", `a\nreboot`, `a\u001b`)
+  expect parse_patches("\{\"name\": \"{name}\"}") fails json.Error { path: "patches[0].name", .. }
+}
