@@ -76,6 +76,8 @@ pub fn Catalog.new(listing: Listing) -> Catalog {
   superseders = catalog.superseders(listing.patches)
   for at, listed in listing.patches {
     if listed.conflicts.has(listed.name) { fail Problem.conflicts_with_itself(listed.name) }
+
+    // allow(slow-guard): it only checks the starting nodes, which the search then visits anyway.
     replaced_by = superseders.reachable(superseders.successors(at).map(newer => Int(newer)))
     if replaced_by.has(u32(at)) { fail Problem.supersedes_itself(listed.name) }
 

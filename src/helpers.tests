@@ -1,0 +1,64 @@
+// Short ways for tests to write catalogs, sets and steps.
+import ./catalog { Catalog, ListedMatrix, ListedPatch, Listing, Name }
+import ./machine { Machine, Step }
+import ./patch_set { PatchSet }
+
+// Each line is a patch, as in "b reboot needs=a,c conflicts=d supersedes=e withdrawn", or a support
+// matrix, as in "matrix a b c: a | a b | c".
+pub fn catalog_of(lines: [Str]) -> Catalog {
+  var listing = Listing { patches: [] }
+  for line in lines {
+    if line.strip_prefix("matrix ") is some(matrix) {
+      listing.supported.push(matrix_of(matrix))
+    } else {
+      listing.patches.push(patch_of(line))
+    }
+  }
+
+  Catalog.new(listing)
+}
+
+fn matrix_of(line: Str) -> ListedMatrix {
+  (patches, some(combinations)) = line.cut(':') else panic("a matrix has a colon")
+  ListedMatrix {
+    name: "matrix",
+    patches: names_in(patches),
+    combinations: combinations.split('|').map(names => names_in(names)),
+  }
+}
+
+fn patch_of(line: Str) -> ListedPatch {
+  words = names_in(line)
+  var patch = ListedPatch { name: words[0] }
+  for word in words[1..] {
+    (field, value) = word.cut('=')
+    names = names_in((value else "").replace(",", " "))
+    match field {
+      "reboot" => patch.reboot = true
+      "withdrawn" => patch.withdrawn = true
+      "needs" => patch.needs = names
+      "conflicts" => patch.conflicts = names
+      "supersedes" => patch.supersedes = names
+      else => panic("a patch has no such field")
+    }
+  }
+
+  patch
+}
+
+fn names_in(text: Str) -> List<Name> { text.words().map(word => Name(word)) }
+
+pub fn set_of(catalog: Catalog, names: Str) -> PatchSet { catalog.find_all(names_in(names)) }
+
+pub fn machine_of(catalog: Catalog, installed: Str, running: Str) -> Machine {
+  Machine { installed: set_of(catalog, installed), running: set_of(catalog, running) }
+}
+
+// Reads steps such as "+a -b reboot".
+pub fn steps_of(catalog: Catalog, text: Str) -> List<Step> {
+  text.words().map(word => match word[0] {
+    '+' => Step.install(catalog.find(word[1..]))
+    '-' => Step.remove(catalog.find(word[1..]))
+    else => Step.reboot
+  })
+}

@@ -1,0 +1,124 @@
+// A machine's patches, and the steps that change them.
+import ./catalog { Catalog }
+import ./meaning { State, has_same }
+import ./patch_set { PatchId, PatchSet }
+import ./support { Scope, Violation }
+
+// `installed` is what the next boot would bring, and `running` is what's in effect now. They differ
+// while a reboot is pending.
+pub data Machine { installed: PatchSet, running: PatchSet }
+
+pub type Step = install(PatchId) | remove(PatchId) | reboot
+
+// Why a step can't be taken.
+pub type Refusal =
+  | already_installed
+  | not_installed
+  | withdrawn
+  | needs_first(need: PatchId)
+  | unsupported_now(Violation)
+  | unsupported_at_boot(Violation)
+
+// Returns a machine with no reboot pending.
+pub fn Machine.settled(patches: PatchSet) -> Machine {
+  Machine { installed: patches, running: patches }
+}
+
+pub spec fn Machine.state(self) -> State {
+  State { installed: @installed.ids, running: @running.ids }
+}
+
+// Returns the machine after the step, or fails if a rule in the scope forbids that step.
+pub fn Machine.take_step(self, catalog: Catalog, scope: Scope, step: Step) -> Machine {
+  claim succeeds == is_allowed_in(catalog, scope, @state(), step)
+  claim if succeeds {
+    is_same(result.state(), meaning.after(catalog, @state(), step))
+  }
+
+  next = match step {
+    :install(id) => @install(catalog, scope, id)
+    :remove(id) => @remove(catalog, id)
+    :reboot => Machine.settled(@installed)
+  }
+
+  spec meant = meaning.after(catalog, @state(), step)
+  proof support.order_is_ignored(catalog, scope, next.installed.ids, meant.installed)
+  proof support.order_is_ignored(catalog, scope, next.running.ids, meant.running)
+
+  if support.violation(catalog, scope, next.running) is some(violation) {
+    fail Refusal.unsupported_now(violation)
+  }
+
+  // Work may stop here, and then whoever reboots the machine next gets what's installed.
+  if next.installed != next.running
+      and support.violation(catalog, scope, next.installed) is some(violation) {
+    fail Refusal.unsupported_at_boot(violation)
+  }
+
+  next
+}
+
+fn Machine.install(self, catalog: Catalog, scope: Scope, id: PatchId) -> Machine {
+  claim succeeds == can_start_in(catalog, scope, @state(), :install(id))
+  claim if succeeds {
+    is_same(result.state(), meaning.after(catalog, @state(), :install(id)))
+  }
+
+  patch = catalog.patch(id)
+  if @installed.has(id) { fail Refusal.already_installed }
+  if patch.is_withdrawn { fail Refusal.withdrawn }
+  unmet = support.unmet_need(catalog, scope, @running, id)
+    else support.unmet_need(catalog, scope, @installed, id)
+  if unmet is some(need) { fail Refusal.needs_first(need) }
+
+  Machine {
+    installed: with_patch(catalog, @installed, id),
+    running: if patch.needs_reboot { @running } else { with_patch(catalog, @running, id) },
+  }
+}
+
+fn Machine.remove(self, catalog: Catalog, id: PatchId) -> Machine {
+  claim succeeds == @installed.ids.has(id)
+  claim if succeeds {
+    is_same(result.state(), meaning.after(catalog, @state(), :remove(id)))
+  }
+
+  if not @installed.has(id) { fail Refusal.not_installed }
+
+  is_deferred = catalog.patch(id).needs_reboot
+  Machine {
+    installed: @installed.filter(other => other != id),
+    running: if is_deferred { @running } else { @running.filter(other => other != id) },
+  }
+}
+
+fn with_patch(catalog: Catalog, set: PatchSet, id: PatchId) -> PatchSet {
+  claim has_same(result.ids, meaning.with_patch(catalog, set.ids, id))
+
+  var next = set.filter(older => not catalog.patch(older).replaced_by.has(id))
+  next.add(id)
+  next
+}
+
+pub spec fn is_same(left: State, right: State) -> Bool {
+  has_same(left.installed, right.installed) and has_same(left.running, right.running)
+}
+
+// This is meaning.is_allowed, less what it asks of patches outside the scope.
+pub spec fn is_allowed_in(catalog: Catalog, scope: Scope, state: State, step: Step) -> Bool {
+  next = meaning.after(catalog, state, step)
+  can_start_in(catalog, scope, state, step)
+    and support.is_supported_in(catalog, scope, next.installed)
+    and support.is_supported_in(catalog, scope, next.running)
+}
+
+pub spec fn can_start_in(catalog: Catalog, scope: Scope, state: State, step: Step) -> Bool {
+  match step {
+    :install(id) => not state.installed.has(id)
+      and not meaning.is_withdrawn(catalog, id)
+      and support.meets_needs_in(catalog, scope, state.installed, id)
+      and support.meets_needs_in(catalog, scope, state.running, id)
+    :remove(id) => state.installed.has(id)
+    :reboot => true
+  }
+}

@@ -1,0 +1,121 @@
+// What the spec's words mean. Nothing here is ever run: the planner's claims are stated in these
+// terms, so this is the file to read to know what's proved.
+import ./catalog { Catalog, Matrix }
+import ./machine { Step }
+import ./patch_set { PatchId }
+
+// The patches that the next boot would bring, and those that are in effect now.
+pub spec data State { installed: [PatchId], running: [PatchId] }
+
+pub spec fn has_same(left: [PatchId], right: [PatchId]) -> Bool {
+  every id: PatchId { left.has(id) == right.has(id) }
+}
+
+pub spec fn is_listed(catalog: Catalog, id: PatchId) -> Bool { 0 <= Int(id) < catalog.patches.size }
+
+pub spec fn is_withdrawn(catalog: Catalog, id: PatchId) -> Bool {
+  is_listed(catalog, id) and catalog.patches[Int(id)].is_withdrawn
+}
+
+pub spec fn needs_reboot(catalog: Catalog, id: PatchId) -> Bool {
+  is_listed(catalog, id) and catalog.patches[Int(id)].needs_reboot
+}
+
+pub spec fn needs(catalog: Catalog, id: PatchId, need: PatchId) -> Bool {
+  is_listed(catalog, id) and catalog.patches[Int(id)].needs.has(need)
+}
+
+pub spec fn conflicts(catalog: Catalog, id: PatchId, other: PatchId) -> Bool {
+  is_listed(catalog, id) and catalog.patches[Int(id)].conflicts.ids.has(other)
+}
+
+pub spec fn supersedes(catalog: Catalog, newer: PatchId, older: PatchId) -> Bool {
+  is_listed(catalog, older) and catalog.patches[Int(older)].replaced_by.ids.has(newer)
+}
+
+pub spec fn satisfies(catalog: Catalog, set: [PatchId], need: PatchId) -> Bool {
+  set.has(need) or any id in set { supersedes(catalog, id, need) }
+}
+
+pub spec fn meets_needs(catalog: Catalog, set: [PatchId], id: PatchId) -> Bool {
+  every need: PatchId {
+    if needs(catalog, id, need) { satisfies(catalog, set, need) }
+  }
+}
+
+// The set has all of the combination, and none of the matrix's other patches.
+pub spec fn has_combination(matrix: Matrix, set: [PatchId], combination: [PatchId]) -> Bool {
+  (every id in combination { set.has(id) }) and every id in set {
+    if matrix.patches.ids.has(id) { combination.has(id) }
+  }
+}
+
+pub spec fn fits(matrix: Matrix, set: [PatchId]) -> Bool {
+  any combination in matrix.combinations { has_combination(matrix, set, combination.ids) }
+}
+
+pub spec fn is_supported(catalog: Catalog, set: [PatchId]) -> Bool {
+  (every id in set { is_listed(catalog, id) and meets_needs(catalog, set, id) })
+    and (every id in set {
+      every other in set {
+        not conflicts(catalog, id, other) and not supersedes(catalog, other, id)
+      }
+    })
+    and every matrix in catalog.matrices { fits(matrix, set) }
+}
+
+pub spec fn with_patch(catalog: Catalog, set: [PatchId], id: PatchId) -> [PatchId] {
+  set.filter(older => not supersedes(catalog, id, older)) + [id]
+}
+
+pub spec fn without_patch(set: [PatchId], id: PatchId) -> [PatchId] {
+  set.filter(other => other != id)
+}
+
+pub spec fn after(catalog: Catalog, state: State, step: Step) -> State {
+  State { installed, running } = state
+  match step {
+    :install(id) => State {
+      installed: with_patch(catalog, installed, id),
+      running: if needs_reboot(catalog, id) { running } else { with_patch(catalog, running, id) },
+    }
+    :remove(id) => State {
+      installed: without_patch(installed, id),
+      running: if needs_reboot(catalog, id) { running } else { without_patch(running, id) },
+    }
+    :reboot => State { installed, running: installed }
+  }
+}
+
+pub spec fn is_allowed(catalog: Catalog, state: State, step: Step) -> Bool {
+  next = after(catalog, state, step)
+  can_start = match step {
+    :install(id) => not state.installed.has(id)
+      and not is_withdrawn(catalog, id)
+      and meets_needs(catalog, state.installed, id)
+      and meets_needs(catalog, state.running, id)
+    :remove(id) => state.installed.has(id)
+    :reboot => true
+  }
+
+  can_start and is_supported(catalog, next.installed) and is_supported(catalog, next.running)
+}
+
+pub spec fn after_all(catalog: Catalog, start: State, steps: [Step]) -> State {
+  last = steps.last() else return start
+  after(catalog, after_all(catalog, start, steps[..steps.size - 1]), last)
+}
+
+pub spec fn has_arrived(state: State, wanted: [PatchId]) -> Bool {
+  has_same(state.installed, wanted) and has_same(state.running, wanted)
+}
+
+pub spec fn is_plan(catalog: Catalog, start: State, wanted: [PatchId], steps: [Step]) -> Bool {
+  (every at in 0..steps.size {
+    is_allowed(catalog, after_all(catalog, start, steps[..at]), steps[at])
+  })
+    and has_arrived(after_all(catalog, start, steps), wanted)
+    and is_supported(catalog, wanted)
+}
+
+pub spec fn reboots_in(steps: [Step]) -> Int { steps.count(step => step is :reboot) }
