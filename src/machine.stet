@@ -24,6 +24,23 @@ pub fn Machine.settled(patches: PatchSet) -> Machine {
   Machine { installed: patches, running: patches }
 }
 
+// Returns the machine as a check of just these patches sees it.
+pub fn Machine.limited_to(self, patches: PatchSet) -> Machine {
+  Machine { installed: @installed.intersection(patches), running: @running.intersection(patches) }
+}
+
+// Returns every step that could change one of these patches.
+pub fn steps_on(patches: PatchSet) -> List<Step> {
+  claim result.has(:reboot)
+  claim every id in patches.ids { result.has(:install(id)) and result.has(:remove(id)) }
+
+  installs = patches.ids.map(id => Step.install(id))
+  removals = patches.ids.map(id => Step.remove(id))
+  installs + removals + [Step.reboot]
+}
+
+pub fn count_reboots(steps: [Step]) -> Int { steps.count(step => step is :reboot) }
+
 pub spec fn Machine.state(self) -> State {
   State { installed: @installed.ids, running: @running.ids }
 }

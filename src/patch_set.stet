@@ -59,4 +59,6 @@ pub fn PatchSet.filter(self, keep: pure fn(PatchId) -> Bool) -> PatchSet {
 
 pub fn PatchSet.union(self, other: PatchSet) -> PatchSet { PatchSet.of(@ids + other.ids) }
 
+pub fn PatchSet.intersection(self, other: PatchSet) -> PatchSet { @filter(id => other.has(id)) }
+
 pub fn PatchSet.difference(self, other: PatchSet) -> PatchSet { @filter(id => not other.has(id)) }

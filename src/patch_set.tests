@@ -16,6 +16,7 @@ test "sets agree with plain lists" (left: List<Small>, right: List<Small>, extra
   expect set.has_all(other) == right.all(number => left.has(number))
   expect set.first_shared(other) == set_of(shared).ids.first()
   expect set.union(other) == set_of(left + right)
+  expect set.intersection(other) == set_of(shared)
   expect set.difference(other) == set_of(left.filter(number => not right.has(number)))
 
   set.add(PatchId(extra))

@@ -1,0 +1,177 @@
+// A slow and obvious planner for small random catalogs, written from the spec's words. It shares no
+// code with the real one. A set of patches is a bit mask.
+import random { Rng }
+import ./catalog { Catalog, ListedMatrix, ListedPatch, Listing, Name }
+import ./machine { Machine, Step }
+import ./patch_set { PatchSet }
+
+pub data Rules { needs: Int, conflicts: Int, supersedes: Int, reboot: Bool, withdrawn: Bool }
+pub data Table { patches: Int, combinations: List<Int> }
+pub data Masks { installed: Int, running: Int }
+pub data World { patches: List<Rules>, tables: List<Table>, start: Masks, wanted: Int }
+
+fn has(set: Int, patch: Int) -> Bool { (set >> patch) & 1 == 1 }
+
+fn World.members(self, set: Int) -> List<Int> {
+  List.filled_by(@patches.size, patch => Int(patch)).filter(patch => has(set, patch))
+}
+
+fn World.replaces(self, patch: Int) -> Int {
+  var all = @patches[patch].supersedes
+  for older in @members(@patches[patch].supersedes) { all |= @replaces(older) }
+  all
+}
+
+fn World.provided_by(self, set: Int) -> Int {
+  var all = set
+  for patch in @members(set) { all |= @replaces(patch) }
+  all
+}
+
+pub fn World.supports(self, set: Int) -> Bool {
+  provided = @provided_by(set)
+  @members(set).all(patch => {
+    rules = @patches[patch]
+    rules.needs & ~provided == 0 and (rules.conflicts | @replaces(patch)) & set == 0
+  }) and @tables.all(table => table.combinations.has(set & table.patches))
+}
+
+fn World.change(self, set: Int, patch: Int, is_install: Bool) -> Int {
+  if is_install { (set & ~@replaces(patch)) | (1 << patch) } else { set & ~(1 << patch) }
+}
+
+// Installs the patch if it isn't installed, and otherwise removes it. With none, it reboots.
+fn World.next(self, now: Masks, toggled: Int?) -> Masks? {
+  var next = Masks { installed: now.installed, running: now.installed }
+  if toggled is some(patch) {
+    rules = @patches[patch]
+    is_install = not has(now.installed, patch)
+    provided = @provided_by(now.installed) & @provided_by(now.running)
+    if is_install and (rules.withdrawn or rules.needs & ~provided != 0) { return none }
+    next.installed = @change(now.installed, patch, is_install)
+    next.running = if rules.reboot { now.running } else { @change(now.running, patch, is_install) }
+  }
+
+  if @supports(next.installed) and @supports(next.running) { next } else { none }
+}
+
+pub fn World.accepts(self, steps: [Step]) -> Bool {
+  var now = @start
+  for step in steps {
+    toggled: Int? = match step {
+      :install(id) => if has(now.installed, Int(id)) { return false } else { Int(id) }
+      :remove(id) => if has(now.installed, Int(id)) { Int(id) } else { return false }
+      :reboot => none
+    }
+
+    now = @next(now, toggled) else return false
+  }
+
+  now == Masks { installed: @wanted, running: @wanted } and @supports(@wanted)
+}
+
+// Grows the set of all the states that can be reached, allowing one more reboot in each round.
+pub fn World.fewest_reboots(self) -> Int? {
+  if not @supports(@wanted) { return none }
+
+  var states = Set.of([@start]), reboots = 0, done = 0
+  while done < states.size {
+    first = done
+    while done < states.size {
+      for patch in 0..@patches.size {
+        if @next(states.key_at(done), patch) is some(next) { states.add(next) }
+      }
+
+      done += 1
+    }
+
+    if states.has(Masks { installed: @wanted, running: @wanted }) { return reboots }
+    for at in first..done {
+      if @next(states.key_at(at), none) is some(next) { states.add(next) }
+    }
+
+    reboots += 1
+  }
+
+  none
+}
+
+fn random_set(edit rng: Rng, size: Int, one_in: Int) -> Int {
+  var set = 0
+  for patch in 0..size {
+    if rng.below(one_in) == 0 { set |= 1 << patch }
+  }
+
+  set
+}
+
+// Most sets are supported, since the others make for short searches.
+fn World.likely_set(self, edit rng: Rng) -> Int {
+  for _ in 0..30 {
+    set = random_set(edit rng, @patches.size, 2)
+    if @supports(set) or rng.below(60) == 0 { return set }
+  }
+
+  0
+}
+
+pub fn World.random(seed: u64, size: Int) -> World {
+  var rng = random.new(seed)
+  var world = World {
+    patches: [],
+    tables: [],
+    start: Masks { installed: 0, running: 0 },
+    wanted: 0,
+  }
+
+  for patch in 0..size {
+    world.patches.push(Rules {
+      needs: random_set(edit rng, patch, 3) | random_set(edit rng, size, 30),
+      conflicts: random_set(edit rng, size, 14) & ~(1 << patch),
+      supersedes: random_set(edit rng, patch, 5),
+      reboot: rng.below(3) > 0,
+      withdrawn: rng.below(14) == 0,
+    })
+  }
+
+  for _ in 0..rng.below(3) {
+    patches = random_set(edit rng, size, 2)
+    combinations = List.filled_by(3 + rng.below(10), _ => random_set(edit rng, size, 2) & patches)
+    world.tables.push(Table { patches, combinations })
+  }
+
+  installed = world.likely_set(edit rng)
+  running = if rng.below(5) == 0 { world.likely_set(edit rng) } else { installed }
+  world.start = Masks { installed, running }
+  world.wanted = world.likely_set(edit rng)
+  world
+}
+
+// The rest turns a World into the real code's inputs.
+
+fn World.names(self, set: Int) -> List<Name> { @members(set).map(patch => Name("p{patch}")) }
+
+pub fn World.catalog(self) -> Catalog {
+  patches = List.filled_by(@patches.size, at => ListedPatch {
+    name: Name("p{at}"),
+    needs: @names(@patches[at].needs),
+    conflicts: @names(@patches[at].conflicts),
+    supersedes: @names(@patches[at].supersedes),
+    reboot: @patches[at].reboot,
+    withdrawn: @patches[at].withdrawn,
+  })
+
+  supported = @tables.map(table => ListedMatrix {
+    name: "table",
+    patches: @names(table.patches),
+    combinations: table.combinations.map(set => @names(set)),
+  })
+
+  Catalog.new(Listing { patches, supported })
+}
+
+pub fn World.set(self, catalog: Catalog, set: Int) -> PatchSet { catalog.find_all(@names(set)) }
+
+pub fn World.machine(self, catalog: Catalog) -> Machine {
+  Machine { installed: @set(catalog, @start.installed), running: @set(catalog, @start.running) }
+}

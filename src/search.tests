@@ -1,0 +1,44 @@
+import ./helpers { catalog_of, set_of, steps_of }
+import ./machine { count_reboots }
+import ./model { World }
+
+fn route(
+  catalog: Catalog,
+  patches: Str,
+  installed: Str,
+  wanted: Str,
+  tries: Int = 9999,
+) -> List<Step>? {
+  var budget = Budget { tries_left: tries }
+  start = Machine.settled(set_of(catalog, installed))
+  search(catalog, set_of(catalog, patches), start, set_of(catalog, wanted), edit budget).route
+}
+
+test "a longer route wins if it has fewer reboots" {
+  catalog = catalog_of(["old", "new supersedes=old reboot", "app needs=old reboot"])
+  expect route(catalog, "old new app", "", "new app") == steps_of(catalog, "+old +new +app reboot")
+}
+
+test "only the given patches change" {
+  catalog = catalog_of(["a reboot", "b needs=a", "c"])
+  expect route(catalog, "b", "c", "a b") == steps_of(catalog, "+b")
+}
+
+test "a search that runs out of tries fails, and one that runs out of states has no route" {
+  catalog = catalog_of(["a needs=b", "b needs=a"])
+  expect route(catalog, "a b", "", "a b") is none
+  expect route(catalog, "a b", "", "a b", tries: 4) fails OutOfTries {}
+}
+
+test "a search of all the patches agrees with the model" (seed: u64) {
+  world = World.random(seed, 5)
+  if not world.supports(world.wanted) { return }
+
+  catalog = world.catalog()
+  all = world.set(catalog, -1)
+  var budget = Budget { tries_left: 1_000_000 }
+  found =
+    search(catalog, all, world.machine(catalog), world.set(catalog, world.wanted), edit budget)
+  expect found.route.map(steps => count_reboots(steps)) == world.fewest_reboots()
+  if found.route is some(steps) { expect world.accepts(steps) }
+}
