@@ -21,7 +21,13 @@ pub type Refusal =
 
 // Returns a machine with no reboot pending.
 pub fn Machine.settled(patches: PatchSet) -> Machine {
-  Machine { installed: patches, running: patches }
+  Machine { installed: copy patches, running: copy patches }
+}
+
+pub fn Machine.has_arrived(self, wanted: PatchSet) -> Bool {
+  claim result == meaning.has_arrived(@state(), wanted.ids)
+
+  @installed.is_same(wanted) and @running.is_same(wanted)
 }
 
 // Returns the machine as a check of just these patches sees it.
@@ -90,7 +96,7 @@ fn Machine.install(self, catalog: Catalog, scope: Scope, id: PatchId) -> Machine
 
   Machine {
     installed: with_patch(catalog, @installed, id),
-    running: if patch.needs_reboot { @running } else { with_patch(catalog, @running, id) },
+    running: if patch.needs_reboot { copy @running } else { with_patch(catalog, @running, id) },
   }
 }
 
@@ -105,7 +111,7 @@ fn Machine.remove(self, catalog: Catalog, id: PatchId) -> Machine {
   is_deferred = catalog.patch(id).needs_reboot
   Machine {
     installed: @installed.filter(other => other != id),
-    running: if is_deferred { @running } else { @running.filter(other => other != id) },
+    running: if is_deferred { copy @running } else { @running.filter(other => other != id) },
   }
 }
 

@@ -32,6 +32,8 @@ pub fn PatchSet.has(self, id: PatchId) -> Bool {
 
 pub fn PatchSet.has_all(self, other: PatchSet) -> Bool { other.ids.all(id => @has(id)) }
 
+pub fn PatchSet.is_same(self, other: PatchSet) -> Bool { @has_all(other) and other.has_all(self) }
+
 // Returns a patch that's in both sets. It takes time by the size of the smaller one.
 pub fn PatchSet.first_shared(self, other: PatchSet) -> PatchId? {
   claim (result is none) == every id in @ids { not other.ids.has(id) }

@@ -40,13 +40,13 @@ pub fn search(
 ) -> Searched {
   scope = Scope.part(patches)
   steps = steps_on(patches)
-  goal = Machine.settled(wanted).limited_to(patches)
+  goal = wanted.intersection(patches)
   var frontier = Frontier { ways: Map(), queue: Heap() }
   frontier.offer(start.limited_to(patches), Way { reboots: 0, length: 0, from: none })
 
   while frontier.pop() is some(Queued { reboots, length, position }) {
     machine = copy frontier.ways.key_at(position)
-    if machine == goal {
+    if machine.has_arrived(goal) {
       return Searched { route: frontier.route_to(position), reached: frontier.reached() }
     }
 

@@ -1,0 +1,238 @@
+// Why the checks in verify.stet are enough.
+part of verify
+
+// With the whole catalog in scope, the code's rules are the spec's.
+proof fn step_in_whole(catalog: Catalog, view: State, state: State, step: Step) {
+  require is_same(view, state)
+  claim if is_allowed_in(catalog, :whole, view, step) { is_allowed(catalog, state, step) }
+  claim is_same(after(catalog, view, step), after(catalog, state, step))
+
+  next_view = after(catalog, view, step)
+  next = after(catalog, state, step)
+  prove is_same(next_view, next)
+  support.order_is_ignored(catalog, :whole, next_view.installed, next.installed)
+  support.order_is_ignored(catalog, :whole, next_view.running, next.running)
+  whole_is_all(catalog, next.installed)
+  whole_is_all(catalog, next.running)
+  if step is :install(id) {
+    needs_in_whole(catalog, view.installed, state.installed, id)
+    needs_in_whole(catalog, view.running, state.running, id)
+  }
+}
+
+proof fn needs_in_whole(catalog: Catalog, view: [PatchId], set: [PatchId], id: PatchId) {
+  require meaning.has_same(view, set)
+  claim support.meets_needs_in(catalog, :whole, view, id) == meaning.meets_needs(catalog, set, id)
+}
+
+proof fn whole_is_all(catalog: Catalog, set: [PatchId]) {
+  claim support.is_supported_in(catalog, :whole, set) == meaning.is_supported(catalog, set)
+}
+
+// The patches include all that supersede any of them.
+spec fn is_closed(catalog: Catalog, patches: PatchSet) -> Bool {
+  every older in patches.ids {
+    every newer: PatchId {
+      if meaning.supersedes(catalog, newer, older) { patches.ids.has(newer) }
+    }
+  }
+}
+
+spec fn is_part(patches: PatchSet, part: [PatchId], set: [PatchId]) -> Bool {
+  every id: PatchId { part.has(id) == (set.has(id) and patches.ids.has(id)) }
+}
+
+// The view is the state, without any but these patches.
+spec fn is_view(patches: PatchSet, view: State, state: State) -> Bool {
+  is_part(patches, view.installed, state.installed)
+    and is_part(patches, view.running, state.running)
+}
+
+spec fn concerns(patches: PatchSet, step: Step) -> Bool {
+  match step {
+    :install(id) | :remove(id) => patches.ids.has(id)
+    :reboot => true
+  }
+}
+
+spec fn cost(step: Step) -> Int {
+  if step is :reboot { 1 } else { 0 }
+}
+
+spec fn is_reached(reached: Map<Machine, Int>, view: State, limit: Int) -> Bool {
+  any machine, reboots in reached { is_same(machine.state(), view) and reboots <= limit }
+}
+
+spec fn is_expanded(
+  catalog: Catalog,
+  patches: PatchSet,
+  reached: Map<Machine, Int>,
+  machine: Machine,
+  reboots: Int,
+) -> Bool {
+  every step: Step {
+    if concerns(patches, step) and is_allowed_in(catalog, :part(patches), machine.state(), step) {
+      is_reached(reached, after(catalog, machine.state(), step), reboots + cost(step))
+    }
+  }
+}
+
+spec fn is_sealed(
+  catalog: Catalog,
+  patches: PatchSet,
+  reached: Map<Machine, Int>,
+  bound: Int?,
+) -> Bool {
+  every machine, reboots in reached {
+    if is_below(reboots, bound) { is_expanded(catalog, patches, reached, machine, reboots) }
+  }
+}
+
+spec fn is_seen(patches: PatchSet, reached: Map<Machine, Int>, state: State, limit: Int) -> Bool {
+  any machine, reboots in reached {
+    is_view(patches, machine.state(), state) and reboots <= limit
+  }
+}
+
+proof fn needs_in_part(
+  catalog: Catalog,
+  patches: PatchSet,
+  part: [PatchId],
+  set: [PatchId],
+  id: PatchId,
+) {
+  require is_closed(catalog, patches), is_part(patches, part, set)
+  claim if meaning.meets_needs(catalog, set, id) {
+    support.meets_needs_in(catalog, :part(patches), part, id)
+  }
+}
+
+proof fn supported_in_part(catalog: Catalog, patches: PatchSet, part: [PatchId], set: [PatchId]) {
+  require is_closed(catalog, patches), is_part(patches, part, set)
+  require meaning.is_supported(catalog, set)
+  claim support.is_supported_in(catalog, :part(patches), part)
+
+  prove every id in part { support.is_at_home_in(catalog, :part(patches), part, id) } by {
+    needs_in_part(catalog, patches, part, set, id)
+  }
+
+  prove every matrix in catalog.matrices { support.fits_in(matrix, :part(patches), part) }
+}
+
+proof fn view_after(catalog: Catalog, patches: PatchSet, view: State, state: State, step: Step) {
+  require is_closed(catalog, patches), is_view(patches, view, state)
+  claim if concerns(patches, step) {
+    is_view(patches, after(catalog, view, step), after(catalog, state, step))
+  } else {
+    is_view(patches, view, after(catalog, state, step))
+  }
+}
+
+// A view can follow each real step that concerns it.
+proof fn step_in_part(catalog: Catalog, patches: PatchSet, view: State, state: State, step: Step) {
+  require is_closed(catalog, patches), is_view(patches, view, state)
+  require is_allowed(catalog, state, step), concerns(patches, step)
+  claim is_allowed_in(catalog, :part(patches), view, step)
+
+  view_after(catalog, patches, view, state, step)
+  next_view = after(catalog, view, step)
+  next = after(catalog, state, step)
+  supported_in_part(catalog, patches, next_view.installed, next.installed)
+  supported_in_part(catalog, patches, next_view.running, next.running)
+  if step is :install(id) {
+    needs_in_part(catalog, patches, view.installed, state.installed, id)
+    needs_in_part(catalog, patches, view.running, state.running, id)
+  }
+}
+
+proof fn step_stays_seen(
+  catalog: Catalog,
+  patches: PatchSet,
+  reached: Map<Machine, Int>,
+  bound: Int?,
+  state: State,
+  spent: Int,
+  step: Step,
+) {
+  require is_closed(catalog, patches), is_sealed(catalog, patches, reached, bound)
+  require is_seen(patches, reached, state, spent), is_below(spent, bound)
+  require is_allowed(catalog, state, step)
+  claim is_seen(patches, reached, after(catalog, state, step), spent + cost(step))
+
+  prove every machine, reboots in reached {
+    if is_view(patches, machine.state(), state) and reboots <= spent {
+      is_seen(patches, reached, after(catalog, state, step), spent + cost(step))
+    }
+  } by {
+    view_after(catalog, patches, machine.state(), state, step)
+    if concerns(patches, step) {
+      step_in_part(catalog, patches, machine.state(), state, step)
+      prove is_expanded(catalog, patches, reached, machine, reboots)
+      prove is_reached(reached, after(catalog, machine.state(), step), reboots + cost(step))
+    }
+  }
+}
+
+// Until it reaches the bound, a plan stays among the states that the search has seen.
+proof fn steps_stay_seen(
+  catalog: Catalog,
+  patches: PatchSet,
+  reached: Map<Machine, Int>,
+  bound: Int?,
+  start: State,
+  steps: [Step],
+  count: Int,
+) {
+  require is_closed(catalog, patches), is_sealed(catalog, patches, reached, bound)
+  require is_seen(patches, reached, start, 0), 0 <= count <= steps.size
+  require every at in 0..steps.size {
+    is_allowed(catalog, after_all(catalog, start, steps[..at]), steps[at])
+  }
+
+  require is_below(reboots_in(steps[..count]), bound)
+  claim is_seen(
+    patches,
+    reached,
+    after_all(catalog, start, steps[..count]),
+    reboots_in(steps[..count]),
+  )
+  decreases count
+
+  if count > 0 {
+    before = steps[..count - 1]
+    step = steps[count - 1]
+    prove reboots_in(steps[..count]) == reboots_in(before) + cost(step)
+    steps_stay_seen(catalog, patches, reached, bound, start, steps, count - 1)
+    state = after_all(catalog, start, before)
+    step_stays_seen(catalog, patches, reached, bound, state, reboots_in(before), step)
+    prove after_all(catalog, start, steps[..count]) == after(catalog, state, step)
+  }
+}
+
+proof fn no_plan_is_below(
+  catalog: Catalog,
+  start: State,
+  wanted: [PatchId],
+  patches: PatchSet,
+  reached: Map<Machine, Int>,
+  bound: Int?,
+) {
+  require is_closed(catalog, patches), is_sealed(catalog, patches, reached, bound)
+  require is_seen(patches, reached, start, 0)
+  require every machine, reboots in reached {
+    if is_below(reboots, bound) {
+      not is_view(patches, machine.state(), State { installed: wanted, running: wanted })
+    }
+  }
+
+  claim takes_at_least(catalog, start, wanted, bound)
+
+  prove every steps: List<Step> {
+    if meaning.is_plan(catalog, start, wanted, steps) { not is_below(reboots_in(steps), bound) }
+  } by {
+    if is_below(reboots_in(steps), bound) {
+      steps_stay_seen(catalog, patches, reached, bound, start, steps, steps.size)
+      prove is_seen(patches, reached, after_all(catalog, start, steps), reboots_in(steps))
+    }
+  }
+}

@@ -1,0 +1,97 @@
+// Checks what the searches come up with. These checks are proved, so the searches needn't be.
+part proofs/verify
+
+import ./catalog { Catalog }
+import ./machine { Machine, Step, is_allowed_in, is_same, steps_on }
+import ./meaning { State, after, after_all, is_allowed, reboots_in }
+import ./patch_set { PatchId, PatchSet }
+import ./support { Scope }
+
+// Replays the steps, under all of the catalog's rules.
+pub fn is_plan(catalog: Catalog, start: Machine, wanted: PatchSet, steps: [Step]) -> Bool {
+  claim if result { meaning.is_plan(catalog, start.state(), wanted.ids, steps) }
+
+  var machine = start
+  for at, step in steps {
+    invariant is_same(machine.state(), after_all(catalog, start.state(), steps[..at]))
+    invariant every done in 0..at {
+      is_allowed(catalog, after_all(catalog, start.state(), steps[..done]), steps[done])
+    }
+
+    proof step_in_whole(
+      catalog,
+      machine.state(),
+      after_all(catalog, start.state(), steps[..at]),
+      step,
+    )
+    machine = machine.take_step(catalog, :whole, step) catch _ { return false }
+  }
+
+  machine.has_arrived(wanted) and is_supported(catalog, wanted)
+}
+
+pub fn is_supported(catalog: Catalog, set: PatchSet) -> Bool {
+  claim result == meaning.is_supported(catalog, set.ids)
+
+  support.violation(catalog, :whole, set) is none
+}
+
+// Says that every plan takes this many reboots or more. None says that there's no plan.
+pub spec fn takes_at_least(catalog: Catalog, start: State, wanted: [PatchId], bound: Int?) -> Bool {
+  every steps: List<Step> {
+    if meaning.is_plan(catalog, start, wanted, steps) { not is_below(reboots_in(steps), bound) }
+  }
+}
+
+pub spec fn is_below(reboots: Int, bound: Int?) -> Bool {
+  if bound is some(limit) { reboots < limit } else { true }
+}
+
+// Checks that a search of some patches shows a bound for the whole catalog.
+//
+// Leave the steps on other patches out of any plan, and it's a route for these patches with as many
+// reboots. So it's enough that the states below the bound have the start, lack the goal, and can't
+// be left without reaching the bound.
+pub fn shows_bound(
+  catalog: Catalog,
+  start: Machine,
+  wanted: PatchSet,
+  patches: PatchSet,
+  reached: Map<Machine, Int>,
+  bound: Int?,
+) -> Bool {
+  claim if result { takes_at_least(catalog, start.state(), wanted.ids, bound) }
+
+  // Otherwise, a step on some other patch could remove one of these.
+  if not patches.ids.all(id => patches.has_all(catalog.patch(id).replaced_by)) { return false }
+  if reached.get(start.limited_to(patches)) != 0 { return false }
+
+  goal = wanted.intersection(patches)
+  for machine, reboots in reached {
+    if bound is some(limit) and reboots >= limit { continue }
+    if machine.has_arrived(goal) { return false }
+    if not has_every_next(catalog, patches, reached, machine, reboots) { return false }
+  }
+
+  proof no_plan_is_below(catalog, start.state(), wanted.ids, patches, reached, bound)
+  true
+}
+
+fn has_every_next(
+  catalog: Catalog,
+  patches: PatchSet,
+  reached: Map<Machine, Int>,
+  machine: Machine,
+  reboots: Int,
+) -> Bool {
+  claim if result { is_expanded(catalog, patches, reached, machine, reboots) }
+
+  scope = Scope.part(patches)
+  for step in steps_on(patches) {
+    next = machine.take_step(catalog, scope, step) catch _ { continue }
+    known = reached.get(next) else return false
+    if known > reboots + if step is :reboot { 1 } else { 0 } { return false }
+  }
+
+  true
+}
