@@ -1,8 +1,13 @@
 // Plans how a machine gets from its installed patches to a wanted set. This is the library's entry.
+//
+// One search of all the patches would founder on a few dozen. So they're searched in small groups,
+// each of which gives a lower bound on the reboots, and the groups' routes are then interleaved. If
+// that can be done within the highest bound, no plan is better. If not, a group grows.
 import ./catalog { Catalog }
+import ./interleave { Group, interleave }
 import ./machine { Machine, Step, count_reboots }
 import ./meaning { after_all, is_plan, is_supported, is_withdrawn, reboots_in }
-import ./patch_set { PatchId, PatchSet }
+import ./patch_set { PatchSet }
 import ./search { Budget, search }
 import ./verify { takes_at_least }
 
@@ -43,15 +48,56 @@ pub fn plan(
 
   if not verify.is_supported(catalog, wanted) { return :blocked }
 
-  patches = PatchSet.of(List.filled_by(catalog.patches.size, at => PatchId(at)))
-  var budget = Budget { tries_left: max_tries }
-  searched = search(catalog, patches, start, wanted, edit budget) catch _ { return :gave_up(0) }
-  bound = searched.route.map(steps => count_reboots(steps))
-  if not verify.shows_bound(catalog, start, wanted, patches, searched.reached, bound) {
+  var groups = List<Group>(), min_reboots = 0, budget = Budget { tries_left: max_tries }
+  loop {
+    invariant takes_at_least(catalog, start.state(), wanted.ids, min_reboots)
+
+    next_groups = match interleave(catalog, start, wanted, groups, min_reboots) {
+      :search_next(sets) => sets
+      :plan(steps) => {
+        if not verify.is_plan(catalog, start, wanted, steps) { panic("the plan breaks a rule") }
+        if count_reboots(steps) > min_reboots { panic("the plan has a reboot too many") }
+        return :planned(steps)
+      }
+    }
+
+    for _, patches in reverse next_groups {
+      invariant takes_at_least(catalog, start.state(), wanted.ids, min_reboots)
+
+      if groups.any(group => group.patches.has_all(patches)) { continue }
+      searched = search(catalog, patches, start, wanted, edit budget) catch _ {
+        return :gave_up(min_reboots)
+      }
+
+      route = searched.route else {
+        confirm_bound(catalog, start, wanted, patches, searched.reached, none)
+        return :blocked
+      }
+
+      reboots = count_reboots(route)
+      if reboots > min_reboots {
+        confirm_bound(catalog, start, wanted, patches, searched.reached, reboots)
+        min_reboots = reboots
+      }
+
+      // The newest group goes first, so that one delay is cleared up before the next is begun.
+      groups.retain(group => not patches.has_all(group.patches))
+      groups.insert(0, Group { patches, route })
+    }
+  }
+}
+
+fn confirm_bound(
+  catalog: Catalog,
+  start: Machine,
+  wanted: PatchSet,
+  patches: PatchSet,
+  reached: Map<Machine, Int>,
+  bound: Int?,
+) {
+  claim takes_at_least(catalog, start.state(), wanted.ids, bound)
+
+  if not verify.shows_bound(catalog, start, wanted, patches, reached, bound) {
     panic("the search skipped a state")
   }
-
-  steps = searched.route else return :blocked
-  if not verify.is_plan(catalog, start, wanted, steps) { panic("the plan breaks a rule") }
-  :planned(steps)
 }

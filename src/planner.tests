@@ -85,3 +85,55 @@ test "agrees with the model" (seed: u64) {
 test "with too few tries, it gives up or is still right" (seed: u64, max_tries: u8) {
   expect_same_as_model(World.random(seed, 5), max_tries)
 }
+
+// A search of any of the following catalogs as a whole would give up.
+
+fn numbered(pattern: Str, separator: Str = " ") -> Text {
+  List.filled_by(40, at => pattern.replace("#", "{at}")).join(separator)
+}
+
+// Each line with a # stands for 40 patches.
+fn wide_outcome(lines: [Str], installed: Str, wanted: Str) -> Outcome {
+  all = lines.map(line => if line.has('#') { numbered(line, "\n") } else { Text(line) }).join("\n")
+  outcome(catalog_of(all.lines()), installed, wanted)
+}
+
+fn reboots_of(found: Outcome) -> Int? {
+  if found is :planned(steps) { count_reboots(steps) } else { none }
+}
+
+test "many patches wait for one, and one waits for them all" {
+  lines = ["base reboot", "p# reboot needs=base", "top reboot needs=" + numbered("p#", ",")]
+  expect reboots_of(wide_outcome(lines.map(line => line[..]), "", "base top " + numbered("p#")))
+    == 3
+}
+
+test "a rollup replaces many patches, or is passed over for them" {
+  rollup = "rollup reboot supersedes=" + numbered("p#", ",")
+  expect reboots_of(wide_outcome(["p# reboot", rollup], numbered("p#"), "rollup")) == 1
+  expect reboots_of(wide_outcome(["p# reboot", rollup], "", numbered("p#"))) == 1
+}
+
+test "many patches each save a reboot by using an old patch before its rollup" {
+  lines: List<Str> = ["old#", "app# reboot needs=old#"]
+  rollup = "rollup reboot supersedes=" + numbered("old#", ",")
+  expect reboots_of(wide_outcome(lines + [rollup], "", "rollup " + numbered("app#"))) == 1
+}
+
+test "many drivers climb their own matrices along with one kernel" {
+  lines = [
+    "k1 reboot",
+    "k2 reboot supersedes=k1",
+    "k3 reboot supersedes=k2",
+    "a#",
+    "b# supersedes=a#",
+    "c# supersedes=b#",
+    "matrix k1 k2 k3 a# b# c#: k1 a# | k1 b# | k2 b# | k2 c# | k3 c#",
+  ]
+  expect reboots_of(wide_outcome(lines, "k1 " + numbered("a#"), "k3 " + numbered("c#"))) == 2
+}
+
+test "a block is found among many patches that wait for it" {
+  lines = ["v1 withdrawn", "v2 supersedes=v1 needs=v1", "p# needs=v2"]
+  expect wide_outcome(lines, "", "v2 " + numbered("p#")) is :blocked
+}

@@ -1,0 +1,176 @@
+// Weaves the routes of small groups of patches into one plan, in which they share their reboots.
+//
+// Each route was found without a look at the other patches, so they may not fit together. Then this
+// says which group has to be searched again, and with which patches added. Groups only grow, so at
+// worst one of them comes to hold the whole catalog, and its route is the plan.
+import ./catalog { Catalog }
+import ./machine { Machine, Refusal, Step }
+import ./patch_set { PatchId, PatchSet }
+
+// With each of its patches, a group has all that supersede it, so no step on another patch changes
+// them. Groups may overlap, but none may lie within another.
+pub data Group { patches: PatchSet, route: List<Step> }
+
+pub type Woven = plan(List<Step>) | search_next(List<PatchSet>)
+
+// No route may have more reboots than `max_reboots`, and nor will the plan.
+pub fn interleave(
+  catalog: Catalog,
+  start: Machine,
+  wanted: PatchSet,
+  groups: [Group],
+  max_reboots: Int,
+) -> Woven {
+  var run = Run.new(catalog, start, groups)
+  run.go_until_stuck()
+  for _ in 0..max_reboots {
+    if not run.reboot() { break }
+    run.go_until_stuck()
+  }
+
+  if run.machine.has_arrived(wanted) { return :plan(run.steps) }
+
+  astray = patches_astray(run.machine, wanted)
+  for at, group in groups {
+    if run.next_step(at) is not none or group.patches.first_shared(astray) is not none {
+      return :search_next([run.widened(run.cause_of_delay(at))])
+    }
+  }
+
+  :search_next(new_groups(catalog, astray, wanted))
+}
+
+fn patches_astray(machine: Machine, wanted: PatchSet) -> PatchSet {
+  in_any = machine.installed.union(machine.running).union(wanted)
+  in_any.difference(machine.installed.intersection(machine.running).intersection(wanted))
+}
+
+// A patch that a wanted one will replace gets no group. A rollup may replace hundreds, and they'd
+// all have to be searched together.
+fn new_groups(catalog: Catalog, astray: PatchSet, wanted: PatchSet) -> List<PatchSet> {
+  arriving = astray.intersection(wanted)
+  leads = astray.filter(id => catalog.patch(id).replaced_by.first_shared(arriving) is none)
+  leads.ids.map(id => with_superseders(catalog, [id]))
+}
+
+fn with_superseders(catalog: Catalog, ids: [PatchId]) -> PatchSet {
+  PatchSet.of(ids + ids.flat_map(id => copy catalog.patch(id).replaced_by.ids))
+}
+
+// An attempt to follow every group's route on the whole machine. Groups go by their positions.
+type Run {
+  catalog: read Catalog,
+  groups: [Group],
+  groups_with: Map<PatchId, List<Size>>,
+  machine: Machine,
+  steps: List<Step>,
+  // How far each group has got along its route.
+  progress: List<Size>,
+  // The patches outside each group that last made it miss a reboot or stop short, if any did.
+  delayed_by: List<PatchSet>,
+}
+
+fn Run.new(catalog: Catalog, start: Machine, groups: [Group]) -> Run {
+  var groups_with = Map<PatchId, List<Size>>()
+  for at, group in groups {
+    for id in group.patches.ids { groups_with.get_or_insert(id, []).push(at) }
+  }
+
+  Run {
+    catalog,
+    groups,
+    groups_with,
+    machine: start,
+    steps: [],
+    progress: List.filled(groups.size, Size(0)),
+    delayed_by: List.filled(groups.size, PatchSet.empty()),
+  }
+}
+
+fn Run.next_step(self, group: Size) -> Step? { @groups[group].route.get(@progress[group]) }
+
+// Takes all the steps that can be taken without a reboot. The groups take turns, so that each gets
+// to use the states that another only passes through.
+fn Run.go_until_stuck(edit self) {
+  loop {
+    steps_before = @steps.size
+    var held = List<(Size, List<PatchId>)>()
+    for group in 0..@groups.size {
+      step = @next_step(group) else continue
+      if step is :install(id) | :remove(id) and @take_together(id, step) is some(culprits) {
+        held.push((group, culprits))
+      }
+    }
+
+    if @steps.size == steps_before {
+      for (group, culprits) in held { @note_delay(group, culprits) }
+      return
+    }
+  }
+}
+
+// Takes a step on a patch once all the groups with that patch are ready for it, so that none is led
+// off its route. If it can't, it returns the patches that stand in the way.
+fn Run.take_together(edit self, id: PatchId, step: Step) -> List<PatchId>? {
+  if @groups_with[id].first_where(group => @next_step(group) != step) is some(unready) {
+    return @groups[unready].patches.ids
+  }
+
+  @machine = @machine.take_step(@catalog, :whole, step) catch refusal { return @culprits(refusal) }
+  @steps.push(step)
+  for group in @groups_with[id] { @progress[group] += 1 }
+  none
+}
+
+// Returns false if the reboot is refused, which takes a machine that was unsupported at the start.
+fn Run.reboot(edit self) -> Bool {
+  ready = List.filled_by(@groups.size, at => Size(at)).filter(at => @next_step(at) == :reboot)
+  @machine = @machine.take_step(@catalog, :whole, :reboot) catch refusal {
+    for group in ready { @note_delay(group, @culprits(refusal)) }
+    return false
+  }
+
+  @steps.push(:reboot)
+  for group in ready { @progress[group] += 1 }
+  true
+}
+
+// Returns the patches that the broken rule names.
+fn Run.culprits(self, refusal: Refusal) -> List<PatchId> {
+  match refusal {
+    :needs_first(need) => [need]
+    :unsupported_now(violation) | :unsupported_at_boot(violation) => match violation {
+      :missing_need(id, other) | :conflict(id, other) | :superseded(id, other) => [id, other]
+      :unlisted_combination(matrix, _) => @catalog.matrices[matrix].patches.ids
+    }
+    :already_installed | :not_installed | :withdrawn => panic("a group's search rules these out")
+  }
+}
+
+// A group that has missed a reboot may then trip over its own patches. The earlier delay is kept,
+// since that's the cause.
+fn Run.note_delay(edit self, group: Size, culprits: [PatchId]) {
+  outside = with_superseders(@catalog, culprits).difference(@groups[group].patches)
+  if not outside.ids.is_empty() { @delayed_by[group] = outside }
+}
+
+// Follows a delay back to the group where it began, so that the many groups that may be waiting for
+// that one stay small. Of groups that wait for each other, it picks the one that grows to the
+// least.
+fn Run.cause_of_delay(self, late: Size) -> Size {
+  var trail: List<Size> = [late], group = late
+  loop {
+    holders = @delayed_by[group].ids.filter_map(id => @groups_with.get(id)).join([])
+    group = holders.first_where(holder => not @delayed_by[holder].ids.is_empty()) else return group
+    if trail.find(group) is some(at) {
+      return trail[at..].min_by(member => @widened(member).ids.size) else panic("it has `group`")
+    }
+
+    trail.push(group)
+  }
+}
+
+fn Run.widened(self, group: Size) -> PatchSet {
+  if @delayed_by[group].ids.is_empty() { panic("a group that nothing delays ends its route") }
+  @groups[group].patches.union(@delayed_by[group])
+}
