@@ -115,6 +115,11 @@ fn Catalog.resolve(self, listed: ListedMatrix) -> Matrix {
   Matrix { name: listed.name, patches, combinations }
 }
 
+// This is only for explaining a block. A plan for the result may install withdrawn patches.
+internal fn Catalog.ignoring_withdrawals(self) -> Catalog {
+  Catalog { ..self, patches: @patches.map(patch => Patch { ..patch, is_withdrawn: false }) }
+}
+
 pub fn Catalog.find(self, name: Str) -> PatchId {
   @ids_by_name.get(name) else fail Problem.unknown_patch(name)
 }

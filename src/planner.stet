@@ -3,6 +3,7 @@
 // One search of all the patches would founder on a few dozen. So they're searched in small groups,
 // each of which gives a lower bound on the reboots, and the groups' routes are then interleaved. If
 // that can be done within the highest bound, no plan is better. If not, a group grows.
+import ./blockage { Blockage, DeadEnd }
 import ./catalog { Catalog }
 import ./interleave { Group, interleave }
 import ./machine { Machine, Step, count_reboots }
@@ -15,7 +16,7 @@ pub const default_max_tries = 5_000_000
 
 pub type Outcome =
   | planned(List<Step>)
-  | blocked
+  | blocked(Blockage)
   // The search ran out of tries. There may be a plan, but none has fewer reboots than this.
   | gave_up(min_reboots: Int)
 
@@ -29,7 +30,7 @@ pub fn plan(
   claim match result {
     :planned(steps) => is_plan(catalog, start.state(), wanted.ids, steps)
       and takes_at_least(catalog, start.state(), wanted.ids, reboots_in(steps))
-    :blocked => takes_at_least(catalog, start.state(), wanted.ids, none)
+    :blocked(_) => takes_at_least(catalog, start.state(), wanted.ids, none)
     :gave_up(min_reboots) => takes_at_least(catalog, start.state(), wanted.ids, min_reboots)
   }
 
@@ -46,7 +47,9 @@ pub fn plan(
     every step in steps { not (step is :install(id) and is_withdrawn(catalog, id)) }
   }
 
-  if not verify.is_supported(catalog, wanted) { return :blocked }
+  if verify.violation(catalog, wanted) is some(violation) {
+    return :blocked(:wanted_unsupported(violation))
+  }
 
   var groups = List<Group>(), min_reboots = 0, budget = Budget { tries_left: max_tries }
   loop {
@@ -71,7 +74,9 @@ pub fn plan(
 
       route = searched.route else {
         confirm_bound(catalog, start, wanted, patches, searched.reached, none)
-        return :blocked
+        withdrawn = withdrawn_in_the_way(catalog, start, wanted, budget.tries_left)
+        dead_end = DeadEnd(catalog, start, wanted, patches, searched.reached, withdrawn)
+        return :blocked(:dead_end(dead_end))
       }
 
       reboots = count_reboots(route)
@@ -100,4 +105,20 @@ fn confirm_bound(
   if not verify.shows_bound(catalog, start, wanted, patches, reached, bound) {
     panic("the search skipped a state")
   }
+}
+
+// Returns the withdrawn patches that a plan would install if it could. That plan is never shown.
+fn withdrawn_in_the_way(
+  catalog: Catalog,
+  start: Machine,
+  wanted: PatchSet,
+  max_tries: Int,
+) -> PatchSet {
+  if not catalog.patches.any(patch => patch.is_withdrawn) { return PatchSet.empty() }
+
+  :planned(steps) =
+    plan(catalog.ignoring_withdrawals(), start, wanted, max_tries) else return PatchSet.empty()
+
+  installs = steps.filter_map(step => if step is :install(id) { id } else { none })
+  PatchSet.of(installs.filter(id => catalog.patch(id).is_withdrawn))
 }

@@ -11,7 +11,7 @@ fn expect_plan(lines: [Str], installed: Str, wanted: Str, steps: Str) {
 }
 
 fn is_blocked(lines: [Str], installed: Str, wanted: Str) -> Bool {
-  outcome(catalog_of(lines), installed, wanted) is :blocked
+  outcome(catalog_of(lines), installed, wanted) is :blocked(_)
 }
 
 test "a machine that has what's wanted needs no steps" {
@@ -68,7 +68,7 @@ fn expect_same_as_model(world: World, max_tries: Int) {
   fewest = world.fewest_reboots()
   match plan(catalog, world.machine(catalog), world.set(catalog, world.wanted), max_tries) {
     :planned(steps) => expect world.accepts(steps) and count_reboots(steps) == fewest
-    :blocked => expect fewest is none
+    :blocked(_) => expect fewest is none
     :gave_up(min_reboots) => {
       expect max_tries < default_max_tries
       if fewest is some(reboots) { expect min_reboots <= reboots }
@@ -135,5 +135,5 @@ test "many drivers climb their own matrices along with one kernel" {
 
 test "a block is found among many patches that wait for it" {
   lines = ["v1 withdrawn", "v2 supersedes=v1 needs=v1", "p# needs=v2"]
-  expect wide_outcome(lines, "", "v2 " + numbered("p#")) is :blocked
+  expect wide_outcome(lines, "", "v2 " + numbered("p#")) is :blocked(_)
 }

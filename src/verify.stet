@@ -5,7 +5,7 @@ import ./catalog { Catalog }
 import ./machine { Machine, Step, is_allowed_in, is_same, steps_on }
 import ./meaning { State, after, after_all, is_allowed, reboots_in }
 import ./patch_set { PatchId, PatchSet }
-import ./support { Scope }
+import ./support { Scope, Violation }
 
 // Replays the steps, under all of the catalog's rules.
 pub fn is_plan(catalog: Catalog, start: Machine, wanted: PatchSet, steps: [Step]) -> Bool {
@@ -27,13 +27,13 @@ pub fn is_plan(catalog: Catalog, start: Machine, wanted: PatchSet, steps: [Step]
     machine = machine.take_step(catalog, :whole, step) catch _ { return false }
   }
 
-  machine.has_arrived(wanted) and is_supported(catalog, wanted)
+  machine.has_arrived(wanted) and violation(catalog, wanted) is none
 }
 
-pub fn is_supported(catalog: Catalog, set: PatchSet) -> Bool {
-  claim result == meaning.is_supported(catalog, set.ids)
+pub fn violation(catalog: Catalog, set: PatchSet) -> Violation? {
+  claim (result is none) == meaning.is_supported(catalog, set.ids)
 
-  support.violation(catalog, :whole, set) is none
+  support.violation(catalog, :whole, set)
 }
 
 // Says that every plan takes this many reboots or more. None says that there's no plan.
