@@ -21,7 +21,7 @@ pub fn catalog_of(lines: [Str]) -> Catalog {
 fn matrix_of(line: Str) -> ListedMatrix {
   (patches, some(combinations)) = line.cut(':') else panic("a matrix has a colon")
   ListedMatrix {
-    name: "matrix",
+    name: "m",
     patches: names_in(patches),
     combinations: combinations.split('|').map(names => names_in(names)),
   }

@@ -1,0 +1,82 @@
+// Puts a plan, or the lack of one, into words.
+import ./blockage { Blockage, DeadEnd }
+import ./catalog { Catalog }
+import ./machine { Refusal, Step }
+import ./patch_set { PatchSet }
+import ./support { Violation }
+
+// Has a line for each step.
+pub fn plan_text(catalog: Catalog, steps: [Step]) -> Text {
+  steps.map(step => step_text(catalog, step) + "\n").join("")
+}
+
+pub fn gave_up_text(min_reboots: Int) -> Text {
+  lead = "The search gave up early, so there may or may not be a path."
+  if min_reboots == 0 { return lead }
+  "{lead} Any plan takes at least {min_reboots.with_noun("reboot", "reboots")}."
+}
+
+pub fn blockage_text(catalog: Catalog, blockage: Blockage) -> Text {
+  match blockage {
+    :wanted_unsupported(violation) =>
+      "There is no path. The wanted set is unsupported: {violation_text(catalog, violation)}."
+    :dead_end(dead_end) => dead_end_text(catalog, dead_end)
+  }
+}
+
+fn dead_end_text(catalog: Catalog, dead_end: DeadEnd) -> Text {
+  var lines: List<Text> = ["There is no path."]
+  if dead_end.start_violation is some(violation) {
+    lines.push("The machine is unsupported already: {violation_text(catalog, violation)}.")
+    lines.push("A plan would have to repair that with its first step.")
+  }
+
+  lines.push("The way is blocked among these patches: {set_text(catalog, dead_end.patches)}.")
+  nearest = set_text(catalog, dead_end.nearest.installed)
+  lines.push("The nearest that they can get to what's wanted is {nearest}, and from there:")
+  for (step, refusal) in dead_end.refused {
+    lines.push("  can't {step_text(catalog, step)}: {refusal_text(catalog, refusal)}")
+  }
+
+  if not dead_end.withdrawn.ids.is_empty() {
+    withdrawn = set_text(catalog, dead_end.withdrawn)
+    lines.push("There would be a path but for the withdrawal of {withdrawn}.")
+  }
+
+  lines.join("\n")
+}
+
+fn step_text(catalog: Catalog, step: Step) -> Text {
+  match step {
+    :install(id) => "install {catalog.name(id)}"
+    :remove(id) => "remove {catalog.name(id)}"
+    :reboot => "reboot"
+  }
+}
+
+fn refusal_text(catalog: Catalog, refusal: Refusal) -> Text {
+  match refusal {
+    :already_installed => "it's installed already"
+    :not_installed => "it isn't installed"
+    :withdrawn => "it's withdrawn"
+    :needs_first(need) => "it needs {catalog.name(need)} installed and in effect first"
+    :unsupported_now(violation) =>
+      "the machine would be unsupported, as {violation_text(catalog, violation)}"
+    :unsupported_at_boot(violation) =>
+      "the next boot would be unsupported, as {violation_text(catalog, violation)}"
+  }
+}
+
+fn violation_text(catalog: Catalog, violation: Violation) -> Text {
+  match violation {
+    :missing_need(id, need) => "{catalog.name(id)} needs {catalog.name(need)}"
+    :conflict(id, other) => "{catalog.name(id)} conflicts with {catalog.name(other)}"
+    :superseded(id, newer) => "{catalog.name(id)} is superseded by {catalog.name(newer)}"
+    :unlisted_combination(matrix, combination) =>
+      "matrix {catalog.matrices[matrix].name} doesn't allow {set_text(catalog, combination)}"
+  }
+}
+
+fn set_text(catalog: Catalog, set: PatchSet) -> Text {
+  "[{set.ids.map(id => catalog.name(id)).join(", ")}]"
+}
