@@ -3,9 +3,44 @@ import ./catalog { Catalog }
 import ./machine { Machine, Refusal, Step }
 import ./patch_set { PatchSet }
 import ./support { Scope, Violation }
+import ./timetable { Timetable }
 
-pub type Blockage = wanted_unsupported(Violation) | dead_end(DeadEnd)
+pub type Blockage = wanted_unsupported(Violation) | out_of_reach(OutOfReach) | dead_end(DeadEnd)
 
+// A wanted patch can never be installed, because of needs and withdrawals alone.
+pub data OutOfReach {
+  // Why not, for that patch and then for all that could have met its need, and so on.
+  refused: List<(Step, Refusal)>,
+  // There would be a plan if these weren't withdrawn. It's empty if no such plan was found.
+  withdrawn: PatchSet,
+}
+
+// The timetable has to lack a wanted patch.
+pub fn OutOfReach.new(
+  catalog: Catalog,
+  wanted: PatchSet,
+  timetable: Timetable,
+  withdrawn: PatchSet,
+) -> OutOfReach {
+  in_reach = PatchSet.of(timetable.keys())
+  var lacking = Set.of(wanted.difference(in_reach).ids[..1]), refused = List<(Step, Refusal)>()
+  while refused.size < lacking.size {
+    id = copy lacking.key_at(refused.size)
+    if catalog.patch(id).is_withdrawn {
+      refused.push((:install(id), :withdrawn))
+      continue
+    }
+
+    need = support.unmet_need(catalog, :whole, in_reach, id) else panic("it would be in reach")
+    refused.push((:install(id), :needs_first(need)))
+    lacking.add(need)
+    lacking.extend(catalog.patch(need).replaced_by.ids)
+  }
+
+  OutOfReach { refused, withdrawn }
+}
+
+// A search of some patches ran out of states.
 pub data DeadEnd {
   // The rules among these patches are enough to block the way, whatever is done with the others.
   patches: PatchSet,
@@ -15,11 +50,10 @@ pub data DeadEnd {
   refused: List<(Step, Refusal)>,
   // Why the machine is unsupported at the start, if it is.
   start_violation: Violation?,
-  // There would be a plan if these weren't withdrawn. It's empty if no such plan was found.
+  // As for OutOfReach.
   withdrawn: PatchSet,
 }
 
-// Describes a search of these patches that ran out of states.
 pub fn DeadEnd.new(
   catalog: Catalog,
   start: Machine,

@@ -18,27 +18,39 @@ test "a wanted set that's unsupported is reported as such" {
     == :wanted_unsupported(:missing_need(catalog.find("b"), catalog.find("a")))
 }
 
-test "a dead end names just the patches at fault, and traces a need to its withdrawal" {
-  catalog = catalog_of([
-    "v1",
-    "v2 supersedes=v1 withdrawn",
-    "v3 supersedes=v2 needs=v2",
-    "app needs=v3",
-    "other withdrawn",
-  ])
-  v2 = catalog.find("v2")
-  expect dead_end_of(catalog, "v1", "v3 app") == DeadEnd {
-    patches: set_of(catalog, "v2 v3"),
-    nearest: machine_of(catalog, "", ""),
-    refused: [(:install(catalog.find("v3")), :needs_first(v2)), (:install(v2), :withdrawn)],
+test "a patch that's out of reach is traced through each form of its need" {
+  catalog =
+    catalog_of(["app needs=v1", "v1 withdrawn", "v2 supersedes=v1 needs=v1", "other withdrawn"])
+  v1 = catalog.find("v1")
+  expect blockage_of(catalog, "", "app v2") == :out_of_reach(OutOfReach {
+    refused: [
+      (:install(catalog.find("app")), :needs_first(v1)),
+      (:install(v1), :withdrawn),
+      (:install(catalog.find("v2")), :needs_first(v1)),
+    ],
+    withdrawn: set_of(catalog, "v1"),
+  })
+}
+
+test "a dead end names just the patches at fault, and traces a need to its cause" {
+  catalog =
+    catalog_of(["keep withdrawn", "v1 conflicts=keep", "v2 supersedes=v1 needs=v1", "app needs=v2"])
+  (keep, v1) = (catalog.find("keep"), catalog.find("v1"))
+  expect dead_end_of(catalog, "keep", "keep v2 app") == DeadEnd {
+    patches: set_of(catalog, "keep v1 v2"),
+    nearest: machine_of(catalog, "keep", "keep"),
+    refused: [
+      (:install(catalog.find("v2")), :needs_first(v1)),
+      (:install(v1), :unsupported_now(:conflict(v1, keep))),
+    ],
     start_violation: none,
-    withdrawn: set_of(catalog, "v2"),
+    withdrawn: set_of(catalog, "keep"),
   }
 }
 
 test "a withdrawal isn't blamed if the way is blocked without it" {
   catalog = catalog_of(["a needs=b withdrawn", "b needs=a"])
-  expect dead_end_of(catalog, "", "a b").withdrawn == PatchSet.empty()
+  expect blockage_of(catalog, "", "a b") is :out_of_reach(why) and why.withdrawn == PatchSet.empty()
 }
 
 test "a machine that's unsupported at the start is told so" {
@@ -47,21 +59,26 @@ test "a machine that's unsupported at the start is told so" {
     == :conflict(catalog.find("b"), catalog.find("a"))
 }
 
-test "a dead end gives a reason, and the withdrawals that it blames are at fault" (seed: u64) {
+test "a block has a reason, and the withdrawals that it blames are at fault" (seed: u64) {
   for size in 2..=6 {
     var world = World.random(seed, size)
     catalog = world.catalog()
-    found = plan(catalog, world.machine(catalog), world.set(catalog, world.wanted))
-    :blocked(:dead_end(dead_end)) = found else continue
+    wanted = world.set(catalog, world.wanted)
+    withdrawn = match plan(catalog, world.machine(catalog), wanted) {
+      :blocked(:out_of_reach(why)) => {
+        expect why.refused[0].0 is :install(id) and wanted.has(id)
+        why.withdrawn
+      }
+      :blocked(:dead_end(why)) => {
+        direct = direct_steps(why.nearest, wanted.intersection(why.patches))
+        expect not direct.is_empty()
+        expect direct.all(step => why.refused.any(refused => refused.0 == step))
+        why.withdrawn
+      }
+      else => continue
+    }
 
-    direct = direct_steps(
-      dead_end.nearest,
-      world.set(catalog, world.wanted).intersection(dead_end.patches),
-    )
-    expect not direct.is_empty()
-    expect direct.all(step => dead_end.refused.any(refused => refused.0 == step))
-
-    blamed = dead_end.withdrawn.ids.map(id => Int(id))
+    blamed = withdrawn.ids.map(id => Int(id))
     for at in 0..size {
       if blamed.is_empty() or blamed.has(at) { world.patches[at].withdrawn = false }
     }

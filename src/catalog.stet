@@ -128,6 +128,12 @@ pub fn Catalog.find_all(self, names: [Name]) -> PatchSet {
   PatchSet.of(names.map(name => @find(name)))
 }
 
+pub fn Catalog.ids(self) -> List<PatchId> {
+  claim every id: PatchId { result.has(id) == (0 <= Int(id) < @patches.size) }
+
+  List.filled_by(@patches.size, at => PatchId(at))
+}
+
 // The id has to come from this catalog.
 pub fn Catalog.patch(self, id: PatchId) -> read Patch { @patches[Int(id)] }
 

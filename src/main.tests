@@ -51,9 +51,7 @@ test "picks up with a reboot pending" with scenarios {
 
 test "explains a block, and prints no steps" with scenarios {
   why = """
-    There is no path.
-    The way is blocked among these patches: [tls-2, tls-3].
-    The nearest that they can get to what's wanted is [], and from there:
+    There is no path. A wanted patch can never be installed:
       can't install tls-3: it needs tls-2 installed and in effect first
       can't install tls-2: it's withdrawn
     There would be a path but for the withdrawal of [tls-2].
@@ -69,7 +67,9 @@ test "giving up is told apart from a block" with scenarios {
     To search for longer, raise --max-tries from 1.
     """
   with_tool(() => {
-    expect run_command("catalog {each("upgrade", "blocked")} --max-tries 1")
+    write_file("hard", `{"installed": ["kernel-2", "raid-2"], "wanted": ["kernel-2", "raid-1"]}`)
+    expect run_command("catalog hard").stderr.starts_with("There is no path.")
+    expect run_command("catalog hard --max-tries 1")
       == CommandResult { exit_code: 3, stderr: why + "\n" }
   })
 }

@@ -3,13 +3,14 @@
 // One search of all the patches would founder on a few dozen. So they're searched in small groups,
 // each of which gives a lower bound on the reboots, and the groups' routes are then interleaved. If
 // that can be done within the highest bound, no plan is better. If not, a group grows.
-import ./blockage { Blockage, DeadEnd }
+import ./blockage { Blockage, DeadEnd, OutOfReach }
 import ./catalog { Catalog }
 import ./interleave { Group, interleave }
 import ./machine { Machine, Step, count_reboots }
 import ./meaning { after_all, is_plan, is_supported, is_withdrawn, reboots_in }
 import ./patch_set { PatchSet }
 import ./search { Budget, search }
+import ./timetable { reboots_for, timetable_for }
 import ./verify { takes_at_least }
 
 pub const default_max_tries = 5_000_000
@@ -51,7 +52,18 @@ pub fn plan(
     return :blocked(:wanted_unsupported(violation))
   }
 
-  var groups = List<Group>(), min_reboots = 0, budget = Budget { tries_left: max_tries }
+  timetable = timetable_for(catalog, start)
+  soonest = reboots_for(timetable, wanted)
+  if not verify.timetable_shows_bound(catalog, start, wanted, timetable, soonest) {
+    panic("the timetable is too late")
+  }
+
+  var min_reboots = soonest else {
+    withdrawn = withdrawn_in_the_way(catalog, start, wanted, max_tries)
+    return :blocked(:out_of_reach(OutOfReach(catalog, wanted, timetable, withdrawn)))
+  }
+
+  var groups = List<Group>(), budget = Budget { tries_left: max_tries }
   loop {
     invariant takes_at_least(catalog, start.state(), wanted.ids, min_reboots)
 
@@ -102,7 +114,7 @@ fn confirm_bound(
 ) {
   claim takes_at_least(catalog, start.state(), wanted.ids, bound)
 
-  if not verify.shows_bound(catalog, start, wanted, patches, reached, bound) {
+  if not verify.search_shows_bound(catalog, start, wanted, patches, reached, bound) {
     panic("the search skipped a state")
   }
 }

@@ -20,6 +20,8 @@ pub fn blockage_text(catalog: Catalog, blockage: Blockage) -> Text {
   match blockage {
     :wanted_unsupported(violation) =>
       "There is no path. The wanted set is unsupported: {violation_text(catalog, violation)}."
+    :out_of_reach(why) => "There is no path. A wanted patch can never be installed:"
+      + obstacles_text(catalog, why.refused, why.withdrawn)
     :dead_end(dead_end) => dead_end_text(catalog, dead_end)
   }
 }
@@ -34,16 +36,20 @@ fn dead_end_text(catalog: Catalog, dead_end: DeadEnd) -> Text {
   lines.push("The way is blocked among these patches: {set_text(catalog, dead_end.patches)}.")
   nearest = set_text(catalog, dead_end.nearest.installed)
   lines.push("The nearest that they can get to what's wanted is {nearest}, and from there:")
-  for (step, refusal) in dead_end.refused {
-    lines.push("  can't {step_text(catalog, step)}: {refusal_text(catalog, refusal)}")
+  lines.join("\n") + obstacles_text(catalog, dead_end.refused, dead_end.withdrawn)
+}
+
+fn obstacles_text(catalog: Catalog, refused: [(Step, Refusal)], withdrawn: PatchSet) -> Text {
+  var text = ""
+  for (step, refusal) in refused {
+    text += "\n  can't {step_text(catalog, step)}: {refusal_text(catalog, refusal)}"
   }
 
-  if not dead_end.withdrawn.ids.is_empty() {
-    withdrawn = set_text(catalog, dead_end.withdrawn)
-    lines.push("There would be a path but for the withdrawal of {withdrawn}.")
+  if not withdrawn.ids.is_empty() {
+    text += "\nThere would be a path but for the withdrawal of {set_text(catalog, withdrawn)}."
   }
 
-  lines.join("\n")
+  text
 }
 
 fn step_text(catalog: Catalog, step: Step) -> Text {

@@ -30,9 +30,7 @@ test "each way for the wanted set to be unsupported" {
 test "a withdrawn stepping stone" {
   lines = ["v1", "v2 supersedes=v1 withdrawn", "v3 supersedes=v2 needs=v2"]
   expect explanation(lines, "v1", "v3") == """
-    There is no path.
-    The way is blocked among these patches: [v2, v3].
-    The nearest that they can get to what's wanted is [], and from there:
+    There is no path. A wanted patch can never be installed:
       can't install v3: it needs v2 installed and in effect first
       can't install v2: it's withdrawn
     There would be a path but for the withdrawal of [v2].

@@ -1,11 +1,12 @@
 // Checks what the searches come up with. These checks are proved, so the searches needn't be.
-part proofs/verify
+part proofs/search, proofs/timetable
 
 import ./catalog { Catalog }
 import ./machine { Machine, Step, is_allowed_in, is_same, steps_on }
 import ./meaning { State, after, after_all, is_allowed, reboots_in }
 import ./patch_set { PatchId, PatchSet }
 import ./support { Scope, Violation }
+import ./timetable { Timetable }
 
 // Replays the steps, under all of the catalog's rules.
 pub fn is_plan(catalog: Catalog, start: Machine, wanted: PatchSet, steps: [Step]) -> Bool {
@@ -52,7 +53,7 @@ pub spec fn is_below(reboots: Int, bound: Int?) -> Bool {
 // Leave the steps on other patches out of any plan, and it's a route for these patches with as many
 // reboots. So it's enough that the states below the bound have the start, lack the goal, and can't
 // be left without reaching the bound.
-pub fn shows_bound(
+pub fn search_shows_bound(
   catalog: Catalog,
   start: Machine,
   wanted: PatchSet,
@@ -94,4 +95,52 @@ fn has_every_next(
   }
 
   true
+}
+
+// Checks that a timetable shows a bound: it promises no patch later than that patch could really be
+// in effect, and it has a wanted patch at the bound.
+pub fn timetable_shows_bound(
+  catalog: Catalog,
+  start: Machine,
+  wanted: PatchSet,
+  timetable: Timetable,
+  bound: Int?,
+) -> Bool {
+  claim if result { takes_at_least(catalog, start.state(), wanted.ids, bound) }
+
+  if bound == 0 { return true }
+  last = wanted.ids.first_where(id => timetable.get(id) == bound) else return false
+  if not start.running.ids.all(id => is_due(timetable, id, 0)) { return false }
+  if not start.installed.ids.all(id => is_due(timetable, id, 1)) { return false }
+  if not catalog.ids().all(id => is_due_in_time(catalog, timetable, id)) { return false }
+
+  proof no_plan_is_early(catalog, start.state(), wanted.ids, timetable, last)
+  true
+}
+
+fn is_due(timetable: Timetable, id: PatchId, reboots: Int) -> Bool {
+  claim result == due_by(timetable, id, reboots)
+
+  timetable.get(id) is some(due) and due <= reboots
+}
+
+// The timetable has the patch as soon as it has the patch's needs, or at the reboot after that.
+fn is_due_in_time(catalog: Catalog, timetable: Timetable, id: PatchId) -> Bool {
+  claim if result { follows_needs(catalog, timetable, id) }
+
+  patch = catalog.patch(id)
+  delay = if patch.needs_reboot { 1 } else { 0 }
+  if patch.is_withdrawn or is_due(timetable, id, delay) { return true }
+
+  due = timetable.get(id)
+  patch.needs.any(need => {
+    comes_no_sooner(timetable, need, delay, due)
+      and catalog.patch(need).replaced_by.ids
+        .all(newer => { comes_no_sooner(timetable, newer, delay, due) })
+  })
+}
+
+fn comes_no_sooner(timetable: Timetable, need: PatchId, delay: Int, due: Int?) -> Bool {
+  need_due = timetable.get(need) else return true
+  due is some(limit) and need_due + delay >= limit
 }

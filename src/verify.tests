@@ -1,5 +1,6 @@
 import ./helpers { catalog_of, machine_of, set_of, steps_of }
 import ./search { Budget, search }
+import ./timetable { timetable_for }
 
 fn chain() -> Catalog {
   catalog_of(["a reboot", "b needs=a reboot", "c", "d supersedes=c"])
@@ -24,7 +25,7 @@ fn shows(names: Str, bound: Int?, dropped: Int? = none) -> Bool {
   var budget = Budget { tries_left: 9999 }
   var reached = search(catalog, patches, start, wanted, edit budget).reached
   if dropped is some(at) { reached.swap_remove(copy reached.key_at(at)) }
-  shows_bound(catalog, start, wanted, patches, reached, bound)
+  search_shows_bound(catalog, start, wanted, patches, reached, bound)
 }
 
 test "a search shows its own bound, and no higher one" {
@@ -36,4 +37,19 @@ test "a search that missed a state shows nothing" { expect not shows("a b", 2, e
 
 test "nor does one that left out a superseding patch" {
   expect not shows("a c", 1) and shows("a c d", 1)
+}
+
+test "a timetable shows its own bound, but not if it's late or lacks a patch" {
+  catalog = chain()
+  start = machine_of(catalog, "", "")
+  wanted = set_of(catalog, "a b")
+  var timetable = timetable_for(catalog, start)
+  expect timetable_shows_bound(catalog, start, wanted, timetable, 2)
+  expect not timetable_shows_bound(catalog, start, wanted, timetable, 3)
+
+  id = catalog.find(each("a", "b"))
+  timetable[id] = 3
+  expect not timetable_shows_bound(catalog, start, wanted, timetable, 3)
+  timetable.swap_remove(id)
+  expect not timetable_shows_bound(catalog, start, wanted, timetable, none)
 }

@@ -1,4 +1,4 @@
-// Why the checks in verify.stet are enough.
+// Why a replay shows that a plan is valid, and why a search of some patches gives a lower bound.
 part of verify
 
 // With the whole catalog in scope, the code's rules are the spec's.

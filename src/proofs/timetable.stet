@@ -1,0 +1,106 @@
+// Why a timetable that passes its check gives a lower bound.
+part of verify
+
+spec fn due_by(timetable: Timetable, id: PatchId, reboots: Int) -> Bool {
+  timetable.get(id) is some(due) and due <= reboots
+}
+
+spec fn delay_of(catalog: Catalog, id: PatchId) -> Int {
+  if meaning.needs_reboot(catalog, id) { 1 } else { 0 }
+}
+
+// The need is late enough, in any form, to account for when the patch is due.
+spec fn holds_back(catalog: Catalog, timetable: Timetable, id: PatchId, need: PatchId) -> Bool {
+  every form: PatchId {
+    if (form == need or meaning.supersedes(catalog, form, need))
+        and timetable.get(form) is some(due) {
+      due_by(timetable, id, due + delay_of(catalog, id))
+    }
+  }
+}
+
+spec fn follows_needs(catalog: Catalog, timetable: Timetable, id: PatchId) -> Bool {
+  meaning.is_withdrawn(catalog, id)
+    or due_by(timetable, id, delay_of(catalog, id))
+    or any need: PatchId {
+      meaning.needs(catalog, id, need) and holds_back(catalog, timetable, id, need)
+    }
+}
+
+spec fn all_follow_needs(catalog: Catalog, timetable: Timetable) -> Bool {
+  every id: PatchId {
+    if meaning.is_listed(catalog, id) { follows_needs(catalog, timetable, id) }
+  }
+}
+
+spec fn is_not_early(timetable: Timetable, state: State, reboots: Int) -> Bool {
+  (every id in state.running { due_by(timetable, id, reboots) })
+    and every id in state.installed { due_by(timetable, id, reboots + 1) }
+}
+
+proof fn step_is_not_early(
+  catalog: Catalog,
+  timetable: Timetable,
+  state: State,
+  reboots: Int,
+  step: Step,
+) {
+  require all_follow_needs(catalog, timetable), is_not_early(timetable, state, reboots)
+  require is_allowed(catalog, state, step), reboots >= 0
+  claim is_not_early(timetable, after(catalog, state, step), reboots + cost(step))
+
+  if step is :install(id) {
+    prove after(catalog, state, step).installed.has(id)
+    prove follows_needs(catalog, timetable, id)
+    prove due_by(timetable, id, reboots + delay_of(catalog, id))
+  }
+}
+
+proof fn steps_are_not_early(
+  catalog: Catalog,
+  timetable: Timetable,
+  start: State,
+  steps: [Step],
+  count: Int,
+) {
+  require all_follow_needs(catalog, timetable), is_not_early(timetable, start, 0)
+  require 0 <= count <= steps.size
+  require every at in 0..steps.size {
+    is_allowed(catalog, after_all(catalog, start, steps[..at]), steps[at])
+  }
+
+  claim is_not_early(
+    timetable,
+    after_all(catalog, start, steps[..count]),
+    reboots_in(steps[..count]),
+  )
+  decreases count
+
+  if count > 0 {
+    before = steps[..count - 1]
+    step = steps[count - 1]
+    prove reboots_in(steps[..count]) == reboots_in(before) + cost(step)
+    steps_are_not_early(catalog, timetable, start, steps, count - 1)
+    state = after_all(catalog, start, before)
+    step_is_not_early(catalog, timetable, state, reboots_in(before), step)
+    prove after_all(catalog, start, steps[..count]) == after(catalog, state, step)
+  }
+}
+
+proof fn no_plan_is_early(
+  catalog: Catalog,
+  start: State,
+  wanted: [PatchId],
+  timetable: Timetable,
+  last: PatchId,
+) {
+  require all_follow_needs(catalog, timetable), is_not_early(timetable, start, 0), wanted.has(last)
+  claim takes_at_least(catalog, start, wanted, timetable.get(last))
+
+  prove every steps: List<Step> {
+    if meaning.is_plan(catalog, start, wanted, steps) { due_by(timetable, last, reboots_in(steps)) }
+  } by {
+    steps_are_not_early(catalog, timetable, start, steps, steps.size)
+    prove after_all(catalog, start, steps).running.has(last)
+  }
+}
