@@ -134,6 +134,11 @@ pub fn Catalog.ids(self) -> List<PatchId> {
   List.filled_by(@patches.size, at => PatchId(at))
 }
 
+// Returns these patches and all that supersede them. No step on any other patch can change those.
+pub fn Catalog.with_superseders(self, ids: [PatchId]) -> PatchSet {
+  PatchSet.of(ids + ids.flat_map(id => copy @patch(id).replaced_by.ids))
+}
+
 // The id has to come from this catalog.
 pub fn Catalog.patch(self, id: PatchId) -> read Patch { @patches[Int(id)] }
 

@@ -4,8 +4,9 @@
 // says which group has to be searched again, and with which patches added. Groups only grow, so at
 // worst one of them comes to hold the whole catalog, and its route is the plan.
 import ./catalog { Catalog }
-import ./machine { Machine, Refusal, Step }
+import ./machine { Machine, Step }
 import ./patch_set { PatchId, PatchSet }
+import ./walk { Walk }
 
 // With each of its patches, a group has all that supersede it, so no step on another patch changes
 // them. Groups may overlap, but none may lie within another.
@@ -28,9 +29,9 @@ pub fn interleave(
     run.go_until_stuck()
   }
 
-  if run.machine.has_arrived(wanted) { return :plan(run.steps) }
+  if run.walk.machine.has_arrived(wanted) { return :plan(run.walk.steps) }
 
-  astray = patches_astray(run.machine, wanted)
+  astray = patches_astray(run.walk.machine, wanted)
   for at, group in groups {
     if run.next_step(at) is not none or group.patches.first_shared(astray) is not none {
       return :search_next([run.widened(run.cause_of_delay(at))])
@@ -50,20 +51,14 @@ fn patches_astray(machine: Machine, wanted: PatchSet) -> PatchSet {
 fn new_groups(catalog: Catalog, astray: PatchSet, wanted: PatchSet) -> List<PatchSet> {
   arriving = astray.intersection(wanted)
   leads = astray.filter(id => catalog.patch(id).replaced_by.first_shared(arriving) is none)
-  leads.ids.map(id => with_superseders(catalog, [id]))
-}
-
-fn with_superseders(catalog: Catalog, ids: [PatchId]) -> PatchSet {
-  PatchSet.of(ids + ids.flat_map(id => copy catalog.patch(id).replaced_by.ids))
+  leads.ids.map(id => catalog.with_superseders([id]))
 }
 
 // An attempt to follow every group's route on the whole machine. Groups go by their positions.
 type Run {
-  catalog: read Catalog,
+  walk: Walk,
   groups: [Group],
   groups_with: Map<PatchId, List<Size>>,
-  machine: Machine,
-  steps: List<Step>,
   // How far each group has got along its route.
   progress: List<Size>,
   // The patches outside each group that last made it miss a reboot or stop short, if any did.
@@ -77,11 +72,9 @@ fn Run.new(catalog: Catalog, start: Machine, groups: [Group]) -> Run {
   }
 
   Run {
-    catalog,
+    walk: Walk(catalog, start),
     groups,
     groups_with,
-    machine: start,
-    steps: [],
     progress: List.filled(groups.size, Size(0)),
     delayed_by: List.filled(groups.size, PatchSet.empty()),
   }
@@ -93,8 +86,8 @@ fn Run.next_step(self, group: Size) -> Step? { @groups[group].route.get(@progres
 // to use the states that another only passes through.
 fn Run.go_until_stuck(edit self) {
   loop {
-    steps_before = @steps.size
-    var held = List<(Size, List<PatchId>)>()
+    steps_before = @walk.steps.size
+    var held = List<(Size, PatchSet)>()
     for group in 0..@groups.size {
       step = @next_step(group) else continue
       if step is :install(id) | :remove(id) and @take_together(id, step) is some(culprits) {
@@ -102,7 +95,7 @@ fn Run.go_until_stuck(edit self) {
       }
     }
 
-    if @steps.size == steps_before {
+    if @walk.steps.size == steps_before {
       for (group, culprits) in held { @note_delay(group, culprits) }
       return
     }
@@ -111,13 +104,12 @@ fn Run.go_until_stuck(edit self) {
 
 // Takes a step on a patch once all the groups with that patch are ready for it, so that none is led
 // off its route. If it can't, it returns the patches that stand in the way.
-fn Run.take_together(edit self, id: PatchId, step: Step) -> List<PatchId>? {
+fn Run.take_together(edit self, id: PatchId, step: Step) -> PatchSet? {
   if @groups_with[id].first_where(group => @next_step(group) != step) is some(unready) {
-    return @groups[unready].patches.ids
+    return @groups[unready].patches
   }
 
-  @machine = @machine.take_step(@catalog, :whole, step) catch refusal { return @culprits(refusal) }
-  @steps.push(step)
+  if @walk.try_step(step) is some(culprits) { return culprits }
   for group in @groups_with[id] { @progress[group] += 1 }
   none
 }
@@ -125,32 +117,19 @@ fn Run.take_together(edit self, id: PatchId, step: Step) -> List<PatchId>? {
 // Returns false if the reboot is refused, which takes a machine that was unsupported at the start.
 fn Run.reboot(edit self) -> Bool {
   ready = List.filled_by(@groups.size, at => Size(at)).filter(at => @next_step(at) == :reboot)
-  @machine = @machine.take_step(@catalog, :whole, :reboot) catch refusal {
-    for group in ready { @note_delay(group, @culprits(refusal)) }
+  if @walk.try_step(:reboot) is some(culprits) {
+    for group in ready { @note_delay(group, culprits) }
     return false
   }
 
-  @steps.push(:reboot)
   for group in ready { @progress[group] += 1 }
   true
 }
 
-// Returns the patches that the broken rule names.
-fn Run.culprits(self, refusal: Refusal) -> List<PatchId> {
-  match refusal {
-    :needs_first(need) => [need]
-    :unsupported_now(violation) | :unsupported_at_boot(violation) => match violation {
-      :missing_need(id, other) | :conflict(id, other) | :superseded(id, other) => [id, other]
-      :unlisted_combination(matrix, _) => @catalog.matrices[matrix].patches.ids
-    }
-    :already_installed | :not_installed | :withdrawn => panic("a group's search rules these out")
-  }
-}
-
 // A group that has missed a reboot may then trip over its own patches. The earlier delay is kept,
 // since that's the cause.
-fn Run.note_delay(edit self, group: Size, culprits: [PatchId]) {
-  outside = with_superseders(@catalog, culprits).difference(@groups[group].patches)
+fn Run.note_delay(edit self, group: Size, culprits: PatchSet) {
+  outside = culprits.difference(@groups[group].patches)
   if not outside.ids.is_empty() { @delayed_by[group] = outside }
 }
 

@@ -32,7 +32,7 @@ pub fn Machine.has_arrived(self, wanted: PatchSet) -> Bool {
 
 // Returns the machine as a check of just these patches sees it.
 pub fn Machine.limited_to(self, patches: PatchSet) -> Machine {
-  Machine { installed: @installed.intersection(patches), running: @running.intersection(patches) }
+  Machine { installed: patches.intersection(@installed), running: patches.intersection(@running) }
 }
 
 // Returns every step that could change one of these patches.
