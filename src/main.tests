@@ -20,9 +20,9 @@ fn refused(message: Str) -> CommandResult {
 
 test "prints a plan" with scenarios {
   plan = """
-    install kernel-2
     remove old-agent
     install firmware
+    install kernel-2
     reboot
     install raid-2
     install kernel-3

@@ -1,11 +1,15 @@
 // Plans how a machine gets from its installed patches to a wanted set. This is the library's entry.
 //
-// One search of all the patches would founder on a few dozen. So they're searched in small groups,
-// each of which gives a lower bound on the reboots, and the groups' routes are then interleaved. If
-// that can be done within the highest bound, no plan is better. If not, a group grows.
+// It raises a lower bound on the reboots until it has a plan that meets it. The first bound comes
+// from a timetable of needs, and the first plan from heading straight for the wanted set.
+//
+// If those differ, it searches. One search of all the patches would founder on a few dozen, so
+// they're searched in small groups, each of which gives a bound too. If the groups' routes can be
+// interleaved within the highest bound, that's the plan. If not, a group grows.
 import ./blockage { Blockage, DeadEnd, OutOfReach }
 import ./catalog { Catalog }
-import ./interleave { Group, interleave }
+import ./direct { direct_plan }
+import ./interleave { Group, Woven, interleave }
 import ./machine { Machine, Step, count_reboots }
 import ./meaning { after_all, is_plan, is_supported, is_withdrawn, reboots_in }
 import ./patch_set { PatchSet }
@@ -63,11 +67,18 @@ pub fn plan(
     return :blocked(:out_of_reach(OutOfReach(catalog, wanted, timetable, withdrawn)))
   }
 
+  direct = direct_plan(catalog, start, wanted)
   var groups = List<Group>(), budget = Budget { tries_left: max_tries }
   loop {
     invariant takes_at_least(catalog, start.state(), wanted.ids, min_reboots)
 
-    next_groups = match interleave(catalog, start, wanted, groups, min_reboots) {
+    woven = if direct is some(steps) and count_reboots(steps) <= min_reboots {
+      Woven.plan(copy steps)
+    } else {
+      interleave(catalog, start, wanted, groups, min_reboots)
+    }
+
+    next_groups = match woven {
       :search_next(sets) => sets
       :plan(steps) => {
         if not verify.is_plan(catalog, start, wanted, steps) { panic("the plan breaks a rule") }

@@ -29,7 +29,8 @@ expect_text err 'but for the withdrawal of [tls-2]'
 expect_exit 2 "$PROGRAM" "$examples/catalog.json" missing
 expect_text err 'no such file or folder'
 
-expect_exit 3 "$PROGRAM" "$examples/catalog.json" "$examples/upgrade.json" --max-tries 1
+echo '{"installed": ["kernel-2", "raid-2"], "wanted": ["kernel-2", "raid-1"]}' > hard.json
+expect_exit 3 "$PROGRAM" "$examples/catalog.json" hard.json --max-tries 1
 expect_text err 'gave up'
 
 expect_exit 0 "$PROGRAM" --help

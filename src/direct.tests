@@ -1,0 +1,40 @@
+import ./helpers { catalog_of, machine_of, set_of, steps_of }
+import ./model { World }
+
+fn expect_direct(lines: [Str], installed: Str, wanted: Str, steps: Str?) {
+  catalog = catalog_of(lines)
+  expect direct_plan(catalog, machine_of(catalog, installed, installed), set_of(catalog, wanted))
+    == steps.map(text => steps_of(catalog, text))
+}
+
+test "a stepping stone is used only if something needs it" {
+  lines: List<Str> = ["base reboot", "v1", "v2 supersedes=v1"]
+  expect_direct(lines + ["v3 supersedes=v2 needs=base"], "v1", "base v3", "+base reboot +v3")
+  expect_direct(lines + ["v3 supersedes=v2 needs=v2"], "v1", "v3", "+v2 +v3")
+}
+
+test "or if a support matrix calls for it" {
+  lines: List<Str> = ["base reboot", "v1", "v2 supersedes=v1", "v3 supersedes=v2 needs=base"]
+  expect_direct(lines + ["matrix v1 v2 v3: v1 | v2 | v3"], "v1", "base v3", "+base reboot +v3")
+
+  matrix = "matrix base v1 v2 v3: v1 | v2 | base v2 | base v3"
+  expect_direct(lines + [matrix], "v1", "base v3", "+v2 +base reboot +v3")
+}
+
+test "a detour isn't found" {
+  expect_direct(
+    ["a", "b", "shim", "matrix a b shim: a | a shim | shim | b shim | b"],
+    "a",
+    "b",
+    none,
+  )
+}
+
+test "what's found is a plan" (seed: u64) {
+  for size in 2..=9 {
+    world = World.random(seed, size)
+    catalog = world.catalog()
+    found = direct_plan(catalog, world.machine(catalog), world.set(catalog, world.wanted))
+    if found is some(steps) and world.supports(world.wanted) { expect world.accepts(steps) }
+  }
+}
