@@ -1,5 +1,5 @@
-// Tries the obvious way, with no search: do whatever leads toward the wanted set, and reboot when
-// nothing more can be done. That solves most real upgrades, however many patches they have.
+// The obvious way, with no search: take whatever step leads toward the wanted set. That's enough
+// for most patches of a real upgrade, however many there are.
 import ./catalog { Catalog }
 import ./machine { Machine, Step }
 import ./patch_set { PatchId, PatchSet }
@@ -7,39 +7,48 @@ import ./support { Scope }
 import ./verify
 import ./walk { Walk }
 
-// The plan needn't have the fewest reboots, and none doesn't mean that there's no plan.
-pub fn direct_plan(catalog: Catalog, start: Machine, wanted: PatchSet) -> List<Step>? {
-  // A stepping stone is a patch that a wanted one will replace. The newest are tried first.
+pub type Direct {
+  catalog: read Catalog,
+  wanted: read PatchSet,
+  // These patches are left alone, since a search has found their steps.
+  reserved: PatchSet,
+  // A stepping stone is a patch that a wanted one will replace. The newest come first.
+  stones: List<PatchId>,
+}
+
+pub fn Direct.new(catalog: Catalog, wanted: PatchSet, take reserved: PatchSet) -> Direct {
   stones = catalog.ids()
-    .filter(id => is_superseded_in(catalog, wanted, id))
+    .filter(id => is_superseded_in(catalog, wanted, id) and not reserved.has(id))
     .sorted_by(id => catalog.patch(id).replaced_by.ids.size)
+  Direct { catalog, wanted, reserved, stones }
+}
 
-  var walk = Walk(catalog, start)
-  while not walk.machine.has_arrived(wanted) {
-    steps_before = walk.steps.size
-    for id in walk.machine.installed.difference(wanted).ids.reversed() {
-      if not is_superseded_in(catalog, wanted, id) { _ = walk.try_step(:remove(id)) }
-    }
-
-    for id in wanted.difference(walk.machine.installed).ids { _ = walk.try_step(:install(id)) }
-    if walk.steps.size > steps_before { continue }
-
-    for id in stones {
-      if not is_superseded_in(catalog, walk.machine.installed, id) {
-        _ = walk.try_step(:install(id))
-      }
-    }
-
-    if walk.steps.size > steps_before { continue }
-
-    is_pending = walk.machine.installed != walk.machine.running
-    if not is_pending or walk.try_step(:reboot) is not none { return none }
+// Tries once to remove each patch that's in excess, and to install each that's missing.
+pub fn Direct.try_wanted(self, edit walk: Walk) {
+  // Patches tend to be listed after those that they need, so removals go from the end.
+  excess = walk.machine.installed.difference(@wanted).difference(@reserved)
+  for _, id in reverse excess.ids {
+    if not is_superseded_in(@catalog, @wanted, id) { _ = walk.try_step(:remove(id)) }
   }
 
+  missing = @wanted.difference(walk.machine.installed).difference(@reserved)
+  for id in missing.ids { _ = walk.try_step(:install(id)) }
+}
+
+pub fn Direct.try_stones(self, edit walk: Walk) {
+  for id in @stones {
+    if not is_superseded_in(@catalog, walk.machine.installed, id) {
+      _ = walk.try_step(:install(id))
+    }
+  }
+}
+
+// Returns the plan without the stones that turned out to be of no use.
+pub fn Direct.tidy(self, start: Machine, plan: [Step]) -> List<Step> {
   // What's spare is only an estimate, so the longer plan stands if the shorter one breaks a rule.
-  shorter = without_spare_stones(catalog, start, wanted, walk.steps)
-  is_sound = shorter.size == walk.steps.size or verify.is_plan(catalog, start, wanted, shorter)
-  if is_sound { shorter } else { walk.steps }
+  shorter = @without_spare_stones(start, plan)
+  is_sound = shorter.size == plan.size or verify.is_plan(@catalog, start, @wanted, shorter)
+  if is_sound { shorter } else { copy plan }
 }
 
 fn is_superseded_in(catalog: Catalog, set: PatchSet, id: PatchId) -> Bool {
@@ -47,27 +56,22 @@ fn is_superseded_in(catalog: Catalog, set: PatchSet, id: PatchId) -> Bool {
 }
 
 // Leaves out each stone that no later install needs, and that no support matrix calls for.
-fn without_spare_stones(
-  catalog: Catalog,
-  start: Machine,
-  wanted: PatchSet,
-  steps: [Step],
-) -> List<Step> {
+fn Direct.without_spare_stones(self, start: Machine, steps: [Step]) -> List<Step> {
   var positions = Map<PatchId, Int>()
   for at, step in steps {
     if step is :install(id) { positions[id] = at }
   }
 
-  var kept = copy steps, needed = Set.of(wanted.ids)
+  var kept = copy steps, needed = Set.of(@wanted.ids + @reserved.ids)
   for at, step in reverse steps {
     :install(id) = step else continue
-    if not needed.has(id) and matrices_allow_skipping(catalog, start, kept, id) {
+    if not needed.has(id) and matrices_allow_skipping(@catalog, start, kept, id) {
       _ = kept.remove(at)
       continue
     }
 
-    for need in catalog.patch(id).needs {
-      forms = catalog.with_superseders([need])
+    for need in @catalog.patch(id).needs {
+      forms = @catalog.with_superseders([need])
       if forms.first_shared(start.running) is not none { continue }
       first = forms.ids.filter(form => positions.has(form)).min_by(form => positions[form])
       if first is some(form) { needed.add(form) }

@@ -1,5 +1,10 @@
 import ./helpers { catalog_of, machine_of, set_of, steps_of }
+import ./interleave { interleave }
 import ./model { World }
+
+fn direct_plan(catalog: Catalog, start: Machine, wanted: PatchSet) -> List<Step>? {
+  if interleave(catalog, start, wanted, [], 9) is :plan(steps) { steps } else { none }
+}
 
 fn expect_direct(lines: [Str], installed: Str, wanted: Str, steps: Str?) {
   catalog = catalog_of(lines)

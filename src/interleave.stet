@@ -1,9 +1,11 @@
-// Weaves the routes of small groups of patches into one plan, in which they share their reboots.
+// Weaves one plan from the routes of small groups of patches, and from direct steps on all the
+// patches that are in no group. They share their reboots.
 //
-// Each route was found without a look at the other patches, so they may not fit together. Then this
-// says which group has to be searched again, and with which patches added. Groups only grow, so at
-// worst one of them comes to hold the whole catalog, and its route is the plan.
+// Each route was found without a look at the other patches, and direct steps may lead nowhere. Then
+// this says which patches have to be searched as a group. Groups only grow, so at worst one of them
+// comes to hold the whole catalog, and its route is the plan.
 import ./catalog { Catalog }
+import ./direct { Direct }
 import ./machine { Machine, Step }
 import ./patch_set { PatchId, PatchSet }
 import ./walk { Walk }
@@ -12,7 +14,7 @@ import ./walk { Walk }
 // them. Groups may overlap, but none may lie within another.
 pub data Group { patches: PatchSet, route: List<Step> }
 
-pub type Woven = plan(List<Step>) | search_next(List<PatchSet>)
+pub type Woven = plan(List<Step>) | search_next(PatchSet)
 
 // No route may have more reboots than `max_reboots`, and nor will the plan.
 pub fn interleave(
@@ -22,23 +24,24 @@ pub fn interleave(
   groups: [Group],
   max_reboots: Int,
 ) -> Woven {
+  direct = Direct(catalog, wanted, PatchSet.of(groups.flat_map(group => copy group.patches.ids)))
   var run = Run.new(catalog, start, groups)
-  run.go_until_stuck()
+  run.go_until_stuck(direct)
   for _ in 0..max_reboots {
-    if not run.reboot() { break }
-    run.go_until_stuck()
+    if run.walk.machine.has_arrived(wanted) or not run.reboot() { break }
+    run.go_until_stuck(direct)
   }
 
-  if run.walk.machine.has_arrived(wanted) { return :plan(run.walk.steps) }
+  if run.walk.machine.has_arrived(wanted) { return :plan(direct.tidy(start, run.walk.steps)) }
 
   astray = patches_astray(run.walk.machine, wanted)
   for at, group in groups {
     if run.next_step(at) is not none or group.patches.first_shared(astray) is not none {
-      return :search_next([run.widened(run.cause_of_delay(at))])
+      return :search_next(run.widened(run.cause_of_delay(at)))
     }
   }
 
-  :search_next(new_groups(catalog, astray, wanted))
+  :search_next(catalog.with_superseders([first_to_search(catalog, run.walk, astray, wanted)]))
 }
 
 fn patches_astray(machine: Machine, wanted: PatchSet) -> PatchSet {
@@ -46,12 +49,21 @@ fn patches_astray(machine: Machine, wanted: PatchSet) -> PatchSet {
   in_any.difference(machine.installed.intersection(machine.running).intersection(wanted))
 }
 
-// A patch that a wanted one will replace gets no group. A rollup may replace hundreds, and they'd
-// all have to be searched together.
-fn new_groups(catalog: Catalog, astray: PatchSet, wanted: PatchSet) -> List<PatchSet> {
+// Picks the patch to start a new group with. It follows what held each one up to where that began,
+// since the others may then need no search.
+fn first_to_search(catalog: Catalog, walk: Walk, astray: PatchSet, wanted: PatchSet) -> PatchId {
+  // A patch that's only waiting to be replaced isn't at fault.
   arriving = astray.intersection(wanted)
-  leads = astray.filter(id => catalog.patch(id).replaced_by.first_shared(arriving) is none)
-  leads.ids.map(id => catalog.with_superseders([id]))
+  suspects = astray.filter(id => catalog.patch(id).replaced_by.first_shared(arriving) is none)
+
+  var suspect = suspects.ids[0], seen = Set<PatchId>()
+  while seen.add(suspect) {
+    step = if wanted.has(suspect) { Step.install(suspect) } else { Step.remove(suspect) }
+    obstacle = walk.obstacles.get(step) else break
+    suspect = obstacle.ids.first_where(id => id != suspect and suspects.has(id)) else break
+  }
+
+  suspect
 }
 
 // An attempt to follow every group's route on the whole machine. Groups go by their positions.
@@ -84,7 +96,7 @@ fn Run.next_step(self, group: Size) -> Step? { @groups[group].route.get(@progres
 
 // Takes all the steps that can be taken without a reboot. The groups take turns, so that each gets
 // to use the states that another only passes through.
-fn Run.go_until_stuck(edit self) {
+fn Run.go_until_stuck(edit self, direct: Direct) {
   loop {
     steps_before = @walk.steps.size
     var held = List<(Size, PatchSet)>()
@@ -95,6 +107,8 @@ fn Run.go_until_stuck(edit self) {
       }
     }
 
+    direct.try_wanted(edit @walk)
+    if @walk.steps.size == steps_before { direct.try_stones(edit @walk) }
     if @walk.steps.size == steps_before {
       for (group, culprits) in held { @note_delay(group, culprits) }
       return

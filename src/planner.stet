@@ -3,13 +3,13 @@
 // It raises a lower bound on the reboots until it has a plan that meets it. The first bound comes
 // from a timetable of needs, and the first plan from heading straight for the wanted set.
 //
-// If those differ, it searches. One search of all the patches would founder on a few dozen, so
-// they're searched in small groups, each of which gives a bound too. If the groups' routes can be
-// interleaved within the highest bound, that's the plan. If not, a group grows.
+// Where that falls short, it searches. One search of all the patches would founder on a few dozen,
+// so just those at fault are searched, in small groups, each of which gives a bound too. If their
+// routes can be interleaved with the rest within the highest bound, that's the plan. If not, a
+// group is added or grows.
 import ./blockage { Blockage, DeadEnd, OutOfReach }
 import ./catalog { Catalog }
-import ./direct { direct_plan }
-import ./interleave { Group, Woven, interleave }
+import ./interleave { Group, interleave }
 import ./machine { Machine, Step, count_reboots }
 import ./meaning { after_all, is_plan, is_supported, is_withdrawn, reboots_in }
 import ./patch_set { PatchSet }
@@ -67,19 +67,12 @@ pub fn plan(
     return :blocked(:out_of_reach(OutOfReach(catalog, wanted, timetable, withdrawn)))
   }
 
-  direct = direct_plan(catalog, start, wanted)
   var groups = List<Group>(), budget = Budget { tries_left: max_tries }
   loop {
     invariant takes_at_least(catalog, start.state(), wanted.ids, min_reboots)
 
-    woven = if direct is some(steps) and count_reboots(steps) <= min_reboots {
-      Woven.plan(copy steps)
-    } else {
-      interleave(catalog, start, wanted, groups, min_reboots)
-    }
-
-    next_groups = match woven {
-      :search_next(sets) => sets
+    patches = match interleave(catalog, start, wanted, groups, min_reboots) {
+      :search_next(next) => next
       :plan(steps) => {
         if not verify.is_plan(catalog, start, wanted, steps) { panic("the plan breaks a rule") }
         if count_reboots(steps) > min_reboots { panic("the plan has a reboot too many") }
@@ -87,31 +80,26 @@ pub fn plan(
       }
     }
 
-    for _, patches in reverse next_groups {
-      invariant takes_at_least(catalog, start.state(), wanted.ids, min_reboots)
-
-      if groups.any(group => group.patches.has_all(patches)) { continue }
-      searched = search(catalog, patches, start, wanted, edit budget) catch _ {
-        return :gave_up(min_reboots)
-      }
-
-      route = searched.route else {
-        confirm_bound(catalog, start, wanted, patches, searched.reached, none)
-        withdrawn = withdrawn_in_the_way(catalog, start, wanted, budget.tries_left)
-        dead_end = DeadEnd(catalog, start, wanted, patches, searched.reached, withdrawn)
-        return :blocked(:dead_end(dead_end))
-      }
-
-      reboots = count_reboots(route)
-      if reboots > min_reboots {
-        confirm_bound(catalog, start, wanted, patches, searched.reached, reboots)
-        min_reboots = reboots
-      }
-
-      // The newest group goes first, so that one delay is cleared up before the next is begun.
-      groups.retain(group => not patches.has_all(group.patches))
-      groups.insert(0, Group { patches, route })
+    searched = search(catalog, patches, start, wanted, edit budget) catch _ {
+      return :gave_up(min_reboots)
     }
+
+    route = searched.route else {
+      confirm_bound(catalog, start, wanted, patches, searched.reached, none)
+      withdrawn = withdrawn_in_the_way(catalog, start, wanted, budget.tries_left)
+      dead_end = DeadEnd(catalog, start, wanted, patches, searched.reached, withdrawn)
+      return :blocked(:dead_end(dead_end))
+    }
+
+    reboots = count_reboots(route)
+    if reboots > min_reboots {
+      confirm_bound(catalog, start, wanted, patches, searched.reached, reboots)
+      min_reboots = reboots
+    }
+
+    // The newest group goes first, so that one delay is cleared up before the next is begun.
+    groups.retain(group => not patches.has_all(group.patches))
+    groups.insert(0, Group { patches, route })
   }
 }
 

@@ -137,3 +137,25 @@ test "a block is found among many patches that wait for it" {
   lines = ["v1 withdrawn", "v2 supersedes=v1 needs=v1", "p# needs=v2"]
   expect wide_outcome(lines, "", "v2 " + numbered("p#")) is :blocked(_)
 }
+
+test "one detour doesn't drag long chains of versions into the search" {
+  var lines: List<Text> = ["a", "b", "shim", "matrix a b shim: a | a shim | shim | b shim | b"]
+  var installed = "a", wanted = "b"
+  for part in 0..8 {
+    lines.push("p{part}v0 reboot")
+    for version in 1..10 {
+      need = if part == 0 { "b" } else { "p{part - 1}v{version}" }
+      lines.push("p{part}v{version} reboot needs={need} supersedes=p{part}v{version - 1}")
+    }
+
+    installed += " p{part}v0"
+    wanted += " p{part}v9"
+  }
+
+  expect reboots_of(outcome(catalog_of(lines.map(line => line[..])), installed, wanted)) == 8
+}
+
+test "many separate detours share their reboots" {
+  lines = ["a# reboot", "b#", "s# reboot", "matrix a# b# s#: a# | a# s# | s# | b# s# | b#"]
+  expect reboots_of(wide_outcome(lines, numbered("a#"), numbered("b#"))) == 2
+}

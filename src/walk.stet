@@ -9,7 +9,7 @@ pub type Walk {
   pub readonly machine: Machine,
   pub readonly steps: List<Step> = [],
   // The patches that last stood in the way of each step.
-  obstacles: Map<Step, PatchSet> = Map(),
+  pub readonly obstacles: Map<Step, PatchSet> = Map(),
 }
 
 pub fn Walk.new(catalog: Catalog, start: Machine) -> Walk { Walk { catalog, machine: start } }
