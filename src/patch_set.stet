@@ -61,6 +61,15 @@ pub fn PatchSet.filter(self, keep: pure fn(PatchId) -> Bool) -> PatchSet {
 
 pub fn PatchSet.union(self, other: PatchSet) -> PatchSet { PatchSet.of(@ids + other.ids) }
 
-pub fn PatchSet.intersection(self, other: PatchSet) -> PatchSet { @filter(id => other.has(id)) }
+// It takes time by the size of the smaller set.
+pub fn PatchSet.intersection(self, other: PatchSet) -> PatchSet {
+  claim every id: PatchId { result.ids.has(id) == (@ids.has(id) and other.ids.has(id)) }
+
+  if @ids.size <= other.ids.size {
+    @filter(id => other.has(id))
+  } else {
+    other.filter(id => @has(id))
+  }
+}
 
 pub fn PatchSet.difference(self, other: PatchSet) -> PatchSet { @filter(id => not other.has(id)) }
