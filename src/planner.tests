@@ -82,6 +82,14 @@ test "agrees with the model" (seed: u64) {
   }
 }
 
+// About a quarter of these need a search, and few generated seeds would reach its rarer cases.
+test "agrees with the model on a fixed run of catalogs" {
+  set_time_limit(120s)
+  for seed in 0..5000 {
+    expect_same_as_model(World.random(u64(seed), 3 + seed % 6), default_max_tries)
+  }
+}
+
 test "with too few tries, it gives up or is still right" (seed: u64, max_tries: u8) {
   expect_same_as_model(World.random(seed, 5), max_tries)
 }

@@ -1,0 +1,65 @@
+#!/usr/bin/env python3
+"""Runs the built program, $PROGRAM, on catalogs of thousands of patches."""
+import json
+import os
+import subprocess
+
+
+def run(patches, supported, installed, wanted):
+    with open("catalog.json", "w") as file:
+        json.dump({"patches": patches, "supported": supported}, file)
+    with open("request.json", "w") as file:
+        json.dump({"installed": installed, "wanted": wanted}, file)
+    command = [os.environ["PROGRAM"], "catalog.json", "request.json"]
+    return subprocess.run(command, capture_output=True, text=True, timeout=120)
+
+
+def expect_reboots(result, count):
+    assert result.returncode == 0, result.stderr
+    assert result.stdout.splitlines().count("reboot") == count, result.stdout
+
+
+def matrix(*combinations):
+    lists = [combination.split() for combination in combinations]
+    return {"name": "m", "patches": sorted(set(sum(lists, []))), "combinations": lists}
+
+
+# 500 parts have 10 versions each. In each run of 5 parts, one needs the one before, so they take 5
+# reboots. Beside them, getting from a to b takes a detour.
+patches = [{"name": "a", "reboot": True}, {"name": "b"}, {"name": "shim", "reboot": True}]
+for part in range(500):
+    patches.append({"name": f"p{part}v0", "reboot": True})
+    for version in range(1, 10):
+        patches.append({
+            "name": f"p{part}v{version}",
+            "reboot": True,
+            "supersedes": [f"p{part}v{version - 1}"],
+            "needs": [f"p{part - 1}v{version}"] if part % 5 else [],
+            "withdrawn": version == 4,
+        })
+detour = [matrix("a", "a shim", "shim", "b shim", "b")]
+installed = ["a"] + [f"p{part}v0" for part in range(500)]
+wanted = ["b"] + [f"p{part}v9" for part in range(500)]
+result = run(patches, detour, installed, wanted)
+expect_reboots(result, 5)
+assert "v4\n" not in result.stdout
+
+# Without the last leg of the detour, there's no path.
+result = run(patches, [matrix("a", "a shim", "shim", "b")], installed, wanted)
+assert result.returncode == 1 and "these patches: [a, b, shim]" in result.stderr, result.stderr
+
+# Each of 2,000 versions needs the one that it replaces.
+patches = [{"name": "v0"}] + [
+    {"name": f"v{n}", "reboot": True, "needs": [f"v{n - 1}"], "supersedes": [f"v{n - 1}"]}
+    for n in range(1, 2000)
+]
+expect_reboots(run(patches, [], ["v0"], ["v1999"]), 1999)
+
+# There's a path, on which 30 patches are all taken out and put back. It's too wide for the search,
+# which has to say that it gave up.
+users = [f"user{n}" for n in range(30)]
+patches = [{"name": name} for name in ["lib", "v1", "v2"]]
+patches += [{"name": name, "needs": ["lib"]} for name in users]
+supported = [matrix("lib v1", "v1", "v1 v2", "v2", "lib v2")]
+result = run(patches, supported, ["lib", "v1"] + users, ["lib", "v2"] + users)
+assert result.returncode == 3 and result.stdout == "" and "gave up" in result.stderr, result.stderr
