@@ -12,3 +12,14 @@
 4. When I finish the plan, I have exactly the patches that I wanted, and no reboot is pending.
 5. No valid plan has fewer reboots than the one I'm given.
 6. If I'm told that there's no path, there is none. A search that gives up says that it gave up.
+
+## Other rules
+- A replaced patch goes out of effect when its replacement takes effect, whether or not removing it would take a reboot. Removing the replacement doesn't bring it back.
+- A conflict or a matrix applies to just the patches that it names, and not to those that supersede them.
+- Any installed patch can be removed, and a plan may install an unwanted patch or remove a wanted one for a while.
+- A patch may need one that it supersedes. That one, or a newer one, has to be both installed and in effect first.
+- A withdrawn patch that's already installed counts as supported. It may stay, and a reboot in the plan may bring it into effect, but once it's removed it can't come back.
+- Among plans with the fewest reboots, the same input always gives the same one. It needn't have the fewest steps.
+- A search that gives up prints no plan, not even one that might be the best.
+- A block is explained by one cause. There may be others behind it.
+- A catalog is refused if it has an unknown field or patch, two patches of one name, a patch that conflicts with or supersedes itself, or a combination with a patch that its matrix doesn't list. Patches that need each other are accepted, but can't be installed from scratch.
