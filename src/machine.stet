@@ -66,6 +66,8 @@ pub fn Machine.take_step(self, catalog: Catalog, scope: Scope, step: Step) -> Ma
 
   spec meant = meaning.after(catalog, @state(), step)
   proof support.order_is_ignored(catalog, scope, next.installed.ids, meant.installed)
+
+  // The same goes for what's running.
   proof support.order_is_ignored(catalog, scope, next.running.ids, meant.running)
 
   if support.violation(catalog, scope, next.running) is some(violation) {

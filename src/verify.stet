@@ -14,6 +14,7 @@ pub fn is_plan(catalog: Catalog, start: Machine, wanted: PatchSet, steps: [Step]
 
   var machine = start
   for at, step in steps {
+    // The machine is in the state that the spec gives for the steps so far.
     invariant is_same(machine.state(), after_all(catalog, start.state(), steps[..at]))
     invariant every done in 0..at {
       is_allowed(catalog, after_all(catalog, start.state(), steps[..done]), steps[done])

@@ -13,11 +13,8 @@ proof fn step_in_whole(catalog: Catalog, view: State, state: State, step: Step) 
   support.order_is_ignored(catalog, :whole, next_view.installed, next.installed)
   support.order_is_ignored(catalog, :whole, next_view.running, next.running)
   whole_is_all(catalog, next.installed)
-  whole_is_all(catalog, next.running)
-  if step is :install(id) {
-    needs_in_whole(catalog, view.installed, state.installed, id)
-    needs_in_whole(catalog, view.running, state.running, id)
-  }
+  whole_is_all(catalog, next.running)  // Both sets have to be supported.
+  if step is :install(id) { needs_in_whole(catalog, view.installed, state.installed, id) }
 }
 
 proof fn needs_in_whole(catalog: Catalog, view: [PatchId], set: [PatchId], id: PatchId) {
@@ -112,11 +109,10 @@ proof fn supported_in_part(catalog: Catalog, patches: PatchSet, part: [PatchId],
   require meaning.is_supported(catalog, set)
   claim support.is_supported_in(catalog, :part(patches), part)
 
+  // Whatever meets a need in the part is in the part too, since that's closed.
   prove every id in part { support.is_at_home_in(catalog, :part(patches), part, id) } by {
     needs_in_part(catalog, patches, part, set, id)
   }
-
-  prove every matrix in catalog.matrices { support.fits_in(matrix, :part(patches), part) }
 }
 
 proof fn view_after(catalog: Catalog, patches: PatchSet, view: State, state: State, step: Step) {
@@ -138,10 +134,9 @@ proof fn step_in_part(catalog: Catalog, patches: PatchSet, view: State, state: S
   next_view = after(catalog, view, step)
   next = after(catalog, state, step)
   supported_in_part(catalog, patches, next_view.installed, next.installed)
-  supported_in_part(catalog, patches, next_view.running, next.running)
+  supported_in_part(catalog, patches, next_view.running, next.running)  // Both sets are supported.
   if step is :install(id) {
     needs_in_part(catalog, patches, view.installed, state.installed, id)
-    needs_in_part(catalog, patches, view.running, state.running, id)
   }
 }
 
@@ -168,7 +163,6 @@ proof fn step_stays_seen(
     if concerns(patches, step) {
       step_in_part(catalog, patches, machine.state(), state, step)
       prove is_expanded(catalog, patches, reached, machine, reboots)
-      prove is_reached(reached, after(catalog, machine.state(), step), reboots + cost(step))
     }
   }
 }
@@ -201,11 +195,9 @@ proof fn steps_stay_seen(
   if count > 0 {
     before = steps[..count - 1]
     step = steps[count - 1]
-    prove reboots_in(steps[..count]) == reboots_in(before) + cost(step)
     steps_stay_seen(catalog, patches, reached, bound, start, steps, count - 1)
     state = after_all(catalog, start, before)
     step_stays_seen(catalog, patches, reached, bound, state, reboots_in(before), step)
-    prove after_all(catalog, start, steps[..count]) == after(catalog, state, step)
   }
 }
 
@@ -232,7 +224,6 @@ proof fn no_plan_is_below(
   } by {
     if is_below(reboots_in(steps), bound) {
       steps_stay_seen(catalog, patches, reached, bound, start, steps, steps.size)
-      prove is_seen(patches, reached, after_all(catalog, start, steps), reboots_in(steps))
     }
   }
 }

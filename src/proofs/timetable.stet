@@ -50,7 +50,6 @@ proof fn step_is_not_early(
   claim is_not_early(timetable, after(catalog, state, step), reboots + cost(step))
 
   if step is :install(id) {
-    prove after(catalog, state, step).installed.has(id)
     prove follows_needs(catalog, timetable, id)
     prove due_by(timetable, id, reboots + delay_of(catalog, id))
   }
@@ -79,11 +78,9 @@ proof fn steps_are_not_early(
   if count > 0 {
     before = steps[..count - 1]
     step = steps[count - 1]
-    prove reboots_in(steps[..count]) == reboots_in(before) + cost(step)
     steps_are_not_early(catalog, timetable, start, steps, count - 1)
     state = after_all(catalog, start, before)
     step_is_not_early(catalog, timetable, state, reboots_in(before), step)
-    prove after_all(catalog, start, steps[..count]) == after(catalog, state, step)
   }
 }
 
@@ -101,6 +98,5 @@ proof fn no_plan_is_early(
     if meaning.is_plan(catalog, start, wanted, steps) { due_by(timetable, last, reboots_in(steps)) }
   } by {
     steps_are_not_early(catalog, timetable, start, steps, steps.size)
-    prove after_all(catalog, start, steps).running.has(last)
   }
 }
