@@ -3,7 +3,7 @@
 import random { Rng }
 import ./catalog { Catalog, ListedMatrix, ListedPatch, Listing, Name }
 import ./machine { Machine, Step }
-import ./patch_set { PatchSet }
+import ./patch_set { PatchId, PatchSet }
 
 pub data Rules { needs: Int, conflicts: Int, supersedes: Int, reboot: Bool, withdrawn: Bool }
 pub data Table { patches: Int, combinations: List<Int> }
@@ -115,15 +115,13 @@ fn World.likely_set(self, edit rng: Rng) -> Int {
   0
 }
 
+fn World.empty() -> World {
+  World { patches: [], tables: [], start: Masks { installed: 0, running: 0 }, wanted: 0 }
+}
+
 pub fn World.random(seed: u64, size: Int) -> World {
   var rng = random.new(seed)
-  var world = World {
-    patches: [],
-    tables: [],
-    start: Masks { installed: 0, running: 0 },
-    wanted: 0,
-  }
-
+  var world = World.empty()
   for patch in 0..size {
     world.patches.push(Rules {
       needs: random_set(edit rng, patch, 3) | random_set(edit rng, size, 30),
@@ -144,6 +142,92 @@ pub fn World.random(seed: u64, size: Int) -> World {
   running = if rng.below(5) == 0 { world.likely_set(edit rng) } else { installed }
   world.start = Masks { installed, running }
   world.wanted = world.likely_set(edit rng)
+  world
+}
+
+// Takes random steps from the start, and ends with a reboot. Returns them, and each state on the
+// way. In each run of three patches, one is changed first and changed back last, as a shim would
+// be.
+fn World.wander(self, edit rng: Rng) -> (List<Step>, List<Masks>) {
+  var turns = List.filled_by(@patches.size / 3 * 4, at => at / 4)
+  rng.shuffle(edit turns)
+
+  var changes = List<Int?>()
+  for at, run in turns {
+    changes.push(3 * run + (run + turns[..at].count(earlier => earlier == run)) % 3)
+    if rng.below(4) == 0 { changes.push(none) }
+  }
+
+  changes.push(none)
+
+  var steps = List<Step>(), states: List<Masks> = [@start]
+  for toggled in changes {
+    now = copy states[states.size - 1]
+    states.push(@next(now, toggled) else continue)
+    steps.push(match toggled {
+      some(patch) if has(now.installed, patch) => Step.remove(PatchId(patch))
+      some(patch) => Step.install(PatchId(patch))
+      none => Step.reboot
+    })
+  }
+
+  (steps, states)
+}
+
+// Returns a world with a plan for it, so that it can be too large for `fewest_reboots`. The plan is
+// drawn first. Then come small matrices, some overlapping, that allow only what the plan passes
+// through, and any other rules that it keeps. That makes for several detours that get in each
+// other's way.
+pub fn World.tangled(seed: u64, size: Int) -> (World, List<Step>) {
+  var rng = random.new(seed)
+  var world = World.empty(), installed = 0
+  for patch in 0..size {
+    world.patches.push(Rules {
+      needs: 0,
+      conflicts: 0,
+      supersedes: if patch > 0 and rng.below(6) == 0 { 1 << rng.below(patch) } else { 0 },
+      reboot: rng.below(2) == 0,
+      withdrawn: false,
+    })
+
+    if rng.below(2) == 0 { installed = world.change(installed, patch, true) }
+  }
+
+  world.start = Masks { installed, running: installed }
+  (steps, states) = world.wander(edit rng)
+  world.wanted = states[states.size - 1].installed
+
+  sets = states.map(state => state.installed) + states.map(state => state.running)
+  for first in 0..size - 2 by 3 {
+    patches = (7 << first) | if rng.below(3) == 0 { 1 << rng.below(size) } else { 0 }
+    world.tables.push(Table {
+      patches,
+      combinations: Set.of(sets.map(set => set & patches)).keys(),
+    })
+  }
+
+  for _ in 0..rng.below(2 * size) {
+    stricter = world.with_random_rule(edit rng)
+    if stricter.accepts(steps) { world = stricter }
+  }
+
+  (world, steps)
+}
+
+// Adds a need, a conflict or a withdrawal, or takes a combination out of a matrix.
+pub fn World.with_random_rule(self, edit rng: Rng) -> World {
+  var world = copy self
+  (patch, other) = (rng.below(@patches.size), rng.below(@patches.size))
+  match rng.below(6) {
+    0 | 1 | 2 => world.patches[patch].needs |= 1 << other
+    3 => world.patches[patch].conflicts |= (1 << other) & ~(1 << patch)
+    4 => world.patches[patch].withdrawn = true
+    else => {
+      edit combinations = world.tables[rng.below(@tables.size)].combinations
+      if not combinations.is_empty() { _ = combinations.remove(rng.below(combinations.size)) }
+    }
+  }
+
   world
 }
 

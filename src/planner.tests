@@ -1,3 +1,4 @@
+import random
 import ./helpers { catalog_of, machine_of, set_of, steps_of }
 import ./model { World }
 
@@ -92,6 +93,55 @@ test "agrees with the model on a fixed run of catalogs" {
 
 test "with too few tries, it gives up or is still right" (seed: u64, max_tries: u8) {
   expect_same_as_model(World.random(seed, 5), max_tries)
+}
+
+// The last rule that's added may block the way, or call for another one.
+fn expect_tangle_same_as_model(seed: u64, size: Int) {
+  var rng = random.new(seed)
+  (world, _) = World.tangled(seed, size)
+  expect_same_as_model(world, default_max_tries)
+  expect_same_as_model(world.with_random_rule(edit rng), default_max_tries)
+}
+
+test "agrees with the model where detours get in each other's way" (seed: u64) {
+  expect_tangle_same_as_model(seed, 9)
+}
+
+test "agrees with the model on a fixed run of tangled catalogs" {
+  set_time_limit(120s)
+  for seed in 0..120 { expect_tangle_same_as_model(u64(seed), 9 + seed % 3) }
+}
+
+// Returns false if the search gave up.
+fn solves_tangle(seed: u64, size: Int) -> Bool {
+  (world, known) = World.tangled(seed, size)
+  catalog = world.catalog()
+  match plan(catalog, world.machine(catalog), world.set(catalog, world.wanted), 20_000) {
+    :planned(steps) => expect world.accepts(steps) and count_reboots(steps) <= count_reboots(known)
+    :blocked(_) => panic("there is a plan")
+    :gave_up(min_reboots) => {
+      expect min_reboots <= count_reboots(known)
+      return false
+    }
+  }
+
+  true
+}
+
+// These are too large for the model's search, or for one search of all their patches. Their plans
+// join up to nine groups. The rest give up, as tries are few, but that mustn't become more common.
+test "joins the routes of many groups" {
+  set_time_limit(120s)
+  var solved = 0
+  for seed in 0..200 {
+    if solves_tangle(u64(seed), 15 + seed % 22) { solved += 1 }
+  }
+
+  expect solved >= 140
+}
+
+test "a large tangle is solved or given up on, and never fails a check" (seed: u64) {
+  _ = solves_tangle(seed, 24)
 }
 
 // A search of any of the following catalogs as a whole would give up.
