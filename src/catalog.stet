@@ -1,6 +1,8 @@
 // The catalog: which patches there are, how they relate, and which combinations are supported.
 import graph { Graph }
 import json { Json }
+import ./input_meaning { are_known, stands_for }
+import ./name_index { NameIndex }
 import ./patch_set { PatchId, PatchSet }
 
 // A name is one word, so that it can't be mistaken for more than one thing in a printed plan.
@@ -25,7 +27,7 @@ pub data ListedPatch {
 pub data ListedMatrix { name: Name, patches: List<Name>, combinations: List<List<Name>> }
 
 pub data Patch {
-  name: Text,
+  name: Name,
   needs: List<PatchId>,
   conflicts: PatchSet,
   // All that supersede this patch, whether directly or through others.
@@ -41,8 +43,9 @@ pub data Matrix { name: Text, patches: PatchSet, combinations: List<PatchSet> }
 pub type Catalog {
   pub readonly patches: List<Patch>,
   pub readonly matrices: List<Matrix>,
-  ids_by_name: Map<Text, PatchId>,
+  index: NameIndex,
 }
+  claim @index.names == @patches.map(patch => patch.name)
 
 pub type Problem =
   | unknown_patch(name: Text)
@@ -67,13 +70,9 @@ Problem is Shown {
 pub fn Catalog.parse(source: [u8]) -> Catalog { Catalog.new(json.decode_strict<Listing>(source)) }
 
 pub fn Catalog.new(listing: Listing) -> Catalog {
-  var catalog = Catalog { patches: [], matrices: [], ids_by_name: Map() }
-  for at, listed in listing.patches {
-    if catalog.ids_by_name.has(listed.name) { fail Problem.listed_twice(listed.name) }
-    catalog.ids_by_name[listed.name] = PatchId(at)
-  }
-
-  superseders = catalog.superseders(listing.patches)
+  index = NameIndex(listing.patches.map(listed => copy listed.name))
+  superseders = superseders_in(index, listing.patches)
+  var patches = List<Patch>()
   for at, listed in listing.patches {
     if listed.conflicts.has(listed.name) { fail Problem.conflicts_with_itself(listed.name) }
 
@@ -83,35 +82,35 @@ pub fn Catalog.new(listing: Listing) -> Catalog {
 
     patch = Patch {
       name: listed.name,
-      needs: catalog.find_all(listed.needs).ids,
-      conflicts: catalog.find_all(listed.conflicts),
+      needs: index.find_all(listed.needs).ids,
+      conflicts: index.find_all(listed.conflicts),
       replaced_by: PatchSet.of(replaced_by.map(newer => PatchId(Int(newer)))),
       needs_reboot: listed.reboot,
       is_withdrawn: listed.withdrawn,
     }
 
-    catalog.patches.push(patch)
+    patches.push(patch)
   }
 
-  catalog.matrices = listing.supported.map(listed => catalog.resolve(listed))
-  catalog
+  matrices = listing.supported.map(listed => resolve(index, listed))
+  Catalog { patches, matrices, index }
 }
 
 // Returns the graph that leads from each patch to those that directly supersede it.
-fn Catalog.superseders(self, listed: [ListedPatch]) -> Graph {
-  superseded = listed.map(patch => patch.supersedes.map(name => Int(@find(name))))
+fn superseders_in(index: NameIndex, listed: [ListedPatch]) -> Graph {
+  superseded = listed.map(patch => patch.supersedes.map(name => Int(index.find(name))))
   Graph.of_lists(superseded).reversed()
 }
 
-fn Catalog.resolve(self, listed: ListedMatrix) -> Matrix {
-  patches = @find_all(listed.patches)
+fn resolve(index: NameIndex, listed: ListedMatrix) -> Matrix {
+  patches = index.find_all(listed.patches)
   for combination in listed.combinations {
-    if combination.first_where(name => not patches.has(@find(name))) is some(name) {
+    if combination.first_where(name => not patches.has(index.find(name))) is some(name) {
       fail Problem.outside_matrix(name, listed.name)
     }
   }
 
-  combinations = listed.combinations.map(names => @find_all(names))
+  combinations = listed.combinations.map(names => index.find_all(names))
   Matrix { name: listed.name, patches, combinations }
 }
 
@@ -120,13 +119,16 @@ internal fn Catalog.ignoring_withdrawals(self) -> Catalog {
   Catalog { ..self, patches: @patches.map(patch => Patch { ..patch, is_withdrawn: false }) }
 }
 
-pub fn Catalog.find(self, name: Str) -> PatchId {
-  @ids_by_name.get(name) else fail Problem.unknown_patch(name)
-}
+pub fn Catalog.find(self, name: Str) -> PatchId { @index.find(name) }
 
 pub fn Catalog.find_all(self, names: [Name]) -> PatchSet {
-  PatchSet.of(names.map(name => @find(name)))
+  claim succeeds == are_known(@names(), names)
+  claim if succeeds { stands_for(@names(), names, result.ids) }
+
+  @index.find_all(names)
 }
+
+pub spec fn Catalog.names(self) -> [Name] { @patches.map(patch => patch.name) }
 
 pub fn Catalog.ids(self) -> List<PatchId> {
   claim every id: PatchId { result.has(id) == (0 <= Int(id) < @patches.size) }
