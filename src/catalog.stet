@@ -1,9 +1,12 @@
 // The catalog: which patches there are, how they relate, and which combinations are supported.
-import graph { Graph }
 import json { Json }
-import ./input_meaning { are_known, stands_for }
+import ./input_meaning {
+  are_known, is_as_written, is_matrix_as_written, is_patch_as_written, is_sound, is_sound_matrix,
+  is_sound_patch, stands_for,
+}
 import ./name_index { NameIndex }
 import ./patch_set { PatchId, PatchSet }
+import ./superseding { all_superseders }
 
 // A name is one word, so that it can't be mistaken for more than one thing in a printed plan.
 pub type Name = Text where is_word(it), "must be one word, with no spaces or control characters"
@@ -67,42 +70,47 @@ Problem is Shown {
 }
 
 // An unknown field is refused, since a misspelled "withdrawn" would let a bad patch through.
-pub fn Catalog.parse(source: [u8]) -> Catalog { Catalog.new(json.decode_strict<Listing>(source)) }
+pub fn Catalog.parse(source: [u8]) -> Catalog {
+  claim if succeeds { input_meaning.describes_catalog(source, result) }
+
+  Catalog.new(json.decode_strict<Listing>(source))
+}
 
 pub fn Catalog.new(listing: Listing) -> Catalog {
+  claim succeeds == is_sound(listing)
+  claim if succeeds { is_as_written(listing, result) }
+
   index = NameIndex(listing.patches.map(listed => copy listed.name))
-  superseders = superseders_in(index, listing.patches)
   var patches = List<Patch>()
-  for at, listed in listing.patches {
+  for at, replaced_by in take all_superseders(index, listing.patches) {
+    invariant patches.size == at
+    invariant every done in 0..at {
+      is_sound_patch(listing.patches, done)
+        and is_patch_as_written(listing.patches, done, patches[done])
+    }
+
+    listed = listing.patches[at]
     if listed.conflicts.has(listed.name) { fail Problem.conflicts_with_itself(listed.name) }
+    if replaced_by.has(PatchId(at)) { fail Problem.supersedes_itself(listed.name) }
 
-    // allow(slow-guard): it only checks the starting nodes, which the search then visits anyway.
-    replaced_by = superseders.reachable(superseders.successors(at).map(newer => Int(newer)))
-    if replaced_by.has(u32(at)) { fail Problem.supersedes_itself(listed.name) }
-
-    patch = Patch {
+    patches.push(Patch {
       name: listed.name,
       needs: index.find_all(listed.needs).ids,
       conflicts: index.find_all(listed.conflicts),
-      replaced_by: PatchSet.of(replaced_by.map(newer => PatchId(Int(newer)))),
+      replaced_by,
       needs_reboot: listed.reboot,
       is_withdrawn: listed.withdrawn,
-    }
-
-    patches.push(patch)
+    })
   }
 
   matrices = listing.supported.map(listed => resolve(index, listed))
   Catalog { patches, matrices, index }
 }
 
-// Returns the graph that leads from each patch to those that directly supersede it.
-fn superseders_in(index: NameIndex, listed: [ListedPatch]) -> Graph {
-  superseded = listed.map(patch => patch.supersedes.map(name => Int(index.find(name))))
-  Graph.of_lists(superseded).reversed()
-}
-
 fn resolve(index: NameIndex, listed: ListedMatrix) -> Matrix {
+  claim succeeds == is_sound_matrix(index.names, listed)
+  claim if succeeds { is_matrix_as_written(index.names, listed, result) }
+
   patches = index.find_all(listed.patches)
   for combination in listed.combinations {
     if combination.first_where(name => not patches.has(index.find(name))) is some(name) {

@@ -62,6 +62,11 @@ test "a misspelled field is refused" {
   expect parse_patches(`{"name": "a", "withdrawm": true}`) fails json.Error { .. }
 }
 
+test "a field that's repeated, null or of the wrong kind isn't taken for false" {
+  value = each(`true, "withdrawn": false`, "null", `"true"`, "1")
+  expect parse_patches("\{\"name\": \"a\", \"withdrawn\": {value}}") fails json.Error { .. }
+}
+
 test "a name is one word" {
   name = each("", "a b", `a\nreboot`, `a\u001b`)
   expect parse_patches("\{\"name\": \"{name}\"}") fails json.Error { path: "patches[0].name", .. }

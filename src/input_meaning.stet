@@ -1,9 +1,11 @@
 // What a written catalog and request mean. Nothing here is ever run. It ties what the administrator
 // wrote, in which patches go by name, to the catalog and the sets that meaning.stet speaks of.
-import ./catalog { Name }
+import json
+import ./catalog { Catalog, ListedMatrix, ListedPatch, Listing, Matrix, Name, Patch }
 import ./patch_set { PatchId }
 
-// In these, `all` has the name of every patch, and a patch's id is its position there.
+// A patch's id is its position in the listing. From here on, `all` is this list of every name.
+pub spec fn names_of(listed: [ListedPatch]) -> [Name] { listed.map(patch => patch.name) }
 
 pub spec fn has_no_repeat(all: [Name]) -> Bool {
   every j in 0..all.size {
@@ -19,5 +21,87 @@ pub spec fn are_known(all: [Name], names: [Name]) -> Bool {
 pub spec fn stands_for(all: [Name], names: [Name], set: [PatchId]) -> Bool {
   are_known(all, names) and every id: PatchId {
     set.has(id) == (0 <= Int(id) < all.size and names.has(all[Int(id)]))
+  }
+}
+
+pub spec fn supersedes_directly(listed: [ListedPatch], newer: Int, older: Int) -> Bool {
+  0 <= newer < listed.size
+    and 0 <= older < listed.size
+    and listed[newer].supersedes.has(listed[older].name)
+}
+
+// A chain of this many links leads from the newer patch down to the older.
+pub spec fn is_chained(listed: [ListedPatch], newer: Int, older: Int, links: Int) -> Bool {
+  decreases links
+
+  if links <= 1 {
+    return links == 1 and supersedes_directly(listed, newer, older)
+  }
+
+  any between in 0..listed.size {
+    supersedes_directly(listed, newer, between) and is_chained(listed, between, older, links - 1)
+  }
+}
+
+pub spec fn supersedes(listed: [ListedPatch], newer: Int, older: Int) -> Bool {
+  any links: Int { is_chained(listed, newer, older, links) }
+}
+
+pub spec fn is_patch_as_written(listed: [ListedPatch], at: Int, patch: Patch) -> Bool {
+  0 <= at < listed.size
+    and patch.name == listed[at].name
+    and patch.is_withdrawn == listed[at].withdrawn
+    and patch.needs_reboot == listed[at].reboot
+    and stands_for(names_of(listed), listed[at].needs, patch.needs)
+    and stands_for(names_of(listed), listed[at].conflicts, patch.conflicts.ids)
+    and every newer: PatchId {
+      patch.replaced_by.ids.has(newer) == supersedes(listed, Int(newer), at)
+    }
+}
+
+pub spec fn is_matrix_as_written(all: [Name], listed: ListedMatrix, matrix: Matrix) -> Bool {
+  matrix.name == listed.name
+    and stands_for(all, listed.patches, matrix.patches.ids)
+    and matrix.combinations.size == listed.combinations.size
+    and every at, names in listed.combinations {
+      stands_for(all, names, matrix.combinations[at].ids)
+    }
+}
+
+pub spec fn is_as_written(listing: Listing, catalog: Catalog) -> Bool {
+  catalog.patches.size == listing.patches.size
+    and (every at, patch in catalog.patches { is_patch_as_written(listing.patches, at, patch) })
+    and catalog.matrices.size == listing.supported.size
+    and every at, matrix in catalog.matrices {
+      is_matrix_as_written(names_of(listing.patches), listing.supported[at], matrix)
+    }
+}
+
+pub spec fn is_sound_patch(listed: [ListedPatch], at: Int) -> Bool {
+  0 <= at < listed.size
+    and are_known(names_of(listed), listed[at].needs)
+    and are_known(names_of(listed), listed[at].conflicts)
+    and are_known(names_of(listed), listed[at].supersedes)
+    and not listed[at].conflicts.has(listed[at].name)
+    and not supersedes(listed, at, at)
+}
+
+pub spec fn is_sound_matrix(all: [Name], listed: ListedMatrix) -> Bool {
+  are_known(all, listed.patches)
+    and every names in listed.combinations { are_known(listed.patches, names) }
+}
+
+// The listing doesn't contradict itself, or name a patch that it lacks.
+pub spec fn is_sound(listing: Listing) -> Bool {
+  has_no_repeat(names_of(listing.patches))
+    and (every at in 0..listing.patches.size { is_sound_patch(listing.patches, at) })
+    and every matrix in listing.supported { is_sound_matrix(names_of(listing.patches), matrix) }
+}
+
+pub spec fn describes_catalog(source: [u8], catalog: Catalog) -> Bool {
+  any listing: Listing {
+    json.means_strictly(json.unmarked(source), listing)
+      and is_sound(listing)
+      and is_as_written(listing, catalog)
   }
 }

@@ -1,0 +1,63 @@
+// Why a search of the direct links finds just the patches that a chain of them leads to.
+part of superseding
+
+// Whatever directly supersedes the older patch, or one that was found, was found too.
+spec fn is_closed(listed: [ListedPatch], older: Int, found: [u32]) -> Bool {
+  listed.size <= 1 << 32 and every newer in 0..listed.size {
+    if supersedes_directly(listed, newer, older)
+        or any between in found { supersedes_directly(listed, newer, Int(between)) } {
+      found.has(u32(newer))
+    }
+  }
+}
+
+// Each patch that was found directly supersedes the older one, or one that was found before it.
+spec fn is_in_order(listed: [ListedPatch], older: Int, found: [u32]) -> Bool {
+  every at, newer in found {
+    supersedes_directly(listed, Int(newer), older)
+      or any earlier in 0..at { supersedes_directly(listed, Int(newer), Int(found[earlier])) }
+  }
+}
+
+proof fn chained_are_found(
+  listed: [ListedPatch],
+  older: Int,
+  found: [u32],
+  newer: Int,
+  links: Int,
+) {
+  require is_closed(listed, older, found)
+  claim if is_chained(listed, newer, older, links) {
+    0 <= newer < listed.size and found.has(u32(newer))
+  }
+
+  decreases links
+
+  if links > 1 {
+    prove every between in 0..listed.size {
+      if is_chained(listed, between, older, links - 1) { found.has(u32(between)) }
+    } by {
+      chained_are_found(listed, older, found, between, links - 1)
+    }
+  }
+}
+
+proof fn found_are_chained(listed: [ListedPatch], older: Int, found: [u32], at: Int) {
+  require is_in_order(listed, older, found), 0 <= at < found.size
+  claim any links in 1..=at + 1 { is_chained(listed, Int(found[at]), older, links) }
+  decreases at
+
+  newer = Int(found[at])
+  if range_list(0, at)
+        .first_where(earlier => supersedes_directly(listed, newer, Int(found[earlier])))
+      is some(earlier) {
+    found_are_chained(listed, older, found, earlier)
+    prove every links in 1..=earlier + 1 {
+      if is_chained(listed, Int(found[earlier]), older, links) {
+        is_chained(listed, newer, older, links + 1)
+      }
+    }
+  } else {
+    prove is_chained(listed, newer, older, 1)
+  }
+}
