@@ -3,6 +3,7 @@
 import json
 import ./catalog { Catalog, ListedMatrix, ListedPatch, Listing, Matrix, Name, Patch }
 import ./patch_set { PatchId }
+import ./request { ListedRequest, Request }
 
 // A patch's id is its position in the listing. From here on, `all` is this list of every name.
 pub spec fn names_of(listed: [ListedPatch]) -> [Name] { listed.map(patch => patch.name) }
@@ -103,5 +104,24 @@ pub spec fn describes_catalog(source: [u8], catalog: Catalog) -> Bool {
     json.means_strictly(json.unmarked(source), listing)
       and is_sound(listing)
       and is_as_written(listing, catalog)
+  }
+}
+
+pub spec fn is_request_as_written(all: [Name], listed: ListedRequest, request: Request) -> Bool {
+  stands_for(all, listed.installed, request.start.installed.ids)
+    and stands_for(all, listed.running else listed.installed, request.start.running.ids)
+    and stands_for(all, listed.wanted, request.wanted.ids)
+}
+
+pub spec fn is_sound_request(all: [Name], listed: ListedRequest) -> Bool {
+  are_known(all, listed.installed)
+    and (if listed.running is some(names) { are_known(all, names) } else { true })
+    and are_known(all, listed.wanted)
+}
+
+pub spec fn describes_request(source: [u8], catalog: Catalog, request: Request) -> Bool {
+  any listed: ListedRequest {
+    json.means_strictly(json.unmarked(source), listed)
+      and is_request_as_written(catalog.names(), listed, request)
   }
 }

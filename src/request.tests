@@ -1,0 +1,35 @@
+import ./catalog { Problem }
+import ./helpers { catalog_of, machine_of, set_of }
+
+fn abc() -> Catalog { catalog_of(["a", "b", "c"]) }
+
+test "each list is read as a set" {
+  expect Request.parse(abc(), `{"installed": ["b", "a", "b"], "running": ["a"], "wanted": ["c"]}`)
+    == Request { start: machine_of(abc(), "a b", "a"), wanted: set_of(abc(), "c") }
+}
+
+test "what's installed is running, unless the request says otherwise" {
+  running = each("", `"running": null,`)
+  expect Request.parse(abc(), "\{{running} \"installed\": [\"a\"], \"wanted\": []}").start
+    == machine_of(abc(), "a", "a")
+  expect Request.parse(abc(), `{"running": [], "installed": ["a"], "wanted": []}`).start
+    == machine_of(abc(), "a", "")
+}
+
+test "an unknown name is refused in any list" {
+  source = `{"installed": ["a"], "running": ["b"], "wanted": ["c"]}`
+  expect Request.parse(
+    abc(),
+    source.replace(each(`"a"`, `"b"`, `"c"`), `"x"`),
+  ) fails Problem.unknown_patch("x")
+}
+
+test "a list that's missing or misspelled isn't taken to be empty" {
+  source = each(
+    `{"installed": ["a"]}`,
+    `{"installed": ["a"], "wanted": null}`,
+    `{"wanted": ["a"]}`,
+    `{"installed": ["a"], "runing": [], "wanted": []}`,
+  )
+  expect Request.parse(abc(), source) fails json.Error { .. }
+}
