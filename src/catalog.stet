@@ -12,7 +12,9 @@ import ./superseding { all_superseders }
 pub type Name = Text where is_word(it), "must be one word, with no spaces or control characters"
 
 fn is_word(text: Str) -> Bool {
-  not text.is_empty() and text.chars.all(c => not c.is_space() and not c.is_unsafe_to_print())
+  claim if result { not text.bytes.has('\n') }
+
+  not text.is_empty() and text.char_list().all(c => not c.is_space() and not c.is_unsafe_to_print())
 }
 
 // A catalog as its author writes it, in which patches go by name.

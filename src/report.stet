@@ -2,11 +2,14 @@
 import ./blockage { Blockage, DeadEnd }
 import ./catalog { Catalog }
 import ./machine { Refusal, Step }
+import ./output_meaning { line_for, text_for }
 import ./patch_set { PatchSet }
 import ./support { Violation }
 
 // Has a line for each step.
 pub fn plan_text(catalog: Catalog, steps: [Step]) -> Text {
+  claim result == text_for(catalog, steps)
+
   steps.map(step => step_text(catalog, step) + "\n").join("")
 }
 
@@ -53,6 +56,8 @@ fn obstacles_text(catalog: Catalog, refused: [(Step, Refusal)], withdrawn: Patch
 }
 
 fn step_text(catalog: Catalog, step: Step) -> Text {
+  claim result == line_for(catalog, step)
+
   match step {
     :install(id) => "install {catalog.name(id)}"
     :remove(id) => "remove {catalog.name(id)}"
