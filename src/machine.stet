@@ -1,4 +1,5 @@
 // A machine's patches, and the steps that change them.
+import ./blockage_meaning { is_reason }
 import ./catalog { Catalog }
 import ./meaning { State, has_same }
 import ./patch_set { PatchId, PatchSet }
@@ -54,6 +55,8 @@ pub spec fn Machine.state(self) -> State {
 // Returns the machine after the step, or fails if a rule in the scope forbids that step.
 pub fn Machine.take_step(self, catalog: Catalog, scope: Scope, step: Step) -> Machine {
   claim succeeds == is_allowed_in(catalog, scope, @state(), step)
+  claim if fails Refusal(refusal) { is_reason(catalog, @state(), step, refusal) }
+  claim if fails Refusal.needs_first(need) { scope.covers(need) }
   claim if succeeds {
     is_same(result.state(), meaning.after(catalog, @state(), step))
   }
@@ -71,12 +74,14 @@ pub fn Machine.take_step(self, catalog: Catalog, scope: Scope, step: Step) -> Ma
   proof support.order_is_ignored(catalog, scope, next.running.ids, meant.running)
 
   if support.violation(catalog, scope, next.running) is some(violation) {
+    proof support.violations_ignore_order(catalog, next.running.ids, meant.running, violation)
     fail Refusal.unsupported_now(violation)
   }
 
   // Work may stop here, and then whoever reboots the machine next gets what's installed.
   if next.installed != next.running
       and support.violation(catalog, scope, next.installed) is some(violation) {
+    proof support.violations_ignore_order(catalog, next.installed.ids, meant.installed, violation)
     fail Refusal.unsupported_at_boot(violation)
   }
 
@@ -85,6 +90,8 @@ pub fn Machine.take_step(self, catalog: Catalog, scope: Scope, step: Step) -> Ma
 
 fn Machine.install(self, catalog: Catalog, scope: Scope, id: PatchId) -> Machine {
   claim succeeds == can_start_in(catalog, scope, @state(), :install(id))
+  claim if fails Refusal(refusal) { is_reason(catalog, @state(), :install(id), refusal) }
+  claim if fails Refusal.needs_first(need) { scope.covers(need) }
   claim if succeeds {
     is_same(result.state(), meaning.after(catalog, @state(), :install(id)))
   }

@@ -8,6 +8,7 @@
 // routes can be interleaved with the rest within the highest bound, that's the plan. If not, a
 // group is added or grows.
 import ./blockage { Blockage, DeadEnd, OutOfReach }
+import ./blockage_meaning { violates }
 import ./catalog { Catalog }
 import ./interleave { Group, interleave }
 import ./machine { Machine, Step, count_reboots }
@@ -50,6 +51,10 @@ pub fn plan(
 
   claim if result is :planned(steps) {
     every step in steps { not (step is :install(id) and is_withdrawn(catalog, id)) }
+  }
+
+  claim if result is :blocked(:wanted_unsupported(violation)) {
+    violates(catalog, wanted.ids, violation)
   }
 
   if verify.violation(catalog, wanted) is some(violation) {

@@ -1,4 +1,5 @@
 // Decides whether a set of patches is supported.
+import ./blockage_meaning { violates }
 import ./catalog { Catalog, Matrix }
 import ./meaning
 import ./patch_set { PatchId, PatchSet }
@@ -32,6 +33,7 @@ pub type Violation =
 
 pub fn violation(catalog: Catalog, scope: Scope, set: PatchSet) -> Violation? {
   claim (result is none) == is_supported_in(catalog, scope, set.ids)
+  claim if result is some(found) { violates(catalog, set.ids, found) }
 
   for id in set.ids {
     if violation_by(catalog, scope, set, id) is some(found) { return found }
@@ -43,6 +45,7 @@ pub fn violation(catalog: Catalog, scope: Scope, set: PatchSet) -> Violation? {
 
 fn violation_by(catalog: Catalog, scope: Scope, set: PatchSet, id: PatchId) -> Violation? {
   claim (result is none) == is_at_home_in(catalog, scope, set.ids, id)
+  claim if set.ids.has(id) and result is some(found) { violates(catalog, set.ids, found) }
 
   patch = catalog.patch(id)
   if unmet_need(catalog, scope, set, id) is some(need) { return :missing_need(id, need) }
@@ -54,6 +57,11 @@ fn violation_by(catalog: Catalog, scope: Scope, set: PatchSet, id: PatchId) -> V
 // Returns a patch that `id` needs, and that the set has neither itself nor in a newer form.
 pub fn unmet_need(catalog: Catalog, scope: Scope, set: PatchSet, id: PatchId) -> PatchId? {
   claim (result is none) == meets_needs_in(catalog, scope, set.ids, id)
+  claim if result is some(need) {
+    meaning.needs(catalog, id, need)
+      and scope.covers(need)
+      and not meaning.satisfies(catalog, set.ids, need)
+  }
 
   catalog.patch(id).needs.first_where(need => scope.has(need) and not satisfies(catalog, set, need))
 }
@@ -111,4 +119,14 @@ pub spec fn fits_in(matrix: Matrix, scope: Scope, set: [PatchId]) -> Bool {
 pub proof fn order_is_ignored(catalog: Catalog, scope: Scope, left: [PatchId], right: [PatchId]) {
   require meaning.has_same(left, right)
   claim is_supported_in(catalog, scope, left) == is_supported_in(catalog, scope, right)
+}
+
+pub proof fn violations_ignore_order(
+  catalog: Catalog,
+  left: [PatchId],
+  right: [PatchId],
+  found: Violation,
+) {
+  require meaning.has_same(left, right)
+  claim if violates(catalog, left, found) { violates(catalog, right, found) }
 }

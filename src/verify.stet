@@ -1,6 +1,7 @@
 // Checks what the searches come up with. These checks are proved, so the searches needn't be.
 part proofs/search, proofs/timetable
 
+import ./blockage_meaning { violates }
 import ./catalog { Catalog }
 import ./machine { Machine, Step, is_allowed_in, is_same, steps_on }
 import ./meaning { State, after, after_all, is_allowed, reboots_in }
@@ -34,6 +35,7 @@ pub fn is_plan(catalog: Catalog, start: Machine, wanted: PatchSet, steps: [Step]
 
 pub fn violation(catalog: Catalog, set: PatchSet) -> Violation? {
   claim (result is none) == meaning.is_supported(catalog, set.ids)
+  claim if result is some(found) { violates(catalog, set.ids, found) }
 
   support.violation(catalog, :whole, set)
 }
