@@ -1,6 +1,8 @@
 // Explains why there's no plan.
+import ./blockage_meaning { explains_out_of_reach, is_lasting_reason, lacks_only_out_of_reach }
 import ./catalog { Catalog }
 import ./machine { Machine, Refusal, Step }
+import ./meaning
 import ./patch_set { PatchSet }
 import ./support { Scope, Violation }
 import ./timetable { Timetable }
@@ -22,9 +24,21 @@ pub fn OutOfReach.new(
   timetable: Timetable,
   withdrawn: PatchSet,
 ) -> OutOfReach {
+  claim result.withdrawn == withdrawn
+  claim every start: Machine {
+    if lacks_only_out_of_reach(catalog, start.state(), timetable) {
+      explains_out_of_reach(catalog, start.state(), wanted.ids, result)
+    }
+  }
+
   in_reach = PatchSet.of(timetable.keys())
   var lacking = Set.of(wanted.difference(in_reach).ids[..1]), refused = List<(Step, Refusal)>()
   while refused.size < lacking.size {
+    invariant lacking.size > 0 and wanted.ids.has(lacking.key_at(0))
+    invariant every id in lacking { not timetable.has(id) }
+    invariant refused.size == 0 or refused[0].0 == :install(lacking.key_at(0))
+    invariant every entry in refused { is_reason_by(catalog, timetable, entry.0, entry.1) }
+
     id = copy lacking.key_at(refused.size)
     if catalog.patch(id).is_withdrawn {
       refused.push((:install(id), :withdrawn))
@@ -38,6 +52,15 @@ pub fn OutOfReach.new(
   }
 
   OutOfReach { refused, withdrawn }
+}
+
+spec fn is_reason_by(catalog: Catalog, timetable: Timetable, step: Step, refusal: Refusal) -> Bool {
+  step is :install(id) and not timetable.has(id) and match refusal {
+    :withdrawn => meaning.is_withdrawn(catalog, id)
+    :needs_first(need) =>
+      meaning.needs(catalog, id, need) and not meaning.satisfies(catalog, timetable.keys(), need)
+    else => false
+  }
 }
 
 // A search of some patches ran out of states.

@@ -110,10 +110,14 @@ pub spec fn has_arrived(state: State, wanted: [PatchId]) -> Bool {
   has_same(state.installed, wanted) and has_same(state.running, wanted)
 }
 
-pub spec fn is_plan(catalog: Catalog, start: State, wanted: [PatchId], steps: [Step]) -> Bool {
-  (every at in 0..steps.size {
+pub spec fn are_allowed(catalog: Catalog, start: State, steps: [Step]) -> Bool {
+  every at in 0..steps.size {
     is_allowed(catalog, after_all(catalog, start, steps[..at]), steps[at])
-  })
+  }
+}
+
+pub spec fn is_plan(catalog: Catalog, start: State, wanted: [PatchId], steps: [Step]) -> Bool {
+  are_allowed(catalog, start, steps)
     and has_arrived(after_all(catalog, start, steps), wanted)
     and is_supported(catalog, wanted)
 }

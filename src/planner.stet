@@ -8,7 +8,7 @@
 // routes can be interleaved with the rest within the highest bound, that's the plan. If not, a
 // group is added or grows.
 import ./blockage { Blockage, DeadEnd, OutOfReach }
-import ./blockage_meaning { violates }
+import ./blockage_meaning { explains_out_of_reach, violates }
 import ./catalog { Catalog }
 import ./interleave { Group, interleave }
 import ./machine { Machine, Step, count_reboots }
@@ -55,6 +55,10 @@ pub fn plan(
 
   claim if result is :blocked(:wanted_unsupported(violation)) {
     violates(catalog, wanted.ids, violation)
+  }
+
+  claim if result is :blocked(:out_of_reach(why)) {
+    explains_out_of_reach(catalog, start.state(), wanted.ids, why)
   }
 
   if verify.violation(catalog, wanted) is some(violation) {

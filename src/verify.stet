@@ -1,7 +1,7 @@
 // Checks what the searches come up with. These checks are proved, so the searches needn't be.
 part proofs/search, proofs/timetable
 
-import ./blockage_meaning { violates }
+import ./blockage_meaning { is_out_of_reach, lacks_only_out_of_reach, violates }
 import ./catalog { Catalog }
 import ./machine { Machine, Step, is_allowed_in, is_same, steps_on }
 import ./meaning { State, after, after_all, is_allowed, reboots_in }
@@ -110,6 +110,7 @@ pub fn timetable_shows_bound(
   bound: Int?,
 ) -> Bool {
   claim if result { takes_at_least(catalog, start.state(), wanted.ids, bound) }
+  claim if result and bound is none { lacks_only_out_of_reach(catalog, start.state(), timetable) }
 
   if bound == 0 { return true }
   last = wanted.ids.first_where(id => timetable.get(id) == bound) else return false
@@ -118,6 +119,7 @@ pub fn timetable_shows_bound(
   if not catalog.ids().all(id => is_due_in_time(catalog, timetable, id)) { return false }
 
   proof no_plan_is_early(catalog, start.state(), wanted.ids, timetable, last)
+  proof rest_is_out_of_reach(catalog, start.state(), timetable)
   true
 }
 

@@ -100,3 +100,16 @@ proof fn no_plan_is_early(
     steps_are_not_early(catalog, timetable, start, steps, steps.size)
   }
 }
+
+proof fn rest_is_out_of_reach(catalog: Catalog, start: State, timetable: Timetable) {
+  require all_follow_needs(catalog, timetable), is_not_early(timetable, start, 0)
+  claim lacks_only_out_of_reach(catalog, start, timetable)
+
+  prove every steps: List<Step> {
+    if meaning.are_allowed(catalog, start, steps) {
+      is_not_early(timetable, after_all(catalog, start, steps), reboots_in(steps))
+    }
+  } by {
+    steps_are_not_early(catalog, timetable, start, steps, steps.size)
+  }
+}
