@@ -1,11 +1,17 @@
 // Explains why there's no plan.
-import ./blockage_meaning { explains_out_of_reach, is_lasting_reason, lacks_only_out_of_reach }
+part proofs/blockage
+
+import ./blockage_meaning {
+  distance, explains_dead_end, gets_no_nearer, is_always_refused, is_reason, is_view, is_within,
+  explains_out_of_reach, is_lasting_reason, lacks_only_out_of_reach,
+}
 import ./catalog { Catalog }
 import ./machine { Machine, Refusal, Step }
-import ./meaning
-import ./patch_set { PatchSet }
+import ./meaning { State, after_all, are_allowed }
+import ./patch_set { PatchId, PatchSet }
 import ./support { Scope, Violation }
 import ./timetable { Timetable }
+import ./verify { concerns, is_closed, is_exhausted }
 
 pub type Blockage = wanted_unsupported(Violation) | out_of_reach(OutOfReach) | dead_end(DeadEnd)
 
@@ -54,15 +60,6 @@ pub fn OutOfReach.new(
   OutOfReach { refused, withdrawn }
 }
 
-spec fn is_reason_by(catalog: Catalog, timetable: Timetable, step: Step, refusal: Refusal) -> Bool {
-  step is :install(id) and not timetable.has(id) and match refusal {
-    :withdrawn => meaning.is_withdrawn(catalog, id)
-    :needs_first(need) =>
-      meaning.needs(catalog, id, need) and not meaning.satisfies(catalog, timetable.keys(), need)
-    else => false
-  }
-}
-
 // A search of some patches ran out of states.
 pub data DeadEnd {
   // The rules among these patches are enough to block the way, whatever is done with the others.
@@ -85,19 +82,33 @@ pub fn DeadEnd.new(
   reached: Map<Machine, Int>,
   withdrawn: PatchSet,
 ) -> DeadEnd {
-  goal = wanted.intersection(patches)
-  nearest = nearest_to(goal, reached)
-  start_violation = support.violation(catalog, :whole, start.running)
-    else support.violation(catalog, :whole, start.installed)
+  proved require is_exhausted(catalog, start.state(), wanted.ids, patches, reached)
+  proved require every machine, _ in reached { is_within(patches, machine.state()) }
+  claim explains_dead_end(catalog, start.state(), wanted.ids, result)
+  claim result.withdrawn == withdrawn
 
-  refused = refusals(catalog, patches, nearest, goal)
+  nearest = nearest_to(wanted, patches, reached)
+  proof none_is_nearer(catalog, start.state(), wanted.ids, patches, reached, nearest.state())
+  start_violation =
+    verify.violation(catalog, start.running) else verify.violation(catalog, start.installed)
+
+  refused = refusals(catalog, patches, nearest, wanted.intersection(patches))
   DeadEnd { patches, nearest, refused, start_violation, withdrawn }
 }
 
 // It prefers a state with no reboot pending, so that no refusal is just for want of one.
-fn nearest_to(goal: PatchSet, reached: Map<Machine, Int>) -> Machine {
+fn nearest_to(wanted: PatchSet, patches: PatchSet, reached: Map<Machine, Int>) -> Machine {
+  claim reached.has(result)
+  claim every machine, _ in reached {
+    distance(patches, machine.installed.ids, wanted.ids)
+      >= distance(patches, result.installed.ids, wanted.ids)
+  }
+
   ranks = reached.map((machine, _) => {
-    (direct_steps(machine, goal).size, machine.installed != machine.running)
+    (
+      patches.ids.count(id => machine.installed.has(id) != wanted.has(id)),
+      machine.installed != machine.running,
+    )
   })
 
   reached.key_at(ranks.find_min_by(rank => rank) else panic("a search reaches its start"))
@@ -116,9 +127,23 @@ fn refusals(
   machine: Machine,
   goal: PatchSet,
 ) -> List<(Step, Refusal)> {
+  proved require is_closed(catalog, patches), is_within(patches, machine.state())
+  proved require every id in goal.ids { patches.ids.has(id) }
+  claim every entry in result {
+    is_reason(catalog, machine.state(), entry.0, entry.1)
+      and is_always_refused(catalog, patches, machine.state(), entry.0)
+  }
+
   scope = Scope.part(patches)
   var steps = direct_steps(machine, goal), refused = List<(Step, Refusal)>(), done = 0
   while done < steps.size {
+    invariant every step in steps { concerns(patches, step) }
+
+    invariant every entry in refused {
+      is_reason(catalog, machine.state(), entry.0, entry.1)
+        and is_always_refused(catalog, patches, machine.state(), entry.0)
+    }
+
     step = steps[done]
     done += 1
     _ = machine.take_step(catalog, scope, step) catch refusal {
@@ -126,6 +151,7 @@ fn refusals(
         steps.push_unique(:install(need))
       }
 
+      proof refused_in_whole(catalog, patches, machine.state(), step)
       refused.push((step, refusal))
     }
   }

@@ -1,11 +1,12 @@
 // What it takes for the reasons given for a block to be true. Nothing here is ever run.
-import ./blockage { OutOfReach }
+import ./blockage { DeadEnd, OutOfReach }
 import ./catalog { Catalog }
 import ./machine { Refusal, Step }
 import ./meaning {
-  State, after, after_all, are_allowed, conflicts, fits, is_withdrawn, needs, satisfies, supersedes,
+  State, after, after_all, are_allowed, is_allowed, is_supported, conflicts, fits, is_withdrawn,
+  needs, satisfies, supersedes,
 }
-import ./patch_set { PatchId }
+import ./patch_set { PatchId, PatchSet }
 import ./support { Violation }
 
 pub spec fn violates(catalog: Catalog, set: [PatchId], violation: Violation) -> Bool {
@@ -80,4 +81,79 @@ pub spec fn lacks_only_out_of_reach(
   timetable: Map<PatchId, Int>,
 ) -> Bool {
   every id: PatchId { timetable.has(id) or is_out_of_reach(catalog, start, id) }
+}
+
+pub spec fn is_part(patches: PatchSet, part: [PatchId], set: [PatchId]) -> Bool {
+  every id: PatchId { part.has(id) == (set.has(id) and patches.ids.has(id)) }
+}
+
+// The view is the state, without any but these patches.
+pub spec fn is_view(patches: PatchSet, view: State, state: State) -> Bool {
+  is_part(patches, view.installed, state.installed)
+    and is_part(patches, view.running, state.running)
+}
+
+pub spec fn is_within(patches: PatchSet, view: State) -> Bool {
+  (every id in view.installed { patches.ids.has(id) })
+    and every id in view.running { patches.ids.has(id) }
+}
+
+// How many of these patches are still to be installed or removed.
+pub spec fn distance(patches: PatchSet, installed: [PatchId], wanted: [PatchId]) -> Int {
+  patches.ids.count(id => installed.has(id) != wanted.has(id))
+}
+
+// Whatever steps are taken, these patches never get to what's wanted, or nearer than `nearest`.
+pub spec fn gets_no_nearer(
+  catalog: Catalog,
+  start: State,
+  wanted: [PatchId],
+  patches: PatchSet,
+  nearest: State,
+) -> Bool {
+  every steps: List<Step> {
+    if are_allowed(catalog, start, steps) {
+      end = after_all(catalog, start, steps)
+      (any id in patches.ids {
+        end.installed.has(id) != wanted.has(id) or end.running.has(id) != wanted.has(id)
+      })
+        and distance(patches, end.installed, wanted) >= distance(patches, nearest.installed, wanted)
+    }
+  }
+}
+
+// While these patches stand as they do in the view, the step is refused, whatever else is there.
+pub spec fn is_always_refused(
+  catalog: Catalog,
+  patches: PatchSet,
+  view: State,
+  step: Step,
+) -> Bool {
+  every state: State {
+    if is_view(patches, view, state) { not is_allowed(catalog, state, step) }
+  }
+}
+
+pub spec fn explains_start(catalog: Catalog, start: State, violation: Violation?) -> Bool {
+  if violation is some(found) {
+    violates(catalog, start.running, found) or violates(catalog, start.installed, found)
+  } else {
+    is_supported(catalog, start.running) and is_supported(catalog, start.installed)
+  }
+}
+
+pub spec fn explains_dead_end(
+  catalog: Catalog,
+  start: State,
+  wanted: [PatchId],
+  why: DeadEnd,
+) -> Bool {
+  nearest = why.nearest.state()
+  explains_start(catalog, start, why.start_violation)
+    and is_within(why.patches, nearest)
+    and gets_no_nearer(catalog, start, wanted, why.patches, nearest)
+    and every entry in why.refused {
+      is_reason(catalog, nearest, entry.0, entry.1)
+        and is_always_refused(catalog, why.patches, nearest, entry.0)
+    }
 }

@@ -39,6 +39,10 @@ pub fn Machine.limited_to(self, patches: PatchSet) -> Machine {
 // Returns every step that could change one of these patches.
 pub fn steps_on(patches: PatchSet) -> List<Step> {
   claim result.has(:reboot)
+  claim every step in result {
+    if step is :install(id) | :remove(id) { patches.ids.has(id) }
+  }
+
   claim every id in patches.ids { result.has(:install(id)) and result.has(:remove(id)) }
 
   installs = patches.ids.map(id => Step.install(id))

@@ -8,7 +8,7 @@
 // routes can be interleaved with the rest within the highest bound, that's the plan. If not, a
 // group is added or grows.
 import ./blockage { Blockage, DeadEnd, OutOfReach }
-import ./blockage_meaning { explains_out_of_reach, violates }
+import ./blockage_meaning { explains_dead_end, explains_out_of_reach, violates }
 import ./catalog { Catalog }
 import ./interleave { Group, interleave }
 import ./machine { Machine, Step, count_reboots }
@@ -59,6 +59,10 @@ pub fn plan(
 
   claim if result is :blocked(:out_of_reach(why)) {
     explains_out_of_reach(catalog, start.state(), wanted.ids, why)
+  }
+
+  claim if result is :blocked(:dead_end(why)) {
+    explains_dead_end(catalog, start.state(), wanted.ids, why)
   }
 
   if verify.violation(catalog, wanted) is some(violation) {
@@ -121,6 +125,9 @@ fn confirm_bound(
   bound: Int?,
 ) {
   claim takes_at_least(catalog, start.state(), wanted.ids, bound)
+  claim if bound is none {
+    verify.is_exhausted(catalog, start.state(), wanted.ids, patches, reached)
+  }
 
   if not verify.search_shows_bound(catalog, start, wanted, patches, reached, bound) {
     panic("the search skipped a state")

@@ -1,7 +1,9 @@
 // An exact search over the states of some of a catalog's patches. Its work can grow exponentially
 // with their number.
+import ./blockage_meaning { is_within }
 import ./catalog { Catalog }
 import ./machine { Machine, Step, steps_on }
+import ./meaning { State, after }
 import ./patch_set { PatchSet }
 import ./support { Scope }
 
@@ -38,6 +40,10 @@ pub fn search(
   wanted: PatchSet,
   edit budget: Budget,
 ) -> Searched {
+  claim if succeeds {
+    every machine, _ in result.reached { is_within(patches, machine.state()) }
+  }
+
   scope = Scope.part(patches)
   steps = steps_on(patches)
   goal = wanted.intersection(patches)
@@ -45,14 +51,21 @@ pub fn search(
   frontier.offer(start.limited_to(patches), Way { reboots: 0, length: 0, from: none })
 
   while frontier.pop() is some(Queued { reboots, length, position }) {
+    invariant every seen, _ in frontier.ways { is_within(patches, seen.state()) }
+
     machine = copy frontier.ways.key_at(position)
+    prove is_within(patches, machine.state())
     if machine.has_arrived(goal) {
       return Searched { route: frontier.route_to(position), reached: frontier.reached() }
     }
 
     for step in steps {
+      invariant every seen, _ in frontier.ways { is_within(patches, seen.state()) }
+
       budget.spend_one()
       next = machine.take_step(catalog, scope, step) catch _ { continue }
+      proof step_stays_within(catalog, patches, machine.state(), step)
+      prove is_within(patches, next.state())
       added = if step is :reboot { 1 } else { 0 }
       way = Way { reboots: reboots + added, length: length + 1, from: (position, step) }
       frontier.offer(next, way)
@@ -62,9 +75,16 @@ pub fn search(
   Searched { route: none, reached: frontier.reached() }
 }
 
+proof fn step_stays_within(catalog: Catalog, patches: PatchSet, state: State, step: Step) {
+  require is_within(patches, state), not (step is :install(id) and not patches.ids.has(id))
+  claim is_within(patches, after(catalog, state, step))
+}
+
 type Frontier { ways: Map<Machine, Way>, queue: Heap<Queued> }
 
 fn Frontier.offer(edit self, take machine: Machine, way: Way) {
+  claim every seen, _ in @ways { seen == old machine or (old @ways).has(seen) }
+
   known = @ways.position(machine)
   if known is some(at) {
     best = @ways.value_at(at)
@@ -78,6 +98,8 @@ fn Frontier.offer(edit self, take machine: Machine, way: Way) {
 
 // Returns the nearest state that's still to be visited, skipping entries for ways since bettered.
 fn Frontier.pop(edit self) -> Queued? {
+  claim identical(@ways, old @ways)
+
   loop {
     queued = try @queue.pop((a, b) => a < b)
     best = @ways.value_at(queued.position)
@@ -96,6 +118,8 @@ fn Frontier.route_to(self, end: Size) -> List<Step> {
 }
 
 fn Frontier.reached(take self) -> Map<Machine, Int> {
+  claim every machine, _ in result { (old @ways).has(machine) }
+
   var reached = Map<Machine, Int>()
   for (machine, way) in take @ways.into_list() { reached.put(machine, way.reboots) }
   reached

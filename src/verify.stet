@@ -1,7 +1,7 @@
 // Checks what the searches come up with. These checks are proved, so the searches needn't be.
 part proofs/search, proofs/timetable
 
-import ./blockage_meaning { is_out_of_reach, lacks_only_out_of_reach, violates }
+import ./blockage_meaning { is_out_of_reach, is_part, is_view, lacks_only_out_of_reach, violates }
 import ./catalog { Catalog }
 import ./machine { Machine, Step, is_allowed_in, is_same, steps_on }
 import ./meaning { State, after, after_all, is_allowed, reboots_in }
@@ -65,6 +65,9 @@ pub fn search_shows_bound(
   bound: Int?,
 ) -> Bool {
   claim if result { takes_at_least(catalog, start.state(), wanted.ids, bound) }
+  claim if result and bound is none {
+    is_exhausted(catalog, start.state(), wanted.ids, patches, reached)
+  }
 
   // Otherwise, a step on some other patch could remove one of these.
   if not patches.ids.all(id => patches.has_all(catalog.patch(id).replaced_by)) { return false }
@@ -78,6 +81,12 @@ pub fn search_shows_bound(
   }
 
   proof no_plan_is_below(catalog, start.state(), wanted.ids, patches, reached, bound)
+  prove if bound is none {
+    is_exhausted(catalog, start.state(), wanted.ids, patches, reached)
+  } by {
+    all_is_seen(catalog, start.state(), patches, reached)
+  }
+
   true
 }
 

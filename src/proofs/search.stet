@@ -27,7 +27,7 @@ proof fn whole_is_all(catalog: Catalog, set: [PatchId]) {
 }
 
 // The patches include all that supersede any of them.
-spec fn is_closed(catalog: Catalog, patches: PatchSet) -> Bool {
+pub spec fn is_closed(catalog: Catalog, patches: PatchSet) -> Bool {
   every older in patches.ids {
     every newer: PatchId {
       if meaning.supersedes(catalog, newer, older) { patches.ids.has(newer) }
@@ -35,17 +35,7 @@ spec fn is_closed(catalog: Catalog, patches: PatchSet) -> Bool {
   }
 }
 
-spec fn is_part(patches: PatchSet, part: [PatchId], set: [PatchId]) -> Bool {
-  every id: PatchId { part.has(id) == (set.has(id) and patches.ids.has(id)) }
-}
-
-// The view is the state, without any but these patches.
-spec fn is_view(patches: PatchSet, view: State, state: State) -> Bool {
-  is_part(patches, view.installed, state.installed)
-    and is_part(patches, view.running, state.running)
-}
-
-spec fn concerns(patches: PatchSet, step: Step) -> Bool {
+pub spec fn concerns(patches: PatchSet, step: Step) -> Bool {
   match step {
     :install(id) | :remove(id) => patches.ids.has(id)
     :reboot => true
@@ -85,7 +75,12 @@ spec fn is_sealed(
   }
 }
 
-spec fn is_seen(patches: PatchSet, reached: Map<Machine, Int>, state: State, limit: Int) -> Bool {
+pub spec fn is_seen(
+  patches: PatchSet,
+  reached: Map<Machine, Int>,
+  state: State,
+  limit: Int,
+) -> Bool {
   any machine, reboots in reached {
     is_view(patches, machine.state(), state) and reboots <= limit
   }
@@ -125,7 +120,13 @@ proof fn view_after(catalog: Catalog, patches: PatchSet, view: State, state: Sta
 }
 
 // A view can follow each real step that concerns it.
-proof fn step_in_part(catalog: Catalog, patches: PatchSet, view: State, state: State, step: Step) {
+pub proof fn step_in_part(
+  catalog: Catalog,
+  patches: PatchSet,
+  view: State,
+  state: State,
+  step: Step,
+) {
   require is_closed(catalog, patches), is_view(patches, view, state)
   require is_allowed(catalog, state, step), concerns(patches, step)
   claim is_allowed_in(catalog, :part(patches), view, step)
@@ -225,5 +226,41 @@ proof fn no_plan_is_below(
     if is_below(reboots_in(steps), bound) {
       steps_stay_seen(catalog, patches, reached, bound, start, steps, steps.size)
     }
+  }
+}
+
+// The search has seen wherever these patches can get to, and that's never to what's wanted.
+pub spec fn is_exhausted(
+  catalog: Catalog,
+  start: State,
+  wanted: [PatchId],
+  patches: PatchSet,
+  reached: Map<Machine, Int>,
+) -> Bool {
+  is_closed(catalog, patches)
+    and (every machine, _ in reached {
+      not is_view(patches, machine.state(), State { installed: wanted, running: wanted })
+    })
+    and every steps: List<Step> {
+      if meaning.are_allowed(catalog, start, steps) {
+        is_seen(patches, reached, after_all(catalog, start, steps), reboots_in(steps))
+      }
+    }
+}
+
+proof fn all_is_seen(
+  catalog: Catalog,
+  start: State,
+  patches: PatchSet,
+  reached: Map<Machine, Int>,
+) {
+  require is_closed(catalog, patches), is_sealed(catalog, patches, reached, none)
+  require is_seen(patches, reached, start, 0)
+  claim every steps: List<Step> {
+    if meaning.are_allowed(catalog, start, steps) {
+      is_seen(patches, reached, after_all(catalog, start, steps), reboots_in(steps))
+    }
+  } by {
+    steps_stay_seen(catalog, patches, reached, none, start, steps, steps.size)
   }
 }

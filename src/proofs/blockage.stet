@@ -1,0 +1,56 @@
+// Why what a timetable or a search of some patches shows is true of the whole machine.
+part of blockage
+
+spec fn is_reason_by(catalog: Catalog, timetable: Timetable, step: Step, refusal: Refusal) -> Bool {
+  step is :install(id) and not timetable.has(id) and match refusal {
+    :withdrawn => meaning.is_withdrawn(catalog, id)
+    :needs_first(need) =>
+      meaning.needs(catalog, id, need) and not meaning.satisfies(catalog, timetable.keys(), need)
+    else => false
+  }
+}
+
+proof fn refused_in_whole(catalog: Catalog, patches: PatchSet, view: State, step: Step) {
+  require is_closed(catalog, patches), concerns(patches, step)
+  require not machine.is_allowed_in(catalog, :part(patches), view, step)
+  claim is_always_refused(catalog, patches, view, step)
+
+  prove every state: State {
+    if is_view(patches, view, state) { not meaning.is_allowed(catalog, state, step) }
+  } by {
+    if meaning.is_allowed(catalog, state, step) {
+      verify.step_in_part(catalog, patches, view, state, step)
+    }
+  }
+}
+
+proof fn view_is_as_far(patches: PatchSet, view: State, state: State, wanted: [PatchId]) {
+  require is_view(patches, view, state)
+  claim distance(patches, view.installed, wanted) == distance(patches, state.installed, wanted)
+}
+
+proof fn none_is_nearer(
+  catalog: Catalog,
+  start: State,
+  wanted: [PatchId],
+  patches: PatchSet,
+  reached: Map<Machine, Int>,
+  nearest: State,
+) {
+  require is_exhausted(catalog, start, wanted, patches, reached)
+  require every seen, _ in reached {
+    distance(patches, seen.installed.ids, wanted) >= distance(patches, nearest.installed, wanted)
+  }
+
+  claim gets_no_nearer(catalog, start, wanted, patches, nearest)
+
+  prove every state: State {
+    every seen, _ in reached {
+      if is_view(patches, seen.state(), state) {
+        distance(patches, state.installed, wanted) >= distance(patches, nearest.installed, wanted)
+      }
+    }
+  } by {
+    view_is_as_far(patches, seen.state(), state, wanted)
+  }
+}
