@@ -1,9 +1,10 @@
 // Explains why there's no plan.
-part proofs/blockage
+part proofs/blockage, proofs/withdrawal
 
 import ./blockage_meaning {
-  distance, explains_dead_end, gets_no_nearer, is_always_refused, is_reason, is_view, is_within,
-  explains_out_of_reach, is_lasting_reason, lacks_only_out_of_reach,
+  distance, explains_dead_end, gets_no_nearer, is_always_refused, is_reason, has_same_rules,
+  reinstates, is_to_blame, is_view, is_within, explains_out_of_reach, is_lasting_reason,
+  lacks_only_out_of_reach,
 }
 import ./catalog { Catalog }
 import ./machine { Machine, Refusal, Step }
@@ -30,9 +31,9 @@ pub fn OutOfReach.new(
   timetable: Timetable,
   withdrawn: PatchSet,
 ) -> OutOfReach {
-  claim result.withdrawn == withdrawn
   claim every start: Machine {
-    if lacks_only_out_of_reach(catalog, start.state(), timetable) {
+    if lacks_only_out_of_reach(catalog, start.state(), timetable)
+        and is_to_blame(catalog, start.state(), wanted.ids, withdrawn.ids) {
       explains_out_of_reach(catalog, start.state(), wanted.ids, result)
     }
   }
@@ -84,8 +85,8 @@ pub fn DeadEnd.new(
 ) -> DeadEnd {
   proved require is_exhausted(catalog, start.state(), wanted.ids, patches, reached)
   proved require every machine, _ in reached { is_within(patches, machine.state()) }
+  proved require is_to_blame(catalog, start.state(), wanted.ids, withdrawn.ids)
   claim explains_dead_end(catalog, start.state(), wanted.ids, result)
-  claim result.withdrawn == withdrawn
 
   nearest = nearest_to(wanted, patches, reached)
   proof none_is_nearer(catalog, start.state(), wanted.ids, patches, reached, nearest.state())

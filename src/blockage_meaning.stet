@@ -1,10 +1,10 @@
 // What it takes for the reasons given for a block to be true. Nothing here is ever run.
 import ./blockage { DeadEnd, OutOfReach }
-import ./catalog { Catalog }
+import ./catalog { Catalog, Patch }
 import ./machine { Refusal, Step }
 import ./meaning {
-  State, after, after_all, are_allowed, is_allowed, is_supported, conflicts, fits, is_withdrawn,
-  needs, satisfies, supersedes,
+  State, after, after_all, are_allowed, is_allowed, is_plan, is_supported, conflicts, fits,
+  is_withdrawn, needs, satisfies, supersedes,
 }
 import ./patch_set { PatchId, PatchSet }
 import ./support { Violation }
@@ -70,7 +70,8 @@ pub spec fn explains_out_of_reach(
   wanted: [PatchId],
   why: OutOfReach,
 ) -> Bool {
-  why.refused.size > 0
+  is_to_blame(catalog, start, wanted, why.withdrawn.ids)
+    and why.refused.size > 0
     and (why.refused[0].0 is :install(id) and wanted.has(id))
     and every entry in why.refused { is_lasting_reason(catalog, start, entry.0, entry.1) }
 }
@@ -149,11 +150,37 @@ pub spec fn explains_dead_end(
   why: DeadEnd,
 ) -> Bool {
   nearest = why.nearest.state()
-  explains_start(catalog, start, why.start_violation)
+  is_to_blame(catalog, start, wanted, why.withdrawn.ids)
+    and explains_start(catalog, start, why.start_violation)
     and is_within(why.patches, nearest)
     and gets_no_nearer(catalog, start, wanted, why.patches, nearest)
     and every entry in why.refused {
       is_reason(catalog, nearest, entry.0, entry.1)
         and is_always_refused(catalog, why.patches, nearest, entry.0)
     }
+}
+
+// The catalogs differ in nothing but what's withdrawn.
+pub spec fn has_same_rules(left: Catalog, right: Catalog) -> Bool {
+  left.matrices == right.matrices
+    and left.patches.size == right.patches.size
+    and every at, patch in left.patches {
+      patch == Patch { ..right.patches[at], is_withdrawn: patch.is_withdrawn }
+    }
+}
+
+// `other` is the catalog as it would be if these patches hadn't been withdrawn.
+pub spec fn reinstates(catalog: Catalog, other: Catalog, ids: [PatchId]) -> Bool {
+  has_same_rules(catalog, other) and every id: PatchId {
+    is_withdrawn(other, id) == (is_withdrawn(catalog, id) and not ids.has(id))
+  }
+}
+
+// Each of these is withdrawn, and there would be a plan if they weren't. An empty set says nothing.
+pub spec fn is_to_blame(catalog: Catalog, start: State, wanted: [PatchId], ids: [PatchId]) -> Bool {
+  (every id in ids { is_withdrawn(catalog, id) }) and every other: Catalog {
+    if ids.size > 0 and reinstates(catalog, other, ids) {
+      any steps: List<Step> { is_plan(other, start, wanted, steps) }
+    }
+  }
 }

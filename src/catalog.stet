@@ -1,5 +1,6 @@
 // The catalog: which patches there are, how they relate, and which combinations are supported.
 import json { Json }
+import ./blockage_meaning { has_same_rules }
 import ./input_meaning {
   are_known, is_as_written, is_matrix_as_written, is_patch_as_written, is_sound, is_sound_matrix,
   is_sound_patch, stands_for,
@@ -126,6 +127,8 @@ fn resolve(index: NameIndex, listed: ListedMatrix) -> Matrix {
 
 // This is only for explaining a block. A plan for the result may install withdrawn patches.
 internal fn Catalog.ignoring_withdrawals(self) -> Catalog {
+  claim has_same_rules(self, result)
+
   Catalog { ..self, patches: @patches.map(patch => Patch { ..patch, is_withdrawn: false }) }
 }
 

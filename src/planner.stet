@@ -8,12 +8,12 @@
 // routes can be interleaved with the rest within the highest bound, that's the plan. If not, a
 // group is added or grows.
 import ./blockage { Blockage, DeadEnd, OutOfReach }
-import ./blockage_meaning { explains_dead_end, explains_out_of_reach, violates }
+import ./blockage_meaning { explains_dead_end, explains_out_of_reach, is_to_blame, violates }
 import ./catalog { Catalog }
 import ./interleave { Group, interleave }
 import ./machine { Machine, Step, count_reboots }
 import ./meaning { after_all, is_plan, is_supported, is_withdrawn, reboots_in }
-import ./patch_set { PatchSet }
+import ./patch_set { PatchId, PatchSet }
 import ./search { Budget, search }
 import ./timetable { reboots_for, timetable_for }
 import ./verify { takes_at_least }
@@ -141,11 +141,38 @@ fn withdrawn_in_the_way(
   wanted: PatchSet,
   max_tries: Int,
 ) -> PatchSet {
+  claim is_to_blame(catalog, start.state(), wanted.ids, result.ids)
+
   if not catalog.patches.any(patch => patch.is_withdrawn) { return PatchSet.empty() }
 
-  :planned(steps) =
-    plan(catalog.ignoring_withdrawals(), start, wanted, max_tries) else return PatchSet.empty()
+  lenient = catalog.ignoring_withdrawals()
+  :planned(steps) = plan(lenient, start, wanted, max_tries) else return PatchSet.empty()
 
-  installs = steps.filter_map(step => if step is :install(id) { id } else { none })
-  PatchSet.of(installs.filter(id => catalog.patch(id).is_withdrawn))
+  blamed = withdrawn_installs(catalog, steps)
+  proof blockage.installs_are_to_blame(
+    catalog,
+    lenient,
+    start.state(),
+    wanted.ids,
+    steps,
+    blamed.ids,
+  )
+  blamed
+}
+
+fn withdrawn_installs(catalog: Catalog, steps: [Step]) -> PatchSet {
+  claim every id: PatchId {
+    result.ids.has(id) == (steps.has(:install(id)) and is_withdrawn(catalog, id))
+  }
+
+  var found = PatchSet.empty()
+  for at, step in steps {
+    invariant every id: PatchId {
+      found.ids.has(id) == (steps[..at].has(:install(id)) and is_withdrawn(catalog, id))
+    }
+
+    if step is :install(id) and catalog.patch(id).is_withdrawn { found.add(id) }
+  }
+
+  found
 }

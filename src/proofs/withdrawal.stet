@@ -1,0 +1,103 @@
+// Why a plan that ignores all withdrawals would do if just those that it installs were reinstated.
+part of blockage
+
+proof fn same_after(left: Catalog, right: Catalog, state: State, step: Step) {
+  require has_same_rules(left, right)
+  claim meaning.after(left, state, step) == meaning.after(right, state, step)
+
+  if step is :install(id) | :remove(id) {
+    prove meaning.needs_reboot(left, id) == meaning.needs_reboot(right, id)
+    same_replacement(left, right, state.installed, id)
+    same_replacement(left, right, state.running, id)
+  }
+}
+
+proof fn same_replacement(left: Catalog, right: Catalog, set: [PatchId], id: PatchId) {
+  require has_same_rules(left, right)
+  claim meaning.with_patch(left, set, id) == meaning.with_patch(right, set, id)
+
+  prove every older in set {
+    meaning.supersedes(left, id, older) == meaning.supersedes(right, id, older)
+  }
+}
+
+proof fn same_after_all(left: Catalog, right: Catalog, start: State, steps: [Step]) {
+  require has_same_rules(left, right)
+  claim after_all(left, start, steps) == after_all(right, start, steps)
+  decreases steps.size
+
+  if steps.last() is some(last) {
+    same_after_all(left, right, start, steps[..steps.size - 1])
+    same_after(left, right, after_all(left, start, steps[..steps.size - 1]), last)
+  }
+}
+
+proof fn same_needs(left: Catalog, right: Catalog, set: [PatchId], id: PatchId) {
+  require has_same_rules(left, right), meaning.meets_needs(left, set, id)
+  claim meaning.meets_needs(right, set, id)
+}
+
+proof fn same_support(left: Catalog, right: Catalog, set: [PatchId]) {
+  require has_same_rules(left, right), meaning.is_supported(left, set)
+  claim meaning.is_supported(right, set)
+
+  prove every id in set { meaning.meets_needs(right, set, id) } by {
+    same_needs(left, right, set, id)
+  }
+}
+
+proof fn same_step(left: Catalog, right: Catalog, state: State, step: Step) {
+  require has_same_rules(left, right), meaning.is_allowed(left, state, step)
+  require not (step is :install(id) and meaning.is_withdrawn(right, id))
+  claim meaning.is_allowed(right, state, step)
+
+  same_after(left, right, state, step)
+  same_support(left, right, meaning.after(left, state, step).installed)
+  same_support(left, right, meaning.after(left, state, step).running)
+  if step is :install(id) {
+    same_needs(left, right, state.installed, id)
+    same_needs(left, right, state.running, id)
+  }
+}
+
+proof fn same_plan(left: Catalog, right: Catalog, start: State, wanted: [PatchId], steps: [Step]) {
+  require has_same_rules(left, right), meaning.is_plan(left, start, wanted, steps)
+  require every step in steps {
+    not (step is :install(id) and meaning.is_withdrawn(right, id))
+  }
+
+  claim meaning.is_plan(right, start, wanted, steps)
+
+  prove every at in 0..steps.size {
+    meaning.is_allowed(right, after_all(right, start, steps[..at]), steps[at])
+  } by {
+    same_after_all(left, right, start, steps[..at])
+    same_step(left, right, after_all(left, start, steps[..at]), steps[at])
+  }
+
+  same_after_all(left, right, start, steps)
+  same_support(left, right, wanted)
+}
+
+pub proof fn installs_are_to_blame(
+  catalog: Catalog,
+  lenient: Catalog,
+  start: State,
+  wanted: [PatchId],
+  steps: [Step],
+  blamed: [PatchId],
+) {
+  require has_same_rules(catalog, lenient), meaning.is_plan(lenient, start, wanted, steps)
+  require steps.size <= 1 << 48
+  require every id: PatchId {
+    blamed.has(id) == (steps.has(:install(id)) and meaning.is_withdrawn(catalog, id))
+  }
+
+  claim is_to_blame(catalog, start, wanted, blamed)
+
+  prove every other: Catalog {
+    if reinstates(catalog, other, blamed) { meaning.is_plan(other, start, wanted, steps) }
+  } by {
+    same_plan(lenient, other, start, wanted, steps)
+  }
+}
