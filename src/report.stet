@@ -14,6 +14,8 @@ pub fn plan_text(catalog: Catalog, steps: [Step]) -> Text {
 }
 
 pub fn gave_up_text(min_reboots: Int) -> Text {
+  claim result.starts_with("The search gave up early, so there may or may not be a path.")
+
   lead = "The search gave up early, so there may or may not be a path."
   if min_reboots == 0 { return lead }
   "{lead} Any plan takes at least {min_reboots.with_noun("reboot", "reboots")}."
