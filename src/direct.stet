@@ -2,14 +2,15 @@
 // for most patches of a real upgrade, however many there are.
 import ./catalog { Catalog }
 import ./machine { Machine, Step }
+import ./meaning { is_plan, reboots_in }
 import ./patch_set { PatchId, PatchSet }
 import ./support { Scope }
 import ./verify
 import ./walk { Walk }
 
 pub type Direct {
-  catalog: read Catalog,
-  wanted: read PatchSet,
+  pub readonly catalog: read Catalog,
+  pub readonly wanted: read PatchSet,
   // These patches are left alone, since a search has found their steps.
   reserved: PatchSet,
   // A stepping stone is a patch that a wanted one will replace. The newest come first.
@@ -25,6 +26,8 @@ pub fn Direct.new(catalog: Catalog, wanted: PatchSet, take reserved: PatchSet) -
 
 // Tries once to remove each patch that's in excess, and to install each that's missing.
 pub fn Direct.try_wanted(self, edit walk: Walk) {
+  claim walk.follows(old walk, 0)
+
   // Patches tend to be listed after those that they need, so removals go from the end.
   excess = walk.machine.installed.difference(@wanted).difference(@reserved)
   for _, id in reverse excess.ids {
@@ -36,6 +39,8 @@ pub fn Direct.try_wanted(self, edit walk: Walk) {
 }
 
 pub fn Direct.try_stones(self, edit walk: Walk) {
+  claim walk.follows(old walk, 0)
+
   for id in @stones {
     if not is_superseded_in(@catalog, walk.machine.installed, id) {
       _ = walk.try_step(:install(id))
@@ -45,10 +50,13 @@ pub fn Direct.try_stones(self, edit walk: Walk) {
 
 // Returns the plan without the stones that turned out to be of no use.
 pub fn Direct.tidy(self, start: Machine, plan: [Step]) -> List<Step> {
+  claim result == plan or is_plan(@catalog, start.state(), @wanted.ids, result)
+  claim reboots_in(result) <= reboots_in(plan)
+
   // What's spare is only an estimate, so the longer plan stands if the shorter one breaks a rule.
   shorter = @without_spare_stones(start, plan)
-  is_sound = shorter.size == plan.size or verify.is_plan(@catalog, start, @wanted, shorter)
-  if is_sound { shorter } else { copy plan }
+  is_better = shorter.size < plan.size and verify.is_plan(@catalog, start, @wanted, shorter)
+  if is_better { shorter } else { copy plan }
 }
 
 fn is_superseded_in(catalog: Catalog, set: PatchSet, id: PatchId) -> Bool {
@@ -57,6 +65,8 @@ fn is_superseded_in(catalog: Catalog, set: PatchSet, id: PatchId) -> Bool {
 
 // Leaves out each stone that no later install needs, and that no support matrix calls for.
 fn Direct.without_spare_stones(self, start: Machine, steps: [Step]) -> List<Step> {
+  claim reboots_in(result) <= reboots_in(steps)
+
   var positions = Map<PatchId, Int>()
   for at, step in steps {
     if step is :install(id) { positions[id] = at }

@@ -7,6 +7,7 @@
 import ./catalog { Catalog }
 import ./direct { Direct }
 import ./machine { Machine, Step }
+import ./meaning { is_plan, is_supported, reboots_in }
 import ./patch_set { PatchId, PatchSet }
 import ./walk { Walk }
 
@@ -24,10 +25,20 @@ pub fn interleave(
   groups: [Group],
   max_reboots: Int,
 ) -> Woven {
+  claim if result is :plan(steps) and is_supported(catalog, wanted.ids) {
+    is_plan(catalog, start.state(), wanted.ids, steps)
+  }
+
+  claim if result is :plan(steps) { reboots_in(steps) <= max(max_reboots, 0) }
+
   direct = Direct(catalog, wanted, PatchSet.of(groups.flat_map(group => copy group.patches.ids)))
   var run = Run.new(catalog, start, groups)
   run.go_until_stuck(direct)
-  for _ in 0..max_reboots {
+  for reboots in 0..max_reboots {
+    invariant identical(run.walk.catalog, catalog)
+      and run.walk.start == start
+      and reboots_in(run.walk.steps) <= reboots
+
     if run.walk.machine.has_arrived(wanted) or not run.reboot() { break }
     run.go_until_stuck(direct)
   }
@@ -97,6 +108,8 @@ fn Run.next_step(self, group: Size) -> Step? { @groups[group].route.get(@progres
 // Takes all the steps that can be taken without a reboot. The groups take turns, so that each gets
 // to use the states that another only passes through.
 fn Run.go_until_stuck(edit self, direct: Direct) {
+  claim @walk.follows(old @walk, 0)
+
   loop {
     steps_before = @walk.steps.size
     var held = List<(Size, PatchSet)>()
@@ -119,6 +132,8 @@ fn Run.go_until_stuck(edit self, direct: Direct) {
 // Takes a step on a patch once all the groups with that patch are ready for it, so that none is led
 // off its route. If it can't, it returns the patches that stand in the way.
 fn Run.take_together(edit self, id: PatchId, step: Step) -> PatchSet? {
+  claim if step is not :reboot { @walk.follows(old @walk, 0) }
+
   if @groups_with[id].first_where(group => @next_step(group) != step) is some(unready) {
     return @groups[unready].patches
   }
@@ -130,6 +145,8 @@ fn Run.take_together(edit self, id: PatchId, step: Step) -> PatchSet? {
 
 // Returns false if the reboot is refused, which takes a machine that was unsupported at the start.
 fn Run.reboot(edit self) -> Bool {
+  claim @walk.follows(old @walk, 1)
+
   ready = List.filled_by(@groups.size, at => Size(at)).filter(at => @next_step(at) == :reboot)
   if @walk.try_step(:reboot) is some(culprits) {
     for group in ready { @note_delay(group, culprits) }

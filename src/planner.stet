@@ -83,12 +83,13 @@ pub fn plan(
   var groups = List<Group>(), budget = Budget { tries_left: max_tries }
   loop {
     invariant takes_at_least(catalog, start.state(), wanted.ids, min_reboots)
+    invariant min_reboots >= 0
 
     patches = match interleave(catalog, start, wanted, groups, min_reboots) {
       :search_next(next) => next
       :plan(steps) => {
-        if not verify.is_plan(catalog, start, wanted, steps) { panic("the plan breaks a rule") }
-        if count_reboots(steps) > min_reboots { panic("the plan has a reboot too many") }
+        confirm(verify.is_plan(catalog, start, wanted, steps), "the plan breaks a rule")
+        confirm(count_reboots(steps) <= min_reboots, "the plan has a reboot too many")
         return :planned(steps)
       }
     }
@@ -114,6 +115,13 @@ pub fn plan(
     groups.retain(group => not patches.has_all(group.patches))
     groups.insert(0, Group { patches, route })
   }
+}
+
+// Each caller has to prove that its check passes. It's run too, for builds that skip the proofs.
+fn confirm(has_passed: Bool, fault: Str) {
+  proved require has_passed
+
+  if not has_passed { panic("{fault}") }
 }
 
 fn confirm_bound(

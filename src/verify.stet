@@ -11,7 +11,7 @@ import ./timetable { Timetable }
 
 // Replays the steps, under all of the catalog's rules.
 pub fn is_plan(catalog: Catalog, start: Machine, wanted: PatchSet, steps: [Step]) -> Bool {
-  claim if result { meaning.is_plan(catalog, start.state(), wanted.ids, steps) }
+  claim result == meaning.is_plan(catalog, start.state(), wanted.ids, steps)
 
   var machine = start
   for at, step in steps {

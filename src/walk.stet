@@ -1,21 +1,37 @@
 // Builds up a plan by trying steps on the whole machine.
 import ./catalog { Catalog }
-import ./machine { Machine, Refusal, Step }
+import ./machine { Machine, Refusal, Step, is_same }
+import ./meaning { after_all, are_allowed, reboots_in }
 import ./patch_set { PatchId, PatchSet }
 import ./support { Scope }
+import ./verify
 
 pub type Walk {
-  catalog: read Catalog,
+  pub readonly catalog: read Catalog,
+  pub readonly start: ProofOnly<Machine>,
   pub readonly machine: Machine,
   pub readonly steps: List<Step> = [],
   // The patches that last stood in the way of each step.
   pub readonly obstacles: Map<Step, PatchSet> = Map(),
 }
+  claim are_allowed(@catalog, @start.state(), @steps)
+  claim is_same(@machine.state(), after_all(@catalog, @start.state(), @steps))
 
-pub fn Walk.new(catalog: Catalog, start: Machine) -> Walk { Walk { catalog, machine: start } }
+pub fn Walk.new(catalog: Catalog, start: Machine) -> Walk {
+  Walk { catalog, start: proof_only(start), machine: start }
+}
+
+// The walk goes on from an earlier one, with no more than this many reboots since.
+pub spec fn Walk.follows(self, earlier: Walk, reboots: Int) -> Bool {
+  identical(@catalog, earlier.catalog)
+    and @start == earlier.start
+    and reboots_in(@steps) <= reboots_in(earlier.steps) + reboots
+}
 
 // Takes the step and returns none, or else returns patches whose rules are enough to forbid it.
 pub fn Walk.try_step(edit self, step: Step) -> PatchSet? {
+  claim @follows(old self, if step is :reboot { 1 } else { 0 })
+
   // A step is often tried many times, and its last obstacle is far quicker to check than the whole.
   if @obstacles.get(step) is some(patches) {
     _ = @machine.limited_to(patches).take_step(@catalog, Scope.part(patches), step) catch _ {
@@ -23,6 +39,7 @@ pub fn Walk.try_step(edit self, step: Step) -> PatchSet? {
     }
   }
 
+  proof verify.step_extends(@catalog, @start.state(), @steps, @machine.state(), step)
   @machine = @machine.take_step(@catalog, :whole, step) catch refusal {
     var named = @named_by(refusal)
     if step is :install(id) | :remove(id) { named.push(id) }

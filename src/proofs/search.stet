@@ -4,7 +4,7 @@ part of verify
 // With the whole catalog in scope, the code's rules are the spec's.
 proof fn step_in_whole(catalog: Catalog, view: State, state: State, step: Step) {
   require is_same(view, state)
-  claim if is_allowed_in(catalog, :whole, view, step) { is_allowed(catalog, state, step) }
+  claim is_allowed_in(catalog, :whole, view, step) == is_allowed(catalog, state, step)
   claim is_same(after(catalog, view, step), after(catalog, state, step))
 
   next_view = after(catalog, view, step)
@@ -14,7 +14,10 @@ proof fn step_in_whole(catalog: Catalog, view: State, state: State, step: Step) 
   support.order_is_ignored(catalog, :whole, next_view.running, next.running)
   whole_is_all(catalog, next.installed)
   whole_is_all(catalog, next.running)  // Both sets have to be supported.
-  if step is :install(id) { needs_in_whole(catalog, view.installed, state.installed, id) }
+  if step is :install(id) {
+    needs_in_whole(catalog, view.installed, state.installed, id)
+    needs_in_whole(catalog, view.running, state.running, id)
+  }
 }
 
 proof fn needs_in_whole(catalog: Catalog, view: [PatchId], set: [PatchId], id: PatchId) {
@@ -263,4 +266,16 @@ proof fn all_is_seen(
   } by {
     steps_stay_seen(catalog, patches, reached, none, start, steps, steps.size)
   }
+}
+
+pub proof fn step_extends(catalog: Catalog, start: State, steps: [Step], view: State, step: Step) {
+  require meaning.are_allowed(catalog, start, steps),
+    is_same(view, after_all(catalog, start, steps))
+  claim is_same(after(catalog, view, step), after_all(catalog, start, steps + [step]))
+  claim if is_allowed_in(catalog, :whole, view, step) {
+    meaning.are_allowed(catalog, start, steps + [step])
+  }
+
+  step_in_whole(catalog, view, after_all(catalog, start, steps), step)
+  prove every at in 0..=steps.size { (steps + [step])[..at] == steps[..at] }
 }
