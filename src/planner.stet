@@ -71,9 +71,10 @@ pub fn plan(
 
   timetable = timetable_for(catalog, start)
   soonest = reboots_for(timetable, wanted)
-  if not verify.timetable_shows_bound(catalog, start, wanted, timetable, soonest) {
-    panic("the timetable is too late")
-  }
+  confirm(
+    verify.timetable_shows_bound(catalog, start, wanted, timetable, soonest),
+    "the timetable is too late",
+  )
 
   var min_reboots = soonest else {
     withdrawn = withdrawn_in_the_way(catalog, start, wanted, max_tries)

@@ -1,44 +1,106 @@
 // Works out how soon each patch could be in effect, going only by needs and withdrawals. That takes
 // no search, and often gives the true number of reboots.
+part proofs/timetable_is_on_time
+
 import ./catalog { Catalog, Patch }
 import ./machine { Machine }
+import ./meaning { State, is_listed, is_withdrawn, needs, needs_reboot, satisfies, supersedes }
 import ./patch_set { PatchId, PatchSet }
+import ./verify { all_follow_needs, delay_of, due_by, follows_needs, holds_back, is_not_early }
 
 // Has the fewest reboots before each patch can be in effect. It lacks those that never can be.
 pub type Timetable = Map<PatchId, Int>
 
 pub fn timetable_for(catalog: Catalog, start: Machine) -> Timetable {
+  claim all_follow_needs(catalog, result)
+  claim is_not_early(result, start.state(), 0)
+
   var timetable = Timetable(), reboots = 0, arriving = start.running.ids
   var is_met = List.filled(catalog.patches.size, false)  // Says which needs the timetable meets.
   loop {
-    for id in arriving { timetable[id] = reboots }
+    invariant reboots >= 0
+    invariant every id in arriving { not timetable.has(id) }
+    invariant shows_needs_met(catalog, timetable, is_met)
+    invariant is_on_time(catalog, timetable, arriving, reboots)
+    invariant every _, due in timetable { due <= reboots }
+    invariant keeps_start(start.state(), timetable, arriving, reboots)
 
+    spec earlier = timetable
+    spec was_met = is_met
+    enter(edit timetable, arriving, reboots)
     arrived = PatchSet.of(arriving)
-    for at, patch in catalog.patches {
-      if arrived.has(PatchId(at)) or arrived.first_shared(patch.replaced_by) is not none {
-        is_met[at] = true
-      }
-    }
+    mark_met(catalog, edit is_met, arrived)
+    proof arrivals_are_on_time(catalog, earlier, timetable, arriving, reboots)
+    proof arrivals_meet_needs(catalog, earlier, timetable, arrived.ids, was_met, is_met)
+    proof arrivals_keep_start(start.state(), earlier, timetable, arriving, reboots)
 
-    waiting = catalog.ids().filter(id => not timetable.has(id))
-    arriving = waiting.filter(
-      id => not catalog.patch(id).needs_reboot and can_install(catalog.patch(id), is_met)
-    )
+    (live, deferred) = ready_patches(catalog, timetable, is_met)
+    arriving = live
+    prove keeps_start(start.state(), timetable, arriving, reboots)
+    proof sooner_is_on_time(catalog, timetable, arriving, reboots)
     if not arriving.is_empty() { continue }
 
     reboots += 1
-    arriving =
-      waiting.filter(id => start.installed.has(id) or can_install(catalog.patch(id), is_met))
+    arriving = deferred + start.installed.filter(id => not timetable.has(id)).ids
+    proof reboot_keeps_start(start.state(), timetable, arriving, reboots - 1)
+    proof reboot_is_on_time(catalog, timetable, arriving, reboots - 1)
     if arriving.is_empty() { return timetable }
   }
 }
 
+fn enter(edit timetable: Timetable, arriving: [PatchId], reboots: Int) {
+  claim every id: PatchId {
+    timetable.get(id) == if arriving.has(id) { some(reboots) } else { (old timetable).get(id) }
+  }
+
+  for id in arriving { timetable[id] = reboots }
+}
+
+fn mark_met(catalog: Catalog, edit is_met: List<Bool>, arrived: PatchSet) {
+  claim is_met.size == old is_met.size
+  claim every at in 0..min(is_met.size, catalog.patches.size) {
+    is_met[at] == ((old is_met)[at] or satisfies(catalog, arrived.ids, PatchId(at)))
+  }
+
+  for at, patch in catalog.patches {
+    if arrived.has(PatchId(at)) or arrived.first_shared(patch.replaced_by) is not none {
+      is_met[at] = true
+    }
+  }
+}
+
+// Returns the patches that could be installed next: those that take no reboot, and those that do.
+fn ready_patches(
+  catalog: Catalog,
+  timetable: Timetable,
+  is_met: [Bool],
+) -> (List<PatchId>, List<PatchId>) {
+  proved require shows_needs_met(catalog, timetable, is_met)
+  claim are_ready(catalog, timetable, catalog.patches.size, result.0, result.1)
+
+  var live = List<PatchId>(), deferred = List<PatchId>()
+  for at, patch in catalog.patches {
+    invariant are_ready(catalog, timetable, at, live, deferred)
+
+    id = PatchId(at)
+    proof unmet_is_stuck(catalog, timetable, is_met, id)
+    if timetable.has(id) or not can_install(patch, is_met) { continue }
+    if patch.needs_reboot { deferred.push(id) } else { live.push(id) }
+  }
+
+  (live, deferred)
+}
+
 fn can_install(patch: Patch, is_met: [Bool]) -> Bool {
+  claim result == looks_ready(patch, is_met)
+
   not patch.is_withdrawn and patch.needs.all(need => is_met[Int(need)])
 }
 
 // Returns none if some of the patches can never be in effect.
 pub fn reboots_for(timetable: Timetable, patches: PatchSet) -> Int? {
+  claim result == 0 or any id in patches.ids { timetable.get(id) == result }
+
   var latest = 0
   for id in patches.ids { latest = max(latest, try timetable.get(id)) }
   latest

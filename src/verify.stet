@@ -120,6 +120,9 @@ pub fn timetable_shows_bound(
 ) -> Bool {
   claim if result { takes_at_least(catalog, start.state(), wanted.ids, bound) }
   claim if result and bound is none { lacks_only_out_of_reach(catalog, start.state(), timetable) }
+  claim if all_follow_needs(catalog, timetable) and is_not_early(timetable, start.state(), 0) {
+    result == (bound == 0 or any id in wanted.ids { timetable.get(id) == bound })
+  }
 
   if bound == 0 { return true }
   last = wanted.ids.first_where(id => timetable.get(id) == bound) else return false
@@ -140,7 +143,7 @@ fn is_due(timetable: Timetable, id: PatchId, reboots: Int) -> Bool {
 
 // The timetable has the patch as soon as it has the patch's needs, or at the reboot after that.
 fn is_due_in_time(catalog: Catalog, timetable: Timetable, id: PatchId) -> Bool {
-  claim if result { follows_needs(catalog, timetable, id) }
+  claim result == follows_needs(catalog, timetable, id)
 
   patch = catalog.patch(id)
   delay = if patch.needs_reboot { 1 } else { 0 }

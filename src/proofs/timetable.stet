@@ -1,16 +1,16 @@
 // Why a timetable that passes its check gives a lower bound.
 part of verify
 
-spec fn due_by(timetable: Timetable, id: PatchId, reboots: Int) -> Bool {
+pub spec fn due_by(timetable: Timetable, id: PatchId, reboots: Int) -> Bool {
   timetable.get(id) is some(due) and due <= reboots
 }
 
-spec fn delay_of(catalog: Catalog, id: PatchId) -> Int {
+pub spec fn delay_of(catalog: Catalog, id: PatchId) -> Int {
   if meaning.needs_reboot(catalog, id) { 1 } else { 0 }
 }
 
 // The need is late enough, in any form, to account for when the patch is due.
-spec fn holds_back(catalog: Catalog, timetable: Timetable, id: PatchId, need: PatchId) -> Bool {
+pub spec fn holds_back(catalog: Catalog, timetable: Timetable, id: PatchId, need: PatchId) -> Bool {
   every form: PatchId {
     if (form == need or meaning.supersedes(catalog, form, need))
         and timetable.get(form) is some(due) {
@@ -19,7 +19,7 @@ spec fn holds_back(catalog: Catalog, timetable: Timetable, id: PatchId, need: Pa
   }
 }
 
-spec fn follows_needs(catalog: Catalog, timetable: Timetable, id: PatchId) -> Bool {
+pub spec fn follows_needs(catalog: Catalog, timetable: Timetable, id: PatchId) -> Bool {
   meaning.is_withdrawn(catalog, id)
     or due_by(timetable, id, delay_of(catalog, id))
     or any need: PatchId {
@@ -27,13 +27,13 @@ spec fn follows_needs(catalog: Catalog, timetable: Timetable, id: PatchId) -> Bo
     }
 }
 
-spec fn all_follow_needs(catalog: Catalog, timetable: Timetable) -> Bool {
+pub spec fn all_follow_needs(catalog: Catalog, timetable: Timetable) -> Bool {
   every id: PatchId {
     if meaning.is_listed(catalog, id) { follows_needs(catalog, timetable, id) }
   }
 }
 
-spec fn is_not_early(timetable: Timetable, state: State, reboots: Int) -> Bool {
+pub spec fn is_not_early(timetable: Timetable, state: State, reboots: Int) -> Bool {
   (every id in state.running { due_by(timetable, id, reboots) })
     and every id in state.installed { due_by(timetable, id, reboots + 1) }
 }
