@@ -1,11 +1,14 @@
 // An exact search over the states of some of a catalog's patches. Its work can grow exponentially
 // with their number.
-import ./blockage_meaning { is_within }
+part proofs/frontier
+
+import ./blockage_meaning { is_view, is_within }
 import ./catalog { Catalog }
-import ./machine { Machine, Step, steps_on }
-import ./meaning { State, after }
-import ./patch_set { PatchSet }
+import ./machine { Machine, Step, is_allowed_in, is_same, steps_on }
+import ./meaning { State, after, has_arrived, reboots_in }
+import ./patch_set { PatchId, PatchSet }
 import ./support { Scope }
+import ./verify { concerns, cost, is_below, is_complete, is_expanded }
 
 // How many more steps may be tried. It bounds both time and memory.
 pub data Budget { tries_left: Int }
@@ -44,23 +47,58 @@ pub fn search(
     every machine, _ in result.reached { is_within(patches, machine.state()) }
   }
 
+  claim if succeeds {
+    is_complete(catalog, start, wanted, patches, result.reached, reboots_on(result.route))
+  }
+
   scope = Scope.part(patches)
   steps = steps_on(patches)
   goal = wanted.intersection(patches)
   var frontier = Frontier { ways: Map(), queue: Heap() }
   frontier.offer(start.limited_to(patches), Way { reboots: 0, length: 0, from: none })
 
-  while frontier.pop() is some(Queued { reboots, length, position }) {
+  loop {
     invariant every seen, _ in frontier.ways { is_within(patches, seen.state()) }
-
-    machine = copy frontier.ways.key_at(position)
-    prove is_within(patches, machine.state())
-    if machine.has_arrived(goal) {
-      return Searched { route: frontier.route_to(position), reached: frontier.reached() }
+    invariant has_start(patches, start, frontier.ways)
+    invariant every at in 0..frontier.ways.size {
+      frontier.is_queued(at) or is_done(catalog, patches, goal, frontier.ways, at)
     }
 
-    for step in steps {
+    spec unpopped = frontier
+    Queued { reboots, length, position } = frontier.pop() else break
+    machine = copy frontier.ways.key_at(position)
+    if machine.has_arrived(goal) {
+      route = frontier.route_to(position)
+      spec ways = frontier.ways
+      reached = frontier.reached()
+      proof done_is_complete(
+        catalog,
+        start,
+        wanted,
+        patches,
+        goal,
+        ways,
+        reached,
+        reboots_in(route),
+      )
+      return Searched { route, reached }
+    }
+
+    for tried, step in steps {
       invariant every seen, _ in frontier.ways { is_within(patches, seen.state()) }
+      invariant has_start(patches, start, frontier.ways)
+      invariant position < frontier.ways.size and frontier.ways.key_at(position) == machine
+      invariant frontier.ways.value_at(position).reboots <= reboots
+      invariant frontier.is_queued(position) or frontier.ways.value_at(position).reboots == reboots
+      invariant every at in 0..frontier.ways.size {
+        at == position
+          or frontier.is_queued(at)
+          or is_done(catalog, patches, goal, frontier.ways, at)
+      }
+
+      invariant every done in 0..tried {
+        is_tried(catalog, patches, frontier.ways, machine, reboots, steps[done])
+      }
 
       budget.spend_one()
       next = machine.take_step(catalog, scope, step) catch _ { continue }
@@ -68,22 +106,42 @@ pub fn search(
       prove is_within(patches, next.state())
       added = if step is :reboot { 1 } else { 0 }
       way = Way { reboots: reboots + added, length: length + 1, from: (position, step) }
+      spec earlier = frontier.ways
       frontier.offer(next, way)
+      proof offers_undo_nothing(
+        catalog, start, patches, goal, earlier, frontier.ways, machine, reboots,
+      )
+      prove is_tried(catalog, patches, frontier.ways, machine, reboots, step)
     }
   }
 
-  Searched { route: none, reached: frontier.reached() }
+  spec ways = frontier.ways
+  reached = frontier.reached()
+  proof done_is_complete(catalog, start, wanted, patches, goal, ways, reached, none)
+  Searched { route: none, reached }
 }
 
-proof fn step_stays_within(catalog: Catalog, patches: PatchSet, state: State, step: Step) {
-  require is_within(patches, state), not (step is :install(id) and not patches.ids.has(id))
-  claim is_within(patches, after(catalog, state, step))
+pub spec fn reboots_on(route: List<Step>?) -> Int? {
+  if route is some(steps) { some(reboots_in(steps)) } else { none }
 }
 
 type Frontier { ways: Map<Machine, Way>, queue: Heap<Queued> }
+  claim is_heap(@queue.items(), is_sooner)
+  claim every at in 0..@ways.size { is_linked(@ways, @ways.value_at(at)) }
+
+fn is_sooner(left: Queued, right: Queued) -> Bool { left < right }
 
 fn Frontier.offer(edit self, take machine: Machine, way: Way) {
+  proved require is_linked(@ways, way)
   claim every seen, _ in @ways { seen == old machine or (old @ways).has(seen) }
+  claim improves(@ways, old @ways)
+  claim @ways.get(old machine) is some(best) and best.reboots <= way.reboots
+  claim every at in 0..@ways.size {
+    @is_queued(at)
+      or (at < old @ways.size
+        and not (old self).is_queued(at)
+        and @ways.value_at(at) == (old @ways).value_at(at))
+  }
 
   known = @ways.position(machine)
   if known is some(at) {
@@ -92,24 +150,45 @@ fn Frontier.offer(edit self, take machine: Machine, way: Way) {
   }
 
   queued = Queued { reboots: way.reboots, length: way.length, position: known else @ways.size }
-  @queue.push(queued, (a, b) => a < b)
+  @queue.push(queued, is_sooner)
   @ways.put(machine, way)
 }
 
 // Returns the nearest state that's still to be visited, skipping entries for ways since bettered.
 fn Frontier.pop(edit self) -> Queued? {
   claim identical(@ways, old @ways)
+  claim if result is some(next) {
+    next.position < @ways.size and @ways.value_at(next.position).reboots == next.reboots
+  }
+
+  claim every at in 0..@ways.size {
+    if (old self).is_queued(at) {
+      result is some(next)
+        and next.reboots <= @ways.value_at(at).reboots
+        and (next.position == at or @is_queued(at))
+    }
+  }
 
   loop {
-    queued = try @queue.pop((a, b) => a < b)
+    invariant identical(@ways, old @ways) and is_heap(@queue.items(), is_sooner)
+    invariant every at in 0..@ways.size {
+      if (old self).is_queued(at) { @is_queued(at) }
+    }
+
+    queued = try @queue.pop(is_sooner)
     best = @ways.value_at(queued.position)
     if (best.reboots, best.length) == (queued.reboots, queued.length) { return queued }
   }
 }
 
 fn Frontier.route_to(self, end: Size) -> List<Step> {
+  claim reboots_in(result) <= @ways.value_at(end).reboots
+
   var route = List<Step>(), position = end
   while @ways.value_at(position).from is some((previous, step)) {
+    invariant position >= @ways.size
+      or reboots_in(route) + @ways.value_at(position).reboots <= @ways.value_at(end).reboots
+
     route.push(step)
     position = previous
   }
@@ -118,7 +197,7 @@ fn Frontier.route_to(self, end: Size) -> List<Step> {
 }
 
 fn Frontier.reached(take self) -> Map<Machine, Int> {
-  claim every machine, _ in result { (old @ways).has(machine) }
+  claim has_reboots_of(result, old @ways)
 
   var reached = Map<Machine, Int>()
   for (machine, way) in take @ways.into_list() { reached.put(machine, way.reboots) }

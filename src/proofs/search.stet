@@ -45,7 +45,7 @@ pub spec fn concerns(patches: PatchSet, step: Step) -> Bool {
   }
 }
 
-spec fn cost(step: Step) -> Int {
+pub spec fn cost(step: Step) -> Int {
   if step is :reboot { 1 } else { 0 }
 }
 
@@ -53,7 +53,7 @@ spec fn is_reached(reached: Map<Machine, Int>, view: State, limit: Int) -> Bool 
   any machine, reboots in reached { is_same(machine.state(), view) and reboots <= limit }
 }
 
-spec fn is_expanded(
+pub spec fn is_expanded(
   catalog: Catalog,
   patches: PatchSet,
   reached: Map<Machine, Int>,
@@ -278,4 +278,24 @@ pub proof fn step_extends(catalog: Catalog, start: State, steps: [Step], view: S
 
   step_in_whole(catalog, view, after_all(catalog, start, steps), step)
   prove every at in 0..=steps.size { (steps + [step])[..at] == steps[..at] }
+}
+
+// The states below the bound have the start, lack the goal, and have each been expanded.
+pub spec fn is_complete(
+  catalog: Catalog,
+  start: Machine,
+  wanted: PatchSet,
+  patches: PatchSet,
+  reached: Map<Machine, Int>,
+  bound: Int?,
+) -> Bool {
+  (any machine, reboots in reached {
+    is_view(patches, machine.state(), start.state()) and reboots == 0
+  })
+    and is_sealed(catalog, patches, reached, bound)
+    and every machine, reboots in reached {
+      if is_below(reboots, bound) {
+        not is_view(patches, machine.state(), State { installed: wanted.ids, running: wanted.ids })
+      }
+    }
 }
