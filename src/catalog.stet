@@ -1,13 +1,17 @@
 // The catalog: which patches there are, how they relate, and which combinations are supported.
+part proofs/catalog
+
 import json { Json }
 import ./blockage_meaning { has_same_rules }
 import ./input_meaning {
   are_known, is_as_written, is_matrix_as_written, is_patch_as_written, is_sound, is_sound_matrix,
   is_sound_patch, stands_for,
 }
+import ./meaning
 import ./name_index { NameIndex }
 import ./patch_set { PatchId, PatchSet }
 import ./superseding { all_superseders }
+import ./verify
 
 // A name is one word, so that it can't be mistaken for more than one thing in a printed plan.
 pub type Name = Text where is_word(it), "must be one word, with no spaces or control characters"
@@ -52,6 +56,7 @@ pub type Catalog {
   index: NameIndex,
 }
   claim @index.names == @patches.map(patch => patch.name)
+  claim is_transitive(@patches)
 
 pub type Problem =
   | unknown_patch(name: Text)
@@ -106,6 +111,7 @@ pub fn Catalog.new(listing: Listing) -> Catalog {
     })
   }
 
+  proof written_is_transitive(listing.patches, patches)
   matrices = listing.supported.map(listed => resolve(index, listed))
   Catalog { patches, matrices, index }
 }
@@ -151,7 +157,20 @@ pub fn Catalog.ids(self) -> List<PatchId> {
 
 // Returns these patches and all that supersede them. No step on any other patch can change those.
 pub fn Catalog.with_superseders(self, ids: [PatchId]) -> PatchSet {
-  PatchSet.of(ids + ids.flat_map(id => copy @patch(id).replaced_by.ids))
+  claim verify.is_closed(self, result)
+
+  var all = copy ids
+  for at, id in ids {
+    invariant every other: PatchId {
+      all.has(other)
+        == (ids.has(other) or any older in ids[..at] { meaning.supersedes(self, other, older) })
+    }
+
+    all.extend(@patch(id).replaced_by.ids)
+  }
+
+  proof superseders_are_closed(self, ids, all)
+  PatchSet.of(all)
 }
 
 // The id has to come from this catalog.

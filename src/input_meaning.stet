@@ -44,8 +44,11 @@ pub spec fn is_chained(listed: [ListedPatch], newer: Int, older: Int, links: Int
   }
 }
 
+// Unlike an Int's, its range has no limit.
+pub spec data Length { links: Int }
+
 pub spec fn supersedes(listed: [ListedPatch], newer: Int, older: Int) -> Bool {
-  any links: Int { is_chained(listed, newer, older, links) }
+  any length: Length { is_chained(listed, newer, older, length.links) }
 }
 
 pub spec fn is_patch_as_written(listed: [ListedPatch], at: Int, patch: Patch) -> Bool {

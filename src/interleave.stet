@@ -9,6 +9,7 @@ import ./direct { Direct }
 import ./machine { Machine, Step }
 import ./meaning { is_plan, is_supported, reboots_in }
 import ./patch_set { PatchId, PatchSet }
+import ./verify { is_closed }
 import ./walk { Walk }
 
 // With each of its patches, a group has all that supersede it, so no step on another patch changes
@@ -30,6 +31,7 @@ pub fn interleave(
   }
 
   claim if result is :plan(steps) { reboots_in(steps) <= max(max_reboots, 0) }
+  claim if result is :search_next(patches) { is_closed(catalog, patches) }
 
   direct = Direct(catalog, wanted, PatchSet.of(groups.flat_map(group => copy group.patches.ids)))
   var run = Run.new(catalog, start, groups)
@@ -48,7 +50,7 @@ pub fn interleave(
   astray = patches_astray(run.walk.machine, wanted)
   for at, group in groups {
     if run.next_step(at) is not none or group.patches.first_shared(astray) is not none {
-      return :search_next(run.widened(run.cause_of_delay(at)))
+      return :search_next(catalog.with_superseders(run.widened(run.cause_of_delay(at)).ids))
     }
   }
 

@@ -140,6 +140,13 @@ pub spec fn is_same(left: State, right: State) -> Bool {
   has_same(left.installed, right.installed) and has_same(left.running, right.running)
 }
 
+pub proof fn has_one_form(left: Machine, right: Machine) {
+  claim if is_same(left.state(), right.state()) { left == right }
+
+  patch_set.has_one_form(left.installed, right.installed)
+  patch_set.has_one_form(left.running, right.running)
+}
+
 // This is meaning.is_allowed, less what it asks of patches outside the scope.
 pub spec fn is_allowed_in(catalog: Catalog, scope: Scope, state: State, step: Step) -> Bool {
   next = meaning.after(catalog, state, step)

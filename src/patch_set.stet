@@ -23,6 +23,14 @@ pub fn PatchSet.of(ids: [PatchId]) -> PatchSet {
   PatchSet { ids: sorted }
 }
 
+pub proof fn has_one_form(left: PatchSet, right: PatchSet) {
+  claim if every id: PatchId { left.ids.has(id) == right.ids.has(id) } { left == right }
+
+  if every id: PatchId { left.ids.has(id) == right.ids.has(id) } {
+    same_members_sorted(left.ids, right.ids, (a, b) => a < b)
+  }
+}
+
 pub fn PatchSet.has(self, id: PatchId) -> Bool {
   claim result == @ids.has(id)
 

@@ -133,14 +133,17 @@ fn confirm_bound(
   reached: Map<Machine, Int>,
   bound: Int?,
 ) {
+  proved require verify.is_closed(catalog, patches)
+  proved require verify.is_complete(catalog, start, wanted, patches, reached, bound)
   claim takes_at_least(catalog, start.state(), wanted.ids, bound)
   claim if bound is none {
     verify.is_exhausted(catalog, start.state(), wanted.ids, patches, reached)
   }
 
-  if not verify.search_shows_bound(catalog, start, wanted, patches, reached, bound) {
-    panic("the search skipped a state")
-  }
+  confirm(
+    verify.search_shows_bound(catalog, start, wanted, patches, reached, bound),
+    "the search skipped a state",
+  )
 }
 
 // Returns the withdrawn patches that a plan would install if it could. That plan is never shown.

@@ -3,7 +3,7 @@ part proofs/superseding
 
 import graph { Graph }
 import ./catalog { ListedPatch }
-import ./input_meaning { are_known, is_chained, names_of, supersedes, supersedes_directly }
+import ./input_meaning { Length, are_known, is_chained, names_of, supersedes, supersedes_directly }
 import ./name_index { NameIndex }
 import ./patch_set { PatchId, PatchSet }
 
@@ -73,16 +73,23 @@ fn superseders_of(listed: [ListedPatch], upward: Graph, older: Size) -> PatchSet
   prove is_in_order(listed, older, found)
   prove every at in 0..found.size { supersedes(listed, Int(found[at]), older) } by {
     found_are_chained(listed, older, found, at)
+    prove every links in 1..=at + 1 {
+      if is_chained(listed, Int(found[at]), older, links) {
+        supersedes(listed, Int(found[at]), older)
+      }
+    } by {
+      chain_supersedes(listed, Int(found[at]), older, Length { links })
+    }
   }
 
   prove every newer: Int {
-    every links: Int {
-      if is_chained(listed, newer, older, links) {
+    every length: Length {
+      if is_chained(listed, newer, older, length.links) {
         0 <= newer < listed.size and found.has(u32(newer))
       }
     }
   } by {
-    chained_are_found(listed, older, found, newer, links)
+    chained_are_found(listed, older, found, newer, length.links)
   }
 
   PatchSet.of(found.map(newer => PatchId(Int(newer))))

@@ -69,9 +69,16 @@ pub fn search_shows_bound(
     is_exhausted(catalog, start.state(), wanted.ids, patches, reached)
   }
 
+  claim if is_closed(catalog, patches)
+      and is_complete(catalog, start, wanted, patches, reached, bound) {
+    result
+  }
+
   // Otherwise, a step on some other patch could remove one of these.
   if not patches.ids.all(id => patches.has_all(catalog.patch(id).replaced_by)) { return false }
-  if reached.get(start.limited_to(patches)) != 0 { return false }
+  first = start.limited_to(patches)
+  proof reached_is_found(reached, first)
+  if reached.get(first) != 0 { return false }
 
   goal = wanted.intersection(patches)
   for machine, reboots in reached {
@@ -97,11 +104,12 @@ fn has_every_next(
   machine: Machine,
   reboots: Int,
 ) -> Bool {
-  claim if result { is_expanded(catalog, patches, reached, machine, reboots) }
+  claim result == is_expanded(catalog, patches, reached, machine, reboots)
 
   scope = Scope.part(patches)
   for step in steps_on(patches) {
     next = machine.take_step(catalog, scope, step) catch _ { continue }
+    proof reached_is_found(reached, next)
     known = reached.get(next) else return false
     if known > reboots + if step is :reboot { 1 } else { 0 } { return false }
   }

@@ -280,6 +280,14 @@ pub proof fn step_extends(catalog: Catalog, start: State, steps: [Step], view: S
   prove every at in 0..=steps.size { (steps + [step])[..at] == steps[..at] }
 }
 
+proof fn reached_is_found(reached: Map<Machine, Int>, sought: Machine) {
+  claim every seen, reboots in reached {
+    if is_same(seen.state(), sought.state()) { reached.get(sought) == reboots }
+  } by {
+    machine.has_one_form(seen, sought)
+  }
+}
+
 // The states below the bound have the start, lack the goal, and have each been expanded.
 pub spec fn is_complete(
   catalog: Catalog,

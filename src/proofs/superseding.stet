@@ -61,3 +61,48 @@ proof fn found_are_chained(listed: [ListedPatch], older: Int, found: [u32], at: 
     prove is_chained(listed, newer, older, 1)
   }
 }
+
+proof fn chains_join(
+  listed: [ListedPatch],
+  newer: Int,
+  between: Int,
+  older: Int,
+  upper: Int,
+  lower: Int,
+) {
+  require is_chained(listed, newer, between, upper), is_chained(listed, between, older, lower)
+  claim is_chained(listed, newer, older, upper + lower)
+  decreases upper
+
+  if upper > 1 {
+    prove every next in 0..listed.size {
+      if is_chained(listed, next, between, upper - 1) {
+        is_chained(listed, next, older, upper - 1 + lower)
+      }
+    } by {
+      chains_join(listed, next, between, older, upper - 1, lower)
+    }
+  }
+}
+
+proof fn chain_supersedes(listed: [ListedPatch], newer: Int, older: Int, length: Length) {
+  require is_chained(listed, newer, older, length.links)
+  claim supersedes(listed, newer, older)
+}
+
+pub proof fn carries_through(listed: [ListedPatch], newer: Int, between: Int, older: Int) {
+  require supersedes(listed, newer, between), supersedes(listed, between, older)
+  claim supersedes(listed, newer, older)
+
+  prove every upper: Length {
+    every lower: Length {
+      if is_chained(listed, newer, between, upper.links)
+          and is_chained(listed, between, older, lower.links) {
+        supersedes(listed, newer, older)
+      }
+    }
+  } by {
+    chains_join(listed, newer, between, older, upper.links, lower.links)
+    chain_supersedes(listed, newer, older, Length { links: upper.links + lower.links })
+  }
+}
