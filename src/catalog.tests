@@ -58,6 +58,12 @@ test "a catalog that contradicts itself is refused" {
   )
 }
 
+test "each contradiction is put into words" {
+  expect "{Problem.supersedes_itself("a")}" == "a supersedes itself, directly or through others"
+  expect "{Problem.conflicts_with_itself("a")}" == "a conflicts with itself"
+  expect "{Problem.outside_matrix("a", "m")}" == "matrix m combines a, but doesn't list it"
+}
+
 test "a misspelled field is refused" {
   expect parse_patches(`{"name": "a", "withdrawm": true}`) fails json.Error { .. }
 }

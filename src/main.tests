@@ -79,6 +79,7 @@ test "bad input is refused, with the file that it's in" with scenarios {
     write_file("unknown", `{"installed": [], "wanted": ["kernel-9"]}`)
     write_file("partial", `{"installed": []}`)
     write_file("twice", `{"patches": [{"name": "a"}, {"name": "a"}]}`)
+    expect run_command("x upgrade") == refused(`"x": no such file or folder`)
     expect run_command("catalog x") == refused(`"x": no such file or folder`)
     expect run_command("catalog unknown")
       == refused("unknown: the catalog has no patch named kernel-9")

@@ -22,6 +22,8 @@ pub fn gave_up_text(min_reboots: Int) -> Text {
 }
 
 pub fn blockage_text(catalog: Catalog, blockage: Blockage) -> Text {
+  claim result.starts_with("There is no path.")
+
   match blockage {
     :wanted_unsupported(violation) =>
       "There is no path. The wanted set is unsupported: {violation_text(catalog, violation)}."

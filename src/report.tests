@@ -37,6 +37,18 @@ test "a withdrawn stepping stone" {
     """
 }
 
+test "a withdrawn patch that's in the way, and can't be put back" {
+  lines = ["keep withdrawn", "v1 conflicts=keep", "v2 supersedes=v1 needs=v1"]
+  expect explanation(lines, "keep", "keep v2") == """
+    There is no path.
+    The way is blocked among these patches: [keep, v1, v2].
+    The nearest that they can get to what's wanted is [keep], and from there:
+      can't install v2: it needs v1 installed and in effect first
+      can't install v1: the machine would be unsupported, as v1 conflicts with keep
+    There would be a path but for the withdrawal of [keep].
+    """
+}
+
 test "two patches that are only supported together" {
   expect explanation(["a reboot", "b", "matrix a b: | a b"], "", "a b") == """
     There is no path.
