@@ -119,6 +119,36 @@ pub spec fn fits_in(matrix: Matrix, scope: Scope, set: [PatchId]) -> Bool {
 pub proof fn order_is_ignored(catalog: Catalog, scope: Scope, left: [PatchId], right: [PatchId]) {
   require meaning.has_same(left, right)
   claim is_supported_in(catalog, scope, left) == is_supported_in(catalog, scope, right)
+
+  // Each half of the definition is taken alone, which keeps the proof's search short.
+  prove every id: PatchId {
+    is_at_home_in(catalog, scope, left, id) == is_at_home_in(catalog, scope, right, id)
+  } by {
+    home_ignores_order(catalog, scope, left, right, id)
+  }
+
+  // This is the other half.
+  prove every matrix in catalog.matrices {
+    fits_in(matrix, scope, left) == fits_in(matrix, scope, right)
+  } by {
+    fit_ignores_order(matrix, scope, left, right)
+  }
+}
+
+proof fn home_ignores_order(
+  catalog: Catalog,
+  scope: Scope,
+  left: [PatchId],
+  right: [PatchId],
+  id: PatchId,
+) {
+  require meaning.has_same(left, right)
+  claim is_at_home_in(catalog, scope, left, id) == is_at_home_in(catalog, scope, right, id)
+}
+
+proof fn fit_ignores_order(matrix: Matrix, scope: Scope, left: [PatchId], right: [PatchId]) {
+  require meaning.has_same(left, right)
+  claim fits_in(matrix, scope, left) == fits_in(matrix, scope, right)
 }
 
 pub proof fn violations_ignore_order(

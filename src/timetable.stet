@@ -100,6 +100,7 @@ fn can_install(patch: Patch, is_met: [Bool]) -> Bool {
 // Returns none if some of the patches can never be in effect.
 pub fn reboots_for(timetable: Timetable, patches: PatchSet) -> Int? {
   claim result == 0 or any id in patches.ids { timetable.get(id) == result }
+  claim if result is some(reboots) { reboots >= 0 }
 
   var latest = 0
   for id in patches.ids { latest = max(latest, try timetable.get(id)) }
