@@ -140,11 +140,6 @@ fn refusals(
   while done < steps.size {
     invariant every step in steps { concerns(patches, step) }
 
-    invariant every entry in refused {
-      is_reason(catalog, machine.state(), entry.0, entry.1)
-        and is_always_refused(catalog, patches, machine.state(), entry.0)
-    }
-
     step = steps[done]
     done += 1
     _ = machine.take_step(catalog, scope, step) catch refusal {

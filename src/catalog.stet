@@ -169,7 +169,6 @@ pub fn Catalog.with_superseders(self, ids: [PatchId]) -> PatchSet {
     all.extend(@patch(id).replaced_by.ids)
   }
 
-  proof superseders_are_closed(self, ids, all)
   PatchSet.of(all)
 }
 

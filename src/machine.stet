@@ -85,6 +85,7 @@ pub fn Machine.take_step(self, catalog: Catalog, scope: Scope, step: Step) -> Ma
   // Work may stop here, and then whoever reboots the machine next gets what's installed.
   if next.installed != next.running
       and support.violation(catalog, scope, next.installed) is some(violation) {
+    // The violation is one of the set that the spec gives, too.
     proof support.violations_ignore_order(catalog, next.installed.ids, meant.installed, violation)
     fail Refusal.unsupported_at_boot(violation)
   }

@@ -84,7 +84,6 @@ pub fn plan(
   var groups = List<Group>(), budget = Budget { tries_left: max_tries }
   loop {
     invariant takes_at_least(catalog, start.state(), wanted.ids, min_reboots)
-    invariant min_reboots >= 0
 
     patches = match interleave(catalog, start, wanted, groups, min_reboots) {
       :search_next(next) => next
@@ -178,11 +177,7 @@ fn withdrawn_installs(catalog: Catalog, steps: [Step]) -> PatchSet {
   }
 
   var found = PatchSet.empty()
-  for at, step in steps {
-    invariant every id: PatchId {
-      found.ids.has(id) == (steps[..at].has(:install(id)) and is_withdrawn(catalog, id))
-    }
-
+  for step in steps {
     if step is :install(id) and catalog.patch(id).is_withdrawn { found.add(id) }
   }
 

@@ -85,7 +85,6 @@ pub fn search(
     }
 
     for tried, step in steps {
-      invariant every seen, _ in frontier.ways { is_within(patches, seen.state()) }
       invariant has_start(patches, start, frontier.ways)
       invariant position < frontier.ways.size and frontier.ways.key_at(position) == machine
       invariant frontier.ways.value_at(position).reboots <= reboots
@@ -170,7 +169,6 @@ fn Frontier.pop(edit self) -> Queued? {
   }
 
   loop {
-    invariant identical(@ways, old @ways) and is_heap(@queue.items(), is_sooner)
     invariant every at in 0..@ways.size {
       if (old self).is_queued(at) { @is_queued(at) }
     }

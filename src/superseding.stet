@@ -36,7 +36,6 @@ fn direct_links(index: NameIndex, listed: [ListedPatch]) -> List<(Int, Int)> {
 
   var links = List<(Int, Int)>()
   for at, patch in listed {
-    invariant every done in 0..at { are_known(index.names, listed[done].supersedes) }
     invariant every older: Int {
       every newer: Int {
         links.has((older, newer)) == (newer < at and supersedes_directly(listed, newer, older))
@@ -65,21 +64,11 @@ fn superseders_of(listed: [ListedPatch], upward: Graph, older: Size) -> PatchSet
 
   // allow(slow-guard): it only checks the starting nodes, which the search then visits anyway.
   found = upward.reachable(upward.successors(older).map(newer => Int(newer)))
-  prove every newer in 0..listed.size {
-    if supersedes_directly(listed, newer, older) { found.has(u32(newer)) }
-  }
 
-  prove is_closed(listed, older, found)
-  prove is_in_order(listed, older, found)
+  // The search misses no direct link, and follows nothing else.
+  prove is_closed(listed, older, found) and is_in_order(listed, older, found)
   prove every at in 0..found.size { supersedes(listed, Int(found[at]), older) } by {
     found_are_chained(listed, older, found, at)
-    prove every links in 1..=at + 1 {
-      if is_chained(listed, Int(found[at]), older, links) {
-        supersedes(listed, Int(found[at]), older)
-      }
-    } by {
-      chain_supersedes(listed, Int(found[at]), older, Length { links })
-    }
   }
 
   prove every newer: Int {

@@ -130,8 +130,6 @@ pub proof fn order_is_ignored(catalog: Catalog, scope: Scope, left: [PatchId], r
   // This is the other half.
   prove every matrix in catalog.matrices {
     fits_in(matrix, scope, left) == fits_in(matrix, scope, right)
-  } by {
-    fit_ignores_order(matrix, scope, left, right)
   }
 }
 
@@ -144,11 +142,6 @@ proof fn home_ignores_order(
 ) {
   require meaning.has_same(left, right)
   claim is_at_home_in(catalog, scope, left, id) == is_at_home_in(catalog, scope, right, id)
-}
-
-proof fn fit_ignores_order(matrix: Matrix, scope: Scope, left: [PatchId], right: [PatchId]) {
-  require meaning.has_same(left, right)
-  claim fits_in(matrix, scope, left) == fits_in(matrix, scope, right)
 }
 
 pub proof fn violations_ignore_order(

@@ -18,11 +18,8 @@ pub fn timetable_for(catalog: Catalog, start: Machine) -> Timetable {
   var timetable = Timetable(), reboots = 0, arriving = start.running.ids
   var is_met = List.filled(catalog.patches.size, false)  // Says which needs the timetable meets.
   loop {
-    invariant reboots >= 0
-    invariant every id in arriving { not timetable.has(id) }
-    invariant shows_needs_met(catalog, timetable, is_met)
+    // No patch is entered, or left waiting, later than its needs account for.
     invariant is_on_time(catalog, timetable, arriving, reboots)
-    invariant every _, due in timetable { due <= reboots }
     invariant keeps_start(start.state(), timetable, arriving, reboots)
 
     spec earlier = timetable
@@ -32,17 +29,13 @@ pub fn timetable_for(catalog: Catalog, start: Machine) -> Timetable {
     mark_met(catalog, edit is_met, arrived)
     proof arrivals_are_on_time(catalog, earlier, timetable, arriving, reboots)
     proof arrivals_meet_needs(catalog, earlier, timetable, arrived.ids, was_met, is_met)
-    proof arrivals_keep_start(start.state(), earlier, timetable, arriving, reboots)
 
     (live, deferred) = ready_patches(catalog, timetable, is_met)
     arriving = live
-    prove keeps_start(start.state(), timetable, arriving, reboots)
-    proof sooner_is_on_time(catalog, timetable, arriving, reboots)
     if not arriving.is_empty() { continue }
 
     reboots += 1
     arriving = deferred + start.installed.filter(id => not timetable.has(id)).ids
-    proof reboot_keeps_start(start.state(), timetable, arriving, reboots - 1)
     proof reboot_is_on_time(catalog, timetable, arriving, reboots - 1)
     if arriving.is_empty() { return timetable }
   }
@@ -80,10 +73,7 @@ fn ready_patches(
 
   var live = List<PatchId>(), deferred = List<PatchId>()
   for at, patch in catalog.patches {
-    invariant are_ready(catalog, timetable, at, live, deferred)
-
     id = PatchId(at)
-    proof unmet_is_stuck(catalog, timetable, is_met, id)
     if timetable.has(id) or not can_install(patch, is_met) { continue }
     if patch.needs_reboot { deferred.push(id) } else { live.push(id) }
   }

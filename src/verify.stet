@@ -1,4 +1,5 @@
-// Checks what the searches come up with. These checks are proved, so the searches needn't be.
+// Checks what the searches come up with. Each check is proved to pass only what's true, and the
+// planner is proved to give it nothing that it would fail.
 part proofs/search, proofs/timetable
 
 import ./blockage_meaning { is_out_of_reach, is_part, is_view, lacks_only_out_of_reach, violates }

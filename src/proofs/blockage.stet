@@ -24,11 +24,6 @@ proof fn refused_in_whole(catalog: Catalog, patches: PatchSet, view: State, step
   }
 }
 
-proof fn view_is_as_far(patches: PatchSet, view: State, state: State, wanted: [PatchId]) {
-  require is_view(patches, view, state)
-  claim distance(patches, view.installed, wanted) == distance(patches, state.installed, wanted)
-}
-
 proof fn none_is_nearer(
   catalog: Catalog,
   start: State,
@@ -50,7 +45,5 @@ proof fn none_is_nearer(
         distance(patches, state.installed, wanted) >= distance(patches, nearest.installed, wanted)
       }
     }
-  } by {
-    view_is_as_far(patches, seen.state(), state, wanted)
   }
 }

@@ -30,28 +30,3 @@ proof fn written_is_transitive(listed: [ListedPatch], patches: [Patch]) {
     superseding.carries_through(listed, Int(newer), Int(between), older)
   }
 }
-
-proof fn superseders_are_closed(catalog: Catalog, ids: [PatchId], all: [PatchId]) {
-  require every id: PatchId {
-    all.has(id) == (ids.has(id) or any older in ids { meaning.supersedes(catalog, id, older) })
-  }
-
-  claim every older in all {
-    every newer: PatchId {
-      if meaning.supersedes(catalog, newer, older) { all.has(newer) }
-    }
-  }
-
-  prove every older in ids {
-    every between: PatchId {
-      every newer: PatchId {
-        if meaning.supersedes(catalog, between, older)
-            and meaning.supersedes(catalog, newer, between) {
-          meaning.supersedes(catalog, newer, older)
-        }
-      }
-    }
-  } by {
-    unfold is_transitive(catalog.patches)
-  }
-}

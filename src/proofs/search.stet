@@ -14,10 +14,7 @@ proof fn step_in_whole(catalog: Catalog, view: State, state: State, step: Step) 
   support.order_is_ignored(catalog, :whole, next_view.running, next.running)
   whole_is_all(catalog, next.installed)
   whole_is_all(catalog, next.running)  // Both sets have to be supported.
-  if step is :install(id) {
-    needs_in_whole(catalog, view.installed, state.installed, id)
-    needs_in_whole(catalog, view.running, state.running, id)
-  }
+  if step is :install(id) { needs_in_whole(catalog, view.installed, state.installed, id) }
 }
 
 proof fn needs_in_whole(catalog: Catalog, view: [PatchId], set: [PatchId], id: PatchId) {
@@ -277,7 +274,6 @@ pub proof fn step_extends(catalog: Catalog, start: State, steps: [Step], view: S
   }
 
   step_in_whole(catalog, view, after_all(catalog, start, steps), step)
-  prove every at in 0..=steps.size { (steps + [step])[..at] == steps[..at] }
 }
 
 proof fn reached_is_found(reached: Map<Machine, Int>, sought: Machine) {

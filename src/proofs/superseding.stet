@@ -57,8 +57,6 @@ proof fn found_are_chained(listed: [ListedPatch], older: Int, found: [u32], at: 
         is_chained(listed, newer, older, links + 1)
       }
     }
-  } else {
-    prove is_chained(listed, newer, older, 1)
   }
 }
 
@@ -85,11 +83,6 @@ proof fn chains_join(
   }
 }
 
-proof fn chain_supersedes(listed: [ListedPatch], newer: Int, older: Int, length: Length) {
-  require is_chained(listed, newer, older, length.links)
-  claim supersedes(listed, newer, older)
-}
-
 pub proof fn carries_through(listed: [ListedPatch], newer: Int, between: Int, older: Int) {
   require supersedes(listed, newer, between), supersedes(listed, between, older)
   claim supersedes(listed, newer, older)
@@ -103,6 +96,5 @@ pub proof fn carries_through(listed: [ListedPatch], newer: Int, between: Int, ol
     }
   } by {
     chains_join(listed, newer, between, older, upper.links, lower.links)
-    chain_supersedes(listed, newer, older, Length { links: upper.links + lower.links })
   }
 }

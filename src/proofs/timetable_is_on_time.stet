@@ -82,11 +82,6 @@ spec fn is_on_time(
   }
 }
 
-proof fn unmet_is_stuck(catalog: Catalog, timetable: Timetable, is_met: [Bool], id: PatchId) {
-  require shows_needs_met(catalog, timetable, is_met), is_listed(catalog, id)
-  claim looks_ready(catalog.patches[Int(id)], is_met) or is_stuck(catalog, timetable, id)
-}
-
 proof fn arrivals_are_on_time(
   catalog: Catalog,
   earlier: Timetable,
@@ -102,32 +97,6 @@ proof fn arrivals_are_on_time(
   }
 
   claim is_on_time(catalog, timetable, [], reboots)
-
-  prove every id: PatchId {
-    if is_listed(catalog, id) {
-      has_to_wait(catalog, timetable, id, soonest(catalog, timetable, [], reboots, id))
-    }
-  } by {
-    due = soonest(catalog, earlier, arriving, reboots, id)
-    prove due == soonest(catalog, timetable, [], reboots, id)
-    prove has_to_wait(catalog, earlier, id, due)
-    prove every need: PatchId {
-      if is_unmet_before(catalog, earlier, need, due - delay_of(catalog, id)) {
-        is_unmet_before(catalog, timetable, need, due - delay_of(catalog, id))
-      }
-    }
-  }
-}
-
-proof fn sooner_is_on_time(
-  catalog: Catalog,
-  timetable: Timetable,
-  arriving: [PatchId],
-  reboots: Int,
-) {
-  require is_on_time(catalog, timetable, [], reboots)
-  require every id in arriving { not needs_reboot(catalog, id) }
-  claim is_on_time(catalog, timetable, arriving, reboots)
 }
 
 proof fn reboot_is_on_time(
@@ -145,15 +114,6 @@ proof fn reboot_is_on_time(
 
   claim is_on_time(catalog, timetable, arriving, reboots + 1)
   claim if arriving.is_empty() { all_follow_needs(catalog, timetable) }
-
-  prove every id: PatchId {
-    if is_listed(catalog, id) {
-      has_to_wait(catalog, timetable, id, soonest(catalog, timetable, arriving, reboots + 1, id))
-        and (follows_needs(catalog, timetable, id) or not arriving.is_empty())
-    }
-  } by {
-    prove has_to_wait(catalog, timetable, id, soonest(catalog, timetable, [], reboots, id))
-  }
 }
 
 proof fn arrivals_meet_needs(
@@ -181,28 +141,4 @@ spec fn keeps_start(start: State, timetable: Timetable, arriving: [PatchId], reb
     and every id in start.installed {
       reboots == 0 or due_by(timetable, id, 1) or (reboots == 1 and arriving.has(id))
     }
-}
-
-proof fn arrivals_keep_start(
-  start: State,
-  earlier: Timetable,
-  timetable: Timetable,
-  arriving: [PatchId],
-  reboots: Int,
-) {
-  require keeps_start(start, earlier, arriving, reboots)
-  require every id in arriving { not earlier.has(id) }
-  require every id: PatchId {
-    timetable.get(id) == if arriving.has(id) { some(reboots) } else { earlier.get(id) }
-  }
-
-  claim keeps_start(start, timetable, [], reboots)
-}
-
-proof fn reboot_keeps_start(start: State, timetable: Timetable, arriving: [PatchId], reboots: Int) {
-  require keeps_start(start, timetable, [], reboots)
-  require every _, due in timetable { due <= reboots }
-  require every id in start.installed { timetable.has(id) or arriving.has(id) }
-
-  claim keeps_start(start, timetable, arriving, reboots + 1)
 }

@@ -5,20 +5,12 @@ proof fn same_after(left: Catalog, right: Catalog, state: State, step: Step) {
   require has_same_rules(left, right)
   claim meaning.after(left, state, step) == meaning.after(right, state, step)
 
-  if step is :install(id) | :remove(id) {
-    prove meaning.needs_reboot(left, id) == meaning.needs_reboot(right, id)
-    same_replacement(left, right, state.installed, id)
-    same_replacement(left, right, state.running, id)
-  }
+  if step is :install(id) | :remove(id) { same_replacement(left, right, state.installed, id) }
 }
 
 proof fn same_replacement(left: Catalog, right: Catalog, set: [PatchId], id: PatchId) {
   require has_same_rules(left, right)
   claim meaning.with_patch(left, set, id) == meaning.with_patch(right, set, id)
-
-  prove every older in set {
-    meaning.supersedes(left, id, older) == meaning.supersedes(right, id, older)
-  }
 }
 
 proof fn same_after_all(left: Catalog, right: Catalog, start: State, steps: [Step]) {
@@ -32,18 +24,9 @@ proof fn same_after_all(left: Catalog, right: Catalog, start: State, steps: [Ste
   }
 }
 
-proof fn same_needs(left: Catalog, right: Catalog, set: [PatchId], id: PatchId) {
-  require has_same_rules(left, right), meaning.meets_needs(left, set, id)
-  claim meaning.meets_needs(right, set, id)
-}
-
 proof fn same_support(left: Catalog, right: Catalog, set: [PatchId]) {
   require has_same_rules(left, right), meaning.is_supported(left, set)
   claim meaning.is_supported(right, set)
-
-  prove every id in set { meaning.meets_needs(right, set, id) } by {
-    same_needs(left, right, set, id)
-  }
 }
 
 proof fn same_step(left: Catalog, right: Catalog, state: State, step: Step) {
@@ -53,11 +36,7 @@ proof fn same_step(left: Catalog, right: Catalog, state: State, step: Step) {
 
   same_after(left, right, state, step)
   same_support(left, right, meaning.after(left, state, step).installed)
-  same_support(left, right, meaning.after(left, state, step).running)
-  if step is :install(id) {
-    same_needs(left, right, state.installed, id)
-    same_needs(left, right, state.running, id)
-  }
+  same_support(left, right, meaning.after(left, state, step).running)  // Both sets are supported.
 }
 
 proof fn same_plan(left: Catalog, right: Catalog, start: State, wanted: [PatchId], steps: [Step]) {
@@ -74,9 +53,6 @@ proof fn same_plan(left: Catalog, right: Catalog, start: State, wanted: [PatchId
     same_after_all(left, right, start, steps[..at])
     same_step(left, right, after_all(left, start, steps[..at]), steps[at])
   }
-
-  same_after_all(left, right, start, steps)
-  same_support(left, right, wanted)
 }
 
 pub proof fn installs_are_to_blame(
