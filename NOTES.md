@@ -4,6 +4,7 @@
 - **What has to be supported while a reboot is pending?** Work may stop anywhere, and a machine that's left alone gets rebooted sooner or later. So after every step, both the patches in effect and the patches that the next boot would bring have to be supported. The cost is that two patches that are only supported together can't be installed at all, even if they could share a reboot, since work could stop between the two installs.
 - **Is the wanted set exact?** It's taken to be. The plan ends with just those patches installed and in effect, so it removes what isn't listed, and a superseding patch doesn't stand in for a wanted one.
 - **May the machine start out unsupported?** The spec only speaks of the state after each step, so it may, but then the first step has to repair it.
+- **Should "but for the withdrawal of" name as few patches as it can?** It names the withdrawn patches that a plan with the fewest reboots would install. Together they're enough, but one of them may only save a reboot, so an administrator could chase a patch that isn't essential. Trimming the list would take another search for each.
 
 ## Rules that must always hold
 1. Wherever I stop, my machine is supported, both as it runs and after a reboot.
@@ -12,6 +13,8 @@
 4. When I finish the plan, I have exactly the patches that I wanted, and no reboot is pending.
 5. No valid plan has fewer reboots than the one I'm given.
 6. If I'm told that there's no path, there is none. A search that gives up says that it gave up.
+7. The answer is for the catalog and the request as I wrote them, and the lines that I read are the plan's steps.
+8. Each reason that I'm given for a block is true.
 
 ## Other rules
 - A replaced patch goes out of effect when its replacement takes effect, whether or not removing it would take a reboot. Removing the replacement doesn't bring it back.
@@ -22,4 +25,6 @@
 - Among plans with the fewest reboots, the same input always gives the same one. It needn't have the fewest steps.
 - A search that gives up prints no plan, not even one that might be the best.
 - A block is explained by one cause. There may be others behind it.
+- The "nearest" state at a dead end goes by the rules among the named patches alone, so other rules may stop the machine sooner.
+- If the search for a path without the withdrawals gives up, the block is still reported, but no withdrawal is blamed.
 - A catalog is refused if it has an unknown field or patch, two patches of one name, a patch that conflicts with or supersedes itself, or a combination with a patch that its matrix doesn't list. Patches that need each other are accepted, but can't be installed from scratch.

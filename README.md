@@ -53,14 +53,34 @@ Call `planner.plan(catalog, start, wanted)`, as examples/library.stet does. It r
 Patches that only need and supersede each other usually take no search, and a catalog of 5,000 takes seconds or less. The patches that call for a detour are searched, and that work grows exponentially with how many are tangled together. For example, it gives up if 30 patches all have to be taken out and put back. `--max-tries N`, or `plan`'s `max_tries`, sets how many steps the search may try. The default is 5,000,000.
 
 ## What's proved, and what's tested
-Each answer is checked on every call, by checks that are proved against the definitions in src/meaning.stet. If a check fails, the planner panics and gives no answer. So for the catalog as it was loaded, whenever `plan` returns:
+The proofs are stated in the terms of four files that are never run: src/meaning.stet, src/input_meaning.stet, src/blockage_meaning.stet and src/output_meaning.stet. They cover the runs that end without a panic, and rely on the claims of Stet's own libraries, such as json and graph.
+
+**The input**
+- The catalog that's loaded is the one that was written: each patch's name, needs and conflicts, whether it's withdrawn or takes a reboot, and each matrix. One patch supersedes another just when a chain of `supersedes` leads from it to the other.
+- The request's `installed`, `running` and `wanted` are just the patches that it names.
+- Once its JSON has been read, a catalog is refused just when it names an unknown patch or contradicts itself, as NOTES.md lists, and a request just when it names an unknown patch.
+
+**The answer**
 - After each step of a plan, the machine is supported, both as it runs and as it would be after a reboot.
 - No step installs a withdrawn patch, or one whose needs aren't yet in effect.
 - The plan ends with exactly the wanted patches, and no reboot pending.
 - No valid plan has fewer reboots.
 - If it says that there's no path, there is none. If it gives up, the least number of reboots that it reports is true.
+- The planner also checks each plan and each bound as it runs, and would panic if a check failed. None of those checks can fail.
+
+**The reasons for a block,** as the data that `plan` returns
+- A need, conflict, superseding or matrix that's named is really broken, and a patch that's called withdrawn is.
+- A patch that "can never be installed" can't be by any steps, and nor can any form of the need that it's said to lack.
+- At a dead end, no steps get the named patches to what's wanted, or nearer to it than is shown. Each step that's listed is refused from there, whatever other patches the machine has. It's said to be unsupported already just when it is.
+- There would be a plan if the patches in "but for the withdrawal of" weren't withdrawn.
+
+**The command**
+- What it answers is the catalog and the request in the two files that it's given.
+- Apart from `--help`, all that it writes to standard output is one such plan. That has one line for each step, and no line could stand for another step.
+- Having answered, it exits with 0 only if the whole plan was written, and with 1 only if there's no path. If the search gave up, it says so and exits with 3, and no message begins "There is no path".
 
 These are only tested:
-- That the planner finds an answer, and doesn't panic, run forever or give up needlessly. It's compared with a brute-force model on thousands of small random catalogs, and run on large ones.
-- Reading the catalog and the request, which includes working out what supersedes what through other patches.
-- The reasons that are given for a block, and all that's printed.
+- That the planner finds an answer, and doesn't run forever, give up needlessly or panic in some other way, as it would if it couldn't pick the next patches to search. It's compared with a brute-force model on thousands of small random catalogs, and on tangled ones of about 10 patches. Tangled ones of up to 36, whose plans join many searched groups, are compared with a plan that's known. It's also run on catalogs of thousands.
+- That the command accepts well-formed files, refuses unknown fields, and names the right fault in bad ones.
+- That an explanation is full enough: it lists each step that would lead on from a dead end, follows needs to their cause, shows a nearest state that the search did reach, and blames withdrawals when they're at fault.
+- The wording of the explanations, and of the number of reboots after giving up.
