@@ -58,7 +58,7 @@ The proofs are stated in the terms of four files that are never run: src/meaning
 **The input**
 - The catalog that's loaded is the one that was written: each patch's name, needs and conflicts, whether it's withdrawn or takes a reboot, and each matrix. One patch supersedes another just when a chain of `supersedes` leads from it to the other.
 - The request's `installed`, `running` and `wanted` are just the patches that it names.
-- Once its JSON has been read, a catalog is refused just when it names an unknown patch or contradicts itself, as NOTES.md lists, and a request just when it names an unknown patch.
+- Given JSON of the right shape, the library refuses a catalog just when it names an unknown patch or contradicts itself, as NOTES.md lists, and a request just when it names an unknown patch.
 
 **The answer**
 - After each step of a plan, the machine is supported, both as it runs and as it would be after a reboot.
@@ -71,7 +71,7 @@ The proofs are stated in the terms of four files that are never run: src/meaning
 **The reasons for a block,** as the data that `plan` returns
 - A need, conflict, superseding or matrix that's named is really broken, and a patch that's called withdrawn is.
 - A patch that "can never be installed" can't be by any steps, and nor can any form of the need that it's said to lack.
-- At a dead end, no steps get the named patches to what's wanted, or nearer to it than is shown. Each step that's listed is refused from there, whatever other patches the machine has. It's said to be unsupported already just when it is.
+- At a dead end, no steps get the named patches to what's wanted, or nearer to it than is shown. Each step that's listed is refused from there, whatever other patches the machine has. The machine is said to be unsupported already just when it is.
 - There would be a plan if the patches in "but for the withdrawal of" weren't withdrawn.
 
 **The command**

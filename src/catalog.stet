@@ -80,6 +80,9 @@ Problem is Shown {
 // An unknown field is refused, since a misspelled "withdrawn" would let a bad patch through.
 pub fn Catalog.parse(source: [u8]) -> Catalog {
   claim if succeeds { input_meaning.describes_catalog(source, result) }
+  claim every listing: Listing {
+    if input_meaning.is_json_for(source, listing) { succeeds == is_sound(listing) }
+  }
 
   Catalog.new(json.decode_strict<Listing>(source))
 }

@@ -1,6 +1,6 @@
 // What a written catalog and request mean. Nothing here is ever run. It ties what the administrator
 // wrote, in which patches go by name, to the catalog and the sets that meaning.stet speaks of.
-import json
+import json { Json }
 import ./catalog { Catalog, ListedMatrix, ListedPatch, Listing, Matrix, Name, Patch }
 import ./patch_set { PatchId }
 import ./request { ListedRequest, Request }
@@ -102,11 +102,13 @@ pub spec fn is_sound(listing: Listing) -> Bool {
     and every matrix in listing.supported { is_sound_matrix(names_of(listing.patches), matrix) }
 }
 
+pub spec fn is_json_for<T: Json>(source: [u8], value: T) -> Bool {
+  is_utf8(json.unmarked(source)) and json.means_strictly(json.unmarked(source), value)
+}
+
 pub spec fn describes_catalog(source: [u8], catalog: Catalog) -> Bool {
   any listing: Listing {
-    json.means_strictly(json.unmarked(source), listing)
-      and is_sound(listing)
-      and is_as_written(listing, catalog)
+    is_json_for(source, listing) and is_sound(listing) and is_as_written(listing, catalog)
   }
 }
 
@@ -124,7 +126,6 @@ pub spec fn is_sound_request(all: [Name], listed: ListedRequest) -> Bool {
 
 pub spec fn describes_request(source: [u8], catalog: Catalog, request: Request) -> Bool {
   any listed: ListedRequest {
-    json.means_strictly(json.unmarked(source), listed)
-      and is_request_as_written(catalog.names(), listed, request)
+    is_json_for(source, listed) and is_request_as_written(catalog.names(), listed, request)
   }
 }

@@ -1,7 +1,7 @@
 // Reads what a machine has, and what it should have.
 import json { Json }
 import ./catalog { Catalog, Name }
-import ./input_meaning { describes_request, is_request_as_written, is_sound_request }
+import ./input_meaning { describes_request, is_json_for, is_request_as_written, is_sound_request }
 import ./machine { Machine }
 import ./patch_set { PatchSet }
 
@@ -12,6 +12,9 @@ pub data ListedRequest is Json { installed: List<Name>, running: List<Name>?, wa
 
 pub fn Request.parse(catalog: Catalog, source: [u8]) -> Request {
   claim if succeeds { describes_request(source, catalog, result) }
+  claim every listed: ListedRequest {
+    if is_json_for(source, listed) { succeeds == is_sound_request(catalog.names(), listed) }
+  }
 
   Request.new(catalog, json.decode_strict<ListedRequest>(source))
 }
