@@ -74,6 +74,23 @@ test "giving up is told apart from a block" with scenarios {
   })
 }
 
+test "says so if it gave up on finding whether withdrawals are to blame" with scenarios {
+  why = """
+    There is no path. A wanted patch can never be installed:
+      can't install tls-2: it's withdrawn
+    A further search gave up early, so lifting withdrawals may or may not open a path.
+    """
+  with_tool(() => {
+    write_file(
+      "hard",
+      `{"installed": ["kernel-2", "raid-2"], "wanted": ["kernel-2", "raid-1", "tls-2"]}`,
+    )
+    expect run_command("catalog hard --max-tries 1")
+      == CommandResult { exit_code: 1, stderr: why + "\n" }
+    expect not run_command("catalog hard").stderr.contains("gave up")
+  })
+}
+
 test "bad input is refused, with the file that it's in" with scenarios {
   with_tool(() => {
     write_file("unknown", `{"installed": [], "wanted": ["kernel-9"]}`)
