@@ -4,7 +4,7 @@ part proofs/blockage, proofs/withdrawal
 import ./blockage_meaning {
   distance, explains_dead_end, gets_no_nearer, is_always_refused, is_reason, has_same_rules,
   reinstates, is_to_blame, is_view, is_within, explains_out_of_reach, is_lasting_reason,
-  lacks_only_out_of_reach,
+  lacks_only_out_of_reach, is_blocked_anyway,
 }
 import ./catalog { Catalog }
 import ./machine { Machine, Refusal, Step }

@@ -176,10 +176,22 @@ pub spec fn reinstates(catalog: Catalog, other: Catalog, ids: [PatchId]) -> Bool
   }
 }
 
-// Each of these is withdrawn, and there would be a plan if they weren't. An empty set says nothing.
+// There's no plan, whichever withdrawals are lifted.
+pub spec fn is_blocked_anyway(catalog: Catalog, start: State, wanted: [PatchId]) -> Bool {
+  every other: Catalog {
+    every steps: List<Step> {
+      if has_same_rules(catalog, other) { not is_plan(other, start, wanted, steps) }
+    }
+  }
+}
+
+// Each of these is withdrawn, and there would be a plan if they weren't. An empty set says that no
+// withdrawal is to blame.
 pub spec fn is_to_blame(catalog: Catalog, start: State, wanted: [PatchId], ids: [PatchId]) -> Bool {
+  if ids.size == 0 { return is_blocked_anyway(catalog, start, wanted) }
+
   (every id in ids { is_withdrawn(catalog, id) }) and every other: Catalog {
-    if ids.size > 0 and reinstates(catalog, other, ids) {
+    if reinstates(catalog, other, ids) {
       any steps: List<Step> { is_plan(other, start, wanted, steps) }
     }
   }

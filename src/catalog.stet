@@ -137,6 +137,7 @@ fn resolve(index: NameIndex, listed: ListedMatrix) -> Matrix {
 // This is only for explaining a block. A plan for the result may install withdrawn patches.
 internal fn Catalog.ignoring_withdrawals(self) -> Catalog {
   claim has_same_rules(self, result)
+  claim every patch in result.patches { not patch.is_withdrawn }
 
   Catalog { ..self, patches: @patches.map(patch => Patch { ..patch, is_withdrawn: false }) }
 }

@@ -152,12 +152,23 @@ fn withdrawn_in_the_way(
   wanted: PatchSet,
   max_tries: Int,
 ) -> PatchSet {
+  proved require takes_at_least(catalog, start.state(), wanted.ids, none)
   claim is_to_blame(catalog, start.state(), wanted.ids, result.ids)
 
-  if not catalog.patches.any(patch => patch.is_withdrawn) { return PatchSet.empty() }
+  if not catalog.patches.any(patch => patch.is_withdrawn) {
+    proof blockage.none_is_to_blame(catalog, catalog, start.state(), wanted.ids)
+    return PatchSet.empty()
+  }
 
   lenient = catalog.ignoring_withdrawals()
-  :planned(steps) = plan(lenient, start, wanted, max_tries) else return PatchSet.empty()
+  steps = match plan(lenient, start, wanted, max_tries) {
+    :planned(found) => found
+    :blocked(_) => {
+      proof blockage.none_is_to_blame(catalog, lenient, start.state(), wanted.ids)
+      return PatchSet.empty()
+    }
+    :gave_up(_) => return PatchSet.empty()
+  }
 
   blamed = withdrawn_installs(catalog, steps)
   proof blockage.installs_are_to_blame(

@@ -1,4 +1,4 @@
-// Why a plan that ignores all withdrawals would do if just those that it installs were reinstated.
+// Why a search that ignores all withdrawals shows which of them are to blame, if any.
 part of blockage
 
 proof fn same_after(left: Catalog, right: Catalog, state: State, step: Step) {
@@ -64,7 +64,7 @@ pub proof fn installs_are_to_blame(
   blamed: [PatchId],
 ) {
   require has_same_rules(catalog, lenient), meaning.is_plan(lenient, start, wanted, steps)
-  require steps.size <= 1 << 48
+  require steps.size <= 1 << 48, verify.takes_at_least(catalog, start, wanted, none)
   require every id: PatchId {
     blamed.has(id) == (steps.has(:install(id)) and meaning.is_withdrawn(catalog, id))
   }
@@ -75,5 +75,25 @@ pub proof fn installs_are_to_blame(
     if reinstates(catalog, other, blamed) { meaning.is_plan(other, start, wanted, steps) }
   } by {
     same_plan(lenient, other, start, wanted, steps)
+  }
+
+  prove if blamed.size == 0 { reinstates(catalog, catalog, blamed) }
+  prove blamed.size > 0
+}
+
+// Any plan would still be one with no patch withdrawn.
+pub proof fn none_is_to_blame(catalog: Catalog, lenient: Catalog, start: State, wanted: [PatchId]) {
+  require has_same_rules(catalog, lenient), verify.takes_at_least(lenient, start, wanted, none)
+  require every patch in lenient.patches { not patch.is_withdrawn }
+  claim is_blocked_anyway(catalog, start, wanted)
+
+  prove every other: Catalog {
+    every steps: List<Step> {
+      if has_same_rules(catalog, other) and meaning.is_plan(other, start, wanted, steps) {
+        meaning.is_plan(lenient, start, wanted, steps)
+      }
+    }
+  } by {
+    same_plan(other, lenient, start, wanted, steps)
   }
 }
