@@ -26,5 +26,5 @@
 - A search that gives up prints no plan, not even one that might be the best.
 - A block is explained by one cause. There may be others behind it.
 - The "nearest" state at a dead end goes by the rules among the named patches alone, so other rules may stop the machine sooner.
-- If the search for a path without the withdrawals gives up, the block is still reported, but no withdrawal is blamed.
+- If the search for a path without the withdrawals gives up, the block is still reported, with exit code 1, and its last line says that this search gave up.
 - A catalog is refused if it has an unknown field or patch, two patches of one name, a patch that conflicts with or supersedes itself, or a combination with a patch that its matrix doesn't list. Patches that need each other are accepted, but can't be installed from scratch.

@@ -72,7 +72,7 @@ The proofs are stated in the terms of four files that are never run: src/meaning
 - A need, conflict, superseding or matrix that's named is really broken, and a patch that's called withdrawn is.
 - A patch that "can never be installed" can't be by any steps, and nor can any form of the need that it's said to lack.
 - At a dead end, no steps get the named patches to what's wanted, or nearer to it than is shown. Each step that's listed is refused from there, whatever other patches the machine has. The machine is said to be unsupported already just when it is.
-- There would be a plan if the patches in "but for the withdrawal of" weren't withdrawn.
+- There would be a plan if the patches in "but for the withdrawal of" weren't withdrawn. If none are blamed, then either it says that the search for them gave up, or lifting withdrawals would open no path.
 
 **The command**
 - What it answers is the catalog and the request in the two files that it's given.
@@ -82,5 +82,5 @@ The proofs are stated in the terms of four files that are never run: src/meaning
 These are only tested:
 - That the planner finds an answer, and doesn't run forever, give up needlessly or panic in some other way, as it would if it couldn't pick the next patches to search. It's compared with a brute-force model on thousands of small random catalogs, and on tangled ones of about 10 patches. Tangled ones of up to 36, whose plans join many searched groups, are compared with a plan that's known. It's also run on catalogs of thousands.
 - That the command accepts well-formed files, refuses unknown fields, and names the right fault in bad ones.
-- That an explanation is full enough: it lists each step that would lead on from a dead end, follows needs to their cause, shows a nearest state that the search did reach, and blames withdrawals when they're at fault.
+- That an explanation is full enough: it lists each step that would lead on from a dead end, follows needs to their cause, and shows a nearest state that the search did reach.
 - The wording of the explanations, and of the number of reboots after giving up.

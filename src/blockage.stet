@@ -4,7 +4,7 @@ part proofs/blockage, proofs/withdrawal
 import ./blockage_meaning {
   distance, explains_dead_end, gets_no_nearer, is_always_refused, is_reason, has_same_rules,
   reinstates, is_to_blame, is_view, is_within, explains_out_of_reach, is_lasting_reason,
-  lacks_only_out_of_reach, is_blocked_anyway,
+  lacks_only_out_of_reach, is_blocked_anyway, are_in_the_way,
 }
 import ./catalog { Catalog }
 import ./machine { Machine, Refusal, Step }
@@ -16,12 +16,20 @@ import ./verify { concerns, is_closed, is_exhausted }
 
 pub type Blockage = wanted_unsupported(Violation) | out_of_reach(OutOfReach) | dead_end(DeadEnd)
 
+// Whether lifting withdrawals would open a path.
+pub type Blame =
+  // There would be a plan if these weren't withdrawn.
+  | withdrawals(PatchSet)
+  // There would be no plan even if no patch were withdrawn.
+  | other_rules
+  // The search that would tell ran out of tries.
+  | gave_up
+
 // A wanted patch can never be installed, because of needs and withdrawals alone.
 pub data OutOfReach {
   // Why not, for that patch and then for all that could have met its need, and so on.
   refused: List<(Step, Refusal)>,
-  // There would be a plan if these weren't withdrawn. It's empty if no such plan was found.
-  withdrawn: PatchSet,
+  blame: Blame,
 }
 
 // The timetable has to lack a wanted patch.
@@ -29,11 +37,11 @@ pub fn OutOfReach.new(
   catalog: Catalog,
   wanted: PatchSet,
   timetable: Timetable,
-  withdrawn: PatchSet,
+  blame: Blame,
 ) -> OutOfReach {
   claim every start: Machine {
     if lacks_only_out_of_reach(catalog, start.state(), timetable)
-        and is_to_blame(catalog, start.state(), wanted.ids, withdrawn.ids) {
+        and is_to_blame(catalog, start.state(), wanted.ids, blame) {
       explains_out_of_reach(catalog, start.state(), wanted.ids, result)
     }
   }
@@ -58,7 +66,7 @@ pub fn OutOfReach.new(
     lacking.extend(catalog.patch(need).replaced_by.ids)
   }
 
-  OutOfReach { refused, withdrawn }
+  OutOfReach { refused, blame }
 }
 
 // A search of some patches ran out of states.
@@ -71,8 +79,7 @@ pub data DeadEnd {
   refused: List<(Step, Refusal)>,
   // Why the machine is unsupported at the start, if it is.
   start_violation: Violation?,
-  // As for OutOfReach.
-  withdrawn: PatchSet,
+  blame: Blame,
 }
 
 pub fn DeadEnd.new(
@@ -81,11 +88,11 @@ pub fn DeadEnd.new(
   wanted: PatchSet,
   patches: PatchSet,
   reached: Map<Machine, Int>,
-  withdrawn: PatchSet,
+  blame: Blame,
 ) -> DeadEnd {
   proved require is_exhausted(catalog, start.state(), wanted.ids, patches, reached)
   proved require every machine, _ in reached { is_within(patches, machine.state()) }
-  proved require is_to_blame(catalog, start.state(), wanted.ids, withdrawn.ids)
+  proved require is_to_blame(catalog, start.state(), wanted.ids, blame)
   claim explains_dead_end(catalog, start.state(), wanted.ids, result)
 
   nearest = nearest_to(wanted, patches, reached)
@@ -94,7 +101,7 @@ pub fn DeadEnd.new(
     verify.violation(catalog, start.running) else verify.violation(catalog, start.installed)
 
   refused = refusals(catalog, patches, nearest, wanted.intersection(patches))
-  DeadEnd { patches, nearest, refused, start_violation, withdrawn }
+  DeadEnd { patches, nearest, refused, start_violation, blame }
 }
 
 // It prefers a state with no reboot pending, so that no refusal is just for want of one.

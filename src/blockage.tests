@@ -28,7 +28,7 @@ test "a patch that's out of reach is traced through each form of its need" {
       (:install(v1), :withdrawn),
       (:install(catalog.find("v2")), :needs_first(v1)),
     ],
-    withdrawn: set_of(catalog, "v1"),
+    blame: :withdrawals(set_of(catalog, "v1")),
   })
 }
 
@@ -44,13 +44,13 @@ test "a dead end names just the patches at fault, and traces a need to its cause
       (:install(v1), :unsupported_now(:conflict(v1, keep))),
     ],
     start_violation: none,
-    withdrawn: set_of(catalog, "keep"),
+    blame: :withdrawals(set_of(catalog, "keep")),
   }
 }
 
 test "a withdrawal isn't blamed if the way is blocked without it" {
   catalog = catalog_of(["a needs=b withdrawn", "b needs=a"])
-  expect blockage_of(catalog, "", "a b") is :out_of_reach(why) and why.withdrawn == PatchSet.empty()
+  expect blockage_of(catalog, "", "a b") is :out_of_reach(why) and why.blame is :other_rules
 }
 
 test "a machine that's unsupported at the start is told so" {
@@ -64,21 +64,26 @@ test "a block has a reason, and the withdrawals that it blames are at fault" (se
     var world = World.random(seed, size)
     catalog = world.catalog()
     wanted = world.set(catalog, world.wanted)
-    withdrawn = match plan(catalog, world.machine(catalog), wanted) {
+    blame = match plan(catalog, world.machine(catalog), wanted) {
       :blocked(:out_of_reach(why)) => {
         expect why.refused[0].0 is :install(id) and wanted.has(id)
-        why.withdrawn
+        why.blame
       }
       :blocked(:dead_end(why)) => {
         direct = direct_steps(why.nearest, wanted.intersection(why.patches))
         expect not direct.is_empty()
         expect direct.all(step => why.refused.any(refused => refused.0 == step))
-        why.withdrawn
+        why.blame
       }
       else => continue
     }
 
-    blamed = withdrawn.ids.map(id => Int(id))
+    blamed = match blame {
+      :withdrawals(patches) => patches.ids.map(id => Int(id))
+      :other_rules => List<Int>()
+      :gave_up => panic("there are tries to spare")
+    }
+
     for at in 0..size {
       if blamed.is_empty() or blamed.has(at) { world.patches[at].withdrawn = false }
     }

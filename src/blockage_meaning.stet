@@ -1,5 +1,5 @@
 // What it takes for the reasons given for a block to be true. Nothing here is ever run.
-import ./blockage { DeadEnd, OutOfReach }
+import ./blockage { Blame, DeadEnd, OutOfReach }
 import ./catalog { Catalog, Patch }
 import ./machine { Refusal, Step }
 import ./meaning {
@@ -70,7 +70,7 @@ pub spec fn explains_out_of_reach(
   wanted: [PatchId],
   why: OutOfReach,
 ) -> Bool {
-  is_to_blame(catalog, start, wanted, why.withdrawn.ids)
+  is_to_blame(catalog, start, wanted, why.blame)
     and why.refused.size > 0
     and (why.refused[0].0 is :install(id) and wanted.has(id))
     and every entry in why.refused { is_lasting_reason(catalog, start, entry.0, entry.1) }
@@ -150,7 +150,7 @@ pub spec fn explains_dead_end(
   why: DeadEnd,
 ) -> Bool {
   nearest = why.nearest.state()
-  is_to_blame(catalog, start, wanted, why.withdrawn.ids)
+  is_to_blame(catalog, start, wanted, why.blame)
     and explains_start(catalog, start, why.start_violation)
     and is_within(why.patches, nearest)
     and gets_no_nearer(catalog, start, wanted, why.patches, nearest)
@@ -185,14 +185,24 @@ pub spec fn is_blocked_anyway(catalog: Catalog, start: State, wanted: [PatchId])
   }
 }
 
-// Each of these is withdrawn, and there would be a plan if they weren't. An empty set says that no
-// withdrawal is to blame.
-pub spec fn is_to_blame(catalog: Catalog, start: State, wanted: [PatchId], ids: [PatchId]) -> Bool {
-  if ids.size == 0 { return is_blocked_anyway(catalog, start, wanted) }
-
-  (every id in ids { is_withdrawn(catalog, id) }) and every other: Catalog {
+// Each of these is withdrawn, and there would be a plan if they weren't.
+pub spec fn are_in_the_way(
+  catalog: Catalog,
+  start: State,
+  wanted: [PatchId],
+  ids: [PatchId],
+) -> Bool {
+  ids.size > 0 and (every id in ids { is_withdrawn(catalog, id) }) and every other: Catalog {
     if reinstates(catalog, other, ids) {
       any steps: List<Step> { is_plan(other, start, wanted, steps) }
     }
+  }
+}
+
+pub spec fn is_to_blame(catalog: Catalog, start: State, wanted: [PatchId], blame: Blame) -> Bool {
+  match blame {
+    :withdrawals(patches) => are_in_the_way(catalog, start, wanted, patches.ids)
+    :other_rules => is_blocked_anyway(catalog, start, wanted)
+    :gave_up => any patch in catalog.patches { patch.is_withdrawn }
   }
 }

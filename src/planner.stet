@@ -7,7 +7,7 @@
 // so just those at fault are searched, in small groups, each of which gives a bound too. If their
 // routes can be interleaved with the rest within the highest bound, that's the plan. If not, a
 // group is added or grows.
-import ./blockage { Blockage, DeadEnd, OutOfReach }
+import ./blockage { Blame, Blockage, DeadEnd, OutOfReach }
 import ./blockage_meaning { explains_dead_end, explains_out_of_reach, is_to_blame, violates }
 import ./catalog { Catalog }
 import ./interleave { Group, interleave }
@@ -77,8 +77,8 @@ pub fn plan(
   )
 
   var min_reboots = soonest else {
-    withdrawn = withdrawn_in_the_way(catalog, start, wanted, max_tries)
-    return :blocked(:out_of_reach(OutOfReach(catalog, wanted, timetable, withdrawn)))
+    blame = find_blame(catalog, start, wanted, max_tries)
+    return :blocked(:out_of_reach(OutOfReach(catalog, wanted, timetable, blame)))
   }
 
   var groups = List<Group>(), budget = Budget { tries_left: max_tries }
@@ -100,8 +100,8 @@ pub fn plan(
 
     route = searched.route else {
       confirm_bound(catalog, start, wanted, patches, searched.reached, none)
-      withdrawn = withdrawn_in_the_way(catalog, start, wanted, budget.tries_left)
-      dead_end = DeadEnd(catalog, start, wanted, patches, searched.reached, withdrawn)
+      blame = find_blame(catalog, start, wanted, budget.tries_left)
+      dead_end = DeadEnd(catalog, start, wanted, patches, searched.reached, blame)
       return :blocked(:dead_end(dead_end))
     }
 
@@ -145,19 +145,14 @@ fn confirm_bound(
   )
 }
 
-// Returns the withdrawn patches that a plan would install if it could. That plan is never shown.
-fn withdrawn_in_the_way(
-  catalog: Catalog,
-  start: Machine,
-  wanted: PatchSet,
-  max_tries: Int,
-) -> PatchSet {
+// Blames the withdrawn patches that a plan would install if it could. That plan is never shown.
+fn find_blame(catalog: Catalog, start: Machine, wanted: PatchSet, max_tries: Int) -> Blame {
   proved require takes_at_least(catalog, start.state(), wanted.ids, none)
-  claim is_to_blame(catalog, start.state(), wanted.ids, result.ids)
+  claim is_to_blame(catalog, start.state(), wanted.ids, result)
 
   if not catalog.patches.any(patch => patch.is_withdrawn) {
     proof blockage.none_is_to_blame(catalog, catalog, start.state(), wanted.ids)
-    return PatchSet.empty()
+    return :other_rules
   }
 
   lenient = catalog.ignoring_withdrawals()
@@ -165,9 +160,9 @@ fn withdrawn_in_the_way(
     :planned(found) => found
     :blocked(_) => {
       proof blockage.none_is_to_blame(catalog, lenient, start.state(), wanted.ids)
-      return PatchSet.empty()
+      return :other_rules
     }
-    :gave_up(_) => return PatchSet.empty()
+    :gave_up(_) => return :gave_up
   }
 
   blamed = withdrawn_installs(catalog, steps)
@@ -179,7 +174,7 @@ fn withdrawn_in_the_way(
     steps,
     blamed.ids,
   )
-  blamed
+  :withdrawals(blamed)
 }
 
 fn withdrawn_installs(catalog: Catalog, steps: [Step]) -> PatchSet {

@@ -1,5 +1,5 @@
 // Puts a plan, or the lack of one, into words.
-import ./blockage { Blockage, DeadEnd }
+import ./blockage { Blame, Blockage, DeadEnd }
 import ./catalog { Catalog }
 import ./machine { Refusal, Step }
 import ./output_meaning { line_for, text_for }
@@ -28,7 +28,7 @@ pub fn blockage_text(catalog: Catalog, blockage: Blockage) -> Text {
     :wanted_unsupported(violation) =>
       "There is no path. The wanted set is unsupported: {violation_text(catalog, violation)}."
     :out_of_reach(why) => "There is no path. A wanted patch can never be installed:"
-      + obstacles_text(catalog, why.refused, why.withdrawn)
+      + obstacles_text(catalog, why.refused, why.blame)
     :dead_end(dead_end) => dead_end_text(catalog, dead_end)
   }
 }
@@ -43,20 +43,22 @@ fn dead_end_text(catalog: Catalog, dead_end: DeadEnd) -> Text {
   lines.push("The way is blocked among these patches: {set_text(catalog, dead_end.patches)}.")
   nearest = set_text(catalog, dead_end.nearest.installed)
   lines.push("The nearest that they can get to what's wanted is {nearest}, and from there:")
-  lines.join("\n") + obstacles_text(catalog, dead_end.refused, dead_end.withdrawn)
+  lines.join("\n") + obstacles_text(catalog, dead_end.refused, dead_end.blame)
 }
 
-fn obstacles_text(catalog: Catalog, refused: [(Step, Refusal)], withdrawn: PatchSet) -> Text {
+fn obstacles_text(catalog: Catalog, refused: [(Step, Refusal)], blame: Blame) -> Text {
   var text = ""
   for (step, refusal) in refused {
     text += "\n  can't {step_text(catalog, step)}: {refusal_text(catalog, refusal)}"
   }
 
-  if not withdrawn.ids.is_empty() {
-    text += "\nThere would be a path but for the withdrawal of {set_text(catalog, withdrawn)}."
+  text + match blame {
+    :withdrawals(patches) =>
+      "\nThere would be a path but for the withdrawal of {set_text(catalog, patches)}."
+    :other_rules => ""
+    :gave_up =>
+      "\nA further search gave up early, so lifting withdrawals may or may not open a path."
   }
-
-  text
 }
 
 fn step_text(catalog: Catalog, step: Step) -> Text {

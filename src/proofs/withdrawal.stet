@@ -69,7 +69,7 @@ pub proof fn installs_are_to_blame(
     blamed.has(id) == (steps.has(:install(id)) and meaning.is_withdrawn(catalog, id))
   }
 
-  claim is_to_blame(catalog, start, wanted, blamed)
+  claim are_in_the_way(catalog, start, wanted, blamed)
 
   prove every other: Catalog {
     if reinstates(catalog, other, blamed) { meaning.is_plan(other, start, wanted, steps) }
