@@ -69,3 +69,17 @@ test "a machine that one step can't repair" {
       can't remove b: the machine would be unsupported, as b conflicts with a
     """
 }
+
+// The matrix lets the machine get to [a] by way of the shim, but the shim can't be installed.
+test "a nearest state that other rules forbid isn't said to be in reach" {
+  matrix = "matrix v1 shim a b c: v1 | v1 shim | shim | shim a | a | a b c"
+  lines = ["tool withdrawn", "v1", "shim needs=tool", "a", "b", "c", matrix]
+  expect explanation(lines, "v1", "a").starts_with("There is no path.")
+  expect explanation(lines, "v1", "a b c") == """
+    There is no path.
+    The way is blocked among these patches: [v1, shim, a, b, c].
+    By the rules among them alone, the nearest they get to what's wanted is [a], and from there:
+      can't install b: the machine would be unsupported, as matrix m doesn't allow [a, b]
+      can't install c: the machine would be unsupported, as matrix m doesn't allow [a, c]
+    """
+}
