@@ -96,6 +96,37 @@ pub fn World.fewest_reboots(self) -> Int? {
   none
 }
 
+pub fn World.reachable(self) -> Set<Masks> {
+  var states = Set.of([@start]), done = 0
+  while done < states.size {
+    for patch in 0..@patches.size {
+      if @next(states.key_at(done), patch) is some(next) { states.add(next) }
+    }
+
+    if @next(states.key_at(done), none) is some(next) { states.add(next) }
+    done += 1
+  }
+
+  states
+}
+
+// Keeps just the rules among these patches, and keeps all other patches off the machine.
+pub fn World.among(self, kept: Int) -> World {
+  World {
+    patches: List.filled_by(@patches.size, at => Rules {
+      ..@patches[at],
+      needs: @patches[at].needs & kept,
+      withdrawn: @patches[at].withdrawn or not has(kept, at),
+    }),
+    tables: @tables.map(table => Table {
+      patches: table.patches & kept,
+      combinations: table.combinations.map(set => set & kept),
+    }),
+    start: Masks { installed: @start.installed & kept, running: @start.running & kept },
+    wanted: @wanted & kept,
+  }
+}
+
 fn random_set(edit rng: Rng, size: Int, one_in: Int) -> Int {
   var set = 0
   for patch in 0..size {

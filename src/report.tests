@@ -1,4 +1,5 @@
 import ./helpers { catalog_of, machine_of, set_of, steps_of }
+import ./model { World }
 import ./planner { plan }
 
 fn explanation(lines: [Str], installed: Str, wanted: Str) -> Text {
@@ -82,4 +83,32 @@ test "a nearest state that other rules forbid isn't said to be in reach" {
       can't install b: the machine would be unsupported, as matrix m doesn't allow [a, b]
       can't install c: the machine would be unsupported, as matrix m doesn't allow [a, c]
     """
+}
+
+// Reads the model's set from a line that has one such as "[p0, p3]".
+fn mask_in(line: Str, size: Int) -> Int {
+  List.filled_by(size, at => if line.contains("p{at}") { 1 << at } else { 0 }).sum()
+}
+
+test "the nearest state can be reached, by the rules that its sentence speaks of" {
+  set_time_limit(120s)
+  var dead_ends = 0
+  for seed in 0..2000 {
+    world = World.random(u64(seed), 6)
+    catalog = world.catalog()
+    found = plan(catalog, world.machine(catalog), world.set(catalog, world.wanted))
+    :blocked(:dead_end(dead_end)) = found else continue
+    dead_ends += 1
+
+    text = dead_end_text(catalog, dead_end)
+    [listing, sentence] = text.lines()
+        .filter(line => { line.contains("these patches") or line.contains("nearest") })
+      else panic("a dead end has both lines")
+
+    (patches, nearest) = (mask_in(listing, 6), mask_in(sentence, 6))
+    ruled = if sentence.contains("rules among them alone") { world.among(patches) } else { world }
+    expect ruled.reachable().any(state => state.installed & patches == nearest)
+  }
+
+  expect dead_ends >= 200
 }
