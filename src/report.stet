@@ -42,7 +42,10 @@ fn dead_end_text(catalog: Catalog, dead_end: DeadEnd) -> Text {
 
   lines.push("The way is blocked among these patches: {set_text(catalog, dead_end.patches)}.")
   nearest = set_text(catalog, dead_end.nearest.installed)
-  lines.push("The nearest that they can get to what's wanted is {nearest}, and from there:")
+  lines.push(
+    "By the rules among them alone, the nearest they get to what's wanted is {nearest}, "
+      + "and from there:"
+  )
   lines.join("\n") + obstacles_text(catalog, dead_end.refused, dead_end.blame)
 }
 

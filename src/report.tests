@@ -43,7 +43,7 @@ test "a withdrawn patch that's in the way, and can't be put back" {
   expect explanation(lines, "keep", "keep v2") == """
     There is no path.
     The way is blocked among these patches: [keep, v1, v2].
-    The nearest that they can get to what's wanted is [keep], and from there:
+    By the rules among them alone, the nearest they get to what's wanted is [keep], and from there:
       can't install v2: it needs v1 installed and in effect first
       can't install v1: the machine would be unsupported, as v1 conflicts with keep
     There would be a path but for the withdrawal of [keep].
@@ -54,7 +54,7 @@ test "two patches that are only supported together" {
   expect explanation(["a reboot", "b", "matrix a b: | a b"], "", "a b") == """
     There is no path.
     The way is blocked among these patches: [a, b].
-    The nearest that they can get to what's wanted is [], and from there:
+    By the rules among them alone, the nearest they get to what's wanted is [], and from there:
       can't install a: the next boot would be unsupported, as matrix m doesn't allow [a]
       can't install b: the machine would be unsupported, as matrix m doesn't allow [b]
     """
@@ -66,7 +66,7 @@ test "a machine that one step can't repair" {
     The machine is unsupported already: b conflicts with a.
     A plan would have to repair that with its first step.
     The way is blocked among these patches: [a, b].
-    The nearest that they can get to what's wanted is [a, b], and from there:
+    By the rules among them alone, the nearest they get to what's wanted is [a, b], and from there:
       can't remove b: the machine would be unsupported, as b conflicts with a
     """
 }
