@@ -42,3 +42,20 @@ test "a search of all the patches agrees with the model" (seed: u64) {
   expect found.route.map(steps => count_reboots(steps)) == world.fewest_reboots()
   if found.route is some(steps) { expect world.accepts(steps) }
 }
+
+// The states that a search keeps are nearly all of its memory.
+fn expect_memory_within_tries(catalog: Catalog, start: Machine, wanted: PatchSet) {
+  tries = 20_000
+  var budget = Budget { tries_left: tries }
+  found = search(catalog, PatchSet.of(catalog.ids()), start, wanted, edit budget)
+  kept = found.reached.keys().filter(state => state != start)
+  expect kept.sum(state => Int(state.installed.ids.size) + state.running.ids.size)
+    <= 16 * (tries - budget.tries_left)
+}
+
+test "the tries bound the memory when a package has been split into a hundred" {
+  lines = ["whole"] + List.filled_by(100, at => "part{at} supersedes=whole")
+  catalog = catalog_of(lines.map(line => line[..]))
+  parts = catalog.ids()[1..]
+  expect_memory_within_tries(catalog, Machine.settled(PatchSet.of(parts)), PatchSet.of(parts[1..]))
+}
