@@ -1,3 +1,4 @@
+import random
 import ./helpers { catalog_of, set_of, steps_of }
 import ./machine { count_reboots }
 import ./model { World }
@@ -58,4 +59,16 @@ test "the tries bound the memory when a package has been split into a hundred" {
   catalog = catalog_of(lines.map(line => line[..]))
   parts = catalog.ids()[1..]
   expect_memory_within_tries(catalog, Machine.settled(PatchSet.of(parts)), PatchSet.of(parts[1..]))
+}
+
+// One step gets to the goal, so that the search ends however wide the machine is.
+test "the tries bound the memory, however many patches are installed" (seed: u64, size: u8) {
+  var rng = random.new(seed)
+  lines = ["last"] + List.filled_by(size, at => {
+    if rng.below(2) == 0 { "p{at}" } else { "p{at} reboot" }
+  })
+
+  catalog = catalog_of(lines.map(line => line[..]))
+  start = Machine.settled(PatchSet.of(catalog.ids()[1..].filter(_ => rng.below(3) > 0)))
+  expect_memory_within_tries(catalog, start, start.installed.union(set_of(catalog, "last")))
 }
