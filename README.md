@@ -50,7 +50,7 @@ NOTES.md has the finer rules, and the choices made where the spec is silent.
 ## The library
 Call `planner.plan(catalog, start, wanted)`, as examples/library.stet does. It returns `:planned(steps)`, `:blocked(why)` or `:gave_up(min_reboots)`, as data that src/report.stet can put into words. The top of src/planner.stet says how it works.
 
-Patches that only need and supersede each other usually take no search, and a catalog of 5,000 takes seconds or less. The patches that call for a detour are searched, and that work grows exponentially with how many are tangled together. For example, it gives up if 30 patches all have to be taken out and put back. `--max-tries N`, or `plan`'s `max_tries`, sets how many steps the search may try. The default is 5,000,000.
+Patches that only need and supersede each other usually take no search, and a catalog of 5,000 takes seconds or less. The patches that call for a detour are searched, and that work grows exponentially with how many are tangled together. For example, it gives up if 30 patches all have to be taken out and put back. `--max-tries N`, or `plan`'s `max_tries`, sets how many steps the search may try. The default is 5,000,000. A step to a new state with many patches counts as several, so the limit bounds the memory too.
 
 ## What's proved, and what's tested
 The proofs are stated in the terms of four files that are never run: src/meaning.stet, src/input_meaning.stet, src/blockage_meaning.stet and src/output_meaning.stet. They cover the runs that end without a panic, and rely on the claims of Stet's own libraries, such as json and graph.

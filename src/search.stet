@@ -14,9 +14,17 @@ import ./verify { concerns, cost, is_below, is_complete, is_expanded }
 pub data Budget { tries_left: Int }
 pub data OutOfTries {}
 
-fn Budget.spend_one(edit self) {
-  if @tries_left <= 0 { fail OutOfTries {} }
-  @tries_left -= 1
+// Keeping a state costs a try for this many of its patches, so that large ones can't fill the
+// memory.
+const patches_per_try = 16
+
+fn Budget.spend(edit self, tries: Size) {
+  if @tries_left < tries { fail OutOfTries {} }
+  @tries_left -= tries
+}
+
+fn tries_to_keep(machine: Machine) -> Size {
+  (machine.installed.ids.size + machine.running.ids.size) / patches_per_try
 }
 
 pub data Searched {
@@ -99,8 +107,9 @@ pub fn search(
         is_tried(catalog, patches, frontier.ways, machine, reboots, steps[done])
       }
 
-      budget.spend_one()
+      budget.spend(1)
       next = machine.take_step(catalog, scope, step) catch _ { continue }
+      if not frontier.ways.has(next) { budget.spend(tries_to_keep(next)) }
       proof step_stays_within(catalog, patches, machine.state(), step)
       prove is_within(patches, next.state())
       added = if step is :reboot { 1 } else { 0 }
