@@ -63,3 +63,15 @@ patches += [{"name": name, "needs": ["lib"]} for name in users]
 supported = [matrix("lib v1", "v1", "v1 v2", "v2", "lib v2")]
 result = run(patches, supported, ["lib", "v1"] + users, ["lib", "v2"] + users)
 assert result.returncode == 3 and result.stdout == "" and "gave up" in result.stderr, result.stderr
+
+# 1,500 libraries are each rolled back, for which the one user of each is taken out and put back.
+patches, installed, wanted = [], [], []
+for n in range(1500):
+    patches += [
+        {"name": f"old{n}"},
+        {"name": f"new{n}", "supersedes": [f"old{n}"]},
+        {"name": f"user{n}", "needs": [f"old{n}"]},
+    ]
+    installed += [f"new{n}", f"user{n}"]
+    wanted += [f"old{n}", f"user{n}"]
+expect_reboots(run(patches, [], installed, wanted), 0)
