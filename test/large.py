@@ -2,6 +2,7 @@
 """Runs the built program, $PROGRAM, on catalogs of thousands of patches."""
 import json
 import os
+import random
 import subprocess
 
 
@@ -75,3 +76,28 @@ for n in range(1500):
     installed += [f"new{n}", f"user{n}"]
     wanted += [f"old{n}", f"user{n}"]
 expect_reboots(run(patches, [], installed, wanted), 0)
+
+
+def random_detour(rng, base, shim, old, new):
+    """Returns the patches, matrices, installed and wanted of a small detour that takes no reboot."""
+    tool = [{"name": shim}, {"name": old, "needs": [shim]}]
+    tool.append({"name": new, "needs": [old], "supersedes": [old]})
+    clash = [{"name": shim, "conflicts": [old]}, {"name": old}, tool[2]]
+    plain = [{"name": name} for name in [shim, old, new]]
+    legs = [old, f"{old} {shim}", shim, f"{new} {shim}", new]
+    return rng.choice([
+        (tool, [], [], [new]),
+        (clash, [], [shim], [shim, new]),
+        (plain, [matrix(*legs)], [old], [new]),
+        (plain, [matrix(*[f"{base} {leg}" for leg in legs])], [old], [new]),
+    ])
+
+
+# Detours that don't wait for each other are quick in any mix and order, even if they share a patch.
+for seed in range(2):
+    rng = random.Random(seed)
+    detours = [random_detour(rng, "base", f"shim{n}", f"old{n}", f"new{n}") for n in range(800)]
+    patches, supported, installed, wanted = [sum(lists, []) for lists in zip(*detours)]
+    patches.append({"name": "base"})
+    rng.shuffle(patches)
+    expect_reboots(run(patches, supported, ["base"] + installed, ["base"] + wanted), 0)
