@@ -2,7 +2,7 @@
 // patches that are in no group. They share their reboots.
 //
 // Each route was found without a look at the other patches, and direct steps may lead nowhere. Then
-// this says which patches have to be searched as a group. Groups only grow, so at worst one of them
+// this says which patches have to be searched as groups. Groups only grow, so at worst one of them
 // comes to hold the whole catalog, and its route is the plan.
 import ./catalog { Catalog }
 import ./direct { Direct }
@@ -16,7 +16,9 @@ import ./walk { Walk }
 // them. Groups may overlap, but none may lie within another.
 pub data Group { patches: PatchSet, route: List<Step> }
 
-pub type Woven = plan(List<Step>) | search_next(PatchSet)
+// An attempt walks the whole machine, so one that fails names as many new groups as it can.
+pub type Woven = plan(List<Step>) | search_next(NewGroups)
+pub type NewGroups = List<PatchSet> where it.size > 0
 
 // No route may have more reboots than `max_reboots`, and nor will the plan.
 pub fn interleave(
@@ -31,7 +33,9 @@ pub fn interleave(
   }
 
   claim if result is :plan(steps) { reboots_in(steps) <= max(max_reboots, 0) }
-  claim if result is :search_next(patches) { is_closed(catalog, patches) }
+  claim if result is :search_next(sets) {
+    every patches in sets { is_closed(catalog, patches) }
+  }
 
   direct = Direct(catalog, wanted, PatchSet.of(groups.flat_map(group => copy group.patches.ids)))
   var run = Run.new(catalog, start, groups)
@@ -48,13 +52,33 @@ pub fn interleave(
   if run.walk.machine.has_arrived(wanted) { return :plan(direct.tidy(start, run.walk.steps)) }
 
   astray = patches_astray(run.walk.machine, wanted)
+  var causes = Set<Size>()
   for at, group in groups {
     if run.next_step(at) is not none or group.patches.first_shared(astray) is not none {
-      return :search_next(catalog.with_superseders(run.widened(run.cause_of_delay(at)).ids))
+      causes.add(run.cause_of_delay(at))
     }
   }
 
-  :search_next(catalog.with_superseders([first_to_search(catalog, run.walk, astray, wanted)]))
+  sets = if causes.is_empty() {
+    first_to_search(catalog, run.walk, astray, wanted).map(id => PatchSet.of([id]))
+  } else {
+    causes.map(group => run.widened(group))
+  }
+
+  :search_next(as_groups(catalog, sets))
+}
+
+// Adds to each set all that supersede its patches, and drops any that lies within an earlier one.
+fn as_groups(catalog: Catalog, sets: [PatchSet]) -> List<PatchSet> {
+  claim every patches in result { is_closed(catalog, patches) }
+
+  var kept = List<PatchSet>()
+  for set in sets {
+    patches = catalog.with_superseders(set.ids)
+    if not kept.any(earlier => earlier.has_all(patches)) { kept.push(patches) }
+  }
+
+  kept
 }
 
 fn patches_astray(machine: Machine, wanted: PatchSet) -> PatchSet {
@@ -62,21 +86,32 @@ fn patches_astray(machine: Machine, wanted: PatchSet) -> PatchSet {
   in_any.difference(machine.installed.intersection(machine.running).intersection(wanted))
 }
 
-// Picks the patch to start a new group with. It follows what held each one up to where that began,
+// Picks the patches to start new groups with. It follows what held each one up to where that began,
 // since the others may then need no search.
-fn first_to_search(catalog: Catalog, walk: Walk, astray: PatchSet, wanted: PatchSet) -> PatchId {
+fn first_to_search(
+  catalog: Catalog,
+  walk: Walk,
+  astray: PatchSet,
+  wanted: PatchSet,
+) -> List<PatchId> {
   // A patch that's only waiting to be replaced isn't at fault.
   arriving = astray.intersection(wanted)
   suspects = astray.filter(id => catalog.patch(id).replaced_by.first_shared(arriving) is none)
 
-  var suspect = suspects.ids[0], seen = Set<PatchId>()
-  while seen.add(suspect) {
-    step = if wanted.has(suspect) { Step.install(suspect) } else { Step.remove(suspect) }
-    obstacle = walk.obstacles.get(step) else break
-    suspect = obstacle.ids.first_where(id => id != suspect and suspects.has(id)) else break
+  var origins = List<PatchId>(), traced = Set<PatchId>()
+  for first in suspects.ids {
+    var suspect = first, trail = Set<PatchId>()
+    while not traced.has(suspect) and trail.add(suspect) {
+      step = if wanted.has(suspect) { Step.install(suspect) } else { Step.remove(suspect) }
+      obstacle = walk.obstacles.get(step) else break
+      suspect = obstacle.ids.first_where(id => id != suspect and suspects.has(id)) else break
+    }
+
+    if not traced.has(suspect) { origins.push(suspect) }
+    traced.add_all(trail)
   }
 
-  suspect
+  origins
 }
 
 // An attempt to follow every group's route on the whole machine. Groups go by their positions.

@@ -5,8 +5,8 @@
 //
 // Where that falls short, it searches. One search of all the patches would founder on a few dozen,
 // so just those at fault are searched, in small groups, each of which gives a bound too. If their
-// routes can be interleaved with the rest within the highest bound, that's the plan. If not, a
-// group is added or grows.
+// routes can be interleaved with the rest within the highest bound, that's the plan. If not,
+// groups are added or grow.
 import ./blockage { Blame, Blockage, DeadEnd, OutOfReach }
 import ./blockage_meaning { explains_dead_end, explains_out_of_reach, is_to_blame, violates }
 import ./catalog { Catalog }
@@ -85,7 +85,7 @@ pub fn plan(
   loop {
     invariant takes_at_least(catalog, start.state(), wanted.ids, min_reboots)
 
-    patches = match interleave(catalog, start, wanted, groups, min_reboots) {
+    new_groups = match interleave(catalog, start, wanted, groups, min_reboots) {
       :search_next(next) => next
       :plan(steps) => {
         confirm(verify.is_plan(catalog, start, wanted, steps), "the plan breaks a rule")
@@ -94,26 +94,31 @@ pub fn plan(
       }
     }
 
-    searched = search(catalog, patches, start, wanted, edit budget) catch _ {
-      return :gave_up(min_reboots)
-    }
+    for patches in new_groups {
+      invariant takes_at_least(catalog, start.state(), wanted.ids, min_reboots)
 
-    route = searched.route else {
-      confirm_bound(catalog, start, wanted, patches, searched.reached, none)
-      blame = find_blame(catalog, start, wanted, budget.tries_left)
-      dead_end = DeadEnd(catalog, start, wanted, patches, searched.reached, blame)
-      return :blocked(:dead_end(dead_end))
-    }
+      searched = search(catalog, patches, start, wanted, edit budget) catch _ {
+        return :gave_up(min_reboots)
+      }
 
-    reboots = count_reboots(route)
-    if reboots > min_reboots {
-      confirm_bound(catalog, start, wanted, patches, searched.reached, reboots)
-      min_reboots = reboots
-    }
+      route = searched.route else {
+        confirm_bound(catalog, start, wanted, patches, searched.reached, none)
+        blame = find_blame(catalog, start, wanted, budget.tries_left)
+        dead_end = DeadEnd(catalog, start, wanted, patches, searched.reached, blame)
+        return :blocked(:dead_end(dead_end))
+      }
 
-    // The newest group goes first, so that one delay is cleared up before the next is begun.
-    groups.retain(group => not patches.has_all(group.patches))
-    groups.insert(0, Group { patches, route })
+      // The newest group goes first, so that the latest delay is the first to be cleared up.
+      reboots = count_reboots(route)
+      groups.retain(group => not patches.has_all(group.patches))
+      groups.insert(0, Group { patches, route })
+
+      if reboots > min_reboots {
+        confirm_bound(catalog, start, wanted, patches, searched.reached, reboots)
+        min_reboots = reboots
+        break  // The rest may only have been short of a reboot.
+      }
+    }
   }
 }
 
