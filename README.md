@@ -50,7 +50,12 @@ NOTES.md has the finer rules, and the choices made where the spec is silent.
 ## The library
 Call `planner.plan(catalog, start, wanted)`, as examples/library.stet does. It returns `:planned(steps)`, `:blocked(why)` or `:gave_up(min_reboots)`, as data that src/report.stet can put into words. The top of src/planner.stet says how it works.
 
-Patches that only need and supersede each other usually take no search, and a catalog of 5,000 takes seconds or less. The patches that call for a detour are searched, and that work grows exponentially with how many are tangled together. For example, it gives up if 30 patches all have to be taken out and put back. `--max-tries N`, or `plan`'s `max_tries`, sets how many steps the search may try. The default is 5,000,000. A step to a new state with many patches counts as several, so the limit bounds the memory too.
+## How much it can plan
+Patches that only need and supersede each other usually take no search, and a catalog of 5,000 usually takes seconds or less. So do a thousand small, separate detours. It's slow where each step waits for the one before: a chain of 5,000 versions, or of 400 detours, takes a minute or more.
+
+The patches that call for a detour are searched, and that work grows exponentially with how many are tangled together. For example, it gives up on rolling back a library if 16 patches that need it all have to be taken out and put back.
+
+`--max-tries N`, or `plan`'s `max_tries`, sets how many steps the search may try, including the search for withdrawals to blame. The default is 5,000,000. A step to a new state with many patches counts as several, so the limit bounds the search's memory too. It isn't a time limit, and each try is slower in a catalog with many matrices.
 
 ## What's proved, and what's tested
 The proofs are stated in the terms of four files that are never run: src/meaning.stet, src/input_meaning.stet, src/blockage_meaning.stet and src/output_meaning.stet. They cover the runs that end without a panic, and rely on the claims of Stet's own libraries, such as json and graph.
@@ -64,7 +69,7 @@ The proofs are stated in the terms of four files that are never run: src/meaning
 - After each step of a plan, the machine is supported, both as it runs and as it would be after a reboot.
 - No step installs a withdrawn patch, or one whose needs aren't yet in effect.
 - The plan ends with exactly the wanted patches, and no reboot pending.
-- No valid plan has fewer reboots.
+- No valid plan has fewer reboots, though one may have fewer steps.
 - If it says that there's no path, there is none. If it gives up, the least number of reboots that it reports is true.
 - The planner also checks each plan and each bound as it runs, and would panic if a check failed. None of those checks can fail.
 
