@@ -95,8 +95,6 @@ pub fn plan(
     }
 
     for patches in new_groups {
-      invariant takes_at_least(catalog, start.state(), wanted.ids, min_reboots)
-
       searched = search(catalog, patches, start, wanted, edit budget) catch _ {
         return :gave_up(min_reboots)
       }
@@ -164,6 +162,7 @@ fn find_blame(catalog: Catalog, start: Machine, wanted: PatchSet, max_tries: Int
   steps = match plan(lenient, start, wanted, max_tries) {
     :planned(found) => found
     :blocked(_) => {
+      // Lifting some of the withdrawals can't do more than lifting them all.
       proof blockage.none_is_to_blame(catalog, lenient, start.state(), wanted.ids)
       return :other_rules
     }

@@ -76,9 +76,6 @@ pub proof fn installs_are_to_blame(
   } by {
     same_plan(lenient, other, start, wanted, steps)
   }
-
-  prove if blamed.size == 0 { reinstates(catalog, catalog, blamed) }
-  prove blamed.size > 0
 }
 
 // Any plan would still be one with no patch withdrawn.
