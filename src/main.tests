@@ -61,6 +61,25 @@ test "explains a block, and prints no steps" with scenarios {
   })
 }
 
+test "there's no path if it would take booting into a withdrawn patch" with scenarios {
+  patches = `
+    {"patches": [
+      {"name": "fw", "reboot": true},
+      {"name": "mc-1", "reboot": true, "withdrawn": true},
+      {"name": "mc-2", "reboot": true, "supersedes": ["mc-1"], "needs": ["NEED"]}
+    ]}
+    `
+  request = `{"installed": ["mc-1"], "running": [], "wanted": ["WANTED"]}`
+  (need, wanted) = each(("fw", "mc-1"), ("mc-1", "mc-2"))
+  with_tool(() => {
+    write_file("microcode", patches.replace("NEED", need))
+    write_file("pending", request.replace("WANTED", wanted))
+    found = run_command("microcode pending")
+    expect found.exit_code == 1 and found.stdout == ""
+    expect found.stderr.ends_with("There would be a path but for the withdrawal of [mc-1].\n")
+  })
+}
+
 test "giving up is told apart from a block" with scenarios {
   why = """
     The search gave up early, so there may or may not be a path.

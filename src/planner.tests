@@ -64,6 +64,27 @@ test "work that stopped with a reboot pending is picked up" {
     == :planned(steps_of(catalog, "reboot +b"))
 }
 
+fn microcode() -> Catalog {
+  catalog_of(["fw reboot", "mc-1 reboot withdrawn", "mc-2 reboot supersedes=mc-1 needs=fw"])
+}
+
+test "a withdrawn patch that isn't yet in effect is removed before a reboot" {
+  catalog = microcode()
+  expect plan(catalog, machine_of(catalog, "mc-1", ""), set_of(catalog, "mc-2 fw"))
+    == :planned(steps_of(catalog, "+fw -mc-1 reboot +mc-2 reboot"))
+}
+
+test "unless it can be replaced by then" {
+  catalog = microcode()
+  expect plan(catalog, machine_of(catalog, "mc-1 fw", "fw"), set_of(catalog, "mc-2 fw"))
+    == :planned(steps_of(catalog, "+mc-2 reboot"))
+}
+
+test "a withdrawn patch that's in effect may stay through a reboot" {
+  catalog = microcode()
+  expect outcome(catalog, "mc-1", "mc-1 fw") == :planned(steps_of(catalog, "+fw reboot"))
+}
+
 fn expect_same_as_model(world: World, max_tries: Int) {
   catalog = world.catalog()
   fewest = world.fewest_reboots()
