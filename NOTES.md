@@ -5,7 +5,6 @@
 - **Is the wanted set exact?** It's taken to be. The plan ends with just those patches installed and in effect, so it removes what isn't listed, and a superseding patch doesn't stand in for a wanted one.
 - **May the machine start out unsupported?** The spec only speaks of the state after each step, so it may, but then the first step has to repair it.
 - **Should "but for the withdrawal of" name as few patches as it can?** It names the withdrawn patches that a plan with the fewest reboots would install. Together they're enough, but one of them may only save a reboot, so an administrator could chase a patch that isn't essential. For example, a withdrawn `app` needs a withdrawn `old`, which the wanted `new` supersedes. If `app` and `new` take reboots, both `old` and `app` are blamed, though reissuing `app` would do. Trimming the list would take another search for each.
-- **May a plan boot into a withdrawn patch that's installed but not yet in effect?** It may, since the spec only forbids installing one. It does so with no warning, even where a plan with as few reboots could remove the patch first. The alternative is to refuse that reboot.
 - **Should removing a patch bring back the one that it replaced?** It doesn't. So if a matrix demands one of `kernel-1` and `kernel-2`, which supersedes it, there's no path back to `kernel-1`. The alternative is a rollback step that swaps them.
 - **Can a patch that takes no reboot replace one that does, at once?** It can. So to remove `old` without its reboot, a plan may install an unwanted `hotfix` that supersedes it, and remove that again. If `old` really stays in effect until a reboot, such a plan is a reboot short. The alternative is to make such a replacement take a reboot too.
 - **May a plan install old versions that it doesn't need?** It may, since only reboots are minimized. Spare ones are normally dropped, but if one turns out to be needed to get around a conflict, all are kept, even those of unrelated packages. Checking them one by one would take a replay of the plan for each.
@@ -13,7 +12,7 @@
 
 ## Rules that must always hold
 1. Wherever I stop, my machine is supported, both as it runs and after a reboot.
-2. A withdrawn patch is never installed, even if there's no other way.
+2. No step of my plan installs a withdrawn patch or brings one into effect, even if there's no other way.
 3. A patch is installed only once all that it needs is in effect.
 4. When I finish the plan, I have exactly the patches that I wanted, and no reboot is pending.
 5. No valid plan has fewer reboots than the one I'm given.
@@ -26,7 +25,8 @@
 - A conflict or a matrix applies to just the patches that it names, and not to those that supersede them.
 - Any installed patch can be removed, and a plan may install an unwanted patch or remove a wanted one for a while.
 - A patch may need one that it supersedes. That one, or a newer one, has to be both installed and in effect first.
-- A withdrawn patch that's already installed counts as supported. It may stay, and a reboot in the plan may bring it into effect, but once it's removed it can't come back.
+- A withdrawn patch that's already installed counts as supported. If it's in effect too, it may stay through any number of reboots, but once it's removed it can't come back.
+- No reboot is allowed while a withdrawn patch is installed but not in effect. The plan removes or replaces it first, and has the fewest reboots among the plans that do. If that leaves no path, the explanation names the patch and says that it's withdrawn, and "but for the withdrawal of" counts it like any other.
 - Among plans with the fewest reboots, the same input always gives the same one. It needn't have the fewest steps.
 - A search that gives up prints no plan, not even one that might be the best.
 - A block is explained by one cause. There may be others behind it.

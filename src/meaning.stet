@@ -87,6 +87,15 @@ pub spec fn after(catalog: Catalog, state: State, step: Step) -> State {
   }
 }
 
+// The patch is installed, but it takes a reboot to put it into effect.
+pub spec fn is_pending(state: State, id: PatchId) -> Bool {
+  state.installed.has(id) and not state.running.has(id)
+}
+
+pub spec fn can_reboot(catalog: Catalog, state: State) -> Bool {
+  every id in state.installed { not (is_pending(state, id) and is_withdrawn(catalog, id)) }
+}
+
 pub spec fn is_allowed(catalog: Catalog, state: State, step: Step) -> Bool {
   next = after(catalog, state, step)
   can_start = match step {
@@ -95,7 +104,7 @@ pub spec fn is_allowed(catalog: Catalog, state: State, step: Step) -> Bool {
       and meets_needs(catalog, state.installed, id)
       and meets_needs(catalog, state.running, id)
     :remove(id) => state.installed.has(id)
-    :reboot => true
+    :reboot => can_reboot(catalog, state)
   }
 
   can_start and is_supported(catalog, next.installed) and is_supported(catalog, next.running)

@@ -52,6 +52,8 @@ fn World.next(self, now: Masks, toggled: Int?) -> Masks? {
     next.running = if rules.reboot { now.running } else { @change(now.running, patch, is_install) }
   }
 
+  arriving = @members(next.running & ~now.running)
+  if arriving.any(patch => @patches[patch].withdrawn) { return none }
   if @supports(next.installed) and @supports(next.running) { next } else { none }
 }
 
@@ -257,6 +259,19 @@ pub fn World.with_random_rule(self, edit rng: Rng) -> World {
       edit combinations = world.tables[rng.below(@tables.size)].combinations
       if not combinations.is_empty() { _ = combinations.remove(rng.below(combinations.size)) }
     }
+  }
+
+  world
+}
+
+// Returns a world where work stopped with a reboot pending, and most of the patches that were
+// waiting for it have since been withdrawn.
+pub fn World.interrupted(seed: u64, size: Int) -> World {
+  var rng = random.new(~seed)
+  var world = World.random(seed, size)
+  world.start.running = world.likely_set(edit rng)
+  for patch in world.members(world.start.installed & ~world.start.running) {
+    if rng.below(3) > 0 { world.patches[patch].withdrawn = true }
   }
 
   world

@@ -53,6 +53,16 @@ pub fn plan(
     every step in steps { not (step is :install(id) and is_withdrawn(catalog, id)) }
   }
 
+  // No step of any kind brings a withdrawn patch into effect.
+  claim if result is :planned(steps) {
+    every at in 0..steps.size {
+      earlier = after_all(catalog, start.state(), steps[..at])
+      every id in meaning.after(catalog, earlier, steps[at]).running {
+        if is_withdrawn(catalog, id) { earlier.running.has(id) }
+      }
+    }
+  }
+
   claim if result is :blocked(:wanted_unsupported(violation)) {
     violates(catalog, wanted.ids, violation)
   }

@@ -112,6 +112,13 @@ test "agrees with the model on a fixed run of catalogs" {
   }
 }
 
+test "agrees with the model where pending patches have been withdrawn" {
+  set_time_limit(120s)
+  for seed in 0..4000 {
+    expect_same_as_model(World.interrupted(u64(seed), 3 + seed % 6), default_max_tries)
+  }
+}
+
 test "with too few tries, it gives up or is still right" (seed: u64, max_tries: u8) {
   expect_same_as_model(World.random(seed, 5), max_tries)
 }
