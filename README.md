@@ -1,6 +1,6 @@
 # Upgrade path planner
 
-A library and a small command that plan how a machine gets from its installed patches to a wanted set, with the fewest reboots. Every state on the way is supported, and a withdrawn patch is never installed.
+A library and a small command that plan how a machine gets from its installed patches to a wanted set, with the fewest reboots. Every state on the way is supported, and a withdrawn patch is never installed or booted into.
 
     stet build
     tmp/main examples/catalog.json examples/upgrade.json
@@ -39,7 +39,7 @@ The **catalog** is a JSON file such as examples/catalog.json. Each of its `patch
 | `conflicts` | Patches that can't be on a machine with this one |
 | `supersedes` | Patches that this one replaces, along with all that they supersede. It satisfies anything that needed them |
 | `reboot` | If true, installing or removing it takes effect only at the next reboot |
-| `withdrawn` | If true, it's never installed |
+| `withdrawn` | If true, it's never installed. If it's installed but not yet in effect, it has to be removed or replaced before any reboot |
 
 `supported` is an optional list of support matrices. Each has a `name`, the `patches` that it governs, and the `combinations` of those that are allowed, where `[]` allows having none of them. A set of patches is supported if it fits every matrix, meets its own needs, and has no conflict and no patch beside one that supersedes it.
 
@@ -68,6 +68,7 @@ The proofs are stated in the terms of four files that are never run: src/meaning
 **The answer**
 - After each step of a plan, the machine is supported, both as it runs and as it would be after a reboot.
 - No step installs a withdrawn patch, or one whose needs aren't yet in effect.
+- No step, not even a reboot, brings a withdrawn patch into effect.
 - The plan ends with exactly the wanted patches, and no reboot pending.
 - No valid plan has fewer reboots, though one may have fewer steps.
 - If it says that there's no path, there is none. If it gives up, the least number of reboots that it reports is true.
@@ -75,8 +76,8 @@ The proofs are stated in the terms of four files that are never run: src/meaning
 
 **The reasons for a block,** as the data that `plan` returns
 - A need, conflict, superseding or matrix that's named is really broken, and a patch that's called withdrawn is.
-- A patch that "can never be installed" can't be by any steps, and nor can any form of the need that it's said to lack.
-- At a dead end, no steps get the named patches to what's wanted, or nearer to it than is shown. Each step that's listed is refused from there, whatever other patches the machine has. The machine is said to be unsupported already just when it is.
+- A patch that "can never be installed" or "can never take effect" can't by any steps, and no form of the need that it's said to lack can take effect.
+- At a dead end, no steps get the named patches to what's wanted, or nearer to it than is shown. Each step that's listed is refused from there, whatever other patches the machine has. The machine is said to be unsupported already just when it is, and a named patch is said to have to go before any reboot just when it's withdrawn, installed and not yet in effect.
 - There would be a plan if the patches in "but for the withdrawal of" weren't withdrawn. If none are blamed, then either it says that the search for them gave up, or lifting withdrawals would open no path.
 
 **The command**

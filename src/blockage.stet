@@ -4,7 +4,7 @@ part proofs/blockage, proofs/withdrawal
 import ./blockage_meaning {
   distance, explains_dead_end, gets_no_nearer, is_always_refused, is_reason, has_same_rules,
   reinstates, is_to_blame, is_view, is_within, explains_out_of_reach, is_lasting_reason,
-  lacks_only_out_of_reach, is_blocked_anyway, are_in_the_way,
+  lacks_only_out_of_reach, is_blocked_anyway, are_in_the_way, is_about,
 }
 import ./catalog { Catalog }
 import ./machine { Machine, Refusal, Step }
@@ -25,7 +25,7 @@ pub type Blame =
   // The search that would tell ran out of tries.
   | gave_up
 
-// A wanted patch can never be installed, because of needs and withdrawals alone.
+// A wanted patch can never be in effect, because of needs and withdrawals alone.
 pub data OutOfReach {
   // Why not, for that patch and then for all that could have met its need, and so on.
   refused: List<(Step, Refusal)>,
@@ -35,15 +35,14 @@ pub data OutOfReach {
 // The timetable has to lack a wanted patch.
 pub fn OutOfReach.new(
   catalog: Catalog,
+  start: Machine,
   wanted: PatchSet,
   timetable: Timetable,
   blame: Blame,
 ) -> OutOfReach {
-  claim every start: Machine {
-    if lacks_only_out_of_reach(catalog, start.state(), timetable)
-        and is_to_blame(catalog, start.state(), wanted.ids, blame) {
-      explains_out_of_reach(catalog, start.state(), wanted.ids, result)
-    }
+  claim if lacks_only_out_of_reach(catalog, start.state(), timetable)
+      and is_to_blame(catalog, start.state(), wanted.ids, blame) {
+    explains_out_of_reach(catalog, start.state(), wanted.ids, result)
   }
 
   in_reach = PatchSet.of(timetable.keys())
@@ -51,12 +50,19 @@ pub fn OutOfReach.new(
   while refused.size < lacking.size {
     invariant lacking.size > 0 and wanted.ids.has(lacking.key_at(0))
     invariant every id in lacking { not timetable.has(id) }
-    invariant refused.size == 0 or refused[0].0 == :install(lacking.key_at(0))
-    invariant every entry in refused { is_reason_by(catalog, timetable, entry.0, entry.1) }
+    invariant refused.size == 0 or is_about(refused[0], lacking.key_at(0))
+    invariant every entry in refused {
+      is_reason_by(catalog, start.state(), timetable, entry.0, entry.1)
+    }
 
     id = copy lacking.key_at(refused.size)
     if catalog.patch(id).is_withdrawn {
-      refused.push((:install(id), :withdrawn))
+      if start.installed.has(id) {
+        refused.push((:reboot, :boots_withdrawn(id)))
+      } else {
+        refused.push((:install(id), :withdrawn))
+      }
+
       continue
     }
 
@@ -66,6 +72,10 @@ pub fn OutOfReach.new(
     lacking.extend(catalog.patch(need).replaced_by.ids)
   }
 
+  // What's installed at the start is reached in no steps, so it's in reach unless it's withdrawn.
+  spec no_steps = List<Step>()
+  prove are_allowed(catalog, start.state(), no_steps)
+    and after_all(catalog, start.state(), no_steps) == start.state()
   OutOfReach { refused, blame }
 }
 
@@ -79,6 +89,8 @@ pub data DeadEnd {
   refused: List<(Step, Refusal)>,
   // Why the machine is unsupported at the start, if it is.
   start_violation: Violation?,
+  // Those of the patches that forbid a reboot at the start.
+  pending_withdrawn: PatchSet,
   blame: Blame,
 }
 
@@ -101,7 +113,8 @@ pub fn DeadEnd.new(
     verify.violation(catalog, start.running) else verify.violation(catalog, start.installed)
 
   refused = refusals(catalog, patches, nearest, wanted.intersection(patches))
-  DeadEnd { patches, nearest, refused, start_violation, blame }
+  pending_withdrawn = start.pending_withdrawn(catalog).intersection(patches)
+  DeadEnd { patches, nearest, refused, start_violation, pending_withdrawn, blame }
 }
 
 // It prefers a state with no reboot pending, so that no refusal is just for want of one.

@@ -44,6 +44,7 @@ test "a dead end names just the patches at fault, and traces a need to its cause
       (:install(v1), :unsupported_now(:conflict(v1, keep))),
     ],
     start_violation: none,
+    pending_withdrawn: PatchSet.empty(),
     blame: :withdrawals(set_of(catalog, "keep")),
   }
 }
@@ -59,35 +60,47 @@ test "a machine that's unsupported at the start is told so" {
     == :conflict(catalog.find("b"), catalog.find("a"))
 }
 
+fn expect_sound_block(take world: World) {
+  catalog = world.catalog()
+  wanted = world.set(catalog, world.wanted)
+  blame = match plan(catalog, world.machine(catalog), wanted) {
+    :blocked(:out_of_reach(why)) => {
+      expect why.refused[0] is (:install(id), _) | (:reboot, :boots_withdrawn(id))
+        and wanted.has(id)
+      why.blame
+    }
+    :blocked(:dead_end(why)) => {
+      direct = direct_steps(why.nearest, wanted.intersection(why.patches))
+      expect not direct.is_empty()
+      expect direct.all(step => why.refused.any(refused => refused.0 == step))
+      why.blame
+    }
+    else => return
+  }
+
+  blamed = match blame {
+    :withdrawals(patches) => patches.ids.map(id => Int(id))
+    :other_rules => List<Int>()
+    :gave_up => panic("there are tries to spare")
+  }
+
+  for at in 0..world.patches.size {
+    if blamed.is_empty() or blamed.has(at) { world.patches[at].withdrawn = false }
+  }
+
+  expect (world.fewest_reboots() is none) == blamed.is_empty()
+}
+
 test "a block has a reason, and the withdrawals that it blames are at fault" (seed: u64) {
   for size in 2..=6 {
-    var world = World.random(seed, size)
-    catalog = world.catalog()
-    wanted = world.set(catalog, world.wanted)
-    blame = match plan(catalog, world.machine(catalog), wanted) {
-      :blocked(:out_of_reach(why)) => {
-        expect why.refused[0].0 is :install(id) and wanted.has(id)
-        why.blame
-      }
-      :blocked(:dead_end(why)) => {
-        direct = direct_steps(why.nearest, wanted.intersection(why.patches))
-        expect not direct.is_empty()
-        expect direct.all(step => why.refused.any(refused => refused.0 == step))
-        why.blame
-      }
-      else => continue
-    }
-
-    blamed = match blame {
-      :withdrawals(patches) => patches.ids.map(id => Int(id))
-      :other_rules => List<Int>()
-      :gave_up => panic("there are tries to spare")
-    }
-
-    for at in 0..size {
-      if blamed.is_empty() or blamed.has(at) { world.patches[at].withdrawn = false }
-    }
-
-    expect (world.fewest_reboots() is none) == blamed.is_empty()
+    expect_sound_block(World.random(seed, size))
+    expect_sound_block(World.interrupted(seed, size))
   }
+}
+
+test "a pending withdrawn patch isn't blamed if it would be replaced before the reboot" {
+  catalog = catalog_of(["v1 reboot withdrawn", "v2 reboot withdrawn supersedes=v1"])
+  expect plan(catalog, machine_of(catalog, "v1", ""), set_of(catalog, "v2"))
+      is :blocked(:out_of_reach(why))
+    and why.blame == :withdrawals(set_of(catalog, "v2"))
 }

@@ -4,7 +4,7 @@ import ./catalog { Catalog, Patch }
 import ./machine { Refusal, Step }
 import ./meaning {
   State, after, after_all, are_allowed, is_allowed, is_plan, is_supported, conflicts, fits,
-  is_withdrawn, needs, satisfies, supersedes,
+  is_pending_withdrawn, is_withdrawn, needs, satisfies, supersedes,
 }
 import ./patch_set { PatchId, PatchSet }
 import ./support { Violation }
@@ -28,6 +28,7 @@ pub spec fn is_reason(catalog: Catalog, state: State, step: Step, refusal: Refus
     :already_installed => step is :install(id) and state.installed.has(id)
     :not_installed => step is :remove(id) and not state.installed.has(id)
     :withdrawn => step is :install(id) and is_withdrawn(catalog, id)
+    :boots_withdrawn(id) => step is :reboot and is_pending_withdrawn(catalog, state, id)
     :needs_first(need) => step is :install(id)
       and needs(catalog, id, need)
       and not (satisfies(catalog, state.installed, need)
@@ -38,12 +39,14 @@ pub spec fn is_reason(catalog: Catalog, state: State, step: Step, refusal: Refus
   }
 }
 
-// Whatever steps are taken, the patch is never installed or in effect.
+// Whatever steps are taken, the patch is never in effect. Nor is it ever installed, unless it's
+// withdrawn and was pending from the start.
 pub spec fn is_out_of_reach(catalog: Catalog, start: State, id: PatchId) -> Bool {
   every steps: List<Step> {
     if are_allowed(catalog, start, steps) {
-      not after_all(catalog, start, steps).installed.has(id)
-        and not after_all(catalog, start, steps).running.has(id)
+      end = after_all(catalog, start, steps)
+      not end.running.has(id)
+        and (not end.installed.has(id) or is_pending_withdrawn(catalog, start, id))
     }
   }
 }
@@ -55,13 +58,22 @@ pub spec fn is_lasting_reason(
   step: Step,
   refusal: Refusal,
 ) -> Bool {
-  step is :install(id) and is_out_of_reach(catalog, start, id) and match refusal {
+  if refusal is :boots_withdrawn(pending) {
+    return is_reason(catalog, start, step, refusal) and is_out_of_reach(catalog, start, pending)
+  }
+
+  :install(id) = step else return false
+  not start.installed.has(id) and is_out_of_reach(catalog, start, id) and match refusal {
     :withdrawn => is_withdrawn(catalog, id)
     :needs_first(need) => needs(catalog, id, need) and every form: PatchId {
       if form == need or supersedes(catalog, form, need) { is_out_of_reach(catalog, start, form) }
     }
     else => false
   }
+}
+
+pub spec fn is_about(entry: (Step, Refusal), id: PatchId) -> Bool {
+  entry.0 == :install(id) or entry.1 == :boots_withdrawn(id)
 }
 
 pub spec fn explains_out_of_reach(
@@ -72,7 +84,7 @@ pub spec fn explains_out_of_reach(
 ) -> Bool {
   is_to_blame(catalog, start, wanted, why.blame)
     and why.refused.size > 0
-    and (why.refused[0].0 is :install(id) and wanted.has(id))
+    and (any id in wanted { is_about(why.refused[0], id) })
     and every entry in why.refused { is_lasting_reason(catalog, start, entry.0, entry.1) }
 }
 
@@ -152,6 +164,10 @@ pub spec fn explains_dead_end(
   nearest = why.nearest.state()
   is_to_blame(catalog, start, wanted, why.blame)
     and explains_start(catalog, start, why.start_violation)
+    and (every id: PatchId {
+      why.pending_withdrawn.ids.has(id)
+        == (why.patches.ids.has(id) and is_pending_withdrawn(catalog, start, id))
+    })
     and is_within(why.patches, nearest)
     and gets_no_nearer(catalog, start, wanted, why.patches, nearest)
     and every entry in why.refused {

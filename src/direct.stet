@@ -48,6 +48,14 @@ pub fn Direct.try_stones(self, edit walk: Walk) {
   }
 }
 
+// These can't wait to be replaced any longer once it's time to reboot.
+pub fn Direct.try_removing_pending_withdrawn(self, edit walk: Walk) {
+  claim walk.follows(old walk, 0)
+
+  pending = walk.machine.pending_withdrawn(@catalog).difference(@reserved)
+  for _, id in reverse pending.ids { _ = walk.try_step(:remove(id)) }
+}
+
 // Returns the plan without the stones that turned out to be of no use.
 pub fn Direct.tidy(self, start: Machine, plan: [Step]) -> List<Step> {
   claim result == plan or is_plan(@catalog, start.state(), @wanted.ids, result)

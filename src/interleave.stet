@@ -40,18 +40,23 @@ pub fn interleave(
   direct = Direct(catalog, wanted, PatchSet.of(groups.flat_map(group => copy group.patches.ids)))
   var run = Run.new(catalog, start, groups)
   run.go_until_stuck(direct)
+  if max_reboots > 0 { run.clear_way_for_reboot(direct) }
   for reboots in 0..max_reboots {
-    invariant identical(run.walk.catalog, catalog)
-      and run.walk.start == start
-      and reboots_in(run.walk.steps) <= reboots
+    invariant run.booted_into is not none
+      or (identical(run.walk.catalog, catalog)
+        and run.walk.start == start
+        and reboots_in(run.walk.steps) <= reboots)
 
     if run.walk.machine.has_arrived(wanted) or not run.reboot() { break }
     run.go_until_stuck(direct)
   }
 
-  if run.walk.machine.has_arrived(wanted) { return :plan(direct.tidy(start, run.walk.steps)) }
+  astray = if run.walk.machine.has_arrived(wanted) {
+    run.booted_into else return :plan(direct.tidy(start, run.walk.steps))
+  } else {
+    patches_astray(run.walk.machine, wanted)
+  }
 
-  astray = patches_astray(run.walk.machine, wanted)
   var causes = Set<Size>()
   for at, group in groups {
     if run.next_step(at) is not none or group.patches.first_shared(astray) is not none {
@@ -123,6 +128,9 @@ type Run {
   progress: List<Size>,
   // The patches outside each group that last made it miss a reboot or stop short, if any did.
   delayed_by: List<PatchSet>,
+  // Any withdrawn patches that were still pending at the first reboot. They spoil the attempt, but
+  // it goes on, since what kept them from being replaced may be a fault that's cheaper to search.
+  booted_into: PatchSet? = none,
 }
 
 fn Run.new(catalog: Catalog, start: Machine, groups: [Group]) -> Run {
@@ -166,6 +174,18 @@ fn Run.go_until_stuck(edit self, direct: Direct) {
   }
 }
 
+// Removes the withdrawn patches that are still pending, and takes any steps that they held up.
+fn Run.clear_way_for_reboot(edit self, direct: Direct) {
+  claim @walk.follows(old @walk, 0)
+
+  loop {
+    steps_before = @walk.steps.size
+    direct.try_removing_pending_withdrawn(edit @walk)
+    if @walk.steps.size == steps_before { return }
+    @go_until_stuck(direct)
+  }
+}
+
 // Takes a step on a patch once all the groups with that patch are ready for it, so that none is led
 // off its route. If it can't, it returns the patches that stand in the way.
 fn Run.take_together(edit self, id: PatchId, step: Step) -> PatchSet? {
@@ -182,10 +202,14 @@ fn Run.take_together(edit self, id: PatchId, step: Step) -> PatchSet? {
 
 // Returns false if the reboot is refused, which takes a machine that was unsupported at the start.
 fn Run.reboot(edit self) -> Bool {
-  claim @walk.follows(old @walk, 1)
+  claim if @booted_into is none { old @booted_into is none and @walk.follows(old @walk, 1) }
 
   ready = List.filled_by(@groups.size, at => Size(at)).filter(at => @next_step(at) == :reboot)
-  if @walk.try_step(:reboot) is some(culprits) {
+  pending = @walk.machine.pending_withdrawn(@walk.catalog)
+  if not pending.ids.is_empty() {
+    @booted_into = pending
+    @walk.restart_after_reboot()
+  } else if @walk.try_step(:reboot) is some(culprits) {
     for group in ready { @note_delay(group, culprits) }
     return false
   }

@@ -16,6 +16,7 @@ pub type Refusal =
   | already_installed
   | not_installed
   | withdrawn
+  | boots_withdrawn(patch: PatchId)
   | needs_first(need: PatchId)
   | unsupported_now(Violation)
   | unsupported_at_boot(Violation)
@@ -34,6 +35,15 @@ pub fn Machine.has_arrived(self, wanted: PatchSet) -> Bool {
 // Returns the machine as a check of just these patches sees it.
 pub fn Machine.limited_to(self, patches: PatchSet) -> Machine {
   Machine { installed: patches.intersection(@installed), running: patches.intersection(@running) }
+}
+
+// Returns the withdrawn patches that a reboot would put into effect.
+pub fn Machine.pending_withdrawn(self, catalog: Catalog) -> PatchSet {
+  claim every id: PatchId {
+    result.ids.has(id) == meaning.is_pending_withdrawn(catalog, @state(), id)
+  }
+
+  @installed.filter(id => catalog.patch(id).is_withdrawn and not @running.has(id))
 }
 
 // Returns every step that could change one of these patches.
@@ -65,11 +75,8 @@ pub fn Machine.take_step(self, catalog: Catalog, scope: Scope, step: Step) -> Ma
     is_same(result.state(), meaning.after(catalog, @state(), step))
   }
 
-  next = match step {
-    :install(id) => @install(catalog, scope, id)
-    :remove(id) => @remove(catalog, id)
-    :reboot => Machine.settled(@installed)
-  }
+  @check_can_start(catalog, scope, step)
+  next = @after(catalog, step)
 
   spec meant = meaning.after(catalog, @state(), step)
   proof support.order_is_ignored(catalog, scope, next.installed.ids, meant.installed)
@@ -93,39 +100,46 @@ pub fn Machine.take_step(self, catalog: Catalog, scope: Scope, step: Step) -> Ma
   next
 }
 
-fn Machine.install(self, catalog: Catalog, scope: Scope, id: PatchId) -> Machine {
-  claim succeeds == can_start_in(catalog, scope, @state(), :install(id))
-  claim if fails Refusal(refusal) { is_reason(catalog, @state(), :install(id), refusal) }
+fn Machine.check_can_start(self, catalog: Catalog, scope: Scope, step: Step) {
+  claim succeeds == can_start_in(catalog, scope, @state(), step)
+  claim if fails Refusal(refusal) { is_reason(catalog, @state(), step, refusal) }
   claim if fails Refusal.needs_first(need) { scope.covers(need) }
-  claim if succeeds {
-    is_same(result.state(), meaning.after(catalog, @state(), :install(id)))
-  }
 
-  patch = catalog.patch(id)
-  if @installed.has(id) { fail Refusal.already_installed }
-  if patch.is_withdrawn { fail Refusal.withdrawn }
-  unmet = support.unmet_need(catalog, scope, @running, id)
-    else support.unmet_need(catalog, scope, @installed, id)
-  if unmet is some(need) { fail Refusal.needs_first(need) }
-
-  Machine {
-    installed: with_patch(catalog, @installed, id),
-    running: if patch.needs_reboot { copy @running } else { with_patch(catalog, @running, id) },
+  match step {
+    :install(id) => {
+      if @installed.has(id) { fail Refusal.already_installed }
+      if catalog.patch(id).is_withdrawn { fail Refusal.withdrawn }
+      unmet = support.unmet_need(catalog, scope, @running, id)
+        else support.unmet_need(catalog, scope, @installed, id)
+      if unmet is some(need) { fail Refusal.needs_first(need) }
+    }
+    :remove(id) => if not @installed.has(id) { fail Refusal.not_installed }
+    :reboot => if @pending_withdrawn(catalog).ids.first() is some(id) {
+      fail Refusal.boots_withdrawn(id)
+    }
   }
 }
 
-fn Machine.remove(self, catalog: Catalog, id: PatchId) -> Machine {
-  claim succeeds == @installed.ids.has(id)
-  claim if succeeds {
-    is_same(result.state(), meaning.after(catalog, @state(), :remove(id)))
-  }
+// Returns the machine after the step, without asking whether that's allowed.
+internal fn Machine.after(self, catalog: Catalog, step: Step) -> Machine {
+  claim is_same(result.state(), meaning.after(catalog, @state(), step))
 
-  if not @installed.has(id) { fail Refusal.not_installed }
-
-  is_deferred = catalog.patch(id).needs_reboot
-  Machine {
-    installed: @installed.filter(other => other != id),
-    running: if is_deferred { copy @running } else { @running.filter(other => other != id) },
+  match step {
+    :install(id) => {
+      is_deferred = catalog.patch(id).needs_reboot
+      Machine {
+        installed: with_patch(catalog, @installed, id),
+        running: if is_deferred { copy @running } else { with_patch(catalog, @running, id) },
+      }
+    }
+    :remove(id) => {
+      is_deferred = catalog.patch(id).needs_reboot
+      Machine {
+        installed: @installed.filter(other => other != id),
+        running: if is_deferred { copy @running } else { @running.filter(other => other != id) },
+      }
+    }
+    :reboot => Machine.settled(@installed)
   }
 }
 
@@ -163,6 +177,6 @@ pub spec fn can_start_in(catalog: Catalog, scope: Scope, state: State, step: Ste
       and support.meets_needs_in(catalog, scope, state.installed, id)
       and support.meets_needs_in(catalog, scope, state.running, id)
     :remove(id) => state.installed.has(id)
-    :reboot => true
+    :reboot => meaning.can_reboot(catalog, state)
   }
 }

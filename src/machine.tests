@@ -39,6 +39,13 @@ test "a withdrawn patch can be removed, but not installed" {
   expect after_steps(catalog, "a", "-a +a") fails Refusal.withdrawn
 }
 
+test "a reboot is refused while a withdrawn patch is pending" {
+  catalog = catalog_of(["a withdrawn reboot"])
+  expect machine_of(catalog, "a", "")
+    .take_step(catalog, :whole, :reboot) fails Refusal.boots_withdrawn(catalog.find("a"))
+  expect after_steps(catalog, "a", "reboot -a reboot") == machine_of(catalog, "", "")
+}
+
 test "a step has to change what's installed" {
   catalog = catalog_of(["a"])
   expect after_steps(catalog, "a", "+a") fails Refusal.already_installed

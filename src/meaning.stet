@@ -87,13 +87,13 @@ pub spec fn after(catalog: Catalog, state: State, step: Step) -> State {
   }
 }
 
-// The patch is installed, but it takes a reboot to put it into effect.
-pub spec fn is_pending(state: State, id: PatchId) -> Bool {
-  state.installed.has(id) and not state.running.has(id)
+// The patch is withdrawn, and the next reboot would put it into effect.
+pub spec fn is_pending_withdrawn(catalog: Catalog, state: State, id: PatchId) -> Bool {
+  is_withdrawn(catalog, id) and state.installed.has(id) and not state.running.has(id)
 }
 
 pub spec fn can_reboot(catalog: Catalog, state: State) -> Bool {
-  every id in state.installed { not (is_pending(state, id) and is_withdrawn(catalog, id)) }
+  every id in state.installed { not is_pending_withdrawn(catalog, state, id) }
 }
 
 pub spec fn is_allowed(catalog: Catalog, state: State, step: Step) -> Bool {

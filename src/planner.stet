@@ -7,11 +7,11 @@
 // so just those at fault are searched, in small groups, each of which gives a bound too. If their
 // routes can be interleaved with the rest within the highest bound, that's the plan. If not,
 // groups are added or grow.
-import ./blockage { Blame, Blockage, DeadEnd, OutOfReach }
+import ./blockage { Blame, Blockage, DeadEnd, OutOfReach, is_brought_in }
 import ./blockage_meaning { explains_dead_end, explains_out_of_reach, is_to_blame, violates }
 import ./catalog { Catalog }
 import ./interleave { Group, interleave }
-import ./machine { Machine, Step, count_reboots }
+import ./machine { Machine, Step, count_reboots, is_same }
 import ./meaning { after_all, is_plan, is_supported, is_withdrawn, reboots_in }
 import ./patch_set { PatchId, PatchSet }
 import ./search { Budget, search }
@@ -88,7 +88,7 @@ pub fn plan(
 
   var min_reboots = soonest else {
     blame = find_blame(catalog, start, wanted, max_tries)
-    return :blocked(:out_of_reach(OutOfReach(catalog, wanted, timetable, blame)))
+    return :blocked(:out_of_reach(OutOfReach(catalog, start, wanted, timetable, blame)))
   }
 
   var groups = List<Group>(), budget = Budget { tries_left: max_tries }
@@ -158,7 +158,8 @@ fn confirm_bound(
   )
 }
 
-// Blames the withdrawn patches that a plan would install if it could. That plan is never shown.
+// Blames the withdrawn patches that a plan would install or boot into if it could. That plan is
+// never shown.
 fn find_blame(catalog: Catalog, start: Machine, wanted: PatchSet, max_tries: Int) -> Blame {
   proved require takes_at_least(catalog, start.state(), wanted.ids, none)
   claim is_to_blame(catalog, start.state(), wanted.ids, result)
@@ -179,8 +180,8 @@ fn find_blame(catalog: Catalog, start: Machine, wanted: PatchSet, max_tries: Int
     :gave_up(_) => return :gave_up
   }
 
-  blamed = withdrawn_installs(catalog, steps)
-  proof blockage.installs_are_to_blame(
+  blamed = brought_in(lenient, start, steps).filter(id => catalog.patch(id).is_withdrawn)
+  proof blockage.arrivals_are_to_blame(
     catalog,
     lenient,
     start.state(),
@@ -191,15 +192,26 @@ fn find_blame(catalog: Catalog, start: Machine, wanted: PatchSet, max_tries: Int
   :withdrawals(blamed)
 }
 
-fn withdrawn_installs(catalog: Catalog, steps: [Step]) -> PatchSet {
+// Returns the patches that the steps install or boot into.
+fn brought_in(catalog: Catalog, start: Machine, steps: [Step]) -> PatchSet {
   claim every id: PatchId {
-    result.ids.has(id) == (steps.has(:install(id)) and is_withdrawn(catalog, id))
+    result.ids.has(id) == is_brought_in(catalog, start.state(), steps, steps.size, id)
   }
 
-  var found = PatchSet.empty()
-  for step in steps {
-    if step is :install(id) and catalog.patch(id).is_withdrawn { found.add(id) }
+  var found = List<PatchId>(), machine = start
+  for at, step in steps {
+    invariant is_same(machine.state(), after_all(catalog, start.state(), steps[..at]))
+    invariant every id: PatchId {
+      found.has(id) == is_brought_in(catalog, start.state(), steps, at, id)
+    }
+
+    if step is :install(id) { found.push(id) }
+    if step is :reboot {
+      found.extend(machine.installed.difference(machine.running).ids)
+    }
+
+    machine = machine.after(catalog, step)
   }
 
-  found
+  PatchSet.of(found)
 }

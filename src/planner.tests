@@ -2,8 +2,8 @@ import random
 import ./helpers { catalog_of, machine_of, set_of, steps_of }
 import ./model { World }
 
-fn outcome(catalog: Catalog, installed: Str, wanted: Str) -> Outcome {
-  plan(catalog, machine_of(catalog, installed, installed), set_of(catalog, wanted))
+fn outcome(catalog: Catalog, installed: Str, wanted: Str, running: Str? = none) -> Outcome {
+  plan(catalog, machine_of(catalog, installed, running else installed), set_of(catalog, wanted))
 }
 
 fn expect_plan(lines: [Str], installed: Str, wanted: Str, steps: Str) {
@@ -83,6 +83,17 @@ test "unless it can be replaced by then" {
 test "a withdrawn patch that's in effect may stay through a reboot" {
   catalog = microcode()
   expect outcome(catalog, "mc-1", "mc-1 fw") == :planned(steps_of(catalog, "+fw reboot"))
+}
+
+test "avoiding a pending withdrawn patch may take a detour, or another reboot" {
+  catalog = catalog_of([
+    "fw reboot",
+    "v1 reboot withdrawn",
+    "v2 reboot supersedes=v1 needs=fw",
+    "app reboot needs=v1",
+  ])
+  expect plan(catalog, machine_of(catalog, "v1 app", ""), set_of(catalog, "fw v2 app"))
+    == :planned(steps_of(catalog, "+fw -app -v1 reboot +v2 reboot +app reboot"))
 }
 
 fn expect_same_as_model(world: World, max_tries: Int) {
@@ -179,9 +190,9 @@ fn numbered(pattern: Str, separator: Str = " ") -> Text {
 }
 
 // Each line with a # stands for 40 patches.
-fn wide_outcome(lines: [Str], installed: Str, wanted: Str) -> Outcome {
+fn wide_outcome(lines: [Str], installed: Str, wanted: Str, running: Str? = none) -> Outcome {
   all = lines.map(line => if line.has('#') { numbered(line, "\n") } else { Text(line) }).join("\n")
-  outcome(catalog_of(all.lines()), installed, wanted)
+  outcome(catalog_of(all.lines()), installed, wanted, running)
 }
 
 fn reboots_of(found: Outcome) -> Int? {
@@ -244,4 +255,25 @@ test "one detour doesn't drag long chains of versions into the search" {
 test "many separate detours share their reboots" {
   lines = ["a# reboot", "b#", "s# reboot", "matrix a# b# s#: a# | a# s# | s# | b# s# | b#"]
   expect reboots_of(wide_outcome(lines, numbered("a#"), numbered("b#"))) == 2
+}
+
+test "many pending withdrawn patches each take a detour" {
+  lines = ["fw reboot", "a# withdrawn", "b# supersedes=a# needs=fw", "app# needs=a#"]
+  expect reboots_of(
+    wide_outcome(lines, numbered("a# app#"), "fw " + numbered("b# app#"), running: "")
+  ) == 1
+}
+
+test "a pending withdrawn patch is replaced in time by one that waits for many detours" {
+  lines: List<Str> = [
+    "old withdrawn",
+    "app needs=old",
+    "tool#",
+    "a# needs=tool#",
+    "b# supersedes=a# needs=a#",
+  ]
+  newer = "new reboot supersedes=old needs=" + numbered("b#", ",")
+  expect reboots_of(
+    wide_outcome(lines + [newer], "old app", "new app " + numbered("b#"), running: "")
+  ) == 1
 }

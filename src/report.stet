@@ -27,8 +27,11 @@ pub fn blockage_text(catalog: Catalog, blockage: Blockage) -> Text {
   match blockage {
     :wanted_unsupported(violation) =>
       "There is no path. The wanted set is unsupported: {violation_text(catalog, violation)}."
-    :out_of_reach(why) => "There is no path. A wanted patch can never be installed:"
-      + obstacles_text(catalog, why.refused, why.blame)
+    :out_of_reach(why) => {
+      fate = if why.refused[0].0 is :reboot { "take effect" } else { "be installed" }
+      "There is no path. A wanted patch can never {fate}:"
+        + obstacles_text(catalog, why.refused, why.blame)
+    }
     :dead_end(dead_end) => dead_end_text(catalog, dead_end)
   }
 }
@@ -41,6 +44,12 @@ fn dead_end_text(catalog: Catalog, dead_end: DeadEnd) -> Text {
   }
 
   lines.push("The way is blocked among these patches: {set_text(catalog, dead_end.patches)}.")
+  for id in dead_end.pending_withdrawn.ids {
+    lines.push(
+      "{catalog.name(id)} has to go before any reboot, as it's withdrawn and not yet in effect."
+    )
+  }
+
   nearest = set_text(catalog, dead_end.nearest.installed)
   lines.push(
     "By the rules among them alone, the nearest they get to what's wanted is {nearest}, "
@@ -79,6 +88,7 @@ fn refusal_text(catalog: Catalog, refusal: Refusal) -> Text {
     :already_installed => "it's installed already"
     :not_installed => "it isn't installed"
     :withdrawn => "it's withdrawn"
+    :boots_withdrawn(id) => "{catalog.name(id)} would take effect, and it's withdrawn"
     :needs_first(need) => "it needs {catalog.name(need)} installed and in effect first"
     :unsupported_now(violation) =>
       "the machine would be unsupported, as {violation_text(catalog, violation)}"

@@ -2,9 +2,10 @@ import ./helpers { catalog_of, machine_of, set_of, steps_of }
 import ./model { World }
 import ./planner { plan }
 
-fn explanation(lines: [Str], installed: Str, wanted: Str) -> Text {
+fn explanation(lines: [Str], installed: Str, wanted: Str, running: Str? = none) -> Text {
   catalog = catalog_of(lines)
-  found = plan(catalog, machine_of(catalog, installed, installed), set_of(catalog, wanted))
+  start = machine_of(catalog, installed, running else installed)
+  found = plan(catalog, start, set_of(catalog, wanted))
   if found is :blocked(blockage) { blockage_text(catalog, blockage) } else { "" }
 }
 
@@ -48,6 +49,55 @@ test "a withdrawn patch that's in the way, and can't be put back" {
       can't install v1: the machine would be unsupported, as v1 conflicts with keep
     There would be a path but for the withdrawal of [keep].
     """
+}
+
+test "a wanted patch that was withdrawn before it took effect" {
+  expect explanation(["mc-1 reboot withdrawn"], "mc-1", "mc-1", running: "") == """
+    There is no path. A wanted patch can never take effect:
+      can't reboot: mc-1 would take effect, and it's withdrawn
+    There would be a path but for the withdrawal of [mc-1].
+    """
+}
+
+test "a pending withdrawn patch that can't go until after a reboot" {
+  lines = [
+    "fw reboot",
+    "v0",
+    "v1 reboot withdrawn supersedes=v0",
+    "v2 supersedes=v1 needs=fw",
+    "matrix v0 v1 v2: v0 | v1 | v2",
+  ]
+  expect explanation(lines, "v1", "fw v2", running: "v0") == """
+    There is no path.
+    The way is blocked among these patches: [fw, v0, v1, v2].
+    v1 has to go before any reboot, as it's withdrawn and not yet in effect.
+    By the rules among them alone, the nearest they get to what's wanted is [fw, v1], and from there:
+      can't install v2: it needs fw installed and in effect first
+      can't remove v1: the next boot would be unsupported, as matrix m doesn't allow []
+    There would be a path but for the withdrawal of [v1].
+    """
+}
+
+// The last line isn't enough, since the search for it may give up or find other patches to blame.
+test "if pending withdrawn patches are all that block the way, one is named as withdrawn" {
+  set_time_limit(120s)
+  var blocks = 0
+  for seed in 0..3000 {
+    var world = World.interrupted(u64(seed), 5)
+    catalog = world.catalog()
+    start = world.machine(catalog)
+    :blocked(why) = plan(catalog, start, world.set(catalog, world.wanted)) else continue
+    pending = start.installed.difference(start.running).ids
+    for id in pending { world.patches[Int(id)].withdrawn = false }
+    if world.fewest_reboots() is none { continue }
+    blocks += 1
+
+    expect blockage_text(catalog, why).lines().any(line => {
+      line.contains("it's withdrawn") and pending.any(id => line.contains(catalog.name(id)))
+    })
+  }
+
+  expect blocks >= 200
 }
 
 test "two patches that are only supported together" {

@@ -6,21 +6,21 @@ import ./catalog { Catalog, Patch }
 import ./machine { Machine }
 import ./meaning { State, is_listed, is_withdrawn, needs, needs_reboot, satisfies, supersedes }
 import ./patch_set { PatchId, PatchSet }
-import ./verify { all_follow_needs, delay_of, due_by, follows_needs, holds_back, is_not_early }
+import ./verify { all_follow_needs, covers_start, delay_of, due_by, follows_needs, holds_back }
 
 // Has the fewest reboots before each patch can be in effect. It lacks those that never can be.
 pub type Timetable = Map<PatchId, Int>
 
 pub fn timetable_for(catalog: Catalog, start: Machine) -> Timetable {
   claim all_follow_needs(catalog, result)
-  claim is_not_early(result, start.state(), 0)
+  claim covers_start(catalog, result, start.state())
 
   var timetable = Timetable(), reboots = 0, arriving = start.running.ids
   var is_met = List.filled(catalog.patches.size, false)  // Says which needs the timetable meets.
   loop {
     // No patch is entered, or left waiting, later than its needs account for.
     invariant is_on_time(catalog, timetable, arriving, reboots)
-    invariant keeps_start(start.state(), timetable, arriving, reboots)
+    invariant keeps_start(catalog, start.state(), timetable, arriving, reboots)
 
     spec earlier = timetable
     spec was_met = is_met
@@ -35,7 +35,8 @@ pub fn timetable_for(catalog: Catalog, start: Machine) -> Timetable {
     if not arriving.is_empty() { continue }
 
     reboots += 1
-    arriving = deferred + start.installed.filter(id => not timetable.has(id)).ids
+    pending = start.installed.filter(id => not timetable.has(id))
+    arriving = deferred + pending.filter(id => not catalog.patch(id).is_withdrawn).ids
     proof reboot_is_on_time(catalog, timetable, arriving, reboots - 1)
     if arriving.is_empty() { return timetable }
   }

@@ -6,12 +6,13 @@ test "each patch is due once its needs are, in any form" {
     "lib1 withdrawn",
     "lib2 supersedes=lib1 needs=base reboot",
     "base reboot",
-    "staged withdrawn reboot",
+    "staged reboot needs=base",
+    "recalled withdrawn reboot",
     "kept withdrawn",
     "loop needs=loop",
   ])
-  timetable = timetable_for(catalog, machine_of(catalog, "staged kept", "kept"))
-  expect catalog.ids().map(id => timetable.get(id) else -1) == [2, -1, 2, 1, 1, 0, -1]
+  timetable = timetable_for(catalog, machine_of(catalog, "staged recalled kept", "kept"))
+  expect catalog.ids().map(id => timetable.get(id) else -1) == [2, -1, 2, 1, 1, -1, 0, -1]
   expect reboots_for(timetable, set_of(catalog, "")) == 0
   expect reboots_for(timetable, set_of(catalog, "app base")) == 2
   expect reboots_for(timetable, set_of(catalog, "app lib1")) is none

@@ -129,14 +129,16 @@ pub fn timetable_shows_bound(
 ) -> Bool {
   claim if result { takes_at_least(catalog, start.state(), wanted.ids, bound) }
   claim if result and bound is none { lacks_only_out_of_reach(catalog, start.state(), timetable) }
-  claim if all_follow_needs(catalog, timetable) and is_not_early(timetable, start.state(), 0) {
+  claim if all_follow_needs(catalog, timetable)
+      and covers_start(catalog, timetable, start.state()) {
     result == (bound == 0 or any id in wanted.ids { timetable.get(id) == bound })
   }
 
   if bound == 0 { return true }
   last = wanted.ids.first_where(id => timetable.get(id) == bound) else return false
   if not start.running.ids.all(id => is_due(timetable, id, 0)) { return false }
-  if not start.installed.ids.all(id => is_due(timetable, id, 1)) { return false }
+  bootable = start.installed.difference(start.pending_withdrawn(catalog))
+  if not bootable.ids.all(id => is_due(timetable, id, 1)) { return false }
   if not catalog.ids().all(id => is_due_in_time(catalog, timetable, id)) { return false }
 
   proof no_plan_is_early(catalog, start.state(), wanted.ids, timetable, last)

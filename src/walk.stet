@@ -51,10 +51,17 @@ pub fn Walk.try_step(edit self, step: Step) -> PatchSet? {
   none
 }
 
+// Starts a new walk from where a reboot would lead, even if that reboot isn't allowed.
+pub fn Walk.restart_after_reboot(edit self) {
+  @machine = Machine.settled(@machine.installed)
+  @start = proof_only(@machine)
+  @steps.clear()
+}
+
 fn Walk.named_by(self, refusal: Refusal) -> List<PatchId> {
   match refusal {
     :already_installed | :not_installed | :withdrawn => []
-    :needs_first(need) => [need]
+    :boots_withdrawn(id) | :needs_first(id) => [id]
     :unsupported_now(violation) | :unsupported_at_boot(violation) => match violation {
       :missing_need(id, other) | :conflict(id, other) | :superseded(id, other) => [id, other]
       :unlisted_combination(matrix, _) => @catalog.matrices[matrix].patches.ids

@@ -1,11 +1,25 @@
 // Why what a timetable or a search of some patches shows is true of the whole machine.
 part of blockage
 
-spec fn is_reason_by(catalog: Catalog, timetable: Timetable, step: Step, refusal: Refusal) -> Bool {
+spec fn is_reason_by(
+  catalog: Catalog,
+  start: State,
+  timetable: Timetable,
+  step: Step,
+  refusal: Refusal,
+) -> Bool {
+  if refusal is :boots_withdrawn(pending) {
+    return step is :reboot
+      and not timetable.has(pending)
+      and meaning.is_withdrawn(catalog, pending)
+      and start.installed.has(pending)
+  }
+
   step is :install(id) and not timetable.has(id) and match refusal {
-    :withdrawn => meaning.is_withdrawn(catalog, id)
-    :needs_first(need) =>
-      meaning.needs(catalog, id, need) and not meaning.satisfies(catalog, timetable.keys(), need)
+    :withdrawn => meaning.is_withdrawn(catalog, id) and not start.installed.has(id)
+    :needs_first(need) => not meaning.is_withdrawn(catalog, id)
+      and meaning.needs(catalog, id, need)
+      and not meaning.satisfies(catalog, timetable.keys(), need)
     else => false
   }
 }

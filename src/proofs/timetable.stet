@@ -33,21 +33,34 @@ pub spec fn all_follow_needs(catalog: Catalog, timetable: Timetable) -> Bool {
   }
 }
 
-pub spec fn is_not_early(timetable: Timetable, state: State, reboots: Int) -> Bool {
-  (every id in state.running { due_by(timetable, id, reboots) })
-    and every id in state.installed { due_by(timetable, id, reboots + 1) }
+spec fn is_not_early(
+  catalog: Catalog,
+  timetable: Timetable,
+  start: State,
+  state: State,
+  reboots: Int,
+) -> Bool {
+  (every id in state.running { due_by(timetable, id, reboots) }) and every id in state.installed {
+    due_by(timetable, id, reboots + 1) or meaning.is_pending_withdrawn(catalog, start, id)
+  }
+}
+
+pub spec fn covers_start(catalog: Catalog, timetable: Timetable, start: State) -> Bool {
+  is_not_early(catalog, timetable, start, start, 0)
 }
 
 proof fn step_is_not_early(
   catalog: Catalog,
   timetable: Timetable,
+  start: State,
   state: State,
   reboots: Int,
   step: Step,
 ) {
-  require all_follow_needs(catalog, timetable), is_not_early(timetable, state, reboots)
+  require all_follow_needs(catalog, timetable),
+    is_not_early(catalog, timetable, start, state, reboots)
   require is_allowed(catalog, state, step), reboots >= 0
-  claim is_not_early(timetable, after(catalog, state, step), reboots + cost(step))
+  claim is_not_early(catalog, timetable, start, after(catalog, state, step), reboots + cost(step))
 
   if step is :install(id) {
     prove follows_needs(catalog, timetable, id)
@@ -62,14 +75,16 @@ proof fn steps_are_not_early(
   steps: [Step],
   count: Int,
 ) {
-  require all_follow_needs(catalog, timetable), is_not_early(timetable, start, 0)
+  require all_follow_needs(catalog, timetable), covers_start(catalog, timetable, start)
   require 0 <= count <= steps.size
   require every at in 0..steps.size {
     is_allowed(catalog, after_all(catalog, start, steps[..at]), steps[at])
   }
 
   claim is_not_early(
+    catalog,
     timetable,
+    start,
     after_all(catalog, start, steps[..count]),
     reboots_in(steps[..count]),
   )
@@ -80,7 +95,7 @@ proof fn steps_are_not_early(
     step = steps[count - 1]
     steps_are_not_early(catalog, timetable, start, steps, count - 1)
     state = after_all(catalog, start, before)
-    step_is_not_early(catalog, timetable, state, reboots_in(before), step)
+    step_is_not_early(catalog, timetable, start, state, reboots_in(before), step)
   }
 }
 
@@ -91,7 +106,9 @@ proof fn no_plan_is_early(
   timetable: Timetable,
   last: PatchId,
 ) {
-  require all_follow_needs(catalog, timetable), is_not_early(timetable, start, 0), wanted.has(last)
+  require all_follow_needs(catalog, timetable),
+    covers_start(catalog, timetable, start),
+    wanted.has(last)
   claim takes_at_least(catalog, start, wanted, timetable.get(last))
 
   prove every steps: List<Step> {
@@ -102,12 +119,12 @@ proof fn no_plan_is_early(
 }
 
 proof fn rest_is_out_of_reach(catalog: Catalog, start: State, timetable: Timetable) {
-  require all_follow_needs(catalog, timetable), is_not_early(timetable, start, 0)
+  require all_follow_needs(catalog, timetable), covers_start(catalog, timetable, start)
   claim lacks_only_out_of_reach(catalog, start, timetable)
 
   prove every steps: List<Step> {
     if meaning.are_allowed(catalog, start, steps) {
-      is_not_early(timetable, after_all(catalog, start, steps), reboots_in(steps))
+      is_not_early(catalog, timetable, start, after_all(catalog, start, steps), reboots_in(steps))
     }
   } by {
     steps_are_not_early(catalog, timetable, start, steps, steps.size)

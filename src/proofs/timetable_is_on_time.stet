@@ -134,11 +134,20 @@ proof fn arrivals_meet_needs(
 }
 
 // What the machine starts with is entered in time, or still can be.
-spec fn keeps_start(start: State, timetable: Timetable, arriving: [PatchId], reboots: Int) -> Bool {
+spec fn keeps_start(
+  catalog: Catalog,
+  start: State,
+  timetable: Timetable,
+  arriving: [PatchId],
+  reboots: Int,
+) -> Bool {
   (every id in start.running {
     due_by(timetable, id, 0) or (reboots == 0 and arriving.has(id))
   })
     and every id in start.installed {
-      reboots == 0 or due_by(timetable, id, 1) or (reboots == 1 and arriving.has(id))
+      is_withdrawn(catalog, id)
+        or reboots == 0
+        or due_by(timetable, id, 1)
+        or (reboots == 1 and arriving.has(id))
     }
 }

@@ -1,6 +1,25 @@
 // Why a search that ignores all withdrawals shows which of them are to blame, if any.
 part of blockage
 
+// The step would be forbidden if the patch were withdrawn.
+pub spec fn brings_in(state: State, step: Step, id: PatchId) -> Bool {
+  step == :install(id)
+    or (step is :reboot and state.installed.has(id) and not state.running.has(id))
+}
+
+// One of the first `count` steps brings the patch in.
+pub spec fn is_brought_in(
+  catalog: Catalog,
+  start: State,
+  steps: [Step],
+  count: Int,
+  id: PatchId,
+) -> Bool {
+  any at in 0..min(count, steps.size) {
+    brings_in(after_all(catalog, start, steps[..at]), steps[at], id)
+  }
+}
+
 proof fn same_after(left: Catalog, right: Catalog, state: State, step: Step) {
   require has_same_rules(left, right)
   claim meaning.after(left, state, step) == meaning.after(right, state, step)
@@ -31,7 +50,10 @@ proof fn same_support(left: Catalog, right: Catalog, set: [PatchId]) {
 
 proof fn same_step(left: Catalog, right: Catalog, state: State, step: Step) {
   require has_same_rules(left, right), meaning.is_allowed(left, state, step)
-  require not (step is :install(id) and meaning.is_withdrawn(right, id))
+  require every id: PatchId {
+    not (brings_in(state, step, id) and meaning.is_withdrawn(right, id))
+  }
+
   claim meaning.is_allowed(right, state, step)
 
   same_after(left, right, state, step)
@@ -41,8 +63,8 @@ proof fn same_step(left: Catalog, right: Catalog, state: State, step: Step) {
 
 proof fn same_plan(left: Catalog, right: Catalog, start: State, wanted: [PatchId], steps: [Step]) {
   require has_same_rules(left, right), meaning.is_plan(left, start, wanted, steps)
-  require every step in steps {
-    not (step is :install(id) and meaning.is_withdrawn(right, id))
+  require every id: PatchId {
+    not (is_brought_in(left, start, steps, steps.size, id) and meaning.is_withdrawn(right, id))
   }
 
   claim meaning.is_plan(right, start, wanted, steps)
@@ -55,7 +77,7 @@ proof fn same_plan(left: Catalog, right: Catalog, start: State, wanted: [PatchId
   }
 }
 
-pub proof fn installs_are_to_blame(
+pub proof fn arrivals_are_to_blame(
   catalog: Catalog,
   lenient: Catalog,
   start: State,
@@ -66,7 +88,9 @@ pub proof fn installs_are_to_blame(
   require has_same_rules(catalog, lenient), meaning.is_plan(lenient, start, wanted, steps)
   require steps.size <= 1 << 48, verify.takes_at_least(catalog, start, wanted, none)
   require every id: PatchId {
-    blamed.has(id) == (steps.has(:install(id)) and meaning.is_withdrawn(catalog, id))
+    blamed.has(id)
+      == (is_brought_in(lenient, start, steps, steps.size, id)
+        and meaning.is_withdrawn(catalog, id))
   }
 
   claim are_in_the_way(catalog, start, wanted, blamed)
