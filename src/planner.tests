@@ -96,6 +96,25 @@ test "avoiding a pending withdrawn patch may take a detour, or another reboot" {
     == :planned(steps_of(catalog, "+fw -app -v1 reboot +v2 reboot +app reboot"))
 }
 
+test "an old version that one package needs doesn't bring in another's" {
+  lines = [
+    "fw reboot",
+    "web-1",
+    "web-2 supersedes=web-1",
+    "web-3 supersedes=web-2 needs=fw",
+    "db-1",
+    "db-2 supersedes=db-1",
+    "db-3 supersedes=db-2 needs=agent",
+    "agent conflicts=db-1",
+  ]
+  expect_plan(lines, "web-1 db-1", "web-3 fw db-3 agent", "+fw +db-2 +agent +db-3 reboot +web-3")
+}
+
+test "an old version that saves a reboot isn't spare" {
+  lines = ["old", "new reboot supersedes=old", "app reboot needs=old"]
+  expect_plan(lines, "", "new app", "+old +new +app reboot")
+}
+
 fn expect_same_as_model(world: World, max_tries: Int) {
   catalog = world.catalog()
   fewest = world.fewest_reboots()
