@@ -7,7 +7,6 @@
 - **Should "but for the withdrawal of" name as few patches as it can?** It names the withdrawn patches that a plan with the fewest reboots would install. Together they're enough, but one of them may only save a reboot, so an administrator could chase a patch that isn't essential. For example, a withdrawn `app` needs a withdrawn `old`, which the wanted `new` supersedes. If `app` and `new` take reboots, both `old` and `app` are blamed, though reissuing `app` would do. Trimming the list would take another search for each.
 - **Should removing a patch bring back the one that it replaced?** It doesn't. So if a matrix demands one of `kernel-1` and `kernel-2`, which supersedes it, there's no path back to `kernel-1`. The alternative is a rollback step that swaps them.
 - **Can a patch that takes no reboot replace one that does, at once?** It can. So to remove `old` without its reboot, a plan may install an unwanted `hotfix` that supersedes it, and remove that again. If `old` really stays in effect until a reboot, such a plan is a reboot short. The alternative is to make such a replacement take a reboot too.
-- **May a plan install old versions that it doesn't need?** It may, since only reboots are minimized. Spare ones are normally dropped, but if one turns out to be needed to get around a conflict, all are kept, even those of unrelated packages. Checking them one by one would take a replay of the plan for each.
 - **Is it acceptable to give up on rolling back a widely used patch?** The spec allows giving up, and by default it does once 16 patches have to be taken out and put back around one change. Raising the limit gains few more. Planning these would take a method that doesn't try every subset of them.
 
 ## Rules that must always hold
@@ -19,6 +18,7 @@
 6. If I'm told that there's no path, there is none. A search that gives up says that it gave up.
 7. The answer is for the catalog and the request as I wrote them, and the lines that I read are the plan's steps.
 8. Each reason that I'm given for a block is true.
+9. I can't leave out a step of my plan, or an install and a removal of one patch in either order, and still have a valid plan.
 
 ## Other rules
 - A replaced patch goes out of effect when its replacement takes effect, whether or not removing it would take a reboot. Removing the replacement doesn't bring it back.

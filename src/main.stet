@@ -7,7 +7,7 @@ import system
 import ./catalog { Catalog }
 import ./input_meaning { describes_catalog, describes_request }
 import ./machine { Step }
-import ./meaning { is_plan, reboots_in }
+import ./meaning { has_nothing_spare, is_plan, reboots_in }
 import ./output_meaning { text_for }
 import ./planner
 import ./report
@@ -91,7 +91,7 @@ fn answer(catalog: Catalog, request: Request, max_tries: Int) -> Ending {
   spec start = request.start.state()
   spec wanted = request.wanted.ids
 
-  // All that goes to standard output is one valid plan, which has the fewest reboots.
+  // All that goes to standard output is one valid plan, with the fewest reboots and no spare step.
   claim never uses Stdout except [io.write_stdout]
   claim io.write_stdout.calls.size <= 1
   claim before io.write_stdout(text) {
@@ -99,6 +99,7 @@ fn answer(catalog: Catalog, request: Request, max_tries: Int) -> Ending {
       text == text_for(catalog, steps)
         and is_plan(catalog, start, wanted, steps)
         and takes_at_least(catalog, start, wanted, reboots_in(steps))
+        and has_nothing_spare(catalog, start, wanted, steps)
     }
   }
 

@@ -132,3 +132,45 @@ pub spec fn is_plan(catalog: Catalog, start: State, wanted: [PatchId], steps: [S
 }
 
 pub spec fn reboots_in(steps: [Step]) -> Int { steps.count(step => step is :reboot) }
+
+// Leaves out the steps at two positions, or one step if they're the same.
+pub spec fn without_steps(steps: [Step], first: Int, second: Int) -> [Step] {
+  last = steps.last() else return []
+  at = steps.size - 1
+  earlier = without_steps(steps[..at], first, second)
+  if at == first or at == second { earlier } else { earlier + [last] }
+}
+
+// The positions are those of one step, or of an install and a removal of one patch, in either
+// order.
+pub spec fn is_step_or_pair(steps: [Step], first: Int, second: Int) -> Bool {
+  0 <= first <= second < steps.size
+    and (first == second or match steps[first] {
+      :install(id) => steps[second] == :remove(id)
+      :remove(id) => steps[second] == :install(id)
+      :reboot => false
+    })
+}
+
+pub spec fn is_spare(
+  catalog: Catalog,
+  start: State,
+  wanted: [PatchId],
+  steps: [Step],
+  first: Int,
+  second: Int,
+) -> Bool {
+  is_step_or_pair(steps, first, second)
+    and is_plan(catalog, start, wanted, without_steps(steps, first, second))
+}
+
+pub spec fn has_nothing_spare(
+  catalog: Catalog,
+  start: State,
+  wanted: [PatchId],
+  steps: [Step],
+) -> Bool {
+  every first in 0..steps.size {
+    every second in first..steps.size { not is_spare(catalog, start, wanted, steps, first, second) }
+  }
+}

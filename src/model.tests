@@ -72,6 +72,20 @@ pub fn World.accepts(self, steps: [Step]) -> Bool {
   now == Masks { installed: @wanted, running: @wanted } and @supports(@wanted)
 }
 
+// Tries leaving out each step, and each install together with each removal of the same patch.
+pub fn World.finds_spare(self, steps: [Step]) -> Bool {
+  for at, step in steps {
+    rest = steps[..at] + steps[at + 1..]
+    if @accepts(rest) { return true }
+    :install(id) = step else continue
+    for other in 0..rest.size {
+      if rest[other] == :remove(id) and @accepts(rest[..other] + rest[other + 1..]) { return true }
+    }
+  }
+
+  false
+}
+
 // Grows the set of all the states that can be reached, allowing one more reboot in each round.
 pub fn World.fewest_reboots(self) -> Int? {
   if not @supports(@wanted) { return none }

@@ -12,7 +12,7 @@ import ./blockage_meaning { explains_dead_end, explains_out_of_reach, is_to_blam
 import ./catalog { Catalog }
 import ./interleave { Group, interleave }
 import ./machine { Machine, Step, count_reboots, is_same }
-import ./meaning { after_all, is_plan, is_supported, is_withdrawn, reboots_in }
+import ./meaning { after_all, has_nothing_spare, is_plan, is_supported, is_withdrawn, reboots_in }
 import ./patch_set { PatchId, PatchSet }
 import ./search { Budget, search }
 import ./timetable { reboots_for, timetable_for }
@@ -38,6 +38,10 @@ pub fn plan(
       and takes_at_least(catalog, start.state(), wanted.ids, reboots_in(steps))
     :blocked(_) => takes_at_least(catalog, start.state(), wanted.ids, none)
     :gave_up(min_reboots) => takes_at_least(catalog, start.state(), wanted.ids, min_reboots)
+  }
+
+  claim if result is :planned(steps) {
+    has_nothing_spare(catalog, start.state(), wanted.ids, steps)
   }
 
   // Wherever the work stops, the machine is supported, and stays so if somebody reboots it.

@@ -119,7 +119,10 @@ fn expect_same_as_model(world: World, max_tries: Int) {
   catalog = world.catalog()
   fewest = world.fewest_reboots()
   match plan(catalog, world.machine(catalog), world.set(catalog, world.wanted), max_tries) {
-    :planned(steps) => expect world.accepts(steps) and count_reboots(steps) == fewest
+    :planned(steps) => {
+      expect world.accepts(steps) and count_reboots(steps) == fewest
+      expect not world.finds_spare(steps)
+    }
     :blocked(_) => expect fewest is none
     :gave_up(min_reboots) => {
       expect max_tries < default_max_tries
@@ -175,7 +178,10 @@ fn solves_tangle(seed: u64, size: Int) -> Bool {
   (world, known) = World.tangled(seed, size)
   catalog = world.catalog()
   match plan(catalog, world.machine(catalog), world.set(catalog, world.wanted), 20_000) {
-    :planned(steps) => expect world.accepts(steps) and count_reboots(steps) <= count_reboots(known)
+    :planned(steps) => {
+      expect world.accepts(steps) and count_reboots(steps) <= count_reboots(known)
+      expect not world.finds_spare(steps)
+    }
     :blocked(_) => panic("there is a plan")
     :gave_up(min_reboots) => {
       expect min_reboots <= count_reboots(known)
