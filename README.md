@@ -1,6 +1,6 @@
 # Upgrade path planner
 
-A library and a small command that plan how a machine gets from its installed patches to a wanted set, with the fewest reboots. Every state on the way is supported, and a withdrawn patch is never installed or booted into.
+A library and a small command that plan how a machine gets from its installed patches to a wanted set, with the fewest reboots and no spare steps. Every state on the way is supported, and a withdrawn patch is never installed or booted into.
 
     stet build
     tmp/main examples/catalog.json examples/upgrade.json
@@ -70,7 +70,8 @@ The proofs are stated in the terms of four files that are never run: src/meaning
 - No step installs a withdrawn patch, or one whose needs aren't yet in effect.
 - No step, not even a reboot, brings a withdrawn patch into effect.
 - The plan ends with exactly the wanted patches, and no reboot pending.
-- No valid plan has fewer reboots, though one may have fewer steps.
+- No valid plan has fewer reboots.
+- No step is spare. Leave out any one, or an install and a removal of one patch, and the rest, in the same order, isn't a valid plan. A different plan may still be shorter.
 - If it says that there's no path, there is none. If it gives up, the least number of reboots that it reports is true.
 - The planner also checks each plan and each bound as it runs, and would panic if a check failed. None of those checks can fail.
 

@@ -50,6 +50,12 @@ pub data Patch {
 // A support matrix. Of its patches, a machine has to have exactly one of the combinations.
 pub data Matrix { name: Text, patches: PatchSet, combinations: List<PatchSet> }
 
+pub spec fn Matrix.combines_its_own(self) -> Bool {
+  every combination in @combinations {
+    every id in combination.ids { @patches.ids.has(id) }
+  }
+}
+
 pub type Catalog {
   pub readonly patches: List<Patch>,
   pub readonly matrices: List<Matrix>,
@@ -57,6 +63,7 @@ pub type Catalog {
 }
   claim @index.names == @patches.map(patch => patch.name)
   claim is_transitive(@patches)
+  claim every matrix in @matrices { matrix.combines_its_own() }
 
 pub type Problem =
   | unknown_patch(name: Text)
@@ -122,6 +129,7 @@ pub fn Catalog.new(listing: Listing) -> Catalog {
 fn resolve(index: NameIndex, listed: ListedMatrix) -> Matrix {
   claim succeeds == is_sound_matrix(index.names, listed)
   claim if succeeds { is_matrix_as_written(index.names, listed, result) }
+  claim if succeeds { result.combines_its_own() }
 
   patches = index.find_all(listed.patches)
   for combination in listed.combinations {
@@ -159,21 +167,43 @@ pub fn Catalog.ids(self) -> List<PatchId> {
   List.filled_by(@patches.size, at => PatchId(at))
 }
 
+pub fn Catalog.ids_where(self, keep: pure fn(Patch) -> Bool) -> List<PatchId> {
+  claim every id: PatchId {
+    result.has(id) == (0 <= Int(id) < @patches.size and keep(@patches[Int(id)]))
+  }
+
+  var found = List<PatchId>()
+  for at, patch in @patches {
+    invariant every id: PatchId {
+      found.has(id) == (0 <= Int(id) < at and keep(@patches[Int(id)]))
+    }
+
+    if keep(patch) { found.push(PatchId(at)) }
+  }
+
+  found
+}
+
 // Returns these patches and all that supersede them. No step on any other patch can change those.
 pub fn Catalog.with_superseders(self, ids: [PatchId]) -> PatchSet {
   claim verify.is_closed(self, result)
+  claim every id in ids { result.ids.has(id) }
 
-  var all = copy ids
-  for at, id in ids {
-    invariant every other: PatchId {
-      all.has(other)
-        == (ids.has(other) or any older in ids[..at] { meaning.supersedes(self, other, older) })
+  // The oldest go first, so that a long chain of versions is gone through just once.
+  oldest_first = ids.sorted_by(id => -@patch(id).replaced_by.ids.size)
+  var all = Set<PatchId>()
+  for at, id in oldest_first {
+    invariant every done in oldest_first[..at] { all.has(done) }
+    invariant every older: PatchId {
+      every newer: PatchId {
+        if all.has(older) and meaning.supersedes(self, newer, older) { all.has(newer) }
+      }
     }
 
-    all.extend(@patch(id).replaced_by.ids)
+    if all.add(id) { all.extend(@patch(id).replaced_by.ids) }
   }
 
-  PatchSet.of(all)
+  PatchSet.of(all.keys())
 }
 
 // The id has to come from this catalog.

@@ -1,15 +1,18 @@
 import ./helpers { catalog_of, machine_of, set_of, steps_of }
 import ./interleave { interleave }
+import ./machine { Machine, Step }
 import ./model { World }
+import ./planner { plan }
 
 fn direct_plan(catalog: Catalog, start: Machine, wanted: PatchSet) -> List<Step>? {
   if interleave(catalog, start, wanted, [], 9) is :plan(steps) { steps } else { none }
 }
 
+// With no tries to search with, only direct steps can make a plan.
 fn expect_direct(lines: [Str], installed: Str, wanted: Str, steps: Str?) {
   catalog = catalog_of(lines)
-  expect direct_plan(catalog, machine_of(catalog, installed, installed), set_of(catalog, wanted))
-    == steps.map(text => steps_of(catalog, text))
+  found = plan(catalog, machine_of(catalog, installed, installed), set_of(catalog, wanted), 0)
+  expect found == if steps is some(text) { :planned(steps_of(catalog, text)) } else { :gave_up(0) }
 }
 
 test "a stepping stone is used only if something needs it" {

@@ -52,7 +52,7 @@ pub fn interleave(
   }
 
   astray = if run.walk.machine.has_arrived(wanted) {
-    run.booted_into else return :plan(direct.tidy(start, run.walk.steps))
+    run.booted_into else return :plan(run.walk.steps)
   } else {
     patches_astray(run.walk.machine, wanted)
   }

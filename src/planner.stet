@@ -5,8 +5,8 @@
 //
 // Where that falls short, it searches. One search of all the patches would founder on a few dozen,
 // so just those at fault are searched, in small groups, each of which gives a bound too. If their
-// routes can be interleaved with the rest within the highest bound, that's the plan. If not,
-// groups are added or grow.
+// routes can be interleaved with the rest within the highest bound, that's the plan, once its
+// spare steps are left out. If not, groups are added or grow.
 import ./blockage { Blame, Blockage, DeadEnd, OutOfReach, is_brought_in }
 import ./blockage_meaning { explains_dead_end, explains_out_of_reach, is_to_blame, violates }
 import ./catalog { Catalog }
@@ -15,6 +15,7 @@ import ./machine { Machine, Step, count_reboots, is_same }
 import ./meaning { after_all, has_nothing_spare, is_plan, is_supported, is_withdrawn, reboots_in }
 import ./patch_set { PatchId, PatchSet }
 import ./search { Budget, search }
+import ./spare { without_spare_steps }
 import ./timetable { reboots_for, timetable_for }
 import ./verify { takes_at_least }
 
@@ -101,7 +102,8 @@ pub fn plan(
 
     new_groups = match interleave(catalog, start, wanted, groups, min_reboots) {
       :search_next(next) => next
-      :plan(steps) => {
+      :plan(woven) => {
+        steps = without_spare_steps(catalog, start, wanted, woven)
         confirm(verify.is_plan(catalog, start, wanted, steps), "the plan breaks a rule")
         confirm(count_reboots(steps) <= min_reboots, "the plan has a reboot too many")
         return :planned(steps)

@@ -66,7 +66,7 @@ pub fn unmet_need(catalog: Catalog, scope: Scope, set: PatchSet, id: PatchId) ->
   catalog.patch(id).needs.first_where(need => scope.has(need) and not satisfies(catalog, set, need))
 }
 
-fn satisfies(catalog: Catalog, set: PatchSet, need: PatchId) -> Bool {
+pub fn satisfies(catalog: Catalog, set: PatchSet, need: PatchId) -> Bool {
   claim result == meaning.satisfies(catalog, set.ids, need)
 
   set.has(need) or set.first_shared(catalog.patch(need).replaced_by) is not none

@@ -2,7 +2,7 @@
 part of verify
 
 // With the whole catalog in scope, the code's rules are the spec's.
-proof fn step_in_whole(catalog: Catalog, view: State, state: State, step: Step) {
+pub proof fn step_in_whole(catalog: Catalog, view: State, state: State, step: Step) {
   require is_same(view, state)
   claim is_allowed_in(catalog, :whole, view, step) == is_allowed(catalog, state, step)
   claim is_same(after(catalog, view, step), after(catalog, state, step))
@@ -99,7 +99,12 @@ proof fn needs_in_part(
   }
 }
 
-proof fn supported_in_part(catalog: Catalog, patches: PatchSet, part: [PatchId], set: [PatchId]) {
+pub proof fn supported_in_part(
+  catalog: Catalog,
+  patches: PatchSet,
+  part: [PatchId],
+  set: [PatchId],
+) {
   require is_closed(catalog, patches), is_part(patches, part, set)
   require meaning.is_supported(catalog, set)
   claim support.is_supported_in(catalog, :part(patches), part)
@@ -110,7 +115,13 @@ proof fn supported_in_part(catalog: Catalog, patches: PatchSet, part: [PatchId],
   }
 }
 
-proof fn view_after(catalog: Catalog, patches: PatchSet, view: State, state: State, step: Step) {
+pub proof fn view_after(
+  catalog: Catalog,
+  patches: PatchSet,
+  view: State,
+  state: State,
+  step: Step,
+) {
   require is_closed(catalog, patches), is_view(patches, view, state)
   claim if concerns(patches, step) {
     is_view(patches, after(catalog, view, step), after(catalog, state, step))

@@ -1,0 +1,210 @@
+// Leaves the spare steps out of a plan.
+part proofs/spare
+
+import ./blockage_meaning { is_view }
+import ./catalog { Catalog }
+import ./impact {
+  Impact, shared_step_is_accounted_for, skipped_step_is_accounted_for, step_is_allowed,
+}
+import ./machine { Machine, Step, is_allowed_in, is_same }
+import ./meaning {
+  State, after, after_all, are_allowed, has_nothing_spare, is_allowed, is_plan, is_spare,
+  reboots_in, without_steps,
+}
+import ./patch_set { PatchId, PatchSet }
+import ./support { Scope, is_supported_in }
+import ./verify { concerns, takes_at_least }
+
+// Reboots are left alone, since a plan with the fewest has none to spare.
+pub fn without_spare_steps(
+  catalog: Catalog,
+  start: Machine,
+  wanted: PatchSet,
+  take steps: List<Step>,
+) -> List<Step> {
+  proved require is_plan(catalog, start.state(), wanted.ids, steps)
+  proved require takes_at_least(catalog, start.state(), wanted.ids, reboots_in(steps))
+  claim is_plan(catalog, start.state(), wanted.ids, result)
+  claim reboots_in(result) <= reboots_in(old steps)
+  claim has_nothing_spare(catalog, start.state(), wanted.ids, result)
+
+  // Leaving out one step can make another spare, on either side of it.
+  var draft = Draft { catalog, start, wanted, steps }
+  loop {
+    draft.sweep_backward(start, 0, draft.steps.size)
+    if not draft.sweep_forward() { return draft.steps }
+  }
+}
+
+type Draft { catalog: read Catalog, start: read Machine, wanted: read PatchSet, steps: List<Step> }
+  claim is_plan(@catalog, @start.state(), @wanted.ids, @steps)
+  claim takes_at_least(@catalog, @start.state(), @wanted.ids, reboots_in(@steps))
+
+// Goes from the last of these steps to the first, so that a chain of patches that only serve each
+// other goes in one sweep. Steps can't be undone, and halving saves keeping a machine for each.
+fn Draft.sweep_backward(edit self, machine: Machine, from: Size, to: Size) {
+  proved require from <= to <= @steps.size, @is_at(machine, from)
+  claim @shortens(old self, from)
+
+  if to - from <= 1 {
+    if from < to { _ = @drop_if_spare(machine, from) }
+    return
+  }
+
+  middle = from + (to - from) / 2
+  var halfway = @advance(machine, from)
+  for at in from + 1..middle {
+    invariant @is_at(halfway, at)
+
+    halfway = @advance(halfway, at)
+  }
+
+  @sweep_backward(halfway, middle, to)
+  @sweep_backward(machine, from, middle)
+}
+
+// Returns whether it left out any step.
+fn Draft.sweep_forward(edit self) -> Bool {
+  claim @shortens(old self, 0)
+  claim result or every at in 0..@steps.size { @is_essential(at) }
+
+  var machine = copy @start, at: Size = 0, has_dropped = false
+  while at < @steps.size {
+    invariant at <= @steps.size and @is_at(machine, at) and @shortens(old self, 0)
+    invariant has_dropped or every done in 0..at { @is_essential(done) }
+
+    if @drop_if_spare(machine, at) {
+      has_dropped = true
+    } else {
+      machine = @advance(machine, at)
+      at += 1
+    }
+  }
+
+  has_dropped
+}
+
+fn Draft.advance(self, machine: Machine, at: Size) -> Machine {
+  proved require at < @steps.size, @is_at(machine, at)
+  claim @is_at(result, at + 1)
+
+  proof verify.step_in_whole(@catalog, machine.state(), @state_at(at), @steps[at])
+  proof draft_unfolds(self, at)
+  machine.after(@catalog, @steps[at])
+}
+
+// Leaves out the step if it's spare, alone or with a later one that undoes it.
+fn Draft.drop_if_spare(edit self, machine: Machine, first: Size) -> Bool {
+  proved require first < @steps.size, @is_at(machine, first)
+  claim @shortens(old self, first)
+  claim result or (identical(self, old self) and @is_essential(first))
+
+  proof reboots_only_fall(@steps, first, first)
+  (id, opposite) = match @steps[first] {
+    :install(patch) => (patch, Step.remove(patch))
+    :remove(patch) => (patch, Step.install(patch))
+    :reboot => return false
+  }
+
+  // This settles most steps, and takes no replay.
+  if not @steps[first + 1..].any(step => can_change(@catalog, step, id)) {
+    proof last_change_is_essential(self, first, id)
+    return false
+  }
+
+  for second in first..@steps.size {
+    invariant identical(self, old self)
+    invariant every tried in first..second { not @has_spare(first, tried) }
+
+    if second != first and @steps[second] != opposite { continue }
+    if not @works_without(machine, id, first, second) { continue }
+    proof reboots_only_fall(@steps, first, second)
+    @steps = without(@steps, first, second)
+    return true
+  }
+
+  false
+}
+
+fn can_change(catalog: Catalog, step: Step, id: PatchId) -> Bool {
+  claim result == touches(catalog, step, id)
+
+  match step {
+    :install(other) => other == id or catalog.patch(id).replaced_by.has(other)
+    :remove(other) => other == id
+    :reboot => false
+  }
+}
+
+fn without(steps: [Step], first: Size, second: Size) -> List<Step> {
+  proved require first <= second < steps.size
+  claim result == without_steps(steps, first, second)
+  claim first <= result.size and result[..first] == steps[..first]
+
+  proof without_is_slices(steps, first, second)
+  steps[..first] + steps[min(first + 1, second)..second] + steps[second + 1..]
+}
+
+// Replays the plan without one or two steps on a patch, until that breaks a rule or rejoins the
+// full plan. Doing so on the whole machine, for each step, would take cubic time, so it looks only
+// at the patches that could be affected.
+fn Draft.works_without(self, machine: Machine, id: PatchId, first: Size, second: Size) -> Bool {
+  proved require first <= second < @steps.size, @is_at(machine, first)
+  proved require is_on(@steps[first], id), is_on(@steps[second], id)
+  claim result
+    == is_plan(@catalog, @start.state(), @wanted.ids, without_steps(@steps, first, second))
+
+  impact = Impact(@catalog, machine, @steps[first..], id)
+  patches = impact.patches_to_check(@catalog)
+  scope = Scope.part(patches)
+  var view = machine.limited_to(patches), full_view = view
+
+  // If the machine starts out unsupported, the step that's left out may be the one that repairs it.
+  var is_supported = support.violation(@catalog, scope, view.installed) is none
+    and support.violation(@catalog, scope, view.running) is none
+
+  spec trial = Trial { draft: self, first, second, impact, patches }
+  proof trial_starts(trial, machine.state(), view.state())
+  for at in first..@steps.size {
+    invariant trial.has_reached(view.state(), at)
+    invariant is_view(patches, full_view.state(), @state_at(at))
+    invariant at <= second or not is_same(trial.state_at(at), @state_at(at))
+    invariant is_supported == trial.supports(view.state())
+
+    step = @steps[at]
+    spec seen = view.state()
+    if at == first or at == second {
+      proof trial_skips(trial, seen, at)
+    } else if has_no_effect(step, patches, view) {
+      proof trial_idles(trial, seen, at)
+      if not is_supported { return false }
+    } else {
+      view = view.take_step(@catalog, scope, step) catch _ {
+        proof trial_fails(trial, seen, at)
+        return false
+      }
+
+      proof trial_steps(trial, seen, view.state(), at)
+      is_supported = true
+    }
+
+    proof view_follows(self, patches, full_view.state(), at)
+    if not has_no_effect(step, patches, full_view) { full_view = full_view.after(@catalog, step) }
+    proof views_tell_all(trial, full_view, view, at + 1)
+    if at >= second and view == full_view {
+      proof trial_rejoins(trial, at + 1)
+      return true
+    }
+  }
+
+  false
+}
+
+fn has_no_effect(step: Step, patches: PatchSet, view: Machine) -> Bool {
+  claim if result { is_idle(patches, view.state(), step) } else { concerns(patches, step) }
+
+  match step {
+    :install(id) | :remove(id) => not patches.has(id)
+    :reboot => view.installed == view.running
+  }
+}

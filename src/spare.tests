@@ -1,0 +1,43 @@
+import ./helpers { catalog_of, machine_of, set_of, steps_of }
+
+fn expect_kept(lines: [Str], installed: Str, wanted: Str, steps: Str, kept: Str) {
+  catalog = catalog_of(lines)
+  start = machine_of(catalog, installed, installed)
+  expect without_spare_steps(catalog, start, set_of(catalog, wanted), steps_of(catalog, steps))
+    == steps_of(catalog, kept)
+}
+
+test "an install and a removal go together, in either order" {
+  expect_kept(["a", "b reboot"], "", "b", "+a +b reboot -a", "+b reboot")
+  expect_kept(["a", "b reboot"], "a", "a b", "-a +b reboot +a", "+b reboot")
+  expect_kept(["a"], "", "", "+a -a +a -a", "")
+}
+
+test "a patch isn't removed just before it's replaced, unless it's in the way" {
+  lines = ["v1", "v2 supersedes=v1", "agent conflicts=v1"]
+  expect_kept(lines, "v1", "v2 agent", "-v1 +v2 +agent", "+v2 +agent")
+  expect_kept(lines, "v1", "v2 agent", "-v1 +agent +v2", "-v1 +agent +v2")
+}
+
+test "of two steps that would each do, one is kept" {
+  lines = ["v1", "v2 supersedes=v1", "v3 supersedes=v2", "agent conflicts=v1"]
+  expect_kept(lines, "v1", "v3 agent", "-v1 +v2 +agent +v3", "-v1 +agent +v3")
+}
+
+test "a step is kept if the patch that it replaces would lose a need" {
+  lines = ["lib", "v1 needs=lib", "v2 supersedes=v1", "v3 supersedes=v2"]
+  expect_kept(lines, "lib v1", "v3", "+v2 -lib +v3", "+v2 -lib +v3")
+}
+
+test "or if it repairs the machine for an unrelated step" {
+  lines = ["v1", "v2 supersedes=v1", "app needs=v1", "other"]
+  expect_kept(lines, "app", "app v2 other", "+v1 +other +v2", "+v1 +other +v2")
+  expect_kept(lines, "app", "app v2 other", "+v1 +v2 +other", "+v2 +other")
+}
+
+test "a step that only serves a spare one goes too, whether it's earlier or later" {
+  expect_kept(["a", "b needs=a", "all supersedes=a,b"], "", "all", "+a +b +all", "+all")
+
+  lines = ["a", "b", "c", "all supersedes=a,b", "matrix a b c: | a | b | c | a b | b c | a b c"]
+  expect_kept(lines, "", "c all", "+a +b +c +all", "+c +all")
+}
