@@ -38,17 +38,11 @@ pub fn interleave(
   }
 
   direct = Direct(catalog, wanted, PatchSet.of(groups.flat_map(group => copy group.patches.ids)))
-  var run = Run.new(catalog, start, groups)
-  run.go_until_stuck(direct)
-  if max_reboots > 0 { run.clear_way_for_reboot(direct) }
-  for reboots in 0..max_reboots {
-    invariant run.booted_into is not none
-      or (identical(run.walk.catalog, catalog)
-        and run.walk.start == start
-        and reboots_in(run.walk.steps) <= reboots)
+  var run = attempt(catalog, start, groups, direct, max_reboots)
 
-    if run.walk.machine.has_arrived(wanted) or not run.reboot() { break }
-    run.go_until_stuck(direct)
+  // Removing a patch early may shut a way that was open, so that's only tried once all else works.
+  if run.booted_into is not none and run.walk.machine.has_arrived(wanted) {
+    run = attempt(catalog, start, groups, direct, max_reboots, clears_way: true)
   }
 
   astray = if run.walk.machine.has_arrived(wanted) {
@@ -71,6 +65,36 @@ pub fn interleave(
   }
 
   :search_next(as_groups(catalog, sets))
+}
+
+fn attempt(
+  catalog: Catalog,
+  start: Machine,
+  groups: [Group],
+  direct: Direct,
+  max_reboots: Int,
+  clears_way: Bool = false,
+) -> Run {
+  claim if result.booted_into is none {
+    identical(result.walk.catalog, catalog)
+      and result.walk.start == start
+      and reboots_in(result.walk.steps) <= max(max_reboots, 0)
+  }
+
+  var run = Run.new(catalog, start, groups)
+  run.go_until_stuck(direct)
+  if clears_way { run.clear_way_for_reboot(direct) }
+  for reboots in 0..max_reboots {
+    invariant run.booted_into is not none
+      or (identical(run.walk.catalog, catalog)
+        and run.walk.start == start
+        and reboots_in(run.walk.steps) <= reboots)
+
+    if run.walk.machine.has_arrived(direct.wanted) or not run.reboot() { break }
+    run.go_until_stuck(direct)
+  }
+
+  run
 }
 
 // Adds to each set all that supersede its patches, and drops any that lies within an earlier one.

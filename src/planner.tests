@@ -96,6 +96,18 @@ test "avoiding a pending withdrawn patch may take a detour, or another reboot" {
     == :planned(steps_of(catalog, "+fw -app -v1 reboot +v2 reboot +app reboot"))
 }
 
+test "a pending withdrawn patch that's replaced in time costs no more tries" {
+  catalog = catalog_of([
+    "old withdrawn",
+    "base",
+    "tool needs=base",
+    "app reboot needs=old,base supersedes=tool",
+    "new reboot needs=old,tool supersedes=old,tool",
+  ])
+  expect plan(catalog, machine_of(catalog, "old base", "new"), set_of(catalog, "base app new"), 30)
+    == :planned(steps_of(catalog, "-base +base +app +new reboot"))
+}
+
 test "an old version that one package needs doesn't bring in another's" {
   lines = [
     "fw reboot",
