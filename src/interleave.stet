@@ -230,7 +230,8 @@ fn Run.reboot(edit self) -> Bool {
 
   ready = List.filled_by(@groups.size, at => Size(at)).filter(at => @next_step(at) == :reboot)
   pending = @walk.machine.pending_withdrawn(@walk.catalog)
-  if not pending.ids.is_empty() {
+  if not pending.ids.is_empty()
+      and verify.violation(@walk.catalog, @walk.machine.installed) is none {
     @booted_into = pending
     @walk.restart_after_reboot()
   } else if @walk.try_step(:reboot) is some(culprits) {

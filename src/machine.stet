@@ -75,7 +75,7 @@ pub fn Machine.take_step(self, catalog: Catalog, scope: Scope, step: Step) -> Ma
     is_same(result.state(), meaning.after(catalog, @state(), step))
   }
 
-  @check_can_start(catalog, scope, step)
+  if step is not :reboot { @check_can_start(catalog, scope, step) }
   next = @after(catalog, step)
 
   spec meant = meaning.after(catalog, @state(), step)
@@ -97,6 +97,8 @@ pub fn Machine.take_step(self, catalog: Catalog, scope: Scope, step: Step) -> Ma
     fail Refusal.unsupported_at_boot(violation)
   }
 
+  // An unsupported machine has to be repaired before anything else, so that's the better reason.
+  if step is :reboot { @check_can_start(catalog, scope, step) }
   next
 }
 

@@ -108,6 +108,24 @@ test "a pending withdrawn patch that's replaced in time costs no more tries" {
     == :planned(steps_of(catalog, "-base +base +app +new reboot"))
 }
 
+test "nor does one on a machine that has to be repaired first" {
+  catalog = catalog_of([
+    "a1 reboot",
+    "b1 reboot",
+    "c reboot",
+    "d reboot",
+    "app needs=a1",
+    "lib reboot",
+    "b2 needs=lib supersedes=b1",
+    "recalled needs=b2 withdrawn",
+    "a2 reboot supersedes=a1",
+    "matrix c lib a2: | lib | c lib a2 | lib a2 | c | a2",
+    "matrix a1 d b2: | a1 | d b2 | a1 b2 | a1 d b2",
+  ])
+  start = machine_of(catalog, "a1 app b2 recalled", "d lib b2")
+  expect reboots_of(plan(catalog, start, set_of(catalog, "b1 app a2"), 100)) == 2
+}
+
 test "an old version that one package needs doesn't bring in another's" {
   lines = [
     "fw reboot",
