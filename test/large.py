@@ -6,11 +6,11 @@ import random
 import subprocess
 
 
-def run(patches, supported, installed, wanted):
+def run(patches, supported, installed, wanted, **request):
     with open("catalog.json", "w") as file:
         json.dump({"patches": patches, "supported": supported}, file)
     with open("request.json", "w") as file:
-        json.dump({"installed": installed, "wanted": wanted}, file)
+        json.dump({"installed": installed, "wanted": wanted, **request}, file)
     command = [os.environ["PROGRAM"], "catalog.json", "request.json"]
     return subprocess.run(command, capture_output=True, text=True, timeout=120)
 
@@ -101,3 +101,49 @@ for seed in range(2):
     patches.append({"name": "base"})
     rng.shuffle(patches)
     expect_reboots(run(patches, supported, ["base"] + installed, ["base"] + wanted), 0)
+
+
+def upgrade_all(count, versions, needs):
+    """Upgrades many packages beside a database that takes a detour, and returns the steps."""
+    patches = [
+        {"name": "fw", "reboot": True},
+        {"name": "db-1"},
+        {"name": "db-2", "supersedes": ["db-1"]},
+        {"name": "db-3", "supersedes": ["db-2"], "needs": ["agent"]},
+        {"name": "agent", "conflicts": ["db-1"]},
+    ]
+    for part in range(count):
+        patches += [{"name": f"p{part}v0"}] + [
+            {"name": f"p{part}v{n}", "supersedes": [f"p{part}v{n - 1}"], "needs": needs(part, n)}
+            for n in range(1, versions)
+        ]
+    installed = ["db-1"] + [f"p{part}v0" for part in range(count)]
+    wanted = ["fw", "db-3", "agent"] + [f"p{part}v{versions - 1}" for part in range(count)]
+    result = run(patches, [], installed, wanted)
+    expect_reboots(result, 1)
+    return result.stdout.splitlines()
+
+
+# Five steps are for fw and the database. Odd packages have to climb through every version, and even
+# ones can jump to the last once fw is in effect.
+steps = upgrade_all(500, 10, lambda part, n: [f"p{part}v{n - 1}"] if part % 2 or n < 9 else ["fw"])
+assert len(steps) == 5 + 250 * 9 + 250, len(steps)
+
+# Each middle version would only serve the next package's, so none of the 1,600 is installed.
+steps = upgrade_all(1600, 3, lambda part, n: ["fw"] if n == 2 else [f"p{part - 1}v1"] if part else [])
+assert len(steps) == 5 + 1600, len(steps)
+
+# 1,000 pending patches have been withdrawn, and can only be replaced after a reboot. Each has a
+# user, which is taken out and put back.
+patches, installed, wanted = [{"name": "fw", "reboot": True}], [], ["fw"]
+for n in range(1000):
+    patches += [
+        {"name": f"old{n}", "reboot": True, "withdrawn": True},
+        {"name": f"new{n}", "reboot": True, "supersedes": [f"old{n}"], "needs": ["fw"]},
+        {"name": f"user{n}", "needs": [f"old{n}"]},
+    ]
+    installed += [f"old{n}", f"user{n}"]
+    wanted += [f"new{n}", f"user{n}"]
+result = run(patches, [], installed, wanted, running=[])
+expect_reboots(result, 2)
+assert result.stdout.split("reboot")[0].count("remove old") == 1000
