@@ -1,13 +1,7 @@
 # Notes
 
 ## Open questions about the spec
-- **What has to be supported while a reboot is pending?** Work may stop anywhere, and a machine that's left alone gets rebooted sooner or later. So after every step, both the patches in effect and the patches that the next boot would bring have to be supported. The cost is that two patches that are only supported together can't be installed at all, even if they could share a reboot, since work could stop between the two installs.
-- **Is the wanted set exact?** It's taken to be. The plan ends with just those patches installed and in effect, so it removes what isn't listed, and a superseding patch doesn't stand in for a wanted one.
-- **May the machine start out unsupported?** The spec only speaks of the state after each step, so it may, but then the first step has to repair it.
-- **Should "but for the withdrawal of" name as few patches as it can?** It names the withdrawn patches that a plan with the fewest reboots would install. Together they're enough, but one of them may only save a reboot, so an administrator could chase a patch that isn't essential. For example, a withdrawn `app` needs a withdrawn `old`, which the wanted `new` supersedes. If `app` and `new` take reboots, both `old` and `app` are blamed, though reissuing `app` would do. Trimming the list would take another search for each.
-- **Should removing a patch bring back the one that it replaced?** It doesn't. So if a matrix demands one of `kernel-1` and `kernel-2`, which supersedes it, there's no path back to `kernel-1`. The alternative is a rollback step that swaps them.
-- **Can a patch that takes no reboot replace one that does, at once?** It can. So to remove `old` without its reboot, a plan may install an unwanted `hotfix` that supersedes it, and remove that again. If `old` really stays in effect until a reboot, such a plan is a reboot short. The alternative is to make such a replacement take a reboot too.
-- **Is it acceptable to give up on rolling back a widely used patch?** The spec allows giving up, and by default it does once 16 patches have to be taken out and put back around one change. Raising the limit gains few more. Planning these would take a method that doesn't try every subset of them.
+There are none.
 
 ## Rules that must always hold
 1. Wherever I stop, my machine is supported, both as it runs and after a reboot.
@@ -21,15 +15,21 @@
 9. I can't leave out a step of my plan, or an install and a removal of one patch in either order, and still have a valid plan.
 
 ## Other rules
-- A replaced patch goes out of effect when its replacement takes effect, whether or not removing it would take a reboot. Removing the replacement doesn't bring it back.
+- Two patches that are only supported together can't be installed, even if they could share a reboot, since work could stop between the two installs.
+- The plan removes whatever isn't wanted, and a superseding patch doesn't stand in for a wanted one.
+- The machine may start out unsupported, but then the first step has to repair it.
+- A replaced patch goes out of effect when its replacement takes effect, whether or not removing it would take a reboot. So to remove `old` without its reboot, a plan may install an unwanted `hotfix` that supersedes it and takes none, and remove that again.
+- Removing a patch doesn't bring back the one that it replaced. So if a matrix demands one of `kernel-1` and `kernel-2`, which supersedes it, there's no path back to `kernel-1`.
 - A conflict or a matrix applies to just the patches that it names, and not to those that supersede them.
-- Any installed patch can be removed, and a plan may install an unwanted patch or remove a wanted one for a while.
+- Any installed patch can be removed, and a plan may install an unwanted patch or remove a wanted one for a while, so long as that isn't spare.
 - A patch may need one that it supersedes. That one, or a newer one, has to be both installed and in effect first.
 - A withdrawn patch that's already installed counts as supported. If it's in effect too, it may stay through any number of reboots, but once it's removed it can't come back.
 - No reboot is allowed while a withdrawn patch is installed but not in effect. The plan removes or replaces it first, and has the fewest reboots among the plans that do. If that leaves no path, the explanation names the patch and says that it's withdrawn, and "but for the withdrawal of" counts it like any other.
 - Among plans with the fewest reboots, the same input always gives the same one. It needn't have the fewest steps.
+- The search may give up on rolling back a widely used patch. By default it does once 16 patches have to be taken out and put back around one change.
 - A search that gives up prints no plan, not even one that might be the best.
 - A block is explained by one cause. There may be others behind it.
 - The "nearest" state at a dead end goes by the rules among the named patches alone, as its message says, so other rules may stop the machine sooner. It shows what's installed, and not a reboot that may be pending.
+- "But for the withdrawal of" names the withdrawn patches that a plan with the fewest reboots would install or boot into. Together they're enough, but one of them may not be essential.
 - If the search for a path without the withdrawals gives up, the block is still reported, with exit code 1, and its last line says that this search gave up.
 - A catalog is refused if it has an unknown field or patch, two patches of one name, a patch that conflicts with or supersedes itself, or a combination with a patch that its matrix doesn't list. Patches that need each other are accepted, but can't be installed from scratch.

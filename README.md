@@ -22,6 +22,8 @@ With examples/blocked.json as the request, it says on standard error:
       can't install tls-2: it's withdrawn
     There would be a path but for the withdrawal of [tls-2].
 
+**The patches in "but for the withdrawal of" are enough together, but one of them may not be essential.** It may only save a reboot, for example. Before you chase one, try a copy of the catalog in which only the others are reinstated.
+
 | Exit code | Meaning |
 |-|-|
 | 0 | The plan was printed. It's empty if there's nothing to do |
@@ -41,6 +43,8 @@ The **catalog** is a JSON file such as examples/catalog.json. Each of its `patch
 | `reboot` | If true, installing or removing it takes effect only at the next reboot |
 | `withdrawn` | If true, it's never installed. If it's installed but not yet in effect, it has to be removed or replaced before any reboot |
 
+**A patch that takes no reboot is trusted to replace those that it supersedes at once,** even if they take one. If it can't, the catalog has to mark it as taking a reboot, or a plan may be a reboot short.
+
 `supported` is an optional list of support matrices. Each has a `name`, the `patches` that it governs, and the `combinations` of those that are allowed, where `[]` allows having none of them. A set of patches is supported if it fits every matrix, meets its own needs, and has no conflict and no patch beside one that supersedes it.
 
 The **request** lists the `installed` patches, and exactly those that are `wanted` at the end. If work stopped with a reboot pending, add `running`, the patches that are in effect now.
@@ -55,7 +59,7 @@ Patches that only need and supersede each other usually take no search, and a ca
 
 The patches that call for a detour are searched, and that work grows exponentially with how many are tangled together. For example, it gives up on rolling back a library if 16 patches that need it all have to be taken out and put back.
 
-`--max-tries N`, or `plan`'s `max_tries`, sets how many steps the search may try, including the search for withdrawals to blame. The default is 5,000,000. A step to a new state with many patches counts as several, so the limit bounds the search's memory too. It isn't a time limit, and each try is slower in a catalog with many matrices.
+`--max-tries N`, or `plan`'s `max_tries`, sets how many steps the search may try, including the search for withdrawals to blame. The default is 5,000,000. A step to a new state with many patches counts as several, so the limit bounds the search's memory too. Leaving out spare steps takes no tries. The limit isn't on time, and each try is slower in a catalog with many matrices.
 
 ## What's proved, and what's tested
 The proofs are stated in the terms of four files that are never run: src/meaning.stet, src/input_meaning.stet, src/blockage_meaning.stet and src/output_meaning.stet. They cover the runs that end without a panic, and rely on the claims of Stet's own libraries, such as json and graph.
@@ -87,7 +91,7 @@ The proofs are stated in the terms of four files that are never run: src/meaning
 - Having answered, it exits with 0 only if the whole plan was written, and with 1 only if there's no path. If the search gave up, it says so and exits with 3, and no message begins "There is no path".
 
 These are only tested:
-- That the planner finds an answer, and doesn't run forever, give up needlessly or panic in some other way, as it would if it couldn't pick the next patches to search. It's compared with a brute-force model on thousands of small random catalogs, and on tangled ones of about 10 patches. Tangled ones of up to 36, whose plans join many searched groups, are compared with a plan that's known. It's also run on catalogs of thousands.
+- That the planner finds an answer, and doesn't run forever, give up needlessly or panic in some other way, as it would if it couldn't pick the next patches to search. It's compared with a brute-force model on thousands of small random catalogs, many with withdrawn patches pending, and on tangled ones of about 10 patches. Tangled ones of up to 36, whose plans join many searched groups, are compared with a plan that's known. It's also run on catalogs of thousands.
 - That the command accepts well-formed files, refuses unknown fields, and names the right fault in bad ones.
 - That an explanation is full enough: it lists each step that would lead on from a dead end, follows needs to their cause, and shows a nearest state that the search did reach.
 - The wording of the explanations, and of the number of reboots after giving up.
