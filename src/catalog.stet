@@ -174,10 +174,6 @@ pub fn Catalog.ids_where(self, keep: pure fn(Patch) -> Bool) -> List<PatchId> {
 
   var found = List<PatchId>()
   for at, patch in @patches {
-    invariant every id: PatchId {
-      found.has(id) == (0 <= Int(id) < at and keep(@patches[Int(id)]))
-    }
-
     if keep(patch) { found.push(PatchId(at)) }
   }
 

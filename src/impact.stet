@@ -36,7 +36,6 @@ pub fn Impact.new(catalog: Catalog, machine: Machine, rest: [Step], patch: Patch
       or support.satisfies(catalog, removed, need)
   })
 
-  prove every id in met.ids { providers.ids.has(id) }
   prove every id in met.ids {
     if rest.has(:install(id)) { changed.ids.has(id) }
   }
@@ -107,9 +106,7 @@ fn Impact.in_matrices(self, catalog: Catalog) -> List<PatchId> {
   claim every matrix in catalog.matrices { @has_matrix_in(matrix, result) }
 
   var found = List<PatchId>()
-  for at, matrix in catalog.matrices {
-    invariant every done in catalog.matrices[..at] { @has_matrix_in(done, found) }
-
+  for matrix in catalog.matrices {
     if matrix.patches.first_shared(@changed) is not none { found.extend(matrix.patches.ids) }
   }
 

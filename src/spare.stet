@@ -53,11 +53,7 @@ fn Draft.sweep_backward(edit self, machine: Machine, from: Size, to: Size) {
 
   middle = from + (to - from) / 2
   var halfway = @advance(machine, from)
-  for at in from + 1..middle {
-    invariant @is_at(halfway, at)
-
-    halfway = @advance(halfway, at)
-  }
+  for at in from + 1..middle { halfway = @advance(halfway, at) }
 
   @sweep_backward(halfway, middle, to)
   @sweep_backward(machine, from, middle)
@@ -70,9 +66,6 @@ fn Draft.sweep_forward(edit self) -> Bool {
 
   var machine = copy @start, at: Size = 0, has_dropped = false
   while at < @steps.size {
-    invariant at <= @steps.size and @is_at(machine, at) and @shortens(old self, 0)
-    invariant has_dropped or every done in 0..at { @is_essential(done) }
-
     if @drop_if_spare(machine, at) {
       has_dropped = true
     } else {
@@ -89,7 +82,6 @@ fn Draft.advance(self, machine: Machine, at: Size) -> Machine {
   claim @is_at(result, at + 1)
 
   proof verify.step_in_whole(@catalog, machine.state(), @state_at(at), @steps[at])
-  proof draft_unfolds(self, at)
   machine.after(@catalog, @steps[at])
 }
 
@@ -99,7 +91,6 @@ fn Draft.drop_if_spare(edit self, machine: Machine, first: Size) -> Bool {
   claim @shortens(old self, first)
   claim result or (identical(self, old self) and @is_essential(first))
 
-  proof reboots_only_fall(@steps, first, first)
   (id, opposite) = match @steps[first] {
     :install(patch) => (patch, Step.remove(patch))
     :remove(patch) => (patch, Step.install(patch))
@@ -113,9 +104,6 @@ fn Draft.drop_if_spare(edit self, machine: Machine, first: Size) -> Bool {
   }
 
   for second in first..@steps.size {
-    invariant identical(self, old self)
-    invariant every tried in first..second { not @has_spare(first, tried) }
-
     if second != first and @steps[second] != opposite { continue }
     if not @works_without(machine, id, first, second) { continue }
     proof reboots_only_fall(@steps, first, second)
@@ -166,6 +154,7 @@ fn Draft.works_without(self, machine: Machine, id: PatchId, first: Size, second:
   spec trial = Trial { draft: self, first, second, impact, patches }
   proof trial_starts(trial, machine.state(), view.state())
   for at in first..@steps.size {
+    // `view` follows the shorter plan, which is valid so far, and `full_view` follows the full one.
     invariant trial.has_reached(view.state(), at)
     invariant is_view(patches, full_view.state(), @state_at(at))
     invariant at <= second or not is_same(trial.state_at(at), @state_at(at))

@@ -98,7 +98,7 @@ pub proof fn shared_step_is_accounted_for(
 
   if step is :install(id) {
     install_relates(catalog, impact, full.installed, short.installed, id)
-    install_relates(catalog, impact, full.running, short.running, id)
+    install_relates(catalog, impact, full.running, short.running, id)  // Both sets may change.
   }
 }
 

@@ -71,8 +71,6 @@ proof fn one_more_step(catalog: Catalog, start: State, steps: [Step], step: Step
   claim are_allowed(catalog, start, steps + [step])
     == (are_allowed(catalog, start, steps)
       and is_allowed(catalog, after_all(catalog, start, steps), step))
-
-  prove every at in 0..=steps.size { (steps + [step])[..at] == steps[..at] }
 }
 
 proof fn draft_unfolds(draft: Draft, at: Int) {
@@ -115,10 +113,8 @@ proof fn patch_stays_wrong(draft: Draft, first: Int, id: PatchId, count: Int) {
     patch_stays_wrong(draft, first, id, count - 1)
     kept = without_steps(earlier, first, first)
     step = draft.steps[count - 1]
-    prove without_steps(draft.steps[..count], first, first) == kept + [step]
     one_more_step(draft.catalog, draft.start.state(), kept, step)
     draft_unfolds(draft, count - 1)
-    untouched_stays(draft.catalog, draft.state_at(count - 1), step, id)
     untouched_stays(draft.catalog, after_all(draft.catalog, draft.start.state(), kept), step, id)
   }
 }
@@ -194,17 +190,13 @@ proof fn refusal_is_final(trial: Trial, count: Int) {
   claim if trial.is_allowed_to(trial.draft.steps.size) { trial.is_allowed_to(count) }
   decreases trial.draft.steps.size - count
 
-  if count < trial.draft.steps.size {
-    refusal_is_final(trial, count + 1)
-    trial_unfolds(trial, count)
-  }
+  if count < trial.draft.steps.size { refusal_is_final(trial, count + 1) }
 }
 
 proof fn trial_skips(trial: Trial, view: State, at: Int) {
   require trial.is_fair(), trial.has_reached(view, at), at == trial.first or at == trial.second
   claim trial.has_reached(view, at + 1)
 
-  trial_unfolds(trial, at)
   skipped_step_is_accounted_for(
     trial.draft.catalog,
     trial.impact,
@@ -246,14 +238,13 @@ proof fn trial_idles(trial: Trial, view: State, at: Int) {
   catalog = trial.draft.catalog
   next = after(catalog, trial.state_at(at), trial.draft.steps[at])
   verify.view_after(catalog, trial.patches, view, trial.state_at(at), trial.draft.steps[at])
-  prove is_view(trial.patches, view, next)
   if trial.supports(view) {
     trial_moves(trial, view, view, at)
   } else if trial.is_allowed_to(trial.draft.steps.size) {
     refusal_is_final(trial, at + 1)
     trial_unfolds(trial, at)
     verify.supported_in_part(catalog, trial.patches, view.installed, next.installed)
-    verify.supported_in_part(catalog, trial.patches, view.running, next.running)
+    verify.supported_in_part(catalog, trial.patches, view.running, next.running)  // So is this set.
   }
 }
 
@@ -275,6 +266,8 @@ proof fn trial_steps(trial: Trial, view: State, next: State, at: Int) {
     next.installed,
     after(catalog, view, step).installed,
   )
+
+  // The same goes for what's running.
   support.order_is_ignored(
     catalog,
     :part(trial.patches),
@@ -296,7 +289,6 @@ proof fn trial_fails(trial: Trial, view: State, at: Int) {
   claim not trial.is_allowed_to(trial.draft.steps.size)
 
   refusal_is_final(trial, at + 1)
-  trial_unfolds(trial, at)
   if is_allowed(catalog, trial.state_at(at), step) {
     verify.step_in_part(catalog, trial.patches, view, trial.state_at(at), step)
   }
