@@ -27,7 +27,8 @@ pub fn Impact.new(catalog: Catalog, machine: Machine, rest: [Step], patch: Patch
   met = needs_met_by(catalog, patch)
   providers = catalog.with_superseders(met.ids)
   Machine { installed, running } = machine.limited_to(providers)
-  (added, removed) = added_and_removed(rest, providers)
+  added = installed_by(rest, met)
+  removed = removed_by(rest, providers)
 
   changed = met.filter(id => id == patch or installed.has(id) or running.has(id) or added.has(id))
   needs_at_risk = met.filter(need => {
@@ -60,20 +61,26 @@ fn needs_met_by(catalog: Catalog, patch: PatchId) -> PatchSet {
   PatchSet.of(catalog.ids_where(other => other.replaced_by.has(patch)) + [patch])
 }
 
-// Returns those of the patches that the steps install, and those that they remove.
-fn added_and_removed(steps: [Step], patches: PatchSet) -> (PatchSet, PatchSet) {
-  claim every id in patches.ids {
-    result.0.ids.has(id) == steps.has(:install(id))
-      and result.1.ids.has(id) == steps.has(:remove(id))
-  }
+fn installed_by(steps: [Step], among: PatchSet) -> PatchSet {
+  claim every id in among.ids { result.ids.has(id) == steps.has(:install(id)) }
 
-  var added = PatchSet.empty(), removed = PatchSet.empty()
+  var found = List<PatchId>()
   for step in steps {
-    if step is :install(id) and patches.has(id) { added.add(id) }
-    if step is :remove(id) and patches.has(id) { removed.add(id) }
+    if step is :install(id) and among.has(id) { found.push(id) }
   }
 
-  (added, removed)
+  PatchSet.of(found)
+}
+
+fn removed_by(steps: [Step], among: PatchSet) -> PatchSet {
+  claim every id in among.ids { result.ids.has(id) == steps.has(:remove(id)) }
+
+  var found = List<PatchId>()
+  for step in steps {
+    if step is :remove(id) and among.has(id) { found.push(id) }
+  }
+
+  PatchSet.of(found)
 }
 
 // Returns the patches of every rule that could come to be broken.
