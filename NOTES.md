@@ -7,16 +7,22 @@ There are none.
 1. Wherever I stop, my machine is supported, both as it runs and after a reboot.
 2. No step of my plan installs a withdrawn patch or brings one into effect, even if there's no other way.
 3. A patch is installed only once all that it needs is in effect.
-4. When I finish the plan, I have exactly the patches that I wanted, and no reboot is pending.
-5. No valid plan has fewer reboots than the one I'm given.
+4. When I finish the plan, no reboot is pending. With `wanted`, I have exactly those patches. With `get` or `drop`, I have all that I asked for and all that I had and didn't drop, or their replacements, and nothing that I dropped.
+5. No valid plan, to any end that my request allows, has fewer reboots than the one I'm given.
 6. If I'm told that there's no path, there is none. A search that gives up says that it gave up.
 7. The answer is for the catalog and the request as I wrote them, and the lines that I read are the plan's steps.
 8. Each reason that I'm given for a block is true.
-9. I can't leave out a step of my plan, or an install and a removal of one patch in either order, and still have a valid plan.
+9. I can't leave out a step of my plan, or an install and a removal of one patch in either order, and still have a valid plan to any such end.
+10. With `get` or `drop`, no install goes too far: I can't swap it for the install or the removal of a patch that its patch supersedes, and still have a valid plan.
+11. No step touches a held patch: it's installed and in effect after every step.
 
 ## Other rules
 - Two patches that are only supported together can't be installed, even if they could share a reboot, since work could stop between the two installs.
-- The plan removes whatever isn't wanted, and a superseding patch doesn't stand in for a wanted one.
+- With `wanted`, the plan removes whatever isn't wanted, and a superseding patch doesn't stand in for a wanted one.
+- `get`, `drop` and keeping are about the end alone. On the way, a plan may install a dropped patch, or take out a kept one that isn't held.
+- With `get` or `drop`, a patch that was only needed on the way stays if it can, since removing it would be spare. It's listed under "Also added".
+- What's kept goes by `installed`, and not by `running`. So a withdrawn patch that's still pending has to be replaced or dropped.
+- A list that's `null` counts as left out.
 - The machine may start out unsupported, but then the first step has to repair it.
 - A replaced patch goes out of effect when its replacement takes effect, whether or not removing it would take a reboot. So to remove `old` without its reboot, a plan may install an unwanted `hotfix` that supersedes it and takes none, and remove that again.
 - Removing a patch doesn't bring back the one that it replaced. So if a matrix demands one of `kernel-1` and `kernel-2`, which supersedes it, there's no path back to `kernel-1`.
