@@ -1,5 +1,6 @@
 // Uses the library without the command.
 import /src/catalog { Catalog }
+import /src/goal { Goal }
 import /src/machine { Machine }
 import /src/planner
 import /src/report
@@ -9,8 +10,8 @@ const catalog_json: [u8] = embed "catalog.json"
 fn main() {
   catalog = Catalog.parse(catalog_json)
   start = Machine.settled(catalog.find_all(["kernel-1", "raid-1"]))
-  wanted = catalog.find_all(["kernel-2", "raid-2"])
-  Console.print(match planner.plan(catalog, start, wanted) {
+  goal = Goal.exactly(catalog.find_all(["kernel-2", "raid-2"]))
+  Console.print(match planner.plan(catalog, start, goal) {
     :planned(steps) => report.plan_text(catalog, steps)
     :blocked(why) => report.blockage_text(catalog, why)
     :gave_up(min_reboots) => report.gave_up_text(min_reboots)

@@ -7,6 +7,7 @@ import ./blockage_meaning {
   lacks_only_out_of_reach, is_blocked_anyway, are_in_the_way, is_about,
 }
 import ./catalog { Catalog }
+import ./goal { Goal, is_required }
 import ./machine { Machine, Refusal, Step }
 import ./meaning { State, after_all, are_allowed }
 import ./patch_set { PatchId, PatchSet }
@@ -36,19 +37,20 @@ pub data OutOfReach {
 pub fn OutOfReach.new(
   catalog: Catalog,
   start: Machine,
-  wanted: PatchSet,
+  goal: Goal,
   timetable: Timetable,
   blame: Blame,
 ) -> OutOfReach {
   claim if lacks_only_out_of_reach(catalog, start.state(), timetable)
-      and is_to_blame(catalog, start.state(), wanted.ids, blame) {
-    explains_out_of_reach(catalog, start.state(), wanted.ids, result)
+      and is_to_blame(catalog, start.state(), goal, blame) {
+    explains_out_of_reach(catalog, start.state(), goal, result)
   }
 
   in_reach = PatchSet.of(timetable.keys())
-  var lacking = Set.of(wanted.difference(in_reach).ids[..1]), refused = List<(Step, Refusal)>()
+  var lacking = Set.of(goal.required(start).difference(in_reach).ids[..1])
+  var refused = List<(Step, Refusal)>()
   while refused.size < lacking.size {
-    invariant lacking.size > 0 and wanted.ids.has(lacking.key_at(0))
+    invariant lacking.size > 0 and is_required(start.state(), goal, lacking.key_at(0))
     invariant every id in lacking { not timetable.has(id) }
     invariant refused.size == 0 or is_about(refused[0], lacking.key_at(0))
     invariant every entry in refused {
@@ -97,37 +99,44 @@ pub data DeadEnd {
 pub fn DeadEnd.new(
   catalog: Catalog,
   start: Machine,
-  wanted: PatchSet,
+  goal: Goal,
   patches: PatchSet,
   reached: Map<Machine, Int>,
   blame: Blame,
 ) -> DeadEnd {
-  proved require is_exhausted(catalog, start.state(), wanted.ids, patches, reached)
+  proved require is_exhausted(catalog, start.state(), goal, patches, reached)
   proved require every machine, _ in reached { is_within(patches, machine.state()) }
-  proved require is_to_blame(catalog, start.state(), wanted.ids, blame)
-  claim explains_dead_end(catalog, start.state(), wanted.ids, result)
+  proved require is_to_blame(catalog, start.state(), goal, blame)
+  claim explains_dead_end(catalog, start.state(), goal, result)
 
-  nearest = nearest_to(wanted, patches, reached)
-  proof none_is_nearer(catalog, start.state(), wanted.ids, patches, reached, nearest.state())
+  nearest = nearest_to(catalog, start, goal, patches, reached)
+  proof none_is_nearer(catalog, start.state(), goal, patches, reached, nearest.state())
   start_violation =
     verify.violation(catalog, start.running) else verify.violation(catalog, start.installed)
 
-  refused = refusals(catalog, patches, nearest, wanted.intersection(patches))
+  refused =
+    refusals(catalog, patches, nearest, direct_steps(catalog, start, goal, patches, nearest))
   pending_withdrawn = start.pending_withdrawn(catalog).intersection(patches)
   DeadEnd { patches, nearest, refused, start_violation, pending_withdrawn, blame }
 }
 
 // It prefers a state with no reboot pending, so that no refusal is just for want of one.
-fn nearest_to(wanted: PatchSet, patches: PatchSet, reached: Map<Machine, Int>) -> Machine {
+fn nearest_to(
+  catalog: Catalog,
+  start: Machine,
+  goal: Goal,
+  patches: PatchSet,
+  reached: Map<Machine, Int>,
+) -> Machine {
   claim reached.has(result)
   claim every machine, _ in reached {
-    distance(patches, machine.installed.ids, wanted.ids)
-      >= distance(patches, result.installed.ids, wanted.ids)
+    distance(catalog, start.state(), goal, patches, machine.installed.ids)
+      >= distance(catalog, start.state(), goal, patches, result.installed.ids)
   }
 
   ranks = reached.map((machine, _) => {
     (
-      patches.ids.count(id => machine.installed.has(id) != wanted.has(id)),
+      patches.ids.count(id => not goal.is_met_for(catalog, start, machine.installed, id)),
       machine.installed != machine.running,
     )
   })
@@ -135,9 +144,19 @@ fn nearest_to(wanted: PatchSet, patches: PatchSet, reached: Map<Machine, Int>) -
   reached.key_at(ranks.find_min_by(rank => rank) else panic("a search reaches its start"))
 }
 
-fn direct_steps(machine: Machine, goal: PatchSet) -> List<Step> {
-  installs = goal.difference(machine.installed).ids.map(id => Step.install(id))
-  removals = machine.installed.difference(goal).ids.map(id => Step.remove(id))
+fn direct_steps(
+  catalog: Catalog,
+  start: Machine,
+  goal: Goal,
+  patches: PatchSet,
+  machine: Machine,
+) -> List<Step> {
+  proved require is_closed(catalog, patches)
+  claim every step in result { concerns(patches, step) }
+
+  unmet = patches.filter(id => not goal.is_met_for(catalog, start, machine.installed, id))
+  installs = unmet.difference(machine.installed).ids.map(id => Step.install(id))
+  removals = unmet.intersection(machine.installed).ids.map(id => Step.remove(id))
   installs + removals
 }
 
@@ -146,17 +165,17 @@ fn refusals(
   catalog: Catalog,
   patches: PatchSet,
   machine: Machine,
-  goal: PatchSet,
+  take steps: List<Step>,
 ) -> List<(Step, Refusal)> {
   proved require is_closed(catalog, patches), is_within(patches, machine.state())
-  proved require every id in goal.ids { patches.ids.has(id) }
+  proved require every step in steps { concerns(patches, step) }
   claim every entry in result {
     is_reason(catalog, machine.state(), entry.0, entry.1)
       and is_always_refused(catalog, patches, machine.state(), entry.0)
   }
 
   scope = Scope.part(patches)
-  var steps = direct_steps(machine, goal), refused = List<(Step, Refusal)>(), done = 0
+  var refused = List<(Step, Refusal)>(), done = 0
   while done < steps.size {
     invariant every step in steps { concerns(patches, step) }
 

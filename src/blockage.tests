@@ -1,9 +1,9 @@
-import ./helpers { catalog_of, machine_of, set_of }
+import ./helpers { catalog_of, goal_of, machine_of, set_of }
 import ./model { World }
 import ./planner { plan }
 
 fn blockage_of(catalog: Catalog, installed: Str, wanted: Str) -> Blockage {
-  found = plan(catalog, machine_of(catalog, installed, installed), set_of(catalog, wanted))
+  found = plan(catalog, machine_of(catalog, installed, installed), goal_of(catalog, wanted))
   if found is :blocked(blockage) { blockage } else { panic("it isn't blocked") }
 }
 
@@ -62,15 +62,15 @@ test "a machine that's unsupported at the start is told so" {
 
 fn expect_sound_block(take world: World) {
   catalog = world.catalog()
-  wanted = world.set(catalog, world.wanted)
-  blame = match plan(catalog, world.machine(catalog), wanted) {
+  (start, goal) = (world.machine(catalog), world.goal(catalog))
+  blame = match plan(catalog, start, goal) {
     :blocked(:out_of_reach(why)) => {
       expect why.refused[0] is (:install(id), _) | (:reboot, :boots_withdrawn(id))
-        and wanted.has(id)
+        and goal.requires(start, id)
       why.blame
     }
     :blocked(:dead_end(why)) => {
-      direct = direct_steps(why.nearest, wanted.intersection(why.patches))
+      direct = direct_steps(catalog, start, goal, why.patches, why.nearest)
       expect not direct.is_empty()
       expect direct.all(step => why.refused.any(refused => refused.0 == step))
       why.blame
@@ -100,7 +100,7 @@ test "a block has a reason, and the withdrawals that it blames are at fault" (se
 
 test "a pending withdrawn patch isn't blamed if it would be replaced before the reboot" {
   catalog = catalog_of(["v1 reboot withdrawn", "v2 reboot withdrawn supersedes=v1"])
-  expect plan(catalog, machine_of(catalog, "v1", ""), set_of(catalog, "v2"))
+  expect plan(catalog, machine_of(catalog, "v1", ""), goal_of(catalog, "v2"))
       is :blocked(:out_of_reach(why))
     and why.blame == :withdrawals(set_of(catalog, "v2"))
 }

@@ -1,6 +1,7 @@
 // What it takes for the reasons given for a block to be true. Nothing here is ever run.
 import ./blockage { Blame, DeadEnd, OutOfReach }
 import ./catalog { Catalog, Patch }
+import ./goal { Goal, is_as_asked, is_required }
 import ./machine { Refusal, Step }
 import ./meaning {
   State, after, after_all, are_allowed, is_allowed, is_plan, is_supported, conflicts, fits,
@@ -79,12 +80,14 @@ pub spec fn is_about(entry: (Step, Refusal), id: PatchId) -> Bool {
 pub spec fn explains_out_of_reach(
   catalog: Catalog,
   start: State,
-  wanted: [PatchId],
+  goal: Goal,
   why: OutOfReach,
 ) -> Bool {
-  is_to_blame(catalog, start, wanted, why.blame)
+  is_to_blame(catalog, start, goal, why.blame)
     and why.refused.size > 0
-    and (any id in wanted { is_about(why.refused[0], id) })
+    and (any id: PatchId {
+      is_required(start, goal, id) and is_about(why.refused[0], id)
+    })
     and every entry in why.refused { is_lasting_reason(catalog, start, entry.0, entry.1) }
 }
 
@@ -112,15 +115,21 @@ pub spec fn is_within(patches: PatchSet, view: State) -> Bool {
 }
 
 // How many of these patches are still to be installed or removed.
-pub spec fn distance(patches: PatchSet, installed: [PatchId], wanted: [PatchId]) -> Int {
-  patches.ids.count(id => installed.has(id) != wanted.has(id))
+pub spec fn distance(
+  catalog: Catalog,
+  start: State,
+  goal: Goal,
+  patches: PatchSet,
+  installed: [PatchId],
+) -> Int {
+  patches.ids.count(id => not is_as_asked(catalog, start, goal, installed, id))
 }
 
 // Whatever steps are taken, these patches never get to what's wanted, or nearer than `nearest`.
 pub spec fn gets_no_nearer(
   catalog: Catalog,
   start: State,
-  wanted: [PatchId],
+  goal: Goal,
   patches: PatchSet,
   nearest: State,
 ) -> Bool {
@@ -128,9 +137,11 @@ pub spec fn gets_no_nearer(
     if are_allowed(catalog, start, steps) {
       end = after_all(catalog, start, steps)
       (any id in patches.ids {
-        end.installed.has(id) != wanted.has(id) or end.running.has(id) != wanted.has(id)
+        not is_as_asked(catalog, start, goal, end.installed, id)
+          or end.running.has(id) != end.installed.has(id)
       })
-        and distance(patches, end.installed, wanted) >= distance(patches, nearest.installed, wanted)
+        and distance(catalog, start, goal, patches, end.installed)
+          >= distance(catalog, start, goal, patches, nearest.installed)
     }
   }
 }
@@ -155,21 +166,16 @@ pub spec fn explains_start(catalog: Catalog, start: State, violation: Violation?
   }
 }
 
-pub spec fn explains_dead_end(
-  catalog: Catalog,
-  start: State,
-  wanted: [PatchId],
-  why: DeadEnd,
-) -> Bool {
+pub spec fn explains_dead_end(catalog: Catalog, start: State, goal: Goal, why: DeadEnd) -> Bool {
   nearest = why.nearest.state()
-  is_to_blame(catalog, start, wanted, why.blame)
+  is_to_blame(catalog, start, goal, why.blame)
     and explains_start(catalog, start, why.start_violation)
     and (every id: PatchId {
       why.pending_withdrawn.ids.has(id)
         == (why.patches.ids.has(id) and is_pending_withdrawn(catalog, start, id))
     })
     and is_within(why.patches, nearest)
-    and gets_no_nearer(catalog, start, wanted, why.patches, nearest)
+    and gets_no_nearer(catalog, start, goal, why.patches, nearest)
     and every entry in why.refused {
       is_reason(catalog, nearest, entry.0, entry.1)
         and is_always_refused(catalog, why.patches, nearest, entry.0)
@@ -193,32 +199,27 @@ pub spec fn reinstates(catalog: Catalog, other: Catalog, ids: [PatchId]) -> Bool
 }
 
 // There's no plan, whichever withdrawals are lifted.
-pub spec fn is_blocked_anyway(catalog: Catalog, start: State, wanted: [PatchId]) -> Bool {
+pub spec fn is_blocked_anyway(catalog: Catalog, start: State, goal: Goal) -> Bool {
   every other: Catalog {
     every steps: List<Step> {
-      if has_same_rules(catalog, other) { not is_plan(other, start, wanted, steps) }
+      if has_same_rules(catalog, other) { not is_plan(other, start, goal, steps) }
     }
   }
 }
 
 // Each of these is withdrawn, and there would be a plan if they weren't.
-pub spec fn are_in_the_way(
-  catalog: Catalog,
-  start: State,
-  wanted: [PatchId],
-  ids: [PatchId],
-) -> Bool {
+pub spec fn are_in_the_way(catalog: Catalog, start: State, goal: Goal, ids: [PatchId]) -> Bool {
   ids.size > 0 and (every id in ids { is_withdrawn(catalog, id) }) and every other: Catalog {
     if reinstates(catalog, other, ids) {
-      any steps: List<Step> { is_plan(other, start, wanted, steps) }
+      any steps: List<Step> { is_plan(other, start, goal, steps) }
     }
   }
 }
 
-pub spec fn is_to_blame(catalog: Catalog, start: State, wanted: [PatchId], blame: Blame) -> Bool {
+pub spec fn is_to_blame(catalog: Catalog, start: State, goal: Goal, blame: Blame) -> Bool {
   match blame {
-    :withdrawals(patches) => are_in_the_way(catalog, start, wanted, patches.ids)
-    :other_rules => is_blocked_anyway(catalog, start, wanted)
+    :withdrawals(patches) => are_in_the_way(catalog, start, goal, patches.ids)
+    :other_rules => is_blocked_anyway(catalog, start, goal)
     :gave_up => any patch in catalog.patches { patch.is_withdrawn }
   }
 }

@@ -1,4 +1,4 @@
-import ./helpers { catalog_of, machine_of, set_of, steps_of }
+import ./helpers { catalog_of, goal_of, machine_of, set_of, steps_of }
 import ./interleave { interleave }
 import ./machine { Machine, Step }
 import ./model { World }
@@ -11,7 +11,7 @@ fn direct_plan(catalog: Catalog, start: Machine, wanted: PatchSet) -> List<Step>
 // With no tries to search with, only direct steps can make a plan.
 fn expect_direct(lines: [Str], installed: Str, wanted: Str, steps: Str?) {
   catalog = catalog_of(lines)
-  found = plan(catalog, machine_of(catalog, installed, installed), set_of(catalog, wanted), 0)
+  found = plan(catalog, machine_of(catalog, installed, installed), goal_of(catalog, wanted), 0)
   expect found == if steps is some(text) { :planned(steps_of(catalog, text)) } else { :gave_up(0) }
 }
 

@@ -1,5 +1,6 @@
 // Short ways for tests to write catalogs, sets and steps.
 import ./catalog { Catalog, ListedMatrix, ListedPatch, Listing, Name }
+import ./goal { Goal }
 import ./machine { Machine, Step }
 import ./patch_set { PatchSet }
 
@@ -49,6 +50,8 @@ fn patch_of(line: Str) -> ListedPatch {
 fn names_in(text: Str) -> List<Name> { text.words().map(word => Name(word)) }
 
 pub fn set_of(catalog: Catalog, names: Str) -> PatchSet { catalog.find_all(names_in(names)) }
+
+pub fn goal_of(catalog: Catalog, wanted: Str) -> Goal { Goal.exactly(set_of(catalog, wanted)) }
 
 pub fn machine_of(catalog: Catalog, installed: Str, running: Str) -> Machine {
   Machine { installed: set_of(catalog, installed), running: set_of(catalog, running) }

@@ -115,7 +115,7 @@ pub spec fn describes_catalog(source: [u8], catalog: Catalog) -> Bool {
 pub spec fn is_request_as_written(all: [Name], listed: ListedRequest, request: Request) -> Bool {
   stands_for(all, listed.installed, request.start.installed.ids)
     and stands_for(all, listed.running else listed.installed, request.start.running.ids)
-    and stands_for(all, listed.wanted, request.wanted.ids)
+    and stands_for(all, listed.wanted, request.goal.wanted.ids)
 }
 
 pub spec fn is_sound_request(all: [Name], listed: ListedRequest) -> Bool {

@@ -6,8 +6,8 @@
 // comes to hold the whole catalog, and its route is the plan.
 import ./catalog { Catalog }
 import ./direct { Direct }
-import ./machine { Machine, Step }
-import ./meaning { is_plan, is_supported, reboots_in }
+import ./machine { Machine, Step, is_same }
+import ./meaning { State, after_all, are_allowed, reboots_in }
 import ./patch_set { PatchId, PatchSet }
 import ./verify { is_closed }
 import ./walk { Walk }
@@ -28,8 +28,12 @@ pub fn interleave(
   groups: [Group],
   max_reboots: Int,
 ) -> Woven {
-  claim if result is :plan(steps) and is_supported(catalog, wanted.ids) {
-    is_plan(catalog, start.state(), wanted.ids, steps)
+  claim if result is :plan(steps) {
+    are_allowed(catalog, start.state(), steps)
+      and is_same(after_all(catalog, start.state(), steps), State {
+        installed: wanted.ids,
+        running: wanted.ids,
+      })
   }
 
   claim if result is :plan(steps) { reboots_in(steps) <= max(max_reboots, 0) }

@@ -27,7 +27,7 @@ pub fn Machine.settled(patches: PatchSet) -> Machine {
 }
 
 pub fn Machine.has_arrived(self, wanted: PatchSet) -> Bool {
-  claim result == meaning.has_arrived(@state(), wanted.ids)
+  claim result == is_same(@state(), State { installed: wanted.ids, running: wanted.ids })
 
   @installed.is_same(wanted) and @running.is_same(wanted)
 }

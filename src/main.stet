@@ -89,7 +89,7 @@ fn run(options: Options) -> Ending {
 
 fn answer(catalog: Catalog, request: Request, max_tries: Int) -> Ending {
   spec start = request.start.state()
-  spec wanted = request.wanted.ids
+  spec goal = request.goal
 
   // All that goes to standard output is one valid plan, with the fewest reboots and no spare step.
   claim never uses Stdout except [io.write_stdout]
@@ -97,9 +97,9 @@ fn answer(catalog: Catalog, request: Request, max_tries: Int) -> Ending {
   claim before io.write_stdout(text) {
     any steps: List<Step> {
       text == text_for(catalog, steps)
-        and is_plan(catalog, start, wanted, steps)
-        and takes_at_least(catalog, start, wanted, reboots_in(steps))
-        and has_nothing_spare(catalog, start, wanted, steps)
+        and is_plan(catalog, start, goal, steps)
+        and takes_at_least(catalog, start, goal, reboots_in(steps))
+        and has_nothing_spare(catalog, start, goal, steps)
     }
   }
 
@@ -107,13 +107,13 @@ fn answer(catalog: Catalog, request: Request, max_tries: Int) -> Ending {
   claim (result is :planned | :write_failed) == (io.write_stdout called)
 
   // Nobody is told that there's no path if there is one.
-  claim if result is :no_path { takes_at_least(catalog, start, wanted, none) }
+  claim if result is :no_path { takes_at_least(catalog, start, goal, none) }
   claim before io.print_error(text) {
-    if text.starts_with("There is no path") { takes_at_least(catalog, start, wanted, none) }
+    if text.starts_with("There is no path") { takes_at_least(catalog, start, goal, none) }
   }
 
   // What's reported is what the planner found.
-  claim if planner.plan(catalog, request.start, request.wanted, max_tries) returns outcome {
+  claim if planner.plan(catalog, request.start, request.goal, max_tries) returns outcome {
     match outcome {
       :planned(_) => result is :planned | :write_failed and io.print_error never called
       :blocked(why) => result is :no_path
@@ -125,7 +125,7 @@ fn answer(catalog: Catalog, request: Request, max_tries: Int) -> Ending {
     }
   }
 
-  match planner.plan(catalog, request.start, request.wanted, max_tries) {
+  match planner.plan(catalog, request.start, request.goal, max_tries) {
     :planned(steps) => {
       io.write_stdout(report.plan_text(catalog, steps)) catch e {
         complain("the plan is incomplete: {e}")

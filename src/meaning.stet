@@ -1,6 +1,7 @@
 // What the spec's words mean. Nothing here is ever run: the planner's claims are stated in these
 // terms, so this is the file to read to know what's proved.
 import ./catalog { Catalog, Matrix }
+import ./goal { Goal }
 import ./machine { Step }
 import ./patch_set { PatchId }
 
@@ -115,8 +116,13 @@ pub spec fn after_all(catalog: Catalog, start: State, steps: [Step]) -> State {
   after(catalog, after_all(catalog, start, steps[..steps.size - 1]), last)
 }
 
-pub spec fn has_arrived(state: State, wanted: [PatchId]) -> Bool {
-  has_same(state.installed, wanted) and has_same(state.running, wanted)
+// A plan may end at this set.
+pub spec fn is_end(catalog: Catalog, start: State, goal: Goal, set: [PatchId]) -> Bool {
+  is_supported(catalog, set) and has_same(set, goal.wanted.ids)
+}
+
+pub spec fn has_arrived(catalog: Catalog, start: State, goal: Goal, state: State) -> Bool {
+  has_same(state.installed, state.running) and is_end(catalog, start, goal, state.installed)
 }
 
 pub spec fn are_allowed(catalog: Catalog, start: State, steps: [Step]) -> Bool {
@@ -125,10 +131,9 @@ pub spec fn are_allowed(catalog: Catalog, start: State, steps: [Step]) -> Bool {
   }
 }
 
-pub spec fn is_plan(catalog: Catalog, start: State, wanted: [PatchId], steps: [Step]) -> Bool {
+pub spec fn is_plan(catalog: Catalog, start: State, goal: Goal, steps: [Step]) -> Bool {
   are_allowed(catalog, start, steps)
-    and has_arrived(after_all(catalog, start, steps), wanted)
-    and is_supported(catalog, wanted)
+    and has_arrived(catalog, start, goal, after_all(catalog, start, steps))
 }
 
 pub spec fn reboots_in(steps: [Step]) -> Int { steps.count(step => step is :reboot) }
@@ -155,22 +160,17 @@ pub spec fn is_step_or_pair(steps: [Step], first: Int, second: Int) -> Bool {
 pub spec fn is_spare(
   catalog: Catalog,
   start: State,
-  wanted: [PatchId],
+  goal: Goal,
   steps: [Step],
   first: Int,
   second: Int,
 ) -> Bool {
   is_step_or_pair(steps, first, second)
-    and is_plan(catalog, start, wanted, without_steps(steps, first, second))
+    and is_plan(catalog, start, goal, without_steps(steps, first, second))
 }
 
-pub spec fn has_nothing_spare(
-  catalog: Catalog,
-  start: State,
-  wanted: [PatchId],
-  steps: [Step],
-) -> Bool {
+pub spec fn has_nothing_spare(catalog: Catalog, start: State, goal: Goal, steps: [Step]) -> Bool {
   every first in 0..steps.size {
-    every second in first..steps.size { not is_spare(catalog, start, wanted, steps, first, second) }
+    every second in first..steps.size { not is_spare(catalog, start, goal, steps, first, second) }
   }
 }

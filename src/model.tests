@@ -2,6 +2,7 @@
 // code with the real one. A set of patches is a bit mask.
 import random { Rng }
 import ./catalog { Catalog, ListedMatrix, ListedPatch, Listing, Name }
+import ./goal { Goal }
 import ./machine { Machine, Step }
 import ./patch_set { PatchId, PatchSet }
 
@@ -319,3 +320,5 @@ pub fn World.set(self, catalog: Catalog, set: Int) -> PatchSet { catalog.find_al
 pub fn World.machine(self, catalog: Catalog) -> Machine {
   Machine { installed: @set(catalog, @start.installed), running: @set(catalog, @start.running) }
 }
+
+pub fn World.goal(self, catalog: Catalog) -> Goal { Goal.exactly(@set(catalog, @wanted)) }

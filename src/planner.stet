@@ -10,6 +10,7 @@
 import ./blockage { Blame, Blockage, DeadEnd, OutOfReach, is_brought_in }
 import ./blockage_meaning { explains_dead_end, explains_out_of_reach, is_to_blame, violates }
 import ./catalog { Catalog }
+import ./goal { Goal }
 import ./interleave { Group, interleave }
 import ./machine { Machine, Step, count_reboots, is_same }
 import ./meaning { after_all, has_nothing_spare, is_plan, is_supported, is_withdrawn, reboots_in }
@@ -31,19 +32,17 @@ pub type Outcome =
 pub fn plan(
   catalog: Catalog,
   start: Machine,
-  wanted: PatchSet,
+  goal: Goal,
   max_tries: Int = default_max_tries,
 ) -> Outcome {
   claim match result {
-    :planned(steps) => is_plan(catalog, start.state(), wanted.ids, steps)
-      and takes_at_least(catalog, start.state(), wanted.ids, reboots_in(steps))
-    :blocked(_) => takes_at_least(catalog, start.state(), wanted.ids, none)
-    :gave_up(min_reboots) => takes_at_least(catalog, start.state(), wanted.ids, min_reboots)
+    :planned(steps) => is_plan(catalog, start.state(), goal, steps)
+      and takes_at_least(catalog, start.state(), goal, reboots_in(steps))
+    :blocked(_) => takes_at_least(catalog, start.state(), goal, none)
+    :gave_up(min_reboots) => takes_at_least(catalog, start.state(), goal, min_reboots)
   }
 
-  claim if result is :planned(steps) {
-    has_nothing_spare(catalog, start.state(), wanted.ids, steps)
-  }
+  claim if result is :planned(steps) { has_nothing_spare(catalog, start.state(), goal, steps) }
 
   // Wherever the work stops, the machine is supported, and stays so if somebody reboots it.
   claim if result is :planned(steps) {
@@ -69,56 +68,56 @@ pub fn plan(
   }
 
   claim if result is :blocked(:wanted_unsupported(violation)) {
-    violates(catalog, wanted.ids, violation)
+    violates(catalog, goal.wanted.ids, violation)
   }
 
   claim if result is :blocked(:out_of_reach(why)) {
-    explains_out_of_reach(catalog, start.state(), wanted.ids, why)
+    explains_out_of_reach(catalog, start.state(), goal, why)
   }
 
   claim if result is :blocked(:dead_end(why)) {
-    explains_dead_end(catalog, start.state(), wanted.ids, why)
+    explains_dead_end(catalog, start.state(), goal, why)
   }
 
-  if verify.violation(catalog, wanted) is some(violation) {
+  if verify.violation(catalog, goal.wanted) is some(violation) {
     return :blocked(:wanted_unsupported(violation))
   }
 
   timetable = timetable_for(catalog, start)
-  soonest = reboots_for(timetable, wanted)
+  soonest = reboots_for(catalog, start, goal, timetable)
   confirm(
-    verify.timetable_shows_bound(catalog, start, wanted, timetable, soonest),
+    verify.timetable_shows_bound(catalog, start, goal, timetable, soonest),
     "the timetable is too late",
   )
 
   var min_reboots = soonest else {
-    blame = find_blame(catalog, start, wanted, max_tries)
-    return :blocked(:out_of_reach(OutOfReach(catalog, start, wanted, timetable, blame)))
+    blame = find_blame(catalog, start, goal, max_tries)
+    return :blocked(:out_of_reach(OutOfReach(catalog, start, goal, timetable, blame)))
   }
 
   var groups = List<Group>(), budget = Budget { tries_left: max_tries }
   loop {
-    invariant takes_at_least(catalog, start.state(), wanted.ids, min_reboots)
+    invariant takes_at_least(catalog, start.state(), goal, min_reboots)
 
-    new_groups = match interleave(catalog, start, wanted, groups, min_reboots) {
+    new_groups = match interleave(catalog, start, goal.wanted, groups, min_reboots) {
       :search_next(next) => next
       :plan(woven) => {
-        steps = without_spare_steps(catalog, start, wanted, woven)
-        confirm(verify.is_plan(catalog, start, wanted, steps), "the plan breaks a rule")
+        steps = without_spare_steps(catalog, start, goal, woven)
+        confirm(verify.is_plan(catalog, start, goal, steps), "the plan breaks a rule")
         confirm(count_reboots(steps) <= min_reboots, "the plan has a reboot too many")
         return :planned(steps)
       }
     }
 
     for patches in new_groups {
-      searched = search(catalog, patches, start, wanted, edit budget) catch _ {
+      searched = search(catalog, patches, start, goal, edit budget) catch _ {
         return :gave_up(min_reboots)
       }
 
       route = searched.route else {
-        confirm_bound(catalog, start, wanted, patches, searched.reached, none)
-        blame = find_blame(catalog, start, wanted, budget.tries_left)
-        dead_end = DeadEnd(catalog, start, wanted, patches, searched.reached, blame)
+        confirm_bound(catalog, start, goal, patches, searched.reached, none)
+        blame = find_blame(catalog, start, goal, budget.tries_left)
+        dead_end = DeadEnd(catalog, start, goal, patches, searched.reached, blame)
         return :blocked(:dead_end(dead_end))
       }
 
@@ -128,7 +127,7 @@ pub fn plan(
       groups.insert(0, Group { patches, route })
 
       if reboots > min_reboots {
-        confirm_bound(catalog, start, wanted, patches, searched.reached, reboots)
+        confirm_bound(catalog, start, goal, patches, searched.reached, reboots)
         min_reboots = reboots
         break  // The rest may only have been short of a reboot.
       }
@@ -146,55 +145,48 @@ fn confirm(has_passed: Bool, fault: Str) {
 fn confirm_bound(
   catalog: Catalog,
   start: Machine,
-  wanted: PatchSet,
+  goal: Goal,
   patches: PatchSet,
   reached: Map<Machine, Int>,
   bound: Int?,
 ) {
   proved require verify.is_closed(catalog, patches)
-  proved require verify.is_complete(catalog, start, wanted, patches, reached, bound)
-  claim takes_at_least(catalog, start.state(), wanted.ids, bound)
+  proved require verify.is_complete(catalog, start, goal, patches, reached, bound)
+  claim takes_at_least(catalog, start.state(), goal, bound)
   claim if bound is none {
-    verify.is_exhausted(catalog, start.state(), wanted.ids, patches, reached)
+    verify.is_exhausted(catalog, start.state(), goal, patches, reached)
   }
 
   confirm(
-    verify.search_shows_bound(catalog, start, wanted, patches, reached, bound),
+    verify.search_shows_bound(catalog, start, goal, patches, reached, bound),
     "the search skipped a state",
   )
 }
 
 // Blames the withdrawn patches that a plan would install or boot into if it could. That plan is
 // never shown.
-fn find_blame(catalog: Catalog, start: Machine, wanted: PatchSet, max_tries: Int) -> Blame {
-  proved require takes_at_least(catalog, start.state(), wanted.ids, none)
-  claim is_to_blame(catalog, start.state(), wanted.ids, result)
+fn find_blame(catalog: Catalog, start: Machine, goal: Goal, max_tries: Int) -> Blame {
+  proved require takes_at_least(catalog, start.state(), goal, none)
+  claim is_to_blame(catalog, start.state(), goal, result)
 
   if not catalog.patches.any(patch => patch.is_withdrawn) {
-    proof blockage.none_is_to_blame(catalog, catalog, start.state(), wanted.ids)
+    proof blockage.none_is_to_blame(catalog, catalog, start.state(), goal)
     return :other_rules
   }
 
   lenient = catalog.ignoring_withdrawals()
-  steps = match plan(lenient, start, wanted, max_tries) {
+  steps = match plan(lenient, start, goal, max_tries) {
     :planned(found) => found
     :blocked(_) => {
       // Lifting some of the withdrawals can't do more than lifting them all.
-      proof blockage.none_is_to_blame(catalog, lenient, start.state(), wanted.ids)
+      proof blockage.none_is_to_blame(catalog, lenient, start.state(), goal)
       return :other_rules
     }
     :gave_up(_) => return :gave_up
   }
 
   blamed = brought_in(lenient, start, steps).filter(id => catalog.patch(id).is_withdrawn)
-  proof blockage.arrivals_are_to_blame(
-    catalog,
-    lenient,
-    start.state(),
-    wanted.ids,
-    steps,
-    blamed.ids,
-  )
+  proof blockage.arrivals_are_to_blame(catalog, lenient, start.state(), goal, steps, blamed.ids)
   :withdrawals(blamed)
 }
 

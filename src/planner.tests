@@ -1,9 +1,9 @@
 import random
-import ./helpers { catalog_of, machine_of, set_of, steps_of }
+import ./helpers { catalog_of, goal_of, machine_of, set_of, steps_of }
 import ./model { World }
 
 fn outcome(catalog: Catalog, installed: Str, wanted: Str, running: Str? = none) -> Outcome {
-  plan(catalog, machine_of(catalog, installed, running else installed), set_of(catalog, wanted))
+  plan(catalog, machine_of(catalog, installed, running else installed), goal_of(catalog, wanted))
 }
 
 fn expect_plan(lines: [Str], installed: Str, wanted: Str, steps: Str) {
@@ -60,7 +60,7 @@ test "an unsupported machine has to be repaired by the first step" {
 
 test "work that stopped with a reboot pending is picked up" {
   catalog = catalog_of(["a reboot", "b needs=a"])
-  expect plan(catalog, machine_of(catalog, "a", ""), set_of(catalog, "a b"))
+  expect plan(catalog, machine_of(catalog, "a", ""), goal_of(catalog, "a b"))
     == :planned(steps_of(catalog, "reboot +b"))
 }
 
@@ -70,13 +70,13 @@ fn microcode() -> Catalog {
 
 test "a withdrawn patch that isn't yet in effect is removed before a reboot" {
   catalog = microcode()
-  expect plan(catalog, machine_of(catalog, "mc-1", ""), set_of(catalog, "mc-2 fw"))
+  expect plan(catalog, machine_of(catalog, "mc-1", ""), goal_of(catalog, "mc-2 fw"))
     == :planned(steps_of(catalog, "+fw -mc-1 reboot +mc-2 reboot"))
 }
 
 test "unless it can be replaced by then" {
   catalog = microcode()
-  expect plan(catalog, machine_of(catalog, "mc-1 fw", "fw"), set_of(catalog, "mc-2 fw"))
+  expect plan(catalog, machine_of(catalog, "mc-1 fw", "fw"), goal_of(catalog, "mc-2 fw"))
     == :planned(steps_of(catalog, "+mc-2 reboot"))
 }
 
@@ -92,7 +92,7 @@ test "avoiding a pending withdrawn patch may take a detour, or another reboot" {
     "v2 reboot supersedes=v1 needs=fw",
     "app reboot needs=v1",
   ])
-  expect plan(catalog, machine_of(catalog, "v1 app", ""), set_of(catalog, "fw v2 app"))
+  expect plan(catalog, machine_of(catalog, "v1 app", ""), goal_of(catalog, "fw v2 app"))
     == :planned(steps_of(catalog, "+fw -app -v1 reboot +v2 reboot +app reboot"))
 }
 
@@ -104,7 +104,7 @@ test "a pending withdrawn patch that's replaced in time costs no more tries" {
     "app reboot needs=old,base supersedes=tool",
     "new reboot needs=old,tool supersedes=old,tool",
   ])
-  expect plan(catalog, machine_of(catalog, "old base", "new"), set_of(catalog, "base app new"), 30)
+  expect plan(catalog, machine_of(catalog, "old base", "new"), goal_of(catalog, "base app new"), 30)
     == :planned(steps_of(catalog, "-base +base +app +new reboot"))
 }
 
@@ -123,7 +123,7 @@ test "nor does one on a machine that has to be repaired first" {
     "matrix a1 d b2: | a1 | d b2 | a1 b2 | a1 d b2",
   ])
   start = machine_of(catalog, "a1 app b2 recalled", "d lib b2")
-  expect reboots_of(plan(catalog, start, set_of(catalog, "b1 app a2"), 100)) == 2
+  expect reboots_of(plan(catalog, start, goal_of(catalog, "b1 app a2"), 100)) == 2
 }
 
 test "an old version that one package needs doesn't bring in another's" {
@@ -148,7 +148,7 @@ test "an old version that saves a reboot isn't spare" {
 fn expect_same_as_model(world: World, max_tries: Int) {
   catalog = world.catalog()
   fewest = world.fewest_reboots()
-  match plan(catalog, world.machine(catalog), world.set(catalog, world.wanted), max_tries) {
+  match plan(catalog, world.machine(catalog), world.goal(catalog), max_tries) {
     :planned(steps) => {
       expect world.accepts(steps) and count_reboots(steps) == fewest
       expect not world.finds_spare(steps)
@@ -207,7 +207,7 @@ test "agrees with the model on a fixed run of tangled catalogs" {
 fn solves_tangle(seed: u64, size: Int) -> Bool {
   (world, known) = World.tangled(seed, size)
   catalog = world.catalog()
-  match plan(catalog, world.machine(catalog), world.set(catalog, world.wanted), 20_000) {
+  match plan(catalog, world.machine(catalog), world.goal(catalog), 20_000) {
     :planned(steps) => {
       expect world.accepts(steps) and count_reboots(steps) <= count_reboots(known)
       expect not world.finds_spare(steps)

@@ -1,11 +1,11 @@
-import ./helpers { catalog_of, machine_of, set_of, steps_of }
+import ./helpers { catalog_of, goal_of, machine_of, set_of, steps_of }
 import ./model { World }
 import ./planner { plan }
 
 fn explanation(lines: [Str], installed: Str, wanted: Str, running: Str? = none) -> Text {
   catalog = catalog_of(lines)
   start = machine_of(catalog, installed, running else installed)
-  found = plan(catalog, start, set_of(catalog, wanted))
+  found = plan(catalog, start, goal_of(catalog, wanted))
   if found is :blocked(blockage) { blockage_text(catalog, blockage) } else { "" }
 }
 
@@ -86,7 +86,7 @@ test "if pending withdrawn patches are all that block the way, one is named as w
     var world = World.interrupted(u64(seed), 5)
     catalog = world.catalog()
     start = world.machine(catalog)
-    :blocked(why) = plan(catalog, start, world.set(catalog, world.wanted)) else continue
+    :blocked(why) = plan(catalog, start, world.goal(catalog)) else continue
     pending = start.installed.difference(start.running).ids
     for id in pending { world.patches[Int(id)].withdrawn = false }
     if world.fewest_reboots() is none { continue }
@@ -146,7 +146,7 @@ test "the nearest state can be reached, by the rules that its sentence speaks of
   for seed in 0..2000 {
     world = World.random(u64(seed), 6)
     catalog = world.catalog()
-    found = plan(catalog, world.machine(catalog), world.set(catalog, world.wanted))
+    found = plan(catalog, world.machine(catalog), world.goal(catalog))
     :blocked(:dead_end(dead_end)) = found else continue
     dead_ends += 1
 

@@ -1,11 +1,11 @@
 import ./catalog { Problem }
-import ./helpers { catalog_of, machine_of, set_of }
+import ./helpers { catalog_of, goal_of, machine_of, set_of }
 
 fn abc() -> Catalog { catalog_of(["a", "b", "c"]) }
 
 test "each list is read as a set" {
   expect Request.parse(abc(), `{"installed": ["b", "a", "b"], "running": ["a"], "wanted": ["c"]}`)
-    == Request { start: machine_of(abc(), "a b", "a"), wanted: set_of(abc(), "c") }
+    == Request { start: machine_of(abc(), "a b", "a"), goal: goal_of(abc(), "c") }
 }
 
 test "what's installed is running, unless the request says otherwise" {

@@ -4,8 +4,9 @@ part proofs/frontier
 
 import ./blockage_meaning { is_view, is_within }
 import ./catalog { Catalog }
+import ./goal { Goal, has_arrived_in }
 import ./machine { Machine, Step, is_allowed_in, is_same, steps_on }
-import ./meaning { State, after, has_arrived, reboots_in }
+import ./meaning { State, after, reboots_in }
 import ./patch_set { PatchId, PatchSet }
 import ./support { Scope }
 import ./verify { concerns, cost, is_below, is_complete, is_expanded }
@@ -48,7 +49,7 @@ pub fn search(
   catalog: Catalog,
   patches: PatchSet,
   start: Machine,
-  wanted: PatchSet,
+  goal: Goal,
   edit budget: Budget,
 ) -> Searched {
   claim if succeeds {
@@ -56,12 +57,11 @@ pub fn search(
   }
 
   claim if succeeds {
-    is_complete(catalog, start, wanted, patches, result.reached, reboots_on(result.route))
+    is_complete(catalog, start, goal, patches, result.reached, reboots_on(result.route))
   }
 
   scope = Scope.part(patches)
   steps = steps_on(patches)
-  goal = wanted.intersection(patches)
   var frontier = Frontier { ways: Map(), queue: Heap() }
   frontier.offer(start.limited_to(patches), Way { reboots: 0, length: 0, from: none })
 
@@ -69,26 +69,17 @@ pub fn search(
     invariant every seen, _ in frontier.ways { is_within(patches, seen.state()) }
     invariant has_start(patches, start, frontier.ways)
     invariant every at in 0..frontier.ways.size {
-      frontier.is_queued(at) or is_done(catalog, patches, goal, frontier.ways, at)
+      frontier.is_queued(at) or is_done(catalog, start, patches, goal, frontier.ways, at)
     }
 
     spec unpopped = frontier
     Queued { reboots, length, position } = frontier.pop() else break
     machine = copy frontier.ways.key_at(position)
-    if machine.has_arrived(goal) {
+    if goal.is_reached_in(catalog, start, patches, machine) {
       route = frontier.route_to(position)
       spec ways = frontier.ways
       reached = frontier.reached()
-      proof done_is_complete(
-        catalog,
-        start,
-        wanted,
-        patches,
-        goal,
-        ways,
-        reached,
-        reboots_in(route),
-      )
+      proof done_is_complete(catalog, start, goal, patches, ways, reached, reboots_in(route))
       return Searched { route, reached }
     }
 
@@ -100,7 +91,7 @@ pub fn search(
       invariant every at in 0..frontier.ways.size {
         at == position
           or frontier.is_queued(at)
-          or is_done(catalog, patches, goal, frontier.ways, at)
+          or is_done(catalog, start, patches, goal, frontier.ways, at)
       }
 
       invariant every done in 0..tried {
@@ -125,7 +116,7 @@ pub fn search(
 
   spec ways = frontier.ways
   reached = frontier.reached()
-  proof done_is_complete(catalog, start, wanted, patches, goal, ways, reached, none)
+  proof done_is_complete(catalog, start, goal, patches, ways, reached, none)
   Searched { route: none, reached }
 }
 

@@ -1,5 +1,5 @@
 import random
-import ./helpers { catalog_of, set_of, steps_of }
+import ./helpers { catalog_of, goal_of, set_of, steps_of }
 import ./machine { count_reboots }
 import ./model { World }
 
@@ -12,7 +12,7 @@ fn route(
 ) -> List<Step>? {
   var budget = Budget { tries_left: tries }
   start = Machine.settled(set_of(catalog, installed))
-  search(catalog, set_of(catalog, patches), start, set_of(catalog, wanted), edit budget).route
+  search(catalog, set_of(catalog, patches), start, goal_of(catalog, wanted), edit budget).route
 }
 
 test "a longer route wins if it has fewer reboots" {
@@ -38,8 +38,7 @@ test "a search of all the patches agrees with the model" (seed: u64) {
   catalog = world.catalog()
   all = world.set(catalog, -1)
   var budget = Budget { tries_left: 1_000_000 }
-  found =
-    search(catalog, all, world.machine(catalog), world.set(catalog, world.wanted), edit budget)
+  found = search(catalog, all, world.machine(catalog), world.goal(catalog), edit budget)
   expect found.route.map(steps => count_reboots(steps)) == world.fewest_reboots()
   if found.route is some(steps) { expect world.accepts(steps) }
 }
@@ -48,7 +47,7 @@ test "a search of all the patches agrees with the model" (seed: u64) {
 fn expect_memory_within_tries(catalog: Catalog, start: Machine, wanted: PatchSet) {
   tries = 20_000
   var budget = Budget { tries_left: tries }
-  found = search(catalog, PatchSet.of(catalog.ids()), start, wanted, edit budget)
+  found = search(catalog, PatchSet.of(catalog.ids()), start, Goal.exactly(wanted), edit budget)
   kept = found.reached.keys().filter(state => state != start)
   expect kept.sum(state => Int(state.installed.ids.size) + state.running.ids.size)
     <= 16 * (tries - budget.tries_left)

@@ -3,6 +3,7 @@ part proofs/spare
 
 import ./blockage_meaning { is_view }
 import ./catalog { Catalog }
+import ./goal { Goal }
 import ./impact {
   Impact, shared_step_is_accounted_for, skipped_step_is_accounted_for, step_is_allowed,
 }
@@ -19,26 +20,26 @@ import ./verify { concerns, takes_at_least }
 pub fn without_spare_steps(
   catalog: Catalog,
   start: Machine,
-  wanted: PatchSet,
+  goal: Goal,
   take steps: List<Step>,
 ) -> List<Step> {
-  proved require is_plan(catalog, start.state(), wanted.ids, steps)
-  proved require takes_at_least(catalog, start.state(), wanted.ids, reboots_in(steps))
-  claim is_plan(catalog, start.state(), wanted.ids, result)
+  proved require is_plan(catalog, start.state(), goal, steps)
+  proved require takes_at_least(catalog, start.state(), goal, reboots_in(steps))
+  claim is_plan(catalog, start.state(), goal, result)
   claim reboots_in(result) <= reboots_in(old steps)
-  claim has_nothing_spare(catalog, start.state(), wanted.ids, result)
+  claim has_nothing_spare(catalog, start.state(), goal, result)
 
   // Leaving out one step can make another spare, on either side of it.
-  var draft = Draft { catalog, start, wanted, steps }
+  var draft = Draft { catalog, start, goal, steps }
   loop {
     draft.sweep_backward(start, 0, draft.steps.size)
     if not draft.sweep_forward() { return draft.steps }
   }
 }
 
-type Draft { catalog: read Catalog, start: read Machine, wanted: read PatchSet, steps: List<Step> }
-  claim is_plan(@catalog, @start.state(), @wanted.ids, @steps)
-  claim takes_at_least(@catalog, @start.state(), @wanted.ids, reboots_in(@steps))
+type Draft { catalog: read Catalog, start: read Machine, goal: read Goal, steps: List<Step> }
+  claim is_plan(@catalog, @start.state(), @goal, @steps)
+  claim takes_at_least(@catalog, @start.state(), @goal, reboots_in(@steps))
 
 // Goes from the last of these steps to the first, so that a chain of patches that only serve each
 // other goes in one sweep. Steps can't be undone, and halving saves keeping a machine for each.
@@ -139,8 +140,7 @@ fn without(steps: [Step], first: Size, second: Size) -> List<Step> {
 fn Draft.works_without(self, machine: Machine, id: PatchId, first: Size, second: Size) -> Bool {
   proved require first <= second < @steps.size, @is_at(machine, first)
   proved require is_on(@steps[first], id), is_on(@steps[second], id)
-  claim result
-    == is_plan(@catalog, @start.state(), @wanted.ids, without_steps(@steps, first, second))
+  claim result == is_plan(@catalog, @start.state(), @goal, without_steps(@steps, first, second))
 
   impact = Impact(@catalog, machine, @steps[first..], id)
   patches = impact.patches_to_check(@catalog)

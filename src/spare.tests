@@ -1,9 +1,9 @@
-import ./helpers { catalog_of, machine_of, set_of, steps_of }
+import ./helpers { catalog_of, goal_of, machine_of, set_of, steps_of }
 
 fn expect_kept(lines: [Str], installed: Str, wanted: Str, steps: Str, kept: Str) {
   catalog = catalog_of(lines)
   start = machine_of(catalog, installed, installed)
-  expect without_spare_steps(catalog, start, set_of(catalog, wanted), steps_of(catalog, steps))
+  expect without_spare_steps(catalog, start, goal_of(catalog, wanted), steps_of(catalog, steps))
     == steps_of(catalog, kept)
 }
 

@@ -3,10 +3,14 @@
 part proofs/timetable_is_on_time
 
 import ./catalog { Catalog, Patch }
+import ./goal { Goal }
 import ./machine { Machine }
 import ./meaning { State, is_listed, is_withdrawn, needs, needs_reboot, satisfies, supersedes }
 import ./patch_set { PatchId, PatchSet }
-import ./verify { all_follow_needs, covers_start, delay_of, due_by, follows_needs, holds_back }
+import ./verify {
+  all_follow_needs, covers_start, delay_of, due_by, follows_needs, holds_back, is_awaited,
+  is_due_below,
+}
 
 // Has the fewest reboots before each patch can be in effect. It lacks those that never can be.
 pub type Timetable = Map<PatchId, Int>
@@ -88,12 +92,24 @@ fn can_install(patch: Patch, is_met: [Bool]) -> Bool {
   not patch.is_withdrawn and patch.needs.all(need => is_met[Int(need)])
 }
 
-// Returns none if some of the patches can never be in effect.
-pub fn reboots_for(timetable: Timetable, patches: PatchSet) -> Int? {
-  claim result == 0 or any id in patches.ids { timetable.get(id) == result }
+// Returns none if some required patch has no option that can ever be in effect.
+pub fn reboots_for(catalog: Catalog, start: Machine, goal: Goal, timetable: Timetable) -> Int? {
+  claim result == 0 or any id: PatchId {
+    is_awaited(catalog, start.state(), goal, timetable, id, result)
+  }
+
   claim if result is some(reboots) { reboots >= 0 }
 
   var latest = 0
-  for id in patches.ids { latest = max(latest, try timetable.get(id)) }
+  for id in goal.required(start).ids {
+    latest = max(latest, try first_due(timetable, goal.options(catalog, id)))
+  }
+
   latest
+}
+
+pub fn first_due(timetable: Timetable, patches: PatchSet) -> Int? {
+  claim every id in patches.ids { not is_due_below(timetable, id, result) }
+
+  patches.ids.filter_map(id => timetable.get(id)).min()
 }

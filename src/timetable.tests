@@ -1,4 +1,4 @@
-import ./helpers { catalog_of, machine_of, set_of }
+import ./helpers { catalog_of, goal_of, machine_of }
 
 test "each patch is due once its needs are, in any form" {
   catalog = catalog_of([
@@ -11,9 +11,10 @@ test "each patch is due once its needs are, in any form" {
     "kept withdrawn",
     "loop needs=loop",
   ])
-  timetable = timetable_for(catalog, machine_of(catalog, "staged recalled kept", "kept"))
+  start = machine_of(catalog, "staged recalled kept", "kept")
+  timetable = timetable_for(catalog, start)
   expect catalog.ids().map(id => timetable.get(id) else -1) == [2, -1, 2, 1, 1, -1, 0, -1]
-  expect reboots_for(timetable, set_of(catalog, "")) == 0
-  expect reboots_for(timetable, set_of(catalog, "app base")) == 2
-  expect reboots_for(timetable, set_of(catalog, "app lib1")) is none
+  expect reboots_for(catalog, start, goal_of(catalog, ""), timetable) == 0
+  expect reboots_for(catalog, start, goal_of(catalog, "app base"), timetable) == 2
+  expect reboots_for(catalog, start, goal_of(catalog, "app lib1"), timetable) is none
 }

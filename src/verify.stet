@@ -4,6 +4,7 @@ part proofs/search, proofs/timetable
 
 import ./blockage_meaning { is_out_of_reach, is_part, is_view, lacks_only_out_of_reach, violates }
 import ./catalog { Catalog }
+import ./goal { Goal, has_arrived_in, is_option, is_required }
 import ./machine { Machine, Step, is_allowed_in, is_same, steps_on }
 import ./meaning { State, after, after_all, is_allowed, reboots_in }
 import ./patch_set { PatchId, PatchSet }
@@ -11,8 +12,8 @@ import ./support { Scope, Violation }
 import ./timetable { Timetable }
 
 // Replays the steps, under all of the catalog's rules.
-pub fn is_plan(catalog: Catalog, start: Machine, wanted: PatchSet, steps: [Step]) -> Bool {
-  claim result == meaning.is_plan(catalog, start.state(), wanted.ids, steps)
+pub fn is_plan(catalog: Catalog, start: Machine, goal: Goal, steps: [Step]) -> Bool {
+  claim result == meaning.is_plan(catalog, start.state(), goal, steps)
 
   var machine = start
   for at, step in steps {
@@ -31,7 +32,9 @@ pub fn is_plan(catalog: Catalog, start: Machine, wanted: PatchSet, steps: [Step]
     machine = machine.take_step(catalog, :whole, step) catch _ { return false }
   }
 
-  machine.has_arrived(wanted) and violation(catalog, wanted) is none
+  machine.installed.is_same(machine.running)
+    and goal.unmet(catalog, start, machine.installed).ids.is_empty()
+    and violation(catalog, machine.installed) is none
 }
 
 pub fn violation(catalog: Catalog, set: PatchSet) -> Violation? {
@@ -42,9 +45,9 @@ pub fn violation(catalog: Catalog, set: PatchSet) -> Violation? {
 }
 
 // Says that every plan takes this many reboots or more. None says that there's no plan.
-pub spec fn takes_at_least(catalog: Catalog, start: State, wanted: [PatchId], bound: Int?) -> Bool {
+pub spec fn takes_at_least(catalog: Catalog, start: State, goal: Goal, bound: Int?) -> Bool {
   every steps: List<Step> {
-    if meaning.is_plan(catalog, start, wanted, steps) { not is_below(reboots_in(steps), bound) }
+    if meaning.is_plan(catalog, start, goal, steps) { not is_below(reboots_in(steps), bound) }
   }
 }
 
@@ -60,18 +63,16 @@ pub spec fn is_below(reboots: Int, bound: Int?) -> Bool {
 pub fn search_shows_bound(
   catalog: Catalog,
   start: Machine,
-  wanted: PatchSet,
+  goal: Goal,
   patches: PatchSet,
   reached: Map<Machine, Int>,
   bound: Int?,
 ) -> Bool {
-  claim if result { takes_at_least(catalog, start.state(), wanted.ids, bound) }
-  claim if result and bound is none {
-    is_exhausted(catalog, start.state(), wanted.ids, patches, reached)
-  }
+  claim if result { takes_at_least(catalog, start.state(), goal, bound) }
+  claim if result and bound is none { is_exhausted(catalog, start.state(), goal, patches, reached) }
 
   claim if is_closed(catalog, patches)
-      and is_complete(catalog, start, wanted, patches, reached, bound) {
+      and is_complete(catalog, start, goal, patches, reached, bound) {
     result
   }
 
@@ -81,17 +82,14 @@ pub fn search_shows_bound(
   proof reached_is_found(reached, first)
   if reached.get(first) != 0 { return false }
 
-  goal = wanted.intersection(patches)
   for machine, reboots in reached {
     if bound is some(limit) and reboots >= limit { continue }
-    if machine.has_arrived(goal) { return false }
+    if goal.is_reached_in(catalog, start, patches, machine) { return false }
     if not has_every_next(catalog, patches, reached, machine, reboots) { return false }
   }
 
-  proof no_plan_is_below(catalog, start.state(), wanted.ids, patches, reached, bound)
-  prove if bound is none {
-    is_exhausted(catalog, start.state(), wanted.ids, patches, reached)
-  } by {
+  proof no_plan_is_below(catalog, start.state(), goal, patches, reached, bound)
+  prove if bound is none { is_exhausted(catalog, start.state(), goal, patches, reached) } by {
     all_is_seen(catalog, start.state(), patches, reached)
   }
 
@@ -119,31 +117,45 @@ fn has_every_next(
 }
 
 // Checks that a timetable shows a bound: it promises no patch later than that patch could really be
-// in effect, and it has a wanted patch at the bound.
+// in effect, and it has no option for some required patch before the bound.
 pub fn timetable_shows_bound(
   catalog: Catalog,
   start: Machine,
-  wanted: PatchSet,
+  goal: Goal,
   timetable: Timetable,
   bound: Int?,
 ) -> Bool {
-  claim if result { takes_at_least(catalog, start.state(), wanted.ids, bound) }
+  claim if result { takes_at_least(catalog, start.state(), goal, bound) }
   claim if result and bound is none { lacks_only_out_of_reach(catalog, start.state(), timetable) }
   claim if all_follow_needs(catalog, timetable)
       and covers_start(catalog, timetable, start.state()) {
-    result == (bound == 0 or any id in wanted.ids { timetable.get(id) == bound })
+    result
+      == (bound == 0 or any id: PatchId {
+        is_awaited(catalog, start.state(), goal, timetable, id, bound)
+      })
   }
 
   if bound == 0 { return true }
-  last = wanted.ids.first_where(id => timetable.get(id) == bound) else return false
+  required = goal.required(start)
+  last = required.ids.first_where(id => are_no_sooner(timetable, goal.options(catalog, id), bound))
+    else return false
   if not start.running.ids.all(id => is_due(timetable, id, 0)) { return false }
   bootable = start.installed.difference(start.pending_withdrawn(catalog))
   if not bootable.ids.all(id => is_due(timetable, id, 1)) { return false }
   if not catalog.ids().all(id => is_due_in_time(catalog, timetable, id)) { return false }
 
-  proof no_plan_is_early(catalog, start.state(), wanted.ids, timetable, last)
+  proof no_plan_is_early(catalog, start.state(), goal, timetable, last, bound)
   proof rest_is_out_of_reach(catalog, start.state(), timetable)
   true
+}
+
+fn are_no_sooner(timetable: Timetable, patches: PatchSet, bound: Int?) -> Bool {
+  claim result == every id in patches.ids { not is_due_below(timetable, id, bound) }
+
+  patches.ids.all(id => {
+    due = timetable.get(id) else return true
+    bound is some(limit) and due >= limit
+  })
 }
 
 fn is_due(timetable: Timetable, id: PatchId, reboots: Int) -> Bool {

@@ -1,4 +1,4 @@
-import ./helpers { catalog_of, machine_of, set_of, steps_of }
+import ./helpers { catalog_of, goal_of, machine_of, set_of, steps_of }
 import ./search { Budget, search }
 import ./timetable { timetable_for }
 
@@ -8,7 +8,7 @@ fn chain() -> Catalog {
 
 fn replays(steps: Str) -> Bool {
   catalog = chain()
-  is_plan(catalog, machine_of(catalog, "", ""), set_of(catalog, "a b"), steps_of(catalog, steps))
+  is_plan(catalog, machine_of(catalog, "", ""), goal_of(catalog, "a b"), steps_of(catalog, steps))
 }
 
 test "a plan has to keep the rules, and end with just the wanted patches in effect" {
@@ -20,7 +20,7 @@ test "a plan has to keep the rules, and end with just the wanted patches in effe
 fn shows(names: Str, bound: Int?, dropped: Int? = none) -> Bool {
   catalog = chain()
   start = machine_of(catalog, "", "")
-  wanted = set_of(catalog, "a b")
+  wanted = goal_of(catalog, "a b")
   patches = set_of(catalog, names)
   var budget = Budget { tries_left: 9999 }
   var reached = search(catalog, patches, start, wanted, edit budget).reached
@@ -42,7 +42,7 @@ test "nor does one that left out a superseding patch" {
 test "a timetable shows its own bound, but not if it's late or lacks a patch" {
   catalog = chain()
   start = machine_of(catalog, "", "")
-  wanted = set_of(catalog, "a b")
+  wanted = goal_of(catalog, "a b")
   var timetable = timetable_for(catalog, start)
   expect timetable_shows_bound(catalog, start, wanted, timetable, 2)
   expect not timetable_shows_bound(catalog, start, wanted, timetable, 3)

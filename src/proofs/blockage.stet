@@ -41,22 +41,24 @@ proof fn refused_in_whole(catalog: Catalog, patches: PatchSet, view: State, step
 proof fn none_is_nearer(
   catalog: Catalog,
   start: State,
-  wanted: [PatchId],
+  goal: Goal,
   patches: PatchSet,
   reached: Map<Machine, Int>,
   nearest: State,
 ) {
-  require is_exhausted(catalog, start, wanted, patches, reached)
+  require is_exhausted(catalog, start, goal, patches, reached)
   require every seen, _ in reached {
-    distance(patches, seen.installed.ids, wanted) >= distance(patches, nearest.installed, wanted)
+    distance(catalog, start, goal, patches, seen.installed.ids)
+      >= distance(catalog, start, goal, patches, nearest.installed)
   }
 
-  claim gets_no_nearer(catalog, start, wanted, patches, nearest)
+  claim gets_no_nearer(catalog, start, goal, patches, nearest)
 
   prove every state: State {
     every seen, _ in reached {
       if is_view(patches, seen.state(), state) {
-        distance(patches, state.installed, wanted) >= distance(patches, nearest.installed, wanted)
+        distance(catalog, start, goal, patches, state.installed)
+          >= distance(catalog, start, goal, patches, nearest.installed)
       }
     }
   }

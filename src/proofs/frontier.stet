@@ -58,12 +58,21 @@ spec fn is_tried(
 }
 
 // The state isn't the goal, and every step from it has been tried.
-spec fn is_done(catalog: Catalog, patches: PatchSet, goal: PatchSet, ways: Ways, at: Int) -> Bool {
-  0 <= at < ways.size and not has_arrived(ways.key_at(at).state(), goal.ids) and every step: Step {
-    if concerns(patches, step) {
-      is_tried(catalog, patches, ways, ways.key_at(at), ways.value_at(at).reboots, step)
+spec fn is_done(
+  catalog: Catalog,
+  start: Machine,
+  patches: PatchSet,
+  goal: Goal,
+  ways: Ways,
+  at: Int,
+) -> Bool {
+  0 <= at < ways.size
+    and not has_arrived_in(catalog, start.state(), goal, patches, ways.key_at(at).state())
+    and every step: Step {
+      if concerns(patches, step) {
+        is_tried(catalog, patches, ways, ways.key_at(at), ways.value_at(at).reboots, step)
+      }
     }
-  }
 }
 
 spec fn has_reboots_of(reached: Map<Machine, Int>, ways: Ways) -> Bool {
@@ -76,7 +85,7 @@ proof fn offers_undo_nothing(
   catalog: Catalog,
   start: Machine,
   patches: PatchSet,
-  goal: PatchSet,
+  goal: Goal,
   earlier: Ways,
   ways: Ways,
   machine: Machine,
@@ -91,8 +100,9 @@ proof fn offers_undo_nothing(
   }
 
   claim every at in 0..earlier.size {
-    if is_done(catalog, patches, goal, earlier, at) and ways.value_at(at) == earlier.value_at(at) {
-      is_done(catalog, patches, goal, ways, at)
+    if is_done(catalog, start, patches, goal, earlier, at)
+        and ways.value_at(at) == earlier.value_at(at) {
+      is_done(catalog, start, patches, goal, ways, at)
     }
   }
 }
@@ -100,22 +110,19 @@ proof fn offers_undo_nothing(
 proof fn done_is_complete(
   catalog: Catalog,
   start: Machine,
-  wanted: PatchSet,
+  goal: Goal,
   patches: PatchSet,
-  goal: PatchSet,
   ways: Ways,
   reached: Map<Machine, Int>,
   bound: Int?,
 ) {
   require has_reboots_of(reached, ways), has_start(patches, start, ways)
   require every at in 0..ways.size { ways.value_at(at).reboots >= 0 }
-  require every id: PatchId {
-    goal.ids.has(id) == (wanted.ids.has(id) and patches.ids.has(id))
-  }
-
   require every at in 0..ways.size {
-    if is_below(ways.value_at(at).reboots, bound) { is_done(catalog, patches, goal, ways, at) }
+    if is_below(ways.value_at(at).reboots, bound) {
+      is_done(catalog, start, patches, goal, ways, at)
+    }
   }
 
-  claim is_complete(catalog, start, wanted, patches, reached, bound)
+  claim is_complete(catalog, start, goal, patches, reached, bound)
 }

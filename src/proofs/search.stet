@@ -216,7 +216,7 @@ proof fn steps_stay_seen(
 proof fn no_plan_is_below(
   catalog: Catalog,
   start: State,
-  wanted: [PatchId],
+  goal: Goal,
   patches: PatchSet,
   reached: Map<Machine, Int>,
   bound: Int?,
@@ -225,14 +225,14 @@ proof fn no_plan_is_below(
   require is_seen(patches, reached, start, 0)
   require every machine, reboots in reached {
     if is_below(reboots, bound) {
-      not is_view(patches, machine.state(), State { installed: wanted, running: wanted })
+      not has_arrived_in(catalog, start, goal, patches, machine.state())
     }
   }
 
-  claim takes_at_least(catalog, start, wanted, bound)
+  claim takes_at_least(catalog, start, goal, bound)
 
   prove every steps: List<Step> {
-    if meaning.is_plan(catalog, start, wanted, steps) { not is_below(reboots_in(steps), bound) }
+    if meaning.is_plan(catalog, start, goal, steps) { not is_below(reboots_in(steps), bound) }
   } by {
     if is_below(reboots_in(steps), bound) {
       steps_stay_seen(catalog, patches, reached, bound, start, steps, steps.size)
@@ -244,13 +244,13 @@ proof fn no_plan_is_below(
 pub spec fn is_exhausted(
   catalog: Catalog,
   start: State,
-  wanted: [PatchId],
+  goal: Goal,
   patches: PatchSet,
   reached: Map<Machine, Int>,
 ) -> Bool {
   is_closed(catalog, patches)
     and (every machine, _ in reached {
-      not is_view(patches, machine.state(), State { installed: wanted, running: wanted })
+      not has_arrived_in(catalog, start, goal, patches, machine.state())
     })
     and every steps: List<Step> {
       if meaning.are_allowed(catalog, start, steps) {
@@ -299,7 +299,7 @@ proof fn reached_is_found(reached: Map<Machine, Int>, sought: Machine) {
 pub spec fn is_complete(
   catalog: Catalog,
   start: Machine,
-  wanted: PatchSet,
+  goal: Goal,
   patches: PatchSet,
   reached: Map<Machine, Int>,
   bound: Int?,
@@ -310,7 +310,7 @@ pub spec fn is_complete(
     and is_sealed(catalog, patches, reached, bound)
     and every machine, reboots in reached {
       if is_below(reboots, bound) {
-        not is_view(patches, machine.state(), State { installed: wanted.ids, running: wanted.ids })
+        not has_arrived_in(catalog, start.state(), goal, patches, machine.state())
       }
     }
 }

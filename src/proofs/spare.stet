@@ -13,13 +13,13 @@ spec fn Draft.is_at(self, machine: Machine, count: Int) -> Bool {
 spec fn Draft.shortens(self, earlier: Draft, count: Int) -> Bool {
   identical(@catalog, earlier.catalog)
     and @start == earlier.start
-    and @wanted == earlier.wanted
+    and @goal == earlier.goal
     and 0 <= count <= min(@steps.size, earlier.steps.size)
     and @steps[..count] == earlier.steps[..count]
 }
 
 spec fn Draft.has_spare(self, first: Int, second: Int) -> Bool {
-  is_spare(@catalog, @start.state(), @wanted.ids, @steps, first, second)
+  is_spare(@catalog, @start.state(), @goal, @steps, first, second)
 }
 
 spec fn Draft.is_essential(self, first: Int) -> Bool {
@@ -322,7 +322,7 @@ proof fn trial_rejoins(trial: Trial, count: Int) {
   require 0 <= trial.first <= trial.second < count <= draft.steps.size
   require trial.is_allowed_to(count), is_same(trial.state_at(count), draft.state_at(count))
 
-  claim is_plan(draft.catalog, draft.start.state(), draft.wanted.ids, trial.kept(draft.steps.size))
+  claim is_plan(draft.catalog, draft.start.state(), draft.goal, trial.kept(draft.steps.size))
 
   decreases trial.draft.steps.size - count
 

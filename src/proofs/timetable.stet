@@ -99,20 +99,39 @@ proof fn steps_are_not_early(
   }
 }
 
+pub spec fn is_due_below(timetable: Timetable, id: PatchId, bound: Int?) -> Bool {
+  timetable.get(id) is some(due) and is_below(due, bound)
+}
+
+// The patch is required, and none of its options is due before the bound.
+pub spec fn is_awaited(
+  catalog: Catalog,
+  start: State,
+  goal: Goal,
+  timetable: Timetable,
+  id: PatchId,
+  bound: Int?,
+) -> Bool {
+  is_required(start, goal, id) and every form: PatchId {
+    if is_option(catalog, goal, form, id) { not is_due_below(timetable, form, bound) }
+  }
+}
+
 proof fn no_plan_is_early(
   catalog: Catalog,
   start: State,
-  wanted: [PatchId],
+  goal: Goal,
   timetable: Timetable,
   last: PatchId,
+  bound: Int?,
 ) {
   require all_follow_needs(catalog, timetable),
     covers_start(catalog, timetable, start),
-    wanted.has(last)
-  claim takes_at_least(catalog, start, wanted, timetable.get(last))
+    is_awaited(catalog, start, goal, timetable, last, bound)
+  claim takes_at_least(catalog, start, goal, bound)
 
   prove every steps: List<Step> {
-    if meaning.is_plan(catalog, start, wanted, steps) { due_by(timetable, last, reboots_in(steps)) }
+    if meaning.is_plan(catalog, start, goal, steps) { not is_below(reboots_in(steps), bound) }
   } by {
     steps_are_not_early(catalog, timetable, start, steps, steps.size)
   }

@@ -61,13 +61,13 @@ proof fn same_step(left: Catalog, right: Catalog, state: State, step: Step) {
   same_support(left, right, meaning.after(left, state, step).running)  // Both sets are supported.
 }
 
-proof fn same_plan(left: Catalog, right: Catalog, start: State, wanted: [PatchId], steps: [Step]) {
-  require has_same_rules(left, right), meaning.is_plan(left, start, wanted, steps)
+proof fn same_plan(left: Catalog, right: Catalog, start: State, goal: Goal, steps: [Step]) {
+  require has_same_rules(left, right), meaning.is_plan(left, start, goal, steps)
   require every id: PatchId {
     not (is_brought_in(left, start, steps, steps.size, id) and meaning.is_withdrawn(right, id))
   }
 
-  claim meaning.is_plan(right, start, wanted, steps)
+  claim meaning.is_plan(right, start, goal, steps)
 
   prove every at in 0..steps.size {
     meaning.is_allowed(right, after_all(right, start, steps[..at]), steps[at])
@@ -81,40 +81,40 @@ pub proof fn arrivals_are_to_blame(
   catalog: Catalog,
   lenient: Catalog,
   start: State,
-  wanted: [PatchId],
+  goal: Goal,
   steps: [Step],
   blamed: [PatchId],
 ) {
-  require has_same_rules(catalog, lenient), meaning.is_plan(lenient, start, wanted, steps)
-  require steps.size <= 1 << 48, verify.takes_at_least(catalog, start, wanted, none)
+  require has_same_rules(catalog, lenient), meaning.is_plan(lenient, start, goal, steps)
+  require steps.size <= 1 << 48, verify.takes_at_least(catalog, start, goal, none)
   require every id: PatchId {
     blamed.has(id)
       == (is_brought_in(lenient, start, steps, steps.size, id)
         and meaning.is_withdrawn(catalog, id))
   }
 
-  claim are_in_the_way(catalog, start, wanted, blamed)
+  claim are_in_the_way(catalog, start, goal, blamed)
 
   prove every other: Catalog {
-    if reinstates(catalog, other, blamed) { meaning.is_plan(other, start, wanted, steps) }
+    if reinstates(catalog, other, blamed) { meaning.is_plan(other, start, goal, steps) }
   } by {
-    same_plan(lenient, other, start, wanted, steps)
+    same_plan(lenient, other, start, goal, steps)
   }
 }
 
 // Any plan would still be one with no patch withdrawn.
-pub proof fn none_is_to_blame(catalog: Catalog, lenient: Catalog, start: State, wanted: [PatchId]) {
-  require has_same_rules(catalog, lenient), verify.takes_at_least(lenient, start, wanted, none)
+pub proof fn none_is_to_blame(catalog: Catalog, lenient: Catalog, start: State, goal: Goal) {
+  require has_same_rules(catalog, lenient), verify.takes_at_least(lenient, start, goal, none)
   require every patch in lenient.patches { not patch.is_withdrawn }
-  claim is_blocked_anyway(catalog, start, wanted)
+  claim is_blocked_anyway(catalog, start, goal)
 
   prove every other: Catalog {
     every steps: List<Step> {
-      if has_same_rules(catalog, other) and meaning.is_plan(other, start, wanted, steps) {
-        meaning.is_plan(lenient, start, wanted, steps)
+      if has_same_rules(catalog, other) and meaning.is_plan(other, start, goal, steps) {
+        meaning.is_plan(lenient, start, goal, steps)
       }
     }
   } by {
-    same_plan(other, lenient, start, wanted, steps)
+    same_plan(other, lenient, start, goal, steps)
   }
 }

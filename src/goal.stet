@@ -1,0 +1,100 @@
+// What a plan has to achieve. It's judged a patch at a time, so that a search of some patches can
+// tell when those have arrived.
+import ./blockage_meaning { is_part, is_view }
+import ./catalog { Catalog }
+import ./machine { Machine }
+import ./meaning { State, has_arrived, has_same, is_end }
+import ./patch_set { PatchId, PatchSet }
+import ./verify { is_closed }
+
+pub data Goal { wanted: PatchSet }
+
+pub fn Goal.exactly(take wanted: PatchSet) -> Goal { Goal { wanted } }
+
+// Returns the patches that have to be there at the end, each as one of its options.
+pub fn Goal.required(self, start: Machine) -> PatchSet {
+  claim every id: PatchId { result.ids.has(id) == is_required(start.state(), self, id) }
+
+  @wanted
+}
+
+pub fn Goal.requires(self, start: Machine, id: PatchId) -> Bool {
+  claim result == is_required(start.state(), self, id)
+
+  @wanted.has(id)
+}
+
+// Says whether the patch mustn't be there at the end.
+pub fn Goal.bars(self, id: PatchId) -> Bool {
+  claim result == is_barred(self, id)
+
+  not @wanted.has(id)
+}
+
+// Returns the patches that would each do for a required one.
+pub fn Goal.options(self, catalog: Catalog, id: PatchId) -> PatchSet {
+  claim every form: PatchId { result.ids.has(form) == is_option(catalog, self, form, id) }
+
+  PatchSet.of([id])
+}
+
+pub fn Goal.is_met_for(self, catalog: Catalog, start: Machine, set: PatchSet, id: PatchId) -> Bool {
+  claim result == is_as_asked(catalog, start.state(), self, set.ids, id)
+
+  if set.has(id) { return not @bars(id) }
+  not @requires(start, id) or set.first_shared(@options(catalog, id)) is not none
+}
+
+// Returns the patches for which the set isn't as it was asked to be.
+pub fn Goal.unmet(self, catalog: Catalog, start: Machine, set: PatchSet) -> PatchSet {
+  claim is_end(catalog, start.state(), self, set.ids)
+    == (result.ids.size == 0 and meaning.is_supported(catalog, set.ids))
+
+  @required(start).union(set).filter(id => not @is_met_for(catalog, start, set, id))
+}
+
+// `view` is the machine as a check of just these patches sees it.
+pub fn Goal.is_reached_in(
+  self,
+  catalog: Catalog,
+  start: Machine,
+  patches: PatchSet,
+  view: Machine,
+) -> Bool {
+  claim result == has_arrived_in(catalog, start.state(), self, patches, view.state())
+
+  view.installed.is_same(view.running)
+    and patches.ids.all(id => @is_met_for(catalog, start, view.installed, id))
+}
+
+// These take meaning.is_end apart, into what it asks of each patch.
+
+pub spec fn is_required(start: State, goal: Goal, id: PatchId) -> Bool { goal.wanted.ids.has(id) }
+
+pub spec fn is_barred(goal: Goal, id: PatchId) -> Bool { not goal.wanted.ids.has(id) }
+
+pub spec fn is_option(catalog: Catalog, goal: Goal, form: PatchId, id: PatchId) -> Bool {
+  form == id
+}
+
+pub spec fn is_as_asked(
+  catalog: Catalog,
+  start: State,
+  goal: Goal,
+  set: [PatchId],
+  id: PatchId,
+) -> Bool {
+  if set.has(id) { return not is_barred(goal, id) }
+  not is_required(start, goal, id) or any form in set { is_option(catalog, goal, form, id) }
+}
+
+pub spec fn has_arrived_in(
+  catalog: Catalog,
+  start: State,
+  goal: Goal,
+  patches: PatchSet,
+  view: State,
+) -> Bool {
+  has_same(view.installed, view.running)
+    and every id in patches.ids { is_as_asked(catalog, start, goal, view.installed, id) }
+}
