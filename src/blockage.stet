@@ -93,6 +93,8 @@ pub data DeadEnd {
   start_violation: Violation?,
   // Those of the patches that forbid a reboot at the start.
   pending_withdrawn: PatchSet,
+  // Those of the patches that no step may touch.
+  held: PatchSet,
   blame: Blame,
 }
 
@@ -117,7 +119,8 @@ pub fn DeadEnd.new(
   refused =
     refusals(catalog, patches, nearest, direct_steps(catalog, start, goal, patches, nearest))
   pending_withdrawn = start.pending_withdrawn(catalog).intersection(patches)
-  DeadEnd { patches, nearest, refused, start_violation, pending_withdrawn, blame }
+  held = goal.hold.intersection(patches)
+  DeadEnd { patches, nearest, refused, start_violation, pending_withdrawn, held, blame }
 }
 
 // It prefers a state with no reboot pending, so that no refusal is just for want of one.

@@ -45,6 +45,7 @@ test "a dead end names just the patches at fault, and traces a need to its cause
     ],
     start_violation: none,
     pending_withdrawn: PatchSet.empty(),
+    held: PatchSet.empty(),
     blame: :withdrawals(set_of(catalog, "keep")),
   }
 }

@@ -4,8 +4,8 @@ import ./catalog { Catalog, Patch }
 import ./goal { Goal, is_as_asked, is_required }
 import ./machine { Refusal, Step }
 import ./meaning {
-  State, after, after_all, are_allowed, is_allowed, is_plan, is_supported, conflicts, fits,
-  is_pending_withdrawn, is_withdrawn, needs, satisfies, supersedes,
+  State, after, after_all, are_allowed, conflicts, fits, is_allowed, is_pending_withdrawn, is_plan,
+  is_supported, is_withdrawn, may_take, needs, satisfies, supersedes,
 }
 import ./patch_set { PatchId, PatchSet }
 import ./support { Violation }
@@ -134,7 +134,7 @@ pub spec fn gets_no_nearer(
   nearest: State,
 ) -> Bool {
   every steps: List<Step> {
-    if are_allowed(catalog, start, steps) {
+    if may_take(catalog, start, goal, steps) {
       end = after_all(catalog, start, steps)
       (any id in patches.ids {
         not is_as_asked(catalog, start, goal, end.installed, id)
@@ -174,6 +174,7 @@ pub spec fn explains_dead_end(catalog: Catalog, start: State, goal: Goal, why: D
       why.pending_withdrawn.ids.has(id)
         == (why.patches.ids.has(id) and is_pending_withdrawn(catalog, start, id))
     })
+    and is_part(why.patches, why.held.ids, goal.hold.ids)
     and is_within(why.patches, nearest)
     and gets_no_nearer(catalog, start, goal, why.patches, nearest)
     and every entry in why.refused {

@@ -5,7 +5,11 @@ import ./model { World }
 import ./planner { plan }
 
 fn direct_plan(catalog: Catalog, start: Machine, wanted: PatchSet) -> List<Step>? {
-  if interleave(catalog, start, wanted, [], 9) is :plan(steps) { steps } else { none }
+  if interleave(catalog, start, wanted, PatchSet.empty(), [], 9) is :plan(steps) {
+    steps
+  } else {
+    none
+  }
 }
 
 // With no tries to search with, only direct steps can make a plan.

@@ -2,14 +2,25 @@
 // tell when those have arrived.
 import ./blockage_meaning { is_part, is_view }
 import ./catalog { Catalog }
-import ./machine { Machine }
+import ./machine { Machine, Step, can_change }
 import ./meaning { State, has_arrived, has_same, is_end }
 import ./patch_set { PatchId, PatchSet }
 import ./verify { is_closed }
 
-pub data Goal { wanted: PatchSet }
+pub data Goal {
+  wanted: PatchSet,
+  // These have to be installed and in effect after every step.
+  hold: PatchSet = PatchSet.empty(),
+}
 
 pub fn Goal.exactly(take wanted: PatchSet) -> Goal { Goal { wanted } }
+
+// Returns a held patch that the step would remove or replace.
+pub fn held_against(catalog: Catalog, hold: PatchSet, step: Step) -> PatchId? {
+  claim (result is none) == meaning.leaves_alone(catalog, step, hold.ids)
+
+  hold.ids.first_where(id => can_change(catalog, step, id))
+}
 
 // Returns the patches that have to be there at the end, each as one of its options.
 pub fn Goal.required(self, start: Machine) -> PatchSet {

@@ -112,16 +112,26 @@ pub spec fn describes_catalog(source: [u8], catalog: Catalog) -> Bool {
   }
 }
 
+pub spec fn given(names: List<Name>?) -> [Name] {
+  if names is some(list) { list } else { [] }
+}
+
 pub spec fn is_request_as_written(all: [Name], listed: ListedRequest, request: Request) -> Bool {
   stands_for(all, listed.installed, request.start.installed.ids)
     and stands_for(all, listed.running else listed.installed, request.start.running.ids)
     and stands_for(all, listed.wanted, request.goal.wanted.ids)
+    and stands_for(all, given(listed.hold), request.goal.hold.ids)
 }
 
 pub spec fn is_sound_request(all: [Name], listed: ListedRequest) -> Bool {
   are_known(all, listed.installed)
     and (if listed.running is some(names) { are_known(all, names) } else { true })
     and are_known(all, listed.wanted)
+    and every name in given(listed.hold) {
+      listed.installed.has(name)
+        and (listed.running else listed.installed).has(name)
+        and listed.wanted.has(name)
+    }
 }
 
 pub spec fn describes_request(source: [u8], catalog: Catalog, request: Request) -> Bool {

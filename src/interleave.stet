@@ -7,7 +7,7 @@
 import ./catalog { Catalog }
 import ./direct { Direct }
 import ./machine { Machine, Step, is_same }
-import ./meaning { State, after_all, are_allowed, reboots_in }
+import ./meaning { State, after_all, are_allowed, leaves_alone, reboots_in }
 import ./patch_set { PatchId, PatchSet }
 import ./verify { is_closed }
 import ./walk { Walk }
@@ -25,11 +25,13 @@ pub fn interleave(
   catalog: Catalog,
   start: Machine,
   wanted: PatchSet,
+  hold: PatchSet,
   groups: [Group],
   max_reboots: Int,
 ) -> Woven {
   claim if result is :plan(steps) {
     are_allowed(catalog, start.state(), steps)
+      and (every step in steps { leaves_alone(catalog, step, hold.ids) })
       and is_same(after_all(catalog, start.state(), steps), State {
         installed: wanted.ids,
         running: wanted.ids,
@@ -42,11 +44,11 @@ pub fn interleave(
   }
 
   direct = Direct(catalog, wanted, PatchSet.of(groups.flat_map(group => copy group.patches.ids)))
-  var run = attempt(catalog, start, groups, direct, max_reboots)
+  var run = attempt(catalog, start, hold, groups, direct, max_reboots)
 
   // Removing a patch early may shut a way that was open, so that's only tried once all else works.
   if run.booted_into is not none and run.walk.machine.has_arrived(wanted) {
-    run = attempt(catalog, start, groups, direct, max_reboots, clears_way: true)
+    run = attempt(catalog, start, hold, groups, direct, max_reboots, clears_way: true)
   }
 
   astray = if run.walk.machine.has_arrived(wanted) {
@@ -74,6 +76,7 @@ pub fn interleave(
 fn attempt(
   catalog: Catalog,
   start: Machine,
+  hold: PatchSet,
   groups: [Group],
   direct: Direct,
   max_reboots: Int,
@@ -82,16 +85,18 @@ fn attempt(
   claim if result.booted_into is none {
     identical(result.walk.catalog, catalog)
       and result.walk.start == start
+      and result.walk.hold == hold
       and reboots_in(result.walk.steps) <= max(max_reboots, 0)
   }
 
-  var run = Run.new(catalog, start, groups)
+  var run = Run.new(catalog, start, hold, groups)
   run.go_until_stuck(direct)
   if clears_way { run.clear_way_for_reboot(direct) }
   for reboots in 0..max_reboots {
     invariant run.booted_into is not none
       or (identical(run.walk.catalog, catalog)
         and run.walk.start == start
+        and run.walk.hold == hold
         and reboots_in(run.walk.steps) <= reboots)
 
     if run.walk.machine.has_arrived(direct.wanted) or not run.reboot() { break }
@@ -161,14 +166,14 @@ type Run {
   booted_into: PatchSet? = none,
 }
 
-fn Run.new(catalog: Catalog, start: Machine, groups: [Group]) -> Run {
+fn Run.new(catalog: Catalog, start: Machine, hold: PatchSet, groups: [Group]) -> Run {
   var groups_with = Map<PatchId, List<Size>>()
   for at, group in groups {
     for id in group.patches.ids { groups_with.get_or_insert(id, []).push(at) }
   }
 
   Run {
-    walk: Walk(catalog, start),
+    walk: Walk(catalog, start, hold),
     groups,
     groups_with,
     progress: List.filled(groups.size, Size(0)),

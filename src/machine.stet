@@ -60,6 +60,16 @@ pub fn steps_on(patches: PatchSet) -> List<Step> {
   installs + removals + [Step.reboot]
 }
 
+pub fn can_change(catalog: Catalog, step: Step, id: PatchId) -> Bool {
+  claim result == meaning.touches(catalog, step, id)
+
+  match step {
+    :install(other) => other == id or catalog.patch(id).replaced_by.has(other)
+    :remove(other) => other == id
+    :reboot => false
+  }
+}
+
 pub fn count_reboots(steps: [Step]) -> Int { steps.count(step => step is :reboot) }
 
 pub spec fn Machine.state(self) -> State {

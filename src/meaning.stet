@@ -131,8 +131,28 @@ pub spec fn are_allowed(catalog: Catalog, start: State, steps: [Step]) -> Bool {
   }
 }
 
-pub spec fn is_plan(catalog: Catalog, start: State, goal: Goal, steps: [Step]) -> Bool {
+pub spec fn touches(catalog: Catalog, step: Step, id: PatchId) -> Bool {
+  step == :install(id)
+    or step == :remove(id)
+    or (step is :install(newer) and supersedes(catalog, newer, id))
+}
+
+pub spec fn leaves_alone(catalog: Catalog, step: Step, held: [PatchId]) -> Bool {
+  every id in held { not touches(catalog, step, id) }
+}
+
+pub spec fn has_in_effect(state: State, held: [PatchId]) -> Bool {
+  every id in held { state.installed.has(id) and state.running.has(id) }
+}
+
+// Each step is allowed, and touches no held patch.
+pub spec fn may_take(catalog: Catalog, start: State, goal: Goal, steps: [Step]) -> Bool {
   are_allowed(catalog, start, steps)
+    and every step in steps { leaves_alone(catalog, step, goal.hold.ids) }
+}
+
+pub spec fn is_plan(catalog: Catalog, start: State, goal: Goal, steps: [Step]) -> Bool {
+  may_take(catalog, start, goal, steps)
     and has_arrived(catalog, start, goal, after_all(catalog, start, steps))
 }
 

@@ -9,7 +9,14 @@ import ./patch_set { PatchId, PatchSet }
 pub data Rules { needs: Int, conflicts: Int, supersedes: Int, reboot: Bool, withdrawn: Bool }
 pub data Table { patches: Int, combinations: List<Int> }
 pub data Masks { installed: Int, running: Int }
-pub data World { patches: List<Rules>, tables: List<Table>, start: Masks, wanted: Int }
+
+pub data World {
+  patches: List<Rules>,
+  tables: List<Table>,
+  start: Masks,
+  wanted: Int,
+  hold: Int = 0,
+}
 
 fn has(set: Int, patch: Int) -> Bool { (set >> patch) & 1 == 1 }
 
@@ -53,6 +60,7 @@ fn World.next(self, now: Masks, toggled: Int?) -> Masks? {
     next.running = if rules.reboot { now.running } else { @change(now.running, patch, is_install) }
   }
 
+  if @hold & ~(next.installed & next.running) != 0 { return none }
   arriving = @members(next.running & ~now.running)
   if arriving.any(patch => @patches[patch].withdrawn) { return none }
   if @supports(next.installed) and @supports(next.running) { next } else { none }
@@ -141,6 +149,7 @@ pub fn World.among(self, kept: Int) -> World {
     }),
     start: Masks { installed: @start.installed & kept, running: @start.running & kept },
     wanted: @wanted & kept,
+    hold: @hold & kept,
   }
 }
 
@@ -292,6 +301,15 @@ pub fn World.interrupted(seed: u64, size: Int) -> World {
   world
 }
 
+// Holds about half of the patches that may be held.
+pub fn World.with_holds(self, seed: u64) -> World {
+  var rng = random.new(seed ^ 0x401d)
+  World {
+    ..self,
+    hold: random_set(edit rng, @patches.size, 2) & @start.installed & @start.running & @wanted,
+  }
+}
+
 // The rest turns a World into the real code's inputs.
 
 fn World.names(self, set: Int) -> List<Name> { @members(set).map(patch => Name("p{patch}")) }
@@ -321,4 +339,6 @@ pub fn World.machine(self, catalog: Catalog) -> Machine {
   Machine { installed: @set(catalog, @start.installed), running: @set(catalog, @start.running) }
 }
 
-pub fn World.goal(self, catalog: Catalog) -> Goal { Goal.exactly(@set(catalog, @wanted)) }
+pub fn World.goal(self, catalog: Catalog) -> Goal {
+  Goal { wanted: @set(catalog, @wanted), hold: @set(catalog, @hold) }
+}

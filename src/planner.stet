@@ -28,13 +28,14 @@ pub type Outcome =
   // The search ran out of tries. There may be a plan, but none has fewer reboots than this.
   | gave_up(min_reboots: Int)
 
-// The ids in `start` and `wanted` have to come from this catalog.
+// The ids in `start` and `goal` have to come from this catalog.
 pub fn plan(
   catalog: Catalog,
   start: Machine,
   goal: Goal,
   max_tries: Int = default_max_tries,
 ) -> Outcome {
+  require start.installed.has_all(goal.hold), start.running.has_all(goal.hold)
   claim match result {
     :planned(steps) => is_plan(catalog, start.state(), goal, steps)
       and takes_at_least(catalog, start.state(), goal, reboots_in(steps))
@@ -55,6 +56,13 @@ pub fn plan(
 
   claim if result is :planned(steps) {
     every step in steps { not (step is :install(id) and is_withdrawn(catalog, id)) }
+  }
+
+  // Wherever the work stops, each held patch is installed and in effect.
+  claim if result is :planned(steps) {
+    every done in 0..=steps.size {
+      meaning.has_in_effect(after_all(catalog, start.state(), steps[..done]), goal.hold.ids)
+    }
   }
 
   // No step of any kind brings a withdrawn patch into effect.
@@ -99,7 +107,7 @@ pub fn plan(
   loop {
     invariant takes_at_least(catalog, start.state(), goal, min_reboots)
 
-    new_groups = match interleave(catalog, start, goal.wanted, groups, min_reboots) {
+    new_groups = match interleave(catalog, start, goal.wanted, goal.hold, groups, min_reboots) {
       :search_next(next) => next
       :plan(woven) => {
         steps = without_spare_steps(catalog, start, goal, woven)

@@ -182,6 +182,20 @@ test "agrees with the model where pending patches have been withdrawn" {
   }
 }
 
+test "agrees with the model where patches are held" {
+  set_time_limit(120s)
+  for seed in 0..2000 {
+    expect_same_as_model(
+      World.random(u64(seed), 3 + seed % 6).with_holds(u64(seed)),
+      default_max_tries,
+    )
+  }
+
+  for seed in 0..100 {
+    expect_same_as_model(World.tangled(u64(seed), 9).0.with_holds(u64(seed)), default_max_tries)
+  }
+}
+
 test "with too few tries, it gives up or is still right" (seed: u64, max_tries: u8) {
   expect_same_as_model(World.random(seed, 5), max_tries)
 }

@@ -50,6 +50,10 @@ fn dead_end_text(catalog: Catalog, dead_end: DeadEnd) -> Text {
     )
   }
 
+  for id in dead_end.held.ids {
+    lines.push("{catalog.name(id)} is held, so no step may remove or replace it.")
+  }
+
   nearest = set_text(catalog, dead_end.nearest.installed)
   lines.push(
     "By the rules among them alone, the nearest they get to what's wanted is {nearest}, "

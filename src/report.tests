@@ -1,3 +1,4 @@
+import ./goal { Goal }
 import ./helpers { catalog_of, goal_of, machine_of, set_of, steps_of }
 import ./model { World }
 import ./planner { plan }
@@ -107,6 +108,21 @@ test "two patches that are only supported together" {
     By the rules among them alone, the nearest they get to what's wanted is [], and from there:
       can't install a: the next boot would be unsupported, as matrix m doesn't allow [a]
       can't install b: the machine would be unsupported, as matrix m doesn't allow [b]
+    """
+}
+
+test "a held patch that would have to be taken out for a while" {
+  catalog = catalog_of(["lib-1", "lib-2 supersedes=lib-1", "app needs=lib-1"])
+  goal = Goal { ..goal_of(catalog, "lib-1 app"), hold: set_of(catalog, "app") }
+  :blocked(why) = plan(catalog, machine_of(catalog, "lib-2 app", "lib-2 app"), goal)
+    else panic("app is in the way")
+  expect blockage_text(catalog, why) == """
+    There is no path.
+    The way is blocked among these patches: [lib-1, lib-2, app].
+    app is held, so no step may remove or replace it.
+    By the rules among them alone, the nearest they get to what's wanted is [lib-2, app], and from there:
+      can't install lib-1: the machine would be unsupported, as lib-1 is superseded by lib-2
+      can't remove lib-2: the machine would be unsupported, as app needs lib-1
     """
 }
 

@@ -2,14 +2,33 @@
 import json { Json }
 import ./catalog { Catalog, Name }
 import ./goal { Goal }
-import ./input_meaning { describes_request, is_json_for, is_request_as_written, is_sound_request }
+import ./input_meaning {
+  are_known, describes_request, given, is_json_for, is_request_as_written, is_sound_request,
+  stands_for,
+}
 import ./machine { Machine }
 import ./patch_set { PatchSet }
 
 pub data Request { start: Machine, goal: Goal }
 
 // `running` is only needed while a reboot is pending.
-pub data ListedRequest is Json { installed: List<Name>, running: List<Name>?, wanted: List<Name> }
+pub data ListedRequest is Json {
+  installed: List<Name>,
+  running: List<Name>?,
+  wanted: List<Name>,
+  hold: List<Name>?,
+}
+
+pub type Problem = held_not_in_effect(name: Text) | held_not_wanted(name: Text)
+
+Problem is Shown {
+  fn text(self) -> Text {
+    match self {
+      :held_not_in_effect(name) => "{name} is held, but isn't both installed and in effect"
+      :held_not_wanted(name) => "{name} is held, but is missing from \"wanted\""
+    }
+  }
+}
 
 pub fn Request.parse(catalog: Catalog, source: [u8]) -> Request {
   claim if succeeds { describes_request(source, catalog, result) }
@@ -26,8 +45,21 @@ fn Request.new(catalog: Catalog, listed: ListedRequest) -> Request {
 
   installed = catalog.find_all(listed.installed)
   running = if listed.running is some(names) { catalog.find_all(names) } else { installed }
-  Request {
-    start: Machine { installed, running },
-    goal: Goal.exactly(catalog.find_all(listed.wanted)),
+  goal = Goal { wanted: catalog.find_all(listed.wanted), hold: find_given(catalog, listed.hold) }
+  for id in goal.hold.ids {
+    if not installed.has(id) or not running.has(id) {
+      fail Problem.held_not_in_effect(catalog.name(id))
+    }
+
+    if goal.bars(id) { fail Problem.held_not_wanted(catalog.name(id)) }
   }
+
+  Request { start: Machine { installed, running }, goal }
+}
+
+fn find_given(catalog: Catalog, names: List<Name>?) -> PatchSet {
+  claim succeeds == are_known(catalog.names(), given(names))
+  claim if succeeds { stands_for(catalog.names(), given(names), result.ids) }
+
+  if names is some(list) { catalog.find_all(list) } else { PatchSet.empty() }
 }

@@ -1,4 +1,4 @@
-import ./catalog { Problem }
+import ./catalog
 import ./helpers { catalog_of, goal_of, machine_of, set_of }
 
 fn abc() -> Catalog { catalog_of(["a", "b", "c"]) }
@@ -21,7 +21,7 @@ test "an unknown name is refused in any list" {
   expect Request.parse(
     abc(),
     source.replace(each(`"a"`, `"b"`, `"c"`), `"x"`),
-  ) fails Problem.unknown_patch("x")
+  ) fails catalog.Problem.unknown_patch("x")
 }
 
 test "a list that's missing or misspelled isn't taken to be empty" {
@@ -32,4 +32,17 @@ test "a list that's missing or misspelled isn't taken to be empty" {
     `{"installed": ["a"], "runing": [], "wanted": []}`,
   )
   expect Request.parse(abc(), source) fails json.Error { .. }
+}
+
+test "a held patch has to be installed, in effect and wanted" {
+  source =
+    `{"installed": ["a", "b"], "running": ["a", "c"], "wanted": ["a", "b", "c"], "hold": ["?"]}`
+  expect Request.parse(abc(), source.replace("?", "a")).goal.hold == set_of(abc(), "a")
+  expect Request.parse(abc(), source.replace("?", "b")) fails Problem.held_not_in_effect("b")
+  expect Request.parse(abc(), source.replace("?", "c")) fails Problem.held_not_in_effect("c")
+  expect Request.parse(abc(), source.replace("?", "x")) fails catalog.Problem.unknown_patch("x")
+  expect Request.parse(
+    abc(),
+    `{"installed": ["a"], "wanted": [], "hold": ["a"]}`,
+  ) fails Problem.held_not_wanted("a")
 }

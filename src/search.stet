@@ -5,11 +5,11 @@ part proofs/frontier
 import ./blockage_meaning { is_view, is_within }
 import ./catalog { Catalog }
 import ./goal { Goal, has_arrived_in }
-import ./machine { Machine, Step, is_allowed_in, is_same, steps_on }
+import ./machine { Machine, Step, is_allowed_in, is_same }
 import ./meaning { State, after, reboots_in }
 import ./patch_set { PatchId, PatchSet }
 import ./support { Scope }
-import ./verify { concerns, cost, is_below, is_complete, is_expanded }
+import ./verify { cost, is_below, is_complete, is_expanded, is_open, steps_for }
 
 // How many more steps may be tried. It bounds both time and memory.
 pub data Budget { tries_left: Int }
@@ -61,7 +61,7 @@ pub fn search(
   }
 
   scope = Scope.part(patches)
-  steps = steps_on(patches)
+  steps = steps_for(catalog, goal, patches)
   var frontier = Frontier { ways: Map(), queue: Heap() }
   frontier.offer(start.limited_to(patches), Way { reboots: 0, length: 0, from: none })
 

@@ -7,10 +7,10 @@ import ./goal { Goal }
 import ./impact {
   Impact, shared_step_is_accounted_for, skipped_step_is_accounted_for, step_is_allowed,
 }
-import ./machine { Machine, Step, is_allowed_in, is_same }
+import ./machine { Machine, Step, can_change, is_allowed_in, is_same }
 import ./meaning {
   State, after, after_all, are_allowed, has_nothing_spare, is_allowed, is_plan, is_spare,
-  reboots_in, without_steps,
+  reboots_in, touches, without_steps,
 }
 import ./patch_set { PatchId, PatchSet }
 import ./support { Scope, is_supported_in }
@@ -113,16 +113,6 @@ fn Draft.drop_if_spare(edit self, machine: Machine, first: Size) -> Bool {
   }
 
   false
-}
-
-fn can_change(catalog: Catalog, step: Step, id: PatchId) -> Bool {
-  claim result == touches(catalog, step, id)
-
-  match step {
-    :install(other) => other == id or catalog.patch(id).replaced_by.has(other)
-    :remove(other) => other == id
-    :reboot => false
-  }
 }
 
 fn without(steps: [Step], first: Size, second: Size) -> List<Step> {

@@ -4,7 +4,7 @@ part proofs/search, proofs/timetable
 
 import ./blockage_meaning { is_out_of_reach, is_part, is_view, lacks_only_out_of_reach, violates }
 import ./catalog { Catalog }
-import ./goal { Goal, has_arrived_in, is_option, is_required }
+import ./goal { Goal, has_arrived_in, held_against, is_option, is_required }
 import ./machine { Machine, Step, is_allowed_in, is_same, steps_on }
 import ./meaning { State, after, after_all, is_allowed, reboots_in }
 import ./patch_set { PatchId, PatchSet }
@@ -33,6 +33,7 @@ pub fn is_plan(catalog: Catalog, start: Machine, goal: Goal, steps: [Step]) -> B
   }
 
   machine.installed.is_same(machine.running)
+    and steps.all(step => held_against(catalog, goal.hold, step) is none)
     and goal.unmet(catalog, start, machine.installed).ids.is_empty()
     and violation(catalog, machine.installed) is none
 }
@@ -85,28 +86,37 @@ pub fn search_shows_bound(
   for machine, reboots in reached {
     if bound is some(limit) and reboots >= limit { continue }
     if goal.is_reached_in(catalog, start, patches, machine) { return false }
-    if not has_every_next(catalog, patches, reached, machine, reboots) { return false }
+    if not has_every_next(catalog, goal, patches, reached, machine, reboots) { return false }
   }
 
   proof no_plan_is_below(catalog, start.state(), goal, patches, reached, bound)
   prove if bound is none { is_exhausted(catalog, start.state(), goal, patches, reached) } by {
-    all_is_seen(catalog, start.state(), patches, reached)
+    all_is_seen(catalog, goal, start.state(), patches, reached)
   }
 
   true
 }
 
+// Returns the steps that a search of these patches has to try.
+pub fn steps_for(catalog: Catalog, goal: Goal, patches: PatchSet) -> List<Step> {
+  claim every step: Step { result.has(step) == is_open(catalog, goal, patches, step) }
+
+  hold = goal.hold.intersection(patches)
+  steps_on(patches).filter(step => held_against(catalog, hold, step) is none)
+}
+
 fn has_every_next(
   catalog: Catalog,
+  goal: Goal,
   patches: PatchSet,
   reached: Map<Machine, Int>,
   machine: Machine,
   reboots: Int,
 ) -> Bool {
-  claim result == is_expanded(catalog, patches, reached, machine, reboots)
+  claim result == is_expanded(catalog, goal, patches, reached, machine, reboots)
 
   scope = Scope.part(patches)
-  for step in steps_on(patches) {
+  for step in steps_for(catalog, goal, patches) {
     next = machine.take_step(catalog, scope, step) catch _ { continue }
     proof reached_is_found(reached, next)
     known = reached.get(next) else return false

@@ -69,7 +69,7 @@ spec fn is_done(
   0 <= at < ways.size
     and not has_arrived_in(catalog, start.state(), goal, patches, ways.key_at(at).state())
     and every step: Step {
-      if concerns(patches, step) {
+      if is_open(catalog, goal, patches, step) {
         is_tried(catalog, patches, ways, ways.key_at(at), ways.value_at(at).reboots, step)
       }
     }

@@ -42,6 +42,13 @@ pub spec fn concerns(patches: PatchSet, step: Step) -> Bool {
   }
 }
 
+// The step concerns these patches, and touches none of them that's held.
+pub spec fn is_open(catalog: Catalog, goal: Goal, patches: PatchSet, step: Step) -> Bool {
+  concerns(patches, step) and every id in goal.hold.ids {
+    if patches.ids.has(id) { not meaning.touches(catalog, step, id) }
+  }
+}
+
 pub spec fn cost(step: Step) -> Int {
   if step is :reboot { 1 } else { 0 }
 }
@@ -52,13 +59,15 @@ spec fn is_reached(reached: Map<Machine, Int>, view: State, limit: Int) -> Bool 
 
 pub spec fn is_expanded(
   catalog: Catalog,
+  goal: Goal,
   patches: PatchSet,
   reached: Map<Machine, Int>,
   machine: Machine,
   reboots: Int,
 ) -> Bool {
   every step: Step {
-    if concerns(patches, step) and is_allowed_in(catalog, :part(patches), machine.state(), step) {
+    if is_open(catalog, goal, patches, step)
+        and is_allowed_in(catalog, :part(patches), machine.state(), step) {
       is_reached(reached, after(catalog, machine.state(), step), reboots + cost(step))
     }
   }
@@ -66,12 +75,15 @@ pub spec fn is_expanded(
 
 spec fn is_sealed(
   catalog: Catalog,
+  goal: Goal,
   patches: PatchSet,
   reached: Map<Machine, Int>,
   bound: Int?,
 ) -> Bool {
   every machine, reboots in reached {
-    if is_below(reboots, bound) { is_expanded(catalog, patches, reached, machine, reboots) }
+    if is_below(reboots, bound) {
+      is_expanded(catalog, goal, patches, reached, machine, reboots)
+    }
   }
 }
 
@@ -154,6 +166,7 @@ pub proof fn step_in_part(
 
 proof fn step_stays_seen(
   catalog: Catalog,
+  goal: Goal,
   patches: PatchSet,
   reached: Map<Machine, Int>,
   bound: Int?,
@@ -161,9 +174,9 @@ proof fn step_stays_seen(
   spent: Int,
   step: Step,
 ) {
-  require is_closed(catalog, patches), is_sealed(catalog, patches, reached, bound)
+  require is_closed(catalog, patches), is_sealed(catalog, goal, patches, reached, bound)
   require is_seen(patches, reached, state, spent), is_below(spent, bound)
-  require is_allowed(catalog, state, step)
+  require is_allowed(catalog, state, step), meaning.leaves_alone(catalog, step, goal.hold.ids)
   claim is_seen(patches, reached, after(catalog, state, step), spent + cost(step))
 
   prove every machine, reboots in reached {
@@ -174,7 +187,7 @@ proof fn step_stays_seen(
     view_after(catalog, patches, machine.state(), state, step)
     if concerns(patches, step) {
       step_in_part(catalog, patches, machine.state(), state, step)
-      prove is_expanded(catalog, patches, reached, machine, reboots)
+      prove is_expanded(catalog, goal, patches, reached, machine, reboots)
     }
   }
 }
@@ -182,6 +195,7 @@ proof fn step_stays_seen(
 // Until it reaches the bound, a plan stays among the states that the search has seen.
 proof fn steps_stay_seen(
   catalog: Catalog,
+  goal: Goal,
   patches: PatchSet,
   reached: Map<Machine, Int>,
   bound: Int?,
@@ -189,12 +203,9 @@ proof fn steps_stay_seen(
   steps: [Step],
   count: Int,
 ) {
-  require is_closed(catalog, patches), is_sealed(catalog, patches, reached, bound)
+  require is_closed(catalog, patches), is_sealed(catalog, goal, patches, reached, bound)
   require is_seen(patches, reached, start, 0), 0 <= count <= steps.size
-  require every at in 0..steps.size {
-    is_allowed(catalog, after_all(catalog, start, steps[..at]), steps[at])
-  }
-
+  require meaning.may_take(catalog, start, goal, steps)
   require is_below(reboots_in(steps[..count]), bound)
   claim is_seen(
     patches,
@@ -207,9 +218,9 @@ proof fn steps_stay_seen(
   if count > 0 {
     before = steps[..count - 1]
     step = steps[count - 1]
-    steps_stay_seen(catalog, patches, reached, bound, start, steps, count - 1)
+    steps_stay_seen(catalog, goal, patches, reached, bound, start, steps, count - 1)
     state = after_all(catalog, start, before)
-    step_stays_seen(catalog, patches, reached, bound, state, reboots_in(before), step)
+    step_stays_seen(catalog, goal, patches, reached, bound, state, reboots_in(before), step)
   }
 }
 
@@ -221,7 +232,7 @@ proof fn no_plan_is_below(
   reached: Map<Machine, Int>,
   bound: Int?,
 ) {
-  require is_closed(catalog, patches), is_sealed(catalog, patches, reached, bound)
+  require is_closed(catalog, patches), is_sealed(catalog, goal, patches, reached, bound)
   require is_seen(patches, reached, start, 0)
   require every machine, reboots in reached {
     if is_below(reboots, bound) {
@@ -235,7 +246,7 @@ proof fn no_plan_is_below(
     if meaning.is_plan(catalog, start, goal, steps) { not is_below(reboots_in(steps), bound) }
   } by {
     if is_below(reboots_in(steps), bound) {
-      steps_stay_seen(catalog, patches, reached, bound, start, steps, steps.size)
+      steps_stay_seen(catalog, goal, patches, reached, bound, start, steps, steps.size)
     }
   }
 }
@@ -253,7 +264,7 @@ pub spec fn is_exhausted(
       not has_arrived_in(catalog, start, goal, patches, machine.state())
     })
     and every steps: List<Step> {
-      if meaning.are_allowed(catalog, start, steps) {
+      if meaning.may_take(catalog, start, goal, steps) {
         is_seen(patches, reached, after_all(catalog, start, steps), reboots_in(steps))
       }
     }
@@ -261,18 +272,19 @@ pub spec fn is_exhausted(
 
 proof fn all_is_seen(
   catalog: Catalog,
+  goal: Goal,
   start: State,
   patches: PatchSet,
   reached: Map<Machine, Int>,
 ) {
-  require is_closed(catalog, patches), is_sealed(catalog, patches, reached, none)
+  require is_closed(catalog, patches), is_sealed(catalog, goal, patches, reached, none)
   require is_seen(patches, reached, start, 0)
   claim every steps: List<Step> {
-    if meaning.are_allowed(catalog, start, steps) {
+    if meaning.may_take(catalog, start, goal, steps) {
       is_seen(patches, reached, after_all(catalog, start, steps), reboots_in(steps))
     }
   } by {
-    steps_stay_seen(catalog, patches, reached, none, start, steps, steps.size)
+    steps_stay_seen(catalog, goal, patches, reached, none, start, steps, steps.size)
   }
 }
 
@@ -307,7 +319,7 @@ pub spec fn is_complete(
   (any machine, reboots in reached {
     is_view(patches, machine.state(), start.state()) and reboots == 0
   })
-    and is_sealed(catalog, patches, reached, bound)
+    and is_sealed(catalog, goal, patches, reached, bound)
     and every machine, reboots in reached {
       if is_below(reboots, bound) {
         not has_arrived_in(catalog, start.state(), goal, patches, machine.state())

@@ -28,10 +28,6 @@ spec fn Draft.is_essential(self, first: Int) -> Bool {
 
 spec fn is_on(step: Step, id: PatchId) -> Bool { step == :install(id) or step == :remove(id) }
 
-spec fn touches(catalog: Catalog, step: Step, id: PatchId) -> Bool {
-  is_on(step, id) or (step is :install(newer) and meaning.supersedes(catalog, newer, id))
-}
-
 spec fn is_idle(patches: PatchSet, view: State, step: Step) -> Bool {
   not concerns(patches, step)
     or (step is :reboot and meaning.has_same(view.installed, view.running))
