@@ -12,7 +12,7 @@ fn main() {
   start = Machine.settled(catalog.find_all(["kernel-1", "raid-1"]))
   goal = Goal.exactly(catalog.find_all(["kernel-2", "raid-2"]))
   Console.print(match planner.plan(catalog, start, goal) {
-    :planned(steps) => report.plan_text(catalog, steps)
+    :planned(steps, _) => report.plan_text(catalog, steps)
     :blocked(why) => report.blockage_text(catalog, why)
     :gave_up(min_reboots) => report.gave_up_text(min_reboots)
   })

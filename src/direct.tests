@@ -16,7 +16,12 @@ fn direct_plan(catalog: Catalog, start: Machine, wanted: PatchSet) -> List<Step>
 fn expect_direct(lines: [Str], installed: Str, wanted: Str, steps: Str?) {
   catalog = catalog_of(lines)
   found = plan(catalog, machine_of(catalog, installed, installed), goal_of(catalog, wanted), 0)
-  expect found == if steps is some(text) { :planned(steps_of(catalog, text)) } else { :gave_up(0) }
+  expect found
+    == if steps is some(text) {
+      :planned(steps_of(catalog, text), set_of(catalog, wanted))
+    } else {
+      :gave_up(0)
+    }
 }
 
 test "a stepping stone is used only if something needs it" {

@@ -155,6 +155,19 @@ internal fn Machine.after(self, catalog: Catalog, step: Step) -> Machine {
   }
 }
 
+internal fn Machine.after_all(self, catalog: Catalog, steps: [Step]) -> Machine {
+  claim is_same(result.state(), meaning.after_all(catalog, @state(), steps))
+
+  var machine = copy self
+  for at, step in steps {
+    invariant is_same(machine.state(), meaning.after_all(catalog, @state(), steps[..at]))
+
+    machine = machine.after(catalog, step)
+  }
+
+  machine
+}
+
 fn with_patch(catalog: Catalog, set: PatchSet, id: PatchId) -> PatchSet {
   claim has_same(result.ids, meaning.with_patch(catalog, set.ids, id))
 

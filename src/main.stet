@@ -115,7 +115,7 @@ fn answer(catalog: Catalog, request: Request, max_tries: Int) -> Ending {
   // What's reported is what the planner found.
   claim if planner.plan(catalog, request.start, request.goal, max_tries) returns outcome {
     match outcome {
-      :planned(_) => result is :planned | :write_failed and io.print_error never called
+      :planned(_, _) => result is :planned | :write_failed and io.print_error never called
       :blocked(why) => result is :no_path
         and io.print_error called
         and every io.print_error(text) returned _ { text == report.blockage_text(catalog, why) }
@@ -126,7 +126,7 @@ fn answer(catalog: Catalog, request: Request, max_tries: Int) -> Ending {
   }
 
   match planner.plan(catalog, request.start, request.goal, max_tries) {
-    :planned(steps) => {
+    :planned(steps, _) => {
       io.write_stdout(report.plan_text(catalog, steps)) catch e {
         complain("the plan is incomplete: {e}")
         return :write_failed

@@ -13,7 +13,9 @@ import ./catalog { Catalog }
 import ./goal { Goal }
 import ./interleave { Group, interleave }
 import ./machine { Machine, Step, count_reboots, is_same }
-import ./meaning { after_all, has_nothing_spare, is_plan, is_supported, is_withdrawn, reboots_in }
+import ./meaning {
+  State, after_all, has_nothing_spare, is_plan, is_supported, is_withdrawn, reboots_in,
+}
 import ./patch_set { PatchId, PatchSet }
 import ./search { Budget, search }
 import ./spare { without_spare_steps }
@@ -23,7 +25,8 @@ import ./verify { takes_at_least }
 pub const default_max_tries = 5_000_000
 
 pub type Outcome =
-  | planned(List<Step>)
+  // `end` is the patches that the machine has after the steps.
+  | planned(steps: List<Step>, end: PatchSet)
   | blocked(Blockage)
   // The search ran out of tries. There may be a plan, but none has fewer reboots than this.
   | gave_up(min_reboots: Int)
@@ -37,16 +40,23 @@ pub fn plan(
 ) -> Outcome {
   require start.installed.has_all(goal.hold), start.running.has_all(goal.hold)
   claim match result {
-    :planned(steps) => is_plan(catalog, start.state(), goal, steps)
+    :planned(steps, _) => is_plan(catalog, start.state(), goal, steps)
       and takes_at_least(catalog, start.state(), goal, reboots_in(steps))
     :blocked(_) => takes_at_least(catalog, start.state(), goal, none)
     :gave_up(min_reboots) => takes_at_least(catalog, start.state(), goal, min_reboots)
   }
 
-  claim if result is :planned(steps) { has_nothing_spare(catalog, start.state(), goal, steps) }
+  claim if result is :planned(steps, _) { has_nothing_spare(catalog, start.state(), goal, steps) }
+
+  claim if result is :planned(steps, end) {
+    is_same(after_all(catalog, start.state(), steps), State {
+      installed: end.ids,
+      running: end.ids,
+    })
+  }
 
   // Wherever the work stops, the machine is supported, and stays so if somebody reboots it.
-  claim if result is :planned(steps) {
+  claim if result is :planned(steps, _) {
     every done in 1..=steps.size {
       stopped = after_all(catalog, start.state(), steps[..done])
       is_supported(catalog, stopped.running)
@@ -54,19 +64,19 @@ pub fn plan(
     }
   }
 
-  claim if result is :planned(steps) {
+  claim if result is :planned(steps, _) {
     every step in steps { not (step is :install(id) and is_withdrawn(catalog, id)) }
   }
 
   // Wherever the work stops, each held patch is installed and in effect.
-  claim if result is :planned(steps) {
+  claim if result is :planned(steps, _) {
     every done in 0..=steps.size {
       meaning.has_in_effect(after_all(catalog, start.state(), steps[..done]), goal.hold.ids)
     }
   }
 
   // No step of any kind brings a withdrawn patch into effect.
-  claim if result is :planned(steps) {
+  claim if result is :planned(steps, _) {
     every at in 0..steps.size {
       earlier = after_all(catalog, start.state(), steps[..at])
       every id in meaning.after(catalog, earlier, steps[at]).running {
@@ -113,7 +123,7 @@ pub fn plan(
         steps = without_spare_steps(catalog, start, goal, woven)
         confirm(verify.is_plan(catalog, start, goal, steps), "the plan breaks a rule")
         confirm(count_reboots(steps) <= min_reboots, "the plan has a reboot too many")
-        return :planned(steps)
+        return :planned(steps, start.after_all(catalog, steps).installed)
       }
     }
 
@@ -184,7 +194,7 @@ fn find_blame(catalog: Catalog, start: Machine, goal: Goal, max_tries: Int) -> B
 
   lenient = catalog.ignoring_withdrawals()
   steps = match plan(lenient, start, goal, max_tries) {
-    :planned(found) => found
+    :planned(found, _) => found
     :blocked(_) => {
       // Lifting some of the withdrawals can't do more than lifting them all.
       proof blockage.none_is_to_blame(catalog, lenient, start.state(), goal)

@@ -6,9 +6,13 @@ fn outcome(catalog: Catalog, installed: Str, wanted: Str, running: Str? = none) 
   plan(catalog, machine_of(catalog, installed, running else installed), goal_of(catalog, wanted))
 }
 
+fn planned(catalog: Catalog, steps: Str, end: Str) -> Outcome {
+  :planned(steps_of(catalog, steps), set_of(catalog, end))
+}
+
 fn expect_plan(lines: [Str], installed: Str, wanted: Str, steps: Str) {
   catalog = catalog_of(lines)
-  expect outcome(catalog, installed, wanted) == :planned(steps_of(catalog, steps))
+  expect outcome(catalog, installed, wanted) == planned(catalog, steps, wanted)
 }
 
 fn is_blocked(lines: [Str], installed: Str, wanted: Str) -> Bool {
@@ -61,7 +65,7 @@ test "an unsupported machine has to be repaired by the first step" {
 test "work that stopped with a reboot pending is picked up" {
   catalog = catalog_of(["a reboot", "b needs=a"])
   expect plan(catalog, machine_of(catalog, "a", ""), goal_of(catalog, "a b"))
-    == :planned(steps_of(catalog, "reboot +b"))
+    == planned(catalog, "reboot +b", "a b")
 }
 
 fn microcode() -> Catalog {
@@ -71,18 +75,18 @@ fn microcode() -> Catalog {
 test "a withdrawn patch that isn't yet in effect is removed before a reboot" {
   catalog = microcode()
   expect plan(catalog, machine_of(catalog, "mc-1", ""), goal_of(catalog, "mc-2 fw"))
-    == :planned(steps_of(catalog, "+fw -mc-1 reboot +mc-2 reboot"))
+    == planned(catalog, "+fw -mc-1 reboot +mc-2 reboot", "mc-2 fw")
 }
 
 test "unless it can be replaced by then" {
   catalog = microcode()
   expect plan(catalog, machine_of(catalog, "mc-1 fw", "fw"), goal_of(catalog, "mc-2 fw"))
-    == :planned(steps_of(catalog, "+mc-2 reboot"))
+    == planned(catalog, "+mc-2 reboot", "mc-2 fw")
 }
 
 test "a withdrawn patch that's in effect may stay through a reboot" {
   catalog = microcode()
-  expect outcome(catalog, "mc-1", "mc-1 fw") == :planned(steps_of(catalog, "+fw reboot"))
+  expect outcome(catalog, "mc-1", "mc-1 fw") == planned(catalog, "+fw reboot", "mc-1 fw")
 }
 
 test "avoiding a pending withdrawn patch may take a detour, or another reboot" {
@@ -93,7 +97,7 @@ test "avoiding a pending withdrawn patch may take a detour, or another reboot" {
     "app reboot needs=v1",
   ])
   expect plan(catalog, machine_of(catalog, "v1 app", ""), goal_of(catalog, "fw v2 app"))
-    == :planned(steps_of(catalog, "+fw -app -v1 reboot +v2 reboot +app reboot"))
+    == planned(catalog, "+fw -app -v1 reboot +v2 reboot +app reboot", "fw v2 app")
 }
 
 test "a pending withdrawn patch that's replaced in time costs no more tries" {
@@ -105,7 +109,7 @@ test "a pending withdrawn patch that's replaced in time costs no more tries" {
     "new reboot needs=old,tool supersedes=old,tool",
   ])
   expect plan(catalog, machine_of(catalog, "old base", "new"), goal_of(catalog, "base app new"), 30)
-    == :planned(steps_of(catalog, "-base +base +app +new reboot"))
+    == planned(catalog, "-base +base +app +new reboot", "base app new")
 }
 
 test "nor does one on a machine that has to be repaired first" {
@@ -149,7 +153,7 @@ fn expect_same_as_model(world: World, max_tries: Int) {
   catalog = world.catalog()
   fewest = world.fewest_reboots()
   match plan(catalog, world.machine(catalog), world.goal(catalog), max_tries) {
-    :planned(steps) => {
+    :planned(steps, _) => {
       expect world.accepts(steps) and count_reboots(steps) == fewest
       expect not world.finds_spare(steps)
     }
@@ -222,7 +226,7 @@ fn solves_tangle(seed: u64, size: Int) -> Bool {
   (world, known) = World.tangled(seed, size)
   catalog = world.catalog()
   match plan(catalog, world.machine(catalog), world.goal(catalog), 20_000) {
-    :planned(steps) => {
+    :planned(steps, _) => {
       expect world.accepts(steps) and count_reboots(steps) <= count_reboots(known)
       expect not world.finds_spare(steps)
     }
@@ -265,7 +269,7 @@ fn wide_outcome(lines: [Str], installed: Str, wanted: Str, running: Str? = none)
 }
 
 fn reboots_of(found: Outcome) -> Int? {
-  if found is :planned(steps) { count_reboots(steps) } else { none }
+  if found is :planned(steps, _) { count_reboots(steps) } else { none }
 }
 
 test "many patches wait for one, and one waits for them all" {
