@@ -7,7 +7,7 @@ import ./blockage_meaning {
   lacks_only_out_of_reach, is_blocked_anyway, are_in_the_way, is_about,
 }
 import ./catalog { Catalog }
-import ./goal { Goal, is_required }
+import ./goal { Goal, is_option }
 import ./machine { Machine, Refusal, Step }
 import ./meaning { State, after_all, are_allowed }
 import ./patch_set { PatchId, PatchSet }
@@ -26,14 +26,15 @@ pub type Blame =
   // The search that would tell ran out of tries.
   | gave_up
 
-// A wanted patch can never be in effect, because of needs and withdrawals alone.
+// No option for a required patch can ever be in effect, because of needs and withdrawals alone.
 pub data OutOfReach {
-  // Why not, for that patch and then for all that could have met its need, and so on.
+  patch: PatchId,
+  // Why not, for each option and then for all that could have met its need, and so on.
   refused: List<(Step, Refusal)>,
   blame: Blame,
 }
 
-// The timetable has to lack a wanted patch.
+// The timetable has to lack every option for some required patch.
 pub fn OutOfReach.new(
   catalog: Catalog,
   start: Machine,
@@ -47,12 +48,20 @@ pub fn OutOfReach.new(
   }
 
   in_reach = PatchSet.of(timetable.keys())
-  var lacking = Set.of(goal.required(start).difference(in_reach).ids[..1])
+  required = goal.required(start)
+  patch = required.ids.first_where(id => in_reach.first_shared(goal.options(catalog, id)) is none)
+    else panic("the timetable has them all")
+
+  var lacking = Set.of(goal.options(catalog, patch).ids)
   var refused = List<(Step, Refusal)>()
   while refused.size < lacking.size {
-    invariant lacking.size > 0 and is_required(start.state(), goal, lacking.key_at(0))
+    invariant every form: PatchId {
+      if is_option(catalog, goal, form, patch) { lacking.has(form) }
+    }
+
     invariant every id in lacking { not timetable.has(id) }
-    invariant refused.size == 0 or is_about(refused[0], lacking.key_at(0))
+    invariant refused.size <= lacking.size
+      and every at, entry in refused { is_about(entry, lacking.key_at(at)) }
     invariant every entry in refused {
       is_reason_by(catalog, start.state(), timetable, entry.0, entry.1)
     }
@@ -78,7 +87,7 @@ pub fn OutOfReach.new(
   spec no_steps = List<Step>()
   prove are_allowed(catalog, start.state(), no_steps)
     and after_all(catalog, start.state(), no_steps) == start.state()
-  OutOfReach { refused, blame }
+  OutOfReach { patch, refused, blame }
 }
 
 // A search of some patches ran out of states.
@@ -158,9 +167,11 @@ fn direct_steps(
   claim every step in result { concerns(patches, step) }
 
   unmet = patches.filter(id => not goal.is_met_for(catalog, start, machine.installed, id))
-  installs = unmet.difference(machine.installed).ids.map(id => Step.install(id))
+  lacking = unmet.ids.filter(id => goal.requires(start, id))
+  options = PatchSet.of(lacking.flat_map(id => goal.options(catalog, id).ids))
+  installs = options.difference(machine.installed).ids.map(id => Step.install(id))
   removals = unmet.intersection(machine.installed).ids.map(id => Step.remove(id))
-  installs + removals
+  if unmet.ids.is_empty() { [:reboot] } else { installs + removals }
 }
 
 // Where a step lacks a need, it goes on to ask why that can't be installed.

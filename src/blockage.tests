@@ -23,6 +23,7 @@ test "a patch that's out of reach is traced through each form of its need" {
     catalog_of(["app needs=v1", "v1 withdrawn", "v2 supersedes=v1 needs=v1", "other withdrawn"])
   v1 = catalog.find("v1")
   expect blockage_of(catalog, "", "app v2") == :out_of_reach(OutOfReach {
+    patch: catalog.find("app"),
     refused: [
       (:install(catalog.find("app")), :needs_first(v1)),
       (:install(v1), :withdrawn),

@@ -1,7 +1,7 @@
 // What it takes for the reasons given for a block to be true. Nothing here is ever run.
 import ./blockage { Blame, DeadEnd, OutOfReach }
 import ./catalog { Catalog, Patch }
-import ./goal { Goal, is_as_asked, is_required }
+import ./goal { Goal, is_as_asked, is_option, is_required }
 import ./machine { Refusal, Step }
 import ./meaning {
   State, after, after_all, are_allowed, conflicts, fits, is_allowed, is_pending_withdrawn, is_plan,
@@ -84,9 +84,11 @@ pub spec fn explains_out_of_reach(
   why: OutOfReach,
 ) -> Bool {
   is_to_blame(catalog, start, goal, why.blame)
-    and why.refused.size > 0
-    and (any id: PatchId {
-      is_required(start, goal, id) and is_about(why.refused[0], id)
+    and is_required(start, goal, why.patch)
+    and (every form: PatchId {
+      if is_option(catalog, goal, form, why.patch) {
+        any entry in why.refused { is_about(entry, form) }
+      }
     })
     and every entry in why.refused { is_lasting_reason(catalog, start, entry.0, entry.1) }
 }
@@ -136,10 +138,11 @@ pub spec fn gets_no_nearer(
   every steps: List<Step> {
     if may_take(catalog, start, goal, steps) {
       end = after_all(catalog, start, steps)
-      (any id in patches.ids {
-        not is_as_asked(catalog, start, goal, end.installed, id)
-          or end.running.has(id) != end.installed.has(id)
-      })
+      ((goal.target is :changes(_, _) and not is_supported(catalog, end.installed))
+          or any id in patches.ids {
+            not is_as_asked(catalog, start, goal, end.installed, id)
+              or end.running.has(id) != end.installed.has(id)
+          })
         and distance(catalog, start, goal, patches, end.installed)
           >= distance(catalog, start, goal, patches, nearest.installed)
     }

@@ -5,15 +5,23 @@ import ./catalog { Catalog }
 import ./machine { Machine, Step, can_change }
 import ./meaning { State, has_arrived, has_same, is_end }
 import ./patch_set { PatchId, PatchSet }
+import ./support
 import ./verify { is_closed }
 
 pub data Goal {
-  wanted: PatchSet,
+  target: Target,
   // These have to be installed and in effect after every step.
   hold: PatchSet = PatchSet.empty(),
 }
 
-pub fn Goal.exactly(take wanted: PatchSet) -> Goal { Goal { wanted } }
+// The sets that a plan may end at.
+pub type Target =
+  | exactly(wanted: PatchSet)
+  // Any supported set that has nothing in `drop`, and has or supersedes all that's in `get` and the
+  // rest of what's installed.
+  | changes(get: PatchSet, drop: PatchSet)
+
+pub fn Goal.exactly(take wanted: PatchSet) -> Goal { Goal { target: :exactly(wanted) } }
 
 // Returns a held patch that the step would remove or replace.
 pub fn held_against(catalog: Catalog, hold: PatchSet, step: Step) -> PatchId? {
@@ -26,27 +34,39 @@ pub fn held_against(catalog: Catalog, hold: PatchSet, step: Step) -> PatchId? {
 pub fn Goal.required(self, start: Machine) -> PatchSet {
   claim every id: PatchId { result.ids.has(id) == is_required(start.state(), self, id) }
 
-  @wanted
+  match @target {
+    :exactly(wanted) => copy wanted
+    :changes(get, drop) => get.union(start.installed.difference(drop))
+  }
 }
 
 pub fn Goal.requires(self, start: Machine, id: PatchId) -> Bool {
   claim result == is_required(start.state(), self, id)
 
-  @wanted.has(id)
+  match @target {
+    :exactly(wanted) => wanted.has(id)
+    :changes(get, drop) => get.has(id) or (start.installed.has(id) and not drop.has(id))
+  }
 }
 
 // Says whether the patch mustn't be there at the end.
 pub fn Goal.bars(self, id: PatchId) -> Bool {
   claim result == is_barred(self, id)
 
-  not @wanted.has(id)
+  match @target {
+    :exactly(wanted) => not wanted.has(id)
+    :changes(_, drop) => drop.has(id)
+  }
 }
 
 // Returns the patches that would each do for a required one.
 pub fn Goal.options(self, catalog: Catalog, id: PatchId) -> PatchSet {
   claim every form: PatchId { result.ids.has(form) == is_option(catalog, self, form, id) }
 
-  PatchSet.of([id])
+  :changes(_, drop) = @target else return PatchSet.of([id])
+  var forms = catalog.patch(id).replaced_by.difference(drop)
+  if not drop.has(id) { forms.add(id) }
+  forms
 }
 
 pub fn Goal.is_met_for(self, catalog: Catalog, start: Machine, set: PatchSet, id: PatchId) -> Bool {
@@ -64,7 +84,8 @@ pub fn Goal.unmet(self, catalog: Catalog, start: Machine, set: PatchSet) -> Patc
   @required(start).union(set).filter(id => not @is_met_for(catalog, start, set, id))
 }
 
-// `view` is the machine as a check of just these patches sees it.
+// `view` is the machine as a check of just these patches sees it. A wanted set has been found to be
+// supported before any search.
 pub fn Goal.is_reached_in(
   self,
   catalog: Catalog,
@@ -76,16 +97,29 @@ pub fn Goal.is_reached_in(
 
   view.installed.is_same(view.running)
     and patches.ids.all(id => @is_met_for(catalog, start, view.installed, id))
+    and (@target is :exactly(_)
+      or support.violation(catalog, :part(patches), view.installed) is none)
 }
 
 // These take meaning.is_end apart, into what it asks of each patch.
 
-pub spec fn is_required(start: State, goal: Goal, id: PatchId) -> Bool { goal.wanted.ids.has(id) }
+pub spec fn is_required(start: State, goal: Goal, id: PatchId) -> Bool {
+  match goal.target {
+    :exactly(wanted) => wanted.ids.has(id)
+    :changes(get, drop) => get.ids.has(id) or (start.installed.has(id) and not drop.ids.has(id))
+  }
+}
 
-pub spec fn is_barred(goal: Goal, id: PatchId) -> Bool { not goal.wanted.ids.has(id) }
+pub spec fn is_barred(goal: Goal, id: PatchId) -> Bool {
+  match goal.target {
+    :exactly(wanted) => not wanted.ids.has(id)
+    :changes(_, drop) => drop.ids.has(id)
+  }
+}
 
 pub spec fn is_option(catalog: Catalog, goal: Goal, form: PatchId, id: PatchId) -> Bool {
-  form == id
+  :changes(_, drop) = goal.target else return form == id
+  (form == id or meaning.supersedes(catalog, form, id)) and not drop.ids.has(form)
 }
 
 pub spec fn is_as_asked(
@@ -108,4 +142,6 @@ pub spec fn has_arrived_in(
 ) -> Bool {
   has_same(view.installed, view.running)
     and every id in patches.ids { is_as_asked(catalog, start, goal, view.installed, id) }
+    and (goal.target is :exactly(_)
+      or support.is_supported_in(catalog, :part(patches), view.installed))
 }

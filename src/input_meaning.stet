@@ -119,7 +119,8 @@ pub spec fn given(names: List<Name>?) -> [Name] {
 pub spec fn is_request_as_written(all: [Name], listed: ListedRequest, request: Request) -> Bool {
   stands_for(all, listed.installed, request.start.installed.ids)
     and stands_for(all, listed.running else listed.installed, request.start.running.ids)
-    and stands_for(all, listed.wanted, request.goal.wanted.ids)
+    and request.goal.target is :exactly(wanted)
+    and stands_for(all, listed.wanted, wanted.ids)
     and stands_for(all, given(listed.hold), request.goal.hold.ids)
 }
 

@@ -14,7 +14,17 @@ import ./walk { Walk }
 
 // With each of its patches, a group has all that supersede it, so no step on another patch changes
 // them. Groups may overlap, but none may lie within another.
-pub data Group { patches: PatchSet, route: List<Step> }
+pub data Group { patches: PatchSet, route: List<Step>, end: PatchSet }
+
+pub fn Group.new(
+  catalog: Catalog,
+  start: Machine,
+  take patches: PatchSet,
+  take route: List<Step>,
+) -> Group {
+  end = start.limited_to(patches).after_all(catalog, route).installed
+  Group { patches, route, end }
+}
 
 // An attempt walks the whole machine, so one that fails names as many new groups as it can.
 pub type Woven = plan(List<Step>) | search_next(NewGroups)
@@ -107,7 +117,7 @@ fn attempt(
 }
 
 // Adds to each set all that supersede its patches, and drops any that lies within an earlier one.
-fn as_groups(catalog: Catalog, sets: [PatchSet]) -> List<PatchSet> {
+pub fn as_groups(catalog: Catalog, sets: [PatchSet]) -> List<PatchSet> {
   claim every patches in result { is_closed(catalog, patches) }
 
   var kept = List<PatchSet>()

@@ -118,7 +118,12 @@ pub spec fn after_all(catalog: Catalog, start: State, steps: [Step]) -> State {
 
 // A plan may end at this set.
 pub spec fn is_end(catalog: Catalog, start: State, goal: Goal, set: [PatchId]) -> Bool {
-  is_supported(catalog, set) and has_same(set, goal.wanted.ids)
+  is_supported(catalog, set) and match goal.target {
+    :exactly(wanted) => has_same(set, wanted.ids)
+    :changes(get, drop) => (every id in get.ids { satisfies(catalog, set, id) })
+      and (every id in drop.ids { not set.has(id) })
+      and every id in start.installed { drop.ids.has(id) or satisfies(catalog, set, id) }
+  }
 }
 
 pub spec fn has_arrived(catalog: Catalog, start: State, goal: Goal, state: State) -> Bool {

@@ -2,7 +2,7 @@
 // code with the real one. A set of patches is a bit mask.
 import random { Rng }
 import ./catalog { Catalog, ListedMatrix, ListedPatch, Listing, Name }
-import ./goal { Goal }
+import ./goal { Goal, Target }
 import ./machine { Machine, Step }
 import ./patch_set { PatchId, PatchSet }
 
@@ -10,11 +10,14 @@ pub data Rules { needs: Int, conflicts: Int, supersedes: Int, reboot: Bool, with
 pub data Table { patches: Int, combinations: List<Int> }
 pub data Masks { installed: Int, running: Int }
 
+pub data Changes { get: Int, drop: Int }
+
 pub data World {
   patches: List<Rules>,
   tables: List<Table>,
   start: Masks,
   wanted: Int,
+  changes: Changes? = none,  // If it's given, it takes the place of `wanted`.
   hold: Int = 0,
 }
 
@@ -66,6 +69,14 @@ fn World.next(self, now: Masks, toggled: Int?) -> Masks? {
   if @supports(next.installed) and @supports(next.running) { next } else { none }
 }
 
+fn World.may_end_at(self, now: Masks) -> Bool {
+  set = now.installed
+  if now.running != set { return false }
+  Changes { get, drop } = @changes else return set == @wanted and @supports(set)
+  kept = @start.installed & ~drop
+  set & drop == 0 and (get | kept) & ~@provided_by(set) == 0 and @supports(set)
+}
+
 pub fn World.accepts(self, steps: [Step]) -> Bool {
   var now = @start
   for step in steps {
@@ -78,7 +89,7 @@ pub fn World.accepts(self, steps: [Step]) -> Bool {
     now = @next(now, toggled) else return false
   }
 
-  now == Masks { installed: @wanted, running: @wanted } and @supports(@wanted)
+  @may_end_at(now)
 }
 
 // Tries leaving out each step, and each install together with each removal of the same patch.
@@ -97,7 +108,7 @@ pub fn World.finds_spare(self, steps: [Step]) -> Bool {
 
 // Grows the set of all the states that can be reached, allowing one more reboot in each round.
 pub fn World.fewest_reboots(self) -> Int? {
-  if not @supports(@wanted) { return none }
+  if @changes is none and not @supports(@wanted) { return none }
 
   var states = Set.of([@start]), reboots = 0, done = 0
   while done < states.size {
@@ -110,7 +121,7 @@ pub fn World.fewest_reboots(self) -> Int? {
       done += 1
     }
 
-    if states.has(Masks { installed: @wanted, running: @wanted }) { return reboots }
+    if states.any(state => @may_end_at(state)) { return reboots }
     for at in first..done {
       if @next(states.key_at(at), none) is some(next) { states.add(next) }
     }
@@ -301,13 +312,22 @@ pub fn World.interrupted(seed: u64, size: Int) -> World {
   world
 }
 
+// Asks for some of the wanted patches, and drops most of the installed ones that aren't wanted. Now
+// and then, it also names any patch at all.
+pub fn World.with_changes(self, seed: u64) -> World {
+  var rng = random.new(seed ^ 0x9e7)
+  size = @patches.size
+  get = (@wanted & random_set(edit rng, size, 2)) | random_set(edit rng, size, 4 * size)
+  unwanted = @start.installed & ~@wanted & ~random_set(edit rng, size, 4)
+  World { ..self, changes: Changes { get, drop: unwanted | random_set(edit rng, size, 2 * size) } }
+}
+
 // Holds about half of the patches that may be held.
 pub fn World.with_holds(self, seed: u64) -> World {
   var rng = random.new(seed ^ 0x401d)
-  World {
-    ..self,
-    hold: random_set(edit rng, @patches.size, 2) & @start.installed & @start.running & @wanted,
-  }
+  staying = if @changes is some(changes) { ~changes.drop } else { @wanted }
+  may_hold = @start.installed & @start.running & staying
+  World { ..self, hold: may_hold & random_set(edit rng, @patches.size, 2) }
 }
 
 // The rest turns a World into the real code's inputs.
@@ -340,5 +360,11 @@ pub fn World.machine(self, catalog: Catalog) -> Machine {
 }
 
 pub fn World.goal(self, catalog: Catalog) -> Goal {
-  Goal { wanted: @set(catalog, @wanted), hold: @set(catalog, @hold) }
+  target = if @changes is some(Changes { get, drop }) {
+    Target.changes(@set(catalog, get), @set(catalog, drop))
+  } else {
+    Target.exactly(@set(catalog, @wanted))
+  }
+
+  Goal { target, hold: @set(catalog, @hold) }
 }

@@ -10,8 +10,9 @@
 import ./blockage { Blame, Blockage, DeadEnd, OutOfReach, is_brought_in }
 import ./blockage_meaning { explains_dead_end, explains_out_of_reach, is_to_blame, violates }
 import ./catalog { Catalog }
+import ./destination { destination }
 import ./goal { Goal }
-import ./interleave { Group, interleave }
+import ./interleave { Group, Woven, interleave }
 import ./machine { Machine, Step, count_reboots, is_same }
 import ./meaning {
   State, after_all, has_nothing_spare, is_plan, is_supported, is_withdrawn, reboots_in,
@@ -86,7 +87,7 @@ pub fn plan(
   }
 
   claim if result is :blocked(:wanted_unsupported(violation)) {
-    violates(catalog, goal.wanted.ids, violation)
+    goal.target is :exactly(wanted) and violates(catalog, wanted.ids, violation)
   }
 
   claim if result is :blocked(:out_of_reach(why)) {
@@ -97,7 +98,7 @@ pub fn plan(
     explains_dead_end(catalog, start.state(), goal, why)
   }
 
-  if verify.violation(catalog, goal.wanted) is some(violation) {
+  if goal.target is :exactly(wanted) and verify.violation(catalog, wanted) is some(violation) {
     return :blocked(:wanted_unsupported(violation))
   }
 
@@ -117,14 +118,15 @@ pub fn plan(
   loop {
     invariant takes_at_least(catalog, start.state(), goal, min_reboots)
 
-    new_groups = match interleave(catalog, start, goal.wanted, goal.hold, groups, min_reboots) {
+    heading = destination(catalog, start, goal, groups)
+    attempt = match heading {
+      :head_for(end) => interleave(catalog, start, end, goal.hold, groups, min_reboots)
+      :search_next(next) => Woven.search_next(next)
+    }
+
+    new_groups = match attempt {
       :search_next(next) => next
-      :plan(woven) => {
-        steps = without_spare_steps(catalog, start, goal, woven)
-        confirm(verify.is_plan(catalog, start, goal, steps), "the plan breaks a rule")
-        confirm(count_reboots(steps) <= min_reboots, "the plan has a reboot too many")
-        return :planned(steps, start.after_all(catalog, steps).installed)
-      }
+      :plan(woven) => return finish(catalog, start, goal, woven, min_reboots)
     }
 
     for patches in new_groups {
@@ -142,7 +144,7 @@ pub fn plan(
       // The newest group goes first, so that the latest delay is the first to be cleared up.
       reboots = count_reboots(route)
       groups.retain(group => not patches.has_all(group.patches))
-      groups.insert(0, Group { patches, route })
+      groups.insert(0, Group(catalog, start, patches, route))
 
       if reboots > min_reboots {
         confirm_bound(catalog, start, goal, patches, searched.reached, reboots)
@@ -151,6 +153,22 @@ pub fn plan(
       }
     }
   }
+}
+
+fn finish(
+  catalog: Catalog,
+  start: Machine,
+  goal: Goal,
+  take woven: List<Step>,
+  min_reboots: Int,
+) -> Outcome {
+  proved require is_plan(catalog, start.state(), goal, woven), reboots_in(woven) <= min_reboots
+  proved require takes_at_least(catalog, start.state(), goal, min_reboots)
+
+  steps = without_spare_steps(catalog, start, goal, woven)
+  confirm(verify.is_plan(catalog, start, goal, steps), "the plan breaks a rule")
+  confirm(count_reboots(steps) <= min_reboots, "the plan has a reboot too many")
+  :planned(steps, start.after_all(catalog, steps).installed)
 }
 
 // Each caller has to prove that its check passes. It's run too, for builds that skip the proofs.

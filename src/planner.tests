@@ -155,7 +155,7 @@ fn expect_same_as_model(world: World, max_tries: Int) {
   match plan(catalog, world.machine(catalog), world.goal(catalog), max_tries) {
     :planned(steps, _) => {
       expect world.accepts(steps) and count_reboots(steps) == fewest
-      expect not world.finds_spare(steps)
+      expect world.changes is not none or not world.finds_spare(steps)
     }
     :blocked(_) => expect fewest is none
     :gave_up(min_reboots) => {
@@ -219,6 +219,26 @@ test "agrees with the model where detours get in each other's way" (seed: u64) {
 test "agrees with the model on a fixed run of tangled catalogs" {
   set_time_limit(120s)
   for seed in 0..120 { expect_tangle_same_as_model(u64(seed), 9 + seed % 3) }
+}
+
+fn expect_changes_same_as_model(world: World, seed: u64, max_tries: Int = default_max_tries) {
+  expect_same_as_model(world.with_changes(seed), max_tries)
+  expect_same_as_model(world.with_changes(seed).with_holds(seed), max_tries)
+}
+
+test "agrees with the model on getting and dropping" (seed: u64, max_tries: u8) {
+  for size in 2..=7 { expect_changes_same_as_model(World.random(seed, size), seed) }
+  expect_changes_same_as_model(World.random(seed, 5), seed, max_tries)
+}
+
+test "agrees with the model on a fixed run of requests to get and drop" {
+  set_time_limit(120s)
+  for at in 0..2000 {
+    seed = u64(at)
+    expect_changes_same_as_model(World.random(seed, 3 + at % 6), seed)
+    expect_changes_same_as_model(World.interrupted(seed, 3 + at % 6), seed)
+    if at < 100 { expect_changes_same_as_model(World.tangled(seed, 9).0, seed) }
+  }
 }
 
 // Returns false if the search gave up.

@@ -28,7 +28,7 @@ pub fn blockage_text(catalog: Catalog, blockage: Blockage) -> Text {
     :wanted_unsupported(violation) =>
       "There is no path. The wanted set is unsupported: {violation_text(catalog, violation)}."
     :out_of_reach(why) => {
-      fate = if why.refused[0].0 is :reboot { "take effect" } else { "be installed" }
+      fate = if why.refused is [(:reboot, _), ..] { "take effect" } else { "be installed" }
       "There is no path. A wanted patch can never {fate}:"
         + obstacles_text(catalog, why.refused, why.blame)
     }

@@ -45,7 +45,11 @@ fn Request.new(catalog: Catalog, listed: ListedRequest) -> Request {
 
   installed = catalog.find_all(listed.installed)
   running = if listed.running is some(names) { catalog.find_all(names) } else { installed }
-  goal = Goal { wanted: catalog.find_all(listed.wanted), hold: find_given(catalog, listed.hold) }
+  goal = Goal {
+    target: :exactly(catalog.find_all(listed.wanted)),
+    hold: find_given(catalog, listed.hold),
+  }
+
   for id in goal.hold.ids {
     if not installed.has(id) or not running.has(id) {
       fail Problem.held_not_in_effect(catalog.name(id))

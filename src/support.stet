@@ -31,6 +31,28 @@ pub type Violation =
   | superseded(patch: PatchId, newer: PatchId)
   | unlisted_combination(matrix: Size, combination: PatchSet)
 
+// Returns the patches that the broken rule is about.
+pub fn Violation.patches(self, catalog: Catalog) -> List<PatchId> {
+  match self {
+    :missing_need(id, other) | :conflict(id, other) | :superseded(id, other) => [id, other]
+    :unlisted_combination(matrix, _) => catalog.matrices[matrix].patches.ids
+  }
+}
+
+// Returns a violation for each patch and each matrix that has one.
+pub fn violations(catalog: Catalog, set: PatchSet) -> List<Violation> {
+  claim if result.size == 0 { meaning.is_supported(catalog, set.ids) }
+
+  var found = set.ids.filter_map(id => violation_by(catalog, :whole, set, id))
+  for at, matrix in catalog.matrices {
+    if not fits(matrix, :whole, set) {
+      found.push(:unlisted_combination(at, set.intersection(matrix.patches)))
+    }
+  }
+
+  found
+}
+
 pub fn violation(catalog: Catalog, scope: Scope, set: PatchSet) -> Violation? {
   claim (result is none) == is_supported_in(catalog, scope, set.ids)
   claim if result is some(found) { violates(catalog, set.ids, found) }

@@ -68,9 +68,6 @@ fn Walk.named_by(self, refusal: Refusal) -> List<PatchId> {
   match refusal {
     :already_installed | :not_installed | :withdrawn => []
     :boots_withdrawn(id) | :needs_first(id) => [id]
-    :unsupported_now(violation) | :unsupported_at_boot(violation) => match violation {
-      :missing_need(id, other) | :conflict(id, other) | :superseded(id, other) => [id, other]
-      :unlisted_combination(matrix, _) => @catalog.matrices[matrix].patches.ids
-    }
+    :unsupported_now(violation) | :unsupported_at_boot(violation) => violation.patches(@catalog)
   }
 }

@@ -1,0 +1,49 @@
+// Picks the set to head for, out of all those that a goal allows. It has to agree with where each
+// group's route ends. The rest is a guess, and the patches that it gets wrong are searched next.
+import ./catalog { Catalog }
+import ./goal { Goal }
+import ./interleave { Group, NewGroups, as_groups }
+import ./machine { Machine }
+import ./meaning { is_end, is_supported }
+import ./patch_set { PatchId, PatchSet }
+import ./support
+import ./verify { is_closed }
+
+pub type Destination = head_for(PatchSet) | search_next(NewGroups)
+
+pub fn destination(catalog: Catalog, start: Machine, goal: Goal, groups: [Group]) -> Destination {
+  proved require if goal.target is :exactly(wanted) { is_supported(catalog, wanted.ids) }
+  claim match result {
+    :head_for(end) => is_end(catalog, start.state(), goal, end.ids)
+    :search_next(sets) => every patches in sets { is_closed(catalog, patches) }
+  }
+
+  if goal.target is :exactly(wanted) { return :head_for(wanted) }
+
+  reserved = PatchSet.of(groups.flat_map(group => copy group.patches.ids))
+  settled = PatchSet.of(groups.flat_map(group => copy group.end.ids))
+  disputes = disputes_among(groups, settled)
+  if not disputes.is_empty() { return :search_next(as_groups(catalog, disputes)) }
+
+  end = settled.union(start.installed.difference(reserved))
+  faults = faults_in(catalog, start, goal, end)
+  if faults.is_empty() { :head_for(end) } else { :search_next(as_groups(catalog, faults)) }
+}
+
+// Joins each group that ends without one of its patches to a group that ends with it.
+fn disputes_among(groups: [Group], settled: PatchSet) -> List<PatchSet> {
+  groups.filter_map(group => {
+    id = try group.patches.difference(group.end).first_shared(settled)
+    other = groups.first_where(other => other.end.has(id)) else panic("some group settled it")
+    group.patches.union(other.patches)
+  })
+}
+
+// Returns the patches of each rule that the set breaks. None lies within a group that the set
+// agrees with, since that group's search has kept those rules.
+fn faults_in(catalog: Catalog, start: Machine, goal: Goal, set: PatchSet) -> List<PatchSet> {
+  claim if result.size == 0 { is_end(catalog, start.state(), goal, set.ids) }
+
+  goal.unmet(catalog, start, set).ids.map(id => PatchSet.of([id]))
+    + support.violations(catalog, set).map(violation => PatchSet.of(violation.patches(catalog)))
+}
