@@ -53,6 +53,13 @@ pub fn set_of(catalog: Catalog, names: Str) -> PatchSet { catalog.find_all(names
 
 pub fn goal_of(catalog: Catalog, wanted: Str) -> Goal { Goal.exactly(set_of(catalog, wanted)) }
 
+pub fn changes_of(catalog: Catalog, get: Str, drop: Str = "", hold: Str = "") -> Goal {
+  Goal {
+    target: :changes(set_of(catalog, get), set_of(catalog, drop)),
+    hold: set_of(catalog, hold),
+  }
+}
+
 pub fn machine_of(catalog: Catalog, installed: Str, running: Str) -> Machine {
   Machine { installed: set_of(catalog, installed), running: set_of(catalog, running) }
 }

@@ -155,7 +155,7 @@ fn expect_same_as_model(world: World, max_tries: Int) {
   match plan(catalog, world.machine(catalog), world.goal(catalog), max_tries) {
     :planned(steps, _) => {
       expect world.accepts(steps) and count_reboots(steps) == fewest
-      expect world.changes is not none or not world.finds_spare(steps)
+      expect not world.finds_spare(steps)
     }
     :blocked(_) => expect fewest is none
     :gave_up(min_reboots) => {

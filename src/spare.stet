@@ -98,8 +98,7 @@ fn Draft.drop_if_spare(edit self, machine: Machine, first: Size) -> Bool {
     :reboot => return false
   }
 
-  // This settles most steps, and takes no replay.
-  if not @steps[first + 1..].any(step => can_change(@catalog, step, id)) {
+  if @is_last_chance(first, id) {
     proof last_change_is_essential(self, first, id)
     return false
   }
@@ -115,6 +114,20 @@ fn Draft.drop_if_spare(edit self, machine: Machine, first: Size) -> Bool {
   false
 }
 
+// The goal calls for this step on the patch, and no later one could make up for it. That settles
+// most steps, and takes no replay.
+fn Draft.is_last_chance(self, at: Size, id: PatchId) -> Bool {
+  proved require at < @steps.size
+
+  is_called_for = if @steps[at] is :install(_) {
+    @goal.requires(@start, id)
+  } else {
+    @goal.bars(id)
+  }
+
+  is_called_for and not @steps[at + 1..].any(step => can_change(@catalog, step, id))
+}
+
 fn without(steps: [Step], first: Size, second: Size) -> List<Step> {
   proved require first <= second < steps.size
   claim result == without_steps(steps, first, second)
@@ -124,9 +137,9 @@ fn without(steps: [Step], first: Size, second: Size) -> List<Step> {
   steps[..first] + steps[min(first + 1, second)..second] + steps[second + 1..]
 }
 
-// Replays the plan without one or two steps on a patch, until that breaks a rule or rejoins the
-// full plan. Doing so on the whole machine, for each step, would take cubic time, so it looks only
-// at the patches that could be affected.
+// Replays the plan without one or two steps on a patch, until that breaks a rule, rejoins the
+// full plan or ends. Doing so on the whole machine, for each step, would take cubic time, so it
+// looks only at the patches that could be affected.
 fn Draft.works_without(self, machine: Machine, id: PatchId, first: Size, second: Size) -> Bool {
   proved require first <= second < @steps.size, @is_at(machine, first)
   proved require is_on(@steps[first], id), is_on(@steps[second], id)
@@ -176,7 +189,7 @@ fn Draft.works_without(self, machine: Machine, id: PatchId, first: Size, second:
     }
   }
 
-  false
+  is_supported and @goal.is_reached_in(@catalog, @start, patches, view)
 }
 
 fn has_no_effect(step: Step, patches: PatchSet, view: Machine) -> Bool {

@@ -1,4 +1,4 @@
-import ./helpers { catalog_of, goal_of, machine_of, set_of, steps_of }
+import ./helpers { catalog_of, changes_of, goal_of, machine_of, set_of, steps_of }
 
 fn expect_kept(lines: [Str], installed: Str, wanted: Str, steps: Str, kept: Str) {
   catalog = catalog_of(lines)
@@ -40,4 +40,18 @@ test "a step that only serves a spare one goes too, whether it's earlier or late
 
   lines = ["a", "b", "c", "all supersedes=a,b", "matrix a b c: | a | b | c | a b | b c | a b c"]
   expect_kept(lines, "", "c all", "+a +b +c +all", "+c +all")
+}
+
+fn expect_kept_to_get(lines: [Str], installed: Str, get: Str, steps: Str, kept: Str) {
+  catalog = catalog_of(lines)
+  start = machine_of(catalog, installed, installed)
+  expect without_spare_steps(catalog, start, changes_of(catalog, get), steps_of(catalog, steps))
+    == steps_of(catalog, kept)
+}
+
+test "a step is spare if the rest gets to another end that's allowed" {
+  lines = ["tool", "v1 needs=tool", "v2 supersedes=v1 needs=v1", "other"]
+  expect_kept_to_get(lines, "", "v1", "+tool +other +v1", "+tool +v1")
+  expect_kept_to_get(lines, "", "v2", "+tool +v1 +v2 -tool", "+tool +v1 +v2")
+  expect_kept_to_get(lines, "tool v1", "other", "+v2 +other", "+other")
 }
