@@ -1,5 +1,5 @@
-// Works out what can go wrong with a plan if some of its steps on one patch are left out, so that
-// only a few patches have to be replayed to find out.
+// Works out what can go wrong with a plan if some of its steps on one patch are left out or
+// swapped, so that only a few patches have to be replayed to find out.
 part proofs/impact
 
 import ./blockage_meaning { is_part, is_view }

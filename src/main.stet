@@ -7,7 +7,7 @@ import system
 import ./catalog { Catalog }
 import ./input_meaning { describes_catalog, describes_request }
 import ./machine { Step }
-import ./meaning { has_nothing_spare, is_plan, reboots_in }
+import ./meaning { has_nothing_spare, is_plan, never_goes_too_far, reboots_in }
 import ./output_meaning { text_for }
 import ./planner
 import ./report
@@ -100,6 +100,7 @@ fn answer(catalog: Catalog, request: Request, max_tries: Int) -> Ending {
         and is_plan(catalog, start, goal, steps)
         and takes_at_least(catalog, start, goal, reboots_in(steps))
         and has_nothing_spare(catalog, start, goal, steps)
+        and never_goes_too_far(catalog, start, goal, steps)
     }
   }
 

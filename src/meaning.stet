@@ -199,3 +199,31 @@ pub spec fn has_nothing_spare(catalog: Catalog, start: State, goal: Goal, steps:
     every second in first..steps.size { not is_spare(catalog, start, goal, steps, first, second) }
   }
 }
+
+pub spec fn with_swap(steps: [Step], at: Int, other: Step) -> [Step] {
+  if 0 <= at < steps.size { steps[..at] + [other] + steps[at + 1..] } else { steps }
+}
+
+// The step is an install, and the other installs or removes a patch that its patch supersedes.
+pub spec fn goes_beyond(catalog: Catalog, step: Step, other: Step) -> Bool {
+  step is :install(newer)
+    and other is :install(older) | :remove(older)
+    and supersedes(catalog, newer, older)
+}
+
+pub spec fn goes_too_far(
+  catalog: Catalog,
+  start: State,
+  goal: Goal,
+  steps: [Step],
+  at: Int,
+) -> Bool {
+  goal.target is :changes(_, _) and 0 <= at < steps.size and any other: Step {
+    goes_beyond(catalog, steps[at], other)
+      and is_plan(catalog, start, goal, with_swap(steps, at, other))
+  }
+}
+
+pub spec fn never_goes_too_far(catalog: Catalog, start: State, goal: Goal, steps: [Step]) -> Bool {
+  every at in 0..steps.size { not goes_too_far(catalog, start, goal, steps, at) }
+}

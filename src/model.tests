@@ -106,6 +106,22 @@ pub fn World.finds_spare(self, steps: [Step]) -> Bool {
   false
 }
 
+// Tries swapping each install for the install or the removal of each patch that its patch
+// supersedes.
+pub fn World.finds_too_far(self, steps: [Step]) -> Bool {
+  if @changes is none { return false }
+  for at, step in steps {
+    :install(id) = step else continue
+    for older in @members(@replaces(Int(id))) {
+      for other in [Step.install(PatchId(older)), Step.remove(PatchId(older))] {
+        if @accepts(steps[..at] + [other] + steps[at + 1..]) { return true }
+      }
+    }
+  }
+
+  false
+}
+
 // Grows the set of all the states that can be reached, allowing one more reboot in each round.
 pub fn World.fewest_reboots(self) -> Int? {
   if @changes is none and not @supports(@wanted) { return none }

@@ -15,7 +15,8 @@ import ./goal { Goal }
 import ./interleave { Group, Woven, interleave }
 import ./machine { Machine, Step, count_reboots, is_same }
 import ./meaning {
-  State, after_all, has_nothing_spare, is_plan, is_supported, is_withdrawn, reboots_in,
+  State, after_all, has_nothing_spare, is_plan, is_supported, is_withdrawn, never_goes_too_far,
+  reboots_in,
 }
 import ./patch_set { PatchId, PatchSet }
 import ./search { Budget, search }
@@ -47,7 +48,10 @@ pub fn plan(
     :gave_up(min_reboots) => takes_at_least(catalog, start.state(), goal, min_reboots)
   }
 
-  claim if result is :planned(steps, _) { has_nothing_spare(catalog, start.state(), goal, steps) }
+  claim if result is :planned(steps, _) {
+    has_nothing_spare(catalog, start.state(), goal, steps)
+      and never_goes_too_far(catalog, start.state(), goal, steps)
+  }
 
   claim if result is :planned(steps, end) {
     is_same(after_all(catalog, start.state(), steps), State {

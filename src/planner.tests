@@ -155,7 +155,7 @@ fn expect_same_as_model(world: World, max_tries: Int) {
   match plan(catalog, world.machine(catalog), world.goal(catalog), max_tries) {
     :planned(steps, _) => {
       expect world.accepts(steps) and count_reboots(steps) == fewest
-      expect not world.finds_spare(steps)
+      expect not world.finds_spare(steps) and not world.finds_too_far(steps)
     }
     :blocked(_) => expect fewest is none
     :gave_up(min_reboots) => {
@@ -248,7 +248,7 @@ fn solves_tangle(seed: u64, size: Int) -> Bool {
   match plan(catalog, world.machine(catalog), world.goal(catalog), 20_000) {
     :planned(steps, _) => {
       expect world.accepts(steps) and count_reboots(steps) <= count_reboots(known)
-      expect not world.finds_spare(steps)
+      expect not world.finds_spare(steps) and not world.finds_too_far(steps)
     }
     :blocked(_) => panic("there is a plan")
     :gave_up(min_reboots) => {

@@ -1,4 +1,4 @@
-// Leaves the spare steps out of a plan.
+// Leaves the spare steps out of a plan, and scales back any install that goes too far.
 part proofs/spare
 
 import ./blockage_meaning { is_view }
@@ -9,8 +9,8 @@ import ./impact {
 }
 import ./machine { Machine, Step, can_change, is_allowed_in, is_same }
 import ./meaning {
-  State, after, after_all, are_allowed, has_nothing_spare, is_allowed, is_plan, is_spare,
-  reboots_in, touches, without_steps,
+  State, after, after_all, are_allowed, goes_beyond, goes_too_far, has_nothing_spare, is_allowed,
+  is_plan, is_spare, never_goes_too_far, reboots_in, touches, with_swap, without_steps,
 }
 import ./patch_set { PatchId, PatchSet }
 import ./support { Scope, is_supported_in }
@@ -28,6 +28,7 @@ pub fn without_spare_steps(
   claim is_plan(catalog, start.state(), goal, result)
   claim reboots_in(result) <= reboots_in(old steps)
   claim has_nothing_spare(catalog, start.state(), goal, result)
+  claim never_goes_too_far(catalog, start.state(), goal, result)
 
   // Leaving out one step can make another spare, on either side of it.
   var draft = Draft { catalog, start, goal, steps }
@@ -48,7 +49,7 @@ fn Draft.sweep_backward(edit self, machine: Machine, from: Size, to: Size) {
   claim @shortens(old self, from)
 
   if to - from <= 1 {
-    if from < to { _ = @drop_if_spare(machine, from) }
+    if from < to { _ = @trim(machine, from) }
     return
   }
 
@@ -60,22 +61,22 @@ fn Draft.sweep_backward(edit self, machine: Machine, from: Size, to: Size) {
   @sweep_backward(machine, from, middle)
 }
 
-// Returns whether it left out any step.
+// Returns whether it left out or swapped any step.
 fn Draft.sweep_forward(edit self) -> Bool {
   claim @shortens(old self, 0)
-  claim result or every at in 0..@steps.size { @is_essential(at) }
+  claim result or every at in 0..@steps.size { @is_essential(at) and @is_modest(at) }
 
-  var machine = copy @start, at: Size = 0, has_dropped = false
+  var machine = copy @start, at: Size = 0, has_trimmed = false
   while at < @steps.size {
-    if @drop_if_spare(machine, at) {
-      has_dropped = true
+    if @trim(machine, at) {
+      has_trimmed = true
     } else {
       machine = @advance(machine, at)
       at += 1
     }
   }
 
-  has_dropped
+  has_trimmed
 }
 
 fn Draft.advance(self, machine: Machine, at: Size) -> Machine {
@@ -84,6 +85,14 @@ fn Draft.advance(self, machine: Machine, at: Size) -> Machine {
 
   proof verify.step_in_whole(@catalog, machine.state(), @state_at(at), @steps[at])
   machine.after(@catalog, @steps[at])
+}
+
+fn Draft.trim(edit self, machine: Machine, at: Size) -> Bool {
+  proved require at < @steps.size, @is_at(machine, at)
+  claim @shortens(old self, at)
+  claim result or (identical(self, old self) and @is_essential(at) and @is_modest(at))
+
+  @drop_if_spare(machine, at) or @scale_back(machine, at)
 }
 
 // Leaves out the step if it's spare, alone or with a later one that undoes it.
@@ -114,6 +123,42 @@ fn Draft.drop_if_spare(edit self, machine: Machine, first: Size) -> Bool {
   false
 }
 
+// Swaps the step for a lesser one, if it's an install that goes too far.
+fn Draft.scale_back(edit self, machine: Machine, at: Size) -> Bool {
+  proved require at < @steps.size, @is_at(machine, at)
+  claim @shortens(old self, at)
+  claim result or (identical(self, old self) and @is_modest(at))
+
+  :install(id) = @steps[at] else return false
+  if @goal.target is :exactly(_) or @is_last_chance(at, id) { return false }
+
+  for lesser in lesser_steps(@catalog, machine, id) {
+    if not @works_without(machine, id, at, at, lesser) { continue }
+    @steps[at] = lesser
+    return true
+  }
+
+  false
+}
+
+// Returns the steps that the machine could take on the patches that this one supersedes, oldest
+// first.
+fn lesser_steps(catalog: Catalog, machine: Machine, id: PatchId) -> List<Step> {
+  claim every step in result { goes_beyond(catalog, :install(id), step) }
+  claim every step: Step {
+    if goes_beyond(catalog, :install(id), step) and is_allowed(catalog, machine.state(), step) {
+      result.has(step)
+    }
+  }
+
+  oldest_first = catalog
+    .ids_where(patch => patch.replaced_by.has(id))
+    .sorted_by(older => -catalog.patch(older).replaced_by.ids.size)
+  present = oldest_first.filter(older => machine.installed.has(older))
+  lacking = oldest_first.filter(older => not support.satisfies(catalog, machine.installed, older))
+  present.map(older => Step.remove(older)) + lacking.map(older => Step.install(older))
+}
+
 // The goal calls for this step on the patch, and no later one could make up for it. That settles
 // most steps, and takes no replay.
 fn Draft.is_last_chance(self, at: Size, id: PatchId) -> Bool {
@@ -137,15 +182,28 @@ fn without(steps: [Step], first: Size, second: Size) -> List<Step> {
   steps[..first] + steps[min(first + 1, second)..second] + steps[second + 1..]
 }
 
-// Replays the plan without one or two steps on a patch, until that breaks a rule, rejoins the
-// full plan or ends. Doing so on the whole machine, for each step, would take cubic time, so it
-// looks only at the patches that could be affected.
-fn Draft.works_without(self, machine: Machine, id: PatchId, first: Size, second: Size) -> Bool {
+// Replays the plan without one or two steps on a patch, or with another step instead of one, until
+// that breaks a rule, rejoins the full plan or ends. Doing so on the whole machine, for each step,
+// would take cubic time, so it looks only at the patches that could be affected.
+fn Draft.works_without(
+  self,
+  machine: Machine,
+  id: PatchId,
+  first: Size,
+  second: Size,
+  instead: Step? = none,
+) -> Bool {
   proved require first <= second < @steps.size, @is_at(machine, first)
   proved require is_on(@steps[first], id), is_on(@steps[second], id)
-  claim result == is_plan(@catalog, @start.state(), @goal, without_steps(@steps, first, second))
+  proved require if instead is some(lesser) {
+    first == second and goes_beyond(@catalog, @steps[first], lesser)
+  }
 
-  impact = Impact(@catalog, machine, @steps[first..], id)
+  claim result == is_plan(@catalog, @start.state(), @goal, revised(@steps, first, second, instead))
+
+  var rest = copy @steps[first..]
+  if instead is some(lesser) { rest.push(lesser) }
+  impact = Impact(@catalog, machine, rest, id)
   patches = impact.patches_to_check(@catalog)
   scope = Scope.part(patches)
   var view = machine.limited_to(patches), full_view = view
@@ -154,7 +212,7 @@ fn Draft.works_without(self, machine: Machine, id: PatchId, first: Size, second:
   var is_supported = support.violation(@catalog, scope, view.installed) is none
     and support.violation(@catalog, scope, view.running) is none
 
-  spec trial = Trial { draft: self, first, second, impact, patches }
+  spec trial = Trial { draft: self, first, second, instead, impact, patches }
   proof trial_starts(trial, machine.state(), view.state())
   for at in first..@steps.size {
     // `view` follows the shorter plan, which is valid so far, and `full_view` follows the full one.
@@ -163,9 +221,10 @@ fn Draft.works_without(self, machine: Machine, id: PatchId, first: Size, second:
     invariant at <= second or not is_same(trial.state_at(at), @state_at(at))
     invariant is_supported == trial.supports(view.state())
 
-    step = @steps[at]
+    full_step = @steps[at]
+    step = if at == first { instead else full_step } else { full_step }
     spec seen = view.state()
-    if at == first or at == second {
+    if instead is none and (at == first or at == second) {
       proof trial_skips(trial, seen, at)
     } else if has_no_effect(step, patches, view) {
       proof trial_idles(trial, seen, at)
@@ -181,7 +240,10 @@ fn Draft.works_without(self, machine: Machine, id: PatchId, first: Size, second:
     }
 
     proof view_follows(self, patches, full_view.state(), at)
-    if not has_no_effect(step, patches, full_view) { full_view = full_view.after(@catalog, step) }
+    if not has_no_effect(full_step, patches, full_view) {
+      full_view = full_view.after(@catalog, full_step)
+    }
+
     proof views_tell_all(trial, full_view, view, at + 1)
     if at >= second and view == full_view {
       proof trial_rejoins(trial, at + 1)

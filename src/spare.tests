@@ -55,3 +55,20 @@ test "a step is spare if the rest gets to another end that's allowed" {
   expect_kept_to_get(lines, "", "v2", "+tool +v1 +v2 -tool", "+tool +v1 +v2")
   expect_kept_to_get(lines, "tool v1", "other", "+v2 +other", "+other")
 }
+
+test "an install is scaled back to the oldest patch that will do" {
+  lines = [
+    "v1",
+    "v2 supersedes=v1 withdrawn",
+    "v3 supersedes=v2",
+    "v4 supersedes=v3 needs=lib",
+    "lib",
+  ]
+  expect_kept_to_get(lines, "v1", "v2", "+lib +v4", "+v3")
+  expect_kept_to_get(lines, "v1", "v4", "+lib +v4", "+lib +v4")
+}
+
+test "or to a removal, if it only served to get a patch out of the way" {
+  lines = ["v1", "v2 supersedes=v1", "v3 supersedes=v2 needs=agent", "agent conflicts=v1"]
+  expect_kept_to_get(lines, "v1", "v3", "+v2 +agent +v3", "-v1 +agent +v3")
+}

@@ -26,6 +26,19 @@ spec fn Draft.is_essential(self, first: Int) -> Bool {
   every second in first..@steps.size { not @has_spare(first, second) }
 }
 
+spec fn Draft.is_modest(self, at: Int) -> Bool {
+  not goes_too_far(@catalog, @start.state(), @goal, @steps, at)
+}
+
+// Leaves out the steps at two positions, or puts another step there if one is given.
+spec fn revised(steps: [Step], first: Int, second: Int, instead: Step?) -> [Step] {
+  last = steps.last() else return []
+  at = steps.size - 1
+  earlier = revised(steps[..at], first, second, instead)
+  if at != first and at != second { return earlier + [last] }
+  if instead is some(other) { earlier + [other] } else { earlier }
+}
+
 spec fn is_on(step: Step, id: PatchId) -> Bool { step == :install(id) or step == :remove(id) }
 
 spec fn is_idle(patches: PatchSet, view: State, step: Step) -> Bool {
@@ -116,7 +129,14 @@ proof fn patch_stays_wrong(draft: Draft, first: Int, id: PatchId, count: Int) {
 }
 
 // A replay of a draft without the steps at `first` and `second`, which looks only at `patches`.
-spec data Trial { draft: Draft, first: Int, second: Int, impact: Impact, patches: PatchSet }
+spec data Trial {
+  draft: Draft,
+  first: Int,
+  second: Int,
+  instead: Step?,
+  impact: Impact,
+  patches: PatchSet,
+}
 
 spec fn Trial.is_fair(self) -> Bool {
   0 <= @first <= @second < @draft.steps.size
