@@ -101,6 +101,16 @@ pub fn Goal.is_reached_in(
       or support.violation(catalog, :part(patches), view.installed) is none)
 }
 
+// Returns the patches at the end that the machine didn't have, and that weren't asked for.
+pub fn Goal.also_added(self, start: Machine, end: PatchSet) -> PatchSet {
+  claim every id: PatchId {
+    result.ids.has(id) == meaning.is_also_added(start.state(), self, end.ids, id)
+  }
+
+  :changes(get, _) = @target else return PatchSet.empty()
+  end.difference(start.installed).difference(get)
+}
+
 // These take meaning.is_end apart, into what it asks of each patch.
 
 pub spec fn is_required(start: State, goal: Goal, id: PatchId) -> Bool {

@@ -2,6 +2,7 @@
 // wrote, in which patches go by name, to the catalog and the sets that meaning.stet speaks of.
 import json { Json }
 import ./catalog { Catalog, ListedMatrix, ListedPatch, Listing, Matrix, Name, Patch }
+import ./goal { Target }
 import ./patch_set { PatchId }
 import ./request { ListedRequest, Request }
 
@@ -116,23 +117,41 @@ pub spec fn given(names: List<Name>?) -> [Name] {
   if names is some(list) { list } else { [] }
 }
 
+pub spec fn is_target_as_written(all: [Name], listed: ListedRequest, target: Target) -> Bool {
+  match target {
+    :exactly(wanted) => listed.wanted is some(names) and stands_for(all, names, wanted.ids)
+    :changes(get, drop) => listed.wanted is none
+      and stands_for(all, given(listed.get), get.ids)
+      and stands_for(all, given(listed.drop), drop.ids)
+  }
+}
+
 pub spec fn is_request_as_written(all: [Name], listed: ListedRequest, request: Request) -> Bool {
   stands_for(all, listed.installed, request.start.installed.ids)
     and stands_for(all, listed.running else listed.installed, request.start.running.ids)
-    and request.goal.target is :exactly(wanted)
-    and stands_for(all, listed.wanted, wanted.ids)
+    and is_target_as_written(all, listed, request.goal.target)
     and stands_for(all, given(listed.hold), request.goal.hold.ids)
+}
+
+pub spec fn is_sound_target(all: [Name], listed: ListedRequest) -> Bool {
+  (listed.wanted is none) == (listed.get is not none or listed.drop is not none)
+    and are_known(all, given(listed.wanted))
+    and are_known(all, given(listed.get))
+    and are_known(all, given(listed.drop))
+}
+
+pub spec fn may_hold(listed: ListedRequest, name: Name) -> Bool {
+  listed.installed.has(name)
+    and (listed.running is none or given(listed.running).has(name))
+    and (listed.wanted is none or given(listed.wanted).has(name))
+    and not given(listed.drop).has(name)
 }
 
 pub spec fn is_sound_request(all: [Name], listed: ListedRequest) -> Bool {
   are_known(all, listed.installed)
-    and (if listed.running is some(names) { are_known(all, names) } else { true })
-    and are_known(all, listed.wanted)
-    and every name in given(listed.hold) {
-      listed.installed.has(name)
-        and (listed.running else listed.installed).has(name)
-        and listed.wanted.has(name)
-    }
+    and are_known(all, given(listed.running))
+    and is_sound_target(all, listed)
+    and every name in given(listed.hold) { may_hold(listed, name) }
 }
 
 pub spec fn describes_request(source: [u8], catalog: Catalog, request: Request) -> Bool {

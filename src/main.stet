@@ -14,7 +14,7 @@ import ./report
 import ./request { Request }
 import ./verify { takes_at_least }
 
-// Prints the installs, removals and reboots that get a machine to a wanted set of patches with the
+// Prints the installs, removals and reboots that get a machine to the patches requested with the
 // fewest reboots. Exits with 1 if there's no path, 2 for bad input, 3 if the search gave up, and 4
 // if the plan couldn't be written.
 data Options {
@@ -116,7 +116,15 @@ fn answer(catalog: Catalog, request: Request, max_tries: Int) -> Ending {
   // What's reported is what the planner found.
   claim if planner.plan(catalog, request.start, request.goal, max_tries) returns outcome {
     match outcome {
-      :planned(_, _) => result is :planned | :write_failed and io.print_error never called
+      :planned(_, end) => {
+        added = goal.also_added(request.start, end)
+        result is :planned | :write_failed
+          and io.print_error.calls.size
+            == (if result is :planned and added.ids.size > 0 { 1 } else { 0 })
+          and every io.print_error(text) returned _ {
+            text == report.also_added_text(catalog, added)
+          }
+      }
       :blocked(why) => result is :no_path
         and io.print_error called
         and every io.print_error(text) returned _ { text == report.blockage_text(catalog, why) }
@@ -127,12 +135,14 @@ fn answer(catalog: Catalog, request: Request, max_tries: Int) -> Ending {
   }
 
   match planner.plan(catalog, request.start, request.goal, max_tries) {
-    :planned(steps, _) => {
+    :planned(steps, end) => {
       io.write_stdout(report.plan_text(catalog, steps)) catch e {
         complain("the plan is incomplete: {e}")
         return :write_failed
       }
 
+      added = request.goal.also_added(request.start, end)
+      if not added.ids.is_empty() { io.print_error(report.also_added_text(catalog, added)) }
       :planned
     }
     :blocked(blockage) => {

@@ -119,7 +119,8 @@ test "bad input is refused, with the file that it's in" with scenarios {
     expect run_command("catalog x") == refused(`"x": no such file or folder`)
     expect run_command("catalog unknown")
       == refused("unknown: the catalog has no patch named kernel-9")
-    expect run_command("catalog partial") == refused(`partial: "wanted": is needed`)
+    expect run_command("catalog partial")
+      == refused(`partial: one of "wanted", "get" and "drop" is needed`)
     expect run_command("twice upgrade") == refused("twice: a is listed twice")
     expect run_command("catalog upgrade --max-tries 0").exit_code == 2
   })
@@ -131,4 +132,104 @@ test "a plan that can't be written is an error" with scenarios {
     process.close_output()
     expect process.wait_for_exit(1m) == 4
   })
+}
+
+// Runs a request that's written as in "installed=a,b get=c drop=".
+fn ask(lists: Str, catalog: [u8] = catalog_json) -> CommandResult {
+  fields = lists.words().map(list => {
+    (field, some(names)) = list.cut('=') else panic("a list has a name")
+    quoted = names.replace(",", " ").words().map(name => "\"{name}\"")
+    "\"{field}\": [{quoted.join(", ")}]"
+  })
+
+  write_file("patches", catalog)
+  write_file("request", "\{{fields.join(", ")}}")
+  run_command("patches request")
+}
+
+fn printed(steps: Str, added: Str? = none) -> CommandResult {
+  CommandResult {
+    stdout: steps.replace(", ", "\n") + "\n",
+    stderr: if added is some(names) { "Also added: [{names}].\n" } else { "" },
+  }
+}
+
+const usual = "installed=kernel-1,raid-1,old-agent,tls-1"
+
+test "gets a patch, adds what it needs, and keeps the rest" with scenarios {
+  steps = "remove old-agent, install firmware, install kernel-2, reboot, install raid-2, "
+    + "install kernel-3, reboot"
+  with_tool(() => {
+    found = ask("{usual} get=kernel-3 drop=old-agent")
+    expect found.exit_code == 0 and found.stderr == "Also added: [firmware, raid-2].\n"
+
+    // The ticket leaves the order of the first three steps open.
+    expected = printed(steps).stdout
+    expect found.stdout.lines()[..3].sorted() == expected.lines()[..3].sorted()
+    expect found.stdout.lines()[3..] == expected.lines()[3..]
+
+    expect ask("{usual} get=kernel-2") == printed("install kernel-2, reboot")
+    expect ask("installed=kernel-2,raid-1 get=kernel-1 drop=old-agent") == CommandResult {}
+  })
+}
+
+const ssl_json = `
+  {"patches": [
+    {"name": "ssl-1"},
+    {"name": "ssl-2", "supersedes": ["ssl-1"], "withdrawn": true},
+    {"name": "ssl-3", "supersedes": ["ssl-2"], "reboot": false},
+    {"name": "ssl-4", "supersedes": ["ssl-3"]}
+  ]}
+  `
+
+test "the oldest replacement stands in, unless it's dropped or costs a reboot" with scenarios {
+  with_tool(() => {
+    expect ask("installed=ssl-1 get=ssl-2", ssl_json) == printed("install ssl-3", "ssl-3")
+    expect ask("installed=ssl-1 get=ssl-2 drop=ssl-3", ssl_json)
+      == printed("install ssl-4", "ssl-4")
+    expect ask("installed=ssl-1 get=ssl-2", ssl_json.replace("false", "true"))
+      == printed("install ssl-4", "ssl-4")
+  })
+}
+
+test "a patch that's both got and dropped is superseded" with scenarios {
+  with_tool(() => {
+    expect ask("installed=ssl-2 get=ssl-2", ssl_json) == CommandResult {}
+    expect ask("installed=ssl-2 drop=ssl-2", ssl_json) == printed("remove ssl-2")
+    expect ask("installed=ssl-2 get=ssl-2 drop=ssl-2", ssl_json)
+      == printed("install ssl-3", "ssl-3")
+  })
+}
+
+test "a hold may cost a reboot, or leave no path" with scenarios {
+  libs = `
+    {"patches": [
+      {"name": "lib-1"},
+      {"name": "lib-2", "supersedes": ["lib-1"]},
+      {"name": "lib-3", "supersedes": ["lib-2"], "reboot": true},
+      {"name": "app", "needs": ["lib-1"]}
+    ]}
+    `
+  with_tool(() => {
+    expect ask("installed=lib-2,app drop=lib-2", libs)
+      == printed("remove app, remove lib-2, install lib-1, install app", "lib-1")
+    expect ask("installed=lib-2,app drop=lib-2 hold=app", libs)
+      == printed("install lib-3, reboot", "lib-3")
+
+    found = ask("installed=lib-2,app wanted=lib-1,app hold=app", libs)
+    expect found.exit_code == 1 and found.stderr.contains("app is held")
+  })
+}
+
+test "a request that contradicts itself is refused" with scenarios {
+  (lists, fault) = each(
+    ("wanted=kernel-1,raid-1 get=", `"wanted" can't be given together with "get" or "drop"`),
+    ("wanted=kernel-1,raid-1 drop=", `"wanted" can't be given together with "get" or "drop"`),
+    ("hold=raid-1", `one of "wanted", "get" and "drop" is needed`),
+    ("get=nope", "the catalog has no patch named nope"),
+    ("drop=nope", "the catalog has no patch named nope"),
+    ("get= hold=firmware", "firmware is held, but isn't both installed and in effect"),
+    ("drop=tls-1 hold=tls-1", `tls-1 is held, but is in "drop"`),
+  )
+  with_tool(() => { expect ask("{usual} {lists}") == refused("request: {fault}") })
 }

@@ -126,6 +126,13 @@ pub spec fn is_end(catalog: Catalog, start: State, goal: Goal, set: [PatchId]) -
   }
 }
 
+pub spec fn is_also_added(start: State, goal: Goal, end: [PatchId], id: PatchId) -> Bool {
+  goal.target is :changes(get, _)
+    and end.has(id)
+    and not start.installed.has(id)
+    and not get.ids.has(id)
+}
+
 pub spec fn has_arrived(catalog: Catalog, start: State, goal: Goal, state: State) -> Bool {
   has_same(state.installed, state.running) and is_end(catalog, start, goal, state.installed)
 }

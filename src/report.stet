@@ -13,6 +13,12 @@ pub fn plan_text(catalog: Catalog, steps: [Step]) -> Text {
   steps.map(step => step_text(catalog, step) + "\n").join("")
 }
 
+pub fn also_added_text(catalog: Catalog, added: PatchSet) -> Text {
+  claim result.starts_with("Also added: ")
+
+  "Also added: {set_text(catalog, added)}."
+}
+
 pub fn gave_up_text(min_reboots: Int) -> Text {
   claim result.starts_with("The search gave up early, so there may or may not be a path.")
 

@@ -1,5 +1,5 @@
 import ./catalog
-import ./helpers { catalog_of, goal_of, machine_of, set_of }
+import ./helpers { catalog_of, changes_of, goal_of, machine_of, set_of }
 
 fn abc() -> Catalog { catalog_of(["a", "b", "c"]) }
 
@@ -25,13 +25,15 @@ test "an unknown name is refused in any list" {
 }
 
 test "a list that's missing or misspelled isn't taken to be empty" {
-  source = each(
+  source = each(`{"wanted": ["a"]}`, `{"installed": ["a"], "runing": [], "wanted": []}`)
+  expect Request.parse(abc(), source) fails json.Error { .. }
+
+  aimless = each(
     `{"installed": ["a"]}`,
     `{"installed": ["a"], "wanted": null}`,
-    `{"wanted": ["a"]}`,
-    `{"installed": ["a"], "runing": [], "wanted": []}`,
+    `{"installed": ["a"], "get": null}`,
   )
-  expect Request.parse(abc(), source) fails json.Error { .. }
+  expect Request.parse(abc(), aimless) fails Problem.no_target
 }
 
 test "a held patch has to be installed, in effect and wanted" {
@@ -45,4 +47,13 @@ test "a held patch has to be installed, in effect and wanted" {
     abc(),
     `{"installed": ["a"], "wanted": [], "hold": ["a"]}`,
   ) fails Problem.held_not_wanted("a")
+}
+
+test "get and drop can each be given without the other" {
+  expect Request.parse(abc(), `{"installed": [], "get": ["a"]}`).goal == changes_of(abc(), "a")
+  expect Request.parse(abc(), `{"installed": [], "drop": []}`).goal == changes_of(abc(), "")
+  expect Request.parse(
+    abc(),
+    `{"installed": ["c"], "get": ["a"], "drop": ["b"], "hold": ["c"]}`,
+  ).goal == changes_of(abc(), "a", "b", "c")
 }
