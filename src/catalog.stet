@@ -202,6 +202,13 @@ pub fn Catalog.with_superseders(self, ids: [PatchId]) -> PatchSet {
   PatchSet.of(all.keys())
 }
 
+// A conflict counts whichever of the two patches lists it.
+pub fn Catalog.are_in_conflict(self, id: PatchId, other: PatchId) -> Bool {
+  claim result == (meaning.conflicts(self, id, other) or meaning.conflicts(self, other, id))
+
+  @patch(id).conflicts.has(other) or @patch(other).conflicts.has(id)
+}
+
 // The id has to come from this catalog.
 pub fn Catalog.patch(self, id: PatchId) -> read Patch { @patches[Int(id)] }
 

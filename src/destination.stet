@@ -2,16 +2,25 @@
 // group's route ends. The rest is a guess, and the patches that it gets wrong are searched next.
 import ./catalog { Catalog }
 import ./goal { Goal }
+import ./guess { guess_end }
 import ./interleave { Group, NewGroups, as_groups }
 import ./machine { Machine }
 import ./meaning { is_end, is_supported }
 import ./patch_set { PatchId, PatchSet }
 import ./support
+import ./timetable { Timetable }
 import ./verify { is_closed }
 
 pub type Destination = head_for(PatchSet) | search_next(NewGroups)
 
-pub fn destination(catalog: Catalog, start: Machine, goal: Goal, groups: [Group]) -> Destination {
+pub fn destination(
+  catalog: Catalog,
+  start: Machine,
+  goal: Goal,
+  groups: [Group],
+  timetable: Timetable,
+  max_reboots: Int,
+) -> Destination {
   proved require if goal.target is :exactly(wanted) { is_supported(catalog, wanted.ids) }
   claim match result {
     :head_for(end) => is_end(catalog, start.state(), goal, end.ids)
@@ -25,7 +34,14 @@ pub fn destination(catalog: Catalog, start: Machine, goal: Goal, groups: [Group]
   disputes = disputes_among(groups, settled)
   if not disputes.is_empty() { return :search_next(as_groups(catalog, disputes)) }
 
-  end = settled.union(start.installed.difference(reserved))
+  ruled_out = catalog.ids().filter(id => {
+    if reserved.has(id) { return not settled.has(id) }
+    goal.bars(id)
+      or not verify.is_due(timetable, id, max_reboots)
+      or (catalog.patch(id).is_withdrawn and not start.installed.has(id))
+  })
+
+  end = guess_end(catalog, start, goal, settled, ruled_out)
   faults = faults_in(catalog, start, goal, end)
   if faults.is_empty() { :head_for(end) } else { :search_next(as_groups(catalog, faults)) }
 }

@@ -122,7 +122,7 @@ pub fn plan(
   loop {
     invariant takes_at_least(catalog, start.state(), goal, min_reboots)
 
-    heading = destination(catalog, start, goal, groups)
+    heading = destination(catalog, start, goal, groups, timetable, min_reboots)
     attempt = match heading {
       :head_for(end) => interleave(catalog, start, end, goal.hold, groups, min_reboots)
       :search_next(next) => Woven.search_next(next)
@@ -134,6 +134,20 @@ pub fn plan(
     }
 
     for patches in new_groups {
+      if goal.target is :changes(_, _)
+          and heading is :head_for(end)
+          and route_to_guess(
+            catalog,
+            patches,
+            start,
+            Goal { ..goal, target: :exactly(end.intersection(patches)) },
+            edit budget,
+          ) is some(route)
+          and count_reboots(route) <= min_reboots {
+        add_group(edit groups, Group(catalog, start, patches, route))
+        continue
+      }
+
       searched = search(catalog, patches, start, goal, edit budget) catch _ {
         return :gave_up(min_reboots)
       }
@@ -145,10 +159,11 @@ pub fn plan(
         return :blocked(:dead_end(dead_end))
       }
 
-      // The newest group goes first, so that the latest delay is the first to be cleared up.
       reboots = count_reboots(route)
-      groups.retain(group => not patches.has_all(group.patches))
-      groups.insert(0, Group(catalog, start, patches, route))
+
+      // With another reboot, there may be a far easier end than the one that the groups chose.
+      if reboots > min_reboots and goal.target is :changes(_, _) { groups.clear() }
+      add_group(edit groups, Group(catalog, start, patches, route))
 
       if reboots > min_reboots {
         confirm_bound(catalog, start, goal, patches, searched.reached, reboots)
@@ -157,6 +172,29 @@ pub fn plan(
       }
     }
   }
+}
+
+// The newest group goes first, so that the latest delay is the first to be cleared up.
+fn add_group(edit groups: List<Group>, take group: Group) {
+  groups.retain(earlier => not group.patches.has_all(earlier.patches))
+  groups.insert(0, group)
+}
+
+// Left to itself, a group would stop short of what other patches need from it, and then have to
+// take those in. So it first tries for the end that was guessed. That may be hopeless, so it gets
+// just a share of the tries.
+fn route_to_guess(
+  catalog: Catalog,
+  patches: PatchSet,
+  start: Machine,
+  guess: Goal,
+  edit budget: Budget,
+) -> List<Step>? {
+  var share = Budget { tries_left: budget.tries_left / 16 }
+  budget.tries_left -= share.tries_left
+  route = (search(catalog, patches, start, guess, edit share).route) catch _ { none }
+  budget.tries_left += share.tries_left
+  route
 }
 
 fn finish(

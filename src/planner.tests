@@ -1,5 +1,5 @@
 import random
-import ./helpers { catalog_of, goal_of, machine_of, set_of, steps_of }
+import ./helpers { catalog_of, changes_of, goal_of, machine_of, set_of, steps_of }
 import ./model { World }
 
 fn outcome(catalog: Catalog, installed: Str, wanted: Str, running: Str? = none) -> Outcome {
@@ -283,9 +283,13 @@ fn numbered(pattern: Str, separator: Str = " ") -> Text {
 }
 
 // Each line with a # stands for 40 patches.
-fn wide_outcome(lines: [Str], installed: Str, wanted: Str, running: Str? = none) -> Outcome {
+fn wide_catalog(lines: [Str]) -> Catalog {
   all = lines.map(line => if line.has('#') { numbered(line, "\n") } else { Text(line) }).join("\n")
-  outcome(catalog_of(all.lines()), installed, wanted, running)
+  catalog_of(all.lines())
+}
+
+fn wide_outcome(lines: [Str], installed: Str, wanted: Str, running: Str? = none) -> Outcome {
+  outcome(wide_catalog(lines), installed, wanted, running)
 }
 
 fn reboots_of(found: Outcome) -> Int? {
@@ -369,4 +373,40 @@ test "a pending withdrawn patch is replaced in time by one that waits for many d
   expect reboots_of(
     wide_outcome(lines + [newer], "old app", "new app " + numbered("b#"), running: "")
   ) == 1
+}
+
+fn wide_changes(lines: [Str], installed: Str, get: Str, drop: Str = "") -> Outcome {
+  catalog = wide_catalog(lines)
+  plan(catalog, machine_of(catalog, installed, installed), changes_of(catalog, get, drop))
+}
+
+test "getting a kernel brings many drivers up their matrices" {
+  lines = [
+    "k1 reboot",
+    "k2 reboot supersedes=k1",
+    "k3 reboot supersedes=k2",
+    "a#",
+    "b# supersedes=a#",
+    "c# supersedes=b#",
+    "matrix k1 k2 k3 a# b# c#: k1 a# | k1 b# | k2 b# | k2 c# | k3 c#",
+  ]
+  expect reboots_of(wide_changes(lines, "k1 " + numbered("a#"), "k3")) == 2
+}
+
+test "the needs of one option each take a detour" {
+  lines: List<Str> = [
+    "s# conflicts=a#",
+    "a#",
+    "b# supersedes=a# needs=a#",
+    "app2 reboot supersedes=app1",
+  ]
+  expect reboots_of(
+    wide_changes(lines + ["app1 needs=" + numbered("b#", ",")], numbered("s#"), "app1")
+  ) == 0
+}
+
+test "a widely used patch isn't rolled back if there's a reboot to share" {
+  lines = ["v1", "v2 supersedes=v1", "v3 reboot supersedes=v2", "app# needs=v1", "fw reboot"]
+  expect reboots_of(wide_changes(lines, "v2 " + numbered("app#"), "fw", drop: "v2")) == 1
+  expect reboots_of(wide_changes(lines, "fw v2 " + numbered("app#"), "", drop: "v2 fw")) == 1
 }

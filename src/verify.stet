@@ -168,7 +168,7 @@ fn are_no_sooner(timetable: Timetable, patches: PatchSet, bound: Int?) -> Bool {
   })
 }
 
-fn is_due(timetable: Timetable, id: PatchId, reboots: Int) -> Bool {
+pub fn is_due(timetable: Timetable, id: PatchId, reboots: Int) -> Bool {
   claim result == due_by(timetable, id, reboots)
 
   timetable.get(id) is some(due) and due <= reboots
