@@ -1,11 +1,12 @@
 // What it takes for the reasons given for a block to be true. Nothing here is ever run.
 import ./blockage { Blame, DeadEnd, OutOfReach }
-import ./catalog { Catalog, Patch }
+import ./catalog { Catalog, Matrix, Patch }
+import ./demands { Choice, Demand }
 import ./goal { Goal, is_as_asked, is_option, is_required }
 import ./machine { Refusal, Step }
 import ./meaning {
-  State, after, after_all, are_allowed, conflicts, fits, is_allowed, is_pending_withdrawn, is_plan,
-  is_supported, is_withdrawn, may_take, needs, satisfies, supersedes,
+  State, after, after_all, are_allowed, conflicts, fits, is_allowed, is_end, is_pending_withdrawn,
+  is_plan, is_supported, is_withdrawn, may_take, needs, satisfies, supersedes,
 }
 import ./patch_set { PatchId, PatchSet }
 import ./support { Violation }
@@ -37,6 +38,90 @@ pub spec fn is_reason(catalog: Catalog, state: State, step: Step, refusal: Refus
     :unsupported_now(violation) => violates(catalog, after(catalog, state, step).running, violation)
     :unsupported_at_boot(violation) =>
       violates(catalog, after(catalog, state, step).installed, violation)
+  }
+}
+
+// The goal allows this end, and it has every held patch.
+pub spec fn is_held_end(catalog: Catalog, start: State, goal: Goal, end: State) -> Bool {
+  is_end(catalog, start, goal, end.installed)
+    and every id in goal.hold.ids { end.installed.has(id) }
+}
+
+// The aim allows the same ends as the goal, though it may name more patches to get and drop.
+pub spec fn spells_out(catalog: Catalog, start: State, goal: Goal, aim: Goal) -> Bool {
+  if goal.target is :exactly(_) { return aim == goal }
+  aim.target is :changes(_, _) and aim.hold == goal.hold and every end: State {
+    is_held_end(catalog, start, goal, end) == is_held_end(catalog, start, aim, end)
+  }
+}
+
+pub spec fn always_ends_with(catalog: Catalog, start: State, goal: Goal, id: PatchId) -> Bool {
+  every end: State {
+    if is_held_end(catalog, start, goal, end) { satisfies(catalog, end.installed, id) }
+  }
+}
+
+pub spec fn never_ends_with(catalog: Catalog, start: State, goal: Goal, id: PatchId) -> Bool {
+  every end: State {
+    if is_held_end(catalog, start, goal, end) { not end.installed.has(id) }
+  }
+}
+
+// Every end has one of the options.
+pub spec fn is_choice(catalog: Catalog, start: State, goal: Goal, choice: Choice) -> Bool {
+  every end: State {
+    if is_held_end(catalog, start, goal, end) {
+      any id in choice.options.ids { end.installed.has(id) }
+    }
+  }
+}
+
+pub spec fn all_need(catalog: Catalog, options: [PatchId], id: PatchId) -> Bool {
+  every option in options {
+    any need: PatchId {
+      needs(catalog, option, need) and (need == id or supersedes(catalog, need, id))
+    }
+  }
+}
+
+pub spec fn all_conflict(catalog: Catalog, options: [PatchId], id: PatchId) -> Bool {
+  every option in options {
+    conflicts(catalog, id, option) or conflicts(catalog, option, id)
+  }
+}
+
+pub spec fn keeps_apart(matrix: Matrix, options: [PatchId], id: PatchId) -> Bool {
+  matrix.patches.ids.has(id) and every option in options {
+    matrix.patches.ids.has(option) and every combination in matrix.combinations {
+      not (combination.ids.has(id) and combination.ids.has(option))
+    }
+  }
+}
+
+// The demand holds of every end, and what its reason says is so.
+pub spec fn is_true(catalog: Catalog, start: State, goal: Goal, demand: Demand) -> Bool {
+  :changes(get, drop) = goal.target else return false
+  match demand {
+    :required(id, why) => always_ends_with(catalog, start, goal, id) and match why {
+      :asked_for => get.ids.has(id)
+      :kept => start.installed.has(id) and not drop.ids.has(id)
+      :needed_by(choice) =>
+        is_choice(catalog, start, goal, choice) and all_need(catalog, choice.options.ids, id)
+    }
+    :barred(id, why) => never_ends_with(catalog, start, goal, id) and match why {
+      :dropped => drop.ids.has(id)
+      :replaces_held(held) => goal.hold.ids.has(held) and supersedes(catalog, id, held)
+      :lacks_need(need) => needs(catalog, id, need) and every form: PatchId {
+        if form == need or supersedes(catalog, form, need) {
+          never_ends_with(catalog, start, goal, form)
+        }
+      }
+      :conflicts_with(choice) =>
+        is_choice(catalog, start, goal, choice) and all_conflict(catalog, choice.options.ids, id)
+      :never_combined(at, choice) => is_choice(catalog, start, goal, choice)
+        and catalog.matrices.get(at) is some(matrix)
+        and keeps_apart(matrix, choice.options.ids, id)
+    }
   }
 }
 

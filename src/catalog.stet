@@ -202,6 +202,17 @@ pub fn Catalog.with_superseders(self, ids: [PatchId]) -> PatchSet {
   PatchSet.of(all.keys())
 }
 
+// Returns the patch and all that supersede it, each of which meets a need for it.
+pub fn Catalog.forms(self, id: PatchId) -> PatchSet {
+  claim every form: PatchId {
+    result.ids.has(form) == (form == id or meaning.supersedes(self, form, id))
+  }
+
+  var forms = copy @patch(id).replaced_by
+  forms.add(id)
+  forms
+}
+
 // A conflict counts whichever of the two patches lists it.
 pub fn Catalog.are_in_conflict(self, id: PatchId, other: PatchId) -> Bool {
   claim result == (meaning.conflicts(self, id, other) or meaning.conflicts(self, other, id))

@@ -64,9 +64,7 @@ pub fn Goal.options(self, catalog: Catalog, id: PatchId) -> PatchSet {
   claim every form: PatchId { result.ids.has(form) == is_option(catalog, self, form, id) }
 
   :changes(_, drop) = @target else return PatchSet.of([id])
-  var forms = catalog.patch(id).replaced_by.difference(drop)
-  if not drop.has(id) { forms.add(id) }
-  forms
+  catalog.forms(id).difference(drop)
 }
 
 pub fn Goal.is_met_for(self, catalog: Catalog, start: Machine, set: PatchSet, id: PatchId) -> Bool {

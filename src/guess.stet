@@ -70,7 +70,7 @@ fn Guess.meet_needs(edit self, id: PatchId) -> Bool {
 fn Guess.provide(edit self, need: PatchId) -> Bool {
   if @chosen.has(need) or @is_replaced(need) { return true }
 
-  forms = ([need] + @catalog.patch(need).replaced_by.ids).sorted_by(id => {
+  forms = @catalog.forms(need).ids.sorted_by(id => {
     newer = @catalog.patch(id).replaced_by
     (newer.first_shared(@start.installed) is not none, -newer.ids.size)
   })
