@@ -2,11 +2,12 @@
 part proofs/blockage, proofs/withdrawal
 
 import ./blockage_meaning {
-  distance, explains_dead_end, gets_no_nearer, is_always_refused, is_reason, has_same_rules,
-  reinstates, is_to_blame, is_view, is_within, explains_out_of_reach, is_lasting_reason,
-  lacks_only_out_of_reach, is_blocked_anyway, are_in_the_way, is_about,
+  are_in_the_way, are_true, distance, explains_dead_end, explains_out_of_reach, gets_no_nearer,
+  has_same_rules, is_about, is_always_refused, is_blocked_anyway, is_lasting_reason, is_reason,
+  is_view, is_within, lacks_only_out_of_reach, reinstates,
 }
 import ./catalog { Catalog }
+import ./demands { Demand, Demands }
 import ./goal { Goal, is_option }
 import ./machine { Machine, Refusal, Step }
 import ./meaning { State, after_all, are_allowed }
@@ -29,6 +30,8 @@ pub type Blame =
 // No option for a required patch can ever be in effect, because of needs and withdrawals alone.
 pub data OutOfReach {
   patch: PatchId,
+  // With `get` or `drop`, why the patch is required, and why its other forms aren't options.
+  demands: List<Demand>,
   // Why not, for each option and then for all that could have met its need, and so on.
   refused: List<(Step, Refusal)>,
   blame: Blame,
@@ -40,10 +43,12 @@ pub fn OutOfReach.new(
   start: Machine,
   goal: Goal,
   timetable: Timetable,
+  demands: Demands,
   blame: Blame,
 ) -> OutOfReach {
-  claim if lacks_only_out_of_reach(catalog, start.state(), timetable)
-      and is_to_blame(catalog, start.state(), goal, blame) {
+  claim result.blame == blame
+  claim are_true(demands.catalog, demands.start.state(), demands.goal, result.demands)
+  claim if lacks_only_out_of_reach(catalog, start.state(), timetable) {
     explains_out_of_reach(catalog, start.state(), goal, result)
   }
 
@@ -87,7 +92,7 @@ pub fn OutOfReach.new(
   spec no_steps = List<Step>()
   prove are_allowed(catalog, start.state(), no_steps)
     and after_all(catalog, start.state(), no_steps) == start.state()
-  OutOfReach { patch, refused, blame }
+  OutOfReach { patch, demands: demands.trace([patch], catalog.forms(patch).ids), refused, blame }
 }
 
 // A search of some patches ran out of states.
@@ -104,6 +109,8 @@ pub data DeadEnd {
   pending_withdrawn: PatchSet,
   // Those of the patches that no step may touch.
   held: PatchSet,
+  // With `get` or `drop`, what the request calls for among the patches, and why.
+  demands: List<Demand>,
   blame: Blame,
 }
 
@@ -113,11 +120,13 @@ pub fn DeadEnd.new(
   goal: Goal,
   patches: PatchSet,
   reached: Map<Machine, Int>,
+  demands: Demands,
   blame: Blame,
 ) -> DeadEnd {
   proved require is_exhausted(catalog, start.state(), goal, patches, reached)
   proved require every machine, _ in reached { is_within(patches, machine.state()) }
-  proved require is_to_blame(catalog, start.state(), goal, blame)
+  claim result.blame == blame
+  claim are_true(demands.catalog, demands.start.state(), demands.goal, result.demands)
   claim explains_dead_end(catalog, start.state(), goal, result)
 
   nearest = nearest_to(catalog, start, goal, patches, reached)
@@ -129,7 +138,16 @@ pub fn DeadEnd.new(
     refusals(catalog, patches, nearest, direct_steps(catalog, start, goal, patches, nearest))
   pending_withdrawn = start.pending_withdrawn(catalog).intersection(patches)
   held = goal.hold.intersection(patches)
-  DeadEnd { patches, nearest, refused, start_violation, pending_withdrawn, held, blame }
+  DeadEnd {
+    patches,
+    nearest,
+    refused,
+    start_violation,
+    pending_withdrawn,
+    held,
+    demands: demands.trace(patches.ids, patches.ids),
+    blame,
+  }
 }
 
 // It prefers a state with no reboot pending, so that no refusal is just for want of one.

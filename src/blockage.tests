@@ -24,6 +24,7 @@ test "a patch that's out of reach is traced through each form of its need" {
   v1 = catalog.find("v1")
   expect blockage_of(catalog, "", "app v2") == :out_of_reach(OutOfReach {
     patch: catalog.find("app"),
+    demands: [],
     refused: [
       (:install(catalog.find("app")), :needs_first(v1)),
       (:install(v1), :withdrawn),
@@ -47,6 +48,7 @@ test "a dead end names just the patches at fault, and traces a need to its cause
     start_violation: none,
     pending_withdrawn: PatchSet.empty(),
     held: PatchSet.empty(),
+    demands: [],
     blame: :withdrawals(set_of(catalog, "keep")),
   }
 }
@@ -67,12 +69,18 @@ fn expect_sound_block(take world: World) {
   (start, goal) = (world.machine(catalog), world.goal(catalog))
   blame = match plan(catalog, start, goal) {
     :blocked(:out_of_reach(why)) => {
-      expect why.refused[0] is (:install(id), _) | (:reboot, :boots_withdrawn(id))
-        and goal.requires(start, id)
+      if world.changes is none {
+        expect why.refused[0] is (:install(id), _) | (:reboot, :boots_withdrawn(id))
+          and goal.requires(start, id)
+      } else {
+        expect why.demands[0] is :required(id, _) and id == why.patch
+      }
+
       why.blame
     }
     :blocked(:dead_end(why)) => {
-      direct = direct_steps(catalog, start, goal, why.patches, why.nearest)
+      direct =
+        direct_steps(catalog, start, Demands(catalog, start, goal).aim(), why.patches, why.nearest)
       expect not direct.is_empty()
       expect direct.all(step => why.refused.any(refused => refused.0 == step))
       why.blame
@@ -97,6 +105,9 @@ test "a block has a reason, and the withdrawals that it blames are at fault" (se
   for size in 2..=6 {
     expect_sound_block(World.random(seed, size))
     expect_sound_block(World.interrupted(seed, size))
+    expect_sound_block(World.random(seed, size).with_holds(seed))
+    expect_sound_block(World.random(seed, size).with_changes(seed).with_holds(seed))
+    expect_sound_block(World.interrupted(seed, size).with_changes(seed))
   }
 }
 

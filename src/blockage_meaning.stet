@@ -125,6 +125,10 @@ pub spec fn is_true(catalog: Catalog, start: State, goal: Goal, demand: Demand) 
   }
 }
 
+pub spec fn are_true(catalog: Catalog, start: State, goal: Goal, demands: [Demand]) -> Bool {
+  every demand in demands { is_true(catalog, start, goal, demand) }
+}
+
 // Whatever steps are taken, the patch is never in effect. Nor is it ever installed, unless it's
 // withdrawn and was pending from the start.
 pub spec fn is_out_of_reach(catalog: Catalog, start: State, id: PatchId) -> Bool {
@@ -168,8 +172,7 @@ pub spec fn explains_out_of_reach(
   goal: Goal,
   why: OutOfReach,
 ) -> Bool {
-  is_to_blame(catalog, start, goal, why.blame)
-    and is_required(start, goal, why.patch)
+  is_required(start, goal, why.patch)
     and (every form: PatchId {
       if is_option(catalog, goal, form, why.patch) {
         any entry in why.refused { is_about(entry, form) }
@@ -256,8 +259,7 @@ pub spec fn explains_start(catalog: Catalog, start: State, violation: Violation?
 
 pub spec fn explains_dead_end(catalog: Catalog, start: State, goal: Goal, why: DeadEnd) -> Bool {
   nearest = why.nearest.state()
-  is_to_blame(catalog, start, goal, why.blame)
-    and explains_start(catalog, start, why.start_violation)
+  explains_start(catalog, start, why.start_violation)
     and (every id: PatchId {
       why.pending_withdrawn.ids.has(id)
         == (why.patches.ids.has(id) and is_pending_withdrawn(catalog, start, id))

@@ -1,7 +1,7 @@
 // Works out what follows from a request to get and drop: which other patches every end has, and
 // which it lacks. Without that, a search would have to take in the whole chain of needs from the
 // request to a fault. Each demand keeps its reason, so that a block can be traced to the request.
-import ./blockage_meaning { is_choice, is_true, spells_out }
+import ./blockage_meaning { are_true, is_choice, is_true, spells_out }
 import ./catalog { Catalog, Matrix }
 import ./goal { Goal }
 import ./machine { Machine }
@@ -166,4 +166,37 @@ fn never_combined(matrix: Matrix, options: PatchSet) -> List<PatchId> {
       combination => combination.has(id) and combination.first_shared(options) is not none
     )
   })
+}
+
+// Returns the demands on these patches, then those that they follow from, and so on back to the
+// request.
+pub fn Demands.trace(self, required: [PatchId], barred: [PatchId]) -> List<Demand> {
+  claim are_true(@catalog, @start.state(), @goal, result)
+
+  var traced = Set.of(@on(required, barred)), done = 0
+  while done < traced.size {
+    traced.extend(@behind(traced.key_at(done)))
+    done += 1
+  }
+
+  traced.keys()
+}
+
+fn Demands.on(self, required: [PatchId], barred: [PatchId]) -> List<Demand> {
+  claim are_true(@catalog, @start.state(), @goal, result)
+
+  required.filter_map(id => Demand.required(id, try @required.get(id)))
+    + barred.filter_map(id => Demand.barred(id, try @barred.get(id)))
+}
+
+fn Demands.behind(self, demand: Demand) -> List<Demand> {
+  claim are_true(@catalog, @start.state(), @goal, result)
+
+  match demand {
+    :required(_, :asked_for | :kept) | :barred(_, :dropped | :replaces_held(_)) => []
+    :barred(_, :lacks_need(need)) => @on([], @catalog.forms(need).ids)
+    :required(_, :needed_by(choice))
+      | :barred(_, :conflicts_with(choice) | :never_combined(_, choice)) =>
+        @on([choice.patch], @catalog.forms(choice.patch).difference(choice.options).ids)
+  }
 }

@@ -154,6 +154,8 @@ fn printed(steps: Str, added: Str? = none) -> CommandResult {
   }
 }
 
+fn blocked(why: Str) -> CommandResult { CommandResult { exit_code: 1, stderr: why + "\n" } }
+
 const usual = "installed=kernel-1,raid-1,old-agent,tls-1"
 
 test "gets a patch, adds what it needs, and keeps the rest" with scenarios {
@@ -170,6 +172,32 @@ test "gets a patch, adds what it needs, and keeps the rest" with scenarios {
 
     expect ask("{usual} get=kernel-2") == printed("install kernel-2, reboot")
     expect ask("installed=kernel-2,raid-1 get=kernel-1 drop=old-agent") == CommandResult {}
+  })
+}
+
+test "a block is explained in terms of the request" with scenarios {
+  with_tool(() => {
+    expect ask("{usual} get=kernel-3") == blocked("""
+      There is no path. The machine can't end up with firmware or a replacement:
+        must have firmware or a replacement: kernel-3 needs that
+        can't have firmware: it conflicts with old-agent
+        must have kernel-3 or a replacement: you asked to get it
+        must have old-agent or a replacement: it's installed, and you didn't drop it
+      """)
+    expect ask("{usual} get=kernel-3 drop=old-agent hold=raid-1") == blocked("""
+      There is no path. The machine can't end up with raid-1 or a replacement:
+        must have raid-1 or a replacement: it's installed, and you didn't drop it
+        can't have raid-1: matrix storage doesn't allow it with kernel-3
+        can't have raid-2: it would replace raid-1, and raid-1 is held
+        must have kernel-3 or a replacement: you asked to get it
+      """)
+    expect ask("{usual} get=tls-2") == blocked("""
+      There is no path. The machine can't end up with tls-2 or a replacement:
+        must have tls-2 or a replacement: you asked to get it
+        can't install tls-2: it's withdrawn
+        can't install tls-3: it needs tls-2 installed and in effect first
+      There would be a path but for the withdrawal of [tls-2].
+      """)
   })
 }
 

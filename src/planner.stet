@@ -8,8 +8,11 @@
 // routes can be interleaved with the rest within the highest bound, that's the plan, once its
 // spare steps are left out. If not, groups are added or grow.
 import ./blockage { Blame, Blockage, DeadEnd, OutOfReach, is_brought_in }
-import ./blockage_meaning { explains_dead_end, explains_out_of_reach, is_to_blame, violates }
+import ./blockage_meaning {
+  are_true, explains_dead_end, explains_out_of_reach, is_to_blame, spells_out, violates,
+}
 import ./catalog { Catalog }
+import ./demands { Demands }
 import ./destination { destination }
 import ./goal { Goal }
 import ./interleave { Group, Woven, interleave }
@@ -95,52 +98,64 @@ pub fn plan(
   }
 
   claim if result is :blocked(:out_of_reach(why)) {
-    explains_out_of_reach(catalog, start.state(), goal, why)
+    is_to_blame(catalog, start.state(), goal, why.blame)
+      and are_true(catalog, start.state(), goal, why.demands)
+      and any aim: Goal {
+        spells_out(catalog, start.state(), goal, aim)
+          and explains_out_of_reach(catalog, start.state(), aim, why)
+      }
   }
 
   claim if result is :blocked(:dead_end(why)) {
-    explains_dead_end(catalog, start.state(), goal, why)
+    is_to_blame(catalog, start.state(), goal, why.blame)
+      and are_true(catalog, start.state(), goal, why.demands)
+      and any aim: Goal {
+        spells_out(catalog, start.state(), goal, aim)
+          and explains_dead_end(catalog, start.state(), aim, why)
+      }
   }
 
   if goal.target is :exactly(wanted) and verify.violation(catalog, wanted) is some(violation) {
     return :blocked(:wanted_unsupported(violation))
   }
 
+  demands = Demands(catalog, start, goal)
+  aim = demands.aim()
   timetable = timetable_for(catalog, start)
-  soonest = reboots_for(catalog, start, goal, timetable)
+  soonest = reboots_for(catalog, start, aim, timetable)
   confirm(
-    verify.timetable_shows_bound(catalog, start, goal, timetable, soonest),
+    verify.timetable_shows_bound(catalog, start, aim, timetable, soonest),
     "the timetable is too late",
   )
 
   var min_reboots = soonest else {
     blame = find_blame(catalog, start, goal, max_tries)
-    return :blocked(:out_of_reach(OutOfReach(catalog, start, goal, timetable, blame)))
+    return :blocked(:out_of_reach(OutOfReach(catalog, start, aim, timetable, demands, blame)))
   }
 
   var groups = List<Group>(), budget = Budget { tries_left: max_tries }
   loop {
-    invariant takes_at_least(catalog, start.state(), goal, min_reboots)
+    invariant takes_at_least(catalog, start.state(), aim, min_reboots)
 
-    heading = destination(catalog, start, goal, groups, timetable, min_reboots)
+    heading = destination(catalog, start, aim, groups, timetable, min_reboots)
     attempt = match heading {
-      :head_for(end) => interleave(catalog, start, end, goal.hold, groups, min_reboots)
+      :head_for(end) => interleave(catalog, start, end, aim.hold, groups, min_reboots)
       :search_next(next) => Woven.search_next(next)
     }
 
     new_groups = match attempt {
       :search_next(next) => next
-      :plan(woven) => return finish(catalog, start, goal, woven, min_reboots)
+      :plan(woven) => return finish(catalog, start, aim, woven, min_reboots)
     }
 
     for patches in new_groups {
-      if goal.target is :changes(_, _)
+      if aim.target is :changes(_, _)
           and heading is :head_for(end)
           and route_to_guess(
             catalog,
             patches,
             start,
-            Goal { ..goal, target: :exactly(end.intersection(patches)) },
+            Goal { ..aim, target: :exactly(end.intersection(patches)) },
             edit budget,
           ) is some(route)
           and count_reboots(route) <= min_reboots {
@@ -148,25 +163,25 @@ pub fn plan(
         continue
       }
 
-      searched = search(catalog, patches, start, goal, edit budget) catch _ {
+      searched = search(catalog, patches, start, aim, edit budget) catch _ {
         return :gave_up(min_reboots)
       }
 
       route = searched.route else {
-        confirm_bound(catalog, start, goal, patches, searched.reached, none)
+        confirm_bound(catalog, start, aim, patches, searched.reached, none)
         blame = find_blame(catalog, start, goal, budget.tries_left)
-        dead_end = DeadEnd(catalog, start, goal, patches, searched.reached, blame)
+        dead_end = DeadEnd(catalog, start, aim, patches, searched.reached, demands, blame)
         return :blocked(:dead_end(dead_end))
       }
 
       reboots = count_reboots(route)
 
       // With another reboot, there may be a far easier end than the one that the groups chose.
-      if reboots > min_reboots and goal.target is :changes(_, _) { groups.clear() }
+      if reboots > min_reboots and aim.target is :changes(_, _) { groups.clear() }
       add_group(edit groups, Group(catalog, start, patches, route))
 
       if reboots > min_reboots {
-        confirm_bound(catalog, start, goal, patches, searched.reached, reboots)
+        confirm_bound(catalog, start, aim, patches, searched.reached, reboots)
         min_reboots = reboots
         break  // The rest may only have been short of a reboot.
       }

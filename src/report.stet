@@ -1,6 +1,7 @@
 // Puts a plan, or the lack of one, into words.
-import ./blockage { Blame, Blockage, DeadEnd }
+import ./blockage { Blame, Blockage, DeadEnd, OutOfReach }
 import ./catalog { Catalog }
+import ./demands { Choice, Demand, WhyBarred, WhyRequired }
 import ./machine { Refusal, Step }
 import ./output_meaning { line_for, text_for }
 import ./patch_set { PatchSet }
@@ -33,13 +34,20 @@ pub fn blockage_text(catalog: Catalog, blockage: Blockage) -> Text {
   match blockage {
     :wanted_unsupported(violation) =>
       "There is no path. The wanted set is unsupported: {violation_text(catalog, violation)}."
-    :out_of_reach(why) => {
-      fate = if why.refused is [(:reboot, _), ..] { "take effect" } else { "be installed" }
-      "There is no path. A wanted patch can never {fate}:"
-        + obstacles_text(catalog, why.refused, why.blame)
-    }
+    :out_of_reach(why) =>
+      out_of_reach_text(catalog, why) + obstacles_text(catalog, why.refused, why.blame)
     :dead_end(dead_end) => dead_end_text(catalog, dead_end)
   }
+}
+
+fn out_of_reach_text(catalog: Catalog, why: OutOfReach) -> Text {
+  if why.demands.is_empty() {
+    fate = if why.refused[0].0 is :reboot { "take effect" } else { "be installed" }
+    return "There is no path. A wanted patch can never {fate}:"
+  }
+
+  "There is no path. The machine can't end up with {catalog.name(why.patch)} or a replacement:"
+    + demands_text(catalog, why.demands)
 }
 
 fn dead_end_text(catalog: Catalog, dead_end: DeadEnd) -> Text {
@@ -60,12 +68,54 @@ fn dead_end_text(catalog: Catalog, dead_end: DeadEnd) -> Text {
     lines.push("{catalog.name(id)} is held, so no step may remove or replace it.")
   }
 
+  if not dead_end.demands.is_empty() {
+    lines.push(
+      "This is what's wanted of them at the end:" + demands_text(catalog, dead_end.demands)
+    )
+  }
+
   nearest = set_text(catalog, dead_end.nearest.installed)
   lines.push(
     "By the rules among them alone, the nearest they get to what's wanted is {nearest}, "
       + "and from there:"
   )
   lines.join("\n") + obstacles_text(catalog, dead_end.refused, dead_end.blame)
+}
+
+fn demands_text(catalog: Catalog, demands: [Demand]) -> Text {
+  demands
+    .map(demand => match demand {
+      :required(id, why) =>
+        "\n  must have {catalog.name(id)} or a replacement: {required_text(catalog, why)}"
+      :barred(id, why) => "\n  can't have {catalog.name(id)}: {barred_text(catalog, why)}"
+    })
+    .join("")
+}
+
+fn required_text(catalog: Catalog, why: WhyRequired) -> Text {
+  match why {
+    :asked_for => "you asked to get it"
+    :kept => "it's installed, and you didn't drop it"
+    :needed_by(choice) => "{options_text(catalog, choice, "each")} needs that"
+  }
+}
+
+fn barred_text(catalog: Catalog, why: WhyBarred) -> Text {
+  match why {
+    :dropped => "you asked to drop it"
+    :replaces_held(held) =>
+      "it would replace {catalog.name(held)}, and {catalog.name(held)} is held"
+    :lacks_need(need) => "it needs {catalog.name(need)}"
+    :conflicts_with(choice) => "it conflicts with {options_text(catalog, choice, "each")}"
+    :never_combined(matrix, choice) =>
+      "matrix {catalog.matrices[matrix].name} doesn't allow it with "
+        + options_text(catalog, choice, "any")
+  }
+}
+
+fn options_text(catalog: Catalog, choice: Choice, quantifier: Str) -> Text {
+  if choice.options.ids is [only] { return catalog.name(only) }
+  "{quantifier} of {set_text(catalog, choice.options)}"
 }
 
 fn obstacles_text(catalog: Catalog, refused: [(Step, Refusal)], blame: Blame) -> Text {

@@ -1,6 +1,6 @@
 import ./goal { Goal }
-import ./helpers { catalog_of, goal_of, machine_of, set_of, steps_of }
-import ./model { World }
+import ./helpers { catalog_of, changes_of, goal_of, machine_of, set_of, steps_of }
+import ./model { Changes, World }
 import ./planner { plan }
 
 fn explanation(lines: [Str], installed: Str, wanted: Str, running: Str? = none) -> Text {
@@ -177,4 +177,49 @@ test "the nearest state can be reached, by the rules that its sentence speaks of
   }
 
   expect dead_ends >= 200
+}
+
+test "a dead end shows how the request leads to its patches" {
+  catalog = catalog_of(["app needs=v2", "v1", "v2", "matrix v1 v2: v1 | v2"])
+  :blocked(why) = plan(catalog, machine_of(catalog, "v1", "v1"), changes_of(catalog, "app", "v1"))
+    else panic("no step leads from v1 to v2")
+  expect blockage_text(catalog, why) == """
+    There is no path.
+    The way is blocked among these patches: [v1, v2].
+    This is what's wanted of them at the end:
+      must have v2 or a replacement: app needs that
+      can't have v1: you asked to drop it
+      must have app or a replacement: you asked to get it
+    By the rules among them alone, the nearest they get to what's wanted is [v1], and from there:
+      can't install v2: the machine would be unsupported, as matrix m doesn't allow [v1, v2]
+      can't remove v1: the machine would be unsupported, as matrix m doesn't allow []
+    """
+}
+
+test "if a hold or a kept patch is all that blocks the way, that patch is named as such" {
+  set_time_limit(120s)
+  var holds = 0, keeps = 0
+  for at in 0..6000 {
+    seed = u64(at)
+    world = World.random(seed, 6).with_changes(seed).with_holds(seed)
+    changes = world.changes else panic("it was given some")
+    catalog = world.catalog()
+    :blocked(why) = plan(catalog, world.machine(catalog), world.goal(catalog)) else continue
+    text = blockage_text(catalog, why)
+    for id in world.machine(catalog).installed.ids {
+      (name, bit) = (catalog.name(id), 1 << Int(id))
+      if world.hold & bit != 0 {
+        if World { ..world, hold: world.hold & ~bit }.fewest_reboots() is none { continue }
+        holds += 1
+        expect text.contains("{name} is held")
+      } else {
+        without = World { ..world, changes: Changes { ..changes, drop: changes.drop | bit } }
+        if without.fewest_reboots() is none { continue }
+        keeps += 1
+        expect text.contains("{name} or a replacement: it's installed, and you didn't drop it")
+      }
+    }
+  }
+
+  expect holds >= 30 and keeps >= 30
 }
