@@ -1,6 +1,6 @@
 import random
 import ./helpers { catalog_of, changes_of, goal_of, machine_of, set_of, steps_of }
-import ./model { World }
+import ./model { Changes, World }
 
 fn outcome(catalog: Catalog, installed: Str, wanted: Str, running: Str? = none) -> Outcome {
   plan(catalog, machine_of(catalog, installed, running else installed), goal_of(catalog, wanted))
@@ -242,8 +242,14 @@ test "agrees with the model on a fixed run of requests to get and drop" {
 }
 
 // Returns false if the search gave up.
-fn solves_tangle(seed: u64, size: Int) -> Bool {
-  (world, known) = World.tangled(seed, size)
+fn solves_tangle(seed: u64, size: Int, as_changes: Bool = false) -> Bool {
+  (exact, known) = World.tangled(seed, size)
+  changes = Changes {
+    get: exact.wanted & ~exact.start.installed,
+    drop: exact.start.installed & ~exact.wanted,
+  }
+
+  world = World { ..exact, changes: if as_changes { changes } else { none } }
   catalog = world.catalog()
   match plan(catalog, world.machine(catalog), world.goal(catalog), 20_000) {
     :planned(steps, _) => {
@@ -270,6 +276,17 @@ test "joins the routes of many groups" {
   }
 
   expect solved >= 140
+}
+
+// A few more of these give up, since the end that's known to be in reach isn't given.
+test "joins the routes of many groups to get and drop" {
+  set_time_limit(120s)
+  var solved = 0
+  for seed in 0..200 {
+    if solves_tangle(u64(seed), 15 + seed % 22, as_changes: true) { solved += 1 }
+  }
+
+  expect solved >= 130
 }
 
 test "a large tangle is solved or given up on, and never fails a check" (seed: u64) {

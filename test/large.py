@@ -6,7 +6,7 @@ import random
 import subprocess
 
 
-def run(patches, supported, installed, wanted, **request):
+def run(patches, supported, installed, wanted=None, **request):
     with open("catalog.json", "w") as file:
         json.dump({"patches": patches, "supported": supported}, file)
     with open("request.json", "w") as file:
@@ -147,3 +147,64 @@ for n in range(1000):
 result = run(patches, [], installed, wanted, running=[])
 expect_reboots(result, 2)
 assert result.stdout.split("reboot")[0].count("remove old") == 1000
+
+
+def packages(reboot=False):
+    """Returns the patches, matrices and installed of 500 packages, each of which needs its half."""
+    versions = range(1, 11)
+    patches = [
+        {
+            "name": f"p{n}-{v}",
+            "reboot": reboot,
+            "supersedes": [f"p{n}-{v - 1}"] if v > 1 else [],
+            "needs": [f"p{n // 2}-{v}"] if n > 1 else [],
+        }
+        for n in range(1, 501)
+        for v in versions
+    ]
+    pairs = [(a, b) for a in versions for b in versions if abs(a - b) <= 2]
+    supported = [matrix(*[f"p{n}-{a} p{n + 1}-{b}" for a, b in pairs]) for n in range(10, 500, 10)]
+    return patches, supported, [f"p{n}-1" for n in range(1, 501)]
+
+
+def upgrades(result):
+    """Returns the last version that the plan installs of each package, none of which it removes."""
+    assert "remove" not in result.stdout, result.stdout
+    installs = [line for line in result.stdout.splitlines() if line != "reboot"]
+    return dict(map(int, line[len("install p"):].split("-")) for line in installs)
+
+
+# One patch brings in what it needs, and what the matrices of those call for, and no more.
+for reboot in [False, True]:
+    result = run(*packages(reboot), get=["p500-7"])
+    expect_reboots(result, 9 if reboot else 0)
+    needed = {n: 7 for n in [1, 3, 7, 15, 31, 62, 125, 250, 500]}
+    assert upgrades(result) == {**needed, 30: 5, 251: 5}, result.stdout
+
+result = run(*packages(), get=[f"p{n}-10" for n in range(1, 501)])
+expect_reboots(result, 0)
+assert upgrades(result) == {n: 10 for n in range(1, 501)} and result.stderr == "", result.stderr
+
+# A block that's far from what was asked for takes no search to speak of.
+for held in ["p1-1", "p30-1"]:
+    result = run(*packages(), get=["p500-7"], hold=[held])
+    assert result.returncode == 1 and f"{held} is held" in result.stderr, result.stderr
+
+patches = [{"name": f"v{n}", "needs": [f"v{n - 1}"] if n else []} for n in range(4000)]
+patches.append({"name": "agent", "conflicts": ["v0"]})
+result = run(patches, [], ["agent"], get=["v3999"])
+assert result.returncode == 1 and "conflicts with agent" in result.stderr, result.stderr
+expect_reboots(run(patches, [], ["agent"], get=["v3999"], drop=["agent"]), 0)
+
+# 1,000 dropped libraries are each rolled back to save a reboot, until a hold makes one unavoidable.
+patches, installed = [], []
+for n in range(1000):
+    patches += [
+        {"name": f"old{n}"},
+        {"name": f"bad{n}", "supersedes": [f"old{n}"]},
+        {"name": f"new{n}", "supersedes": [f"bad{n}"], "reboot": True},
+        {"name": f"user{n}", "needs": [f"old{n}"]},
+    ]
+    installed += [f"bad{n}", f"user{n}"]
+expect_reboots(run(patches, [], installed, drop=installed[::2]), 0)
+expect_reboots(run(patches, [], installed, drop=installed[::2], hold=["user999"]), 1)
