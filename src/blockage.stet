@@ -2,13 +2,13 @@
 part proofs/blockage, proofs/withdrawal
 
 import ./blockage_meaning {
-  are_in_the_way, are_true, distance, explains_dead_end, explains_out_of_reach, gets_no_nearer,
-  has_same_rules, is_about, is_always_refused, is_blocked_anyway, is_lasting_reason, is_reason,
-  is_view, is_within, lacks_only_out_of_reach, reinstates,
+  are_in_the_way, are_true, distance, explains_dead_end, explains_out_of_reach, falls_short,
+  gets_no_nearer, has_same_rules, is_about, is_always_refused, is_blocked_anyway, is_lasting_reason,
+  is_reason, is_view, is_within, lacks_only_out_of_reach, reinstates,
 }
 import ./catalog { Catalog }
 import ./demands { Demand, Demands }
-import ./goal { Goal, is_option }
+import ./goal { Goal, asked_in_part, has_arrived_in, is_option }
 import ./machine { Machine, Refusal, Step }
 import ./meaning { State, after_all, are_allowed }
 import ./patch_set { PatchId, PatchSet }
@@ -186,7 +186,8 @@ fn direct_steps(
 
   unmet = patches.filter(id => not goal.is_met_for(catalog, start, machine.installed, id))
   lacking = unmet.ids.filter(id => goal.requires(start, id))
-  options = PatchSet.of(lacking.flat_map(id => goal.options(catalog, id).ids))
+  options = patches.intersection(PatchSet.of(lacking.flat_map(id => goal.options(catalog, id).ids)))
+  prove every id in options.ids { patches.ids.has(id) }
   installs = options.difference(machine.installed).ids.map(id => Step.install(id))
   removals = unmet.intersection(machine.installed).ids.map(id => Step.remove(id))
   if unmet.ids.is_empty() { [:reboot] } else { installs + removals }

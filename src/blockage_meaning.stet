@@ -215,6 +215,22 @@ pub spec fn distance(
   patches.ids.count(id => not is_as_asked(catalog, start, goal, installed, id))
 }
 
+// One of these patches isn't as it was asked to be, or waits for a reboot. With `get` or `drop`, it
+// may be that they all are, but the set is unsupported.
+pub spec fn falls_short(
+  catalog: Catalog,
+  start: State,
+  goal: Goal,
+  patches: PatchSet,
+  state: State,
+) -> Bool {
+  (goal.target is :changes(_, _) and not is_supported(catalog, state.installed))
+    or any id in patches.ids {
+      not is_as_asked(catalog, start, goal, state.installed, id)
+        or state.running.has(id) != state.installed.has(id)
+    }
+}
+
 // Whatever steps are taken, these patches never get to what's wanted, or nearer than `nearest`.
 pub spec fn gets_no_nearer(
   catalog: Catalog,
@@ -226,11 +242,7 @@ pub spec fn gets_no_nearer(
   every steps: List<Step> {
     if may_take(catalog, start, goal, steps) {
       end = after_all(catalog, start, steps)
-      ((goal.target is :changes(_, _) and not is_supported(catalog, end.installed))
-          or any id in patches.ids {
-            not is_as_asked(catalog, start, goal, end.installed, id)
-              or end.running.has(id) != end.installed.has(id)
-          })
+      falls_short(catalog, start, goal, patches, end)
         and distance(catalog, start, goal, patches, end.installed)
           >= distance(catalog, start, goal, patches, nearest.installed)
     }

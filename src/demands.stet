@@ -1,12 +1,19 @@
 // Works out what follows from a request to get and drop: which other patches every end has, and
 // which it lacks. Without that, a search would have to take in the whole chain of needs from the
 // request to a fault. Each demand keeps its reason, so that a block can be traced to the request.
-import ./blockage_meaning { are_true, is_choice, is_true, spells_out }
+part proofs/demands
+
+import ./blockage_meaning {
+  all_conflict, all_need, always_ends_with, are_true, is_choice, is_held_end, is_true, keeps_apart,
+  never_ends_with, spells_out,
+}
 import ./catalog { Catalog, Matrix }
-import ./goal { Goal }
-import ./machine { Machine }
+import ./goal { Goal, held_patches_stay, is_required }
+import ./machine { Machine, Step }
+import ./meaning { State, has_nothing_spare, is_plan, never_goes_too_far, with_swap }
 import ./patch_set { PatchId, PatchSet }
 import ./support
+import ./verify { takes_at_least }
 
 pub type Demand =
   // The patch, or one that supersedes it, has to be there at the end.
@@ -62,10 +69,16 @@ pub spec fn Demands.is_for(self, catalog: Catalog, start: Machine, goal: Goal) -
 pub fn Demands.aim(self) -> Goal {
   claim spells_out(@catalog, @start.state(), @goal, result)
 
-  :changes(get, drop) = @goal.target else return @goal
-  required = get.union(PatchSet.of(@required.keys()))
+  :changes(_, drop) = @goal.target else return @goal
+  required = @goal.required(@start).union(PatchSet.of(@required.keys()))
   barred = drop.union(PatchSet.of(@barred.keys()))
-  Goal { target: :changes(required, barred), hold: @goal.hold }
+  prove every id, _ in @required { always_ends_with(@catalog, @start.state(), @goal, id) }
+  prove every id, _ in @barred { never_ends_with(@catalog, @start.state(), @goal, id) }
+  prove every id in required.ids { is_required(@start.state(), @goal, id) or @required.has(id) }
+  prove every id in barred.ids { drop.ids.has(id) or @barred.has(id) }
+  aim = Goal { target: :changes(required, barred), hold: @goal.hold }
+  proof demands_spell_out(@catalog, @start.state(), @goal, aim)
+  aim
 }
 
 fn Demands.call_for(edit self, id: PatchId, why: WhyRequired) {
@@ -113,14 +126,23 @@ fn Demands.choice_for(self, patch: PatchId) -> Choice {
 
 // Adds what holds whichever option is taken.
 fn Demands.follow(edit self, choice: Choice) {
-  proved require is_choice(@catalog, @start.state(), @goal, choice), choice.options.ids.size > 0
+  proved require is_choice(@catalog, @start.state(), @goal, choice), @goal.target is :changes(_, _)
   claim @is_for(old @catalog, old @start, old @goal)
 
-  for id in shared_needs(@catalog, choice.options) { @call_for(id, :needed_by(choice)) }
-  for id in shared_conflicts(@catalog, choice.options) { @bar(id, :conflicts_with(choice)) }
+  for id in shared_needs(@catalog, choice.options) {
+    proof need_is_required(@catalog, @start.state(), @goal, choice, id)
+    @call_for(id, :needed_by(copy choice))
+  }
+
+  for id in shared_conflicts(@catalog, choice.options) {
+    proof conflict_is_barred(@catalog, @start.state(), @goal, choice, id)
+    @bar(id, :conflicts_with(copy choice))
+  }
+
   for at in 0..@catalog.matrices.size {
     for id in never_combined(@catalog.matrices[at], choice.options) {
-      @bar(id, :never_combined(at, choice))
+      proof uncombined_is_barred(@catalog, @start.state(), @goal, choice, at, id)
+      @bar(id, :never_combined(at, copy choice))
     }
   }
 }
@@ -130,17 +152,24 @@ fn Demands.bar_unmet_needs(edit self) {
 
   for id in @catalog.ids() {
     need = @catalog.patch(id).needs.first_where(need => @bars_every_form(need)) else continue
+    proof unmet_is_barred(@catalog, @start.state(), @goal, id, need)
     @bar(id, :lacks_need(need))
   }
 }
 
 fn Demands.bars_every_form(self, id: PatchId) -> Bool {
+  claim if result {
+    @barred.has(id) and every form: PatchId {
+      if meaning.supersedes(@catalog, form, id) { @barred.has(form) }
+    }
+  }
+
   @barred.has(id) and @catalog.patch(id).replaced_by.ids.all(newer => @barred.has(newer))
 }
 
 // Returns the patches that each option needs, or needs a newer form of.
 fn shared_needs(catalog: Catalog, options: PatchSet) -> List<PatchId> {
-  claim every id in result { blockage_meaning.all_need(catalog, options.ids, id) }
+  claim every id in result { all_need(catalog, options.ids, id) }
 
   named = PatchSet.of(options.ids.flat_map(option => copy catalog.patch(option).needs))
   named.ids.filter(id => {
@@ -151,14 +180,14 @@ fn shared_needs(catalog: Catalog, options: PatchSet) -> List<PatchId> {
 }
 
 fn shared_conflicts(catalog: Catalog, options: PatchSet) -> List<PatchId> {
-  claim every id in result { blockage_meaning.all_conflict(catalog, options.ids, id) }
+  claim every id in result { all_conflict(catalog, options.ids, id) }
 
   catalog.ids().filter(id => options.ids.all(option => catalog.are_in_conflict(id, option)))
 }
 
 // Returns the patches that the matrix allows with none of the options.
 fn never_combined(matrix: Matrix, options: PatchSet) -> List<PatchId> {
-  claim every id in result { blockage_meaning.keeps_apart(matrix, options.ids, id) }
+  claim every id in result { keeps_apart(matrix, options.ids, id) }
 
   if not matrix.patches.has_all(options) { return [] }
   matrix.patches.ids.filter(id => {

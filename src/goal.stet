@@ -1,9 +1,11 @@
 // What a plan has to achieve. It's judged a patch at a time, so that a search of some patches can
 // tell when those have arrived.
+part proofs/goal
+
 import ./blockage_meaning { is_part, is_view }
 import ./catalog { Catalog }
-import ./machine { Machine, Step, can_change }
-import ./meaning { State, has_arrived, has_same, is_end }
+import ./machine { Machine, Step, can_change, is_same }
+import ./meaning { State, after_all, has_arrived, has_in_effect, has_same, is_end, leaves_alone }
 import ./patch_set { PatchId, PatchSet }
 import ./support
 import ./verify { is_closed }
@@ -25,7 +27,7 @@ pub fn Goal.exactly(take wanted: PatchSet) -> Goal { Goal { target: :exactly(wan
 
 // Returns a held patch that the step would remove or replace.
 pub fn held_against(catalog: Catalog, hold: PatchSet, step: Step) -> PatchId? {
-  claim (result is none) == meaning.leaves_alone(catalog, step, hold.ids)
+  claim (result is none) == leaves_alone(catalog, step, hold.ids)
 
   hold.ids.first_where(id => can_change(catalog, step, id))
 }
@@ -79,6 +81,7 @@ pub fn Goal.unmet(self, catalog: Catalog, start: Machine, set: PatchSet) -> Patc
   claim is_end(catalog, start.state(), self, set.ids)
     == (result.ids.size == 0 and meaning.is_supported(catalog, set.ids))
 
+  proof end_is_by_patch(catalog, start.state(), self, set.ids)
   @required(start).union(set).filter(id => not @is_met_for(catalog, start, set, id))
 }
 

@@ -12,9 +12,9 @@ import ./blockage_meaning {
   are_true, explains_dead_end, explains_out_of_reach, is_to_blame, spells_out, violates,
 }
 import ./catalog { Catalog }
-import ./demands { Demands }
+import ./demands { Demands, bounds_carry_over, plan_carries_over }
 import ./destination { destination }
-import ./goal { Goal }
+import ./goal { Goal, arrival_ignores_order }
 import ./interleave { Group, Woven, interleave }
 import ./machine { Machine, Step, count_reboots, is_same }
 import ./meaning {
@@ -116,11 +116,14 @@ pub fn plan(
   }
 
   if goal.target is :exactly(wanted) and verify.violation(catalog, wanted) is some(violation) {
+    proof verify.unsupported_is_no_end(catalog, start.state(), goal)
     return :blocked(:wanted_unsupported(violation))
   }
 
   demands = Demands(catalog, start, goal)
   aim = demands.aim()
+  proof bounds_carry_over(catalog, start.state(), goal, aim)
+
   timetable = timetable_for(catalog, start)
   soonest = reboots_for(catalog, start, aim, timetable)
   confirm(
@@ -145,7 +148,24 @@ pub fn plan(
 
     new_groups = match attempt {
       :search_next(next) => next
-      :plan(woven) => return finish(catalog, start, aim, woven, min_reboots)
+      :plan(woven) => {
+        if heading is :head_for(end) {
+          proof arrival_ignores_order(
+            catalog,
+            start.state(),
+            aim,
+            after_all(catalog, start.state(), woven),
+            State { installed: end.ids, running: end.ids },
+          )
+        }
+
+        steps = without_spare_steps(catalog, start, aim, woven)
+        proof plan_carries_over(catalog, start.state(), goal, aim, steps)
+        proof verify.plan_does_no_harm(catalog, start.state(), goal, steps)
+        confirm(verify.is_plan(catalog, start, goal, steps), "the plan breaks a rule")
+        confirm(count_reboots(steps) <= min_reboots, "the plan has a reboot too many")
+        return :planned(steps, start.after_all(catalog, steps).installed)
+      }
     }
 
     for patches in new_groups {
@@ -210,22 +230,6 @@ fn route_to_guess(
   route = (search(catalog, patches, start, guess, edit share).route) catch _ { none }
   budget.tries_left += share.tries_left
   route
-}
-
-fn finish(
-  catalog: Catalog,
-  start: Machine,
-  goal: Goal,
-  take woven: List<Step>,
-  min_reboots: Int,
-) -> Outcome {
-  proved require is_plan(catalog, start.state(), goal, woven), reboots_in(woven) <= min_reboots
-  proved require takes_at_least(catalog, start.state(), goal, min_reboots)
-
-  steps = without_spare_steps(catalog, start, goal, woven)
-  confirm(verify.is_plan(catalog, start, goal, steps), "the plan breaks a rule")
-  confirm(count_reboots(steps) <= min_reboots, "the plan has a reboot too many")
-  :planned(steps, start.after_all(catalog, steps).installed)
 }
 
 // Each caller has to prove that its check passes. It's run too, for builds that skip the proofs.

@@ -3,14 +3,18 @@ part proofs/spare
 
 import ./blockage_meaning { is_view }
 import ./catalog { Catalog }
-import ./goal { Goal }
+import ./goal {
+  Goal, arrival_ignores_order, arrives_in_part, has_arrived_in, is_barred, is_required,
+}
 import ./impact {
-  Impact, shared_step_is_accounted_for, skipped_step_is_accounted_for, step_is_allowed,
+  Impact, shared_step_is_accounted_for, short_plan_arrives, skipped_step_is_accounted_for,
+  step_is_allowed, swapped_step_is_accounted_for,
 }
 import ./machine { Machine, Step, can_change, is_allowed_in, is_same }
 import ./meaning {
   State, after, after_all, are_allowed, goes_beyond, goes_too_far, has_nothing_spare, is_allowed,
-  is_plan, is_spare, never_goes_too_far, reboots_in, touches, with_swap, without_steps,
+  is_plan, is_spare, leaves_alone, never_goes_too_far, reboots_in, satisfies, touches, with_swap,
+  without_steps,
 }
 import ./patch_set { PatchId, PatchSet }
 import ./support { Scope, is_supported_in }
@@ -104,7 +108,10 @@ fn Draft.drop_if_spare(edit self, machine: Machine, first: Size) -> Bool {
   (id, opposite) = match @steps[first] {
     :install(patch) => (patch, Step.remove(patch))
     :remove(patch) => (patch, Step.install(patch))
-    :reboot => return false
+    :reboot => {
+      proof reboot_is_essential(self, first)
+      return false
+    }
   }
 
   if @is_last_chance(first, id) {
@@ -113,7 +120,10 @@ fn Draft.drop_if_spare(edit self, machine: Machine, first: Size) -> Bool {
   }
 
   for second in first..@steps.size {
+    invariant every tried in first..second { not @has_spare(first, tried) }
+
     if second != first and @steps[second] != opposite { continue }
+    proof revised_is_without(@steps, first, second)
     if not @works_without(machine, id, first, second) { continue }
     proof reboots_only_fall(@steps, first, second)
     @steps = without(@steps, first, second)
@@ -130,14 +140,25 @@ fn Draft.scale_back(edit self, machine: Machine, at: Size) -> Bool {
   claim result or (identical(self, old self) and @is_modest(at))
 
   :install(id) = @steps[at] else return false
-  if @goal.target is :exactly(_) or @is_last_chance(at, id) { return false }
+  if @goal.target is :exactly(_) { return false }
+  if @is_last_chance(at, id) {
+    proof last_change_is_essential(self, at, id)
+    return false
+  }
 
-  for lesser in lesser_steps(@catalog, machine, id) {
+  candidates = lesser_steps(@catalog, machine, id)
+  for tried, lesser in candidates {
+    invariant every other in candidates[..tried] { not @works_with(at, other) }
+
+    proof revised_is_swap(@steps, at, lesser)
     if not @works_without(machine, id, at, at, lesser) { continue }
     @steps[at] = lesser
+    prove @steps == with_swap(old @steps, at, lesser)
+    prove reboots_in(@steps) == reboots_in(old @steps)
     return true
   }
 
+  proof no_swap_works(self, machine.state(), at)
   false
 }
 
@@ -156,13 +177,35 @@ fn lesser_steps(catalog: Catalog, machine: Machine, id: PatchId) -> List<Step> {
     .sorted_by(older => -catalog.patch(older).replaced_by.ids.size)
   present = oldest_first.filter(older => machine.installed.has(older))
   lacking = oldest_first.filter(older => not support.satisfies(catalog, machine.installed, older))
-  present.map(older => Step.remove(older)) + lacking.map(older => Step.install(older))
+  prove every older: PatchId {
+    if meaning.supersedes(catalog, id, older)
+        and is_allowed(catalog, machine.state(), :install(older)) {
+      lacking.has(older)
+    }
+  } by {
+    install_is_news(catalog, machine.state(), older)
+  }
+
+  removals = present.map(older => Step.remove(older))
+  installs = lacking.map(older => Step.install(older))
+  prove every older: PatchId {
+    oldest_first.has(older) == meaning.supersedes(catalog, id, older)
+  }
+
+  prove every older in present { removals.has(:remove(older)) }
+  prove every older in lacking { installs.has(:install(older)) }
+  prove every older in machine.installed.ids {
+    if meaning.supersedes(catalog, id, older) { present.has(older) }
+  }
+
+  removals + installs
 }
 
 // The goal calls for this step on the patch, and no later one could make up for it. That settles
 // most steps, and takes no replay.
 fn Draft.is_last_chance(self, at: Size, id: PatchId) -> Bool {
-  proved require at < @steps.size
+  proved require at < @steps.size, is_on(@steps[at], id)
+  claim if result { @must_take(at, id) }
 
   is_called_for = if @steps[at] is :install(_) {
     @goal.requires(@start, id)
@@ -213,17 +256,22 @@ fn Draft.works_without(
     and support.violation(@catalog, scope, view.running) is none
 
   spec trial = Trial { draft: self, first, second, instead, impact, patches }
+  prove every at in first..@steps.size { impact.foresees(@catalog, @steps[at]) } by {
+    prove rest[at - first] == @steps[at]
+  }
+
+  prove trial.is_fair()
   proof trial_starts(trial, machine.state(), view.state())
   for at in first..@steps.size {
     // `view` follows the shorter plan, which is valid so far, and `full_view` follows the full one.
     invariant trial.has_reached(view.state(), at)
     invariant is_view(patches, full_view.state(), @state_at(at))
-    invariant at <= second or not is_same(trial.state_at(at), @state_at(at))
     invariant is_supported == trial.supports(view.state())
 
     full_step = @steps[at]
     step = if at == first { instead else full_step } else { full_step }
     spec seen = view.state()
+    prove step == trial.step_at(at)
     if instead is none and (at == first or at == second) {
       proof trial_skips(trial, seen, at)
     } else if has_no_effect(step, patches, view) {
@@ -251,6 +299,7 @@ fn Draft.works_without(
     }
   }
 
+  proof trial_ends(trial, view.state())
   is_supported and @goal.is_reached_in(@catalog, @start, patches, view)
 }
 

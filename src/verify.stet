@@ -4,7 +4,10 @@ part proofs/search, proofs/timetable
 
 import ./blockage_meaning { is_out_of_reach, is_part, is_view, lacks_only_out_of_reach, violates }
 import ./catalog { Catalog }
-import ./goal { Goal, has_arrived_in, held_against, is_option, is_required }
+import ./goal {
+  Goal, arrival_ignores_order, arrives_in_part, has_arrived_in, held_against, held_patches_stay,
+  is_option, is_required,
+}
 import ./machine { Machine, Step, is_allowed_in, is_same, steps_on }
 import ./meaning { State, after, after_all, is_allowed, reboots_in }
 import ./patch_set { PatchId, PatchSet }
@@ -32,6 +35,14 @@ pub fn is_plan(catalog: Catalog, start: Machine, goal: Goal, steps: [Step]) -> B
     machine = machine.take_step(catalog, :whole, step) catch _ { return false }
   }
 
+  proof arrival_ignores_order(
+    catalog,
+    start.state(),
+    goal,
+    machine.state(),
+    after_all(catalog, start.state(), steps),
+  )
+  prove meaning.are_allowed(catalog, start.state(), steps)
   machine.installed.is_same(machine.running)
     and steps.all(step => held_against(catalog, goal.hold, step) is none)
     and goal.unmet(catalog, start, machine.installed).ids.is_empty()
@@ -102,7 +113,14 @@ pub fn steps_for(catalog: Catalog, goal: Goal, patches: PatchSet) -> List<Step> 
   claim every step: Step { result.has(step) == is_open(catalog, goal, patches, step) }
 
   hold = goal.hold.intersection(patches)
-  steps_on(patches).filter(step => held_against(catalog, hold, step) is none)
+  all = steps_on(patches)
+  prove every step: Step { all.has(step) == concerns(patches, step) }
+  prove every step: Step {
+    is_open(catalog, goal, patches, step)
+      == (all.has(step) and meaning.leaves_alone(catalog, step, hold.ids))
+  }
+
+  all.filter(step => held_against(catalog, hold, step) is none)
 }
 
 fn has_every_next(

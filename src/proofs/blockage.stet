@@ -58,8 +58,33 @@ proof fn none_is_nearer(
     every seen, _ in reached {
       if is_view(patches, seen.state(), state) {
         distance(catalog, start, goal, patches, state.installed)
-          >= distance(catalog, start, goal, patches, nearest.installed)
+            >= distance(catalog, start, goal, patches, nearest.installed)
+          and falls_short(catalog, start, goal, patches, state)
       }
     }
+  } by {
+    asked_in_part(catalog, start, goal, patches, seen.installed.ids, state.installed)
+    prove distance(catalog, start, goal, patches, state.installed)
+      == distance(catalog, start, goal, patches, seen.installed.ids)
+    prove not has_arrived_in(catalog, start, goal, patches, seen.state())
+    view_falls_short(catalog, start, goal, patches, seen.state(), state)
+  }
+}
+
+proof fn view_falls_short(
+  catalog: Catalog,
+  start: State,
+  goal: Goal,
+  patches: PatchSet,
+  view: State,
+  state: State,
+) {
+  require is_closed(catalog, patches), is_view(patches, view, state)
+  require not has_arrived_in(catalog, start, goal, patches, view)
+  claim falls_short(catalog, start, goal, patches, state)
+
+  asked_in_part(catalog, start, goal, patches, view.installed, state.installed)
+  if meaning.is_supported(catalog, state.installed) {
+    verify.supported_in_part(catalog, patches, view.installed, state.installed)
   }
 }

@@ -30,3 +30,15 @@ proof fn written_is_transitive(listed: [ListedPatch], patches: [Patch]) {
     superseding.carries_through(listed, Int(newer), Int(between), older)
   }
 }
+
+pub proof fn Catalog.superseding_carries_through(self) {
+  claim every older: PatchId {
+    every between: PatchId {
+      every newer: PatchId {
+        if meaning.supersedes(self, newer, between) and meaning.supersedes(self, between, older) {
+          meaning.supersedes(self, newer, older)
+        }
+      }
+    }
+  }
+}

@@ -102,6 +102,49 @@ pub proof fn shared_step_is_accounted_for(
   }
 }
 
+pub proof fn swapped_step_is_accounted_for(
+  catalog: Catalog,
+  impact: Impact,
+  patches: PatchSet,
+  full: State,
+  short: State,
+  step: Step,
+) {
+  require impact.is_sound(catalog), impact.is_covered_by(catalog, patches)
+  require impact.accounts_for(catalog, full, short), impact.foresees(catalog, step)
+  require goes_beyond(catalog, :install(impact.patch), step)
+  claim impact.accounts_for(
+    catalog,
+    after(catalog, full, :install(impact.patch)),
+    after(catalog, short, step),
+  )
+  claim concerns(patches, step)
+
+  skipped_step_is_accounted_for(catalog, impact, full, short, :install(impact.patch))
+  next = after(catalog, full, :install(impact.patch))
+  if step is :install(id) {
+    older_install_relates(catalog, impact, next.installed, short.installed, id)
+
+    // Both sets may change.
+    older_install_relates(catalog, impact, next.running, short.running, id)
+  }
+}
+
+proof fn older_install_relates(
+  catalog: Catalog,
+  impact: Impact,
+  full: [PatchId],
+  short: [PatchId],
+  id: PatchId,
+) {
+  require impact.relates(catalog, full, short),
+    impact.changed.ids.has(id),
+    supersedes(catalog, impact.patch, id)
+  claim impact.relates(catalog, full, meaning.with_patch(catalog, short, id))
+
+  catalog.superseding_carries_through()
+}
+
 // A patch meets every need that those it replaces did.
 proof fn install_relates(
   catalog: Catalog,
@@ -188,19 +231,22 @@ pub proof fn step_is_allowed(
   short: State,
   view: State,
   next: State,
+  full_step: Step,
   step: Step,
 ) {
   require impact.is_sound(catalog), impact.is_covered_by(catalog, patches)
   require impact.accounts_for(catalog, full, short), impact.foresees(catalog, step)
+  require step == full_step
+    or (goes_beyond(catalog, :install(impact.patch), step) and concerns(patches, step))
+  require impact.accounts_for(catalog, after(catalog, full, full_step), after(catalog, short, step))
   require is_view(patches, view, short), is_view(patches, next, after(catalog, short, step))
-  require is_allowed(catalog, full, step)
+  require is_allowed(catalog, full, full_step)
   require not concerns(patches, step) or machine.can_start_in(catalog, :part(patches), view, step)
   require is_supported_in(catalog, :part(patches), next.installed)
   require is_supported_in(catalog, :part(patches), next.running)
   claim is_allowed(catalog, short, step)
 
-  shared_step_is_accounted_for(catalog, impact, full, short, step)
-  full_next = after(catalog, full, step)
+  full_next = after(catalog, full, full_step)
   short_next = after(catalog, short, step)
   set_is_supported(
     catalog, impact, patches, full_next.installed, short_next.installed, next.installed,
@@ -209,5 +255,65 @@ pub proof fn step_is_allowed(
   if step is :install(id) {
     needs_are_met(catalog, impact, patches, full.installed, short.installed, view.installed, id)
     needs_are_met(catalog, impact, patches, full.running, short.running, view.running, id)
+  }
+}
+
+// Outside the patches to check, what the full plan ends with is still there, or its need is safe.
+pub proof fn short_plan_arrives(
+  catalog: Catalog,
+  start: State,
+  goal: Goal,
+  impact: Impact,
+  patches: PatchSet,
+  full: State,
+  short: State,
+  view: State,
+) {
+  require impact.is_sound(catalog), impact.is_covered_by(catalog, patches)
+  require impact.accounts_for(catalog, full, short), is_view(patches, view, short)
+  require meaning.has_arrived(catalog, start, goal, full),
+    has_arrived_in(catalog, start, goal, patches, view)
+  require is_supported_in(catalog, :part(patches), view.installed)
+  claim meaning.has_arrived(catalog, start, goal, short)
+
+  set_is_supported(catalog, impact, patches, full.installed, short.installed, view.installed)
+  asked_in_part(catalog, start, goal, patches, view.installed, short.installed)
+  end_is_by_patch(catalog, start, goal, full.installed)
+  end_is_by_patch(catalog, start, goal, short.installed)
+  prove every id in short.installed { not is_barred(goal, id) } by {
+    prove is_as_asked(
+      catalog,
+      start,
+      goal,
+      if patches.ids.has(id) { short.installed } else { full.installed },
+      id,
+    )
+  }
+
+  prove every id: PatchId { is_as_asked(catalog, start, goal, short.installed, id) } by {
+    if not patches.ids.has(id) {
+      unchecked_is_as_asked(catalog, start, goal, impact, full.installed, short.installed, id)
+    }
+  }
+}
+
+proof fn unchecked_is_as_asked(
+  catalog: Catalog,
+  start: State,
+  goal: Goal,
+  impact: Impact,
+  full: [PatchId],
+  short: [PatchId],
+  id: PatchId,
+) {
+  require impact.is_sound(catalog), impact.relates(catalog, full, short)
+  require not impact.changed.ids.has(id), not impact.needs_at_risk.ids.has(id)
+  require is_as_asked(catalog, start, goal, full, id),
+    every other in short { not is_barred(goal, other) }
+  claim is_as_asked(catalog, start, goal, short, id)
+
+  catalog.superseding_carries_through()
+  prove if impact.meets(catalog, id) {
+    impact.is_safe(catalog, id) and satisfies(catalog, short, id)
   }
 }

@@ -22,8 +22,40 @@ proof fn needs_in_whole(catalog: Catalog, view: [PatchId], set: [PatchId], id: P
   claim support.meets_needs_in(catalog, :whole, view, id) == meaning.meets_needs(catalog, set, id)
 }
 
-proof fn whole_is_all(catalog: Catalog, set: [PatchId]) {
+pub proof fn whole_is_all(catalog: Catalog, set: [PatchId]) {
   claim support.is_supported_in(catalog, :whole, set) == meaning.is_supported(catalog, set)
+}
+
+pub proof fn plan_does_no_harm(catalog: Catalog, start: State, goal: Goal, steps: [Step]) {
+  require meaning.may_take(catalog, start, goal, steps), meaning.has_in_effect(start, goal.hold.ids)
+  claim every done in 0..=steps.size {
+    meaning.has_in_effect(after_all(catalog, start, steps[..done]), goal.hold.ids)
+  } by {
+    held_patches_stay(catalog, start, goal, steps, done)
+  }
+
+  claim every at in 0..steps.size {
+    earlier = after_all(catalog, start, steps[..at])
+    every id in after(catalog, earlier, steps[at]).running {
+      if meaning.is_withdrawn(catalog, id) { earlier.running.has(id) }
+    }
+  }
+}
+
+pub proof fn unsupported_is_no_end(catalog: Catalog, start: State, goal: Goal) {
+  require goal.target is :exactly(wanted) and not meaning.is_supported(catalog, wanted.ids)
+  claim takes_at_least(catalog, start, goal, none)
+
+  if goal.target is :exactly(wanted) {
+    prove every state: State { not meaning.has_arrived(catalog, start, goal, state) } by {
+      if meaning.has_arrived(catalog, start, goal, state) {
+        arrival_ignores_order(catalog, start, goal, state, State {
+          installed: wanted.ids,
+          running: wanted.ids,
+        })
+      }
+    }
+  }
 }
 
 // The patches include all that supersede any of them.
@@ -247,6 +279,14 @@ proof fn no_plan_is_below(
   } by {
     if is_below(reboots_in(steps), bound) {
       steps_stay_seen(catalog, goal, patches, reached, bound, start, steps, steps.size)
+      end = after_all(catalog, start, steps)
+      prove every machine, _ in reached {
+        if is_view(patches, machine.state(), end) {
+          has_arrived_in(catalog, start, goal, patches, machine.state())
+        }
+      } by {
+        arrives_in_part(catalog, start, goal, patches, machine.state(), end)
+      }
     }
   }
 }

@@ -26,6 +26,10 @@ spec fn Draft.is_essential(self, first: Int) -> Bool {
   every second in first..@steps.size { not @has_spare(first, second) }
 }
 
+spec fn Draft.works_with(self, at: Int, other: Step) -> Bool {
+  is_plan(@catalog, @start.state(), @goal, with_swap(@steps, at, other))
+}
+
 spec fn Draft.is_modest(self, at: Int) -> Bool {
   not goes_too_far(@catalog, @start.state(), @goal, @steps, at)
 }
@@ -82,53 +86,172 @@ proof fn one_more_step(catalog: Catalog, start: State, steps: [Step], step: Step
       and is_allowed(catalog, after_all(catalog, start, steps), step))
 }
 
-proof fn draft_unfolds(draft: Draft, at: Int) {
-  require 0 <= at < draft.steps.size
-  claim draft.state_at(at + 1) == after(draft.catalog, draft.state_at(at), draft.steps[at])
+proof fn reboot_is_essential(draft: Draft, at: Int) {
+  require draft.steps.get(at) == :reboot
+  claim draft.is_essential(at)
+
+  reboots_only_fall(draft.steps, at, at)
+  prove not is_plan(
+    draft.catalog,
+    draft.start.state(),
+    draft.goal,
+    without_steps(draft.steps, at, at),
+  )
 }
 
-proof fn untouched_stays(catalog: Catalog, state: State, step: Step, id: PatchId) {
-  require not touches(catalog, step, id)
-  claim after(catalog, state, step).installed.has(id) == state.installed.has(id)
+proof fn revised_is_without(steps: [Step], first: Int, second: Int) {
+  claim revised(steps, first, second, none) == without_steps(steps, first, second)
+  decreases steps.size
+
+  if steps.size > 0 { revised_is_without(steps[..steps.size - 1], first, second) }
 }
 
-// Without the last step that changes a patch, that patch ends up the wrong way.
-proof fn last_change_is_essential(draft: Draft, first: Int, id: PatchId) {
-  require 0 <= first < draft.steps.size, is_on(draft.steps[first], id)
-  require every at in first + 1..draft.steps.size {
-    not touches(draft.catalog, draft.steps[at], id)
+proof fn revised_is_swap(steps: [Step], at: Int, other: Step) {
+  claim revised(steps, at, at, other) == with_swap(steps, at, other)
+  decreases steps.size
+
+  if steps.size > 0 { revised_is_swap(steps[..steps.size - 1], at, other) }
+}
+
+proof fn revised_keeps_rest(steps: [Step], first: Int, second: Int, instead: Step?) {
+  claim every step in revised(steps, first, second, instead) { steps.has(step) or instead == step }
+  claim if steps.size <= first <= second { revised(steps, first, second, instead) == steps }
+  decreases steps.size
+
+  if steps.size > 0 {
+    revised_keeps_rest(steps[..steps.size - 1], first, second, instead)
+  }
+}
+
+proof fn no_swap_works(draft: Draft, state: State, at: Int) {
+  require 0 <= at < draft.steps.size, is_same(state, draft.state_at(at))
+  require every other: Step {
+    if goes_beyond(draft.catalog, draft.steps[at], other)
+        and is_allowed(draft.catalog, state, other) {
+      not draft.works_with(at, other)
+    }
   }
 
-  claim draft.is_essential(first)
+  claim draft.is_modest(at)
 
-  patch_stays_wrong(draft, first, id, draft.steps.size)
+  prove every other: Step {
+    if draft.works_with(at, other) { is_allowed(draft.catalog, state, other) }
+  } by {
+    swapped = with_swap(draft.steps, at, other)
+    prove swapped[..at] == draft.steps[..at] and swapped[at] == other
+    prove is_allowed(draft.catalog, draft.state_at(at), other)
+    verify.step_in_whole(draft.catalog, state, draft.state_at(at), other)
+    verify.step_in_whole(draft.catalog, state, state, other)
+  }
 }
 
-proof fn patch_stays_wrong(draft: Draft, first: Int, id: PatchId, count: Int) {
-  require 0 <= first < count <= draft.steps.size, is_on(draft.steps[first], id)
-  require every at in first + 1..count { not touches(draft.catalog, draft.steps[at], id) }
-  claim draft.state_at(count).installed.has(id)
-    != after_all(
+proof fn install_is_news(catalog: Catalog, state: State, id: PatchId) {
+  require is_allowed(catalog, state, :install(id))
+  claim not satisfies(catalog, state.installed, id) and not meaning.supersedes(catalog, id, id)
+
+  catalog.superseding_carries_through()
+  next = meaning.with_patch(catalog, state.installed, id)
+  prove next.has(id) and meaning.is_supported(catalog, next)
+  prove every newer in state.installed {
+    if meaning.supersedes(catalog, newer, id) { next.has(newer) }
+  }
+}
+
+// The goal calls for the step on this patch, and no later step touches it.
+spec fn Draft.must_take(self, first: Int, id: PatchId) -> Bool {
+  0 <= first < @steps.size
+    and is_on(@steps[first], id)
+    and (if @steps[first] is :install(_) {
+      is_required(@start.state(), @goal, id)
+    } else {
+      is_barred(@goal, id)
+    })
+    and every at in first + 1..@steps.size { not touches(@catalog, @steps[at], id) }
+}
+
+// The set is as it would be if the step were still to be taken.
+spec fn awaits(catalog: Catalog, set: [PatchId], step: Step) -> Bool {
+  match step {
+    :install(id) => not satisfies(catalog, set, id)
+    :remove(id) => set.has(id)
+    :reboot => false
+  }
+}
+
+proof fn untouched_stays(catalog: Catalog, state: State, step: Step, id: PatchId, awaited: Step) {
+  require not touches(catalog, step, id),
+    is_on(awaited, id),
+    awaits(catalog, state.installed, awaited)
+  claim awaits(catalog, after(catalog, state, step).installed, awaited)
+}
+
+// Without the last step that changes a patch, or with a lesser one, that patch ends up the wrong
+// way.
+proof fn last_change_is_essential(draft: Draft, first: Int, id: PatchId) {
+  require draft.must_take(first, id)
+  claim draft.is_essential(first)
+  claim draft.is_modest(first)
+
+  revised_is_without(draft.steps, first, first)
+  patch_ends_wrong(draft, first, id, none)
+  prove every other: Step {
+    if goes_beyond(draft.catalog, draft.steps[first], other) { not draft.works_with(first, other) }
+  } by {
+    revised_is_swap(draft.steps, first, other)
+    patch_ends_wrong(draft, first, id, other)
+  }
+}
+
+proof fn patch_ends_wrong(draft: Draft, first: Int, id: PatchId, instead: Step?) {
+  require draft.must_take(first, id)
+  require instead is none
+    or (instead is some(other) and goes_beyond(draft.catalog, draft.steps[first], other))
+  claim not is_plan(
+    draft.catalog,
+    draft.start.state(),
+    draft.goal,
+    revised(draft.steps, first, first, instead),
+  )
+
+  patch_stays_wrong(draft, first, id, instead, draft.steps.size)
+}
+
+proof fn patch_stays_wrong(draft: Draft, first: Int, id: PatchId, instead: Step?, count: Int) {
+  require draft.must_take(first, id), first < count <= draft.steps.size
+  require instead is none
+    or (instead is some(other) and goes_beyond(draft.catalog, draft.steps[first], other))
+  claim awaits(
+    draft.catalog,
+    after_all(
       draft.catalog,
       draft.start.state(),
-      without_steps(draft.steps[..count], first, first),
-    ).installed.has(id)
+      revised(draft.steps[..count], first, first, instead),
+    ).installed,
+    draft.steps[first],
+  )
   decreases count
 
-  earlier = draft.steps[..count - 1]
+  catalog = draft.catalog
+  kept = revised(draft.steps[..count - 1], first, first, instead)
+  state = after_all(catalog, draft.start.state(), kept)
   if count == first + 1 {
-    without_is_slices(earlier, first, first)
+    revised_keeps_rest(draft.steps[..first], first, first, instead)
+    prove is_allowed(catalog, state, draft.steps[first])
+    if draft.steps[first] is :install(_) { install_is_news(catalog, state, id) }
+    if instead is some(other) {
+      catalog.superseding_carries_through()
+      one_more_step(catalog, draft.start.state(), kept, other)
+      untouched_stays(catalog, state, other, id, draft.steps[first])
+    }
   } else {
-    patch_stays_wrong(draft, first, id, count - 1)
-    kept = without_steps(earlier, first, first)
-    step = draft.steps[count - 1]
-    one_more_step(draft.catalog, draft.start.state(), kept, step)
-    draft_unfolds(draft, count - 1)
-    untouched_stays(draft.catalog, after_all(draft.catalog, draft.start.state(), kept), step, id)
+    patch_stays_wrong(draft, first, id, instead, count - 1)
+    one_more_step(catalog, draft.start.state(), kept, draft.steps[count - 1])
+    untouched_stays(catalog, state, draft.steps[count - 1], id, draft.steps[first])
   }
 }
 
-// A replay of a draft without the steps at `first` and `second`, which looks only at `patches`.
+// A replay of a draft without the steps at `first` and `second`, or with another `instead`, which
+// looks only at `patches`.
 spec data Trial {
   draft: Draft,
   first: Int,
@@ -142,6 +265,13 @@ spec fn Trial.is_fair(self) -> Bool {
   0 <= @first <= @second < @draft.steps.size
     and is_on(@draft.steps[@first], @impact.patch)
     and is_on(@draft.steps[@second], @impact.patch)
+    and (if @instead is some(other) {
+      @first == @second
+        and goes_beyond(@draft.catalog, @draft.steps[@first], other)
+        and @impact.foresees(@draft.catalog, other)
+    } else {
+      true
+    })
     and @impact.is_sound(@draft.catalog)
     and @impact.is_covered_by(@draft.catalog, @patches)
     and every at in @first..@draft.steps.size { @impact.foresees(@draft.catalog, @draft.steps[at]) }
@@ -149,7 +279,14 @@ spec fn Trial.is_fair(self) -> Bool {
 
 // What's kept of the draft's first `count` steps.
 spec fn Trial.kept(self, count: Int) -> [Step] {
-  without_steps(@draft.steps[..count.clamp(0, @draft.steps.size)], @first, @second)
+  revised(@draft.steps[..count.clamp(0, @draft.steps.size)], @first, @second, @instead)
+}
+
+spec fn Trial.skips(self, at: Int) -> Bool { @instead is none and (at == @first or at == @second) }
+
+spec fn Trial.step_at(self, at: Int) -> Step {
+  if (at == @first or at == @second) and @instead is some(other) { return other }
+  @draft.steps.get(at) else :reboot
 }
 
 spec fn Trial.state_at(self, count: Int) -> State {
@@ -177,7 +314,7 @@ proof fn trial_starts(trial: Trial, state: State, view: State) {
     trial.impact.accounts_for(trial.draft.catalog, state, state)
   claim trial.has_reached(view, trial.first)
 
-  without_is_slices(trial.draft.steps[..trial.first], trial.first, trial.second)
+  revised_keeps_rest(trial.draft.steps[..trial.first], trial.first, trial.second, trial.instead)
   prove trial.state_at(trial.first) == trial.draft.state_at(trial.first)
   prove trial.is_allowed_to(trial.first)
 }
@@ -187,10 +324,11 @@ proof fn trial_unfolds(trial: Trial, at: Int) {
   require 0 <= at < trial.draft.steps.size
 
   spec catalog = trial.draft.catalog
-  spec step = trial.draft.steps[at]
-  claim is_allowed(catalog, trial.draft.state_at(at), step)
-  claim trial.draft.state_at(at + 1) == after(catalog, trial.draft.state_at(at), step)
-  claim if at == trial.first or at == trial.second {
+  spec step = trial.step_at(at)
+  claim is_allowed(catalog, trial.draft.state_at(at), trial.draft.steps[at])
+  claim trial.draft.state_at(at + 1)
+    == after(catalog, trial.draft.state_at(at), trial.draft.steps[at])
+  claim if trial.skips(at) {
     trial.kept(at + 1) == trial.kept(at)
   } else {
     trial.state_at(at + 1) == after(catalog, trial.state_at(at), step)
@@ -210,7 +348,7 @@ proof fn refusal_is_final(trial: Trial, count: Int) {
 }
 
 proof fn trial_skips(trial: Trial, view: State, at: Int) {
-  require trial.is_fair(), trial.has_reached(view, at), at == trial.first or at == trial.second
+  require trial.is_fair(), trial.has_reached(view, at), trial.skips(at)
   claim trial.has_reached(view, at + 1)
 
   skipped_step_is_accounted_for(
@@ -222,13 +360,13 @@ proof fn trial_skips(trial: Trial, view: State, at: Int) {
   )
 }
 
-spec fn Trial.keeps(self, at: Int) -> Bool { @first < at < @draft.steps.size and at != @second }
+spec fn Trial.keeps(self, at: Int) -> Bool { @first <= at < @draft.steps.size and not @skips(at) }
 
 proof fn trial_moves(trial: Trial, view: State, next: State, at: Int) {
   require trial.is_fair(), trial.keeps(at), trial.has_reached(view, at), trial.supports(next)
 
   spec catalog = trial.draft.catalog
-  spec step = trial.draft.steps[at]
+  spec step = trial.step_at(at)
 
   require is_view(trial.patches, next, after(catalog, trial.state_at(at), step))
   require not concerns(trial.patches, step)
@@ -238,13 +376,28 @@ proof fn trial_moves(trial: Trial, view: State, next: State, at: Int) {
 
   (full, short) = (trial.draft.state_at(at), trial.state_at(at))
   trial_unfolds(trial, at)
-  shared_step_is_accounted_for(catalog, trial.impact, full, short, step)
-  step_is_allowed(catalog, trial.impact, trial.patches, full, short, view, next, step)
+  if at == trial.first {
+    swapped_step_is_accounted_for(catalog, trial.impact, trial.patches, full, short, step)
+  } else {
+    shared_step_is_accounted_for(catalog, trial.impact, full, short, step)
+  }
+
+  step_is_allowed(
+    catalog,
+    trial.impact,
+    trial.patches,
+    full,
+    short,
+    view,
+    next,
+    trial.draft.steps[at],
+    step,
+  )
 }
 
 proof fn trial_idles(trial: Trial, view: State, at: Int) {
   require trial.is_fair(), trial.keeps(at), trial.has_reached(view, at)
-  require is_idle(trial.patches, view, trial.draft.steps[at])
+  require is_idle(trial.patches, view, trial.step_at(at))
   claim if trial.supports(view) {
     trial.has_reached(view, at + 1)
   } else {
@@ -252,8 +405,8 @@ proof fn trial_idles(trial: Trial, view: State, at: Int) {
   }
 
   catalog = trial.draft.catalog
-  next = after(catalog, trial.state_at(at), trial.draft.steps[at])
-  verify.view_after(catalog, trial.patches, view, trial.state_at(at), trial.draft.steps[at])
+  next = after(catalog, trial.state_at(at), trial.step_at(at))
+  verify.view_after(catalog, trial.patches, view, trial.state_at(at), trial.step_at(at))
   if trial.supports(view) {
     trial_moves(trial, view, view, at)
   } else if trial.is_allowed_to(trial.draft.steps.size) {
@@ -268,7 +421,7 @@ proof fn trial_steps(trial: Trial, view: State, next: State, at: Int) {
   require trial.is_fair(), trial.keeps(at), trial.has_reached(view, at)
 
   spec catalog = trial.draft.catalog
-  spec step = trial.draft.steps[at]
+  spec step = trial.step_at(at)
 
   require concerns(trial.patches, step), is_allowed_in(catalog, :part(trial.patches), view, step)
   require is_same(next, after(catalog, view, step))
@@ -297,7 +450,7 @@ proof fn trial_fails(trial: Trial, view: State, at: Int) {
   require trial.is_fair(), trial.keeps(at), trial.has_reached(view, at)
 
   spec catalog = trial.draft.catalog
-  spec step = trial.draft.steps[at]
+  spec step = trial.step_at(at)
 
   require concerns(trial.patches, step),
     not is_allowed_in(catalog, :part(trial.patches), view, step)
@@ -335,7 +488,7 @@ proof fn views_tell_all(trial: Trial, full_view: Machine, view: Machine, count: 
 proof fn trial_rejoins(trial: Trial, count: Int) {
   spec draft = trial.draft
 
-  require 0 <= trial.first <= trial.second < count <= draft.steps.size
+  require trial.is_fair(), trial.second < count <= draft.steps.size
   require trial.is_allowed_to(count), is_same(trial.state_at(count), draft.state_at(count))
 
   claim is_plan(draft.catalog, draft.start.state(), draft.goal, trial.kept(draft.steps.size))
@@ -348,5 +501,55 @@ proof fn trial_rejoins(trial: Trial, count: Int) {
     verify.step_in_whole(draft.catalog, short, full, draft.steps[count])
     verify.step_in_whole(draft.catalog, short, short, draft.steps[count])
     trial_rejoins(trial, count + 1)
+  } else {
+    trial_leaves_held_alone(trial)
+    arrival_ignores_order(
+      draft.catalog,
+      draft.start.state(),
+      draft.goal,
+      trial.state_at(count),
+      draft.state_at(count),
+    )
+  }
+}
+
+// A lesser step touches no patch that the step it stands for doesn't.
+proof fn trial_leaves_held_alone(trial: Trial) {
+  spec draft = trial.draft
+
+  require trial.is_fair()
+
+  claim every step in trial.kept(draft.steps.size) {
+    leaves_alone(draft.catalog, step, draft.goal.hold.ids)
+  }
+
+  revised_keeps_rest(draft.steps, trial.first, trial.second, trial.instead)
+  if trial.instead is some(other) {
+    draft.catalog.superseding_carries_through()
+    prove leaves_alone(draft.catalog, draft.steps[trial.first], draft.goal.hold.ids)
+    prove leaves_alone(draft.catalog, other, draft.goal.hold.ids)
+  }
+}
+
+// A trial that never rejoins the draft may still get to another end, and its view tells whether it
+// has.
+proof fn trial_ends(trial: Trial, view: State) {
+  spec draft = trial.draft
+  spec catalog = draft.catalog
+  spec start = draft.start.state()
+
+  require trial.is_fair(), trial.has_reached(view, draft.steps.size)
+
+  claim is_plan(catalog, start, draft.goal, trial.kept(draft.steps.size))
+    == (trial.supports(view) and has_arrived_in(catalog, start, draft.goal, trial.patches, view))
+
+  (full, short) = (draft.state_at(draft.steps.size), trial.state_at(draft.steps.size))
+  trial_leaves_held_alone(trial)
+  if meaning.has_arrived(catalog, start, draft.goal, short) {
+    arrives_in_part(catalog, start, draft.goal, trial.patches, view, short)
+    support.order_is_ignored(catalog, :part(trial.patches), view.installed, view.running)
+  } else if trial.supports(view)
+      and has_arrived_in(catalog, start, draft.goal, trial.patches, view) {
+    short_plan_arrives(catalog, start, draft.goal, trial.impact, trial.patches, full, short, view)
   }
 }
