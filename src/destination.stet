@@ -41,7 +41,9 @@ pub fn destination(
       or (catalog.patch(id).is_withdrawn and not start.installed.has(id))
   })
 
-  end = guess_end(catalog, start, goal, settled, ruled_out)
+  steps = groups.flat_map(group => copy group.route)
+  installs = PatchSet.of(steps.filter_map(step => if step is :install(id) { id } else { none }))
+  end = guess_end(catalog, start, goal, settled, installs.difference(settled), ruled_out)
   faults = faults_in(catalog, start, goal, end)
   if faults.is_empty() { :head_for(end) } else { :search_next(as_groups(catalog, faults)) }
 }

@@ -7,12 +7,14 @@ import ./machine { Machine }
 import ./patch_set { PatchId, PatchSet }
 import ./support
 
-// The result has all the patches that are `settled`, and no other that's `ruled_out`.
+// The result has all the patches that are `settled`, and no other that's `ruled_out`. Where it can,
+// it makes way for the patches that are `passing`, which are only installed for a while.
 pub fn guess_end(
   catalog: Catalog,
   start: Machine,
   goal: Goal,
   settled: PatchSet,
+  passing: PatchSet,
   ruled_out: [PatchId],
 ) -> PatchSet {
   required = goal.required(start)
@@ -20,8 +22,10 @@ pub fn guess_end(
   loop {
     ruled_out_before = guess.ruled_out.size
     guess.start_again()
+    for id in passing.ids { _ = guess.meet_needs(id) }
     guess.fit_matrices()
     guess.resolve_conflicts()
+    guess.make_way_for(passing)
     if guess.ruled_out.size == ruled_out_before { return guess.patches() }
   }
 }
@@ -144,9 +148,22 @@ fn Guess.resolve_conflicts(edit self) {
   }
 }
 
+fn Guess.make_way_for(edit self, passing: PatchSet) {
+  for id in @patches().ids {
+    if passing.ids.any(
+      rival => @catalog.are_in_conflict(id, rival) and @has_way_around(id, rival)
+    ) {
+      @rule_out(id)
+    }
+  }
+}
+
+fn Guess.has_way_around(self, id: PatchId, rival: PatchId) -> Bool {
+  @can_be_replaced(id, newer => not @catalog.are_in_conflict(newer, rival))
+}
+
 fn Guess.firmness(self, id: PatchId, rival: PatchId) -> (Bool, Bool, Bool) {
-  has_way_around = @can_be_replaced(id, newer => not @catalog.are_in_conflict(newer, rival))
-  (@settled.has(id), not has_way_around, @is_required(id))
+  (@settled.has(id), not @has_way_around(id, rival), @is_required(id))
 }
 
 fn Guess.can_be_replaced(self, id: PatchId, will_do: fn(PatchId) -> Bool) -> Bool {

@@ -4,8 +4,14 @@ fn expect_guess(lines: [Str], installed: Str, get: Str, end: Str, drop: Str = ""
   catalog = catalog_of(lines)
   start = machine_of(catalog, installed, installed)
   goal = changes_of(catalog, get, drop)
-  expect guess_end(catalog, start, goal, PatchSet.empty(), set_of(catalog, drop).ids)
-    == set_of(catalog, end)
+  expect guess_end(
+    catalog,
+    start,
+    goal,
+    PatchSet.empty(),
+    PatchSet.empty(),
+    set_of(catalog, drop).ids,
+  ) == set_of(catalog, end)
 }
 
 test "each need is met by the oldest patch that will do, but not by rolling back" {

@@ -427,3 +427,18 @@ test "a widely used patch isn't rolled back if there's a reboot to share" {
   expect reboots_of(wide_changes(lines, "v2 " + numbered("app#"), "fw", drop: "v2")) == 1
   expect reboots_of(wide_changes(lines, "fw v2 " + numbered("app#"), "", drop: "v2 fw")) == 1
 }
+
+test "a stepping stone brings in what it needs, and upgrades what it conflicts with" {
+  lines: List<Str> = [
+    "k1",
+    "k3 supersedes=k2",
+    "d1",
+    "d2 supersedes=d1",
+    "matrix k1 k2 k3 d1 d2: k1 d1 | k2 d1 | k2 d2 | k3 d2",
+    "tool#",
+    "a# conflicts=k2",
+    "b# supersedes=a#",
+  ]
+  stone = "k2 supersedes=k1 needs=" + numbered("tool#", ",")
+  expect reboots_of(wide_changes(lines + [stone], "k1 d1 " + numbered("a#"), "k3")) == 0
+}
