@@ -35,6 +35,7 @@ There are none.
 - The search may give up on rolling back a widely used patch. By default it does once 16 patches have to be taken out and put back around one change.
 - A search that gives up prints no plan, not even one that might be the best.
 - A block is explained by one cause. There may be others behind it.
+- A dead end lists every hold on its patches, and all that `get`, `drop` and keeping ask of them, so not each line is a cause.
 - The "nearest" state at a dead end goes by the rules among the named patches alone, as its message says, so other rules may stop the machine sooner. It shows what's installed, and not a reboot that may be pending.
 - "But for the withdrawal of" names the withdrawn patches that a plan with the fewest reboots would install or boot into. Together they're enough, but one of them may not be essential.
 - If the search for a path without the withdrawals gives up, the block is still reported, with exit code 1, and its last line says that this search gave up.

@@ -1,6 +1,6 @@
 # Upgrade path planner
 
-A library and a small command that plan how a machine gets from its installed patches to a wanted set, with the fewest reboots and no spare steps. Every state on the way is supported, and a withdrawn patch is never installed or booted into.
+A library and a small command that plan how a machine gets from its installed patches to a wanted set, or to any set with the patches that you ask for, with the fewest reboots and no spare steps. Every state on the way is supported, and a withdrawn patch is never installed or booted into.
 
     stet build
     tmp/main examples/catalog.json examples/upgrade.json
@@ -14,6 +14,18 @@ prints a step on each line:
     install raid-2
     install kernel-3
     reboot
+
+You needn't work out the whole final set. examples/get.json asks for one patch, drops one, and keeps the rest:
+
+    {
+      "installed": ["kernel-1", "raid-1", "old-agent", "tls-1"],
+      "get": ["kernel-3"],
+      "drop": ["old-agent"]
+    }
+
+That prints the same plan, and then says on standard error:
+
+    Also added: [firmware, raid-2].
 
 With examples/blocked.json as the request, it says on standard error:
 
@@ -47,51 +59,70 @@ The **catalog** is a JSON file such as examples/catalog.json. Each of its `patch
 
 `supported` is an optional list of support matrices. Each has a `name`, the `patches` that it governs, and the `combinations` of those that are allowed, where `[]` allows having none of them. A set of patches is supported if it fits every matrix, meets its own needs, and has no conflict and no patch beside one that supersedes it.
 
-The **request** lists the `installed` patches, and exactly those that are `wanted` at the end. If work stopped with a reboot pending, add `running`, the patches that are in effect now.
+The **request** has `installed`, and either `wanted` or else one or both of `get` and `drop`. Each field is a list of patches:
+
+| Field | Meaning |
+|-|-|
+| `installed` | What the machine has |
+| `running` | What's in effect now, if work stopped with a reboot pending |
+| `wanted` | Exactly what it should have at the end |
+| `get` | Each of these has to be there at the end, or one that supersedes it. The plan adds whatever that takes |
+| `drop` | None of these may be there at the end |
+| `hold` | No step may touch these, which may cost reboots or leave no path. Each has to be installed and in effect, and can't be dropped or left out of `wanted` |
+
+With `get` or `drop`, each installed patch that isn't dropped is kept, though it may be replaced by one that supersedes it, or taken out for a while. To prevent that, hold it. If a kept patch is in the way for good, there's no path, and the explanation names it so that you can drop it. No install goes further than it has to, and "Also added" lists any final patches that were in neither `installed` nor `get`.
 
 NOTES.md has the finer rules, and the choices made where the spec is silent.
 
 ## The library
-Call `planner.plan(catalog, start, wanted)`, as examples/library.stet does. It returns `:planned(steps)`, `:blocked(why)` or `:gave_up(min_reboots)`, as data that src/report.stet can put into words. The top of src/planner.stet says how it works.
+Call `planner.plan(catalog, start, goal)`, as examples/library.stet does. The goal's `target` is `:exactly(wanted)` or `:changes(get, drop)`, and it may have a `hold`. `Request.new` and `Request.parse` make a start and a goal from names, and refuse bad input. `plan` itself panics if a held patch isn't installed and in effect.
+
+It returns `:planned(steps, end)`, where `end` is the final set, `:blocked(why)` or `:gave_up(min_reboots)`, as data that src/report.stet can put into words. The top of src/planner.stet says how it works.
 
 ## How much it can plan
 Patches that only need and supersede each other usually take no search, and a catalog of 5,000 usually takes seconds or less. So do a thousand small, separate detours. It's slow where each step waits for the one before: a chain of 5,000 versions, or of 400 detours, takes a minute or more.
 
 The patches that call for a detour are searched, and that work grows exponentially with how many are tangled together. For example, it gives up on rolling back a library if 16 patches that need it all have to be taken out and put back.
 
-`--max-tries N`, or `plan`'s `max_tries`, sets how many steps the search may try, including the search for withdrawals to blame. The default is 5,000,000. A step to a new state with many patches counts as several, so the limit bounds the search's memory too. Leaving out spare steps takes no tries. The limit isn't on time, and each try is slower in a catalog with many matrices.
+The same goes for `get` and `drop`, where patches that have nothing to do with the request take no search. But a reboot is only added once every end has been ruled out without it, so it gives up somewhat sooner than with `wanted`. That's likeliest where the versions of many packages differ in what they need and in whether they take a reboot.
+
+`--max-tries N`, or `plan`'s `max_tries`, sets how many steps the search may try, including the search for withdrawals to blame. The default is 5,000,000. A step to a new state with many patches counts as several, so the limit bounds the search's memory too. Leaving out spare steps, scaling back installs and picking an end to head for take no tries. The limit isn't on time, and each try is slower in a catalog with many matrices.
 
 ## What's proved, and what's tested
-The proofs are stated in the terms of four files that are never run: src/meaning.stet, src/input_meaning.stet, src/blockage_meaning.stet and src/output_meaning.stet. They cover the runs that end without a panic, and rely on the claims of Stet's own libraries, such as json and graph.
+The proofs are stated in the terms of four files that are never run: src/meaning.stet, src/input_meaning.stet, src/blockage_meaning.stet and src/output_meaning.stet, with a few terms from the end of src/goal.stet. They cover the runs that end without a panic, and rely on the claims of Stet's own libraries, such as json and graph.
 
 **The input**
 - The catalog that's loaded is the one that was written: each patch's name, needs and conflicts, whether it's withdrawn or takes a reboot, and each matrix. One patch supersedes another just when a chain of `supersedes` leads from it to the other.
-- The request's `installed`, `running` and `wanted` are just the patches that it names.
-- Given JSON of the right shape, the library refuses a catalog just when it names an unknown patch or contradicts itself, as NOTES.md lists, and a request just when it names an unknown patch.
+- The request's `installed`, `running`, `wanted`, `get`, `drop` and `hold` are just the patches that it names.
+- Given JSON of the right shape, the library refuses a catalog just when it names an unknown patch or contradicts itself, as NOTES.md lists, and a request just when it names an unknown patch, has `wanted` together with `get` or `drop`, has none of the three, or holds a patch that it may not.
 
 **The answer**
 - After each step of a plan, the machine is supported, both as it runs and as it would be after a reboot.
 - No step installs a withdrawn patch, or one whose needs aren't yet in effect.
 - No step, not even a reboot, brings a withdrawn patch into effect.
-- The plan ends with exactly the wanted patches, and no reboot pending.
-- No valid plan has fewer reboots.
-- No step is spare. Leave out any one, or an install and a removal of one patch, and the rest, in the same order, isn't a valid plan. A different plan may still be shorter.
+- No step touches a held patch, so each is installed and in effect after every step.
+- The plan ends with no reboot pending, at the final set that's returned. That's exactly the wanted patches, or else it has or supersedes all that you asked to get and all that you had and didn't drop, and has nothing that you dropped.
+- No valid plan, to any end that the request allows, has fewer reboots.
+- No step is spare. Leave out any one, or an install and a removal of one patch, and the rest, in the same order, isn't a valid plan to any such end. A different plan may still be shorter, or add fewer patches.
+- With `get` or `drop`, no install goes too far. Swap it for the install or the removal of a patch that its patch supersedes, and the plan isn't valid.
 - If it says that there's no path, there is none. If it gives up, the least number of reboots that it reports is true.
 - The planner also checks each plan and each bound as it runs, and would panic if a check failed. None of those checks can fail.
 
 **The reasons for a block,** as the data that `plan` returns
 - A need, conflict, superseding or matrix that's named is really broken, and a patch that's called withdrawn is.
 - A patch that "can never be installed" or "can never take effect" can't by any steps, and no form of the need that it's said to lack can take effect.
-- At a dead end, no steps get the named patches to what's wanted, or nearer to it than is shown. Each step that's listed is refused from there, whatever other patches the machine has. The machine is said to be unsupported already just when it is, and a named patch is said to have to go before any reboot just when it's withdrawn, installed and not yet in effect.
+- With `get` or `drop`, each "must have" and "can't have" holds of every end that the request allows, and the reason beside it is true. A patch that's called held, kept, dropped or asked for is.
+- At a dead end, no steps that leave the held patches alone get the named patches to what's wanted, or nearer to it than is shown. With `get` or `drop`, that's measured against a fuller request that allows the same ends. Each step that's listed is refused from there, whatever other patches the machine has. The machine is said to be unsupported already just when it is, and a named patch is said to have to go before any reboot just when it's withdrawn, installed and not yet in effect.
 - There would be a plan if the patches in "but for the withdrawal of" weren't withdrawn. If none are blamed, then either it says that the search for them gave up, or lifting withdrawals would open no path.
 
 **The command**
 - What it answers is the catalog and the request in the two files that it's given.
 - Apart from `--help`, all that it writes to standard output is one such plan. That has one line for each step, and no line could stand for another step.
+- After a plan, it prints the "Also added" message just when a request to get or drop ends with patches that were in neither `installed` nor `get`, and makes it from just those.
 - Having answered, it exits with 0 only if the whole plan was written, and with 1 only if there's no path. If the search gave up, it says so and exits with 3, and no message begins "There is no path".
 
 These are only tested:
-- That the planner finds an answer, and doesn't run forever, give up needlessly or panic in some other way, as it would if it couldn't pick the next patches to search. It's compared with a brute-force model on thousands of small random catalogs, many with withdrawn patches pending, and on tangled ones of about 10 patches. Tangled ones of up to 36, whose plans join many searched groups, are compared with a plan that's known. It's also run on catalogs of thousands.
+- That the planner finds an answer, and doesn't run forever, give up needlessly or panic in some other way, as it would if it couldn't pick the next patches to search. It's compared with a brute-force model on thousands of small random catalogs, with every kind of request and many with withdrawn patches pending, and on tangled ones of about 10 patches. Tangled ones of up to 36, whose plans join many searched groups, are compared with a plan that's known. It's also run on catalogs of thousands.
 - That the command accepts well-formed files, refuses unknown fields, and names the right fault in bad ones.
-- That an explanation is full enough: it lists each step that would lead on from a dead end, follows needs to their cause, and shows a nearest state that the search did reach.
-- The wording of the explanations, and of the number of reboots after giving up.
+- That an explanation is full enough: it lists each step that would lead on from a dead end, follows needs to their cause, shows a nearest state that the search did reach, and names the hold or the kept patch that's the cause.
+- The wording of the explanations, of the "Also added" line, and of the number of reboots after giving up.

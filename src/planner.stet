@@ -1,4 +1,4 @@
-// Plans how a machine gets from its installed patches to a wanted set. This is the library's entry.
+// Plans how a machine gets from its installed patches to a goal. This is the library's entry.
 //
 // It raises a lower bound on the reboots until it has a plan that meets it. The first bound comes
 // from a timetable of needs, and the first plan from heading straight for the wanted set.
@@ -7,6 +7,10 @@
 // so just those at fault are searched, in small groups, each of which gives a bound too. If their
 // routes can be interleaved with the rest within the highest bound, that's the plan, once its
 // spare steps are left out. If not, groups are added or grow.
+//
+// A request to get and drop allows many ends. What they all share is worked out first, in
+// demands.stet. Each attempt then heads for one end, which destination.stet picks, but each bound
+// comes from a search that would have settled for any.
 import ./blockage { Blame, Blockage, DeadEnd, OutOfReach, is_brought_in }
 import ./blockage_meaning {
   are_true, explains_dead_end, explains_out_of_reach, is_to_blame, spells_out, violates,
@@ -36,7 +40,8 @@ pub type Outcome =
   // The search ran out of tries. There may be a plan, but none has fewer reboots than this.
   | gave_up(min_reboots: Int)
 
-// The ids in `start` and `goal` have to come from this catalog.
+// The ids in `start` and `goal` have to come from this catalog, and the held patches have to be
+// installed and in effect. `Request.new` sees to both.
 pub fn plan(
   catalog: Catalog,
   start: Machine,

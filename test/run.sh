@@ -23,6 +23,9 @@ examples=$(dirname "$0")/../examples
 expect_exit 0 "$PROGRAM" "$examples/catalog.json" "$examples/upgrade.json"
 [ "$(grep -c '^reboot$' out)" = 2 ]
 
+expect_exit 0 "$PROGRAM" "$examples/catalog.json" "$examples/get.json"
+expect_text err 'Also added: [firmware, raid-2].'
+
 expect_exit 1 "$PROGRAM" "$examples/catalog.json" "$examples/blocked.json"
 expect_text err 'but for the withdrawal of [tls-2]'
 
