@@ -187,7 +187,6 @@ fn direct_steps(
   unmet = patches.filter(id => not goal.is_met_for(catalog, start, machine.installed, id))
   lacking = unmet.ids.filter(id => goal.requires(start, id))
   options = patches.intersection(PatchSet.of(lacking.flat_map(id => goal.options(catalog, id).ids)))
-  prove every id in options.ids { patches.ids.has(id) }
   installs = options.difference(machine.installed).ids.map(id => Step.install(id))
   removals = unmet.intersection(machine.installed).ids.map(id => Step.remove(id))
   if unmet.ids.is_empty() { [:reboot] } else { installs + removals }

@@ -72,8 +72,6 @@ pub fn Demands.aim(self) -> Goal {
   :changes(_, drop) = @goal.target else return @goal
   required = @goal.required(@start).union(PatchSet.of(@required.keys()))
   barred = drop.union(PatchSet.of(@barred.keys()))
-  prove every id, _ in @required { always_ends_with(@catalog, @start.state(), @goal, id) }
-  prove every id, _ in @barred { never_ends_with(@catalog, @start.state(), @goal, id) }
   prove every id in required.ids { is_required(@start.state(), @goal, id) or @required.has(id) }
   prove every id in barred.ids { drop.ids.has(id) or @barred.has(id) }
   aim = Goal { target: :changes(required, barred), hold: @goal.hold }
@@ -134,10 +132,7 @@ fn Demands.follow(edit self, choice: Choice) {
     @call_for(id, :needed_by(copy choice))
   }
 
-  for id in shared_conflicts(@catalog, choice.options) {
-    proof conflict_is_barred(@catalog, @start.state(), @goal, choice, id)
-    @bar(id, :conflicts_with(copy choice))
-  }
+  for id in shared_conflicts(@catalog, choice.options) { @bar(id, :conflicts_with(copy choice)) }
 
   for at in 0..@catalog.matrices.size {
     for id in never_combined(@catalog.matrices[at], choice.options) {

@@ -67,6 +67,8 @@ pub fn search(
 
   loop {
     invariant every seen, _ in frontier.ways { is_within(patches, seen.state()) }
+
+    // The start is never lost.
     invariant has_start(patches, start, frontier.ways)
     invariant every at in 0..frontier.ways.size {
       frontier.is_queued(at) or is_done(catalog, start, patches, goal, frontier.ways, at)
@@ -84,7 +86,6 @@ pub fn search(
     }
 
     for tried, step in steps {
-      invariant has_start(patches, start, frontier.ways)
       invariant position < frontier.ways.size and frontier.ways.key_at(position) == machine
       invariant frontier.ways.value_at(position).reboots <= reboots
       invariant frontier.is_queued(position) or frontier.ways.value_at(position).reboots == reboots
@@ -110,7 +111,6 @@ pub fn search(
       proof offers_undo_nothing(
         catalog, start, patches, goal, earlier, frontier.ways, machine, reboots,
       )
-      prove is_tried(catalog, patches, frontier.ways, machine, reboots, step)
     }
   }
 

@@ -120,8 +120,6 @@ fn Draft.drop_if_spare(edit self, machine: Machine, first: Size) -> Bool {
   }
 
   for second in first..@steps.size {
-    invariant every tried in first..second { not @has_spare(first, tried) }
-
     if second != first and @steps[second] != opposite { continue }
     proof revised_is_without(@steps, first, second)
     if not @works_without(machine, id, first, second) { continue }
@@ -153,8 +151,6 @@ fn Draft.scale_back(edit self, machine: Machine, at: Size) -> Bool {
     proof revised_is_swap(@steps, at, lesser)
     if not @works_without(machine, id, at, at, lesser) { continue }
     @steps[at] = lesser
-    prove @steps == with_swap(old @steps, at, lesser)
-    prove reboots_in(@steps) == reboots_in(old @steps)
     return true
   }
 
@@ -256,22 +252,18 @@ fn Draft.works_without(
     and support.violation(@catalog, scope, view.running) is none
 
   spec trial = Trial { draft: self, first, second, instead, impact, patches }
-  prove every at in first..@steps.size { impact.foresees(@catalog, @steps[at]) } by {
-    prove rest[at - first] == @steps[at]
-  }
-
-  prove trial.is_fair()
   proof trial_starts(trial, machine.state(), view.state())
   for at in first..@steps.size {
-    // `view` follows the shorter plan, which is valid so far, and `full_view` follows the full one.
+    // `view` follows the shorter plan, which is valid so far.
     invariant trial.has_reached(view.state(), at)
+
+    // `full_view` follows the full one.
     invariant is_view(patches, full_view.state(), @state_at(at))
     invariant is_supported == trial.supports(view.state())
 
     full_step = @steps[at]
     step = if at == first { instead else full_step } else { full_step }
     spec seen = view.state()
-    prove step == trial.step_at(at)
     if instead is none and (at == first or at == second) {
       proof trial_skips(trial, seen, at)
     } else if has_no_effect(step, patches, view) {

@@ -22,9 +22,6 @@ pub fn is_plan(catalog: Catalog, start: Machine, goal: Goal, steps: [Step]) -> B
   for at, step in steps {
     // The machine is in the state that the spec gives for the steps so far.
     invariant is_same(machine.state(), after_all(catalog, start.state(), steps[..at]))
-    invariant every done in 0..at {
-      is_allowed(catalog, after_all(catalog, start.state(), steps[..done]), steps[done])
-    }
 
     proof step_in_whole(
       catalog,
@@ -114,7 +111,6 @@ pub fn steps_for(catalog: Catalog, goal: Goal, patches: PatchSet) -> List<Step> 
 
   hold = goal.hold.intersection(patches)
   all = steps_on(patches)
-  prove every step: Step { all.has(step) == concerns(patches, step) }
   prove every step: Step {
     is_open(catalog, goal, patches, step)
       == (all.has(step) and meaning.leaves_alone(catalog, step, hold.ids))

@@ -64,9 +64,6 @@ proof fn none_is_nearer(
     }
   } by {
     asked_in_part(catalog, start, goal, patches, seen.installed.ids, state.installed)
-    prove distance(catalog, start, goal, patches, state.installed)
-      == distance(catalog, start, goal, patches, seen.installed.ids)
-    prove not has_arrived_in(catalog, start, goal, patches, seen.state())
     view_falls_short(catalog, start, goal, patches, seen.state(), state)
   }
 }
@@ -83,7 +80,6 @@ proof fn view_falls_short(
   require not has_arrived_in(catalog, start, goal, patches, view)
   claim falls_short(catalog, start, goal, patches, state)
 
-  asked_in_part(catalog, start, goal, patches, view.installed, state.installed)
   if meaning.is_supported(catalog, state.installed) {
     verify.supported_in_part(catalog, patches, view.installed, state.installed)
   }

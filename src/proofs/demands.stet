@@ -4,19 +4,6 @@ part of demands
 proof fn need_is_required(catalog: Catalog, start: State, goal: Goal, choice: Choice, id: PatchId) {
   require is_choice(catalog, start, goal, choice), all_need(catalog, choice.options.ids, id)
   claim always_ends_with(catalog, start, goal, id)
-
-  catalog.superseding_carries_through()
-}
-
-proof fn conflict_is_barred(
-  catalog: Catalog,
-  start: State,
-  goal: Goal,
-  choice: Choice,
-  id: PatchId,
-) {
-  require is_choice(catalog, start, goal, choice), all_conflict(catalog, choice.options.ids, id)
-  claim never_ends_with(catalog, start, goal, id)
 }
 
 proof fn uncombined_is_barred(
@@ -66,8 +53,6 @@ proof fn has_same_plans(catalog: Catalog, start: State, goal: Goal, aim: Goal, s
 
   if meaning.may_take(catalog, start, goal, steps) {
     held_patches_stay(catalog, start, goal, steps, steps.size)
-    end = meaning.after_all(catalog, start, steps)
-    prove is_held_end(catalog, start, goal, end) == is_held_end(catalog, start, aim, end)
   }
 }
 
@@ -100,25 +85,4 @@ pub proof fn plan_carries_over(
   claim never_goes_too_far(catalog, start, goal, steps)
 
   has_same_plans(catalog, start, goal, aim, steps)
-  prove every first in 0..steps.size {
-    every second in first..steps.size {
-      not meaning.is_spare(catalog, start, goal, steps, first, second)
-    }
-  } by {
-    has_same_plans(catalog, start, goal, aim, meaning.without_steps(steps, first, second))
-    prove not meaning.is_spare(catalog, start, aim, steps, first, second)
-  }
-
-  prove every at in 0..steps.size {
-    every other: Step {
-      is_plan(catalog, start, goal, with_swap(steps, at, other))
-        == is_plan(catalog, start, aim, with_swap(steps, at, other))
-    }
-  } by {
-    has_same_plans(catalog, start, goal, aim, with_swap(steps, at, other))
-  }
-
-  prove every at in 0..steps.size { not meaning.goes_too_far(catalog, start, goal, steps, at) } by {
-    prove not meaning.goes_too_far(catalog, start, aim, steps, at)
-  }
 }

@@ -5,22 +5,6 @@ pub proof fn end_is_by_patch(catalog: Catalog, start: State, goal: Goal, set: [P
   claim is_end(catalog, start, goal, set)
     == (meaning.is_supported(catalog, set)
       and every id: PatchId { is_as_asked(catalog, start, goal, set, id) })
-
-  if is_end(catalog, start, goal, set) {
-    prove every id: PatchId { is_as_asked(catalog, start, goal, set, id) }
-  } else if every id: PatchId { is_as_asked(catalog, start, goal, set, id) } {
-    prove every id in set { not is_barred(goal, id) } by {
-      prove is_as_asked(catalog, start, goal, set, id)
-    }
-
-    prove every id: PatchId {
-      if is_required(start, goal, id) {
-        set.has(id) or (goal.target is :changes(_, _) and meaning.satisfies(catalog, set, id))
-      }
-    } by {
-      prove is_as_asked(catalog, start, goal, set, id)
-    }
-  }
 }
 
 pub proof fn arrival_ignores_order(
@@ -35,7 +19,6 @@ pub proof fn arrival_ignores_order(
 
   support.order_is_ignored(catalog, :whole, left.installed, right.installed)
   verify.whole_is_all(catalog, left.installed)
-  verify.whole_is_all(catalog, right.installed)
   prove every id: PatchId {
     meaning.satisfies(catalog, left.installed, id)
       == meaning.satisfies(catalog, right.installed, id)
@@ -69,8 +52,6 @@ pub proof fn arrives_in_part(
   claim has_arrived_in(catalog, start, goal, patches, view)
   claim support.is_supported_in(catalog, :part(patches), view.installed)
 
-  end_is_by_patch(catalog, start, goal, state.installed)
-  asked_in_part(catalog, start, goal, patches, view.installed, state.installed)
   verify.supported_in_part(catalog, patches, view.installed, state.installed)
 }
 
@@ -86,15 +67,7 @@ pub proof fn held_patches_stay(
   claim has_in_effect(after_all(catalog, start, steps[..count]), goal.hold.ids)
   decreases count
 
-  if count > 0 {
-    held_patches_stay(catalog, start, goal, steps, count - 1)
-    hold_is_by_step(
-      catalog,
-      after_all(catalog, start, steps[..count - 1]),
-      steps[count - 1],
-      goal.hold.ids,
-    )
-  }
+  if count > 0 { held_patches_stay(catalog, start, goal, steps, count - 1) }
 }
 
 // A hold forbids just the steps after which a held patch wouldn't be installed and in effect.

@@ -279,7 +279,6 @@ pub proof fn short_plan_arrives(
   set_is_supported(catalog, impact, patches, full.installed, short.installed, view.installed)
   asked_in_part(catalog, start, goal, patches, view.installed, short.installed)
   end_is_by_patch(catalog, start, goal, full.installed)
-  end_is_by_patch(catalog, start, goal, short.installed)
   prove every id in short.installed { not is_barred(goal, id) } by {
     prove is_as_asked(
       catalog,
@@ -311,9 +310,4 @@ proof fn unchecked_is_as_asked(
   require is_as_asked(catalog, start, goal, full, id),
     every other in short { not is_barred(goal, other) }
   claim is_as_asked(catalog, start, goal, short, id)
-
-  catalog.superseding_carries_through()
-  prove if impact.meets(catalog, id) {
-    impact.is_safe(catalog, id) and satisfies(catalog, short, id)
-  }
 }

@@ -91,12 +91,6 @@ proof fn reboot_is_essential(draft: Draft, at: Int) {
   claim draft.is_essential(at)
 
   reboots_only_fall(draft.steps, at, at)
-  prove not is_plan(
-    draft.catalog,
-    draft.start.state(),
-    draft.goal,
-    without_steps(draft.steps, at, at),
-  )
 }
 
 proof fn revised_is_without(steps: [Step], first: Int, second: Int) {
@@ -139,22 +133,13 @@ proof fn no_swap_works(draft: Draft, state: State, at: Int) {
   } by {
     swapped = with_swap(draft.steps, at, other)
     prove swapped[..at] == draft.steps[..at] and swapped[at] == other
-    prove is_allowed(draft.catalog, draft.state_at(at), other)
     verify.step_in_whole(draft.catalog, state, draft.state_at(at), other)
-    verify.step_in_whole(draft.catalog, state, state, other)
   }
 }
 
 proof fn install_is_news(catalog: Catalog, state: State, id: PatchId) {
   require is_allowed(catalog, state, :install(id))
   claim not satisfies(catalog, state.installed, id) and not meaning.supersedes(catalog, id, id)
-
-  catalog.superseding_carries_through()
-  next = meaning.with_patch(catalog, state.installed, id)
-  prove next.has(id) and meaning.is_supported(catalog, next)
-  prove every newer in state.installed {
-    if meaning.supersedes(catalog, newer, id) { next.has(newer) }
-  }
 }
 
 // The goal calls for the step on this patch, and no later step touches it.
@@ -236,17 +221,13 @@ proof fn patch_stays_wrong(draft: Draft, first: Int, id: PatchId, instead: Step?
   state = after_all(catalog, draft.start.state(), kept)
   if count == first + 1 {
     revised_keeps_rest(draft.steps[..first], first, first, instead)
-    prove is_allowed(catalog, state, draft.steps[first])
     if draft.steps[first] is :install(_) { install_is_news(catalog, state, id) }
     if instead is some(other) {
-      catalog.superseding_carries_through()
-      one_more_step(catalog, draft.start.state(), kept, other)
       untouched_stays(catalog, state, other, id, draft.steps[first])
     }
   } else {
     patch_stays_wrong(draft, first, id, instead, count - 1)
     one_more_step(catalog, draft.start.state(), kept, draft.steps[count - 1])
-    untouched_stays(catalog, state, draft.steps[count - 1], id, draft.steps[first])
   }
 }
 
@@ -524,11 +505,6 @@ proof fn trial_leaves_held_alone(trial: Trial) {
   }
 
   revised_keeps_rest(draft.steps, trial.first, trial.second, trial.instead)
-  if trial.instead is some(other) {
-    draft.catalog.superseding_carries_through()
-    prove leaves_alone(draft.catalog, draft.steps[trial.first], draft.goal.hold.ids)
-    prove leaves_alone(draft.catalog, other, draft.goal.hold.ids)
-  }
 }
 
 // A trial that never rejoins the draft may still get to another end, and its view tells whether it
@@ -547,7 +523,6 @@ proof fn trial_ends(trial: Trial, view: State) {
   trial_leaves_held_alone(trial)
   if meaning.has_arrived(catalog, start, draft.goal, short) {
     arrives_in_part(catalog, start, draft.goal, trial.patches, view, short)
-    support.order_is_ignored(catalog, :part(trial.patches), view.installed, view.running)
   } else if trial.supports(view)
       and has_arrived_in(catalog, start, draft.goal, trial.patches, view) {
     short_plan_arrives(catalog, start, draft.goal, trial.impact, trial.patches, full, short, view)
