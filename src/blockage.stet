@@ -64,6 +64,7 @@ pub fn OutOfReach.new(
       if is_option(catalog, goal, form, patch) { lacking.has(form) }
     }
 
+    invariant goal.target is :changes(_, _) or (lacking.size > 0 and lacking.key_at(0) == patch)
     invariant every id in lacking { not timetable.has(id) }
     invariant refused.size <= lacking.size
       and every at, entry in refused { is_about(entry, lacking.key_at(at)) }

@@ -173,6 +173,8 @@ pub spec fn explains_out_of_reach(
   why: OutOfReach,
 ) -> Bool {
   is_required(start, goal, why.patch)
+    and (goal.target is :changes(_, _)
+      or (why.refused.size > 0 and is_about(why.refused[0], why.patch)))
     and (every form: PatchId {
       if is_option(catalog, goal, form, why.patch) {
         any entry in why.refused { is_about(entry, form) }
