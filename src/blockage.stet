@@ -189,7 +189,14 @@ fn direct_steps(
   lacking = unmet.ids.filter(id => goal.requires(start, id))
   options = patches.intersection(PatchSet.of(lacking.flat_map(id => goal.options(catalog, id).ids)))
   installs = options.difference(machine.installed).ids.map(id => Step.install(id))
-  removals = unmet.intersection(machine.installed).ids.map(id => Step.remove(id))
+
+  // Removing a patch that has to be superseded gets no nearer, unless its replacement is there.
+  excess = unmet.intersection(machine.installed).filter(id => {
+    not goal.requires(start, id)
+      or machine.installed.first_shared(goal.options(catalog, id)) is not none
+  })
+
+  removals = excess.ids.map(id => Step.remove(id))
   if unmet.ids.is_empty() { [:reboot] } else { installs + removals }
 }
 

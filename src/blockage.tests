@@ -1,4 +1,4 @@
-import ./helpers { catalog_of, goal_of, machine_of, set_of }
+import ./helpers { catalog_of, changes_of, goal_of, machine_of, set_of, steps_of }
 import ./model { World }
 import ./planner { plan }
 
@@ -101,7 +101,7 @@ fn expect_sound_block(take world: World) {
   expect (world.fewest_reboots() is none) == blamed.is_empty()
 }
 
-test "a block has a reason, and the withdrawals that it blames are at fault" (seed: u64) {
+fn expect_sound_blocks(seed: u64) {
   for size in 2..=6 {
     expect_sound_block(World.random(seed, size))
     expect_sound_block(World.interrupted(seed, size))
@@ -111,9 +111,23 @@ test "a block has a reason, and the withdrawals that it blames are at fault" (se
   }
 }
 
+test "a block has a reason, and the withdrawals that it blames are at fault" (seed: u64) {
+  expect_sound_blocks(seed)
+}
+
+test "so does one where a needed patch is dropped" { expect_sound_blocks(9481363219653865950) }
+
 test "a pending withdrawn patch isn't blamed if it would be replaced before the reboot" {
   catalog = catalog_of(["v1 reboot withdrawn", "v2 reboot withdrawn supersedes=v1"])
   expect plan(catalog, machine_of(catalog, "v1", ""), goal_of(catalog, "v2"))
       is :blocked(:out_of_reach(why))
     and why.blame == :withdrawals(set_of(catalog, "v2"))
+}
+
+test "removing a patch that has to be superseded doesn't lead on from a dead end" {
+  catalog = catalog_of(["v1", "v2 supersedes=v1"])
+  (goal, patches) = (changes_of(catalog, "v1", "v1"), set_of(catalog, "v1 v2"))
+  (installed, steps) = each(("v1", "+v2"), ("v1 v2", "-v1"))
+  start = machine_of(catalog, installed, installed)
+  expect direct_steps(catalog, start, goal, patches, start) == steps_of(catalog, steps)
 }
