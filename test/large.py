@@ -180,7 +180,7 @@ for reboot in [False, True]:
     expect_reboots(result, 9 if reboot else 0)
     needed = {n: 7 for n in [1, 3, 7, 15, 31, 62, 125, 250, 500]}
     assert upgrades(result) == {**needed, 30: 5, 251: 5}, result.stdout
-    added = ", ".join(f"p{n}-{v}" for n, v in sorted(upgrades(result).items()))
+    added = ", ".join(f"p{n}-{v}" for n, v in sorted(upgrades(result).items()) if n != 500)
     assert result.stderr == f"Also added: [{added}].\n", result.stderr
 
 result = run(*packages(), get=[f"p{n}-10" for n in range(1, 501)])
