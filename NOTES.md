@@ -1,7 +1,7 @@
 # Notes
 
 ## Open questions about the spec
-There are none.
+- The ticket on ordering asks that, in every stretch, the live steps (on patches that take no reboot) come before the deferred ones (on patches that take one). For some plans, that would break a rule below. If `fw` takes a reboot and is still pending, and `agent` conflicts with it, `install agent` can't come before `remove fw`. In other plans, it would leave a step spare, or an install that goes too far. There the rules win, and the live step stays behind, with no message. Should the command say when that happens?
 
 ## Rules that must always hold
 1. Wherever I stop, my machine is supported, both as it runs and after a reboot.
@@ -15,8 +15,12 @@ There are none.
 9. I can't leave out a step of my plan, or an install and a removal of one patch in either order, and still have a valid plan to any such end.
 10. With `get` or `drop`, no install goes too far: I can't swap it for the install or the removal of a patch that its patch supersedes, and still have a valid plan.
 11. No step touches a held patch: it's installed and in effect after every step.
+12. Ordering moves no step to another stretch, keeps the order within each of the two kinds, and leaves me with the same patches at the end.
+13. In each stretch, the live steps come first and the deferred ones last, unless putting my plan in that order would break a rule above.
+14. The same input always gives the same plan.
 
 ## Other rules
+- Where a plan can't be put wholly in order, its other stretches still are. In a stretch that can't, each live step goes ahead of as many deferred ones as it safely can, and the later live steps stay behind it.
 - Two patches that are only supported together can't be installed, even if they could share a reboot, since work could stop between the two installs.
 - With `wanted`, the plan removes whatever isn't wanted, and a superseding patch doesn't stand in for a wanted one.
 - `get`, `drop` and keeping are about the end alone. On the way, a plan may install a dropped patch, or take out a kept one that isn't held.
@@ -31,7 +35,7 @@ There are none.
 - A patch may need one that it supersedes. That one, or a newer one, has to be both installed and in effect first.
 - A withdrawn patch that's already installed counts as supported. If it's in effect too, it may stay through any number of reboots, but once it's removed it can't come back.
 - No reboot is allowed while a withdrawn patch is installed but not in effect. The plan removes or replaces it first, and has the fewest reboots among the plans that do. If that leaves no path, the explanation names the patch and says that it's withdrawn, and "but for the withdrawal of" counts it like any other.
-- Among plans with the fewest reboots, the same input always gives the same one. It needn't have the fewest steps.
+- A plan has the fewest reboots, but needn't have the fewest steps.
 - The search may give up on rolling back a widely used patch. By default it does once 16 patches have to be taken out and put back around one change.
 - A search that gives up prints no plan, not even one that might be the best.
 - A block is explained by one cause. There may be others behind it.
