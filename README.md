@@ -44,6 +44,11 @@ With examples/blocked.json as the request, it says on standard error:
 | 3 | The search gave up, so there may or may not be a path |
 | 4 | The plan couldn't be written |
 
+## The order of the steps
+A *stretch* is the steps before the first reboot, between two reboots, or after the last. In each stretch, the *live* steps, on patches that take no reboot, come first. The *deferred* ones, on patches that take one, come last. So you can do the live work by day, and leave the kernel and the firmware for the maintenance window. Within each kind, the steps stay in the order that the planner found them, and no step moves to another stretch.
+
+**A live step stays behind a deferred one if that order would break another rule,** and there's no message. For example, if `fw` is still pending and `agent` conflicts with it, `remove fw` comes before `install agent`, or a stray restart would boot both.
+
 ## The input
 The **catalog** is a JSON file such as examples/catalog.json. Each of its `patches` has a `name`, which is one word, and may have:
 

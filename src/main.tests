@@ -162,14 +162,7 @@ test "gets a patch, adds what it needs, and keeps the rest" with scenarios {
   steps = "remove old-agent, install firmware, install kernel-2, reboot, install raid-2, "
     + "install kernel-3, reboot"
   with_tool(() => {
-    found = ask("{usual} get=kernel-3 drop=old-agent")
-    expect found.exit_code == 0 and found.stderr == "Also added: [firmware, raid-2].\n"
-
-    // The ticket leaves the order of the first three steps open.
-    expected = printed(steps).stdout
-    expect found.stdout.lines()[..3].sorted() == expected.lines()[..3].sorted()
-    expect found.stdout.lines()[3..] == expected.lines()[3..]
-
+    expect ask("{usual} get=kernel-3 drop=old-agent") == printed(steps, "firmware, raid-2")
     expect ask("{usual} get=kernel-2") == printed("install kernel-2, reboot")
     expect ask("installed=kernel-2,raid-1 get=kernel-1 drop=old-agent") == CommandResult {}
   })
@@ -260,4 +253,29 @@ test "a request that contradicts itself is refused" with scenarios {
     ("drop=tls-1 hold=tls-1", `tls-1 is held, but is in "drop"`),
   )
   with_tool(() => { expect ask("{usual} {lists}") == refused("request: {fault}") })
+}
+
+test "the steps that wait for a reboot come just before it" with scenarios {
+  patches = `
+    {"patches": [
+      {"name": "kernel", "reboot": true},
+      {"name": "ssh"},
+      {"name": "microcode", "reboot": true},
+      {"name": "editor"},
+      {"name": "driver", "reboot": true, "needs": ["kernel"]},
+      {"name": "monitor", "needs": ["kernel"]}
+    ]}
+    `
+  with_tool(() => {
+    expect ask("installed= wanted=kernel,ssh,microcode,editor", patches)
+      == printed("install ssh, install editor, install kernel, install microcode, reboot")
+    expect ask("installed= get=ssh,driver,monitor", patches) == printed(
+      "install ssh, install kernel, reboot, install monitor, install driver, reboot",
+      "kernel",
+    )
+    expect ask("installed=microcode,editor get=ssh drop=microcode hold=editor", patches)
+      == printed("install ssh, remove microcode, reboot")
+    expect ask("installed= get=editor,monitor", patches)
+      == printed("install editor, install kernel, reboot, install monitor", "kernel")
+  })
 }

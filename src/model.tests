@@ -122,6 +122,16 @@ pub fn World.finds_too_far(self, steps: [Step]) -> Bool {
   false
 }
 
+// In each stretch, puts the steps on patches that take no reboot before those that take one.
+pub fn World.in_order(self, steps: [Step]) -> List<Step> {
+  stretches = steps.split_where(step => step is :reboot)
+  stretches
+    .map(stretch => stretch.sorted_by(step => {
+      step is :install(id) | :remove(id) and @patches[Int(id)].reboot
+    }))
+    .join([Step.reboot])
+}
+
 // Grows the set of all the states that can be reached, allowing one more reboot in each round.
 pub fn World.fewest_reboots(self) -> Int? {
   if @changes is none and not @supports(@wanted) { return none }

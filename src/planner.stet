@@ -6,7 +6,7 @@
 // Where that falls short, it searches. One search of all the patches would founder on a few dozen,
 // so just those at fault are searched, in small groups, each of which gives a bound too. If their
 // routes can be interleaved with the rest within the highest bound, that's the plan, once its
-// spare steps are left out. If not, groups are added or grow.
+// spare steps are left out and order.stet has ordered the rest. If not, groups are added or grow.
 //
 // A request to get and drop allows many ends. What they all share is worked out first, in
 // demands.stet. Each attempt then heads for one end, which destination.stet picks, but each bound
@@ -25,6 +25,7 @@ import ./meaning {
   State, after_all, has_nothing_spare, is_plan, is_supported, is_withdrawn, never_goes_too_far,
   reboots_in,
 }
+import ./order { put_in_order }
 import ./patch_set { PatchId, PatchSet }
 import ./search { Budget, search }
 import ./spare { without_spare_steps }
@@ -164,7 +165,8 @@ pub fn plan(
           )
         }
 
-        steps = without_spare_steps(catalog, start, aim, woven)
+        trimmed = without_spare_steps(catalog, start, aim, woven)
+        steps = put_in_order(catalog, start, aim, trimmed)
         proof plan_carries_over(catalog, start.state(), goal, aim, steps)
         proof verify.plan_does_no_harm(catalog, start.state(), goal, steps)
         confirm(verify.is_plan(catalog, start, goal, steps), "the plan breaks a rule")

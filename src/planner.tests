@@ -29,6 +29,19 @@ test "patches share a reboot unless one needs the other" {
   expect_plan(["a reboot", "b reboot needs=a"], "", "a b", "+a reboot +b reboot")
 }
 
+test "the steps that wait for a reboot come just before it" {
+  catalog = catalog_of([
+    "kernel reboot",
+    "ssh",
+    "microcode reboot",
+    "editor",
+    "driver reboot needs=kernel",
+    "monitor needs=kernel",
+  ])
+  expect plan(catalog, machine_of(catalog, "", ""), changes_of(catalog, "ssh driver monitor"))
+    == planned(catalog, "+ssh +kernel reboot +monitor +driver reboot", "kernel ssh driver monitor")
+}
+
 test "a conflicting patch is out of effect before the other is in" {
   expect_plan(["a reboot", "b conflicts=a"], "a", "b", "-a reboot +b")
   expect_plan(["a reboot", "b conflicts=a reboot"], "a", "b", "-a +b reboot")
@@ -141,12 +154,21 @@ test "an old version that one package needs doesn't bring in another's" {
     "db-3 supersedes=db-2 needs=agent",
     "agent conflicts=db-1",
   ]
-  expect_plan(lines, "web-1 db-1", "web-3 fw db-3 agent", "+fw +db-2 +agent +db-3 reboot +web-3")
+  expect_plan(lines, "web-1 db-1", "web-3 fw db-3 agent", "+db-2 +agent +db-3 +fw reboot +web-3")
 }
 
 test "an old version that saves a reboot isn't spare" {
   lines = ["old", "new reboot supersedes=old", "app reboot needs=old"]
   expect_plan(lines, "", "new app", "+old +new +app reboot")
+}
+
+// A plan is in order, unless that order would break a rule.
+fn expect_ordered(world: World, steps: [Step]) {
+  ordered = world.in_order(steps)
+  expect steps == ordered
+    or not world.accepts(ordered)
+    or world.finds_spare(ordered)
+    or world.finds_too_far(ordered)
 }
 
 fn expect_same_as_model(world: World, max_tries: Int) {
@@ -156,6 +178,7 @@ fn expect_same_as_model(world: World, max_tries: Int) {
     :planned(steps, _) => {
       expect world.accepts(steps) and count_reboots(steps) == fewest
       expect not world.finds_spare(steps) and not world.finds_too_far(steps)
+      expect_ordered(world, steps)
     }
     :blocked(_) => expect fewest is none
     :gave_up(min_reboots) => {
@@ -255,6 +278,7 @@ fn solves_tangle(seed: u64, size: Int, as_changes: Bool = false) -> Bool {
     :planned(steps, _) => {
       expect world.accepts(steps) and count_reboots(steps) <= count_reboots(known)
       expect not world.finds_spare(steps) and not world.finds_too_far(steps)
+      expect_ordered(world, steps)
     }
     :blocked(_) => panic("there is a plan")
     :gave_up(min_reboots) => {

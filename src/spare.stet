@@ -42,6 +42,20 @@ pub fn without_spare_steps(
   }
 }
 
+// Returns the steps that are spare or go too far.
+pub fn steps_to_trim(catalog: Catalog, start: Machine, goal: Goal, steps: [Step]) -> List<Step> {
+  var found = List<Step>(), machine = start
+  for at, step in steps {
+    // Each step is tried on a new draft, so that it's judged in the plan as that was given.
+    var draft = Draft { catalog, start, goal, steps }
+    next = draft.advance(machine, at)
+    if draft.trim(machine, at) { found.push(step) }
+    machine = next
+  }
+
+  found
+}
+
 type Draft { catalog: read Catalog, start: read Machine, goal: read Goal, steps: List<Step> }
   claim is_plan(@catalog, @start.state(), @goal, @steps)
   claim takes_at_least(@catalog, @start.state(), @goal, reboots_in(@steps))

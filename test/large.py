@@ -210,3 +210,11 @@ for n in range(1000):
     installed += [f"bad{n}", f"user{n}"]
 expect_reboots(run(patches, [], installed, drop=installed[::2]), 0)
 expect_reboots(run(patches, [], installed, drop=installed[::2], hold=["user999"]), 1)
+
+# 2,500 live steps go ahead of 2,500 that wait for the reboot.
+names = [f"p{n}" for n in range(1, 5001)]
+patches = [{"name": f"p{n}", "reboot": n % 2 == 1} for n in range(1, 5001)]
+result = run(patches, [], [], names)
+expect_reboots(result, 1)
+installs = [f"install {name}" for name in names[1::2] + names[::2]]
+assert result.stdout.splitlines() == installs + ["reboot"], result.stdout

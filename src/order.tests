@@ -1,0 +1,48 @@
+import ./helpers { catalog_of, changes_of, machine_of, steps_of }
+
+// What's wanted is whatever the steps end with, unless `get` is given.
+fn expect_order(
+  lines: [Str],
+  steps: Str,
+  expected: Str,
+  installed: Str = "",
+  running: Str? = none,
+  get: Str? = none,
+) {
+  catalog = catalog_of(lines)
+  start = machine_of(catalog, installed, running else installed)
+  given = steps_of(catalog, steps)
+  end = start.after_all(catalog, given).installed
+  goal = if get is some(names) { changes_of(catalog, names) } else { Goal.exactly(end) }
+  expect verify.is_plan(catalog, start, goal, given)
+  expect steps_to_trim(catalog, start, goal, given).is_empty()
+  expect put_in_order(catalog, start, goal, given) == steps_of(catalog, expected)
+}
+
+test "live steps go first in each stretch, and each kind keeps its order" {
+  lines = ["a reboot", "b reboot", "c reboot needs=a", "x", "y", "z", "last needs=c"]
+  expect_order(lines, "", "")
+  expect_order(
+    lines,
+    "-b +y +a -x reboot +c +z reboot +last",
+    "+y -x -b +a reboot +z +c reboot +last",
+    installed: "b x",
+  )
+}
+
+test "they do after the last reboot too" {
+  expect_order(["fw reboot", "ssh"], "-fw +ssh", "+ssh -fw", installed: "fw", running: "")
+}
+
+test "a live step stays behind if a stray restart would boot an unsupported machine" {
+  lines = ["a reboot", "b reboot", "x", "matrix a b x: | a | a b | x | a b x"]
+  expect_order(lines, "+a +b +x reboot", "+a +b +x reboot")
+
+  clash = ["fw reboot", "agent conflicts=fw"]
+  expect_order(clash, "-fw +agent", "-fw +agent", installed: "fw", running: "")
+}
+
+test "or if going ahead would leave a step spare" {
+  lines = ["lib-1", "lib-2 supersedes=lib-1", "driver reboot needs=lib-1"]
+  expect_order(lines, "+lib-1 +driver +lib-2 reboot", "+lib-1 +driver +lib-2 reboot")
+}
