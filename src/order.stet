@@ -2,37 +2,131 @@
 //
 // A step is deferred if its patch takes a reboot, and live if it doesn't. A stretch is the steps
 // before the first reboot, between two, or after the last.
+//
+// At first, each live step passes all the deferred ones of its stretch. If that breaks a rule, the
+// live steps at fault are limited to passing fewer, and the plan is checked again.
 import ./catalog { Catalog }
 import ./goal { Goal }
+import ./impact { Impact }
 import ./machine { Machine, Step }
+import ./patch_set { PatchSet }
 import ./spare { steps_to_trim }
+import ./support { Scope }
 import ./verify
 
 // Puts the live steps of each stretch before its deferred ones, unless that would break a rule.
 pub fn put_in_order(catalog: Catalog, start: Machine, goal: Goal, steps: [Step]) -> List<Step> {
-  proposal = reordered(catalog, steps)
-  is_sound = proposal != steps
-    and verify.is_plan(catalog, start, goal, proposal)
-    and start.after_all(catalog, proposal) == start.after_all(catalog, steps)
-    and steps_to_trim(catalog, start, goal, proposal).is_empty()
-  if is_sound { proposal } else { steps }
-}
+  var limits = List.filled(steps.size, Size(steps.size))
+  loop {
+    proposal = reordered(catalog, steps, limits)
+    if proposal == steps { return steps }
 
-fn reordered(catalog: Catalog, steps: [Step]) -> List<Step> {
-  var done = List<Step>(), waiting = List<Step>()
-  for step in steps {
-    if is_deferred(catalog, step) {
-      waiting.push(step)
-      continue
+    tried = copy limits
+    if not verify.is_plan(catalog, start, goal, proposal)
+        or start.after_all(catalog, proposal) != start.after_all(catalog, steps) {
+      limit_to_safe(catalog, start, steps, edit limits)
+    } else if steps_to_trim(catalog, start, goal, proposal).is_empty() {
+      return proposal
     }
 
-    if step is :reboot { done.append(replace(edit waiting, [])) }
-    done.push(step)
+    if limits == tried { return steps }
+  }
+}
+
+// `limits` has the most deferred steps that the live step at each position may pass.
+fn reordered(catalog: Catalog, steps: [Step], limits: [Size]) -> List<Step> {
+  var done = List<Step>(), waiting = List<Step>()
+  for at, step in steps {
+    if is_deferred(catalog, step) {
+      waiting.push(step)
+    } else {
+      done.append(release(edit waiting, step, limits[at]))
+      done.push(step)
+    }
   }
 
   done + waiting
 }
 
+// Takes out and returns the waiting steps that have to go before this live step or reboot.
+fn release(edit waiting: List<Step>, step: Step, limit: Size) -> List<Step> {
+  if step is :reboot { return replace(edit waiting, []) }
+  if waiting.size <= limit { return [] }
+  passed = waiting.split_off(waiting.size - limit)
+  replace(edit waiting, passed)
+}
+
 fn is_deferred(catalog: Catalog, step: Step) -> Bool {
   step is :install(id) | :remove(id) and catalog.patch(id).needs_reboot
+}
+
+fn is_among(step: Step, patches: PatchSet) -> Bool {
+  step is :install(id) | :remove(id) and patches.has(id)
+}
+
+// Lowers the limits in each stretch that would have a step refused, or end with other patches.
+fn limit_to_safe(catalog: Catalog, start: Machine, steps: [Step], edit limits: [Size]) {
+  var machine = start, from: Size = 0
+  for stretch in steps.split_where(step => step is :reboot) {
+    to = from + stretch.size
+    end = machine.after_all(catalog, stretch)
+    if replay(catalog, :whole, machine, reordered(catalog, stretch, limits[from..to])) != end {
+      limit_stretch(catalog, machine, stretch, edit limits[from..to])
+    }
+
+    machine = end.after(catalog, :reboot)
+    from = to + 1
+  }
+}
+
+fn limit_stretch(catalog: Catalog, start: Machine, stretch: [Step], edit limits: [Size]) {
+  var machine = start, waiting = List<Step>()
+  for at, step in stretch {
+    if is_deferred(catalog, step) {
+      waiting.push(step)
+      continue
+    }
+
+    limits[at] = min(limits[at], count_passable(catalog, machine, waiting, step))
+    machine = machine.after_all(catalog, release(edit waiting, step, limits[at]) + [step])
+  }
+}
+
+// Returns how many of the waiting steps the live one can pass, from the last. Trying each on the
+// whole machine would take cubic time, so it looks only at the patches that could be affected.
+fn count_passable(catalog: Catalog, machine: Machine, waiting: [Step], live: Step) -> Size {
+  // No step can go ahead of the one that repairs an unsupported machine, unless it does so too.
+  broken = support.violations(catalog, machine.installed).flat_map(found => found.patches(catalog))
+  patches =
+    catalog.with_superseders(affected(catalog, machine, waiting + [live], live).ids + broken)
+  scope = Scope.part(patches)
+
+  var view = machine.limited_to(patches), count: Size = waiting.size
+  for at, deferred in waiting {
+    if not is_among(deferred, patches) { continue }
+    next = view.after(catalog, deferred)
+    if replay(catalog, scope, view, [live, deferred]) != next.after(catalog, live) {
+      count = waiting.size - at - 1
+    }
+
+    view = next
+  }
+
+  count
+}
+
+// Returns the patches of each rule that this one of the steps could matter to.
+fn affected(catalog: Catalog, machine: Machine, steps: [Step], step: Step) -> PatchSet {
+  :install(id) | :remove(id) = step else panic("a reboot is never moved or spare")
+  Impact(catalog, machine, steps, id).patches_to_check(catalog)
+}
+
+// Returns the machine after the steps, or none if one is refused.
+fn replay(catalog: Catalog, scope: Scope, start: Machine, steps: [Step]) -> Machine? {
+  var machine = start
+  for step in steps {
+    machine = machine.take_step(catalog, scope, step) catch _ { return none }
+  }
+
+  machine
 }

@@ -42,7 +42,48 @@ test "a live step stays behind if a stray restart would boot an unsupported mach
   expect_order(clash, "-fw +agent", "-fw +agent", installed: "fw", running: "")
 }
 
-test "or if going ahead would leave a step spare" {
+test "it passes as many as it can, and the other live steps keep their order" {
+  lines = ["fw reboot", "agent conflicts=fw", "kernel reboot", "ssh", "editor"]
+  expect_order(
+    lines,
+    "-fw +ssh +kernel +agent +editor reboot",
+    "+ssh -fw +agent +editor +kernel reboot",
+    installed: "fw",
+    running: "",
+  )
+}
+
+test "the other stretches are in order, even if that takes moving two steps at once" {
+  lines = [
+    "fw reboot",
+    "agent conflicts=fw",
+    "a reboot",
+    "b reboot",
+    "x",
+    "y",
+    "matrix a b x y: | a | a b | a b x | a b x y | x | x y | a x y",
+  ]
+  expect_order(
+    lines,
+    "-fw +agent reboot +a +b +x +y reboot",
+    "-fw +agent reboot +x +y +a +b reboot",
+    installed: "fw",
+    running: "",
+  )
+}
+
+test "a deferred step stays first if it repairs the machine" {
+  lines = ["a reboot", "b conflicts=a", "kernel reboot", "ssh"]
+  expect_order(
+    lines,
+    "-a +kernel +ssh reboot",
+    "-a +ssh +kernel reboot",
+    installed: "a b",
+    running: "b",
+  )
+}
+
+test "a live step stays behind if going ahead would leave a step spare" {
   lines = ["lib-1", "lib-2 supersedes=lib-1", "driver reboot needs=lib-1"]
   expect_order(lines, "+lib-1 +driver +lib-2 reboot", "+lib-1 +driver +lib-2 reboot")
 }
