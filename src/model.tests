@@ -122,6 +122,10 @@ pub fn World.finds_too_far(self, steps: [Step]) -> Bool {
   false
 }
 
+pub fn World.keeps_rules(self, steps: [Step]) -> Bool {
+  @accepts(steps) and not @finds_spare(steps) and not @finds_too_far(steps)
+}
+
 // In each stretch, puts the steps on patches that take no reboot before those that take one.
 pub fn World.in_order(self, steps: [Step]) -> List<Step> {
   stretches = steps.split_where(step => step is :reboot)

@@ -25,8 +25,13 @@ pub fn put_in_order(catalog: Catalog, start: Machine, goal: Goal, steps: [Step])
     if not verify.is_plan(catalog, start, goal, proposal)
         or start.after_all(catalog, proposal) != start.after_all(catalog, steps) {
       limit_to_safe(catalog, start, steps, edit limits)
-    } else if steps_to_trim(catalog, start, goal, proposal).is_empty() {
-      return proposal
+    } else {
+      spare = steps_to_trim(catalog, start, goal, proposal)
+      if spare.is_empty() { return proposal }
+      for step in spare {
+        (at, limit) = limit_to_need(catalog, start, steps, tried, step) else continue
+        limits[at] = min(limits[at], limit)
+      }
     }
 
     if limits == tried { return steps }
@@ -113,6 +118,36 @@ fn count_passable(catalog: Catalog, machine: Machine, waiting: [Step], live: Ste
   }
 
   count
+}
+
+// A step that's spare or goes too far is needed again if some live step passes fewer. Returns the
+// position of the first that could be the cause, and a limit that keeps it behind one more of those
+// that the spare step could matter to.
+fn limit_to_need(
+  catalog: Catalog,
+  start: Machine,
+  steps: [Step],
+  limits: [Size],
+  spare: Step,
+) -> (Size, Size)? {
+  patches = affected(catalog, start, steps, spare)
+  first = steps.find(spare) else panic("ordering adds no step")
+  var waiting = List<Step>()
+  for at, step in steps {
+    if is_deferred(catalog, step) {
+      waiting.push(step)
+      continue
+    }
+
+    _ = release(edit waiting, step, limits[at])
+    if at >= first
+        and is_among(step, patches)
+        and waiting.find_where(deferred => is_among(deferred, patches)) is some(passed) {
+      return (at, waiting.size - passed - 1)
+    }
+  }
+
+  none
 }
 
 // Returns the patches of each rule that this one of the steps could matter to.

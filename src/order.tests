@@ -1,4 +1,7 @@
 import ./helpers { catalog_of, changes_of, machine_of, steps_of }
+import ./machine { count_reboots }
+import ./model { World }
+import ./spare { without_spare_steps }
 
 // What's wanted is whatever the steps end with, unless `get` is given.
 fn expect_order(
@@ -86,4 +89,69 @@ test "a deferred step stays first if it repairs the machine" {
 test "a live step stays behind if going ahead would leave a step spare" {
   lines = ["lib-1", "lib-2 supersedes=lib-1", "driver reboot needs=lib-1"]
   expect_order(lines, "+lib-1 +driver +lib-2 reboot", "+lib-1 +driver +lib-2 reboot")
+}
+
+test "it stays behind just the first step that needs the one that would be spare" {
+  lines = [
+    "lib-1",
+    "lib-2 supersedes=lib-1",
+    "a reboot needs=lib-1",
+    "b reboot needs=lib-1",
+    "c reboot",
+    "ssh",
+    "editor",
+  ]
+  expect_order(
+    lines,
+    "+lib-1 +a +ssh +b +lib-2 reboot +c +editor reboot",
+    "+lib-1 +ssh +a +lib-2 +b reboot +editor +c reboot",
+  )
+}
+
+test "or if going ahead would leave an install going too far" {
+  lines = [
+    "lib-1",
+    "lib-2 supersedes=lib-1",
+    "lib-3 supersedes=lib-2 needs=lib-1",
+    "driver reboot needs=lib-2",
+    "ssh",
+  ]
+  expect_order(
+    lines,
+    "+lib-2 +driver +ssh +lib-3 reboot",
+    "+lib-2 +ssh +driver +lib-3 reboot",
+    get: "driver ssh lib-3",
+  )
+}
+
+// Returns whether a rule kept some stretch out of order.
+fn expect_each_stretch_ordered(world: World, known: [Step]) -> Bool {
+  if not world.accepts(known) or count_reboots(known) != world.fewest_reboots() { return false }
+  catalog = world.catalog()
+  (start, goal) = (world.machine(catalog), world.goal(catalog))
+  given = without_spare_steps(catalog, start, goal, known)
+  steps = put_in_order(catalog, start, goal, given)
+  expect world.keeps_rules(steps) and world.in_order(steps) == world.in_order(given)
+
+  stretches = steps.split_where(step => step is :reboot).map(stretch => copy stretch)
+  for at, stretch in stretches {
+    var others = copy stretches
+    others[at] = world.in_order(stretch)
+    expect others[at] == stretch or not world.keeps_rules(others.join([Step.reboot]))
+  }
+
+  steps != world.in_order(steps)
+}
+
+test "in a fixed run of tangled plans, each stretch that could be in order is" {
+  set_time_limit(120s)
+  var clashes = 0
+  for at in 0..700 {
+    (world, known) = World.tangled(u64(at), 6 + at % 4)
+    for request in [world, world.with_changes(u64(at))] {
+      if expect_each_stretch_ordered(request, known) { clashes += 1 }
+    }
+  }
+
+  expect clashes >= 30
 }

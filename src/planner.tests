@@ -165,10 +165,7 @@ test "an old version that saves a reboot isn't spare" {
 // A plan is in order, unless that order would break a rule.
 fn expect_ordered(world: World, steps: [Step]) {
   ordered = world.in_order(steps)
-  expect steps == ordered
-    or not world.accepts(ordered)
-    or world.finds_spare(ordered)
-    or world.finds_too_far(ordered)
+  expect steps == ordered or not world.keeps_rules(ordered)
 }
 
 fn expect_same_as_model(world: World, max_tries: Int) {
