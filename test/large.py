@@ -218,3 +218,33 @@ result = run(patches, [], [], names)
 expect_reboots(result, 1)
 installs = [f"install {name}" for name in names[1::2] + names[::2]]
 assert result.stdout.splitlines() == installs + ["reboot"], result.stdout
+
+# 1,500 pending patches each have to be out before an agent is in. The other deferred steps wait.
+patches = [{"name": f"fw{n}", "reboot": True} for n in range(1500)]
+patches += [{"name": f"kernel{n}", "reboot": True} for n in range(1500)]
+patches += [{"name": f"agent{n}", "conflicts": [f"fw{n}"]} for n in range(1500)]
+names = [patch["name"] for patch in patches]
+result = run(patches, [], names[:1500], names[1500:], running=[])
+expect_reboots(result, 1)
+installs = [f"install {name}" for name in names[3000:] + names[1500:3000]]
+assert result.stdout.splitlines()[1500:] == installs + ["reboot"], result.stdout
+
+# Each of 1,000 old libraries would be spare if its driver went in after the new one.
+patches, wanted = [], []
+for n in range(1000):
+    patches += [
+        {"name": f"lib{n}-1"},
+        {"name": f"tool{n}-1"},
+        {"name": f"driver{n}", "reboot": True, "needs": [f"lib{n}-1"]},
+        {"name": f"lib{n}-2", "supersedes": [f"lib{n}-1"], "needs": [f"tool{n}-1"]},
+        {"name": f"tool{n}-2", "supersedes": [f"tool{n}-1"], "needs": [f"lib{n}-2"]},
+    ]
+    wanted += [f"driver{n}", f"lib{n}-2", f"tool{n}-2"]
+patches.append({"name": "kernel", "reboot": True, "needs": ["tool0-1"]})
+patches.append({"name": "ssh", "needs": ["tool0-1"]})
+result = run(patches, [], [], wanted + ["kernel", "ssh"])
+expect_reboots(result, 1)
+steps = result.stdout.splitlines()
+for n in range(1000):
+    assert steps.index(f"install driver{n}") < steps.index(f"install lib{n}-2"), n
+assert steps[-3:] == ["install ssh", "install kernel", "reboot"], steps[-3:]
