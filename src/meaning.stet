@@ -234,3 +234,53 @@ pub spec fn goes_too_far(
 pub spec fn never_goes_too_far(catalog: Catalog, start: State, goal: Goal, steps: [Step]) -> Bool {
   every at in 0..steps.size { not goes_too_far(catalog, start, goal, steps, at) }
 }
+
+pub spec fn is_lean_plan(catalog: Catalog, start: State, goal: Goal, steps: [Step]) -> Bool {
+  is_plan(catalog, start, goal, steps)
+    and has_nothing_spare(catalog, start, goal, steps)
+    and never_goes_too_far(catalog, start, goal, steps)
+}
+
+pub spec fn is_deferred(catalog: Catalog, step: Step) -> Bool {
+  step is :install(id) | :remove(id) and needs_reboot(catalog, id)
+}
+
+pub spec fn is_live(catalog: Catalog, step: Step) -> Bool {
+  step is :install(id) | :remove(id) and not needs_reboot(catalog, id)
+}
+
+pub spec fn live_and_reboots(catalog: Catalog, steps: [Step]) -> [Step] {
+  steps.filter(step => not is_deferred(catalog, step))
+}
+
+pub spec fn deferred_and_reboots(catalog: Catalog, steps: [Step]) -> [Step] {
+  steps.filter(step => not is_live(catalog, step))
+}
+
+// Between their reboots, both have the same live steps in the same order, and likewise the deferred
+// ones.
+pub spec fn has_same_stretches(catalog: Catalog, left: [Step], right: [Step]) -> Bool {
+  live_and_reboots(catalog, left) == live_and_reboots(catalog, right)
+    and deferred_and_reboots(catalog, left) == deferred_and_reboots(catalog, right)
+}
+
+// No live step follows a deferred one without a reboot between them.
+pub spec fn is_in_order(catalog: Catalog, steps: [Step]) -> Bool {
+  every at in 1..steps.size {
+    not (is_deferred(catalog, steps[at - 1]) and is_live(catalog, steps[at]))
+  }
+}
+
+pub spec fn has_same_end(catalog: Catalog, start: State, left: [Step], right: [Step]) -> Bool {
+  has_same(after_all(catalog, start, left).installed, after_all(catalog, start, right).installed)
+}
+
+// Put in order, the steps would break a rule or end with other patches.
+pub spec fn resists_order(catalog: Catalog, start: State, goal: Goal, steps: [Step]) -> Bool {
+  any ordered: List<Step> {
+    has_same_stretches(catalog, steps, ordered)
+      and is_in_order(catalog, ordered)
+      and not (is_lean_plan(catalog, start, goal, ordered)
+        and has_same_end(catalog, start, steps, ordered))
+  }
+}

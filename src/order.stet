@@ -5,25 +5,45 @@
 //
 // At first, each live step passes all the deferred ones of its stretch. If that breaks a rule, the
 // live steps at fault are limited to passing fewer, and the plan is checked again.
+part proofs/order
+
 import ./catalog { Catalog }
 import ./goal { Goal }
 import ./impact { Impact }
 import ./machine { Machine, Step }
+import ./meaning {
+  deferred_and_reboots, has_same_end, has_same_stretches, is_in_order, is_lean_plan,
+  live_and_reboots, reboots_in, resists_order,
+}
 import ./patch_set { PatchSet }
 import ./spare { steps_to_trim }
 import ./support { Scope }
-import ./verify
+import ./verify { takes_at_least }
 
 // Puts the live steps of each stretch before its deferred ones, unless that would break a rule.
 pub fn put_in_order(catalog: Catalog, start: Machine, goal: Goal, steps: [Step]) -> List<Step> {
+  proved require is_lean_plan(catalog, start.state(), goal, steps)
+  proved require takes_at_least(catalog, start.state(), goal, reboots_in(steps))
+  claim is_lean_plan(catalog, start.state(), goal, result)
+  claim has_same_stretches(catalog, steps, result) and reboots_in(result) == reboots_in(steps)
+  claim has_same_end(catalog, start.state(), steps, result)
+  claim is_in_order(catalog, result) or resists_order(catalog, start.state(), goal, result)
+
+  end = start.after_all(catalog, steps).installed
   var limits = List.filled(steps.size, Size(steps.size))
   loop {
+    invariant limits.size == steps.size
+    invariant (every limit in limits { limit >= steps.size })
+      or resists_order(catalog, start.state(), goal, steps)
+
     proposal = reordered(catalog, steps, limits)
     if proposal == steps { return steps }
+    proof reboots_are_kept(catalog, steps)
+    proof reboots_are_kept(catalog, proposal)
 
     tried = copy limits
     if not verify.is_plan(catalog, start, goal, proposal)
-        or start.after_all(catalog, proposal) != start.after_all(catalog, steps) {
+        or not start.after_all(catalog, proposal).installed.is_same(end) {
       limit_to_safe(catalog, start, steps, edit limits)
     } else {
       spare = steps_to_trim(catalog, start, goal, proposal)
@@ -40,12 +60,24 @@ pub fn put_in_order(catalog: Catalog, start: Machine, goal: Goal, steps: [Step])
 
 // `limits` has the most deferred steps that the live step at each position may pass.
 fn reordered(catalog: Catalog, steps: [Step], limits: [Size]) -> List<Step> {
+  claim has_same_stretches(catalog, steps, result)
+  claim if every limit in limits { limit >= steps.size } { is_in_order(catalog, result) }
+
   var done = List<Step>(), waiting = List<Step>()
   for at, step in steps {
+    invariant has_same_stretches(catalog, steps[..at], done + waiting)
+    invariant waiting.size <= at and every other in waiting { meaning.is_deferred(catalog, other) }
+    invariant if every limit in limits { limit >= steps.size } {
+      is_in_order(catalog, done)
+        and (done.size == 0 or not meaning.is_deferred(catalog, done[done.size - 1]))
+    }
+
+    proof step_is_added(catalog, steps[..at], done + waiting, step)
     if is_deferred(catalog, step) {
       waiting.push(step)
     } else {
       done.append(release(edit waiting, step, limits[at]))
+      proof live_step_passes(catalog, done, waiting, step)
       done.push(step)
     }
   }
@@ -55,6 +87,9 @@ fn reordered(catalog: Catalog, steps: [Step], limits: [Size]) -> List<Step> {
 
 // Takes out and returns the waiting steps that have to go before this live step or reboot.
 fn release(edit waiting: List<Step>, step: Step, limit: Size) -> List<Step> {
+  claim result + waiting == old waiting
+  claim waiting.size == if step is :reboot { 0 } else { min(limit, (old waiting).size) }
+
   if step is :reboot { return replace(edit waiting, []) }
   if waiting.size <= limit { return [] }
   passed = waiting.split_off(waiting.size - limit)
@@ -62,6 +97,8 @@ fn release(edit waiting: List<Step>, step: Step, limit: Size) -> List<Step> {
 }
 
 fn is_deferred(catalog: Catalog, step: Step) -> Bool {
+  claim result == meaning.is_deferred(catalog, step)
+
   step is :install(id) | :remove(id) and catalog.patch(id).needs_reboot
 }
 

@@ -16,14 +16,14 @@ import ./blockage_meaning {
   are_true, explains_dead_end, explains_out_of_reach, is_to_blame, spells_out, violates,
 }
 import ./catalog { Catalog }
-import ./demands { Demands, bounds_carry_over, plan_carries_over }
+import ./demands { Demands, bounds_carry_over, order_carries_over, plan_carries_over }
 import ./destination { destination }
 import ./goal { Goal, arrival_ignores_order }
 import ./interleave { Group, Woven, interleave }
 import ./machine { Machine, Step, count_reboots, is_same }
 import ./meaning {
-  State, after_all, has_nothing_spare, is_plan, is_supported, is_withdrawn, never_goes_too_far,
-  reboots_in,
+  State, after_all, has_nothing_spare, is_in_order, is_plan, is_supported, is_withdrawn,
+  never_goes_too_far, reboots_in, resists_order,
 }
 import ./order { put_in_order }
 import ./patch_set { PatchId, PatchSet }
@@ -60,6 +60,10 @@ pub fn plan(
   claim if result is :planned(steps, _) {
     has_nothing_spare(catalog, start.state(), goal, steps)
       and never_goes_too_far(catalog, start.state(), goal, steps)
+  }
+
+  claim if result is :planned(steps, _) {
+    is_in_order(catalog, steps) or resists_order(catalog, start.state(), goal, steps)
   }
 
   claim if result is :planned(steps, end) {
@@ -168,6 +172,7 @@ pub fn plan(
         trimmed = without_spare_steps(catalog, start, aim, woven)
         steps = put_in_order(catalog, start, aim, trimmed)
         proof plan_carries_over(catalog, start.state(), goal, aim, steps)
+        proof order_carries_over(catalog, start.state(), goal, aim, steps)
         proof verify.plan_does_no_harm(catalog, start.state(), goal, steps)
 
         // A new order has been replayed already, which takes about as long as finding the plan.

@@ -44,8 +44,17 @@ pub fn without_spare_steps(
 
 // Returns the steps that are spare or go too far.
 pub fn steps_to_trim(catalog: Catalog, start: Machine, goal: Goal, steps: [Step]) -> List<Step> {
+  proved require is_plan(catalog, start.state(), goal, steps)
+  proved require takes_at_least(catalog, start.state(), goal, reboots_in(steps))
+  claim (result.size == 0) == meaning.is_lean_plan(catalog, start.state(), goal, steps)
+
+  spec given = Draft { catalog, start, goal, steps }
   var found = List<Step>(), machine = start
   for at, step in steps {
+    invariant given.is_at(machine, at)
+    invariant (found.size == 0)
+      == every earlier in 0..at { given.is_essential(earlier) and given.is_modest(earlier) }
+
     // Each step is tried on a new draft, so that it's judged in the plan as that was given.
     var draft = Draft { catalog, start, goal, steps }
     next = draft.advance(machine, at)
@@ -109,6 +118,9 @@ fn Draft.trim(edit self, machine: Machine, at: Size) -> Bool {
   proved require at < @steps.size, @is_at(machine, at)
   claim @shortens(old self, at)
   claim result or (identical(self, old self) and @is_essential(at) and @is_modest(at))
+  claim if result {
+    not ((old self).is_essential(at) and (old self).is_modest(at))
+  }
 
   @drop_if_spare(machine, at) or @scale_back(machine, at)
 }
@@ -118,6 +130,7 @@ fn Draft.drop_if_spare(edit self, machine: Machine, first: Size) -> Bool {
   proved require first < @steps.size, @is_at(machine, first)
   claim @shortens(old self, first)
   claim result or (identical(self, old self) and @is_essential(first))
+  claim if result { not (old self).is_essential(first) }
 
   (id, opposite) = match @steps[first] {
     :install(patch) => (patch, Step.remove(patch))
@@ -150,6 +163,7 @@ fn Draft.scale_back(edit self, machine: Machine, at: Size) -> Bool {
   proved require at < @steps.size, @is_at(machine, at)
   claim @shortens(old self, at)
   claim result or (identical(self, old self) and @is_modest(at))
+  claim if result { not (old self).is_modest(at) }
 
   :install(id) = @steps[at] else return false
   if @goal.target is :exactly(_) { return false }

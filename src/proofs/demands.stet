@@ -86,3 +86,26 @@ pub proof fn plan_carries_over(
 
   has_same_plans(catalog, start, goal, aim, steps)
 }
+
+pub proof fn order_carries_over(
+  catalog: Catalog,
+  start: State,
+  goal: Goal,
+  aim: Goal,
+  steps: [Step],
+) {
+  require spells_out(catalog, start, goal, aim), meaning.has_in_effect(start, goal.hold.ids)
+  claim if meaning.resists_order(catalog, start, aim, steps) {
+    meaning.resists_order(catalog, start, goal, steps)
+  }
+
+  prove every other: List<Step> {
+    if meaning.is_lean_plan(catalog, start, goal, other) {
+      meaning.is_lean_plan(catalog, start, aim, other)
+    }
+  } by {
+    if meaning.is_lean_plan(catalog, start, goal, other) {
+      plan_carries_over(catalog, start, aim, goal, other)
+    }
+  }
+}
