@@ -32,7 +32,6 @@ pub fn put_in_order(catalog: Catalog, start: Machine, goal: Goal, steps: [Step])
   end = start.after_all(catalog, steps).installed
   var limits = List.filled(steps.size, Size(steps.size))
   loop {
-    invariant limits.size == steps.size
     invariant (every limit in limits { limit >= steps.size })
       or resists_order(catalog, start.state(), goal, steps)
 

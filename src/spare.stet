@@ -51,7 +51,6 @@ pub fn steps_to_trim(catalog: Catalog, start: Machine, goal: Goal, steps: [Step]
   spec given = Draft { catalog, start, goal, steps }
   var found = List<Step>(), machine = start
   for at, step in steps {
-    invariant given.is_at(machine, at)
     invariant (found.size == 0)
       == every earlier in 0..at { given.is_essential(earlier) and given.is_modest(earlier) }
 

@@ -11,9 +11,6 @@ proof fn kinds_join(catalog: Catalog, left: [Step], right: [Step]) {
 proof fn step_is_added(catalog: Catalog, left: [Step], right: [Step], step: Step) {
   require has_same_stretches(catalog, left, right)
   claim has_same_stretches(catalog, left + [step], right + [step])
-
-  kinds_join(catalog, left, [step])
-  kinds_join(catalog, right, [step])
 }
 
 proof fn live_step_passes(catalog: Catalog, done: [Step], passed: [Step], step: Step) {
@@ -21,7 +18,6 @@ proof fn live_step_passes(catalog: Catalog, done: [Step], passed: [Step], step: 
   require passed.size == 0 or meaning.is_live(catalog, step)
   claim has_same_stretches(catalog, done + passed + [step], done + [step] + passed)
 
-  kinds_join(catalog, done + passed, [step])
   kinds_join(catalog, done, passed)
   kinds_join(catalog, done + [step], passed)
   kinds_join(catalog, done, [step])
