@@ -21,7 +21,7 @@
 
 ## Other rules
 - Where a plan can't be put wholly in order, the rest of it still is. A live step that isn't safe at the front goes ahead of as many deferred ones as it safely can, and the later live steps of its stretch stay behind it.
-- Where the order would leave a step spare or an install going too far, live steps on related patches stay behind until it doesn't. That may hold back more than it has to.
+- Where the order would leave a step spare or an install going too far, live steps on related patches stay behind until it doesn't. That may hold back more than it has to, even in another stretch.
 - Two patches that are only supported together can't be installed, even if they could share a reboot, since work could stop between the two installs.
 - With `wanted`, the plan removes whatever isn't wanted, and a superseding patch doesn't stand in for a wanted one.
 - `get`, `drop` and keeping are about the end alone. On the way, a plan may install a dropped patch, or take out a kept one that isn't held.

@@ -47,7 +47,7 @@ With examples/blocked.json as the request, it says on standard error:
 ## The order of the steps
 A *stretch* is the steps before the first reboot, between two reboots, or after the last. In each stretch, the *live* steps, on patches that take no reboot, come first. The *deferred* ones, on patches that take one, come last. So you can do the live work by day, and leave the kernel and the firmware for the maintenance window. Within each kind, the steps stay in the order that the planner found them, and no step moves to another stretch.
 
-**A live step stays behind a deferred one if that order would break another rule,** and there's no message. For example, if `fw` is still pending and `agent` conflicts with it, `remove fw` comes before `install agent`, or a stray restart would boot both.
+**A live step stays behind a deferred one if that order would break another rule,** and there's no message. For example, if `fw` is still pending and `agent` conflicts with it, `remove fw` comes before `install agent`, or a stray restart would boot both. The same goes if the order would leave a step spare, or an install going too far. The later live steps of that stretch then stay behind too, and the rest of the plan is still put in order.
 
 ## The input
 The **catalog** is a JSON file such as examples/catalog.json. Each of its `patches` has a `name`, which is one word, and may have:
@@ -91,7 +91,7 @@ The patches that call for a detour are searched, and that work grows exponential
 
 The same goes for `get` and `drop`, where patches that have nothing to do with the request take no search. But a reboot is only added once every end has been ruled out without it, so it gives up somewhat sooner than with `wanted`. That's likeliest where the versions of many packages differ in what they need and in whether they take a reboot.
 
-`--max-tries N`, or `plan`'s `max_tries`, sets how many steps the search may try, including the search for withdrawals to blame. The default is 5,000,000. A step to a new state with many patches counts as several, so the limit bounds the search's memory too. Leaving out spare steps, scaling back installs and picking an end to head for take no tries. The limit isn't on time, and each try is slower in a catalog with many matrices.
+`--max-tries N`, or `plan`'s `max_tries`, sets how many steps the search may try, including the search for withdrawals to blame. The default is 5,000,000. A step to a new state with many patches counts as several, so the limit bounds the search's memory too. Leaving out spare steps, scaling back installs, ordering the steps and picking an end to head for take no tries. The limit isn't on time, and each try is slower in a catalog with many matrices.
 
 ## What's proved, and what's tested
 The proofs are stated in the terms of four files that are never run: src/meaning.stet, src/input_meaning.stet, src/blockage_meaning.stet and src/output_meaning.stet, with a few terms from the end of src/goal.stet. They cover the runs that end without a panic, and rely on the claims of Stet's own libraries, such as json and graph.
@@ -110,6 +110,8 @@ The proofs are stated in the terms of four files that are never run: src/meaning
 - No valid plan, to any end that the request allows, has fewer reboots.
 - No step is spare. Leave out any one, or an install and a removal of one patch, and the rest, in the same order, isn't a valid plan to any such end. A different plan may still be shorter, or add fewer patches.
 - With `get` or `drop`, no install goes too far. Swap it for the install or the removal of a patch that its patch supersedes, and the plan isn't valid.
+- In each stretch, the live steps come before the deferred ones, unless the plan, put wholly in that order, would be invalid, have a spare step or an install that goes too far, or end with other patches.
+- Ordering a plan keeps each stretch's steps, the order within each kind, and the final patches.
 - If it says that there's no path, there is none. If it gives up, the least number of reboots that it reports is true.
 - The planner also checks each plan and each bound as it runs, and would panic if a check failed. None of those checks can fail.
 
@@ -128,6 +130,7 @@ The proofs are stated in the terms of four files that are never run: src/meaning
 
 These are only tested:
 - That the planner finds an answer, and doesn't run forever, give up needlessly or panic in some other way, as it would if it couldn't pick the next patches to search. It's compared with a brute-force model on thousands of small random catalogs, with every kind of request and many with withdrawn patches pending, and on tangled ones of about 10 patches. Tangled ones of up to 36, whose plans join many searched groups, are compared with a plan that's known. It's also run on catalogs of thousands.
+- That a plan which can't be put wholly in order is put in order as far as NOTES.md says.
 - That the command accepts well-formed files, refuses unknown fields, and names the right fault in bad ones.
 - That an explanation is full enough: it lists each step that would lead on from a dead end, follows needs to their cause, shows a nearest state that the search did reach, and names the hold or the kept patch that's the cause.
 - The wording of the explanations, of the "Also added" line, and of the number of reboots after giving up.
