@@ -94,43 +94,46 @@ The same goes for `get` and `drop`, where patches that have nothing to do with t
 `--max-tries N`, or `plan`'s `max_tries`, sets how many steps the search may try, including the search for withdrawals to blame. The default is 5,000,000. A step to a new state with many patches counts as several, so the limit bounds the search's memory too. Leaving out spare steps, scaling back installs, ordering the steps and picking an end to head for take no tries. The limit isn't on time, and each try is slower in a catalog with many matrices.
 
 ## What's proved, and what's tested
-The proofs are stated in the terms of four files that are never run: src/meaning.stet, src/input_meaning.stet, src/blockage_meaning.stet and src/output_meaning.stet, with a few terms from the end of src/goal.stet. They cover the runs that end without a panic, and rely on the claims of Stet's own libraries, such as json and graph.
+The proofs cover the runs that end without a panic, and rely on the claims of Stet's own libraries, such as json and graph. A *valid* plan is one that keeps the first five rules under "The answer". The exact terms are in src/meaning.stet, src/input_meaning.stet, src/blockage_meaning.stet and src/output_meaning.stet, with a few in src/goal.stet and src/verify.stet.
 
 **The input**
 - The catalog that's loaded is the one that was written: each patch's name, needs and conflicts, whether it's withdrawn or takes a reboot, and each matrix. One patch supersedes another just when a chain of `supersedes` leads from it to the other.
 - The request's `installed`, `running`, `wanted`, `get`, `drop` and `hold` are just the patches that it names.
-- Given JSON of the right shape, the library refuses a catalog just when it names an unknown patch or contradicts itself, as NOTES.md lists, and a request just when it names an unknown patch, has `wanted` together with `get` or `drop`, has none of the three, or holds a patch that it may not.
+- A catalog whose JSON has the right shape is refused just when it names an unknown patch or contradicts itself, as NOTES.md lists.
+- A request whose JSON has the right shape is refused just when it names an unknown patch, has `wanted` together with `get` or `drop`, has none of the three, or holds a patch that it may not.
 
-**The answer**
+**The answer,** as `plan` returns it
 - After each step of a plan, the machine is supported, both as it runs and as it would be after a reboot.
 - No step installs a withdrawn patch, or one whose needs aren't yet in effect.
 - No step, not even a reboot, brings a withdrawn patch into effect.
 - No step touches a held patch, so each is installed and in effect after every step.
-- The plan ends with no reboot pending, at the final set that's returned. That's exactly the wanted patches, or else it has or supersedes all that you asked to get and all that you had and didn't drop, and has nothing that you dropped.
+- The plan ends with no reboot pending, at the final set that's returned. With `wanted`, that's exactly those patches. With `get` or `drop`, it has all that you asked for and all that you kept, or their replacements, and nothing that you dropped.
 - No valid plan, to any end that the request allows, has fewer reboots.
 - No step is spare. Leave out any one, or an install and a removal of one patch, and the rest, in the same order, isn't a valid plan to any such end. A different plan may still be shorter, or add fewer patches.
 - With `get` or `drop`, no install goes too far. Swap it for the install or the removal of a patch that its patch supersedes, and the plan isn't valid.
-- In each stretch, the live steps come before the deferred ones, unless the plan, put wholly in that order, would be invalid, have a spare step or an install that goes too far, or end with other patches.
+- In each stretch, the live steps come before the deferred ones, if the whole plan can be put in that order without breaking a rule above or changing the final patches. **If even one step can't, nothing is proved about how much of the plan is in order,** in any stretch.
 - Ordering a plan keeps each stretch's steps, the order within each kind, and the final patches.
 - If it says that there's no path, there is none. If it gives up, the least number of reboots that it reports is true.
-- The planner also checks each plan and each bound as it runs, and would panic if a check failed. None of those checks can fail.
+- The planner's own checks of each plan and of its number of reboots, which would panic, never fail.
 
 **The reasons for a block,** as the data that `plan` returns
 - A need, conflict, superseding or matrix that's named is really broken, and a patch that's called withdrawn is.
-- A patch that "can never be installed" or "can never take effect" can't by any steps, and no form of the need that it's said to lack can take effect.
-- With `get` or `drop`, each "must have" and "can't have" holds of every end that the request allows, and the reason beside it is true. A patch that's called held, kept, dropped or asked for is.
-- At a dead end, no steps that leave the held patches alone get the named patches to what's wanted, or nearer to it than is shown. With `get` or `drop`, that's measured against a fuller request that allows the same ends. Each step that's listed is refused from there, whatever other patches the machine has. The machine is said to be unsupported already just when it is, and a named patch is said to have to go before any reboot just when it's withdrawn, installed and not yet in effect.
+- If a patch "can never be installed" or "can never take effect", no steps can do that. If it's said to lack a need, neither that need nor a replacement for it can ever take effect.
+- With `get` or `drop`, each "must have" and "can't have" holds of every end that the request allows, and the reason beside it is true. A patch that's called held, kept, dropped or asked for really is.
+- At a dead end ("The way is blocked among these patches"), no allowed steps get those patches to what's wanted, or nearer to it than is shown. With `get` or `drop`, what's wanted includes what the planner works out from your request. Each step that's listed is refused from there, whatever other patches the machine has.
+- A dead end says that the machine is unsupported already just when it is. It says that one of its patches has to go before any reboot just when that patch is withdrawn, installed and not yet in effect.
 - There would be a plan if the patches in "but for the withdrawal of" weren't withdrawn. If none are blamed, then either it says that the search for them gave up, or lifting withdrawals would open no path.
 
 **The command**
-- What it answers is the catalog and the request in the two files that it's given.
-- Apart from `--help`, all that it writes to standard output is one such plan. That has one line for each step, and no line could stand for another step.
-- After a plan, it prints the "Also added" message just when a request to get or drop ends with patches that were in neither `installed` nor `get`, and makes it from just those.
+- It plans for the catalog and the request in the two files that it's given.
+- Apart from `--help`, all that it writes to standard output is one valid plan, with the fewest reboots, no spare step and no install that goes too far. That has one line for each step, and no line could stand for another step.
+- With `get` or `drop`, "Also added" is made from just those patches of `plan`'s final set that were in neither `installed` nor `get`. It's printed after the plan whenever there are any.
 - Having answered, it exits with 0 only if the whole plan was written, and with 1 only if there's no path. If the search gave up, it says so and exits with 3, and no message begins "There is no path".
 
 These are only tested:
 - That the planner finds an answer, and doesn't run forever, give up needlessly or panic in some other way, as it would if it couldn't pick the next patches to search. It's compared with a brute-force model on thousands of small random catalogs, with every kind of request and many with withdrawn patches pending, and on tangled ones of about 10 patches. Tangled ones of up to 36, whose plans join many searched groups, are compared with a plan that's known. It's also run on catalogs of thousands.
-- That a plan which can't be put wholly in order is put in order as far as NOTES.md says.
+- That a plan which can't be put wholly in order is put in order as far as NOTES.md says. For some plans it isn't, and no step is moved at all: see REVIEWS.md.
+- That the command prints the very plan that `plan` returned. So for the command, the order of the steps is only tested, and so is that "Also added" matches the printed steps.
 - That the command accepts well-formed files, refuses unknown fields, and names the right fault in bad ones.
 - That an explanation is full enough: it lists each step that would lead on from a dead end, follows needs to their cause, shows a nearest state that the search did reach, and names the hold or the kept patch that's the cause.
 - The wording of the explanations, of the "Also added" line, and of the number of reboots after giving up.
