@@ -1,5 +1,66 @@
 # Reviews
 
+## 2027-01-07, second review, at 2b9eb95
+There are two more bugs, both in how a block is explained. In each, "no path" is the right verdict. The code hasn't changed since the first review, below, so its bugs are still open. I looked where it didn't, and left the order of steps alone.
+
+**What I tried**
+- 117,000 random catalogs of 2 to 7 patches, of which 22,000 were blocked. I checked each explanation for an empty list of steps, a need that leads nowhere, and an unnamed hold or kept patch that's the cause. Only the second turned up, 91 times.
+- 1,400 catalogs like a distribution's, of 8 to 1,000 packages in 2 to 6 versions, with stepping stones, withdrawals, conflicts or matrices. None panicked. Three took over 30 s, each with 200 matrices and 5,000 patches or more. I ran two of them to the end: one was planned in 37 s, and one gave up after 57 s.
+- About 65 shapes at growing sizes, most up to 1,600 or more, such as service packs, cumulative updates, rollbacks, many holds and unsupported starts. Also a chain of 20,000 needs, which took 101 s.
+- Planning again after work has stopped, odd values of `--max-tries`, a byte order mark, deeply nested JSON, swapped files and a closed output.
+
+### Bug 1: an explanation can leave out the rule that blocks the way
+    {"patches": [
+      {"name": "db-1"},
+      {"name": "migrator"},
+      {"name": "db-2", "supersedes": ["db-1"], "needs": ["migrator"]},
+      {"name": "db-3", "supersedes": ["db-2"], "needs": ["db-2"], "conflicts": ["migrator"]}
+    ]}
+
+    {"installed": ["db-2", "migrator"], "wanted": ["db-3"]}
+
+**The right answer** says that `db-3` conflicts with `migrator`, which can't go while `db-2` is there. Without that conflict, the plan is `install db-3`, `remove migrator`. SPEC.md says that the planner "explains what blocks the way", and README.md that an explanation "follows needs to their cause".
+
+**The program** never mentions the conflict. It names just two needs, both of which this machine already meets:
+
+    There is no path.
+    The way is blocked among these patches: [migrator, db-2, db-3].
+    By the rules among them alone, the nearest they get to what's wanted is [], and from there:
+      can't install db-3: it needs db-2 installed and in effect first
+      can't install db-2: it needs migrator installed and in effect first
+
+It says the same if only `db-1` is installed. Someone who takes that as advice can install `migrator` and `db-2`, which replaces `db-1`, and is then given the same five lines again.
+
+### Bug 2: an explanation ignores the replacement for a withdrawn need
+    {"patches": [
+      {"name": "tls-1"},
+      {"name": "tls-2", "supersedes": ["tls-1"], "withdrawn": true},
+      {"name": "tls-2a", "supersedes": ["tls-2"], "conflicts": ["agent"]},
+      {"name": "tls-3", "supersedes": ["tls-2a"], "needs": ["tls-2"]},
+      {"name": "agent"}
+    ]}
+
+    {"installed": ["tls-1", "agent"], "wanted": ["tls-3", "agent"], "hold": ["agent"]}
+
+**The right answer** also says that `tls-2a` can't be installed, as it conflicts with `agent`. The publisher has reissued `tls-2` as `tls-2a`, which meets the need, and README.md says that an explanation "lists each step that would lead on from a dead end". It's the one cause that the user can do something about: without the hold, the plan is `remove agent`, `install tls-2a`, `install tls-3`, `install agent`.
+
+**The program** mentions the hold, but not the conflict or the step that it stops, so the withdrawal looks like the whole cause:
+
+    There is no path.
+    The way is blocked among these patches: [tls-2, tls-2a, tls-3, agent].
+    agent is held, so no step may remove or replace it.
+    By the rules among them alone, the nearest they get to what's wanted is [agent], and from there:
+      can't install tls-3: it needs tls-2 installed and in effect first
+      can't install tls-2: it's withdrawn
+    There would be a path but for the withdrawal of [tls-2].
+
+### For the owner to decide
+These are allowed by the spec or already written down, but could hurt a user.
+1. **If work stops, planning again with `get` or `drop` can lose a kept patch, with no warning.** `lib-2` supersedes `lib-1`, which `app` needs. With `lib-2` and `app` installed and `lib-2` dropped, the plan is `remove app`, `remove lib-2`, `install lib-1`, `install app`. Stop after the first step, bring `installed` up to date and ask again: the plan is just `remove lib-2`, and `app` never comes back. Should README.md say to resume with `wanted`, and should the command print the final set for that?
+2. **Dropping a patch can upgrade it instead.** `agent-1` takes a reboot. `agent-2` supersedes it, takes none and needs `telemetry`. With `agent-1` installed and dropped, the plan is `install telemetry`, `install agent-2`, which saves the reboot of `remove agent-1`. Both stay, and are listed under "Also added". Is that what `drop` should mean?
+3. **It gives up on 15 patches that only need and supersede each other.** Each of seven libraries has an old version that takes no reboot, and a new one that supersedes it and takes one. `app` takes a reboot and needs the seven old ones. Nothing is installed, and `app` and the new ones are wanted. The plan is to install the old ones, `app` and the new ones, and reboot. It finds that for six libraries, and exits with 3 for seven. It also gave up on 19 of the 192 generated catalogs of 400 or 1,000 packages with no conflict or matrix, always where a package's versions differed in whether they take a reboot. README.md warns of that for `get` and `drop`, but it happens with `wanted` too. Should these be planned without a search?
+4. **It gives up on a plan of five steps because of patches that nobody has or wants.** `sp` supersedes 16 hotfixes, which each conflict with `tool`. `sp` needs `tool`, which needs `loader`, and only `sp` and `loader` take a reboot. With nothing installed, getting `sp` takes `install loader`, `reboot`, `install tool`, `install sp`, `reboot`. It finds that with 15 hotfixes, and exits with 3 with 16, or with 17 if the request uses `wanted`. Is that acceptable?
+
 ## 2027-01-07, at 2234e7a
 There are four bugs. None gives an unsafe plan, a reboot too many or a false "no path".
 
