@@ -1,7 +1,7 @@
 # Notes
 
 ## Open questions about the spec
-- The ticket on ordering asks that, in every stretch, the live steps (on patches that take no reboot) come before the deferred ones (on patches that take one). For some plans, that would break a rule below. If `fw` takes a reboot and is still pending, and `agent` conflicts with it, `install agent` can't come before `remove fw`. In other plans, it would leave a step spare, or an install that goes too far. There the rules win, and the live step stays behind, with no message. Should the command say when that happens?
+None.
 
 ## Rules that must always hold
 1. Wherever I stop, my machine is supported, both as it runs and after a reboot.
@@ -20,14 +20,16 @@
 14. The same input always gives the same plan.
 
 ## Other rules
+- There's no message when a live step stays behind a deferred one.
 - Where a plan can't be put wholly in order, the rest of it still is. A live step that isn't safe at the front goes ahead of as many deferred ones as it safely can, and the later live steps of its stretch stay behind it.
 - Where the order would leave a step spare or an install going too far, live steps on related patches stay behind until it doesn't. That may hold back more than it has to, even in another stretch.
 - Two patches that are only supported together can't be installed, even if they could share a reboot, since work could stop between the two installs.
 - With `wanted`, the plan removes whatever isn't wanted, and a superseding patch doesn't stand in for a wanted one.
 - `get`, `drop` and keeping are about the end alone. On the way, a plan may install a dropped patch, or take out a kept one that isn't held.
+- To save a reboot, a plan may install a dropped patch for a while, or replace a dropped one with a newer one, which stays.
 - With `get` or `drop`, a patch that was only needed on the way stays if it can, since removing it would be spare. It's listed under "Also added".
 - What's kept goes by `installed`, and not by `running`. So a withdrawn patch that's still pending has to be replaced or dropped.
-- A list that's `null` counts as left out.
+- In the request, a list that's `null` counts as left out. The catalog refuses one.
 - The machine may start out unsupported, but then the first step has to repair it.
 - A replaced patch goes out of effect when its replacement takes effect, whether or not removing it would take a reboot. So to remove `old` without its reboot, a plan may install an unwanted `hotfix` that supersedes it and takes none, and remove that again.
 - Removing a patch doesn't bring back the one that it replaced. So if a matrix demands one of `kernel-1` and `kernel-2`, which supersedes it, there's no path back to `kernel-1`.
@@ -38,6 +40,11 @@
 - No reboot is allowed while a withdrawn patch is installed but not in effect. The plan removes or replaces it first, and has the fewest reboots among the plans that do. If that leaves no path, the explanation names the patch and says that it's withdrawn, and "but for the withdrawal of" counts it like any other.
 - A plan has the fewest reboots, but needn't have the fewest steps.
 - The search may give up on rolling back a widely used patch. By default it does once 16 patches have to be taken out and put back around one change.
+- It may also give up on small catalogs like these:
+  - A kernel upgrade where nine drivers have to be taken out first.
+  - Removing a patch that 18 separate ones supersede, where all take a reboot.
+  - An app that needs the old versions of seven libraries, where only it and their wanted new versions take a reboot.
+  - A service pack that supersedes 16 hotfixes, which each conflict with a tool that it needs.
 - A search that gives up prints no plan, not even one that might be the best.
 - A block is explained by one cause. There may be others behind it.
 - A dead end lists every hold on its patches, and all that `get`, `drop` and keeping ask of them, so not each line is a cause.

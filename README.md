@@ -77,6 +77,8 @@ The **request** has `installed`, and either `wanted` or else one or both of `get
 
 With `get` or `drop`, each installed patch that isn't dropped is kept, though it may be replaced by one that supersedes it, or taken out for a while. To prevent that, hold it. If a kept patch is in the way for good, there's no path, and the explanation names it so that you can drop it. No install goes further than it has to, and "Also added" lists any final patches that were in neither `installed` nor `get`.
 
+**If work stops while a kept patch is out, planning again with `get` or `drop` won't bring it back, unless you add it to `get`.** What's kept goes by `installed`, which no longer has it.
+
 NOTES.md has the finer rules, and the choices made where the spec is silent.
 
 ## The library
@@ -88,6 +90,8 @@ It returns `:planned(steps, end)`, where `end` is the final set, `:blocked(why)`
 Patches that only need and supersede each other usually take no search, and a catalog of 5,000 usually takes seconds or less. So do a thousand small, separate detours. It's slow where each step waits for the one before: a chain of 5,000 versions, or of 400 detours, takes a minute or more.
 
 The patches that call for a detour are searched, and that work grows exponentially with how many are tangled together. For example, it gives up on rolling back a library if 16 patches that need it all have to be taken out and put back.
+
+**Small catalogs can make the search give up, with `wanted` too.** One is a kernel upgrade where nine drivers have to be taken out first, which is 20 patches. NOTES.md lists others.
 
 The same goes for `get` and `drop`, where patches that have nothing to do with the request take no search. But a reboot is only added once every end has been ruled out without it, so it gives up somewhat sooner than with `wanted`. That's likeliest where the versions of many packages differ in what they need and in whether they take a reboot.
 

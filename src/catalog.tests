@@ -77,3 +77,9 @@ test "a name is one word" {
   name = each("", "a b", `a\nreboot`, `a\u001b`)
   expect parse_patches("\{\"name\": \"{name}\"}") fails json.Error { path: "patches[0].name", .. }
 }
+
+test "a list that's null is refused" {
+  field = each("needs", "conflicts", "supersedes")
+  expect parse_patches("\{\"name\": \"a\", \"{field}\": null}") fails json.Error { .. }
+  expect Catalog.parse(`{"patches": [], "supported": null}`) fails json.Error { .. }
+}

@@ -222,6 +222,20 @@ test "a patch that's both got and dropped is superseded" with scenarios {
   })
 }
 
+test "to save a reboot, a dropped patch may be upgraded, or installed for a while" with scenarios {
+  agents = `
+    {"patches": [
+      {"name": "agent-1", "reboot": true},
+      {"name": "agent-2", "supersedes": ["agent-1"]}
+    ]}
+    `
+  with_tool(() => {
+    expect ask("installed=agent-1 drop=agent-1", agents) == printed("install agent-2", "agent-2")
+    expect ask("installed=agent-1 drop=agent-1,agent-2", agents)
+      == printed("install agent-2, remove agent-2")
+  })
+}
+
 test "a hold may cost a reboot, or leave no path" with scenarios {
   libs = `
     {"patches": [
