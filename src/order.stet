@@ -16,7 +16,7 @@ import ./meaning {
   live_and_reboots, reboots_in, resists_order,
 }
 import ./patch_set { PatchSet }
-import ./spare { steps_to_trim }
+import ./spare { shortcuts_in }
 import ./support { Scope }
 import ./verify { takes_at_least }
 
@@ -45,10 +45,11 @@ pub fn put_in_order(catalog: Catalog, start: Machine, goal: Goal, steps: [Step])
         or not start.after_all(catalog, proposal).installed.is_same(end) {
       limit_to_safe(catalog, start, steps, edit limits)
     } else {
-      spare = steps_to_trim(catalog, start, goal, proposal)
-      if spare.is_empty() { return proposal }
-      for step in spare {
-        (at, limit) = limit_to_need(catalog, start, steps, tried, step) else continue
+      shortcuts = shortcuts_in(catalog, start, goal, proposal)
+      if shortcuts.is_empty() { return proposal }
+      for shortcut in shortcuts {
+        spare = proposal[shortcut.first]
+        (at, limit) = limit_to_need(catalog, start, steps, tried, spare) else continue
         limits[at] = min(limits[at], limit)
       }
     }

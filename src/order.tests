@@ -18,7 +18,7 @@ fn expect_order(
   end = start.after_all(catalog, given).installed
   goal = if get is some(names) { changes_of(catalog, names) } else { Goal.exactly(end) }
   expect verify.is_plan(catalog, start, goal, given)
-  expect steps_to_trim(catalog, start, goal, given).is_empty()
+  expect shortcuts_in(catalog, start, goal, given).is_empty()
   expect put_in_order(catalog, start, goal, given) == steps_of(catalog, expected)
 }
 

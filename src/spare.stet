@@ -42,26 +42,44 @@ pub fn without_spare_steps(
   }
 }
 
-// Returns the steps that are spare or go too far.
-pub fn steps_to_trim(catalog: Catalog, start: Machine, goal: Goal, steps: [Step]) -> List<Step> {
+// Returns every way to leave out spare steps, or to scale back an install that goes too far.
+pub fn shortcuts_in(catalog: Catalog, start: Machine, goal: Goal, steps: [Step]) -> List<Shortcut> {
   proved require is_plan(catalog, start.state(), goal, steps)
   proved require takes_at_least(catalog, start.state(), goal, reboots_in(steps))
   claim (result.size == 0) == meaning.is_lean_plan(catalog, start.state(), goal, steps)
 
-  spec given = Draft { catalog, start, goal, steps }
-  var found = List<Step>(), machine = start
-  for at, step in steps {
+  draft = Draft { catalog, start, goal, steps }
+  var found = List<Shortcut>(), machine = start
+  for at in 0..steps.size {
+    invariant draft.is_at(machine, at)
     invariant (found.size == 0)
-      == every earlier in 0..at { given.is_essential(earlier) and given.is_modest(earlier) }
+      == every earlier in 0..at { draft.is_essential(earlier) and draft.is_modest(earlier) }
 
-    // Each step is tried on a new draft, so that it's judged in the plan as that was given.
-    var draft = Draft { catalog, start, goal, steps }
-    next = draft.advance(machine, at)
-    if draft.trim(machine, at) { found.push(step) }
-    machine = next
+    found.append(draft.shortcuts_at(machine, at))
+    machine = draft.advance(machine, at)
   }
 
   found
+}
+
+// Leaves out a plan's steps at two positions, or one step if they're the same. It may put another
+// step in place of that one.
+pub data Shortcut { patch: PatchId, first: Size, second: Size, instead: Step? = none }
+
+pub fn Shortcut.applied_to(self, steps: [Step]) -> List<Step> {
+  require @first <= @second < steps.size
+  claim result
+    == if @instead is some(lesser) {
+      with_swap(steps, @first, lesser)
+    } else {
+      without_steps(steps, @first, @second)
+    }
+
+  claim @first <= result.size and result[..@first] == steps[..@first]
+
+  proof without_is_slices(steps, @first, @second)
+  if @instead is some(lesser) { return steps[..@first] + [lesser] + steps[@first + 1..] }
+  steps[..@first] + steps[min(@first + 1, @second)..@second] + steps[@second + 1..]
 }
 
 type Draft { catalog: read Catalog, start: read Machine, goal: read Goal, steps: List<Step> }
@@ -113,76 +131,87 @@ fn Draft.advance(self, machine: Machine, at: Size) -> Machine {
   machine.after(@catalog, @steps[at])
 }
 
+// Leaves out the step if it's spare, or else scales it back if it goes too far.
 fn Draft.trim(edit self, machine: Machine, at: Size) -> Bool {
   proved require at < @steps.size, @is_at(machine, at)
   claim @shortens(old self, at)
   claim result or (identical(self, old self) and @is_essential(at) and @is_modest(at))
-  claim if result {
-    not ((old self).is_essential(at) and (old self).is_modest(at))
+
+  for shortcut in @candidates(machine, at) {
+    if not @works(machine, shortcut) { continue }
+    proof reboots_only_fall(@steps, shortcut.first, shortcut.second)
+    @steps = shortcut.applied_to(@steps)
+    return true
   }
 
-  @drop_if_spare(machine, at) or @scale_back(machine, at)
+  false
 }
 
-// Leaves out the step if it's spare, alone or with a later one that undoes it.
-fn Draft.drop_if_spare(edit self, machine: Machine, first: Size) -> Bool {
-  proved require first < @steps.size, @is_at(machine, first)
-  claim @shortens(old self, first)
-  claim result or (identical(self, old self) and @is_essential(first))
-  claim if result { not (old self).is_essential(first) }
+fn Draft.shortcuts_at(self, machine: Machine, at: Size) -> List<Shortcut> {
+  proved require at < @steps.size, @is_at(machine, at)
+  claim (result.size == 0) == (@is_essential(at) and @is_modest(at))
 
-  (id, opposite) = match @steps[first] {
-    :install(patch) => (patch, Step.remove(patch))
-    :remove(patch) => (patch, Step.install(patch))
+  candidates = @candidates(machine, at)
+  var found = List<Shortcut>()
+  for tried, shortcut in candidates {
+    invariant (found.size == 0) == every other in candidates[..tried] { not @allows(other) }
+
+    if @works(machine, shortcut) { found.push(shortcut) }
+  }
+
+  found
+}
+
+// Returns what might work for this step: leaving it out, alone or with a later one that undoes it,
+// and then swapping it for a lesser one.
+fn Draft.candidates(self, machine: Machine, at: Size) -> List<Shortcut> {
+  proved require at < @steps.size, @is_at(machine, at)
+  claim every shortcut in result { shortcut.first == at and @suits(shortcut) }
+  claim if every shortcut in result { not @allows(shortcut) } {
+    @is_essential(at) and @is_modest(at)
+  }
+
+  (patch, opposite) = match @steps[at] {
+    :install(id) => (id, Step.remove(id))
+    :remove(id) => (id, Step.install(id))
     :reboot => {
-      proof reboot_is_essential(self, first)
-      return false
+      proof reboot_is_essential(self, at)
+      return []
     }
   }
 
-  if @is_last_chance(first, id) {
-    proof last_change_is_essential(self, first, id)
-    return false
+  if @is_last_chance(at, patch) {
+    proof last_change_is_essential(self, at, patch)
+    return []
   }
 
-  for second in first..@steps.size {
-    if second != first and @steps[second] != opposite { continue }
-    proof revised_is_without(@steps, first, second)
-    if not @works_without(machine, id, first, second) { continue }
-    proof reboots_only_fall(@steps, first, second)
-    @steps = without(@steps, first, second)
-    return true
+  var found = List<Shortcut>()
+  for second in at..@steps.size {
+    if second == at or @steps[second] == opposite {
+      found.push(Shortcut { patch, first: at, second })
+    }
   }
 
-  false
+  if @steps[at] is :remove(_) or @goal.target is :exactly(_) { return found }
+  for lesser in lesser_steps(@catalog, machine, patch) {
+    found.push(Shortcut { patch, first: at, second: at, instead: lesser })
+  }
+
+  prove if every shortcut in found { not @allows(shortcut) } { @is_modest(at) } by {
+    no_swap_works(self, machine.state(), at)
+  }
+
+  found
 }
 
-// Swaps the step for a lesser one, if it's an install that goes too far.
-fn Draft.scale_back(edit self, machine: Machine, at: Size) -> Bool {
-  proved require at < @steps.size, @is_at(machine, at)
-  claim @shortens(old self, at)
-  claim result or (identical(self, old self) and @is_modest(at))
-  claim if result { not (old self).is_modest(at) }
+fn Draft.works(self, machine: Machine, shortcut: Shortcut) -> Bool {
+  proved require @suits(shortcut), @is_at(machine, shortcut.first)
+  claim result == @allows(shortcut)
 
-  :install(id) = @steps[at] else return false
-  if @goal.target is :exactly(_) { return false }
-  if @is_last_chance(at, id) {
-    proof last_change_is_essential(self, at, id)
-    return false
-  }
-
-  candidates = lesser_steps(@catalog, machine, id)
-  for tried, lesser in candidates {
-    invariant every other in candidates[..tried] { not @works_with(at, other) }
-
-    proof revised_is_swap(@steps, at, lesser)
-    if not @works_without(machine, id, at, at, lesser) { continue }
-    @steps[at] = lesser
-    return true
-  }
-
-  proof no_swap_works(self, machine.state(), at)
-  false
+  Shortcut { patch, first, second, instead } = shortcut
+  proof revised_is_without(@steps, first, second)
+  proof revised_is_swap(@steps, first, instead else :reboot)
+  @works_without(machine, patch, first, second, instead)
 }
 
 // Returns the steps that the machine could take on the patches that this one supersedes, oldest
@@ -237,15 +266,6 @@ fn Draft.is_last_chance(self, at: Size, id: PatchId) -> Bool {
   }
 
   is_called_for and not @steps[at + 1..].any(step => can_change(@catalog, step, id))
-}
-
-fn without(steps: [Step], first: Size, second: Size) -> List<Step> {
-  proved require first <= second < steps.size
-  claim result == without_steps(steps, first, second)
-  claim first <= result.size and result[..first] == steps[..first]
-
-  proof without_is_slices(steps, first, second)
-  steps[..first] + steps[min(first + 1, second)..second] + steps[second + 1..]
 }
 
 // Replays the plan without one or two steps on a patch, or with another step instead of one, until

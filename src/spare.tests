@@ -72,3 +72,13 @@ test "or to a removal, if it only served to get a patch out of the way" {
   lines = ["v1", "v2 supersedes=v1", "v3 supersedes=v2 needs=agent", "agent conflicts=v1"]
   expect_kept_to_get(lines, "v1", "v3", "+v2 +agent +v3", "-v1 +agent +v3")
 }
+
+test "every shortcut is listed, and not just the first for each step" {
+  catalog = catalog_of(["v1", "v2 supersedes=v1", "v3 supersedes=v2", "tool"])
+  steps = steps_of(catalog, "+tool +v3 -tool")
+  found = shortcuts_in(catalog, machine_of(catalog, "", ""), changes_of(catalog, "v1"), steps)
+  expect found.map(shortcut => shortcut.applied_to(steps))
+    == ["+v3", "+tool +v1 -tool", "+tool +v2 -tool", "+tool +v3"].map(
+      kept => steps_of(catalog, kept)
+    )
+}

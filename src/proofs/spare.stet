@@ -34,6 +34,25 @@ spec fn Draft.is_modest(self, at: Int) -> Bool {
   not goes_too_far(@catalog, @start.state(), @goal, @steps, at)
 }
 
+// The shortcut is about steps that are spare, or an install that goes too far, if it works.
+spec fn Draft.suits(self, shortcut: Shortcut) -> Bool {
+  Shortcut { patch, first, second, instead } = shortcut
+  meaning.is_step_or_pair(@steps, first, second)
+    and is_on(@steps[first], patch)
+    and if instead is some(lesser) {
+      first == second
+        and @goal.target is :changes(_, _)
+        and goes_beyond(@catalog, @steps[first], lesser)
+    } else {
+      true
+    }
+}
+
+spec fn Draft.allows(self, shortcut: Shortcut) -> Bool {
+  if shortcut.instead is some(lesser) { return @works_with(shortcut.first, lesser) }
+  @has_spare(shortcut.first, shortcut.second)
+}
+
 // Leaves out the steps at two positions, or puts another step there if one is given.
 spec fn revised(steps: [Step], first: Int, second: Int, instead: Step?) -> [Step] {
   last = steps.last() else return []
