@@ -293,3 +293,30 @@ test "the steps that wait for a reboot come just before it" with scenarios {
       == printed("install editor, install kernel, reboot, install monitor", "kernel")
   })
 }
+
+// With lib-1 ahead of it, app-2 would go too far.
+const clash = `
+  {"name": "app-1", "needs": ["lib-1"]},
+  {"name": "app-2", "reboot": true, "supersedes": ["app-1"]},
+  {"name": "app-3", "needs": ["app-1"], "supersedes": ["app-2"]},
+  {"name": "lib-1"},
+  {"name": "lib-2", "needs": ["lib-1"], "supersedes": ["lib-1"]}
+  `
+
+test "one clash leaves the rest of the plan in order" with scenarios {
+  patches = `
+    {"patches": [
+      {"name": "kernel", "reboot": true},
+      {"name": "ssh"},
+      CLASH,
+      {"name": "driver", "reboot": true, "needs": ["kernel"]},
+      {"name": "monitor", "needs": ["kernel"]}
+    ]}
+    `
+  steps = "install ssh, install kernel, install app-2, install lib-1, install lib-2, reboot, "
+    + "install app-3, install monitor, install driver, reboot"
+  with_tool(() => {
+    expect ask("installed= get=ssh,driver,monitor,app-3,lib-2", patches.replace("CLASH", clash))
+      == printed(steps, "kernel")
+  })
+}

@@ -42,6 +42,31 @@ test "the steps that wait for a reboot come just before it" {
     == planned(catalog, "+ssh +kernel reboot +monitor +driver reboot", "kernel ssh driver monitor")
 }
 
+test "a clash holds back no step that's before it, or in a later stretch" {
+  catalog = catalog_of([
+    "firmware reboot",
+    "ssh",
+    "lib-1",
+    "lib-2 supersedes=lib-1",
+    "lib-3 supersedes=lib-2",
+    "lib-4 supersedes=lib-3",
+    "db-1",
+    "db-2 supersedes=db-1",
+    "driver-1 reboot needs=lib-2",
+    "driver-2 reboot supersedes=driver-1",
+    "driver-3 reboot supersedes=driver-2 needs=firmware",
+    "tool needs=driver-1",
+    "monitor needs=firmware",
+    "matrix lib-1 lib-2 lib-3 lib-4 db-1 db-2: lib-1 db-1 | lib-2 db-1 | lib-2 db-2 | lib-3 db-2 | lib-4 db-2",
+  ])
+  start = machine_of(catalog, "lib-1 db-1", "lib-1 db-1")
+  expect plan(catalog, start, changes_of(catalog, "ssh lib-4 driver-3 tool monitor")) == planned(
+    catalog,
+    "+ssh +firmware +driver-2 +lib-2 +db-2 +lib-4 reboot +tool +monitor +driver-3 reboot",
+    "firmware ssh lib-4 db-2 driver-3 tool monitor",
+  )
+}
+
 test "a conflicting patch is out of effect before the other is in" {
   expect_plan(["a reboot", "b conflicts=a"], "a", "b", "-a reboot +b")
   expect_plan(["a reboot", "b conflicts=a reboot"], "a", "b", "-a +b reboot")

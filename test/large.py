@@ -248,3 +248,16 @@ steps = result.stdout.splitlines()
 for n in range(1000):
     assert steps.index(f"install driver{n}") < steps.index(f"install lib{n}-2"), n
 assert steps[-3:] == ["install ssh", "install kernel", "reboot"], steps[-3:]
+
+# One clash holds back none of the 500 live steps that have nothing to do with it.
+names = [f"p{n}" for n in range(1, 1001)]
+patches = [{"name": f"p{n}", "reboot": n % 2 == 1} for n in range(1, 1001)] + [
+    {"name": "app-1", "needs": ["lib-1"]},
+    {"name": "app-2", "reboot": True, "supersedes": ["app-1"]},
+    {"name": "app-3", "needs": ["app-1"], "supersedes": ["app-2"]},
+    {"name": "lib-1"},
+    {"name": "lib-2", "needs": ["lib-1"], "supersedes": ["lib-1"]},
+]
+result = run(patches, [], [], get=names + ["app-3", "lib-2"])
+installs = [f"install {name}" for name in names[1::2] + names[::2] + ["app-2", "lib-1", "lib-2"]]
+assert result.stdout.splitlines() == installs + ["reboot", "install app-3"], result.stdout
