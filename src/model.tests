@@ -130,10 +130,12 @@ pub fn World.keeps_rules(self, steps: [Step]) -> Bool {
 pub fn World.in_order(self, steps: [Step]) -> List<Step> {
   stretches = steps.split_where(step => step is :reboot)
   stretches
-    .map(stretch => stretch.sorted_by(step => {
-      step is :install(id) | :remove(id) and @patches[Int(id)].reboot
-    }))
+    .map(stretch => stretch.sorted_by(step => @defers(step)))
     .join([Step.reboot])
+}
+
+pub fn World.defers(self, step: Step) -> Bool {
+  step is :install(id) | :remove(id) and @patches[Int(id)].reboot
 }
 
 // Grows the set of all the states that can be reached, allowing one more reboot in each round.
@@ -310,6 +312,59 @@ pub fn World.tangled(seed: u64, size: Int) -> (World, List<Step>) {
   }
 
   (world, steps)
+}
+
+// Returns a world of packages in three versions, with a plan for it that's drawn at random. Most
+// needs are for old versions, so whether a step is spare or goes too far often turns on the order.
+pub fn World.versioned(seed: u64, size: Int) -> (World, List<Step>) {
+  var rng = random.new(seed)
+  var world = World.empty()
+  for patch in 0..size {
+    need = if patch % 3 == 2 { patch - 2 } else { rng.below(size) / 3 * 3 + rng.below(3) / 2 }
+    world.patches.push(Rules {
+      needs: if need < size and need != patch and rng.below(3) > 0 { 1 << need } else { 0 },
+      conflicts: 0,
+      supersedes: if patch % 3 == 0 { 0 } else { 1 << (patch - 1) },
+      reboot: rng.below(2) == 0,
+      withdrawn: false,
+    })
+  }
+
+  var steps = List<Step>(), now = copy world.start
+  for _ in 0..2 {
+    for _ in 0..2 * size {
+      patch = rng.below(size)
+      if has(now.installed, patch) { continue }
+      now = world.next(now, patch) else continue
+      steps.push(:install(PatchId(patch)))
+    }
+
+    now.running = now.installed
+    steps.push(:reboot)
+  }
+
+  world.wanted = now.installed
+  (world, steps)
+}
+
+// Adds two live and two deferred patches that no rule names, and slips their installs into the plan
+// anywhere between its first step and its last.
+pub fn World.with_bystanders(self, known: [Step], seed: u64) -> (World, List<Step>) {
+  var rng = random.new(seed ^ 0xb15)
+  var world = copy self, steps = copy known
+  for patch in @patches.size..@patches.size + 4 {
+    world.patches.push(Rules { needs: 0, conflicts: 0, supersedes: 0, reboot: patch % 2 == 0, withdrawn: false })
+    world.wanted |= 1 << patch
+    if edit world.changes is some(changes) { changes.get |= 1 << patch }
+    steps.insert(1 + rng.below(max(steps.size - 1, 1)), :install(PatchId(patch)))
+  }
+
+  (world, steps)
+}
+
+// Asks for the wanted patches, and drops the other installed ones.
+pub fn World.as_changes(self) -> World {
+  World { ..self, changes: Changes { get: @wanted, drop: @start.installed & ~@wanted } }
 }
 
 // Adds a need, a conflict or a withdrawal, or takes a combination out of a matrix.

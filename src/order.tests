@@ -1,6 +1,7 @@
 import ./helpers { catalog_of, changes_of, machine_of, steps_of }
 import ./machine { count_reboots }
 import ./model { World }
+import ./planner { plan }
 import ./spare { without_spare_steps }
 
 // What's wanted is whatever the steps end with, unless `get` is given.
@@ -154,4 +155,65 @@ test "in a fixed run of tangled plans, each stretch that could be in order is" {
   }
 
   expect clashes >= 30
+}
+
+// Trims a plan and puts it in order, once it has no more reboots than it needs.
+fn ordered_in(world: World, known: [Step]) -> List<Step>? {
+  catalog = world.catalog()
+  (start, goal) = (world.machine(catalog), world.goal(catalog))
+  :planned(best, _) = plan(catalog, start, goal) else return none
+  var steps = copy known
+  while count_reboots(steps) > count_reboots(best) {
+    _ = steps.remove(steps.find_last_where(step => step is :reboot) else panic("it has some"))
+  }
+
+  if not world.accepts(steps) { return none }
+  put_in_order(catalog, start, goal, without_spare_steps(catalog, start, goal, steps))
+}
+
+// Returns the positions of the live steps that stay behind for their own sake, and not just to wait
+// for an earlier live step.
+fn held_back(world: World, steps: [Step]) -> List<Int> {
+  List.filled_by(steps.size, at => Int(at)).filter(at => {
+    at > 0
+      and world.defers(steps[at - 1])
+      and steps[at] is not :reboot
+      and not world.defers(steps[at])
+  })
+}
+
+// Returns whether some step was held back.
+fn expect_no_bystander_held(world: World, known: [Step], seed: u64) -> Bool {
+  (crowded, longer) = world.with_bystanders(known, seed)
+  steps = ordered_in(crowded, longer) else return false
+  held = held_back(crowded, steps)
+  for at in held {
+    expect steps[at] is :install(id) | :remove(id) and Int(id) < world.patches.size
+  }
+
+  not held.is_empty()
+}
+
+test "in a fixed run of plans, no step that has nothing to do with a clash is held back" {
+  set_time_limit(120s)
+  var clashes = 0
+  for at in 0..3000 {
+    seed = u64(at)
+    (world, known) = if at % 4 == 0 {
+      World.tangled(seed, 6)
+    } else {
+      World.versioned(seed, 6 + at % 4)
+    }
+
+    for request in [world, world.as_changes()] {
+      if expect_no_bystander_held(request, known, seed) { clashes += 1 }
+    }
+  }
+
+  expect clashes >= 100
+}
+
+test "nor is one in any other" (seed: u64) {
+  (world, known) = World.versioned(seed, 9)
+  _ = expect_no_bystander_held(world.as_changes(), known, seed)
 }
