@@ -6,13 +6,13 @@ import random
 import subprocess
 
 
-def run(patches, supported, installed, wanted=None, **request):
+def run(patches, supported, installed, wanted=None, seconds=120, **request):
     with open("catalog.json", "w") as file:
         json.dump({"patches": patches, "supported": supported}, file)
     with open("request.json", "w") as file:
         json.dump({"installed": installed, "wanted": wanted, **request}, file)
     command = [os.environ["PROGRAM"], "catalog.json", "request.json"]
-    return subprocess.run(command, capture_output=True, text=True, timeout=120)
+    return subprocess.run(command, capture_output=True, text=True, timeout=seconds)
 
 
 def expect_reboots(result, count):
@@ -261,3 +261,16 @@ patches = [{"name": f"p{n}", "reboot": n % 2 == 1} for n in range(1, 1001)] + [
 result = run(patches, [], [], get=names + ["app-3", "lib-2"])
 installs = [f"install {name}" for name in names[1::2] + names[::2] + ["app-2", "lib-1", "lib-2"]]
 assert result.stdout.splitlines() == installs + ["reboot", "install app-3"], result.stdout
+
+# With lib-3 ahead of the one driver that needs lib-2, lib-2 would go too far.
+drivers = [f"d{n}" for n in range(1, 2001)]
+for needy in [2000, 1000, 1]:
+    patches = [{"name": name, "reboot": True, "needs": ["lib-1"]} for name in drivers] + [
+        {"name": "lib-1"},
+        {"name": "lib-2", "supersedes": ["lib-1"]},
+        {"name": "lib-3", "supersedes": ["lib-2"], "needs": ["lib-1"]},
+    ]
+    patches[needy - 1]["needs"] = ["lib-2"]
+    result = run(patches, [], [], get=drivers + ["lib-3"], seconds=20)
+    names = ["lib-2"] + drivers[:needy] + ["lib-3"] + drivers[needy:]
+    assert result.stdout.splitlines() == [f"install {name}" for name in names] + ["reboot"], needy
