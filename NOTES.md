@@ -17,12 +17,13 @@ None.
 11. No step touches a held patch: it's installed and in effect after every step.
 12. Ordering moves no step to another stretch, keeps the order within each of the two kinds, and leaves me with the same patches at the end.
 13. In each stretch, the live steps come first and the deferred ones last, unless putting my plan in that order would break a rule above.
-14. The same input always gives the same plan.
+14. A live step that has nothing to do with a clash or a repair comes before the deferred steps of its stretch, unless it has to wait for a repair or for an earlier live step.
+15. The same input always gives the same plan.
 
 ## Other rules
 - There's no message when a live step stays behind a deferred one.
 - Where a plan can't be put wholly in order, the rest of it still is. A live step that isn't safe at the front goes ahead of as many deferred ones as it safely can, and the later live steps of its stretch stay behind it.
-- Where the order would leave a step spare or an install going too far, live steps on related patches stay behind until it doesn't. That may hold back more than it has to, even in another stretch.
+- Where the order would leave a step spare or an install going too far, a live step on a patch of the rule that made that step necessary stays behind, and so do the later live steps of its stretch. That may be another stretch than the spare step's. Where several clashes meet, a step may stay further back than it has to.
 - Two patches that are only supported together can't be installed, even if they could share a reboot, since work could stop between the two installs.
 - With `wanted`, the plan removes whatever isn't wanted, and a superseding patch doesn't stand in for a wanted one.
 - `get`, `drop` and keeping are about the end alone. On the way, a plan may install a dropped patch, or take out a kept one that isn't held.

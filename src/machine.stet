@@ -21,6 +21,18 @@ pub type Refusal =
   | unsupported_now(Violation)
   | unsupported_at_boot(Violation)
 
+// Returns patches whose rules are enough to refuse the step.
+pub fn Refusal.patches(self, catalog: Catalog, step: Step) -> PatchSet {
+  var named: List<PatchId> = match self {
+    :already_installed | :not_installed | :withdrawn => []
+    :boots_withdrawn(id) | :needs_first(id) => [id]
+    :unsupported_now(violation) | :unsupported_at_boot(violation) => violation.patches(catalog)
+  }
+
+  if step is :install(id) | :remove(id) { named.push(id) }
+  catalog.with_superseders(named)
+}
+
 // Returns a machine with no reboot pending.
 pub fn Machine.settled(patches: PatchSet) -> Machine {
   Machine { installed: copy patches, running: copy patches }

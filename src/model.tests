@@ -129,9 +129,7 @@ pub fn World.keeps_rules(self, steps: [Step]) -> Bool {
 // In each stretch, puts the steps on patches that take no reboot before those that take one.
 pub fn World.in_order(self, steps: [Step]) -> List<Step> {
   stretches = steps.split_where(step => step is :reboot)
-  stretches
-    .map(stretch => stretch.sorted_by(step => @defers(step)))
-    .join([Step.reboot])
+  stretches.map(stretch => stretch.sorted_by(step => @defers(step))).join([Step.reboot])
 }
 
 pub fn World.defers(self, step: Step) -> Bool {
@@ -353,7 +351,14 @@ pub fn World.with_bystanders(self, known: [Step], seed: u64) -> (World, List<Ste
   var rng = random.new(seed ^ 0xb15)
   var world = copy self, steps = copy known
   for patch in @patches.size..@patches.size + 4 {
-    world.patches.push(Rules { needs: 0, conflicts: 0, supersedes: 0, reboot: patch % 2 == 0, withdrawn: false })
+    world.patches.push(Rules {
+      needs: 0,
+      conflicts: 0,
+      supersedes: 0,
+      reboot: patch % 2 == 0,
+      withdrawn: false,
+    })
+
     world.wanted |= 1 << patch
     if edit world.changes is some(changes) { changes.get |= 1 << patch }
     steps.insert(1 + rng.below(max(steps.size - 1, 1)), :install(PatchId(patch)))

@@ -16,7 +16,7 @@ import ./meaning {
   live_and_reboots, reboots_in, resists_order,
 }
 import ./patch_set { PatchSet }
-import ./spare { shortcuts_in }
+import ./spare { Shortcut, shortcuts_in }
 import ./support { Scope }
 import ./verify { takes_at_least }
 
@@ -48,9 +48,7 @@ pub fn put_in_order(catalog: Catalog, start: Machine, goal: Goal, steps: [Step])
       shortcuts = shortcuts_in(catalog, start, goal, proposal)
       if shortcuts.is_empty() { return proposal }
       for shortcut in shortcuts {
-        spare = proposal[shortcut.first]
-        (at, limit) = limit_to_need(catalog, start, steps, tried, spare) else continue
-        limits[at] = min(limits[at], limit)
+        Clash { catalog, start, goal, steps, proposal, shortcut }.limit_to_need(edit limits)
       }
     }
 
@@ -106,6 +104,11 @@ fn is_among(step: Step, patches: PatchSet) -> Bool {
   step is :install(id) | :remove(id) and patches.has(id)
 }
 
+// Returns the steps as a check of just these patches sees them.
+fn limited_to(steps: [Step], patches: PatchSet) -> List<Step> {
+  steps.filter(step => step is :reboot or is_among(step, patches))
+}
+
 // Lowers the limits in each stretch that would have a step refused, or end with other patches.
 fn limit_to_safe(catalog: Catalog, start: Machine, steps: [Step], edit limits: [Size]) {
   var machine = start, from: Size = 0
@@ -157,39 +160,95 @@ fn count_passable(catalog: Catalog, machine: Machine, waiting: [Step], live: Ste
   count
 }
 
-// A step that's spare or goes too far is needed again if some live step passes fewer. Returns the
-// position of the first that could be the cause, and a limit that keeps it behind one more of those
-// that the spare step could matter to.
-fn limit_to_need(
-  catalog: Catalog,
-  start: Machine,
+// The proposed order leaves a step spare, or an install going too far. So the shortcut works for
+// `proposal`, though it doesn't for `steps`, which are in the order that they were found in.
+data Clash {
+  catalog: read Catalog,
+  start: read Machine,
+  goal: read Goal,
   steps: [Step],
-  limits: [Size],
-  spare: Step,
-) -> (Size, Size)? {
-  patches = affected(catalog, start, steps, spare)
-  first = steps.find(spare) else panic("ordering adds no step")
-  var waiting = List<Step>()
-  for at, step in steps {
-    if is_deferred(catalog, step) {
-      waiting.push(step)
-      continue
-    }
+  proposal: [Step],
+  shortcut: read Shortcut,
+}
 
-    _ = release(edit waiting, step, limits[at])
-    if at >= first
-        and is_among(step, patches)
-        and waiting.find_where(deferred => is_among(deferred, patches)) is some(passed) {
-      return (at, waiting.size - passed - 1)
+// Lowers limits until the shortcut breaks the rule that it broke before. Only the steps on that
+// rule's patches can matter, and both of the searches among them go by halves.
+fn Clash.limit_to_need(self, edit limits: [Size]) {
+  patches = @cause()
+  related = positions_where(@steps, step => is_among(step, patches))
+  live = related.filter(at => not is_deferred(@catalog, @steps[at]))
+  while @works(patches, limits) {
+    // This is the last live step such that it's enough to put it back, with all that follow.
+    enough = live.partition_point(from => {
+      not @works(patches, limits[..from] + List.filled(limits.size - from, Size(0)))
+    })
+
+    at = live[enough - 1]
+
+    // It goes behind the first deferred step that will do, or else behind them all.
+    options = related
+      .filter(other => other < at and is_deferred(@catalog, @steps[other]))
+      .map(other => min(limits[at], count_deferred(@catalog, @steps[other + 1..at])))
+    too_loose = options[..options.size - 1].partition_point(limit => {
+      @works(patches, limits[..at] + [limit] + limits[at + 1..])
+    })
+
+    limits[at] = options[too_loose]
+  }
+}
+
+// Returns patches whose rules are enough to spoil the shortcut in the order that was found.
+fn Clash.cause(self) -> PatchSet {
+  trimmed = @trimmed(@steps)
+  impact = Impact(@catalog, @start, @steps + trimmed, @shortcut.patch)
+  var ids = impact.patches_to_check(@catalog).ids
+
+  // Whichever step comes first may be refused for leaving the machine unrepaired.
+  if trimmed.first() is some(:install(id) | :remove(id)) { ids.push(id) }
+  patches = @catalog.with_superseders(ids)
+  scope = Scope.part(patches)
+
+  var view = @start.limited_to(patches)
+  for step in limited_to(trimmed, patches) {
+    view = view.take_step(@catalog, scope, step) catch refusal {
+      return refusal.patches(@catalog, step)
     }
   }
 
-  none
+  patches  // No step is refused, so it's where they end that's wrong.
+}
+
+// Says whether the shortcut works within these limits, as far as these patches can tell.
+fn Clash.works(self, patches: PatchSet, limits: [Size]) -> Bool {
+  steps = limited_to(@trimmed(reordered(@catalog, @steps, limits)), patches)
+  replay(@catalog, :part(patches), @start.limited_to(patches), steps) is some(end)
+    and @goal.is_reached_in(@catalog, @start, patches, end)
+}
+
+// Takes the shortcut in any order of the steps.
+fn Clash.trimmed(self, order: [Step]) -> List<Step> {
+  first = position_in(order, @proposal, @shortcut.first)
+  second = position_in(order, @proposal, @shortcut.second)
+  Shortcut { ..@shortcut, first, second }.applied_to(order)
+}
+
+// Finds one of the steps in another order of them. Steps on one patch never pass each other.
+fn position_in(order: [Step], steps: [Step], at: Size) -> Size {
+  repeats = positions_where(order, step => step == steps[at])
+  repeats[steps[..at].count(step => step == steps[at])]
+}
+
+fn positions_where(steps: [Step], keep: fn(Step) -> Bool) -> List<Size> {
+  List.filled_by(steps.size, at => Size(at)).filter(at => keep(steps[at]))
+}
+
+fn count_deferred(catalog: Catalog, steps: [Step]) -> Size {
+  steps.count(step => is_deferred(catalog, step))
 }
 
 // Returns the patches of each rule that this one of the steps could matter to.
 fn affected(catalog: Catalog, machine: Machine, steps: [Step], step: Step) -> PatchSet {
-  :install(id) | :remove(id) = step else panic("a reboot is never moved or spare")
+  :install(id) | :remove(id) = step else panic("a reboot is never moved")
   Impact(catalog, machine, steps, id).patches_to_check(catalog)
 }
 

@@ -1,7 +1,7 @@
 // Builds up a plan by trying steps on the whole machine.
 import ./catalog { Catalog }
 import ./goal { held_against }
-import ./machine { Machine, Refusal, Step, is_same }
+import ./machine { Machine, Step, is_same }
 import ./meaning { after_all, are_allowed, leaves_alone, reboots_in }
 import ./patch_set { PatchId, PatchSet }
 import ./support { Scope }
@@ -47,9 +47,7 @@ pub fn Walk.try_step(edit self, step: Step) -> PatchSet? {
 
   proof verify.step_extends(@catalog, @start.state(), @steps, @machine.state(), step)
   @machine = @machine.take_step(@catalog, :whole, step) catch refusal {
-    var named = @named_by(refusal)
-    if step is :install(id) | :remove(id) { named.push(id) }
-    @obstacles[step] = @catalog.with_superseders(named)
+    @obstacles[step] = refusal.patches(@catalog, step)
     return @obstacles[step]
   }
 
@@ -62,12 +60,4 @@ pub fn Walk.restart_after_reboot(edit self) {
   @machine = Machine.settled(@machine.installed)
   @start = proof_only(@machine)
   @steps.clear()
-}
-
-fn Walk.named_by(self, refusal: Refusal) -> List<PatchId> {
-  match refusal {
-    :already_installed | :not_installed | :withdrawn => []
-    :boots_withdrawn(id) | :needs_first(id) => [id]
-    :unsupported_now(violation) | :unsupported_at_boot(violation) => violation.patches(@catalog)
-  }
 }
