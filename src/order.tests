@@ -217,3 +217,22 @@ test "nor is one in any other" (seed: u64) {
   (world, known) = World.versioned(seed, 9)
   _ = expect_no_bystander_held(world.as_changes(), known, seed)
 }
+
+test "two steps that can only go ahead together do so, despite a later clash in their stretch" {
+  lines = [
+    "a reboot",
+    "b reboot",
+    "x",
+    "y",
+    "matrix a b x y: | a | a b | a b x | a b x y | x | x y | a x y",
+    "fw reboot",
+    "agent conflicts=fw",
+  ]
+  expect_order(
+    lines,
+    "+a +b +x +y -fw +agent reboot",
+    "+x +y +a +b -fw +agent reboot",
+    installed: "fw",
+    running: "",
+  )
+}
