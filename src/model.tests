@@ -21,6 +21,10 @@ pub data World {
   hold: Int = 0,
 }
 
+pub fn Rules.plain(reboot: Bool) -> Rules {
+  Rules { needs: 0, conflicts: 0, supersedes: 0, reboot, withdrawn: false }
+}
+
 fn has(set: Int, patch: Int) -> Bool { (set >> patch) & 1 == 1 }
 
 fn World.members(self, set: Int) -> List<Int> {
@@ -345,20 +349,30 @@ pub fn World.versioned(seed: u64, size: Int) -> (World, List<Step>) {
   (world, steps)
 }
 
+// Returns a world with a plan that installs every patch, and a matrix that allows just the states
+// that it passes through, as it's given or once it's in order.
+pub fn World.two_ways(seed: u64, size: Int) -> (World, List<Step>) {
+  var rng = random.new(seed)
+  var world = World { ..World.empty(), wanted: (1 << size) - 1 }
+  for _ in 0..size { world.patches.push(Rules.plain(reboot: rng.below(2) == 0)) }
+
+  given = world.members(world.wanted)
+  var combinations: List<Int> = [0]
+  for order in [copy given, given.sorted_by(patch => world.patches[patch].reboot)] {
+    for done in 1..=size { combinations.push(order[..done].sum(patch => 1 << patch)) }
+  }
+
+  world.tables.push(Table { patches: world.wanted, combinations })
+  (world, given.map(patch => Step.install(PatchId(patch))) + [Step.reboot])
+}
+
 // Adds two live and two deferred patches that no rule names, and slips their installs into the plan
 // anywhere between its first step and its last.
 pub fn World.with_bystanders(self, known: [Step], seed: u64) -> (World, List<Step>) {
   var rng = random.new(seed ^ 0xb15)
   var world = copy self, steps = copy known
   for patch in @patches.size..@patches.size + 4 {
-    world.patches.push(Rules {
-      needs: 0,
-      conflicts: 0,
-      supersedes: 0,
-      reboot: patch % 2 == 0,
-      withdrawn: false,
-    })
-
+    world.patches.push(Rules.plain(reboot: patch % 2 == 0))
     world.wanted |= 1 << patch
     if edit world.changes is some(changes) { changes.get |= 1 << patch }
     steps.insert(1 + rng.below(max(steps.size - 1, 1)), :install(PatchId(patch)))

@@ -1,6 +1,7 @@
 import ./helpers { catalog_of, changes_of, machine_of, steps_of }
 import ./machine { count_reboots }
-import ./model { World }
+import ./model { Rules, World }
+import ./patch_set { PatchId }
 import ./planner { plan }
 import ./spare { without_spare_steps }
 
@@ -235,4 +236,42 @@ test "two steps that can only go ahead together do so, despite a later clash in 
     installed: "fw",
     running: "",
   )
+}
+
+// Adds a pending fw, and an agent that conflicts with it. Their steps end the first stretch.
+fn with_late_clash(world: World, known: [Step]) -> (World, List<Step>) {
+  (fw, agent) = (world.patches.size, world.patches.size + 1)
+  var larger = copy world
+  larger.patches.push(Rules.plain(reboot: true))
+  larger.patches.push(Rules { ..Rules.plain(reboot: false), conflicts: 1 << fw })
+  larger.start.installed |= 1 << fw
+  larger.wanted |= 1 << agent
+  end = known.find(:reboot) else known.size
+  (larger, known[..end] + [Step.remove(PatchId(fw)), Step.install(PatchId(agent))] + known[end..])
+}
+
+test "a clash that comes after some steps, and is unrelated to them, doesn't change their order" {
+  set_time_limit(120s)
+  var compared = 0
+  for at in 0..1500 {
+    (seed, size) = (u64(at), 6 + at % 4)
+    (world, known) = if at % 5 == 0 {
+      World.two_ways(seed, size)
+    } else {
+      World.tangled(seed, size)
+    }
+
+    // On an unsupported machine, any step can make a repair necessary by coming next.
+    if not world.supports(world.start.installed) { continue }
+    alone = ordered_in(world, known) else continue
+    (larger, longer) = with_late_clash(world, known)
+    together = ordered_in(larger, longer) else panic("the clash costs no reboot")
+    expect alone == together.filter(step => {
+      not (step is :install(id) | :remove(id) and Int(id) >= world.patches.size)
+    })
+
+    compared += 1
+  }
+
+  expect compared >= 500
 }
