@@ -22,7 +22,7 @@ None.
 
 ## Other rules
 - There's no message when a live step stays behind a deferred one.
-- Where a plan can't be put wholly in order, the rest of it still is. A live step that isn't safe at the front goes ahead of as many deferred ones as it safely can, and the later live steps of its stretch stay behind it.
+- Where a plan can't be put wholly in order, the rest of it still is. A live step that isn't safe at the front goes ahead of as many deferred ones as it safely can, and the later live steps of its stretch stay behind it. If one of those was only safe to move together with an earlier one, that stays behind too.
 - Where the order would leave a step spare or an install going too far, a live step on a patch of the rule that made that step necessary stays behind, and so do the later live steps of its stretch. That may be another stretch than the spare step's. Where several clashes meet, a step may stay further back than it has to.
 - Two patches that are only supported together can't be installed, even if they could share a reboot, since work could stop between the two installs.
 - With `wanted`, the plan removes whatever isn't wanted, and a superseding patch doesn't stand in for a wanted one.

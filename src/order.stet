@@ -125,16 +125,40 @@ fn limit_to_safe(catalog: Catalog, start: Machine, steps: [Step], edit limits: [
 }
 
 fn limit_stretch(catalog: Catalog, start: Machine, stretch: [Step], edit limits: [Size]) {
-  var machine = start, waiting = List<Step>()
+  var machine = start, waiting = List<Step>(), risky = List<(Size, Size)>()
   for at, step in stretch {
     if is_deferred(catalog, step) {
       waiting.push(step)
       continue
     }
 
-    limits[at] = min(limits[at], count_passable(catalog, machine, waiting, step))
+    // A step that can't go ahead alone may still do so together with a later one.
+    passable = count_passable(catalog, machine, waiting, step)
+    if passable < min(limits[at], waiting.size) {
+      if verify.violation(catalog, machine.installed) is none
+          and is_safe(catalog, start, stretch, limits, step) {
+        risky.push((at, passable))
+      } else {
+        limits[at] = passable
+      }
+    }
+
     machine = machine.after_all(catalog, release(edit waiting, step, limits[at]) + [step])
   }
+
+  // That one may have been limited since. Going backward saves a round for each in a chain of them.
+  for _, (at, passable) in reverse risky {
+    if not is_safe(catalog, start, stretch, limits, stretch[at]) { limits[at] = passable }
+  }
+}
+
+// Says whether the patches that the live step could matter to would keep their rules within these
+// limits, and end the stretch as they did before.
+fn is_safe(catalog: Catalog, start: Machine, stretch: [Step], limits: [Size], live: Step) -> Bool {
+  patches = affected(catalog, start, stretch, live)
+  view = start.limited_to(patches)
+  replay(catalog, :part(patches), view, limited_to(reordered(catalog, stretch, limits), patches))
+    == view.after_all(catalog, limited_to(stretch, patches))
 }
 
 // Returns how many of the waiting steps the live one can pass, from the last. Trying each on the

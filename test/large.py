@@ -274,3 +274,15 @@ for needy in [2000, 1000, 1]:
     result = run(patches, [], [], get=drivers + ["lib-3"], seconds=20)
     names = ["lib-2"] + drivers[:needy] + ["lib-3"] + drivers[needy:]
     assert result.stdout.splitlines() == [f"install {name}" for name in names] + ["reboot"], needy
+
+# Each of 300 live steps can only go ahead together with the next, and the last can't at all.
+patches = [{"name": f"{kind}{n}", "reboot": True} for n in range(301) for kind in "ab"]
+patches += [{"name": f"x{n}"} for n in range(301)]
+supported = [matrix("", "a300", "a300 b300", "a300 b300 x300", "x300")]
+for n in range(300):
+    a, b, x, y = f"a{n}", f"b{n}", f"x{n}", f"x{n + 1}"
+    found = ["", a, f"{a} {b}", f"{a} {b} {x}", f"{a} {b} {x} {y}"]
+    supported.append(matrix(*found, x, f"{x} {y}", f"{a} {x} {y}"))
+result = run(patches, supported, [], [patch["name"] for patch in patches], seconds=20)
+installs = [f"install {kind}{n}" for n in range(301) for kind in "abx"]
+assert result.stdout.splitlines() == installs + ["reboot"], result.stdout
