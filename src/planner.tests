@@ -100,6 +100,12 @@ test "an unsupported machine has to be repaired by the first step" {
   expect is_blocked(["a", "b conflicts=a", "c", "d conflicts=c"], "a b c d", "a c")
 }
 
+test "after the repair, the usual order holds" {
+  catalog = catalog_of(["kernel reboot", "ssh", "a", "b", "fw reboot conflicts=a,b"])
+  expect outcome(catalog, "a b fw", "kernel ssh b", running: "a b")
+    == planned(catalog, "-fw -a +ssh +kernel reboot", "kernel ssh b")
+}
+
 test "work that stopped with a reboot pending is picked up" {
   catalog = catalog_of(["a reboot", "b needs=a"])
   expect plan(catalog, machine_of(catalog, "a", ""), goal_of(catalog, "a b"))
