@@ -366,6 +366,22 @@ pub fn World.two_ways(seed: u64, size: Int) -> (World, List<Step>) {
   (world, given.map(patch => Step.install(PatchId(patch))) + [Step.reboot])
 }
 
+// Starts the plan on a machine that's unsupported, as it has a pending patch that conflicts with
+// some others and may need some more. The first step removes that patch.
+pub fn World.with_repair(self, known: [Step], seed: u64) -> (World, List<Step>) {
+  var rng = random.new(seed ^ 0xf1c)
+  var world = copy self
+  broken = @patches.size
+  world.patches.push(Rules {
+    ..Rules.plain(reboot: true),
+    needs: random_set(edit rng, broken, 6),
+    conflicts: random_set(edit rng, broken, 2),
+  })
+
+  world.start.installed |= 1 << broken
+  (world, [Step.remove(PatchId(broken))] + known)
+}
+
 // Adds two live and two deferred patches that no rule names, and slips their installs into the plan
 // anywhere between its first step and its last.
 pub fn World.with_bystanders(self, known: [Step], seed: u64) -> (World, List<Step>) {

@@ -187,7 +187,8 @@ fn held_back(world: World, steps: [Step]) -> List<Int> {
 fn expect_no_bystander_held(world: World, known: [Step], seed: u64) -> Bool {
   (crowded, longer) = world.with_bystanders(known, seed)
   steps = ordered_in(crowded, longer) else return false
-  held = held_back(crowded, steps)
+  is_repaired = not world.supports(world.start.installed)
+  held = held_back(crowded, steps).filter(at => not (is_repaired and at == 1))
   for at in held {
     expect steps[at] is :install(id) | :remove(id) and Int(id) < world.patches.size
   }
@@ -236,6 +237,22 @@ test "two steps that can only go ahead together do so, despite a later clash in 
     installed: "fw",
     running: "",
   )
+}
+
+test "after a repair, a step that has nothing to do with it only waits for that" {
+  set_time_limit(120s)
+  var repairs = 0
+  for at in 0..1000 {
+    seed = u64(at)
+    (tangle, steps) = World.tangled(seed, 6)
+    (world, known) = tangle.with_repair(steps, seed)
+    if not world.supports(world.start.installed) { repairs += 1 }
+    for request in [world, world.as_changes()] {
+      _ = expect_no_bystander_held(request, known, seed)
+    }
+  }
+
+  expect repairs >= 800
 }
 
 // Adds a pending fw, and an agent that conflicts with it. Their steps end the first stretch.
