@@ -52,7 +52,9 @@ pub fn put_in_order(catalog: Catalog, start: Machine, goal: Goal, steps: [Step])
       }
     }
 
-    if limits == tried { return steps }
+    if limits == tried {
+      panic("some live step is at fault, as the order that was found works")
+    }
   }
 }
 
@@ -125,6 +127,13 @@ fn limit_to_safe(catalog: Catalog, start: Machine, steps: [Step], edit limits: [
 }
 
 fn limit_stretch(catalog: Catalog, start: Machine, stretch: [Step], edit limits: [Size]) {
+  // No step can go ahead of the one that repairs an unsupported machine, unless it does so too.
+  // That turns on every rule, and not just those that the step could matter to.
+  if stretch.find_where(step => not is_deferred(catalog, step)) is some(first)
+      and replay(catalog, :whole, start, [stretch[first]]) is none {
+    limits[first] = min(limits[first], first - 1)
+  }
+
   var machine = start, waiting = List<Step>(), risky = List<(Size, Size)>()
   for at, step in stretch {
     if is_deferred(catalog, step) {
@@ -135,8 +144,7 @@ fn limit_stretch(catalog: Catalog, start: Machine, stretch: [Step], edit limits:
     // A step that can't go ahead alone may still do so together with a later one.
     passable = count_passable(catalog, machine, waiting, step)
     if passable < min(limits[at], waiting.size) {
-      if verify.violation(catalog, machine.installed) is none
-          and is_safe(catalog, start, stretch, limits, step) {
+      if is_safe(catalog, start, stretch, limits, step) {
         risky.push((at, passable))
       } else {
         limits[at] = passable
@@ -164,10 +172,7 @@ fn is_safe(catalog: Catalog, start: Machine, stretch: [Step], limits: [Size], li
 // Returns how many of the waiting steps the live one can pass, from the last. Trying each on the
 // whole machine would take cubic time, so it looks only at the patches that could be affected.
 fn count_passable(catalog: Catalog, machine: Machine, waiting: [Step], live: Step) -> Size {
-  // No step can go ahead of the one that repairs an unsupported machine, unless it does so too.
-  broken = support.violations(catalog, machine.installed).flat_map(found => found.patches(catalog))
-  patches =
-    catalog.with_superseders(affected(catalog, machine, waiting + [live], live).ids + broken)
+  patches = affected(catalog, machine, waiting + [live], live)
   scope = Scope.part(patches)
 
   var view = machine.limited_to(patches), count: Size = waiting.size
