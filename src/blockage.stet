@@ -12,7 +12,8 @@ import ./goal { Goal, asked_in_part, has_arrived_in, is_option }
 import ./machine { Machine, Refusal, Step }
 import ./meaning { State, after_all, are_allowed }
 import ./patch_set { PatchId, PatchSet }
-import ./support { Scope, Violation }
+import ./support { Violation }
+import ./survey { Survey }
 import ./timetable { Timetable }
 import ./verify { concerns, is_closed, is_exhausted }
 
@@ -130,13 +131,14 @@ pub fn DeadEnd.new(
   claim are_true(demands.catalog, demands.start.state(), demands.goal, result.demands)
   claim explains_dead_end(catalog, start.state(), goal, result)
 
-  nearest = nearest_to(catalog, start, goal, patches, reached)
+  survey = Survey(catalog, start, goal, patches)
+  states = reached.keys()
+  nearest = survey.nearest_of(states)
   proof none_is_nearer(catalog, start.state(), goal, patches, reached, nearest.state())
   start_violation =
     verify.violation(catalog, start.running) else verify.violation(catalog, start.installed)
 
-  refused =
-    refusals(catalog, patches, nearest, direct_steps(catalog, start, goal, patches, nearest))
+  refused = survey.refusals(nearest, survey.direct_steps(nearest))
   pending_withdrawn = start.pending_withdrawn(catalog).intersection(patches)
   held = goal.hold.intersection(patches)
   DeadEnd {
@@ -149,87 +151,4 @@ pub fn DeadEnd.new(
     demands: demands.trace(patches.ids, patches.ids),
     blame,
   }
-}
-
-// It prefers a state with no reboot pending, so that no refusal is just for want of one.
-fn nearest_to(
-  catalog: Catalog,
-  start: Machine,
-  goal: Goal,
-  patches: PatchSet,
-  reached: Map<Machine, Int>,
-) -> Machine {
-  claim reached.has(result)
-  claim every machine, _ in reached {
-    distance(catalog, start.state(), goal, patches, machine.installed.ids)
-      >= distance(catalog, start.state(), goal, patches, result.installed.ids)
-  }
-
-  ranks = reached.map((machine, _) => {
-    (
-      patches.ids.count(id => not goal.is_met_for(catalog, start, machine.installed, id)),
-      machine.installed != machine.running,
-    )
-  })
-
-  reached.key_at(ranks.find_min_by(rank => rank) else panic("a search reaches its start"))
-}
-
-fn direct_steps(
-  catalog: Catalog,
-  start: Machine,
-  goal: Goal,
-  patches: PatchSet,
-  machine: Machine,
-) -> List<Step> {
-  proved require is_closed(catalog, patches)
-  claim every step in result { concerns(patches, step) }
-
-  unmet = patches.filter(id => not goal.is_met_for(catalog, start, machine.installed, id))
-  lacking = unmet.ids.filter(id => goal.requires(start, id))
-  options = patches.intersection(PatchSet.of(lacking.flat_map(id => goal.options(catalog, id).ids)))
-  installs = options.difference(machine.installed).ids.map(id => Step.install(id))
-
-  // Removing a patch that has to be superseded gets no nearer, unless its replacement is there.
-  excess = unmet.intersection(machine.installed).filter(id => {
-    not goal.requires(start, id)
-      or machine.installed.first_shared(goal.options(catalog, id)) is not none
-  })
-
-  removals = excess.ids.map(id => Step.remove(id))
-  if unmet.ids.is_empty() { [:reboot] } else { installs + removals }
-}
-
-// Where a step lacks a need, it goes on to ask why that can't be installed.
-fn refusals(
-  catalog: Catalog,
-  patches: PatchSet,
-  machine: Machine,
-  take steps: List<Step>,
-) -> List<(Step, Refusal)> {
-  proved require is_closed(catalog, patches), is_within(patches, machine.state())
-  proved require every step in steps { concerns(patches, step) }
-  claim every entry in result {
-    is_reason(catalog, machine.state(), entry.0, entry.1)
-      and is_always_refused(catalog, patches, machine.state(), entry.0)
-  }
-
-  scope = Scope.part(patches)
-  var refused = List<(Step, Refusal)>(), done = 0
-  while done < steps.size {
-    invariant every step in steps { concerns(patches, step) }
-
-    step = steps[done]
-    done += 1
-    _ = machine.take_step(catalog, scope, step) catch refusal {
-      if refusal is :needs_first(need) and not machine.installed.has(need) {
-        steps.push_unique(:install(need))
-      }
-
-      proof refused_in_whole(catalog, patches, machine.state(), step)
-      refused.push((step, refusal))
-    }
-  }
-
-  refused
 }

@@ -79,8 +79,8 @@ fn expect_sound_block(take world: World) {
       why.blame
     }
     :blocked(:dead_end(why)) => {
-      direct =
-        direct_steps(catalog, start, Demands(catalog, start, goal).aim(), why.patches, why.nearest)
+      aim = Demands(catalog, start, goal).aim()
+      direct = Survey(catalog, start, aim, why.patches).direct_steps(why.nearest)
       expect not direct.is_empty()
       expect direct.all(step => why.refused.any(refused => refused.0 == step))
       why.blame
@@ -129,5 +129,5 @@ test "removing a patch that has to be superseded doesn't lead on from a dead end
   (goal, patches) = (changes_of(catalog, "v1", "v1"), set_of(catalog, "v1 v2"))
   (installed, steps) = each(("v1", "+v2"), ("v1 v2", "-v1"))
   start = machine_of(catalog, installed, installed)
-  expect direct_steps(catalog, start, goal, patches, start) == steps_of(catalog, steps)
+  expect Survey(catalog, start, goal, patches).direct_steps(start) == steps_of(catalog, steps)
 }
