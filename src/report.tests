@@ -126,6 +126,47 @@ test "a held patch that would have to be taken out for a while" {
     """
 }
 
+fn held_explanation(lines: [Str], installed: Str, wanted: Str, hold: Str) -> Text {
+  catalog = catalog_of(lines)
+  goal = Goal { ..goal_of(catalog, wanted), hold: set_of(catalog, hold) }
+  found = plan(catalog, machine_of(catalog, installed, installed), goal)
+  if found is :blocked(blockage) { blockage_text(catalog, blockage) } else { "" }
+}
+
+fn reissued(tls_2: Str, tls_2a: Str) -> Text {
+  lines: List<Str> = ["tls-1", tls_2, tls_2a, "tls-3 supersedes=tls-2a needs=tls-2", "agent"]
+  held_explanation(lines, "tls-1 agent", "tls-3 agent", "agent")
+}
+
+test "the replacement for a withdrawn need" {
+  expect reissued("tls-2 supersedes=tls-1 withdrawn", "tls-2a supersedes=tls-2 conflicts=agent")
+    == """
+      There is no path.
+      The way is blocked among these patches: [tls-2, tls-2a, tls-3, agent].
+      agent is held, so no step may remove or replace it.
+      By the rules among them alone, the nearest they get to what's wanted is [agent], and from there:
+        can't install tls-3: it needs tls-2 installed and in effect first
+        can't install tls-2: it's withdrawn
+        can't install tls-2a: the machine would be unsupported, as tls-2a conflicts with agent
+      There would be a path but for the withdrawal of [tls-2].
+      """
+}
+
+test "a need and its replacement that both conflict with a held patch" {
+  expect reissued(
+    "tls-2 supersedes=tls-1 conflicts=agent",
+    "tls-2a supersedes=tls-2 conflicts=agent",
+  ) == """
+    There is no path.
+    The way is blocked among these patches: [tls-2, tls-2a, tls-3, agent].
+    agent is held, so no step may remove or replace it.
+    By the rules among them alone, the nearest they get to what's wanted is [agent], and from there:
+      can't install tls-3: it needs tls-2 installed and in effect first
+      can't install tls-2: the machine would be unsupported, as tls-2 conflicts with agent
+      can't install tls-2a: the machine would be unsupported, as tls-2a conflicts with agent
+    """
+}
+
 test "a machine that one step can't repair" {
   expect explanation(["a reboot", "b conflicts=a reboot"], "a b", "a") == """
     There is no path.
