@@ -37,7 +37,7 @@ fn World.replaces(self, patch: Int) -> Int {
   all
 }
 
-fn World.provided_by(self, set: Int) -> Int {
+pub fn World.provided_by(self, set: Int) -> Int {
   var all = set
   for patch in @members(set) { all |= @replaces(patch) }
   all
@@ -56,7 +56,7 @@ fn World.change(self, set: Int, patch: Int, is_install: Bool) -> Int {
 }
 
 // Installs the patch if it isn't installed, and otherwise removes it. With none, it reboots.
-fn World.next(self, now: Masks, toggled: Int?) -> Masks? {
+pub fn World.next(self, now: Masks, toggled: Int?) -> Masks? {
   var next = Masks { installed: now.installed, running: now.installed }
   if toggled is some(patch) {
     rules = @patches[patch]

@@ -1,6 +1,6 @@
 import ./goal { Goal }
 import ./helpers { catalog_of, changes_of, goal_of, machine_of, set_of, steps_of }
-import ./model { Changes, World }
+import ./model { Changes, Masks, World }
 import ./planner { plan }
 
 fn explanation(lines: [Str], installed: Str, wanted: Str, running: Str? = none) -> Text {
@@ -263,4 +263,82 @@ test "if a hold or a kept patch is all that blocks the way, that patch is named 
   }
 
   expect holds >= 30 and keeps >= 30
+}
+
+// A state that a dead end shows, and the lines that say what can't be done from there.
+data Shown { installed: Int, reasons: List<Text> }
+
+// A dead end as it's read. `world` has just the rules among its patches.
+data Reading { world: World, patches: Int, states: List<Masks>, shown: List<Shown> }
+
+fn read_dead_end(world: World) -> Reading? {
+  catalog = world.catalog()
+  found = plan(catalog, world.machine(catalog), world.goal(catalog))
+  :blocked(:dead_end(dead_end)) = found else return none
+
+  var patches = 0, shown = List<Shown>()
+  for line in dead_end_text(catalog, dead_end).lines() {
+    set = mask_in(line.cut('[').1 else "", world.patches.size)
+    if line.contains("these patches") {
+      patches = set
+    } else if line.ends_with("from there:") {
+      shown.push(Shown { installed: set, reasons: [] })
+    } else if line.strip_prefix("  can't ") is some(reason) and edit shown.last() is some(last) {
+      last.reasons.push(reason)
+    }
+  }
+
+  ruled = world.among(patches)
+  Reading { world: ruled, patches, states: ruled.reachable().keys(), shown }
+}
+
+// Returns each patch that's said to lack a need, with that need.
+fn Shown.lacks(self) -> List<(Int, Int)> {
+  @reasons.filter_map(reason => {
+    (step, rest) = reason.cut_text(": it needs p")
+    (try step.trim_prefix("install p").to_int(), try (try rest).cut(' ').0.to_int())
+  })
+}
+
+fn drawn_dead_ends(seed: u64) -> List<Reading> {
+  var world = World.random(seed, 7)
+
+  // A patch that needs one that it supersedes can't be reached directly.
+  for edit rules in world.patches { rules.needs |= rules.supersedes }
+  [
+    world.with_holds(seed),
+    world.with_changes(seed).with_holds(seed),
+    World.interrupted(seed, 6),
+  ].filter_map(request => read_dead_end(request))
+}
+
+// Returns how many replacements there were to ask about.
+fn Reading.expect_replacements_explained(self) -> Int {
+  var count = 0
+  for shown in @shown {
+    states = @states.filter(state => state.installed == shown.installed)
+    for (_, need) in shown.lacks() {
+      for form in 0..@world.patches.size {
+        if @world.provided_by(1 << form) & (1 << need) == 0 { continue }
+        expect shown.installed & (1 << form) != 0
+          or states.any(state => @world.next(state, form) is not none)
+          or shown.reasons.any(reason => reason.starts_with("install p{form}:"))
+        if form != need { count += 1 }
+      }
+    }
+  }
+
+  count
+}
+
+test "in a fixed run of dead ends, each replacement for a need is explained, or can be installed" {
+  set_time_limit(120s)
+  var replacements = 0
+  for seed in 0..4000 {
+    for reading in drawn_dead_ends(u64(seed)) {
+      replacements += reading.expect_replacements_explained()
+    }
+  }
+
+  expect replacements >= 2000
 }
