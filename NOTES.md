@@ -48,6 +48,7 @@ None.
   - A service pack that supersedes 16 hotfixes, which each conflict with a tool that it needs.
 - A search that gives up prints no plan, not even one that might be the best.
 - A block is explained by one cause. There may be others behind it.
+- Where a dead end says why a need can't be installed, it says the same of each replacement for it among its patches, unless that one is installed or could be. One that would replace a held patch is refused for that.
 - A dead end lists every hold on its patches, and all that `get`, `drop` and keeping ask of them, so not each line is a cause.
 - The "nearest" state at a dead end goes by the rules among the named patches alone, as its message says, so other rules may stop the machine sooner. It shows what's installed, and not a reboot that may be pending.
 - "But for the withdrawal of" names the withdrawn patches that a plan with the fewest reboots would install or boot into. Together they're enough, but one of them may not be essential.

@@ -3,13 +3,14 @@ import ./blockage { Blame, DeadEnd, OutOfReach }
 import ./catalog { Catalog, Matrix, Patch }
 import ./demands { Choice, Demand }
 import ./goal { Goal, is_as_asked, is_option, is_required }
-import ./machine { Refusal, Step }
+import ./machine { Refusal, Step, is_allowed_in }
 import ./meaning {
   State, after, after_all, are_allowed, conflicts, fits, is_allowed, is_end, is_pending_withdrawn,
   is_plan, is_supported, is_withdrawn, may_take, needs, satisfies, supersedes,
 }
 import ./patch_set { PatchId, PatchSet }
 import ./support { Violation }
+import ./verify { concerns, is_open }
 
 pub spec fn violates(catalog: Catalog, set: [PatchId], violation: Violation) -> Bool {
   match violation {
@@ -38,6 +39,7 @@ pub spec fn is_reason(catalog: Catalog, state: State, step: Step, refusal: Refus
     :unsupported_now(violation) => violates(catalog, after(catalog, state, step).running, violation)
     :unsupported_at_boot(violation) =>
       violates(catalog, after(catalog, state, step).installed, violation)
+    :touches_held(id) => meaning.touches(catalog, step, id)
   }
 }
 
@@ -263,6 +265,64 @@ pub spec fn is_always_refused(
   }
 }
 
+pub spec fn is_refused(
+  catalog: Catalog,
+  goal: Goal,
+  patches: PatchSet,
+  view: State,
+  step: Step,
+  refusal: Refusal,
+) -> Bool {
+  concerns(patches, step) and is_reason(catalog, view, step, refusal) and match refusal {
+    :touches_held(id) => goal.hold.ids.has(id)
+    :needs_first(need) => patches.ids.has(need) and is_always_refused(catalog, patches, view, step)
+    else => is_always_refused(catalog, patches, view, step)
+  }
+}
+
+pub spec fn are_refused(
+  catalog: Catalog,
+  goal: Goal,
+  patches: PatchSet,
+  view: State,
+  refused: [(Step, Refusal)],
+) -> Bool {
+  every entry in refused { is_refused(catalog, goal, patches, view, entry.0, entry.1) }
+}
+
+// There's a reason for the step, unless the rules among these patches allow it.
+pub spec fn is_listed_or_open(
+  catalog: Catalog,
+  goal: Goal,
+  patches: PatchSet,
+  view: State,
+  refused: [(Step, Refusal)],
+  step: Step,
+) -> Bool {
+  (any entry in refused { entry.0 == step })
+    or (is_allowed_in(catalog, :part(patches), view, step)
+      and is_open(catalog, goal, patches, step))
+}
+
+// Where an install lacks a need, neither that nor a replacement for it is left out of the reasons.
+pub spec fn covers_replacements(
+  catalog: Catalog,
+  goal: Goal,
+  patches: PatchSet,
+  view: State,
+  refused: [(Step, Refusal)],
+) -> Bool {
+  every entry in refused {
+    if entry.1 is :needs_first(need) {
+      every form: PatchId {
+        if (form == need or supersedes(catalog, form, need)) and not view.installed.has(form) {
+          is_listed_or_open(catalog, goal, patches, view, refused, :install(form))
+        }
+      }
+    }
+  }
+}
+
 pub spec fn explains_start(catalog: Catalog, start: State, violation: Violation?) -> Bool {
   if violation is some(found) {
     violates(catalog, start.running, found) or violates(catalog, start.installed, found)
@@ -281,10 +341,8 @@ pub spec fn explains_dead_end(catalog: Catalog, start: State, goal: Goal, why: D
     and is_part(why.patches, why.held.ids, goal.hold.ids)
     and is_within(why.patches, nearest)
     and gets_no_nearer(catalog, start, goal, why.patches, nearest)
-    and every entry in why.refused {
-      is_reason(catalog, nearest, entry.0, entry.1)
-        and is_always_refused(catalog, why.patches, nearest, entry.0)
-    }
+    and are_refused(catalog, goal, why.patches, nearest, why.refused)
+    and covers_replacements(catalog, goal, why.patches, nearest, why.refused)
 }
 
 // The catalogs differ in nothing but what's withdrawn.

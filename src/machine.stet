@@ -20,12 +20,24 @@ pub type Refusal =
   | needs_first(need: PatchId)
   | unsupported_now(Violation)
   | unsupported_at_boot(Violation)
+  // Only a dead end gives this one, since a machine doesn't know what's held.
+  | touches_held(patch: PatchId)
+
+// Returns the need that the step is refused for, if it's refused for one.
+pub fn Refusal.need(self) -> PatchId? {
+  match self {
+    :needs_first(need)
+      | :unsupported_now(:missing_need(_, need))
+      | :unsupported_at_boot(:missing_need(_, need)) => need
+    else => none
+  }
+}
 
 // Returns patches whose rules are enough to refuse the step.
 pub fn Refusal.patches(self, catalog: Catalog, step: Step) -> PatchSet {
   var named: List<PatchId> = match self {
     :already_installed | :not_installed | :withdrawn => []
-    :boots_withdrawn(id) | :needs_first(id) => [id]
+    :boots_withdrawn(id) | :needs_first(id) | :touches_held(id) => [id]
     :unsupported_now(violation) | :unsupported_at_boot(violation) => violation.patches(catalog)
   }
 
@@ -93,6 +105,7 @@ pub fn Machine.take_step(self, catalog: Catalog, scope: Scope, step: Step) -> Ma
   claim succeeds == is_allowed_in(catalog, scope, @state(), step)
   claim if fails Refusal(refusal) { is_reason(catalog, @state(), step, refusal) }
   claim if fails Refusal.needs_first(need) { scope.covers(need) }
+  claim never fails Refusal.touches_held(_)
   claim if succeeds {
     is_same(result.state(), meaning.after(catalog, @state(), step))
   }
@@ -128,6 +141,7 @@ fn Machine.check_can_start(self, catalog: Catalog, scope: Scope, step: Step) {
   claim succeeds == can_start_in(catalog, scope, @state(), step)
   claim if fails Refusal(refusal) { is_reason(catalog, @state(), step, refusal) }
   claim if fails Refusal.needs_first(need) { scope.covers(need) }
+  claim never fails Refusal.touches_held(_)
 
   match step {
     :install(id) => {

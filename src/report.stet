@@ -154,6 +154,7 @@ fn refusal_text(catalog: Catalog, refusal: Refusal) -> Text {
       "the machine would be unsupported, as {violation_text(catalog, violation)}"
     :unsupported_at_boot(violation) =>
       "the next boot would be unsupported, as {violation_text(catalog, violation)}"
+    :touches_held(id) => "it would replace {catalog.name(id)}, and {catalog.name(id)} is held"
   }
 }
 

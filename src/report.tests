@@ -167,6 +167,20 @@ test "a need and its replacement that both conflict with a held patch" {
     """
 }
 
+test "a replacement that would replace a held patch too" {
+  lines = ["v1 withdrawn", "agent", "bundle supersedes=v1,agent", "v2 supersedes=v1 needs=v1"]
+  expect held_explanation(lines, "agent", "v2 agent", "agent")
+    .lines()
+    .has("  can't install bundle: it would replace agent, and agent is held")
+}
+
+test "the replacement for a wanted patch that's needed by one that's installed" {
+  lines = ["v1", "v2 supersedes=v1", "v3 supersedes=v2 withdrawn", "app needs=v1"]
+  expect held_explanation(lines, "v2 app", "v1 app", "app")
+    .lines()
+    .has("  can't install v3: it's withdrawn")
+}
+
 test "a machine that one step can't repair" {
   expect explanation(["a reboot", "b conflicts=a reboot"], "a b", "a") == """
     There is no path.

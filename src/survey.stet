@@ -1,10 +1,12 @@
 // Works out what blocks the way, from the states that a search reached before it ran out.
 part proofs/survey
 
-import ./blockage_meaning { distance, is_always_refused, is_reason, is_view }
+import ./blockage_meaning {
+  are_refused, covers_replacements, distance, is_always_refused, is_refused, is_view,
+}
 import ./catalog { Catalog }
-import ./goal { Goal }
-import ./machine { Machine, Refusal, Step }
+import ./goal { Goal, held_against }
+import ./machine { Machine, Refusal, Step, is_allowed_in }
 import ./meaning { State }
 import ./patch_set { PatchId, PatchSet }
 import ./support { Scope }
@@ -61,30 +63,59 @@ pub fn Survey.direct_steps(self, machine: Machine) -> List<Step> {
   if unmet.ids.is_empty() { [:reboot] } else { installs + removals }
 }
 
-// Where a step lacks a need, it goes on to ask why that can't be installed.
-pub fn Survey.refusals(self, machine: Machine, take steps: List<Step>) -> List<(Step, Refusal)> {
-  proved require every step in steps { concerns(@patches, step) }
-  claim every entry in result {
-    is_reason(@catalog, machine.state(), entry.0, entry.1)
-      and is_always_refused(@catalog, @patches, machine.state(), entry.0)
-  }
+// Says why these steps are refused. Where one lacks a need, it goes on to ask why neither that nor
+// a replacement for it can be installed.
+pub fn Survey.refusals(self, machine: Machine, first: [Step]) -> List<(Step, Refusal)> {
+  proved require every step in first { concerns(@patches, step) }
+  claim @explains(machine, result)
 
-  scope = Scope.part(@patches)
-  var refused = List<(Step, Refusal)>(), done = 0
+  var steps = Set.of(first), refused = List<(Step, Refusal)>(), done = 0
   while done < steps.size {
     invariant every step in steps { concerns(@patches, step) }
+    invariant are_refused(@catalog, @goal, @patches, machine.state(), refused)
+    invariant 0 <= done <= steps.size
+      and every at in 0..done { @is_answered(machine, refused, steps.key_at(at)) }
 
-    step = steps[done]
+    invariant every entry in refused { @asks_about_forms(machine, steps, entry.1) }
+
+    step = copy steps.key_at(done)
     done += 1
-    _ = machine.take_step(@catalog, scope, step) catch refusal {
-      if refusal is :needs_first(need) and not machine.installed.has(need) {
-        steps.push_unique(:install(need))
-      }
-
-      proof refused_in_whole(@catalog, @patches, machine.state(), step)
-      refused.push((step, refusal))
+    refusal = @refusal(machine, step) else continue
+    refused.push((step, refusal))
+    need = refusal.need() else continue
+    if refusal is :needs_first(_) or steps.has(:install(need)) {
+      steps.extend(@steps_to_meet(machine, need))
     }
   }
 
   refused
+}
+
+fn Survey.refusal(self, machine: Machine, step: Step) -> Refusal? {
+  proved require concerns(@patches, step)
+  claim if result is some(refusal) {
+    is_refused(@catalog, @goal, @patches, machine.state(), step, refusal)
+  } else {
+    is_allowed_in(@catalog, :part(@patches), machine.state(), step)
+      and verify.is_open(@catalog, @goal, @patches, step)
+  }
+
+  _ = machine.take_step(@catalog, Scope.part(@patches), step) catch refusal {
+    proof refused_in_whole(@catalog, @patches, machine.state(), step)
+    return refusal
+  }
+
+  :touches_held(try held_against(@catalog, @goal.hold.intersection(@patches), step))
+}
+
+fn Survey.steps_to_meet(self, machine: Machine, need: PatchId) -> List<Step> {
+  proved require @patches.ids.has(need)
+  claim every step in result { concerns(@patches, step) }
+  claim every form: PatchId {
+    if form == need or meaning.supersedes(@catalog, form, need) {
+      machine.installed.ids.has(form) or result.has(:install(form))
+    }
+  }
+
+  @catalog.forms(need).difference(machine.installed).ids.map(form => Step.install(form))
 }

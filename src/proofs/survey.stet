@@ -1,5 +1,28 @@
-// Why what's refused among some patches is refused on the whole machine.
+// Why what's refused among some patches is refused on the whole machine, and why no need is missed.
 part of survey
+
+pub spec fn Survey.explains(self, machine: Machine, refused: [(Step, Refusal)]) -> Bool {
+  are_refused(@catalog, @goal, @patches, machine.state(), refused)
+    and covers_replacements(@catalog, @goal, @patches, machine.state(), refused)
+}
+
+spec fn Survey.is_answered(self, machine: Machine, refused: [(Step, Refusal)], step: Step) -> Bool {
+  blockage_meaning.is_listed_or_open(@catalog, @goal, @patches, machine.state(), refused, step)
+}
+
+spec fn Survey.asks_about_forms(
+  self,
+  machine: Machine,
+  steps: Set<Step>,
+  refusal: Refusal,
+) -> Bool {
+  :needs_first(need) = refusal else return true
+  every form: PatchId {
+    if form == need or meaning.supersedes(@catalog, form, need) {
+      machine.installed.ids.has(form) or steps.has(:install(form))
+    }
+  }
+}
 
 proof fn refused_in_whole(catalog: Catalog, patches: PatchSet, view: State, step: Step) {
   require is_closed(catalog, patches), concerns(patches, step)
