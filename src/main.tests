@@ -320,3 +320,32 @@ test "one clash leaves the rest of the plan in order" with scenarios {
       == printed(steps, "kernel")
   })
 }
+
+test "an explanation goes past the needs that could be met, to the rule in the way" with scenarios {
+  patches = `
+    {"patches": [
+      {"name": "db-1"},
+      {"name": "migrator"},
+      {"name": "db-2", "supersedes": ["db-1"], "needs": ["migrator"]},
+      {"name": "db-3", "supersedes": ["db-2"], "needs": ["db-2"], "conflicts": ["migrator"]}
+    ]}
+    `
+  request = each(
+    "installed=db-2,migrator wanted=db-3",
+    "installed=db-1 wanted=db-3",
+    "installed=db-2,migrator get=db-3 drop=migrator",
+  )
+  why = """
+    By the rules among them alone, the nearest they get to what's wanted is [], and from there:
+      can't install db-3: it needs db-2 installed and in effect first
+      can't install db-2: it needs migrator installed and in effect first
+    By those rules, they could meet the need for db-2 by getting to [migrator, db-2], but from there:
+      can't install db-3: the machine would be unsupported, as db-3 conflicts with migrator
+      can't remove migrator: the machine would be unsupported, as db-2 needs migrator
+    """
+  with_tool(() => {
+    found = ask(request, patches)
+    expect found.exit_code == 1 and found.stdout == ""
+    expect found.stderr.ends_with(why + "\n")
+  })
+}
