@@ -356,3 +356,62 @@ test "in a fixed run of dead ends, each replacement for a need is explained, or 
 
   expect replacements >= 2000
 }
+
+fn Reading.could_meet(self, needs: Int) -> Bool {
+  @states.any(state => {
+    needs & ~(@world.provided_by(state.installed) & @world.provided_by(state.running)) == 0
+  })
+}
+
+// Returns how many of the needs could be met.
+fn Reading.expect_needs_followed_up(self) -> Int {
+  var count = 0
+  for shown in @shown {
+    expect @states.any(state => state.installed == shown.installed)
+    expect not shown.reasons.is_empty()
+    for (patch, need) in shown.lacks() {
+      if not @could_meet(1 << need) {
+        // If it can be installed, then it's taking effect that's refused.
+        expect @world.provided_by(shown.installed) & (1 << need) == 0
+          or shown.reasons.any(reason => reason.starts_with("reboot:"))
+        continue
+      }
+
+      count += 1
+      expect @shown.any(other => @world.provided_by(other.installed) & (1 << need) != 0)
+
+      // If the patch can't go in even once it has all that it needs, I'm told what stops it.
+      if @could_meet(@world.patches[patch].needs)
+          and @states.all(state => state.installed & (1 << patch) == 0) {
+        expect @shown.any(other => other.reasons.any(reason => {
+          reason.starts_with("install p{patch}:") and not reason.contains(": it needs")
+        }))
+      }
+    }
+  }
+
+  // Meeting all the needs that are named never leaves me with nothing to go on.
+  expect @shown.any(shown => {
+    shown.lacks().size < shown.reasons.size
+      or shown.lacks().all(((_, need)) => not @could_meet(1 << need))
+  })
+
+  count
+}
+
+test "in a fixed run of dead ends, no explanation ends at a need that could be met" {
+  set_time_limit(120s)
+  var needs = 0
+  for seed in 0..4000 {
+    for reading in drawn_dead_ends(u64(seed)) { needs += reading.expect_needs_followed_up() }
+  }
+
+  expect needs >= 400
+}
+
+test "nor does any other, or leave out a replacement" (seed: u64) {
+  for reading in drawn_dead_ends(seed) {
+    _ = reading.expect_needs_followed_up()
+    _ = reading.expect_replacements_explained()
+  }
+}
