@@ -18,7 +18,8 @@ None.
 12. Ordering moves no step to another stretch, keeps the order within each of the two kinds, and leaves me with the same patches at the end.
 13. In each stretch, the live steps come first and the deferred ones last, unless putting my plan in that order would break a rule above.
 14. A live step that has nothing to do with a clash or a repair comes before the deferred steps of its stretch, unless it has to wait for a repair or for an earlier live step.
-15. The same input always gives the same plan.
+15. An explanation never ends at a need that I could meet.
+16. The same input always gives the same plan.
 
 ## Other rules
 - There's no message when a live step stays behind a deferred one.
@@ -48,9 +49,11 @@ None.
   - A service pack that supersedes 16 hotfixes, which each conflict with a tool that it needs.
 - A search that gives up prints no plan, not even one that might be the best.
 - A block is explained by one cause. There may be others behind it.
+- Where a dead end names a need that the rules among its patches would let me meet, it also shows a state that meets it, and what's refused from there. If the patch with the need can never go in, that's the barest such state, and otherwise the nearest.
+- Where a need could be installed but never take effect, a dead end says why the reboot is refused.
 - Where a dead end says why a need can't be installed, it says the same of each replacement for it among its patches, unless that one is installed or could be. One that would replace a held patch is refused for that.
 - A dead end lists every hold on its patches, and all that `get`, `drop` and keeping ask of them, so not each line is a cause.
-- The "nearest" state at a dead end goes by the rules among the named patches alone, as its message says, so other rules may stop the machine sooner. It shows what's installed, and not a reboot that may be pending.
+- The "nearest" state at a dead end, and any other that it shows, goes by the rules among the named patches alone, as its message says, so other rules may stop the machine sooner. It shows what's installed, and not a reboot that may be pending.
 - "But for the withdrawal of" names the withdrawn patches that a plan with the fewest reboots would install or boot into. Together they're enough, but one of them may not be essential.
 - If the search for a path without the withdrawals gives up, the block is still reported, with exit code 1, and its last line says that this search gave up.
 - A catalog is refused if it has an unknown field or patch, two patches of one name, a patch that conflicts with or supersedes itself, or a combination with a patch that its matrix doesn't list. Patches that need each other are accepted, but can't be installed from scratch.

@@ -2,9 +2,10 @@
 part proofs/blockage, proofs/withdrawal
 
 import ./blockage_meaning {
-  are_in_the_way, are_true, distance, explains_dead_end, explains_out_of_reach, falls_short,
-  gets_no_nearer, has_same_rules, is_about, is_always_refused, is_blocked_anyway, is_lasting_reason,
-  is_reason, is_view, is_within, lacks_only_out_of_reach, reinstates,
+  are_in_the_way, are_true, distance, explains_dead_end, explains_out_of_reach, explains_state,
+  follows_up, meets, falls_short, gets_no_nearer, has_same_rules, is_about, is_always_refused,
+  is_blocked_anyway, is_lasting_reason, is_reason, is_view, is_within, lacks_only_out_of_reach,
+  reinstates,
 }
 import ./catalog { Catalog }
 import ./demands { Demand, Demands }
@@ -13,7 +14,7 @@ import ./machine { Machine, Refusal, Step }
 import ./meaning { State, after_all, are_allowed }
 import ./patch_set { PatchId, PatchSet }
 import ./support { Violation }
-import ./survey { Survey }
+import ./survey { Standstill, Survey }
 import ./timetable { Timetable }
 import ./verify { concerns, is_closed, is_exhausted }
 
@@ -105,6 +106,8 @@ pub data DeadEnd {
   nearest: Machine,
   // Each step that would lead on from there, and why it can't be taken.
   refused: List<(Step, Refusal)>,
+  // What would block the way instead, for each need in those reasons that the rules let them meet.
+  further: List<Standstill>,
   // Why the machine is unsupported at the start, if it is.
   start_violation: Violation?,
   // Those of the patches that forbid a reboot at the start.
@@ -139,16 +142,34 @@ pub fn DeadEnd.new(
     verify.violation(catalog, start.running) else verify.violation(catalog, start.installed)
 
   refused = survey.refusals(nearest, survey.direct_steps(nearest))
+  further = survey.further(states, nearest, refused)
   pending_withdrawn = start.pending_withdrawn(catalog).intersection(patches)
   held = goal.hold.intersection(patches)
-  DeadEnd {
+  dead_end = DeadEnd {
     patches,
     nearest,
     refused,
+    further,
     start_violation,
     pending_withdrawn,
     held,
     demands: demands.trace(patches.ids, patches.ids),
     blame,
   }
+
+  proof reasons_are_full(survey, reached, dead_end, dead_end.nearest, dead_end.refused)
+  prove every standstill in dead_end.further {
+    explains_state(
+      catalog,
+      start.state(),
+      goal,
+      dead_end,
+      standstill.machine.state(),
+      standstill.refused,
+    )
+  } by {
+    reasons_are_full(survey, reached, dead_end, standstill.machine, standstill.refused)
+  }
+
+  dead_end
 }

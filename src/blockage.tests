@@ -45,6 +45,13 @@ test "a dead end names just the patches at fault, and traces a need to its cause
       (:install(catalog.find("v2")), :needs_first(v1)),
       (:install(v1), :unsupported_now(:conflict(v1, keep))),
     ],
+    further: [
+      Standstill {
+        need: v1,
+        machine: machine_of(catalog, "v2", "v2"),
+        refused: [(:install(keep), :withdrawn)],
+      },
+    ],
     start_violation: none,
     pending_withdrawn: PatchSet.empty(),
     held: PatchSet.empty(),

@@ -323,6 +323,44 @@ pub spec fn covers_replacements(
   }
 }
 
+// The need, or a replacement for it, is installed and in effect.
+pub spec fn meets(catalog: Catalog, state: State, need: PatchId) -> Bool {
+  satisfies(catalog, state.installed, need) and satisfies(catalog, state.running, need)
+}
+
+// If any steps could meet the need, the dead end shows a state that does.
+pub spec fn follows_up(
+  catalog: Catalog,
+  start: State,
+  goal: Goal,
+  why: DeadEnd,
+  need: PatchId,
+) -> Bool {
+  meets(catalog, why.nearest.state(), need)
+    or (any standstill in why.further { meets(catalog, standstill.machine.state(), need) })
+    or every steps: List<Step> {
+      if may_take(catalog, start, goal, steps) {
+        not meets(catalog, after_all(catalog, start, steps), need)
+      }
+    }
+}
+
+// These are the reasons that a dead end gives for one of its states.
+pub spec fn explains_state(
+  catalog: Catalog,
+  start: State,
+  goal: Goal,
+  why: DeadEnd,
+  view: State,
+  refused: [(Step, Refusal)],
+) -> Bool {
+  are_refused(catalog, goal, why.patches, view, refused)
+    and covers_replacements(catalog, goal, why.patches, view, refused)
+    and every entry in refused {
+      if entry.1 is :needs_first(need) { follows_up(catalog, start, goal, why, need) }
+    }
+}
+
 pub spec fn explains_start(catalog: Catalog, start: State, violation: Violation?) -> Bool {
   if violation is some(found) {
     violates(catalog, start.running, found) or violates(catalog, start.installed, found)
@@ -341,8 +379,13 @@ pub spec fn explains_dead_end(catalog: Catalog, start: State, goal: Goal, why: D
     and is_part(why.patches, why.held.ids, goal.hold.ids)
     and is_within(why.patches, nearest)
     and gets_no_nearer(catalog, start, goal, why.patches, nearest)
-    and are_refused(catalog, goal, why.patches, nearest, why.refused)
-    and covers_replacements(catalog, goal, why.patches, nearest, why.refused)
+    and explains_state(catalog, start, goal, why, nearest, why.refused)
+    and every standstill in why.further {
+      state = standstill.machine.state()
+      is_within(why.patches, state)
+        and meets(catalog, state, standstill.need)
+        and explains_state(catalog, start, goal, why, state, standstill.refused)
+    }
 }
 
 // The catalogs differ in nothing but what's withdrawn.

@@ -2,7 +2,7 @@
 import ./blockage { Blame, Blockage, DeadEnd, OutOfReach }
 import ./catalog { Catalog }
 import ./demands { Choice, Demand, WhyBarred, WhyRequired }
-import ./machine { Refusal, Step }
+import ./machine { Machine, Refusal, Step }
 import ./output_meaning { line_for, text_for }
 import ./patch_set { PatchSet }
 import ./support { Violation }
@@ -34,8 +34,9 @@ pub fn blockage_text(catalog: Catalog, blockage: Blockage) -> Text {
   match blockage {
     :wanted_unsupported(violation) =>
       "There is no path. The wanted set is unsupported: {violation_text(catalog, violation)}."
-    :out_of_reach(why) =>
-      out_of_reach_text(catalog, why) + obstacles_text(catalog, why.refused, why.blame)
+    :out_of_reach(why) => out_of_reach_text(catalog, why)
+      + refused_text(catalog, why.refused)
+      + blame_text(catalog, why.blame)
     :dead_end(dead_end) => dead_end_text(catalog, dead_end)
   }
 }
@@ -79,7 +80,21 @@ fn dead_end_text(catalog: Catalog, dead_end: DeadEnd) -> Text {
     "By the rules among them alone, the nearest they get to what's wanted is {nearest}, "
       + "and from there:"
   )
-  lines.join("\n") + obstacles_text(catalog, dead_end.refused, dead_end.blame)
+  lines.join("\n") + standstills_text(catalog, dead_end) + blame_text(catalog, dead_end.blame)
+}
+
+// Says what's refused from the nearest state, and then from each further one. A state that comes up
+// for several needs is shown just once.
+fn standstills_text(catalog: Catalog, dead_end: DeadEnd) -> Text {
+  var parts = Map<Machine, (Text, Set<(Step, Refusal)>)>()
+  parts[dead_end.nearest] = ("", Set.of(dead_end.refused))
+  for standstill in dead_end.further {
+    lead = "\nBy those rules, they could meet the need for {catalog.name(standstill.need)} "
+      + "by getting to {set_text(catalog, standstill.machine.installed)}, but from there:"
+    parts.get_or_insert(standstill.machine, (lead, Set())).1.extend(standstill.refused)
+  }
+
+  parts.map((_, (lead, refused)) => lead + refused_text(catalog, refused.keys())).join("")
 }
 
 fn demands_text(catalog: Catalog, demands: [Demand]) -> Text {
@@ -118,13 +133,16 @@ fn options_text(catalog: Catalog, choice: Choice, quantifier: Str) -> Text {
   "{quantifier} of {set_text(catalog, choice.options)}"
 }
 
-fn obstacles_text(catalog: Catalog, refused: [(Step, Refusal)], blame: Blame) -> Text {
-  var text = ""
-  for (step, refusal) in refused {
-    text += "\n  can't {step_text(catalog, step)}: {refusal_text(catalog, refusal)}"
-  }
+fn refused_text(catalog: Catalog, refused: [(Step, Refusal)]) -> Text {
+  refused
+    .map(
+      ((step, refusal)) => "\n  can't {step_text(catalog, step)}: {refusal_text(catalog, refusal)}"
+    )
+    .join("")
+}
 
-  text + match blame {
+fn blame_text(catalog: Catalog, blame: Blame) -> Text {
+  match blame {
     :withdrawals(patches) =>
       "\nThere would be a path but for the withdrawal of {set_text(catalog, patches)}."
     :other_rules => ""

@@ -48,6 +48,8 @@ test "a withdrawn patch that's in the way, and can't be put back" {
     By the rules among them alone, the nearest they get to what's wanted is [keep], and from there:
       can't install v2: it needs v1 installed and in effect first
       can't install v1: the machine would be unsupported, as v1 conflicts with keep
+    By those rules, they could meet the need for v1 by getting to [v2], but from there:
+      can't install keep: it's withdrawn
     There would be a path but for the withdrawal of [keep].
     """
 }
@@ -75,6 +77,7 @@ test "a pending withdrawn patch that can't go until after a reboot" {
     By the rules among them alone, the nearest they get to what's wanted is [fw, v1], and from there:
       can't install v2: it needs fw installed and in effect first
       can't remove v1: the next boot would be unsupported, as matrix m doesn't allow []
+      can't reboot: v1 would take effect, and it's withdrawn
     There would be a path but for the withdrawal of [v1].
     """
 }
@@ -179,6 +182,38 @@ test "the replacement for a wanted patch that's needed by one that's installed" 
   expect held_explanation(lines, "v2 app", "v1 app", "app")
     .lines()
     .has("  can't install v3: it's withdrawn")
+}
+
+test "a patch is tried with all of its needs met at once" {
+  lines = [
+    "x",
+    "y",
+    "a needs=x",
+    "b needs=y",
+    "all supersedes=a,b needs=a,b",
+    "matrix x y all: | x | y | x y | all | x all | y all",
+  ]
+  expect explanation(lines, "", "all").ends_with("""
+    By those rules, they could meet the need for a by getting to [x, y, a, b], but from there:
+      can't install all: the machine would be unsupported, as matrix m doesn't allow [x, y, all]
+      can't remove x: the machine would be unsupported, as a needs x
+      can't remove y: the machine would be unsupported, as b needs y
+    """)
+}
+
+test "a need that stops a removal, and that another patch could meet" {
+  lines = [
+    "mail withdrawn",
+    "old supersedes=mail",
+    "bridge supersedes=mail",
+    "new supersedes=mail conflicts=old,bridge",
+    "app needs=mail",
+  ]
+  expect held_explanation(lines, "old app", "new app", "app").ends_with("""
+    By those rules, they could meet the need for mail by getting to [bridge, app], but from there:
+      can't install new: the machine would be unsupported, as new conflicts with bridge
+      can't remove bridge: the machine would be unsupported, as app needs mail
+    """)
 }
 
 test "a machine that one step can't repair" {

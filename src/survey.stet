@@ -2,7 +2,7 @@
 part proofs/survey
 
 import ./blockage_meaning {
-  are_refused, covers_replacements, distance, is_always_refused, is_refused, is_view,
+  are_refused, covers_replacements, distance, is_always_refused, is_refused, is_view, meets,
 }
 import ./catalog { Catalog }
 import ./goal { Goal, held_against }
@@ -19,6 +19,9 @@ pub type Survey {
   pub readonly patches: read PatchSet,
 }
   claim is_closed(@catalog, @patches)
+
+// A state that meets a need for which some step was refused, and what's refused from there.
+pub data Standstill { need: PatchId, machine: Machine, refused: List<(Step, Refusal)> }
 
 pub fn Survey.new(catalog: Catalog, start: Machine, goal: Goal, patches: PatchSet) -> Survey {
   proved require is_closed(catalog, patches)
@@ -64,7 +67,7 @@ pub fn Survey.direct_steps(self, machine: Machine) -> List<Step> {
 }
 
 // Says why these steps are refused. Where one lacks a need, it goes on to ask why neither that nor
-// a replacement for it can be installed.
+// a replacement for it can be installed, or else take effect.
 pub fn Survey.refusals(self, machine: Machine, first: [Step]) -> List<(Step, Refusal)> {
   proved require every step in first { concerns(@patches, step) }
   claim @explains(machine, result)
@@ -80,7 +83,11 @@ pub fn Survey.refusals(self, machine: Machine, first: [Step]) -> List<(Step, Ref
 
     step = copy steps.key_at(done)
     done += 1
-    refusal = @refusal(machine, step) else continue
+    refusal = @refusal(machine, step) else {
+      if step is :install(id) and @catalog.patch(id).needs_reboot { steps.add(:reboot) }
+      continue
+    }
+
     refused.push((step, refusal))
     need = refusal.need() else continue
     if refusal is :needs_first(_) or steps.has(:install(need)) {
@@ -117,5 +124,132 @@ fn Survey.steps_to_meet(self, machine: Machine, need: PatchId) -> List<Step> {
     }
   }
 
-  @catalog.forms(need).difference(machine.installed).ids.map(form => Step.install(form))
+  forms = @catalog.forms(need)
+  var steps = forms.difference(machine.installed).ids.map(form => Step.install(form))
+  if not machine.running.has_all(forms.intersection(machine.installed)) { steps.push(:reboot) }
+  steps
+}
+
+// Says what would block the way if a need in the reasons were met, for each that some state meets.
+// The same goes for the needs in what it says.
+pub fn Survey.further(
+  self,
+  states: [Machine],
+  nearest: Machine,
+  refused: [(Step, Refusal)],
+) -> List<Standstill> {
+  proved require are_refused(@catalog, @goal, @patches, nearest.state(), refused)
+  claim every standstill in result { @is_sound(states, standstill) }
+  claim every entry in refused { @is_followed_up(states, nearest, result, entry) }
+  claim every standstill in result {
+    every entry in standstill.refused { @is_followed_up(states, nearest, result, entry) }
+  }
+
+  var found = List<Standstill>(), reasons = Set.of(refused), done = 0
+  var explained: List<Machine> = [nearest]  // All the direct steps have been tried from these.
+  while done < reasons.size {
+    invariant every standstill in found { @is_sound(states, standstill) }
+    invariant every entry in reasons { concerns(@patches, entry.0) }
+    invariant every entry in refused { reasons.has(entry) }
+    invariant every standstill in found {
+      every entry in standstill.refused { reasons.has(entry) }
+    }
+
+    invariant every machine in explained {
+      machine == nearest or any standstill in found { standstill.machine == machine }
+    }
+
+    invariant 0 <= done <= reasons.size
+      and every at in 0..done { @is_followed_up(states, nearest, found, reasons.key_at(at)) }
+
+    (step, refusal) = copy reasons.key_at(done)
+    done += 1
+    need = refusal.need() else continue
+    is_hopeless = step is :install(id) and not states.any(machine => machine.installed.has(id))
+    if not is_hopeless and not @meeting(explained, step, need).is_empty() { continue }
+    meeting = @meeting(states, step, need)
+    if meeting.is_empty() { continue }
+
+    standstill = @furthest(meeting, need, if is_hopeless { step } else { none })
+    if not is_hopeless { explained.push(standstill.machine) }
+    reasons.extend(standstill.refused)
+    found.push(standstill)
+  }
+
+  found
+}
+
+// Returns the states in which the step wouldn't lack the need. If it's a removal, that can't be
+// thanks to the patch that's in the way, or a newer form of it.
+fn Survey.meeting(self, states: [Machine], step: Step, need: PatchId) -> List<Machine> {
+  claim every machine in result {
+    states.has(machine) and meets(@catalog, machine.state(), need)
+  }
+
+  claim step is :remove(_) or every machine in states {
+    if meets(@catalog, machine.state(), need) { result.has(machine) }
+  }
+
+  var forms = @catalog.forms(need)
+  if step is :remove(id) { forms = forms.difference(@catalog.forms(id)) }
+  states.filter(machine => {
+    machine.installed.first_shared(forms) is not none
+      and machine.running.first_shared(forms) is not none
+  })
+}
+
+// Narrows the states down, until none that's left meets a need that an install is said to lack.
+fn Survey.furthest(self, take states: List<Machine>, need: PatchId, hopeless: Step?) -> Standstill {
+  proved require if hopeless is some(step) { concerns(@patches, step) }
+  claim result.need == need and (old states).has(result.machine)
+  claim @explains(result.machine, result.refused)
+
+  var best = @standstill(states, need, hopeless)
+  loop {
+    invariant every machine in states { (old states).has(machine) }
+    invariant best.need == need and (old states).has(best.machine)
+    invariant @explains(best.machine, best.refused)
+
+    states = @meeting_another(states, best.refused) else return best
+    next = @standstill(states, need, hopeless)
+    if next.refused.is_empty() { return best }
+    best = next
+  }
+}
+
+// Finds the first need that an install lacks and some of the states meet, and returns those states.
+fn Survey.meeting_another(self, states: [Machine], refused: [(Step, Refusal)]) -> List<Machine>? {
+  claim if result is some(fewer) {
+    every machine in fewer { states.has(machine) }
+  }
+
+  for (step, refusal) in refused {
+    :needs_first(need) = refusal else continue
+    meeting = @meeting(states, step, need)
+    if not meeting.is_empty() { return meeting }
+  }
+
+  none
+}
+
+// An install is hopeless if no state has its patch, and then that's what has to be explained. The
+// barest state shows it best, as that has nothing in the way that could just be removed.
+fn Survey.standstill(self, states: [Machine], need: PatchId, hopeless: Step?) -> Standstill {
+  proved require if hopeless is some(step) { concerns(@patches, step) }
+  claim result.need == need and states.has(result.machine)
+  claim @explains(result.machine, result.refused)
+
+  install = hopeless else {
+    nearest = @nearest_of(states)
+    return Standstill {
+      need,
+      machine: nearest,
+      refused: @refusals(nearest, @direct_steps(nearest)),
+    }
+  }
+
+  barest = states.min_by(machine => machine.installed.ids.size + machine.running.ids.size)
+    else panic("there's a state to choose")
+  removals = @direct_steps(barest).filter(step => step is :remove(_))
+  Standstill { need, machine: barest, refused: @refusals(barest, [install] + removals) }
 }

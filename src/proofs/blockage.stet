@@ -70,3 +70,49 @@ proof fn view_falls_short(
     verify.supported_in_part(catalog, patches, view.installed, state.installed)
   }
 }
+
+proof fn reasons_are_full(
+  survey: Survey,
+  reached: Map<Machine, Int>,
+  why: DeadEnd,
+  machine: Machine,
+  refused: [(Step, Refusal)],
+) {
+  spec catalog = survey.catalog
+  spec start = survey.start.state()
+
+  require why.patches == survey.patches,
+    is_exhausted(catalog, start, survey.goal, why.patches, reached)
+  require survey.explains(machine, refused)
+  require every entry in refused {
+    survey.is_followed_up(reached.keys(), why.nearest, why.further, entry)
+  }
+
+  claim explains_state(catalog, start, survey.goal, why, machine.state(), refused)
+
+  prove every entry in refused {
+    if entry.1 is :needs_first(need) { follows_up(catalog, start, survey.goal, why, need) }
+  } by {
+    if entry.1 is :needs_first(need) {
+      unmet_in_whole(catalog, start, survey.goal, why.patches, reached, need)
+    }
+  }
+}
+
+// What no state of the search meets, no steps can.
+proof fn unmet_in_whole(
+  catalog: Catalog,
+  start: State,
+  goal: Goal,
+  patches: PatchSet,
+  reached: Map<Machine, Int>,
+  need: PatchId,
+) {
+  require is_exhausted(catalog, start, goal, patches, reached), patches.ids.has(need)
+  claim (any seen in reached.keys() { meets(catalog, seen.state(), need) })
+    or every steps: List<Step> {
+      if meaning.may_take(catalog, start, goal, steps) {
+        not meets(catalog, after_all(catalog, start, steps), need)
+      }
+    }
+}

@@ -24,6 +24,25 @@ spec fn Survey.asks_about_forms(
   }
 }
 
+pub spec fn Survey.is_sound(self, states: [Machine], standstill: Standstill) -> Bool {
+  states.has(standstill.machine)
+    and meets(@catalog, standstill.machine.state(), standstill.need)
+    and @explains(standstill.machine, standstill.refused)
+}
+
+pub spec fn Survey.is_followed_up(
+  self,
+  states: [Machine],
+  nearest: Machine,
+  further: [Standstill],
+  entry: (Step, Refusal),
+) -> Bool {
+  (:install(_), :needs_first(need)) = entry else return true
+  meets(@catalog, nearest.state(), need)
+    or (any standstill in further { meets(@catalog, standstill.machine.state(), need) })
+    or every machine in states { not meets(@catalog, machine.state(), need) }
+}
+
 proof fn refused_in_whole(catalog: Catalog, patches: PatchSet, view: State, step: Step) {
   require is_closed(catalog, patches), concerns(patches, step)
   require not machine.is_allowed_in(catalog, :part(patches), view, step)
