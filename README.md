@@ -47,7 +47,19 @@ With examples/blocked.json as the request, it says on standard error:
 ## The order of the steps
 A *stretch* is the steps before the first reboot, between two reboots, or after the last. In each stretch, the *live* steps, on patches that take no reboot, come first. The *deferred* ones, on patches that take one, come last. So you can do the live work by day, and leave the kernel and the firmware for the maintenance window. Within each kind, the steps stay in the order that the planner found them, and no step moves to another stretch.
 
-**A live step stays behind a deferred one if that order would break another rule,** and there's no message. For example, if `fw` is still pending and `agent` conflicts with it, `remove fw` comes before `install agent`, or a stray restart would boot both. The same goes if the order would leave a step spare, or an install going too far. The later live steps of that stretch then stay behind too, and the rest of the plan is still put in order.
+**A live step stays behind a deferred one if that order would break another rule,** and there's no message. For example, if `fw` is still pending and `agent` conflicts with it, `remove fw` comes before `install agent`, or a stray restart would boot both. The same goes if the order would leave a step spare, or an install going too far. Such a clash only holds back live steps on related patches, and the later live steps of their stretches. The rest of the plan is still put in order. If the machine starts out unsupported, the step that repairs it comes first, and the usual order holds after that.
+
+## When there's no path
+An explanation follows each need, and the replacements for it, to a cause. If a need could be met, it goes on to say what would block the way then. Here `db-3` needs and supersedes `db-2`:
+
+    There is no path.
+    The way is blocked among these patches: [migrator, db-2, db-3].
+    By the rules among them alone, the nearest they get to what's wanted is [], and from there:
+      can't install db-3: it needs db-2 installed and in effect first
+      can't install db-2: it needs migrator installed and in effect first
+    By those rules, they could meet the need for db-2 by getting to [migrator, db-2], but from there:
+      can't install db-3: the machine would be unsupported, as db-3 conflicts with migrator
+      can't remove migrator: the machine would be unsupported, as db-2 needs migrator
 
 ## The input
 The **catalog** is a JSON file such as examples/catalog.json. Each of its `patches` has a `name`, which is one word, and may have:
@@ -124,7 +136,9 @@ The proofs cover the runs that end without a panic, and rely on the claims of St
 - A need, conflict, superseding or matrix that's named is really broken, and a patch that's called withdrawn is.
 - If a patch "can never be installed" or "can never take effect", no steps can do that. If it's said to lack a need, neither that need nor a replacement for it can ever take effect.
 - With `get` or `drop`, each "must have" and "can't have" holds of every end that the request allows, and the reason beside it is true. A patch that's called held, kept, dropped or asked for really is.
-- At a dead end ("The way is blocked among these patches"), no allowed steps get those patches to what's wanted, or nearer to it than is shown. With `get` or `drop`, what's wanted includes what the planner works out from your request. Each step that's listed is refused from there, whatever other patches the machine has.
+- At a dead end ("The way is blocked among these patches"), no allowed steps get those patches to what's wanted, or nearer to it than is shown. With `get` or `drop`, what's wanted includes what the planner works out from your request. Each step that's listed is refused from the state that it's listed under, whatever other patches the machine has, or else it would touch a patch that's held.
+- Where a dead end says that an install needs a patch first, it also says why that patch and each replacement for it can't be installed from that state. It only leaves out those that are installed there, or that the rules among its patches allow.
+- If any allowed steps could get such a need installed and in effect, the dead end has a state that meets it. A state that's said to meet a need does.
 - A dead end says that the machine is unsupported already just when it is. It says that one of its patches has to go before any reboot just when that patch is withdrawn, installed and not yet in effect.
 - There would be a plan if the patches in "but for the withdrawal of" weren't withdrawn. If none are blamed, then either it says that the search for them gave up, or lifting withdrawals would open no path.
 
@@ -136,8 +150,8 @@ The proofs cover the runs that end without a panic, and rely on the claims of St
 
 These are only tested:
 - That the planner finds an answer, and doesn't run forever, give up needlessly or panic in some other way, as it would if it couldn't pick the next patches to search. It's compared with a brute-force model on thousands of small random catalogs, with every kind of request and many with withdrawn patches pending, and on tangled ones of about 10 patches. Tangled ones of up to 36, whose plans join many searched groups, are compared with a plan that's known. It's also run on catalogs of thousands.
-- That a plan which can't be put wholly in order is put in order as far as NOTES.md says. For some plans it isn't, and no step is moved at all: see REVIEWS.md.
+- That a plan which can't be put wholly in order is put in order as far as NOTES.md says, and in about the time that it took to find. Unrelated steps are slipped into thousands of drawn plans, with and without a repair, and none may be held back. That ordering always finds a step to hold back is checked on every call, and it would panic if it didn't.
 - That the command prints the very plan that `plan` returned. So for the command, the order of the steps is only tested, and so is that "Also added" matches the printed steps.
 - That the command accepts well-formed files, refuses unknown fields, and names the right fault in bad ones.
-- That an explanation is full enough: it lists each step that would lead on from a dead end, follows needs to their cause, shows a nearest state that the search did reach, and names the hold or the kept patch that's the cause.
+- That an explanation is full enough: it lists each step that would lead on from a dead end, says what blocks the way from each state that meets a need, gives another reason for a patch that can't go in even with all its needs met, shows only states that the search did reach, and names the hold or the kept patch that's the cause.
 - The wording of the explanations, of the "Also added" line, and of the number of reboots after giving up.

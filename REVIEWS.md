@@ -1,4 +1,5 @@
 # Reviews
+Each review says what was so at its commit. The bugs below have since been fixed, but for the `null` list, which is now a rule. NOTES.md and README.md have the owner's answers.
 
 ## 2027-01-07, second review, at 2b9eb95
 There are two more bugs, both in how a block is explained. In each, "no path" is the right verdict. The code hasn't changed since the first review, below, so its bugs are still open. I looked where it didn't, and left the order of steps alone.
