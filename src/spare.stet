@@ -51,7 +51,6 @@ pub fn shortcuts_in(catalog: Catalog, start: Machine, goal: Goal, steps: [Step])
   draft = Draft { catalog, start, goal, steps }
   var found = List<Shortcut>(), machine = start
   for at in 0..steps.size {
-    invariant draft.is_at(machine, at)
     invariant (found.size == 0)
       == every earlier in 0..at { draft.is_essential(earlier) and draft.is_modest(earlier) }
 

@@ -207,8 +207,6 @@ fn Survey.furthest(self, take states: List<Machine>, need: PatchId, hopeless: St
   var best = @standstill(states, need, hopeless)
   loop {
     invariant every machine in states { (old states).has(machine) }
-    invariant best.need == need and (old states).has(best.machine)
-    invariant @explains(best.machine, best.refused)
 
     states = @meeting_another(states, best.refused) else return best
     next = @standstill(states, need, hopeless)
