@@ -172,7 +172,8 @@ fn refusal_text(catalog: Catalog, refusal: Refusal) -> Text {
       "the machine would be unsupported, as {violation_text(catalog, violation)}"
     :unsupported_at_boot(violation) =>
       "the next boot would be unsupported, as {violation_text(catalog, violation)}"
-    :touches_held(id) => "it would replace {catalog.name(id)}, and {catalog.name(id)} is held"
+    :touches_held(id) =>
+      "it would remove or replace {catalog.name(id)}, and {catalog.name(id)} is held"
   }
 }
 

@@ -174,7 +174,12 @@ test "a replacement that would replace a held patch too" {
   lines = ["v1 withdrawn", "agent", "bundle supersedes=v1,agent", "v2 supersedes=v1 needs=v1"]
   expect held_explanation(lines, "agent", "v2 agent", "agent")
     .lines()
-    .has("  can't install bundle: it would replace agent, and agent is held")
+    .has("  can't install bundle: it would remove or replace agent, and agent is held")
+}
+
+test "a held patch that a caller of the library leaves out of what's wanted" {
+  expect held_explanation(["agent"], "agent", "", "agent")
+    .ends_with("can't remove agent: it would remove or replace agent, and agent is held")
 }
 
 test "the replacement for a wanted patch that's needed by one that's installed" {
