@@ -349,3 +349,104 @@ test "an explanation goes past the needs that could be met, to the rule in the w
     expect found.stderr.ends_with(why + "\n")
   })
 }
+
+test "a kept patch that was out when work stopped only comes back if it's got" with scenarios {
+  patches = `
+    {"patches": [
+      {"name": "lib-1"},
+      {"name": "lib-2", "supersedes": ["lib-1"]},
+      {"name": "app", "needs": ["lib-1"]}
+    ]}
+    `
+  with_tool(() => {
+    expect ask("installed=lib-2 drop=lib-2", patches) == printed("remove lib-2")
+    expect ask("installed=lib-2 drop=lib-2 get=app", patches)
+      == printed("remove lib-2, install lib-1, install app", "lib-1")
+  })
+}
+
+test "a pending removal is finished by a reboot, or undone without one" with scenarios {
+  patches = `{"patches": [{"name": "fw", "reboot": true}]}`
+  with_tool(() => {
+    expect ask("installed= running=fw wanted=", patches) == printed("reboot")
+    expect ask("installed= running=fw wanted=fw", patches) == printed("install fw")
+  })
+}
+
+test "a pending withdrawn patch is kept, and blocks the way until it's dropped" with scenarios {
+  patches = `{"patches": [{"name": "mc-1", "reboot": true, "withdrawn": true}, {"name": "ssh"}]}`
+  with_tool(() => {
+    expect ask("installed=mc-1 running= get=ssh", patches) == blocked("""
+      There is no path. The machine can't end up with mc-1 or a replacement:
+        must have mc-1 or a replacement: it's installed, and you didn't drop it
+        can't reboot: mc-1 would take effect, and it's withdrawn
+      There would be a path but for the withdrawal of [mc-1].
+      """)
+    expect ask("installed=mc-1 running= get=ssh drop=mc-1", patches)
+      == printed("install ssh, remove mc-1")
+  })
+}
+
+test "a block names every option that a kept patch conflicts with" with scenarios {
+  patches = `
+    {"patches": [
+      {"name": "tls-1"},
+      {"name": "tls-2", "supersedes": ["tls-1"]},
+      {"name": "agent", "conflicts": ["tls-1", "tls-2"]}
+    ]}
+    `
+  with_tool(() => {
+    expect ask("installed=agent get=tls-1", patches) == blocked("""
+      There is no path. The machine can't end up with agent or a replacement:
+        must have agent or a replacement: it's installed, and you didn't drop it
+        can't have agent: it conflicts with each of [tls-1, tls-2]
+        must have tls-1 or a replacement: you asked to get it
+      """)
+  })
+}
+
+test "a block names every option that a matrix keeps a kept patch from" with scenarios {
+  patches = `
+    {
+      "patches": [{"name": "db-1"}, {"name": "db-2", "supersedes": ["db-1"]}, {"name": "app"}],
+      "supported": [{
+        "name": "certified",
+        "patches": ["db-1", "db-2", "app"],
+        "combinations": [["db-1"], ["db-2"], ["app"]]
+      }]
+    }
+    `
+  with_tool(() => {
+    expect ask("installed=app get=db-1", patches) == blocked("""
+      There is no path. The machine can't end up with app or a replacement:
+        must have app or a replacement: it's installed, and you didn't drop it
+        can't have app: matrix certified doesn't allow it with any of [db-1, db-2]
+        must have db-1 or a replacement: you asked to get it
+      """)
+  })
+}
+
+test "a block names every option that needs a dropped patch" with scenarios {
+  patches = `
+    {"patches": [
+      {"name": "lib"},
+      {"name": "app-1", "needs": ["lib"]},
+      {"name": "app-2", "needs": ["lib"], "supersedes": ["app-1"]}
+    ]}
+    `
+  with_tool(() => {
+    expect ask("installed=lib,app-1 drop=lib", patches) == blocked("""
+      There is no path. The machine can't end up with lib or a replacement:
+        must have lib or a replacement: each of [app-1, app-2] needs that
+        can't have lib: you asked to drop it
+        must have app-1 or a replacement: it's installed, and you didn't drop it
+      """)
+  })
+}
+
+test "a patch may be named reboot" with scenarios {
+  with_tool(() => {
+    expect ask("installed= wanted=reboot", `{"patches": [{"name": "reboot", "reboot": true}]}`)
+      == printed("install reboot, reboot")
+  })
+}

@@ -286,3 +286,24 @@ for n in range(300):
 result = run(patches, supported, [], [patch["name"] for patch in patches], seconds=20)
 installs = [f"install {kind}{n}" for n in range(301) for kind in "abx"]
 assert result.stdout.splitlines() == installs + ["reboot"], result.stdout
+
+
+def upgrade_kernel(drivers):
+    """Upgrades a kernel that conflicts with each old driver, and that each new one needs."""
+    olds, news = [[f"{age}{n}" for n in range(1, drivers + 1)] for age in ["old", "new"]]
+    patches = [{"name": "k1"}, {"name": "k2", "supersedes": ["k1"]}]
+    patches += [{"name": old, "conflicts": ["k2"]} for old in olds]
+    patches += [{"name": new, "needs": ["k2"], "supersedes": [old]} for old, new in zip(olds, news)]
+    return run([{**patch, "reboot": True} for patch in patches], [], ["k1"] + olds, ["k2"] + news)
+
+
+# Eight drivers can be taken out for a kernel, but nine are too many for the search.
+result = upgrade_kernel(8)
+expect_reboots(result, 2)
+removals, installs = [[f"{step}{n}" for n in range(1, 9)] for step in ["remove old", "install new"]]
+assert result.stdout.splitlines() == removals + ["install k2", "reboot"] + installs + ["reboot"]
+result = upgrade_kernel(9)
+assert result.returncode == 3 and result.stdout == "", result.stdout
+assert result.stderr.startswith(
+    "The search gave up early, so there may or may not be a path. Any plan takes at least 2 reboots."
+), result.stderr
