@@ -5,17 +5,15 @@
 //
 // At first, each live step passes all the deferred ones of its stretch. If that breaks a rule, the
 // live steps at fault are limited to passing fewer, and the plan is checked again.
-part proofs/order
-
 import ./catalog { Catalog }
 import ./goal { Goal }
 import ./impact { Impact }
 import ./machine { Machine, Step }
 import ./meaning {
-  deferred_and_reboots, has_same_end, has_same_stretches, is_in_order, is_lean_plan,
-  live_and_reboots, reboots_in, resists_order,
+  has_same_end, has_same_stretches, is_in_order, is_lean_plan, reboots_in, resists_order,
 }
 import ./patch_set { PatchSet }
+import ./reorder { Limits, is_deferred, reboots_are_kept, release, reordered }
 import ./spare { Shortcut, shortcuts_in }
 import ./support { Scope }
 import ./verify { takes_at_least }
@@ -30,10 +28,9 @@ pub fn put_in_order(catalog: Catalog, start: Machine, goal: Goal, steps: [Step])
   claim is_in_order(catalog, result) or resists_order(catalog, start.state(), goal, result)
 
   end = start.after_all(catalog, steps).installed
-  var limits = List.filled(steps.size, Size(steps.size))
+  var limits = Limits.unlimited(steps.size)
   loop {
-    invariant (every limit in limits { limit >= steps.size })
-      or resists_order(catalog, start.state(), goal, steps)
+    invariant limits.is_unlimited() or resists_order(catalog, start.state(), goal, steps)
 
     proposal = reordered(catalog, steps, limits)
     if proposal == steps { return steps }
@@ -58,50 +55,6 @@ pub fn put_in_order(catalog: Catalog, start: Machine, goal: Goal, steps: [Step])
   }
 }
 
-// `limits` has the most deferred steps that the live step at each position may pass.
-fn reordered(catalog: Catalog, steps: [Step], limits: [Size]) -> List<Step> {
-  claim has_same_stretches(catalog, steps, result)
-  claim if every limit in limits { limit >= steps.size } { is_in_order(catalog, result) }
-
-  var done = List<Step>(), waiting = List<Step>()
-  for at, step in steps {
-    invariant has_same_stretches(catalog, steps[..at], done + waiting)
-    invariant waiting.size <= at and every other in waiting { meaning.is_deferred(catalog, other) }
-    invariant if every limit in limits { limit >= steps.size } {
-      is_in_order(catalog, done)
-        and (done.size == 0 or not meaning.is_deferred(catalog, done[done.size - 1]))
-    }
-
-    proof step_is_added(catalog, steps[..at], done + waiting, step)
-    if is_deferred(catalog, step) {
-      waiting.push(step)
-    } else {
-      done.append(release(edit waiting, step, limits[at]))
-      proof live_step_passes(catalog, done, waiting, step)
-      done.push(step)
-    }
-  }
-
-  done + waiting
-}
-
-// Takes out and returns the waiting steps that have to go before this live step or reboot.
-fn release(edit waiting: List<Step>, step: Step, limit: Size) -> List<Step> {
-  claim result + waiting == old waiting
-  claim waiting.size == if step is :reboot { 0 } else { min(limit, (old waiting).size) }
-
-  if step is :reboot { return replace(edit waiting, []) }
-  if waiting.size <= limit { return [] }
-  passed = waiting.split_off(waiting.size - limit)
-  replace(edit waiting, passed)
-}
-
-fn is_deferred(catalog: Catalog, step: Step) -> Bool {
-  claim result == meaning.is_deferred(catalog, step)
-
-  step is :install(id) | :remove(id) and catalog.patch(id).needs_reboot
-}
-
 fn is_among(step: Step, patches: PatchSet) -> Bool {
   step is :install(id) | :remove(id) and patches.has(id)
 }
@@ -112,13 +65,15 @@ fn limited_to(steps: [Step], patches: PatchSet) -> List<Step> {
 }
 
 // Lowers the limits in each stretch that would have a step refused, or end with other patches.
-fn limit_to_safe(catalog: Catalog, start: Machine, steps: [Step], edit limits: [Size]) {
+fn limit_to_safe(catalog: Catalog, start: Machine, steps: [Step], edit limits: Limits) {
   var machine = start, from: Size = 0
   for stretch in steps.split_where(step => step is :reboot) {
     to = from + stretch.size
     end = machine.after_all(catalog, stretch)
-    if replay(catalog, :whole, machine, reordered(catalog, stretch, limits[from..to])) != end {
-      limit_stretch(catalog, machine, stretch, edit limits[from..to])
+    var within = limits.slice(from, to)
+    if replay(catalog, :whole, machine, reordered(catalog, stretch, within)) != end {
+      limit_stretch(catalog, machine, stretch, edit within)
+      limits.lower_slice(from, within)
     }
 
     machine = end.after(catalog, :reboot)
@@ -126,12 +81,12 @@ fn limit_to_safe(catalog: Catalog, start: Machine, steps: [Step], edit limits: [
   }
 }
 
-fn limit_stretch(catalog: Catalog, start: Machine, stretch: [Step], edit limits: [Size]) {
+fn limit_stretch(catalog: Catalog, start: Machine, stretch: [Step], edit limits: Limits) {
   // No step can go ahead of the one that repairs an unsupported machine, unless it does so too.
   // That turns on every rule, and not just those that the step could matter to.
   if stretch.find_where(step => not is_deferred(catalog, step)) is some(first)
       and replay(catalog, :whole, start, [stretch[first]]) is none {
-    limits[first] = min(limits[first], first - 1)
+    limits.lower(first, first - 1)
   }
 
   var machine = start, waiting = List<Step>(), risky = List<(Size, Size)>()
@@ -143,26 +98,27 @@ fn limit_stretch(catalog: Catalog, start: Machine, stretch: [Step], edit limits:
 
     // A step that can't go ahead alone may still do so together with a later one.
     passable = count_passable(catalog, machine, waiting, step)
-    if passable < min(limits[at], waiting.size) {
+    if passable < limits.allowed(at, waiting.size) {
       if is_safe(catalog, start, stretch, limits, step) {
         risky.push((at, passable))
       } else {
-        limits[at] = passable
+        limits.lower(at, passable)
       }
     }
 
-    machine = machine.after_all(catalog, release(edit waiting, step, limits[at]) + [step])
+    passed = limits.allowed(at, waiting.size)
+    machine = machine.after_all(catalog, release(edit waiting, passed) + [step])
   }
 
   // That one may have been limited since. Going backward saves a round for each in a chain of them.
   for _, (at, passable) in reverse risky {
-    if not is_safe(catalog, start, stretch, limits, stretch[at]) { limits[at] = passable }
+    if not is_safe(catalog, start, stretch, limits, stretch[at]) { limits.lower(at, passable) }
   }
 }
 
 // Says whether the patches that the live step could matter to would keep their rules within these
 // limits, and end the stretch as they did before.
-fn is_safe(catalog: Catalog, start: Machine, stretch: [Step], limits: [Size], live: Step) -> Bool {
+fn is_safe(catalog: Catalog, start: Machine, stretch: [Step], limits: Limits, live: Step) -> Bool {
   patches = affected(catalog, start, stretch, live)
   view = start.limited_to(patches)
   replay(catalog, :part(patches), view, limited_to(reordered(catalog, stretch, limits), patches))
@@ -202,27 +158,25 @@ data Clash {
 
 // Lowers limits until the shortcut breaks the rule that it broke before. Only the steps on that
 // rule's patches can matter, and both of the searches among them go by halves.
-fn Clash.limit_to_need(self, edit limits: [Size]) {
+fn Clash.limit_to_need(self, edit limits: Limits) {
   patches = @cause()
   related = positions_where(@steps, step => is_among(step, patches))
   live = related.filter(at => not is_deferred(@catalog, @steps[at]))
   while @works(patches, limits) {
     // This is the last live step such that it's enough to put it back, with all that follow.
-    enough = live.partition_point(from => {
-      not @works(patches, limits[..from] + List.filled(limits.size - from, Size(0)))
-    })
+    enough = live.partition_point(from => not @works(patches, limits.put_back_from(from)))
 
     at = live[enough - 1]
 
     // It goes behind the first deferred step that will do, or else behind them all.
     options = related
       .filter(other => other < at and is_deferred(@catalog, @steps[other]))
-      .map(other => min(limits[at], count_deferred(@catalog, @steps[other + 1..at])))
+      .map(other => limits.allowed(at, count_deferred(@catalog, @steps[other + 1..at])))
     too_loose = options[..options.size - 1].partition_point(limit => {
-      @works(patches, limits[..at] + [limit] + limits[at + 1..])
+      @works(patches, limits.lowered(at, limit))
     })
 
-    limits[at] = options[too_loose]
+    limits.lower(at, options[too_loose])
   }
 }
 
@@ -248,7 +202,7 @@ fn Clash.cause(self) -> PatchSet {
 }
 
 // Says whether the shortcut works within these limits, as far as these patches can tell.
-fn Clash.works(self, patches: PatchSet, limits: [Size]) -> Bool {
+fn Clash.works(self, patches: PatchSet, limits: Limits) -> Bool {
   steps = limited_to(@trimmed(reordered(@catalog, @steps, limits)), patches)
   replay(@catalog, :part(patches), @start.limited_to(patches), steps) is some(end)
     and @goal.is_reached_in(@catalog, @start, patches, end)

@@ -1,5 +1,5 @@
-// Why ordering keeps each stretch's steps.
-part of order
+// Why reordering keeps each stretch's steps.
+part of reorder
 
 proof fn kinds_join(catalog: Catalog, left: [Step], right: [Step]) {
   claim live_and_reboots(catalog, left + right)
@@ -24,6 +24,6 @@ proof fn live_step_passes(catalog: Catalog, done: [Step], passed: [Step], step: 
   prove live_and_reboots(catalog, passed).size == 0
 }
 
-proof fn reboots_are_kept(catalog: Catalog, steps: [Step]) {
+pub proof fn reboots_are_kept(catalog: Catalog, steps: [Step]) {
   claim reboots_in(live_and_reboots(catalog, steps)) == reboots_in(steps)
 }
