@@ -6,6 +6,7 @@ import ./impact { Impact }
 import ./machine { Machine, Step }
 import ./patch_set { PatchSet }
 import ./reorder { Limits, is_deferred, reordered }
+import ./repair { with_repair }
 import ./spare { Shortcut }
 
 // The shortcut works for `proposal`, though it doesn't for `steps`, which are in the order that
@@ -47,11 +48,7 @@ pub fn Clash.hold_back(self, edit limits: Limits) {
 fn Clash.cause(self) -> PatchSet {
   trimmed = @trimmed(@steps)
   impact = Impact(@catalog, @start, @steps + trimmed, @shortcut.patch)
-  var ids = impact.patches_to_check(@catalog).ids
-
-  // Whichever step comes first may be refused for leaving the machine unrepaired.
-  if trimmed.first() is some(:install(id) | :remove(id)) { ids.push(id) }
-  patches = @catalog.with_superseders(ids)
+  patches = with_repair(@catalog, impact.patches_to_check(@catalog), trimmed)
   excerpt = Excerpt(@catalog, @start, patches)
 
   var view = copy excerpt.start

@@ -6,6 +6,7 @@ import ./impact { Impact }
 import ./machine { Machine, Step }
 import ./patch_set { PatchSet }
 import ./reorder { Limits, is_deferred, release, reordered }
+import ./repair { keep_repair_first }
 
 // Lowers the limits in each stretch that isn't safe within them.
 pub fn hold_back_unsafe(catalog: Catalog, start: Machine, plan: [Step], edit limits: Limits) {
@@ -15,6 +16,7 @@ pub fn hold_back_unsafe(catalog: Catalog, start: Machine, plan: [Step], edit lim
     end = machine.after_all(catalog, steps)
     var stretch = Stretch { catalog, start: machine, steps, limits: limits.slice(from, to) }
     if replay(catalog, :whole, machine, stretch.proposal()) != end {
+      keep_repair_first(catalog, machine, steps, edit stretch.limits)
       stretch.hold_back()
       limits.lower_slice(from, stretch.limits)
     }
@@ -30,13 +32,6 @@ type Stretch { catalog: read Catalog, start: read Machine, steps: [Step], limits
 fn Stretch.proposal(self) -> List<Step> { reordered(@catalog, @steps, @limits) }
 
 fn Stretch.hold_back(edit self) {
-  // No step can go ahead of the one that repairs an unsupported machine, unless it does so too.
-  // That turns on every rule, and not just those that the step could matter to.
-  if @steps.find_where(step => not is_deferred(@catalog, step)) is some(first)
-      and replay(@catalog, :whole, @start, [@steps[first]]) is none {
-    @limits.lower(first, first - 1)
-  }
-
   var machine = copy @start, waiting = List<Step>(), risky = List<(Size, Size)>()
   for at, step in @steps {
     if is_deferred(@catalog, step) {
