@@ -26,22 +26,31 @@ pub fn Clash.hold_back(self, edit limits: Limits) {
   patches = @cause()
   excerpt = Excerpt(@catalog, @start, patches)
   related = positions_where(@steps, step => excerpt.has(step))
+  deferred = related.filter(at => is_deferred(@catalog, @steps[at]))
   live = related.filter(at => not is_deferred(@catalog, @steps[at]))
   while @works(excerpt, limits) {
-    // This is the last live step such that it's enough to put it back, with all that follow.
-    enough = live.partition_point(from => not @works(excerpt, limits.put_back_from(from)))
-    at = live[enough - 1]
-
-    // It goes behind the first deferred step that will do, or else behind them all.
-    options = related
-      .filter(other => other < at and is_deferred(@catalog, @steps[other]))
-      .map(other => limits.allowed(at, count_deferred(@catalog, @steps[other + 1..at])))
-    too_loose = options[..options.size - 1].partition_point(limit => {
-      @works(excerpt, limits.lowered(at, limit))
-    })
-
-    limits.lower(at, options[too_loose])
+    at = @culprit(excerpt, limits, live)
+    limits.lower(at, @limit_for(excerpt, limits, at, deferred.filter(other => other < at)))
   }
+}
+
+// Returns the last of the live steps such that it's enough to put it back, with all that follow.
+fn Clash.culprit(self, excerpt: Excerpt, limits: Limits, live: [Size]) -> Size {
+  enough = live.partition_point(from => not @works(excerpt, limits.put_back_from(from)))
+  live[..enough].last()
+    else panic("putting them all back is enough, as that's the order that was found")
+}
+
+// Returns the limit that puts the culprit behind the first of the earlier deferred steps that will
+// do, or else behind them all.
+fn Clash.limit_for(self, excerpt: Excerpt, limits: Limits, culprit: Size, earlier: [Size]) -> Size {
+  options = earlier.map(at => count_deferred(@catalog, @steps[at + 1..culprit]))
+  last = Size.of(options.size - 1)
+    else panic("putting the culprit back makes a difference, so it passes some related step")
+  too_loose =
+    options[..last].partition_point(limit => { @works(excerpt, limits.lowered(culprit, limit)) })
+
+  options[too_loose]
 }
 
 // Returns patches whose rules are enough to spoil the shortcut in the order that was found.
