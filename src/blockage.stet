@@ -4,19 +4,20 @@ part proofs/blockage, proofs/withdrawal
 import ./blockage_meaning {
   are_in_the_way, are_true, distance, explains_dead_end, explains_out_of_reach, explains_state,
   follows_up, meets, falls_short, gets_no_nearer, has_same_rules, is_about, is_always_refused,
-  is_blocked_anyway, is_lasting_reason, is_reason, is_view, is_within, lacks_only_out_of_reach,
-  reinstates,
+  is_blocked_anyway, is_lasting_reason, is_reason, is_to_blame, is_view, is_within,
+  lacks_only_out_of_reach, reinstates,
 }
 import ./catalog { Catalog }
 import ./demands { Demand, Demands }
 import ./goal { Goal, asked_in_part, has_arrived_in, is_option }
-import ./machine { Machine, Refusal, Step }
+import ./machine { Machine, Refusal, Step, is_same }
 import ./meaning { State, after_all, are_allowed }
 import ./patch_set { PatchId, PatchSet }
+import ./planner { plan }
 import ./support { Violation }
 import ./survey { Standstill, Survey }
 import ./timetable { Timetable }
-import ./verify { concerns, is_closed, is_exhausted }
+import ./verify { concerns, is_closed, is_exhausted, takes_at_least }
 
 pub type Blockage = wanted_unsupported(Violation) | out_of_reach(OutOfReach) | dead_end(DeadEnd)
 
@@ -28,6 +29,57 @@ pub type Blame =
   | other_rules
   // The search that would tell ran out of tries.
   | gave_up
+
+// Blames the withdrawn patches that a plan would install or boot into if it could. That plan is
+// never shown.
+pub fn find_blame(catalog: Catalog, start: Machine, goal: Goal, max_tries: Int) -> Blame {
+  proved require takes_at_least(catalog, start.state(), goal, none)
+  claim is_to_blame(catalog, start.state(), goal, result)
+
+  if not catalog.patches.any(patch => patch.is_withdrawn) {
+    proof none_is_to_blame(catalog, catalog, start.state(), goal)
+    return :other_rules
+  }
+
+  lenient = catalog.ignoring_withdrawals()
+  steps = match plan(lenient, start, goal, max_tries) {
+    :planned(found, _) => found
+    :blocked(_) => {
+      // Lifting some of the withdrawals can't do more than lifting them all.
+      proof none_is_to_blame(catalog, lenient, start.state(), goal)
+      return :other_rules
+    }
+    :gave_up(_) => return :gave_up
+  }
+
+  blamed = brought_in(lenient, start, steps).filter(id => catalog.patch(id).is_withdrawn)
+  proof arrivals_are_to_blame(catalog, lenient, start.state(), goal, steps, blamed.ids)
+  :withdrawals(blamed)
+}
+
+// Returns the patches that the steps install or boot into.
+fn brought_in(catalog: Catalog, start: Machine, steps: [Step]) -> PatchSet {
+  claim every id: PatchId {
+    result.ids.has(id) == is_brought_in(catalog, start.state(), steps, steps.size, id)
+  }
+
+  var found = List<PatchId>(), machine = start
+  for at, step in steps {
+    invariant is_same(machine.state(), after_all(catalog, start.state(), steps[..at]))
+    invariant every id: PatchId {
+      found.has(id) == is_brought_in(catalog, start.state(), steps, at, id)
+    }
+
+    if step is :install(id) { found.push(id) }
+    if step is :reboot {
+      found.extend(machine.installed.difference(machine.running).ids)
+    }
+
+    machine = machine.after(catalog, step)
+  }
+
+  PatchSet.of(found)
+}
 
 // No option for a required patch can ever be in effect, because of needs and withdrawals alone.
 pub data OutOfReach {

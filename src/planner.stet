@@ -11,7 +11,7 @@
 // A request to get and drop allows many ends. What they all share is worked out first, in
 // demands.stet. Each attempt then heads for one end, which destination.stet picks, but each bound
 // comes from a search that would have settled for any.
-import ./blockage { Blame, Blockage, DeadEnd, OutOfReach, is_brought_in }
+import ./blockage { Blockage, DeadEnd, OutOfReach, find_blame }
 import ./blockage_meaning {
   are_true, explains_dead_end, explains_out_of_reach, is_to_blame, spells_out, violates,
 }
@@ -26,7 +26,7 @@ import ./meaning {
   never_goes_too_far, reboots_in, resists_order,
 }
 import ./order { put_in_order }
-import ./patch_set { PatchId, PatchSet }
+import ./patch_set { PatchSet }
 import ./search { Budget, search }
 import ./spare { without_spare_steps }
 import ./timetable { reboots_for, timetable_for }
@@ -275,55 +275,4 @@ fn confirm_bound(
     verify.search_shows_bound(catalog, start, goal, patches, reached, bound),
     "the search skipped a state",
   )
-}
-
-// Blames the withdrawn patches that a plan would install or boot into if it could. That plan is
-// never shown.
-fn find_blame(catalog: Catalog, start: Machine, goal: Goal, max_tries: Int) -> Blame {
-  proved require takes_at_least(catalog, start.state(), goal, none)
-  claim is_to_blame(catalog, start.state(), goal, result)
-
-  if not catalog.patches.any(patch => patch.is_withdrawn) {
-    proof blockage.none_is_to_blame(catalog, catalog, start.state(), goal)
-    return :other_rules
-  }
-
-  lenient = catalog.ignoring_withdrawals()
-  steps = match plan(lenient, start, goal, max_tries) {
-    :planned(found, _) => found
-    :blocked(_) => {
-      // Lifting some of the withdrawals can't do more than lifting them all.
-      proof blockage.none_is_to_blame(catalog, lenient, start.state(), goal)
-      return :other_rules
-    }
-    :gave_up(_) => return :gave_up
-  }
-
-  blamed = brought_in(lenient, start, steps).filter(id => catalog.patch(id).is_withdrawn)
-  proof blockage.arrivals_are_to_blame(catalog, lenient, start.state(), goal, steps, blamed.ids)
-  :withdrawals(blamed)
-}
-
-// Returns the patches that the steps install or boot into.
-fn brought_in(catalog: Catalog, start: Machine, steps: [Step]) -> PatchSet {
-  claim every id: PatchId {
-    result.ids.has(id) == is_brought_in(catalog, start.state(), steps, steps.size, id)
-  }
-
-  var found = List<PatchId>(), machine = start
-  for at, step in steps {
-    invariant is_same(machine.state(), after_all(catalog, start.state(), steps[..at]))
-    invariant every id: PatchId {
-      found.has(id) == is_brought_in(catalog, start.state(), steps, at, id)
-    }
-
-    if step is :install(id) { found.push(id) }
-    if step is :reboot {
-      found.extend(machine.installed.difference(machine.running).ids)
-    }
-
-    machine = machine.after(catalog, step)
-  }
-
-  PatchSet.of(found)
 }

@@ -2,13 +2,13 @@
 part of blockage
 
 // The step would be forbidden if the patch were withdrawn.
-pub spec fn brings_in(state: State, step: Step, id: PatchId) -> Bool {
+spec fn brings_in(state: State, step: Step, id: PatchId) -> Bool {
   step == :install(id)
     or (step is :reboot and state.installed.has(id) and not state.running.has(id))
 }
 
 // One of the first `count` steps brings the patch in.
-pub spec fn is_brought_in(
+spec fn is_brought_in(
   catalog: Catalog,
   start: State,
   steps: [Step],
@@ -77,7 +77,7 @@ proof fn same_plan(left: Catalog, right: Catalog, start: State, goal: Goal, step
   }
 }
 
-pub proof fn arrivals_are_to_blame(
+proof fn arrivals_are_to_blame(
   catalog: Catalog,
   lenient: Catalog,
   start: State,
@@ -103,7 +103,7 @@ pub proof fn arrivals_are_to_blame(
 }
 
 // Any plan would still be one with no patch withdrawn.
-pub proof fn none_is_to_blame(catalog: Catalog, lenient: Catalog, start: State, goal: Goal) {
+proof fn none_is_to_blame(catalog: Catalog, lenient: Catalog, start: State, goal: Goal) {
   require has_same_rules(catalog, lenient), verify.takes_at_least(lenient, start, goal, none)
   require every patch in lenient.patches { not patch.is_withdrawn }
   claim is_blocked_anyway(catalog, start, goal)
