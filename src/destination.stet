@@ -1,17 +1,18 @@
-// Picks the set to head for, out of all those that a goal allows. It has to agree with where each
-// group's route ends. The rest is a guess, and the patches that it gets wrong are searched next.
+// Picks the set to head for, out of all those that a request to get and drop allows. It has to
+// agree with where each group's route ends. The rest is a guess, and the patches that it gets wrong
+// are searched first.
 import ./catalog { Catalog }
 import ./goal { Goal }
 import ./guess { guess_end }
 import ./interleave { Group, NewGroups, as_groups }
 import ./machine { Machine }
-import ./meaning { is_end, is_supported }
+import ./meaning { is_end }
 import ./patch_set { PatchId, PatchSet }
 import ./support
 import ./timetable { Timetable }
 import ./verify { is_closed }
 
-pub type Destination = head_for(PatchSet) | search_next(NewGroups)
+pub type Destination = head_for(PatchSet) | search_first(NewGroups)
 
 pub fn destination(
   catalog: Catalog,
@@ -21,18 +22,15 @@ pub fn destination(
   timetable: Timetable,
   max_reboots: Int,
 ) -> Destination {
-  proved require if goal.target is :exactly(wanted) { is_supported(catalog, wanted.ids) }
   claim match result {
     :head_for(end) => is_end(catalog, start.state(), goal, end.ids)
-    :search_next(sets) => every patches in sets { is_closed(catalog, patches) }
+    :search_first(sets) => every patches in sets { is_closed(catalog, patches) }
   }
-
-  if goal.target is :exactly(wanted) { return :head_for(wanted) }
 
   reserved = PatchSet.of(groups.flat_map(group => copy group.patches.ids))
   settled = PatchSet.of(groups.flat_map(group => copy group.end.ids))
   disputes = disputes_among(groups, settled)
-  if not disputes.is_empty() { return :search_next(as_groups(catalog, disputes)) }
+  if not disputes.is_empty() { return :search_first(as_groups(catalog, disputes)) }
 
   ruled_out = catalog.ids().filter(id => {
     if reserved.has(id) { return not settled.has(id) }
@@ -45,7 +43,7 @@ pub fn destination(
   installs = PatchSet.of(steps.filter_map(step => if step is :install(id) { id } else { none }))
   end = guess_end(catalog, start, goal, settled, installs.difference(settled), ruled_out)
   faults = faults_in(catalog, start, goal, end)
-  if faults.is_empty() { :head_for(end) } else { :search_next(as_groups(catalog, faults)) }
+  if faults.is_empty() { :head_for(end) } else { :search_first(as_groups(catalog, faults)) }
 }
 
 // Joins each group that ends without one of its patches to a group that ends with it.

@@ -1,36 +1,29 @@
 // Plans how a machine gets from its installed patches to a goal. This is the library's entry.
 //
-// It raises a lower bound on the reboots until it has a plan that meets it. The first bound comes
-// from a timetable of needs, and the first plan from heading straight for the wanted set.
-//
-// Where that falls short, it searches. One search of all the patches would founder on a few dozen,
-// so just those at fault are searched, in small groups, each of which gives a bound too. If their
-// routes can be interleaved with the rest within the highest bound, that's the plan, once its
-// spare steps are left out and order.stet has ordered the rest. If not, groups are added or grow.
-//
-// A request to get and drop allows many ends. What they all share is worked out first, in
-// demands.stet. Each attempt then heads for one end, which destination.stet picks, but each bound
-// comes from a search that would have settled for any.
+// A request to get and drop allows many ends, so demands.stet first works out what they all share.
+// That's the aim, which has the same plans as the goal. Then timetable.stet gives a first bound on
+// the reboots, from needs alone, and solver.stet raises that until it has a plan that meets it.
+// spare.stet leaves out the plan's spare steps, and order.stet orders the rest. If there's no plan,
+// blockage.stet says why.
 import ./blockage { Blockage, DeadEnd, OutOfReach, find_blame }
 import ./blockage_meaning {
-  are_true, explains_dead_end, explains_out_of_reach, is_to_blame, spells_out, violates,
+  are_true, explains_dead_end, explains_out_of_reach, is_to_blame, lacks_only_out_of_reach,
+  spells_out, violates,
 }
 import ./catalog { Catalog }
 import ./demands { Demands, bounds_carry_over, order_carries_over, plan_carries_over }
-import ./destination { destination }
-import ./goal { Goal, arrival_ignores_order }
-import ./interleave { Group, Woven, interleave }
+import ./goal { Goal }
 import ./machine { Machine, Step, count_reboots, is_same }
 import ./meaning {
-  State, after_all, has_nothing_spare, is_in_order, is_plan, is_supported, is_withdrawn,
-  never_goes_too_far, reboots_in, resists_order,
+  State, after_all, has_in_effect, has_nothing_spare, is_in_order, is_lean_plan, is_plan,
+  is_supported, is_withdrawn, never_goes_too_far, reboots_in, resists_order,
 }
 import ./order { put_in_order }
 import ./patch_set { PatchSet }
-import ./search { Budget, search }
+import ./solver { Solver, Stuck }
 import ./spare { without_spare_steps }
-import ./timetable { reboots_for, timetable_for }
-import ./verify { takes_at_least }
+import ./timetable { Timetable, reboots_for, timetable_for }
+import ./verify { confirm, takes_at_least }
 
 pub const default_max_tries = 5_000_000
 
@@ -89,7 +82,7 @@ pub fn plan(
   // Wherever the work stops, each held patch is installed and in effect.
   claim if result is :planned(steps, _) {
     every done in 0..=steps.size {
-      meaning.has_in_effect(after_all(catalog, start.state(), steps[..done]), goal.hold.ids)
+      has_in_effect(after_all(catalog, start.state(), steps[..done]), goal.hold.ids)
     }
   }
 
@@ -135,144 +128,64 @@ pub fn plan(
   proof bounds_carry_over(catalog, start.state(), goal, aim)
 
   timetable = timetable_for(catalog, start)
-  soonest = reboots_for(catalog, start, aim, timetable)
-  confirm(
-    verify.timetable_shows_bound(catalog, start, aim, timetable, soonest),
-    "the timetable is too late",
-  )
-
-  var min_reboots = soonest else {
+  min_reboots = first_bound(catalog, start, aim, timetable) else {
     blame = find_blame(catalog, start, goal, max_tries)
     return :blocked(:out_of_reach(OutOfReach(catalog, start, aim, timetable, demands, blame)))
   }
 
-  var groups = List<Group>(), budget = Budget { tries_left: max_tries }
-  loop {
-    invariant takes_at_least(catalog, start.state(), aim, min_reboots)
-
-    heading = destination(catalog, start, aim, groups, timetable, min_reboots)
-    attempt = match heading {
-      :head_for(end) => interleave(catalog, start, end, aim.hold, groups, min_reboots)
-      :search_next(next) => Woven.search_next(next)
-    }
-
-    new_groups = match attempt {
-      :search_next(next) => next
-      :plan(woven) => {
-        if heading is :head_for(end) {
-          proof arrival_ignores_order(
-            catalog,
-            start.state(),
-            aim,
-            after_all(catalog, start.state(), woven),
-            State { installed: end.ids, running: end.ids },
-          )
-        }
-
-        trimmed = without_spare_steps(catalog, start, aim, woven)
-        steps = put_in_order(catalog, start, aim, trimmed)
-        proof plan_carries_over(catalog, start.state(), goal, aim, steps)
-        proof order_carries_over(catalog, start.state(), goal, aim, steps)
-        proof verify.plan_does_no_harm(catalog, start.state(), goal, steps)
-
-        // A new order has been replayed already, which takes about as long as finding the plan.
-        confirm(
-          steps != trimmed or verify.is_plan(catalog, start, goal, steps),
-          "the plan breaks a rule",
-        )
-        confirm(count_reboots(steps) <= min_reboots, "the plan has a reboot too many")
-        return :planned(steps, start.after_all(catalog, steps).installed)
-      }
-    }
-
-    for patches in new_groups {
-      if aim.target is :changes(_, _)
-          and heading is :head_for(end)
-          and route_to_guess(
-            catalog,
-            patches,
-            start,
-            Goal { ..aim, target: :exactly(end.intersection(patches)) },
-            edit budget,
-          ) is some(route)
-          and count_reboots(route) <= min_reboots {
-        add_group(edit groups, Group(catalog, start, patches, route))
-        continue
-      }
-
-      searched = search(catalog, patches, start, aim, edit budget) catch _ {
-        return :gave_up(min_reboots)
-      }
-
-      route = searched.route else {
-        confirm_bound(catalog, start, aim, patches, searched.reached, none)
-        blame = find_blame(catalog, start, goal, budget.tries_left)
-        dead_end = DeadEnd(catalog, start, aim, patches, searched.reached, demands, blame)
-        return :blocked(:dead_end(dead_end))
-      }
-
-      reboots = count_reboots(route)
-
-      // With another reboot, there may be a far easier end than the one that the groups chose.
-      if reboots > min_reboots and aim.target is :changes(_, _) { groups.clear() }
-      add_group(edit groups, Group(catalog, start, patches, route))
-
-      if reboots > min_reboots {
-        confirm_bound(catalog, start, aim, patches, searched.reached, reboots)
-        min_reboots = reboots
-        break  // The rest may only have been short of a reboot.
-      }
-    }
+  var solver = Solver(catalog, start, aim, min_reboots, max_tries)
+  found = solver.solve(timetable) catch e {
+    Stuck(Stuck { patches, reached }) = e else return :gave_up(solver.min_reboots)
+    blame = find_blame(catalog, start, goal, solver.budget.tries_left)
+    return :blocked(:dead_end(DeadEnd(catalog, start, aim, patches, reached, demands, blame)))
   }
+
+  steps = tidied(catalog, start, goal, aim, found)
+  confirm(count_reboots(steps) <= solver.min_reboots, "the plan has a reboot too many")
+  proof verify.plan_does_no_harm(catalog, start.state(), goal, steps)
+  :planned(steps, start.after_all(catalog, steps).installed)
 }
 
-// The newest group goes first, so that the latest delay is the first to be cleared up.
-fn add_group(edit groups: List<Group>, take group: Group) {
-  groups.retain(earlier => not group.patches.has_all(earlier.patches))
-  groups.insert(0, group)
+// Returns the reboots that needs alone call for, or none if they put the goal out of reach.
+fn first_bound(catalog: Catalog, start: Machine, goal: Goal, timetable: Timetable) -> Int? {
+  proved require verify.all_follow_needs(catalog, timetable)
+  proved require verify.covers_start(catalog, timetable, start.state())
+  claim takes_at_least(catalog, start.state(), goal, result)
+  claim match result {
+    some(reboots) => reboots >= 0
+    none => lacks_only_out_of_reach(catalog, start.state(), timetable)
+  }
+
+  bound = reboots_for(catalog, start, goal, timetable)
+  confirm(
+    verify.timetable_shows_bound(catalog, start, goal, timetable, bound),
+    "the timetable is too late",
+  )
+  bound
 }
 
-// Left to itself, a group would stop short of what other patches need from it, and then have to
-// take those in. So it first tries for the end that was guessed. That may be hopeless, so it gets
-// just a share of the tries.
-fn route_to_guess(
-  catalog: Catalog,
-  patches: PatchSet,
-  start: Machine,
-  guess: Goal,
-  edit budget: Budget,
-) -> List<Step>? {
-  var share = Budget { tries_left: budget.tries_left / 16 }
-  budget.tries_left -= share.tries_left
-  route = (search(catalog, patches, start, guess, edit share).route) catch _ { none }
-  budget.tries_left += share.tries_left
-  route
-}
-
-// Each caller has to prove that its check passes. It's run too, for builds that skip the proofs.
-fn confirm(has_passed: Bool, fault: Str) {
-  proved require has_passed
-
-  if not has_passed { panic("{fault}") }
-}
-
-fn confirm_bound(
+// Leaves out the spare steps of a plan for the aim, and puts the rest in order.
+fn tidied(
   catalog: Catalog,
   start: Machine,
   goal: Goal,
-  patches: PatchSet,
-  reached: Map<Machine, Int>,
-  bound: Int?,
-) {
-  proved require verify.is_closed(catalog, patches)
-  proved require verify.is_complete(catalog, start, goal, patches, reached, bound)
-  claim takes_at_least(catalog, start.state(), goal, bound)
-  claim if bound is none {
-    verify.is_exhausted(catalog, start.state(), goal, patches, reached)
-  }
+  aim: Goal,
+  take found: List<Step>,
+) -> List<Step> {
+  proved require spells_out(catalog, start.state(), goal, aim)
+  proved require has_in_effect(start.state(), goal.hold.ids)
+  proved require is_plan(catalog, start.state(), aim, found)
+  proved require takes_at_least(catalog, start.state(), aim, reboots_in(found))
+  claim is_lean_plan(catalog, start.state(), goal, result)
+  claim reboots_in(result) <= reboots_in(old found)
+  claim is_in_order(catalog, result) or resists_order(catalog, start.state(), goal, result)
 
-  confirm(
-    verify.search_shows_bound(catalog, start, goal, patches, reached, bound),
-    "the search skipped a state",
-  )
+  trimmed = without_spare_steps(catalog, start, aim, found)
+  steps = put_in_order(catalog, start, aim, trimmed)
+  proof plan_carries_over(catalog, start.state(), goal, aim, steps)
+  proof order_carries_over(catalog, start.state(), goal, aim, steps)
+
+  // A new order has been replayed already, which takes about as long as finding the plan.
+  confirm(steps != trimmed or verify.is_plan(catalog, start, goal, steps), "the plan breaks a rule")
+  steps
 }

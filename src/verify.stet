@@ -208,3 +208,29 @@ fn comes_no_sooner(timetable: Timetable, need: PatchId, delay: Int, due: Int?) -
   need_due = timetable.get(need) else return true
   due is some(limit) and need_due + delay >= limit
 }
+
+// Each caller has to prove that its check passes. It's run too, for builds that skip the proofs.
+pub fn confirm(has_passed: Bool, fault: Str) {
+  proved require has_passed
+
+  if not has_passed { panic("{fault}") }
+}
+
+pub fn confirm_bound(
+  catalog: Catalog,
+  start: Machine,
+  goal: Goal,
+  patches: PatchSet,
+  reached: Map<Machine, Int>,
+  bound: Int?,
+) {
+  proved require is_closed(catalog, patches)
+  proved require is_complete(catalog, start, goal, patches, reached, bound)
+  claim takes_at_least(catalog, start.state(), goal, bound)
+  claim if bound is none { is_exhausted(catalog, start.state(), goal, patches, reached) }
+
+  confirm(
+    search_shows_bound(catalog, start, goal, patches, reached, bound),
+    "the search skipped a state",
+  )
+}
