@@ -1,5 +1,5 @@
 // What it takes for the reasons given for a block to be true. Nothing here is ever run.
-import ./blockage { Blame, DeadEnd, OutOfReach }
+import ./blockage { Blame, Blockage, DeadEnd, OutOfReach }
 import ./catalog { Catalog, Matrix, Patch }
 import ./demands { Choice, Demand }
 import ./goal { Goal, is_as_asked, is_option, is_required }
@@ -427,5 +427,24 @@ pub spec fn is_to_blame(catalog: Catalog, start: State, goal: Goal, blame: Blame
     :withdrawals(patches) => are_in_the_way(catalog, start, goal, patches.ids)
     :other_rules => is_blocked_anyway(catalog, start, goal)
     :gave_up => any patch in catalog.patches { patch.is_withdrawn }
+  }
+}
+
+// All that the blockage says is true. What it says of patches may go by any aim that spells out the
+// goal.
+pub spec fn explains_block(catalog: Catalog, start: State, goal: Goal, blockage: Blockage) -> Bool {
+  match blockage {
+    :wanted_unsupported(violation) =>
+      goal.target is :exactly(wanted) and violates(catalog, wanted.ids, violation)
+    :out_of_reach(why) => is_to_blame(catalog, start, goal, why.blame)
+      and are_true(catalog, start, goal, why.demands)
+      and any aim: Goal {
+        spells_out(catalog, start, goal, aim) and explains_out_of_reach(catalog, start, aim, why)
+      }
+    :dead_end(why) => is_to_blame(catalog, start, goal, why.blame)
+      and are_true(catalog, start, goal, why.demands)
+      and any aim: Goal {
+        spells_out(catalog, start, goal, aim) and explains_dead_end(catalog, start, aim, why)
+      }
   }
 }

@@ -168,6 +168,45 @@ pub spec fn is_plan(catalog: Catalog, start: State, goal: Goal, steps: [Step]) -
     and has_arrived(catalog, start, goal, after_all(catalog, start, steps))
 }
 
+// Wherever the work stops, the machine is supported, and stays so if somebody reboots it.
+pub spec fn stays_supported(catalog: Catalog, start: State, steps: [Step]) -> Bool {
+  every done in 1..=steps.size {
+    stopped = after_all(catalog, start, steps[..done])
+    is_supported(catalog, stopped.running)
+      and is_supported(catalog, after(catalog, stopped, :reboot).running)
+  }
+}
+
+pub spec fn installs_nothing_withdrawn(catalog: Catalog, steps: [Step]) -> Bool {
+  every step in steps { not (step is :install(id) and is_withdrawn(catalog, id)) }
+}
+
+// This goes for steps of every kind, including reboots.
+pub spec fn puts_nothing_withdrawn_into_effect(
+  catalog: Catalog,
+  start: State,
+  steps: [Step],
+) -> Bool {
+  every at in 0..steps.size {
+    earlier = after_all(catalog, start, steps[..at])
+    every id in after(catalog, earlier, steps[at]).running {
+      if is_withdrawn(catalog, id) { earlier.running.has(id) }
+    }
+  }
+}
+
+// Wherever the work stops, each held patch is installed and in effect.
+pub spec fn keeps_in_effect(
+  catalog: Catalog,
+  start: State,
+  steps: [Step],
+  held: [PatchId],
+) -> Bool {
+  every done in 0..=steps.size {
+    has_in_effect(after_all(catalog, start, steps[..done]), held)
+  }
+}
+
 pub spec fn reboots_in(steps: [Step]) -> Int { steps.count(step => step is :reboot) }
 
 // Leaves out the steps at two positions, or one step if they're the same.

@@ -6,20 +6,18 @@
 // spare.stet leaves out the plan's spare steps, and order.stet orders the rest. If there's no plan,
 // blockage.stet says why.
 import ./blockage { Blockage, DeadEnd, OutOfReach, find_blame }
-import ./blockage_meaning {
-  are_true, explains_dead_end, explains_out_of_reach, is_to_blame, lacks_only_out_of_reach,
-  spells_out, violates,
-}
+import ./blockage_meaning { explains_block, lacks_only_out_of_reach, spells_out }
 import ./catalog { Catalog }
 import ./demands { Demands, bounds_carry_over, order_carries_over, plan_carries_over }
 import ./goal { Goal }
 import ./machine { Machine, Step, count_reboots, is_same }
 import ./meaning {
-  State, after_all, has_in_effect, has_nothing_spare, is_in_order, is_lean_plan, is_plan,
-  is_supported, is_withdrawn, never_goes_too_far, reboots_in, resists_order,
+  State, after_all, has_in_effect, installs_nothing_withdrawn, is_in_order, is_lean_plan, is_plan,
+  keeps_in_effect, puts_nothing_withdrawn_into_effect, reboots_in, resists_order, stays_supported,
 }
 import ./order { put_in_order }
 import ./patch_set { PatchSet }
+import ./search { OutOfTries }
 import ./solver { Solver, Stuck }
 import ./spare { without_spare_steps }
 import ./timetable { Timetable, reboots_for, timetable_for }
@@ -43,79 +41,24 @@ pub fn plan(
   max_tries: Int = default_max_tries,
 ) -> Outcome {
   require start.installed.has_all(goal.hold), start.running.has_all(goal.hold)
+
+  spec from = start.state()
   claim match result {
-    :planned(steps, _) => is_plan(catalog, start.state(), goal, steps)
-      and takes_at_least(catalog, start.state(), goal, reboots_in(steps))
-    :blocked(_) => takes_at_least(catalog, start.state(), goal, none)
-    :gave_up(min_reboots) => takes_at_least(catalog, start.state(), goal, min_reboots)
+    :planned(steps, end) => is_lean_plan(catalog, from, goal, steps)
+      and takes_at_least(catalog, from, goal, reboots_in(steps))
+      and (is_in_order(catalog, steps) or resists_order(catalog, from, goal, steps))
+      and is_same(after_all(catalog, from, steps), State { installed: end.ids, running: end.ids })
+    :blocked(why) =>
+      takes_at_least(catalog, from, goal, none) and explains_block(catalog, from, goal, why)
+    :gave_up(min_reboots) => takes_at_least(catalog, from, goal, min_reboots)
   }
 
+  // These are the harms that a plan must never do, whatever the rules for a step may say.
   claim if result is :planned(steps, _) {
-    has_nothing_spare(catalog, start.state(), goal, steps)
-      and never_goes_too_far(catalog, start.state(), goal, steps)
-  }
-
-  claim if result is :planned(steps, _) {
-    is_in_order(catalog, steps) or resists_order(catalog, start.state(), goal, steps)
-  }
-
-  claim if result is :planned(steps, end) {
-    is_same(after_all(catalog, start.state(), steps), State {
-      installed: end.ids,
-      running: end.ids,
-    })
-  }
-
-  // Wherever the work stops, the machine is supported, and stays so if somebody reboots it.
-  claim if result is :planned(steps, _) {
-    every done in 1..=steps.size {
-      stopped = after_all(catalog, start.state(), steps[..done])
-      is_supported(catalog, stopped.running)
-        and is_supported(catalog, meaning.after(catalog, stopped, :reboot).running)
-    }
-  }
-
-  claim if result is :planned(steps, _) {
-    every step in steps { not (step is :install(id) and is_withdrawn(catalog, id)) }
-  }
-
-  // Wherever the work stops, each held patch is installed and in effect.
-  claim if result is :planned(steps, _) {
-    every done in 0..=steps.size {
-      has_in_effect(after_all(catalog, start.state(), steps[..done]), goal.hold.ids)
-    }
-  }
-
-  // No step of any kind brings a withdrawn patch into effect.
-  claim if result is :planned(steps, _) {
-    every at in 0..steps.size {
-      earlier = after_all(catalog, start.state(), steps[..at])
-      every id in meaning.after(catalog, earlier, steps[at]).running {
-        if is_withdrawn(catalog, id) { earlier.running.has(id) }
-      }
-    }
-  }
-
-  claim if result is :blocked(:wanted_unsupported(violation)) {
-    goal.target is :exactly(wanted) and violates(catalog, wanted.ids, violation)
-  }
-
-  claim if result is :blocked(:out_of_reach(why)) {
-    is_to_blame(catalog, start.state(), goal, why.blame)
-      and are_true(catalog, start.state(), goal, why.demands)
-      and any aim: Goal {
-        spells_out(catalog, start.state(), goal, aim)
-          and explains_out_of_reach(catalog, start.state(), aim, why)
-      }
-  }
-
-  claim if result is :blocked(:dead_end(why)) {
-    is_to_blame(catalog, start.state(), goal, why.blame)
-      and are_true(catalog, start.state(), goal, why.demands)
-      and any aim: Goal {
-        spells_out(catalog, start.state(), goal, aim)
-          and explains_dead_end(catalog, start.state(), aim, why)
-      }
+    stays_supported(catalog, from, steps)
+      and installs_nothing_withdrawn(catalog, steps)
+      and puts_nothing_withdrawn_into_effect(catalog, from, steps)
+      and keeps_in_effect(catalog, from, steps, goal.hold.ids)
   }
 
   if goal.target is :exactly(wanted) and verify.violation(catalog, wanted) is some(violation) {
@@ -135,9 +78,13 @@ pub fn plan(
 
   var solver = Solver(catalog, start, aim, min_reboots, max_tries)
   found = solver.solve(timetable) catch e {
-    Stuck(Stuck { patches, reached }) = e else return :gave_up(solver.min_reboots)
-    blame = find_blame(catalog, start, goal, solver.budget.tries_left)
-    return :blocked(:dead_end(DeadEnd(catalog, start, aim, patches, reached, demands, blame)))
+    match e {
+      OutOfTries(_) => return :gave_up(solver.min_reboots)
+      Stuck(Stuck { patches, reached }) => {
+        blame = find_blame(catalog, start, goal, solver.budget.tries_left)
+        return :blocked(:dead_end(DeadEnd(catalog, start, aim, patches, reached, demands, blame)))
+      }
+    }
   }
 
   steps = tidied(catalog, start, goal, aim, found)

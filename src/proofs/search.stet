@@ -34,12 +34,7 @@ pub proof fn plan_does_no_harm(catalog: Catalog, start: State, goal: Goal, steps
     held_patches_stay(catalog, start, goal, steps, done)
   }
 
-  claim every at in 0..steps.size {
-    earlier = after_all(catalog, start, steps[..at])
-    every id in after(catalog, earlier, steps[at]).running {
-      if meaning.is_withdrawn(catalog, id) { earlier.running.has(id) }
-    }
-  }
+  claim meaning.puts_nothing_withdrawn_into_effect(catalog, start, steps)
 }
 
 pub proof fn unsupported_is_no_end(catalog: Catalog, start: State, goal: Goal) {
