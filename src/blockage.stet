@@ -194,7 +194,7 @@ pub fn DeadEnd.new(
     verify.violation(catalog, start.running) else verify.violation(catalog, start.installed)
 
   refused = survey.refusals(nearest, survey.direct_steps(nearest))
-  further = survey.further(states, nearest, refused)
+  further = survey.follow_up_needs(states, nearest, refused)
   pending_withdrawn = start.pending_withdrawn(catalog).intersection(patches)
   held = goal.hold.intersection(patches)
   dead_end = DeadEnd {

@@ -1,4 +1,8 @@
 // Works out what blocks the way, from the states that a search reached before it ran out.
+//
+// It starts from the state that's nearest to what's wanted, and says why each step that would lead
+// on from there is refused. Where that's for a need which some other state meets, it follows the
+// need up, by saying what's refused from such a state.
 part proofs/survey
 
 import ./blockage_meaning {
@@ -22,6 +26,14 @@ pub type Survey {
 
 // A state that meets a need for which some step was refused, and what's refused from there.
 pub data Standstill { need: PatchId, machine: Machine, refused: List<(Step, Refusal)> }
+
+// What's left to explain once a step's need is met. Each is best answered from another state.
+type Question =
+  // No state has this patch, so something besides the need keeps it out. The barest state shows
+  // what, as that has nothing in the way that could just be removed.
+  | why_never(install: PatchId)
+  // The step may then be possible, so it's the way on that's blocked. The nearest state shows how.
+  | what_next
 
 pub fn Survey.new(catalog: Catalog, start: Machine, goal: Goal, patches: PatchSet) -> Survey {
   proved require is_closed(catalog, patches)
@@ -132,7 +144,7 @@ fn Survey.steps_to_meet(self, machine: Machine, need: PatchId) -> List<Step> {
 
 // Says what would block the way if a need in the reasons were met, for each that some state meets.
 // The same goes for the needs in what it says.
-pub fn Survey.further(
+pub fn Survey.follow_up_needs(
   self,
   states: [Machine],
   nearest: Machine,
@@ -146,7 +158,7 @@ pub fn Survey.further(
   }
 
   var found = List<Standstill>(), reasons = Set.of(refused), done = 0
-  var explained: List<Machine> = [nearest]  // All the direct steps have been tried from these.
+  var explained: List<Machine> = [nearest]  // What's next has been said for each of these.
   while done < reasons.size {
     invariant every standstill in found { @is_sound(states, standstill) }
     invariant every entry in reasons { concerns(@patches, entry.0) }
@@ -165,13 +177,13 @@ pub fn Survey.further(
     (step, refusal) = copy reasons.key_at(done)
     done += 1
     need = refusal.need() else continue
-    is_hopeless = step is :install(id) and not states.any(machine => machine.installed.has(id))
-    if not is_hopeless and not @meeting(explained, step, need).is_empty() { continue }
-    meeting = @meeting(states, step, need)
+    question = question_for(states, step)
+    if question is :what_next and not @states_meeting(explained, step, need).is_empty() { continue }
+    meeting = @states_meeting(states, step, need)
     if meeting.is_empty() { continue }
 
-    standstill = @furthest(meeting, need, if is_hopeless { step } else { none })
-    if not is_hopeless { explained.push(standstill.machine) }
+    standstill = @answer_past_needs(question, meeting, need)
+    if question is :what_next { explained.push(standstill.machine) }
     reasons.extend(standstill.refused)
     found.push(standstill)
   }
@@ -179,9 +191,16 @@ pub fn Survey.further(
   found
 }
 
+fn question_for(states: [Machine], step: Step) -> Question {
+  claim if result is :why_never(id) { step == :install(id) }
+
+  :install(id) = step else return :what_next
+  if states.any(machine => machine.installed.has(id)) { :what_next } else { :why_never(id) }
+}
+
 // Returns the states in which the step wouldn't lack the need. If it's a removal, that can't be
 // thanks to the patch that's in the way, or a newer form of it.
-fn Survey.meeting(self, states: [Machine], step: Step, need: PatchId) -> List<Machine> {
+fn Survey.states_meeting(self, states: [Machine], step: Step, need: PatchId) -> List<Machine> {
   claim every machine in result {
     states.has(machine) and meets(@catalog, machine.state(), need)
   }
@@ -198,56 +217,68 @@ fn Survey.meeting(self, states: [Machine], step: Step, need: PatchId) -> List<Ma
   })
 }
 
-// Narrows the states down, until none that's left meets a need that an install is said to lack.
-fn Survey.furthest(self, take states: List<Machine>, need: PatchId, hopeless: Step?) -> Standstill {
-  proved require if hopeless is some(step) { concerns(@patches, step) }
+// Answers the question from one of the states, which all meet the need. If an install there lacks
+// another need that some of them meet too, it answers from those instead, and so on.
+fn Survey.answer_past_needs(
+  self,
+  question: Question,
+  take states: List<Machine>,
+  need: PatchId,
+) -> Standstill {
+  proved require if question is :why_never(id) { @patches.ids.has(id) }
   claim result.need == need and (old states).has(result.machine)
   claim @explains(result.machine, result.refused)
 
-  var best = @standstill(states, need, hopeless)
+  var best = @answer(question, states, need)
   loop {
     invariant every machine in states { (old states).has(machine) }
 
-    states = @meeting_another(states, best.refused) else return best
-    next = @standstill(states, need, hopeless)
+    states = @narrowed_by_next_need(states, best.refused) else return best
+    next = @answer(question, states, need)
     if next.refused.is_empty() { return best }
     best = next
   }
 }
 
 // Finds the first need that an install lacks and some of the states meet, and returns those states.
-fn Survey.meeting_another(self, states: [Machine], refused: [(Step, Refusal)]) -> List<Machine>? {
+fn Survey.narrowed_by_next_need(
+  self,
+  states: [Machine],
+  refused: [(Step, Refusal)],
+) -> List<Machine>? {
   claim if result is some(fewer) {
     every machine in fewer { states.has(machine) }
   }
 
   for (step, refusal) in refused {
     :needs_first(need) = refusal else continue
-    meeting = @meeting(states, step, need)
+    meeting = @states_meeting(states, step, need)
     if not meeting.is_empty() { return meeting }
   }
 
   none
 }
 
-// An install is hopeless if no state has its patch, and then that's what has to be explained. The
-// barest state shows it best, as that has nothing in the way that could just be removed.
-fn Survey.standstill(self, states: [Machine], need: PatchId, hopeless: Step?) -> Standstill {
-  proved require if hopeless is some(step) { concerns(@patches, step) }
+// Picks the state that suits the question, and says why the steps that it asks about are refused.
+fn Survey.answer(self, question: Question, states: [Machine], need: PatchId) -> Standstill {
+  proved require if question is :why_never(id) { @patches.ids.has(id) }
   claim result.need == need and states.has(result.machine)
   claim @explains(result.machine, result.refused)
 
-  install = hopeless else {
-    nearest = @nearest_of(states)
-    return Standstill {
-      need,
-      machine: nearest,
-      refused: @refusals(nearest, @direct_steps(nearest)),
+  match question {
+    :why_never(id) => {
+      barest = states.min_by(machine => machine.installed.ids.size + machine.running.ids.size)
+        else panic("there's a state to choose")
+      removals = @direct_steps(barest).filter(step => step is :remove(_))
+      Standstill {
+        need,
+        machine: barest,
+        refused: @refusals(barest, [Step.install(id)] + removals),
+      }
+    }
+    :what_next => {
+      nearest = @nearest_of(states)
+      Standstill { need, machine: nearest, refused: @refusals(nearest, @direct_steps(nearest)) }
     }
   }
-
-  barest = states.min_by(machine => machine.installed.ids.size + machine.running.ids.size)
-    else panic("there's a state to choose")
-  removals = @direct_steps(barest).filter(step => step is :remove(_))
-  Standstill { need, machine: barest, refused: @refusals(barest, [install] + removals) }
 }
