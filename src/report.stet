@@ -6,6 +6,7 @@ import ./machine { Machine, Refusal, Step }
 import ./output_meaning { line_for, text_for }
 import ./patch_set { PatchSet }
 import ./support { Violation }
+import ./survey { Standstill }
 
 // Has a line for each step.
 pub fn plan_text(catalog: Catalog, steps: [Step]) -> Text {
@@ -86,15 +87,27 @@ fn dead_end_text(catalog: Catalog, dead_end: DeadEnd) -> Text {
 // Says what's refused from the nearest state, and then from each further one. A state that comes up
 // for several needs is shown just once.
 fn standstills_text(catalog: Catalog, dead_end: DeadEnd) -> Text {
-  var parts = Map<Machine, (Text, Set<(Step, Refusal)>)>()
-  parts[dead_end.nearest] = ("", Set.of(dead_end.refused))
-  for standstill in dead_end.further {
-    lead = "\nBy those rules, they could meet the need for {catalog.name(standstill.need)} "
-      + "by getting to {set_text(catalog, standstill.machine.installed)}, but from there:"
-    parts.get_or_insert(standstill.machine, (lead, Set())).1.extend(standstill.refused)
+  var from_nearest = copy dead_end.refused, from_others = ""
+  for machine, standstills in dead_end.further.group_by(standstill => copy standstill.machine) {
+    refused = standstills.flat_map(standstill => copy standstill.refused)
+    if machine == dead_end.nearest {
+      from_nearest.append(refused)
+    } else {
+      from_others += need_met_text(catalog, standstills[0]) + reasons_text(catalog, refused)
+    }
   }
 
-  parts.map((_, (lead, refused)) => lead + refused_text(catalog, refused.keys())).join("")
+  reasons_text(catalog, from_nearest) + from_others
+}
+
+fn need_met_text(catalog: Catalog, standstill: Standstill) -> Text {
+  "\nBy those rules, they could meet the need for {catalog.name(standstill.need)} "
+    + "by getting to {set_text(catalog, standstill.machine.installed)}, but from there:"
+}
+
+// Gives each reason just once.
+fn reasons_text(catalog: Catalog, refused: [(Step, Refusal)]) -> Text {
+  refused_text(catalog, Set.of(refused).keys())
 }
 
 fn demands_text(catalog: Catalog, demands: [Demand]) -> Text {
