@@ -1,28 +1,24 @@
-import ./helpers { catalog_of, changes_of, goal_of, machine_of, set_of, steps_of }
+import ./helpers { catalog_of, goal_of, machine_of, outcome_of, set_of, steps_of }
 import ./model { World }
 import ./planner { plan }
 
-fn blockage_of(catalog: Catalog, installed: Str, wanted: Str) -> Blockage {
-  found = plan(catalog, machine_of(catalog, installed, installed), goal_of(catalog, wanted))
-  if found is :blocked(blockage) { blockage } else { panic("it isn't blocked") }
-}
-
 fn dead_end_of(catalog: Catalog, installed: Str, wanted: Str) -> DeadEnd {
-  :dead_end(dead_end) = blockage_of(catalog, installed, wanted) else panic("it isn't a dead end")
+  :blocked(:dead_end(dead_end)) =
+    outcome_of(catalog, installed, wanted) else panic("it isn't a dead end")
   dead_end
 }
 
 test "a wanted set that's unsupported is reported as such" {
   catalog = catalog_of(["a", "b needs=a"])
-  expect blockage_of(catalog, "", "b")
-    == :wanted_unsupported(:missing_need(catalog.find("b"), catalog.find("a")))
+  expect outcome_of(catalog, "", "b")
+    == :blocked(:wanted_unsupported(:missing_need(catalog.find("b"), catalog.find("a"))))
 }
 
 test "a patch that's out of reach is traced through each form of its need" {
   catalog =
     catalog_of(["app needs=v1", "v1 withdrawn", "v2 supersedes=v1 needs=v1", "other withdrawn"])
   v1 = catalog.find("v1")
-  expect blockage_of(catalog, "", "app v2") == :out_of_reach(OutOfReach {
+  expect outcome_of(catalog, "", "app v2") == :blocked(:out_of_reach(OutOfReach {
     patch: catalog.find("app"),
     demands: [],
     refused: [
@@ -31,7 +27,7 @@ test "a patch that's out of reach is traced through each form of its need" {
       (:install(catalog.find("v2")), :needs_first(v1)),
     ],
     blame: :withdrawals(set_of(catalog, "v1")),
-  })
+  }))
 }
 
 test "a dead end names just the patches at fault, and traces a need to its cause" {
@@ -62,7 +58,8 @@ test "a dead end names just the patches at fault, and traces a need to its cause
 
 test "a withdrawal isn't blamed if the way is blocked without it" {
   catalog = catalog_of(["a needs=b withdrawn", "b needs=a"])
-  expect blockage_of(catalog, "", "a b") is :out_of_reach(why) and why.blame is :other_rules
+  expect outcome_of(catalog, "", "a b") is :blocked(:out_of_reach(why))
+    and why.blame is :other_rules
 }
 
 test "a machine that's unsupported at the start is told so" {
@@ -126,14 +123,13 @@ test "so does one where a needed patch is dropped" { expect_sound_blocks(9481363
 
 test "a pending withdrawn patch isn't blamed if it would be replaced before the reboot" {
   catalog = catalog_of(["v1 reboot withdrawn", "v2 reboot withdrawn supersedes=v1"])
-  expect plan(catalog, machine_of(catalog, "v1", ""), goal_of(catalog, "v2"))
-      is :blocked(:out_of_reach(why))
+  expect outcome_of(catalog, "v1", "v2", running: "") is :blocked(:out_of_reach(why))
     and why.blame == :withdrawals(set_of(catalog, "v2"))
 }
 
 test "removing a patch that has to be superseded doesn't lead on from a dead end" {
   catalog = catalog_of(["v1", "v2 supersedes=v1"])
-  (goal, patches) = (changes_of(catalog, "v1", "v1"), set_of(catalog, "v1 v2"))
+  (goal, patches) = (goal_of(catalog, get: "v1", drop: "v1"), set_of(catalog, "v1 v2"))
   (installed, steps) = each(("v1", "+v2"), ("v1 v2", "-v1"))
   start = machine_of(catalog, installed, installed)
   expect Survey(catalog, start, goal, patches).direct_steps(start) == steps_of(catalog, steps)

@@ -1,10 +1,12 @@
-import ./helpers { catalog_of, changes_of, machine_of }
+import ./helpers { catalog_of, goal_of, machine_of }
 
 // `required` and `barred` include what was asked.
 fn expect_aim(lines: [Str], installed: Str, get: Str, hold: Str, required: Str, barred: Str) {
   catalog = catalog_of(lines)
-  (start, goal) = (machine_of(catalog, installed, installed), changes_of(catalog, get, "", hold))
-  expect Demands(catalog, start, goal).aim() == changes_of(catalog, required, barred, hold)
+  (start, goal) =
+    (machine_of(catalog, installed, installed), goal_of(catalog, get: get, hold: hold))
+  expect Demands(catalog, start, goal).aim()
+    == goal_of(catalog, get: required, drop: barred, hold: hold)
 }
 
 test "a need is required only if every option has it" {

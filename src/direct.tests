@@ -1,8 +1,7 @@
-import ./helpers { catalog_of, goal_of, machine_of, set_of, steps_of }
+import ./helpers { catalog_of, outcome_of, set_of, steps_of }
 import ./interleave { interleave }
 import ./machine { Machine, Step }
 import ./model { World }
-import ./planner { plan }
 
 fn direct_plan(catalog: Catalog, start: Machine, wanted: PatchSet) -> List<Step>? {
   if interleave(catalog, start, wanted, PatchSet.empty(), [], 9) is :plan(steps) {
@@ -15,7 +14,7 @@ fn direct_plan(catalog: Catalog, start: Machine, wanted: PatchSet) -> List<Step>
 // With no tries to search with, only direct steps can make a plan.
 fn expect_direct(lines: [Str], installed: Str, wanted: Str, steps: Str?) {
   catalog = catalog_of(lines)
-  found = plan(catalog, machine_of(catalog, installed, installed), goal_of(catalog, wanted), 0)
+  found = outcome_of(catalog, installed, wanted, max_tries: 0)
   expect found
     == if steps is some(text) {
       :planned(steps_of(catalog, text), set_of(catalog, wanted))

@@ -1,9 +1,9 @@
-import ./helpers { catalog_of, changes_of, machine_of, set_of }
+import ./helpers { catalog_of, goal_of, machine_of, set_of }
 
 fn expect_guess(lines: [Str], installed: Str, get: Str, end: Str, drop: Str = "") {
   catalog = catalog_of(lines)
   start = machine_of(catalog, installed, installed)
-  goal = changes_of(catalog, get, drop)
+  goal = goal_of(catalog, get: get, drop: drop)
   expect guess_end(
     catalog,
     start,

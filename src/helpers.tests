@@ -1,8 +1,9 @@
-// Short ways for tests to write catalogs, sets and steps.
+// Short ways for tests to write catalogs, sets, steps and requests.
 import ./catalog { Catalog, ListedMatrix, ListedPatch, Listing, Name }
-import ./goal { Goal }
+import ./goal { Goal, Target }
 import ./machine { Machine, Step }
 import ./patch_set { PatchSet }
+import ./planner { Outcome, default_max_tries, plan }
 
 // Each line is a patch, as in "b reboot needs=a,c conflicts=d supersedes=e withdrawn", or a support
 // matrix, as in "matrix a b c: a | a b | c".
@@ -51,13 +52,21 @@ fn names_in(text: Str) -> List<Name> { text.words().map(word => Name(word)) }
 
 pub fn set_of(catalog: Catalog, names: Str) -> PatchSet { catalog.find_all(names_in(names)) }
 
-pub fn goal_of(catalog: Catalog, wanted: Str) -> Goal { Goal.exactly(set_of(catalog, wanted)) }
-
-pub fn changes_of(catalog: Catalog, get: Str, drop: Str = "", hold: Str = "") -> Goal {
-  Goal {
-    target: :changes(set_of(catalog, get), set_of(catalog, drop)),
-    hold: set_of(catalog, hold),
+// Without `wanted`, it's a request to get and drop.
+pub fn goal_of(
+  catalog: Catalog,
+  wanted: Str? = none,
+  get: Str = "",
+  drop: Str = "",
+  hold: Str = "",
+) -> Goal {
+  target = if wanted is some(names) {
+    Target.exactly(set_of(catalog, names))
+  } else {
+    Target.changes(set_of(catalog, get), set_of(catalog, drop))
   }
+
+  Goal { target, hold: set_of(catalog, hold) }
 }
 
 pub fn machine_of(catalog: Catalog, installed: Str, running: Str) -> Machine {
@@ -71,4 +80,19 @@ pub fn steps_of(catalog: Catalog, text: Str) -> List<Step> {
     '-' => Step.remove(catalog.find(word[1..]))
     else => Step.reboot
   })
+}
+
+// Plans for a request. What's installed is running too, unless `running` is given.
+pub fn outcome_of(
+  catalog: Catalog,
+  installed: Str,
+  wanted: Str? = none,
+  running: Str? = none,
+  get: Str = "",
+  drop: Str = "",
+  hold: Str = "",
+  max_tries: Int = default_max_tries,
+) -> Outcome {
+  start = machine_of(catalog, installed, running else installed)
+  plan(catalog, start, goal_of(catalog, wanted, get, drop, hold), max_tries)
 }

@@ -1,4 +1,4 @@
-import ./helpers { catalog_of, changes_of, machine_of, steps_of }
+import ./helpers { catalog_of, goal_of, machine_of, steps_of }
 import ./machine { count_reboots }
 import ./model { Rules, World }
 import ./patch_set { PatchId }
@@ -18,7 +18,7 @@ fn expect_order(
   start = machine_of(catalog, installed, running else installed)
   given = steps_of(catalog, steps)
   end = start.after_all(catalog, given).installed
-  goal = if get is some(names) { changes_of(catalog, names) } else { Goal.exactly(end) }
+  goal = if get is some(names) { goal_of(catalog, get: names) } else { Goal.exactly(end) }
   expect verify.is_plan(catalog, start, goal, given)
   expect shortcuts_in(catalog, start, goal, given).is_empty()
   expect put_in_order(catalog, start, goal, given) == steps_of(catalog, expected)

@@ -1,10 +1,6 @@
 import random
-import ./helpers { catalog_of, changes_of, goal_of, machine_of, set_of, steps_of }
+import ./helpers { catalog_of, outcome_of, set_of, steps_of }
 import ./model { Changes, World }
-
-fn outcome(catalog: Catalog, installed: Str, wanted: Str, running: Str? = none) -> Outcome {
-  plan(catalog, machine_of(catalog, installed, running else installed), goal_of(catalog, wanted))
-}
 
 fn planned(catalog: Catalog, steps: Str, end: Str) -> Outcome {
   :planned(steps_of(catalog, steps), set_of(catalog, end))
@@ -12,11 +8,11 @@ fn planned(catalog: Catalog, steps: Str, end: Str) -> Outcome {
 
 fn expect_plan(lines: [Str], installed: Str, wanted: Str, steps: Str) {
   catalog = catalog_of(lines)
-  expect outcome(catalog, installed, wanted) == planned(catalog, steps, wanted)
+  expect outcome_of(catalog, installed, wanted) == planned(catalog, steps, wanted)
 }
 
 fn is_blocked(lines: [Str], installed: Str, wanted: Str) -> Bool {
-  outcome(catalog_of(lines), installed, wanted) is :blocked(_)
+  outcome_of(catalog_of(lines), installed, wanted) is :blocked(_)
 }
 
 test "a machine that has what's wanted needs no steps" {
@@ -38,7 +34,7 @@ test "the steps that wait for a reboot come just before it" {
     "driver reboot needs=kernel",
     "monitor needs=kernel",
   ])
-  expect plan(catalog, machine_of(catalog, "", ""), changes_of(catalog, "ssh driver monitor"))
+  expect outcome_of(catalog, "", get: "ssh driver monitor")
     == planned(catalog, "+ssh +kernel reboot +monitor +driver reboot", "kernel ssh driver monitor")
 }
 
@@ -59,8 +55,7 @@ test "a clash holds back no step that's before it, or in a later stretch" {
     "monitor needs=firmware",
     "matrix lib-1 lib-2 lib-3 lib-4 db-1 db-2: lib-1 db-1 | lib-2 db-1 | lib-2 db-2 | lib-3 db-2 | lib-4 db-2",
   ])
-  start = machine_of(catalog, "lib-1 db-1", "lib-1 db-1")
-  expect plan(catalog, start, changes_of(catalog, "ssh lib-4 driver-3 tool monitor")) == planned(
+  expect outcome_of(catalog, "lib-1 db-1", get: "ssh lib-4 driver-3 tool monitor") == planned(
     catalog,
     "+ssh +firmware +driver-2 +lib-2 +db-2 +lib-4 reboot +tool +monitor +driver-3 reboot",
     "firmware ssh lib-4 db-2 driver-3 tool monitor",
@@ -102,14 +97,13 @@ test "an unsupported machine has to be repaired by the first step" {
 
 test "after the repair, the usual order holds" {
   catalog = catalog_of(["kernel reboot", "ssh", "a", "b", "fw reboot conflicts=a,b"])
-  expect outcome(catalog, "a b fw", "kernel ssh b", running: "a b")
+  expect outcome_of(catalog, "a b fw", "kernel ssh b", running: "a b")
     == planned(catalog, "-fw -a +ssh +kernel reboot", "kernel ssh b")
 }
 
 test "work that stopped with a reboot pending is picked up" {
   catalog = catalog_of(["a reboot", "b needs=a"])
-  expect plan(catalog, machine_of(catalog, "a", ""), goal_of(catalog, "a b"))
-    == planned(catalog, "reboot +b", "a b")
+  expect outcome_of(catalog, "a", "a b", running: "") == planned(catalog, "reboot +b", "a b")
 }
 
 fn microcode() -> Catalog {
@@ -118,19 +112,19 @@ fn microcode() -> Catalog {
 
 test "a withdrawn patch that isn't yet in effect is removed before a reboot" {
   catalog = microcode()
-  expect plan(catalog, machine_of(catalog, "mc-1", ""), goal_of(catalog, "mc-2 fw"))
+  expect outcome_of(catalog, "mc-1", "mc-2 fw", running: "")
     == planned(catalog, "+fw -mc-1 reboot +mc-2 reboot", "mc-2 fw")
 }
 
 test "unless it can be replaced by then" {
   catalog = microcode()
-  expect plan(catalog, machine_of(catalog, "mc-1 fw", "fw"), goal_of(catalog, "mc-2 fw"))
+  expect outcome_of(catalog, "mc-1 fw", "mc-2 fw", running: "fw")
     == planned(catalog, "+mc-2 reboot", "mc-2 fw")
 }
 
 test "a withdrawn patch that's in effect may stay through a reboot" {
   catalog = microcode()
-  expect outcome(catalog, "mc-1", "mc-1 fw") == planned(catalog, "+fw reboot", "mc-1 fw")
+  expect outcome_of(catalog, "mc-1", "mc-1 fw") == planned(catalog, "+fw reboot", "mc-1 fw")
 }
 
 test "avoiding a pending withdrawn patch may take a detour, or another reboot" {
@@ -140,7 +134,7 @@ test "avoiding a pending withdrawn patch may take a detour, or another reboot" {
     "v2 reboot supersedes=v1 needs=fw",
     "app reboot needs=v1",
   ])
-  expect plan(catalog, machine_of(catalog, "v1 app", ""), goal_of(catalog, "fw v2 app"))
+  expect outcome_of(catalog, "v1 app", "fw v2 app", running: "")
     == planned(catalog, "+fw -app -v1 reboot +v2 reboot +app reboot", "fw v2 app")
 }
 
@@ -152,7 +146,7 @@ test "a pending withdrawn patch that's replaced in time costs no more tries" {
     "app reboot needs=old,base supersedes=tool",
     "new reboot needs=old,tool supersedes=old,tool",
   ])
-  expect plan(catalog, machine_of(catalog, "old base", "new"), goal_of(catalog, "base app new"), 30)
+  expect outcome_of(catalog, "old base", "base app new", running: "new", max_tries: 30)
     == planned(catalog, "-base +base +app +new reboot", "base app new")
 }
 
@@ -170,8 +164,9 @@ test "nor does one on a machine that has to be repaired first" {
     "matrix c lib a2: | lib | c lib a2 | lib a2 | c | a2",
     "matrix a1 d b2: | a1 | d b2 | a1 b2 | a1 d b2",
   ])
-  start = machine_of(catalog, "a1 app b2 recalled", "d lib b2")
-  expect reboots_of(plan(catalog, start, goal_of(catalog, "b1 app a2"), 100)) == 2
+  found =
+    outcome_of(catalog, "a1 app b2 recalled", "b1 app a2", running: "d lib b2", max_tries: 100)
+  expect reboots_of(found) == 2
 }
 
 test "an old version that one package needs doesn't bring in another's" {
@@ -357,34 +352,32 @@ fn wide_catalog(lines: [Str]) -> Catalog {
   catalog_of(all.lines())
 }
 
-fn wide_outcome(lines: [Str], installed: Str, wanted: Str, running: Str? = none) -> Outcome {
-  outcome(wide_catalog(lines), installed, wanted, running)
-}
-
 fn reboots_of(found: Outcome) -> Int? {
   if found is :planned(steps, _) { count_reboots(steps) } else { none }
 }
 
 test "many patches wait for one, and one waits for them all" {
   lines = ["base reboot", "p# reboot needs=base", "top reboot needs=" + numbered("p#", ",")]
-  expect reboots_of(wide_outcome(lines.map(line => line[..]), "", "base top " + numbered("p#")))
-    == 3
+  catalog = wide_catalog(lines.map(line => line[..]))
+  expect reboots_of(outcome_of(catalog, "", "base top " + numbered("p#"))) == 3
 }
 
 test "a rollup replaces many patches, or is passed over for them" {
   rollup = "rollup reboot supersedes=" + numbered("p#", ",")
-  expect reboots_of(wide_outcome(["p# reboot", rollup], numbered("p#"), "rollup")) == 1
-  expect reboots_of(wide_outcome(["p# reboot", rollup], "", numbered("p#"))) == 1
+  catalog = wide_catalog(["p# reboot", rollup])
+  expect reboots_of(outcome_of(catalog, numbered("p#"), "rollup")) == 1
+  expect reboots_of(outcome_of(catalog, "", numbered("p#"))) == 1
 }
 
 test "many patches each save a reboot by using an old patch before its rollup" {
   lines: List<Str> = ["old#", "app# reboot needs=old#"]
   rollup = "rollup reboot supersedes=" + numbered("old#", ",")
-  expect reboots_of(wide_outcome(lines + [rollup], "", "rollup " + numbered("app#"))) == 1
+  catalog = wide_catalog(lines + [rollup])
+  expect reboots_of(outcome_of(catalog, "", "rollup " + numbered("app#"))) == 1
 }
 
 test "many drivers climb their own matrices along with one kernel" {
-  lines = [
+  catalog = wide_catalog([
     "k1 reboot",
     "k2 reboot supersedes=k1",
     "k3 reboot supersedes=k2",
@@ -392,13 +385,13 @@ test "many drivers climb their own matrices along with one kernel" {
     "b# supersedes=a#",
     "c# supersedes=b#",
     "matrix k1 k2 k3 a# b# c#: k1 a# | k1 b# | k2 b# | k2 c# | k3 c#",
-  ]
-  expect reboots_of(wide_outcome(lines, "k1 " + numbered("a#"), "k3 " + numbered("c#"))) == 2
+  ])
+  expect reboots_of(outcome_of(catalog, "k1 " + numbered("a#"), "k3 " + numbered("c#"))) == 2
 }
 
 test "a block is found among many patches that wait for it" {
-  lines = ["v1 withdrawn", "v2 supersedes=v1 needs=v1", "p# needs=v2"]
-  expect wide_outcome(lines, "", "v2 " + numbered("p#")) is :blocked(_)
+  catalog = wide_catalog(["v1 withdrawn", "v2 supersedes=v1 needs=v1", "p# needs=v2"])
+  expect outcome_of(catalog, "", "v2 " + numbered("p#")) is :blocked(_)
 }
 
 test "one detour doesn't drag long chains of versions into the search" {
@@ -415,18 +408,20 @@ test "one detour doesn't drag long chains of versions into the search" {
     wanted += " p{part}v9"
   }
 
-  expect reboots_of(outcome(catalog_of(lines.map(line => line[..])), installed, wanted)) == 8
+  expect reboots_of(outcome_of(catalog_of(lines.map(line => line[..])), installed, wanted)) == 8
 }
 
 test "many separate detours share their reboots" {
-  lines = ["a# reboot", "b#", "s# reboot", "matrix a# b# s#: a# | a# s# | s# | b# s# | b#"]
-  expect reboots_of(wide_outcome(lines, numbered("a#"), numbered("b#"))) == 2
+  catalog =
+    wide_catalog(["a# reboot", "b#", "s# reboot", "matrix a# b# s#: a# | a# s# | s# | b# s# | b#"])
+  expect reboots_of(outcome_of(catalog, numbered("a#"), numbered("b#"))) == 2
 }
 
 test "many pending withdrawn patches each take a detour" {
-  lines = ["fw reboot", "a# withdrawn", "b# supersedes=a# needs=fw", "app# needs=a#"]
+  catalog =
+    wide_catalog(["fw reboot", "a# withdrawn", "b# supersedes=a# needs=fw", "app# needs=a#"])
   expect reboots_of(
-    wide_outcome(lines, numbered("a# app#"), "fw " + numbered("b# app#"), running: "")
+    outcome_of(catalog, numbered("a# app#"), "fw " + numbered("b# app#"), running: "")
   ) == 1
 }
 
@@ -439,18 +434,12 @@ test "a pending withdrawn patch is replaced in time by one that waits for many d
     "b# supersedes=a# needs=a#",
   ]
   newer = "new reboot supersedes=old needs=" + numbered("b#", ",")
-  expect reboots_of(
-    wide_outcome(lines + [newer], "old app", "new app " + numbered("b#"), running: "")
-  ) == 1
-}
-
-fn wide_changes(lines: [Str], installed: Str, get: Str, drop: Str = "") -> Outcome {
-  catalog = wide_catalog(lines)
-  plan(catalog, machine_of(catalog, installed, installed), changes_of(catalog, get, drop))
+  catalog = wide_catalog(lines + [newer])
+  expect reboots_of(outcome_of(catalog, "old app", "new app " + numbered("b#"), running: "")) == 1
 }
 
 test "getting a kernel brings many drivers up their matrices" {
-  lines = [
+  catalog = wide_catalog([
     "k1 reboot",
     "k2 reboot supersedes=k1",
     "k3 reboot supersedes=k2",
@@ -458,8 +447,8 @@ test "getting a kernel brings many drivers up their matrices" {
     "b# supersedes=a#",
     "c# supersedes=b#",
     "matrix k1 k2 k3 a# b# c#: k1 a# | k1 b# | k2 b# | k2 c# | k3 c#",
-  ]
-  expect reboots_of(wide_changes(lines, "k1 " + numbered("a#"), "k3")) == 2
+  ])
+  expect reboots_of(outcome_of(catalog, "k1 " + numbered("a#"), get: "k3")) == 2
 }
 
 test "the needs of one option each take a detour" {
@@ -469,15 +458,20 @@ test "the needs of one option each take a detour" {
     "b# supersedes=a# needs=a#",
     "app2 reboot supersedes=app1",
   ]
-  expect reboots_of(
-    wide_changes(lines + ["app1 needs=" + numbered("b#", ",")], numbered("s#"), "app1")
-  ) == 0
+  catalog = wide_catalog(lines + ["app1 needs=" + numbered("b#", ",")])
+  expect reboots_of(outcome_of(catalog, numbered("s#"), get: "app1")) == 0
 }
 
 test "a widely used patch isn't rolled back if there's a reboot to share" {
-  lines = ["v1", "v2 supersedes=v1", "v3 reboot supersedes=v2", "app# needs=v1", "fw reboot"]
-  expect reboots_of(wide_changes(lines, "v2 " + numbered("app#"), "fw", drop: "v2")) == 1
-  expect reboots_of(wide_changes(lines, "fw v2 " + numbered("app#"), "", drop: "v2 fw")) == 1
+  catalog = wide_catalog([
+    "v1",
+    "v2 supersedes=v1",
+    "v3 reboot supersedes=v2",
+    "app# needs=v1",
+    "fw reboot",
+  ])
+  expect reboots_of(outcome_of(catalog, "v2 " + numbered("app#"), get: "fw", drop: "v2")) == 1
+  expect reboots_of(outcome_of(catalog, "fw v2 " + numbered("app#"), drop: "v2 fw")) == 1
 }
 
 test "a stepping stone brings in what it needs, and upgrades what it conflicts with" {
@@ -492,5 +486,6 @@ test "a stepping stone brings in what it needs, and upgrades what it conflicts w
     "b# supersedes=a#",
   ]
   stone = "k2 supersedes=k1 needs=" + numbered("tool#", ",")
-  expect reboots_of(wide_changes(lines + [stone], "k1 d1 " + numbered("a#"), "k3")) == 0
+  catalog = wide_catalog(lines + [stone])
+  expect reboots_of(outcome_of(catalog, "k1 d1 " + numbered("a#"), get: "k3")) == 0
 }

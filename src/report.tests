@@ -1,13 +1,20 @@
-import ./goal { Goal }
-import ./helpers { catalog_of, changes_of, goal_of, machine_of, set_of, steps_of }
+import ./helpers { catalog_of, outcome_of, steps_of }
 import ./model { Changes, Masks, World }
 import ./planner { plan }
 
-fn explanation(lines: [Str], installed: Str, wanted: Str, running: Str? = none) -> Text {
+fn explanation(
+  lines: [Str],
+  installed: Str,
+  wanted: Str? = none,
+  running: Str? = none,
+  get: Str = "",
+  drop: Str = "",
+  hold: Str = "",
+) -> Text {
   catalog = catalog_of(lines)
-  start = machine_of(catalog, installed, running else installed)
-  found = plan(catalog, start, goal_of(catalog, wanted))
-  if found is :blocked(blockage) { blockage_text(catalog, blockage) } else { "" }
+  :blocked(why) =
+    outcome_of(catalog, installed, wanted, running, get, drop, hold) else panic("it isn't blocked")
+  blockage_text(catalog, why)
 }
 
 test "a plan has a line for each step" {
@@ -115,11 +122,8 @@ test "two patches that are only supported together" {
 }
 
 test "a held patch that would have to be taken out for a while" {
-  catalog = catalog_of(["lib-1", "lib-2 supersedes=lib-1", "app needs=lib-1"])
-  goal = Goal { ..goal_of(catalog, "lib-1 app"), hold: set_of(catalog, "app") }
-  :blocked(why) = plan(catalog, machine_of(catalog, "lib-2 app", "lib-2 app"), goal)
-    else panic("app is in the way")
-  expect blockage_text(catalog, why) == """
+  lines = ["lib-1", "lib-2 supersedes=lib-1", "app needs=lib-1"]
+  expect explanation(lines, "lib-2 app", "lib-1 app", hold: "app") == """
     There is no path.
     The way is blocked among these patches: [lib-1, lib-2, app].
     app is held, so no step may remove or replace it.
@@ -129,16 +133,9 @@ test "a held patch that would have to be taken out for a while" {
     """
 }
 
-fn held_explanation(lines: [Str], installed: Str, wanted: Str, hold: Str) -> Text {
-  catalog = catalog_of(lines)
-  goal = Goal { ..goal_of(catalog, wanted), hold: set_of(catalog, hold) }
-  found = plan(catalog, machine_of(catalog, installed, installed), goal)
-  if found is :blocked(blockage) { blockage_text(catalog, blockage) } else { "" }
-}
-
 fn reissued(tls_2: Str, tls_2a: Str) -> Text {
   lines: List<Str> = ["tls-1", tls_2, tls_2a, "tls-3 supersedes=tls-2a needs=tls-2", "agent"]
-  held_explanation(lines, "tls-1 agent", "tls-3 agent", "agent")
+  explanation(lines, "tls-1 agent", "tls-3 agent", hold: "agent")
 }
 
 test "the replacement for a withdrawn need" {
@@ -172,19 +169,19 @@ test "a need and its replacement that both conflict with a held patch" {
 
 test "a replacement that would replace a held patch too" {
   lines = ["v1 withdrawn", "agent", "bundle supersedes=v1,agent", "v2 supersedes=v1 needs=v1"]
-  expect held_explanation(lines, "agent", "v2 agent", "agent")
+  expect explanation(lines, "agent", "v2 agent", hold: "agent")
     .lines()
     .has("  can't install bundle: it would remove or replace agent, and agent is held")
 }
 
 test "a held patch that a caller of the library leaves out of what's wanted" {
-  expect held_explanation(["agent"], "agent", "", "agent")
+  expect explanation(["agent"], "agent", "", hold: "agent")
     .ends_with("can't remove agent: it would remove or replace agent, and agent is held")
 }
 
 test "the replacement for a wanted patch that's needed by one that's installed" {
   lines = ["v1", "v2 supersedes=v1", "v3 supersedes=v2 withdrawn", "app needs=v1"]
-  expect held_explanation(lines, "v2 app", "v1 app", "app")
+  expect explanation(lines, "v2 app", "v1 app", hold: "app")
     .lines()
     .has("  can't install v3: it's withdrawn")
 }
@@ -214,7 +211,7 @@ test "a need that stops a removal, and that another patch could meet" {
     "new supersedes=mail conflicts=old,bridge",
     "app needs=mail",
   ]
-  expect held_explanation(lines, "old app", "new app", "app").ends_with("""
+  expect explanation(lines, "old app", "new app", hold: "app").ends_with("""
     By those rules, they could meet the need for mail by getting to [bridge, app], but from there:
       can't install new: the machine would be unsupported, as new conflicts with bridge
       can't remove bridge: the machine would be unsupported, as app needs mail
@@ -275,10 +272,8 @@ test "the nearest state can be reached, by the rules that its sentence speaks of
 }
 
 test "a dead end shows how the request leads to its patches" {
-  catalog = catalog_of(["app needs=v2", "v1", "v2", "matrix v1 v2: v1 | v2"])
-  :blocked(why) = plan(catalog, machine_of(catalog, "v1", "v1"), changes_of(catalog, "app", "v1"))
-    else panic("no step leads from v1 to v2")
-  expect blockage_text(catalog, why) == """
+  lines = ["app needs=v2", "v1", "v2", "matrix v1 v2: v1 | v2"]
+  expect explanation(lines, "v1", get: "app", drop: "v1") == """
     There is no path.
     The way is blocked among these patches: [v1, v2].
     This is what's wanted of them at the end:

@@ -1,5 +1,5 @@
 import ./catalog
-import ./helpers { catalog_of, changes_of, goal_of, machine_of, set_of }
+import ./helpers { catalog_of, goal_of, machine_of, set_of }
 
 fn abc() -> Catalog { catalog_of(["a", "b", "c"]) }
 
@@ -50,10 +50,10 @@ test "a held patch has to be installed, in effect and wanted" {
 }
 
 test "get and drop can each be given without the other" {
-  expect Request.parse(abc(), `{"installed": [], "get": ["a"]}`).goal == changes_of(abc(), "a")
-  expect Request.parse(abc(), `{"installed": [], "drop": []}`).goal == changes_of(abc(), "")
+  expect Request.parse(abc(), `{"installed": [], "get": ["a"]}`).goal == goal_of(abc(), get: "a")
+  expect Request.parse(abc(), `{"installed": [], "drop": []}`).goal == goal_of(abc(), drop: "")
   expect Request.parse(
     abc(),
     `{"installed": ["c"], "get": ["a"], "drop": ["b"], "hold": ["c"]}`,
-  ).goal == changes_of(abc(), "a", "b", "c")
+  ).goal == goal_of(abc(), get: "a", drop: "b", hold: "c")
 }
