@@ -1,6 +1,7 @@
 import ./helpers { catalog_of, goal_of, machine_of, outcome_of, set_of, steps_of }
 import ./model { World }
 import ./planner { plan }
+import ./worlds { interrupted_world, random_world, with_changes, with_holds }
 
 fn dead_end_of(catalog: Catalog, installed: Str, wanted: Str) -> DeadEnd {
   :blocked(:dead_end(dead_end)) =
@@ -107,11 +108,11 @@ fn expect_sound_block(take world: World) {
 
 fn expect_sound_blocks(seed: u64) {
   for size in 2..=6 {
-    expect_sound_block(World.random(seed, size))
-    expect_sound_block(World.interrupted(seed, size))
-    expect_sound_block(World.random(seed, size).with_holds(seed))
-    expect_sound_block(World.random(seed, size).with_changes(seed).with_holds(seed))
-    expect_sound_block(World.interrupted(seed, size).with_changes(seed))
+    expect_sound_block(random_world(seed, size))
+    expect_sound_block(interrupted_world(seed, size))
+    expect_sound_block(with_holds(random_world(seed, size), seed))
+    expect_sound_block(with_holds(with_changes(random_world(seed, size), seed), seed))
+    expect_sound_block(with_changes(interrupted_world(seed, size), seed))
   }
 }
 

@@ -1,7 +1,7 @@
 import ./helpers { catalog_of, outcome_of, set_of, steps_of }
 import ./interleave { interleave }
 import ./machine { Machine, Step }
-import ./model { World }
+import ./worlds { random_world }
 
 fn direct_plan(catalog: Catalog, start: Machine, wanted: PatchSet) -> List<Step>? {
   if interleave(catalog, start, wanted, PatchSet.empty(), [], 9) is :plan(steps) {
@@ -48,7 +48,7 @@ test "a detour isn't found" {
 
 test "what's found is a plan" (seed: u64) {
   for size in 2..=9 {
-    world = World.random(seed, size)
+    world = random_world(seed, size)
     catalog = world.catalog()
     found = direct_plan(catalog, world.machine(catalog), world.set(catalog, world.wanted))
     if found is some(steps) and world.supports(world.wanted) { expect world.accepts(steps) }

@@ -4,6 +4,10 @@ import ./model { Rules, World }
 import ./patch_set { PatchId }
 import ./planner { plan }
 import ./spare { without_spare_steps }
+import ./worlds {
+  as_changes, tangled_world, two_way_world, versioned_world, with_bystanders, with_changes,
+  with_repair,
+}
 
 // What's wanted is whatever the steps end with, unless `get` is given.
 fn expect_order(
@@ -149,8 +153,8 @@ test "in a fixed run of tangled plans, each stretch that could be in order is" {
   set_time_limit(120s)
   var clashes = 0
   for at in 0..700 {
-    (world, known) = World.tangled(u64(at), 6 + at % 4)
-    for request in [world, world.with_changes(u64(at))] {
+    (world, known) = tangled_world(u64(at), 6 + at % 4)
+    for request in [world, with_changes(world, u64(at))] {
       if expect_each_stretch_ordered(request, known) { clashes += 1 }
     }
   }
@@ -185,7 +189,7 @@ fn held_back(world: World, steps: [Step]) -> List<Int> {
 
 // Returns whether some step was held back.
 fn expect_no_bystander_held(world: World, known: [Step], seed: u64) -> Bool {
-  (crowded, longer) = world.with_bystanders(known, seed)
+  (crowded, longer) = with_bystanders(world, known, seed)
   steps = ordered_in(crowded, longer) else return false
   is_repaired = not world.supports(world.start.installed)
   held = held_back(crowded, steps).filter(at => not (is_repaired and at == 1))
@@ -202,12 +206,12 @@ test "in a fixed run of plans, no step that has nothing to do with a clash is he
   for at in 0..3000 {
     seed = u64(at)
     (world, known) = if at % 4 == 0 {
-      World.tangled(seed, 6)
+      tangled_world(seed, 6)
     } else {
-      World.versioned(seed, 6 + at % 4)
+      versioned_world(seed, 6 + at % 4)
     }
 
-    for request in [world, world.as_changes()] {
+    for request in [world, as_changes(world)] {
       if expect_no_bystander_held(request, known, seed) { clashes += 1 }
     }
   }
@@ -216,8 +220,8 @@ test "in a fixed run of plans, no step that has nothing to do with a clash is he
 }
 
 test "nor is one in any other" (seed: u64) {
-  (world, known) = World.versioned(seed, 9)
-  _ = expect_no_bystander_held(world.as_changes(), known, seed)
+  (world, known) = versioned_world(seed, 9)
+  _ = expect_no_bystander_held(as_changes(world), known, seed)
 }
 
 test "two steps that can only go ahead together do so, despite a later clash in their stretch" {
@@ -244,12 +248,10 @@ test "after a repair, a step that has nothing to do with it only waits for that"
   var repairs = 0
   for at in 0..1000 {
     seed = u64(at)
-    (tangle, steps) = World.tangled(seed, 6)
-    (world, known) = tangle.with_repair(steps, seed)
+    (tangle, steps) = tangled_world(seed, 6)
+    (world, known) = with_repair(tangle, steps, seed)
     if not world.supports(world.start.installed) { repairs += 1 }
-    for request in [world, world.as_changes()] {
-      _ = expect_no_bystander_held(request, known, seed)
-    }
+    for request in [world, as_changes(world)] { _ = expect_no_bystander_held(request, known, seed) }
   }
 
   expect repairs >= 800
@@ -272,11 +274,7 @@ test "a clash that comes after some steps, and is unrelated to them, doesn't cha
   var compared = 0
   for at in 0..1500 {
     (seed, size) = (u64(at), 6 + at % 4)
-    (world, known) = if at % 5 == 0 {
-      World.two_ways(seed, size)
-    } else {
-      World.tangled(seed, size)
-    }
+    (world, known) = if at % 5 == 0 { two_way_world(seed, size) } else { tangled_world(seed, size) }
 
     // On an unsupported machine, any step can make a repair necessary by coming next.
     if not world.supports(world.start.installed) { continue }

@@ -1,6 +1,9 @@
 import random
 import ./helpers { catalog_of, outcome_of, set_of, steps_of }
 import ./model { Changes, World }
+import ./worlds {
+  interrupted_world, random_world, tangled_world, with_changes, with_holds, with_random_rule,
+}
 
 fn planned(catalog: Catalog, steps: Str, end: Str) -> Outcome {
   :planned(steps_of(catalog, steps), set_of(catalog, end))
@@ -213,7 +216,7 @@ fn expect_same_as_model(world: World, max_tries: Int) {
 
 test "agrees with the model" (seed: u64) {
   for size in 2..=7 {
-    expect_same_as_model(World.random(seed, size), default_max_tries)
+    expect_same_as_model(random_world(seed, size), default_max_tries)
   }
 }
 
@@ -221,14 +224,14 @@ test "agrees with the model" (seed: u64) {
 test "agrees with the model on a fixed run of catalogs" {
   set_time_limit(120s)
   for seed in 0..5000 {
-    expect_same_as_model(World.random(u64(seed), 3 + seed % 6), default_max_tries)
+    expect_same_as_model(random_world(u64(seed), 3 + seed % 6), default_max_tries)
   }
 }
 
 test "agrees with the model where pending patches have been withdrawn" {
   set_time_limit(120s)
   for seed in 0..4000 {
-    expect_same_as_model(World.interrupted(u64(seed), 3 + seed % 6), default_max_tries)
+    expect_same_as_model(interrupted_world(u64(seed), 3 + seed % 6), default_max_tries)
   }
 }
 
@@ -236,26 +239,26 @@ test "agrees with the model where patches are held" {
   set_time_limit(120s)
   for seed in 0..2000 {
     expect_same_as_model(
-      World.random(u64(seed), 3 + seed % 6).with_holds(u64(seed)),
+      with_holds(random_world(u64(seed), 3 + seed % 6), u64(seed)),
       default_max_tries,
     )
   }
 
   for seed in 0..100 {
-    expect_same_as_model(World.tangled(u64(seed), 9).0.with_holds(u64(seed)), default_max_tries)
+    expect_same_as_model(with_holds(tangled_world(u64(seed), 9).0, u64(seed)), default_max_tries)
   }
 }
 
 test "with too few tries, it gives up or is still right" (seed: u64, max_tries: u8) {
-  expect_same_as_model(World.random(seed, 5), max_tries)
+  expect_same_as_model(random_world(seed, 5), max_tries)
 }
 
 // The last rule that's added may block the way, or call for another one.
 fn expect_tangle_same_as_model(seed: u64, size: Int) {
   var rng = random.new(seed)
-  (world, _) = World.tangled(seed, size)
+  (world, _) = tangled_world(seed, size)
   expect_same_as_model(world, default_max_tries)
-  expect_same_as_model(world.with_random_rule(edit rng), default_max_tries)
+  expect_same_as_model(with_random_rule(world, edit rng), default_max_tries)
 }
 
 test "agrees with the model where detours get in each other's way" (seed: u64) {
@@ -268,28 +271,28 @@ test "agrees with the model on a fixed run of tangled catalogs" {
 }
 
 fn expect_changes_same_as_model(world: World, seed: u64, max_tries: Int = default_max_tries) {
-  expect_same_as_model(world.with_changes(seed), max_tries)
-  expect_same_as_model(world.with_changes(seed).with_holds(seed), max_tries)
+  expect_same_as_model(with_changes(world, seed), max_tries)
+  expect_same_as_model(with_holds(with_changes(world, seed), seed), max_tries)
 }
 
 test "agrees with the model on getting and dropping" (seed: u64, max_tries: u8) {
-  for size in 2..=7 { expect_changes_same_as_model(World.random(seed, size), seed) }
-  expect_changes_same_as_model(World.random(seed, 5), seed, max_tries)
+  for size in 2..=7 { expect_changes_same_as_model(random_world(seed, size), seed) }
+  expect_changes_same_as_model(random_world(seed, 5), seed, max_tries)
 }
 
 test "agrees with the model on a fixed run of requests to get and drop" {
   set_time_limit(120s)
   for at in 0..2000 {
     seed = u64(at)
-    expect_changes_same_as_model(World.random(seed, 3 + at % 6), seed)
-    expect_changes_same_as_model(World.interrupted(seed, 3 + at % 6), seed)
-    if at < 100 { expect_changes_same_as_model(World.tangled(seed, 9).0, seed) }
+    expect_changes_same_as_model(random_world(seed, 3 + at % 6), seed)
+    expect_changes_same_as_model(interrupted_world(seed, 3 + at % 6), seed)
+    if at < 100 { expect_changes_same_as_model(tangled_world(seed, 9).0, seed) }
   }
 }
 
 // Returns false if the search gave up.
 fn solves_tangle(seed: u64, size: Int, as_changes: Bool = false) -> Bool {
-  (exact, known) = World.tangled(seed, size)
+  (exact, known) = tangled_world(seed, size)
   changes = Changes {
     get: exact.wanted & ~exact.start.installed,
     drop: exact.start.installed & ~exact.wanted,

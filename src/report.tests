@@ -1,6 +1,7 @@
 import ./helpers { catalog_of, outcome_of, steps_of }
 import ./model { Changes, Masks, World }
 import ./planner { plan }
+import ./worlds { interrupted_world, random_world, with_changes, with_holds }
 
 fn explanation(
   lines: [Str],
@@ -94,7 +95,7 @@ test "if pending withdrawn patches are all that block the way, one is named as w
   set_time_limit(120s)
   var blocks = 0
   for seed in 0..3000 {
-    var world = World.interrupted(u64(seed), 5)
+    var world = interrupted_world(u64(seed), 5)
     catalog = world.catalog()
     start = world.machine(catalog)
     :blocked(why) = plan(catalog, start, world.goal(catalog)) else continue
@@ -252,7 +253,7 @@ test "the nearest state can be reached, by the rules that its sentence speaks of
   set_time_limit(120s)
   var dead_ends = 0
   for seed in 0..2000 {
-    world = World.random(u64(seed), 6)
+    world = random_world(u64(seed), 6)
     catalog = world.catalog()
     found = plan(catalog, world.machine(catalog), world.goal(catalog))
     :blocked(:dead_end(dead_end)) = found else continue
@@ -291,7 +292,7 @@ test "if a hold or a kept patch is all that blocks the way, that patch is named 
   var holds = 0, keeps = 0
   for at in 0..6000 {
     seed = u64(at)
-    world = World.random(seed, 6).with_changes(seed).with_holds(seed)
+    world = with_holds(with_changes(random_world(seed, 6), seed), seed)
     changes = world.changes else panic("it was given some")
     catalog = world.catalog()
     :blocked(why) = plan(catalog, world.machine(catalog), world.goal(catalog)) else continue
@@ -350,14 +351,14 @@ fn Shown.lacks(self) -> List<(Int, Int)> {
 }
 
 fn drawn_dead_ends(seed: u64) -> List<Reading> {
-  var world = World.random(seed, 7)
+  var world = random_world(seed, 7)
 
   // A patch that needs one that it supersedes can't be reached directly.
   for edit rules in world.patches { rules.needs |= rules.supersedes }
   [
-    world.with_holds(seed),
-    world.with_changes(seed).with_holds(seed),
-    World.interrupted(seed, 6),
+    with_holds(world, seed),
+    with_holds(with_changes(world, seed), seed),
+    interrupted_world(seed, 6),
   ].filter_map(request => read_dead_end(request))
 }
 

@@ -1,7 +1,7 @@
 import random
 import ./helpers { catalog_of, goal_of, set_of, steps_of }
 import ./machine { count_reboots }
-import ./model { World }
+import ./worlds { random_world }
 
 fn route(
   catalog: Catalog,
@@ -32,7 +32,7 @@ test "a search that runs out of tries fails, and one that runs out of states has
 }
 
 test "a search of all the patches agrees with the model" (seed: u64) {
-  world = World.random(seed, 5)
+  world = random_world(seed, 5)
   if not world.supports(world.wanted) { return }
 
   catalog = world.catalog()
