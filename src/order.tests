@@ -5,7 +5,7 @@ import ./patch_set { PatchId }
 import ./planner { plan }
 import ./spare { without_spare_steps }
 import ./worlds {
-  as_changes, tangled_world, two_way_world, versioned_world, with_bystanders, with_changes,
+  getting_all_wanted, tangled_world, two_way_world, versioned_world, with_bystanders, with_changes,
   with_repair,
 }
 
@@ -211,7 +211,7 @@ test "in a fixed run of plans, no step that has nothing to do with a clash is he
       versioned_world(seed, 6 + at % 4)
     }
 
-    for request in [world, as_changes(world)] {
+    for request in [world, getting_all_wanted(world)] {
       if expect_no_bystander_held(request, known, seed) { clashes += 1 }
     }
   }
@@ -221,7 +221,7 @@ test "in a fixed run of plans, no step that has nothing to do with a clash is he
 
 test "nor is one in any other" (seed: u64) {
   (world, known) = versioned_world(seed, 9)
-  _ = expect_no_bystander_held(as_changes(world), known, seed)
+  _ = expect_no_bystander_held(getting_all_wanted(world), known, seed)
 }
 
 test "two steps that can only go ahead together do so, despite a later clash in their stretch" {
@@ -251,7 +251,9 @@ test "after a repair, a step that has nothing to do with it only waits for that"
     (tangle, steps) = tangled_world(seed, 6)
     (world, known) = with_repair(tangle, steps, seed)
     if not world.supports(world.start.installed) { repairs += 1 }
-    for request in [world, as_changes(world)] { _ = expect_no_bystander_held(request, known, seed) }
+    for request in [world, getting_all_wanted(world)] {
+      _ = expect_no_bystander_held(request, known, seed)
+    }
   }
 
   expect repairs >= 800

@@ -1,8 +1,9 @@
 import random
 import ./helpers { catalog_of, outcome_of, set_of, steps_of }
-import ./model { Changes, World }
+import ./model { World }
 import ./worlds {
-  interrupted_world, random_world, tangled_world, with_changes, with_holds, with_random_rule,
+  getting_new_wanted, interrupted_world, random_world, tangled_world, with_changes, with_holds,
+  with_random_rule,
 }
 
 fn planned(catalog: Catalog, steps: Str, end: Str) -> Outcome {
@@ -191,8 +192,11 @@ test "an old version that saves a reboot isn't spare" {
   expect_plan(lines, "", "new app", "+old +new +app reboot")
 }
 
-// A plan is in order, unless that order would break a rule.
-fn expect_ordered(world: World, steps: [Step]) {
+// The model accepts the plan, and finds no shortcut. It's in order, unless that would break a rule.
+fn expect_good_plan(world: World, steps: [Step]) {
+  expect world.accepts(steps)
+  expect not world.finds_spare(steps) and not world.finds_too_far(steps)
+
   ordered = world.in_order(steps)
   expect steps == ordered or not world.keeps_rules(ordered)
 }
@@ -202,9 +206,8 @@ fn expect_same_as_model(world: World, max_tries: Int) {
   fewest = world.fewest_reboots()
   match plan(catalog, world.machine(catalog), world.goal(catalog), max_tries) {
     :planned(steps, _) => {
-      expect world.accepts(steps) and count_reboots(steps) == fewest
-      expect not world.finds_spare(steps) and not world.finds_too_far(steps)
-      expect_ordered(world, steps)
+      expect_good_plan(world, steps)
+      expect count_reboots(steps) == fewest
     }
     :blocked(_) => expect fewest is none
     :gave_up(min_reboots) => {
@@ -291,20 +294,12 @@ test "agrees with the model on a fixed run of requests to get and drop" {
 }
 
 // Returns false if the search gave up.
-fn solves_tangle(seed: u64, size: Int, as_changes: Bool = false) -> Bool {
-  (exact, known) = tangled_world(seed, size)
-  changes = Changes {
-    get: exact.wanted & ~exact.start.installed,
-    drop: exact.start.installed & ~exact.wanted,
-  }
-
-  world = World { ..exact, changes: if as_changes { changes } else { none } }
+fn solves_tangle(world: World, known: [Step]) -> Bool {
   catalog = world.catalog()
   match plan(catalog, world.machine(catalog), world.goal(catalog), 20_000) {
     :planned(steps, _) => {
-      expect world.accepts(steps) and count_reboots(steps) <= count_reboots(known)
-      expect not world.finds_spare(steps) and not world.finds_too_far(steps)
-      expect_ordered(world, steps)
+      expect_good_plan(world, steps)
+      expect count_reboots(steps) <= count_reboots(known)
     }
     :blocked(_) => panic("there is a plan")
     :gave_up(min_reboots) => {
@@ -322,7 +317,8 @@ test "joins the routes of many groups" {
   set_time_limit(120s)
   var solved = 0
   for seed in 0..200 {
-    if solves_tangle(u64(seed), 15 + seed % 22) { solved += 1 }
+    (world, known) = tangled_world(u64(seed), 15 + seed % 22)
+    if solves_tangle(world, known) { solved += 1 }
   }
 
   expect solved >= 140
@@ -333,14 +329,16 @@ test "joins the routes of many groups to get and drop" {
   set_time_limit(120s)
   var solved = 0
   for seed in 0..200 {
-    if solves_tangle(u64(seed), 15 + seed % 22, as_changes: true) { solved += 1 }
+    (world, known) = tangled_world(u64(seed), 15 + seed % 22)
+    if solves_tangle(getting_new_wanted(world), known) { solved += 1 }
   }
 
   expect solved >= 130
 }
 
 test "a large tangle is solved or given up on, and never fails a check" (seed: u64) {
-  _ = solves_tangle(seed, 24)
+  (world, known) = tangled_world(seed, 24)
+  _ = solves_tangle(world, known)
 }
 
 // A search of any of the following catalogs as a whole would give up.

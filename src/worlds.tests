@@ -203,12 +203,19 @@ pub fn with_bystanders(base: World, known: [Step], seed: u64) -> (World, List<St
   (world, steps)
 }
 
-// Asks for the wanted patches, and drops the other installed ones.
-pub fn as_changes(world: World) -> World {
+// Asks to get all the wanted patches, and drops the other installed ones.
+pub fn getting_all_wanted(world: World) -> World {
   World {
     ..world,
     changes: Changes { get: world.wanted, drop: world.start.installed & ~world.wanted },
   }
+}
+
+// Asks to get just the wanted patches that aren't installed, so that the rest are only kept. It
+// drops the other installed ones.
+pub fn getting_new_wanted(world: World) -> World {
+  (installed, wanted) = (world.start.installed, world.wanted)
+  World { ..world, changes: Changes { get: wanted & ~installed, drop: installed & ~wanted } }
 }
 
 // Adds a need, a conflict or a withdrawal, or takes a combination out of a matrix.
