@@ -120,7 +120,9 @@ test "a block has a reason, and the withdrawals that it blames are at fault" (se
   expect_sound_blocks(seed)
 }
 
-test "so does one where a needed patch is dropped" { expect_sound_blocks(9481363219653865950) }
+test "a block has a reason, and blames the right withdrawals, where a needed patch is dropped" {
+  expect_sound_blocks(9481363219653865950)
+}
 
 test "a pending withdrawn patch isn't blamed if it would be replaced before the reboot" {
   catalog = catalog_of(["v1 reboot withdrawn", "v2 reboot withdrawn supersedes=v1"])

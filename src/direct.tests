@@ -29,7 +29,7 @@ test "a stepping stone is used only if something needs it" {
   expect_direct(lines + ["v3 supersedes=v2 needs=v2"], "v1", "v3", "+v2 +v3")
 }
 
-test "or if a support matrix calls for it" {
+test "a stepping stone is used if a support matrix calls for it" {
   lines: List<Str> = ["base reboot", "v1", "v2 supersedes=v1", "v3 supersedes=v2 needs=base"]
   expect_direct(lines + ["matrix v1 v2 v3: v1 | v2 | v3"], "v1", "base v3", "+base reboot +v3")
 
@@ -37,7 +37,7 @@ test "or if a support matrix calls for it" {
   expect_direct(lines + [matrix], "v1", "base v3", "+v2 +base reboot +v3")
 }
 
-test "a detour isn't found" {
+test "direct steps don't find a detour" {
   expect_direct(
     ["a", "b", "shim", "matrix a b shim: a | a shim | shim | b shim | b"],
     "a",
@@ -46,7 +46,7 @@ test "a detour isn't found" {
   )
 }
 
-test "what's found is a plan" (seed: u64) {
+test "what direct steps find is a plan" (seed: u64) {
   for size in 2..=9 {
     world = random_world(seed, size)
     catalog = world.catalog()

@@ -39,7 +39,7 @@ test "live steps go first in each stretch, and each kind keeps its order" {
   )
 }
 
-test "they do after the last reboot too" {
+test "live steps go first after the last reboot too" {
   expect_order(["fw reboot", "ssh"], "-fw +ssh", "+ssh -fw", installed: "fw", running: "")
 }
 
@@ -51,7 +51,7 @@ test "a live step stays behind if a stray restart would boot an unsupported mach
   expect_order(clash, "-fw +agent", "-fw +agent", installed: "fw", running: "")
 }
 
-test "it passes as many as it can, and the other live steps keep their order" {
+test "a live step that's held back passes as many as it can, and the others keep their order" {
   lines = ["fw reboot", "agent conflicts=fw", "kernel reboot", "ssh", "editor"]
   expect_order(
     lines,
@@ -62,7 +62,7 @@ test "it passes as many as it can, and the other live steps keep their order" {
   )
 }
 
-test "the other stretches are in order, even if that takes moving two steps at once" {
+test "a clash leaves the other stretches in order, even if that takes moving two steps at once" {
   lines = [
     "fw reboot",
     "agent conflicts=fw",
@@ -97,7 +97,7 @@ test "a live step stays behind if going ahead would leave a step spare" {
   expect_order(lines, "+lib-1 +driver +lib-2 reboot", "+lib-1 +driver +lib-2 reboot")
 }
 
-test "it stays behind just the first step that needs the one that would be spare" {
+test "a live step stays behind just the first step that needs the one that would be spare" {
   lines = [
     "lib-1",
     "lib-2 supersedes=lib-1",
@@ -114,7 +114,7 @@ test "it stays behind just the first step that needs the one that would be spare
   )
 }
 
-test "or if going ahead would leave an install going too far" {
+test "a live step stays behind if going ahead would leave an install going too far" {
   lines = [
     "lib-1",
     "lib-2 supersedes=lib-1",
@@ -219,7 +219,7 @@ test "in a fixed run of plans, no step that has nothing to do with a clash is he
   expect clashes >= 100
 }
 
-test "nor is one in any other" (seed: u64) {
+test "in any drawn plan, no step that has nothing to do with a clash is held back" (seed: u64) {
   (world, known) = versioned_world(seed, 9)
   _ = expect_no_bystander_held(getting_all_wanted(world), known, seed)
 }

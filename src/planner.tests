@@ -120,7 +120,7 @@ test "a withdrawn patch that isn't yet in effect is removed before a reboot" {
     == planned(catalog, "+fw -mc-1 reboot +mc-2 reboot", "mc-2 fw")
 }
 
-test "unless it can be replaced by then" {
+test "a pending withdrawn patch isn't removed if it can be replaced before the reboot" {
   catalog = microcode()
   expect outcome_of(catalog, "mc-1 fw", "mc-2 fw", running: "fw")
     == planned(catalog, "+mc-2 reboot", "mc-2 fw")
@@ -154,7 +154,7 @@ test "a pending withdrawn patch that's replaced in time costs no more tries" {
     == planned(catalog, "-base +base +app +new reboot", "base app new")
 }
 
-test "nor does one on a machine that has to be repaired first" {
+test "a pending withdrawn patch costs no more tries on a machine that needs a repair" {
   catalog = catalog_of([
     "a1 reboot",
     "b1 reboot",

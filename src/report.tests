@@ -29,7 +29,7 @@ test "giving up doesn't claim that there's no path" {
   expect gave_up_text(2) == gave_up_text(0) + " Any plan takes at least 2 reboots."
 }
 
-test "each way for the wanted set to be unsupported" {
+test "each way for the wanted set to be unsupported is put into words" {
   lines = ["a", "b needs=a", "c conflicts=a", "d supersedes=a", "matrix c d: | c | d"]
   lead = "There is no path. The wanted set is unsupported: "
   expect explanation(lines, "", "b") == lead + "b needs a."
@@ -38,7 +38,7 @@ test "each way for the wanted set to be unsupported" {
   expect explanation(lines, "", "c d") == lead + "matrix m doesn't allow [c, d]."
 }
 
-test "a withdrawn stepping stone" {
+test "a block is traced to a withdrawn stepping stone" {
   lines = ["v1", "v2 supersedes=v1 withdrawn", "v3 supersedes=v2 needs=v2"]
   expect explanation(lines, "v1", "v3") == """
     There is no path. A wanted patch can never be installed:
@@ -48,7 +48,7 @@ test "a withdrawn stepping stone" {
     """
 }
 
-test "a withdrawn patch that's in the way, and can't be put back" {
+test "a dead end says that a withdrawn patch is in the way, and can't be put back" {
   lines = ["keep withdrawn", "v1 conflicts=keep", "v2 supersedes=v1 needs=v1"]
   expect explanation(lines, "keep", "keep v2") == """
     There is no path.
@@ -62,7 +62,7 @@ test "a withdrawn patch that's in the way, and can't be put back" {
     """
 }
 
-test "a wanted patch that was withdrawn before it took effect" {
+test "a wanted patch that was withdrawn while it was pending is said never to take effect" {
   expect explanation(["mc-1 reboot withdrawn"], "mc-1", "mc-1", running: "") == """
     There is no path. A wanted patch can never take effect:
       can't reboot: mc-1 would take effect, and it's withdrawn
@@ -70,7 +70,7 @@ test "a wanted patch that was withdrawn before it took effect" {
     """
 }
 
-test "a pending withdrawn patch that can't go until after a reboot" {
+test "a dead end says that a pending withdrawn patch has to go, and why it can't" {
   lines = [
     "fw reboot",
     "v0",
@@ -112,7 +112,7 @@ test "if pending withdrawn patches are all that block the way, one is named as w
   expect blocks >= 200
 }
 
-test "two patches that are only supported together" {
+test "a dead end says why neither of two patches that are only supported together can go first" {
   expect explanation(["a reboot", "b", "matrix a b: | a b"], "", "a b") == """
     There is no path.
     The way is blocked among these patches: [a, b].
@@ -122,7 +122,7 @@ test "two patches that are only supported together" {
     """
 }
 
-test "a held patch that would have to be taken out for a while" {
+test "a dead end names the held patch that would have to be taken out for a while" {
   lines = ["lib-1", "lib-2 supersedes=lib-1", "app needs=lib-1"]
   expect explanation(lines, "lib-2 app", "lib-1 app", hold: "app") == """
     There is no path.
@@ -139,7 +139,7 @@ fn reissued(tls_2: Str, tls_2a: Str) -> Text {
   explanation(lines, "tls-1 agent", "tls-3 agent", hold: "agent")
 }
 
-test "the replacement for a withdrawn need" {
+test "a dead end says why the replacement for a withdrawn need can't be installed" {
   expect reissued("tls-2 supersedes=tls-1 withdrawn", "tls-2a supersedes=tls-2 conflicts=agent")
     == """
       There is no path.
@@ -153,7 +153,7 @@ test "the replacement for a withdrawn need" {
       """
 }
 
-test "a need and its replacement that both conflict with a held patch" {
+test "a dead end says that a need and its replacement both conflict with a held patch" {
   expect reissued(
     "tls-2 supersedes=tls-1 conflicts=agent",
     "tls-2a supersedes=tls-2 conflicts=agent",
@@ -168,19 +168,19 @@ test "a need and its replacement that both conflict with a held patch" {
     """
 }
 
-test "a replacement that would replace a held patch too" {
+test "a dead end refuses a replacement that would replace a held patch too" {
   lines = ["v1 withdrawn", "agent", "bundle supersedes=v1,agent", "v2 supersedes=v1 needs=v1"]
   expect explanation(lines, "agent", "v2 agent", hold: "agent")
     .lines()
     .has("  can't install bundle: it would remove or replace agent, and agent is held")
 }
 
-test "a held patch that a caller of the library leaves out of what's wanted" {
+test "a dead end refuses to remove a held patch that a library's caller doesn't want" {
   expect explanation(["agent"], "agent", "", hold: "agent")
     .ends_with("can't remove agent: it would remove or replace agent, and agent is held")
 }
 
-test "the replacement for a wanted patch that's needed by one that's installed" {
+test "a dead end explains the replacement for a wanted patch that an installed one needs" {
   lines = ["v1", "v2 supersedes=v1", "v3 supersedes=v2 withdrawn", "app needs=v1"]
   expect explanation(lines, "v2 app", "v1 app", hold: "app")
     .lines()
@@ -204,7 +204,7 @@ test "a patch is tried with all of its needs met at once" {
     """)
 }
 
-test "a need that stops a removal, and that another patch could meet" {
+test "a dead end follows up a need that stops a removal, if another patch could meet it" {
   lines = [
     "mail withdrawn",
     "old supersedes=mail",
@@ -219,7 +219,7 @@ test "a need that stops a removal, and that another patch could meet" {
     """)
 }
 
-test "a machine that one step can't repair" {
+test "a dead end says so if the machine is unsupported, and one step can't repair it" {
   expect explanation(["a reboot", "b conflicts=a reboot"], "a b", "a") == """
     There is no path.
     The machine is unsupported already: b conflicts with a.
@@ -445,7 +445,9 @@ test "in a fixed run of dead ends, no explanation ends at a need that could be m
   expect needs >= 400
 }
 
-test "nor does any other, or leave out a replacement" (seed: u64) {
+test "no drawn dead end stops at a need that could be met, or leaves out a replacement" (
+  seed: u64,
+) {
   for reading in drawn_dead_ends(seed) {
     _ = reading.expect_needs_followed_up()
     _ = reading.expect_replacements_explained()

@@ -36,7 +36,7 @@ test "a step is kept if the patch that it replaces would lose a need" {
   expect_kept(lines, "lib v1", "+v2 -lib +v3", "+v2 -lib +v3", wanted: "v3")
 }
 
-test "or if it repairs the machine for an unrelated step" {
+test "a step is kept if it repairs the machine for an unrelated step" {
   lines = ["v1", "v2 supersedes=v1", "app needs=v1", "other"]
   expect_kept(lines, "app", "+v1 +other +v2", "+v1 +other +v2", wanted: "app v2 other")
   expect_kept(lines, "app", "+v1 +v2 +other", "+v2 +other", wanted: "app v2 other")
@@ -68,7 +68,7 @@ test "an install is scaled back to the oldest patch that will do" {
   expect_kept(lines, "v1", "+lib +v4", "+lib +v4", get: "v4")
 }
 
-test "or to a removal, if it only served to get a patch out of the way" {
+test "an install is scaled back to a removal if it only served to get a patch out of the way" {
   lines = ["v1", "v2 supersedes=v1", "v3 supersedes=v2 needs=agent", "agent conflicts=v1"]
   expect_kept(lines, "v1", "+v2 +agent +v3", "-v1 +agent +v3", get: "v3")
 }

@@ -35,7 +35,7 @@ test "a search shows its own bound, and no higher one" {
 
 test "a search that missed a state shows nothing" { expect not shows("a b", 2, each(0..4)) }
 
-test "nor does one that left out a superseding patch" {
+test "a search that left out a superseding patch shows nothing" {
   expect not shows("a c", 1) and shows("a c d", 1)
 }
 
