@@ -1,18 +1,8 @@
 #!/usr/bin/env python3
 """Runs the built program, $PROGRAM, on catalogs of thousands of patches."""
-import json
-import os
 import random
-import subprocess
 
-
-def run(patches, supported, installed, wanted=None, seconds=120, **request):
-    with open("catalog.json", "w") as file:
-        json.dump({"patches": patches, "supported": supported}, file)
-    with open("request.json", "w") as file:
-        json.dump({"installed": installed, "wanted": wanted, **request}, file)
-    command = [os.environ["PROGRAM"], "catalog.json", "request.json"]
-    return subprocess.run(command, capture_output=True, text=True, timeout=seconds)
+from program import run
 
 
 def expect_reboots(result, count):

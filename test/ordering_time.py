@@ -1,21 +1,16 @@
 #!/usr/bin/env python3
 """Checks on drawn catalogs that $PROGRAM takes about as long to order a plan as to find it."""
-import json
-import os
 import random
-import subprocess
 import time
+
+from program import run
 
 
 def plan(patches, get, seconds):
     """Returns the steps, and the time that they took."""
-    with open("catalog.json", "w") as file:
-        json.dump({"patches": patches}, file)
-    with open("request.json", "w") as file:
-        json.dump({"installed": [], "get": get}, file)
-    command = [os.environ["PROGRAM"], "catalog.json", "request.json"]
     began = time.monotonic()
-    result = subprocess.run(command, capture_output=True, text=True, timeout=seconds, check=True)
+    result = run(patches, [], [], get=get, seconds=seconds)
+    assert result.returncode == 0, result.stderr
     return result.stdout.splitlines(), time.monotonic() - began
 
 
