@@ -3,21 +3,22 @@ part proofs/blockage, proofs/withdrawal
 
 import ./blockage_meaning {
   are_in_the_way, are_true, distance, explains_dead_end, explains_out_of_reach, explains_state,
-  follows_up, meets, falls_short, gets_no_nearer, has_same_rules, is_about, is_always_refused,
-  is_blocked_anyway, is_lasting_reason, is_reason, is_to_blame, is_view, is_within,
-  lacks_only_out_of_reach, reinstates,
+  falls_short, follows_up, gets_no_nearer, has_same_rules, is_about, is_always_refused,
+  is_blocked_anyway, is_lasting_reason, is_reason, is_to_blame, lacks_only_out_of_reach, meets,
+  reinstates,
 }
 import ./catalog { Catalog }
 import ./demands { Demand, Demands }
 import ./goal { Goal, asked_in_part, has_arrived_in, is_option }
-import ./machine { Machine, Refusal, Step, is_same }
-import ./meaning { State, after_all, are_allowed }
+import ./machine { Machine, Refusal, Step }
+import ./meaning { State, after_all, are_allowed, is_same, takes_at_least }
+import ./part_meaning { is_closed, is_view, is_within }
 import ./patch_set { PatchId, PatchSet }
 import ./planner { plan }
 import ./support { Violation }
 import ./survey { Standstill, Survey }
 import ./timetable { Timetable }
-import ./verify { concerns, is_closed, is_exhausted, takes_at_least }
+import ./verify { is_exhausted }
 
 pub type Blockage = wanted_unsupported(Violation) | out_of_reach(OutOfReach) | dead_end(DeadEnd)
 

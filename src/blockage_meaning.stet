@@ -8,9 +8,9 @@ import ./meaning {
   State, after, after_all, are_allowed, conflicts, fits, is_allowed, is_end, is_pending_withdrawn,
   is_plan, is_supported, is_withdrawn, may_take, needs, satisfies, supersedes,
 }
+import ./part_meaning { concerns, is_open, is_part, is_view, is_within }
 import ./patch_set { PatchId, PatchSet }
 import ./support { Violation }
-import ./verify { concerns, is_open }
 
 pub spec fn violates(catalog: Catalog, set: [PatchId], violation: Violation) -> Bool {
   match violation {
@@ -191,21 +191,6 @@ pub spec fn lacks_only_out_of_reach(
   timetable: Map<PatchId, Int>,
 ) -> Bool {
   every id: PatchId { timetable.has(id) or is_out_of_reach(catalog, start, id) }
-}
-
-pub spec fn is_part(patches: PatchSet, part: [PatchId], set: [PatchId]) -> Bool {
-  every id: PatchId { part.has(id) == (set.has(id) and patches.ids.has(id)) }
-}
-
-// The view is the state, without any but these patches.
-pub spec fn is_view(patches: PatchSet, view: State, state: State) -> Bool {
-  is_part(patches, view.installed, state.installed)
-    and is_part(patches, view.running, state.running)
-}
-
-pub spec fn is_within(patches: PatchSet, view: State) -> Bool {
-  (every id in view.installed { patches.ids.has(id) })
-    and every id in view.running { patches.ids.has(id) }
 }
 
 // How many of these patches are still to be installed or removed.

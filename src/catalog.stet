@@ -9,9 +9,9 @@ import ./input_meaning {
 }
 import ./meaning
 import ./name_index { NameIndex }
+import ./part_meaning { is_closed }
 import ./patch_set { PatchId, PatchSet }
 import ./superseding { all_superseders }
-import ./verify
 
 // A name is one word, so that it can't be mistaken for more than one thing in a printed plan.
 pub type Name = Text where is_word(it), "must be one word, with no spaces or control characters"
@@ -182,7 +182,7 @@ pub fn Catalog.ids_where(self, keep: pure fn(Patch) -> Bool) -> List<PatchId> {
 
 // Returns these patches and all that supersede them. No step on any other patch can change those.
 pub fn Catalog.with_superseders(self, ids: [PatchId]) -> PatchSet {
-  claim verify.is_closed(self, result)
+  claim is_closed(self, result)
   claim every id in ids { result.ids.has(id) }
 
   // The oldest go first, so that a long chain of versions is gone through just once.

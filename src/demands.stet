@@ -10,10 +10,11 @@ import ./blockage_meaning {
 import ./catalog { Catalog, Matrix }
 import ./goal { Goal, held_patches_stay, is_required }
 import ./machine { Machine, Step }
-import ./meaning { State, has_nothing_spare, is_plan, never_goes_too_far, with_swap }
+import ./meaning {
+  State, has_nothing_spare, is_plan, never_goes_too_far, takes_at_least, with_swap,
+}
 import ./patch_set { PatchId, PatchSet }
 import ./support
-import ./verify { takes_at_least }
 
 pub type Demand =
   // The patch, or one that supersedes it, has to be there at the end.

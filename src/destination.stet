@@ -7,10 +7,11 @@ import ./guess { guess_end }
 import ./interleave { Group, NewGroups, as_groups }
 import ./machine { Machine }
 import ./meaning { is_end }
+import ./part_meaning { is_closed }
 import ./patch_set { PatchId, PatchSet }
 import ./support
 import ./timetable { Timetable }
-import ./verify { is_closed }
+import ./verify
 
 pub type Destination = head_for(PatchSet) | search_first(NewGroups)
 

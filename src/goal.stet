@@ -2,13 +2,15 @@
 // tell when those have arrived.
 part proofs/goal
 
-import ./blockage_meaning { is_part, is_view }
 import ./catalog { Catalog }
-import ./machine { Machine, Step, can_change, is_same }
-import ./meaning { State, after_all, has_arrived, has_in_effect, has_same, is_end, leaves_alone }
+import ./machine { Machine, Step, can_change }
+import ./meaning {
+  State, after_all, has_arrived, has_in_effect, has_same, is_end, is_same, leaves_alone,
+}
+import ./part_meaning { is_closed, is_part, is_view }
 import ./patch_set { PatchId, PatchSet }
 import ./support
-import ./verify { is_closed }
+import ./verify
 
 pub data Goal {
   target: Target,

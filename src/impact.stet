@@ -2,16 +2,15 @@
 // swapped, so that only a few patches have to be replayed to find out.
 part proofs/impact
 
-import ./blockage_meaning { is_part, is_view }
 import ./catalog { Catalog, Matrix }
 import ./goal { Goal, asked_in_part, end_is_by_patch, has_arrived_in, is_as_asked, is_barred }
 import ./machine { Machine, Step, is_allowed_in }
 import ./meaning {
   State, after, conflicts, goes_beyond, is_allowed, is_supported, needs, satisfies, supersedes,
 }
+import ./part_meaning { concerns, is_closed, is_part, is_view }
 import ./patch_set { PatchId, PatchSet }
 import ./support { is_supported_in }
-import ./verify { concerns, is_closed }
 
 pub data Impact {
   patch: PatchId,

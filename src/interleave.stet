@@ -6,10 +6,11 @@
 // comes to hold the whole catalog, and its route is the plan.
 import ./catalog { Catalog }
 import ./direct { Direct }
-import ./machine { Machine, Step, is_same }
-import ./meaning { State, after_all, are_allowed, leaves_alone, reboots_in }
+import ./machine { Machine, Step }
+import ./meaning { State, after_all, are_allowed, is_same, leaves_alone, reboots_in }
+import ./part_meaning { is_closed }
 import ./patch_set { PatchId, PatchSet }
-import ./verify { is_closed }
+import ./verify
 import ./walk { Walk }
 
 // With each of its patches, a group has all that supersede it, so no step on another patch changes

@@ -1,7 +1,7 @@
 // A machine's patches, and the steps that change them.
 import ./blockage_meaning { is_reason }
 import ./catalog { Catalog }
-import ./meaning { State, has_same }
+import ./meaning { State, has_same, is_same }
 import ./patch_set { PatchId, PatchSet }
 import ./support { Scope, Violation }
 
@@ -200,10 +200,6 @@ fn with_patch(catalog: Catalog, set: PatchSet, id: PatchId) -> PatchSet {
   var next = set.filter(older => not catalog.patch(older).replaced_by.has(id))
   next.add(id)
   next
-}
-
-pub spec fn is_same(left: State, right: State) -> Bool {
-  has_same(left.installed, right.installed) and has_same(left.running, right.running)
 }
 
 pub proof fn has_one_form(left: Machine, right: Machine) {

@@ -7,12 +7,11 @@ import system
 import ./catalog { Catalog }
 import ./input_meaning { describes_catalog, describes_request }
 import ./machine { Step }
-import ./meaning { has_nothing_spare, is_plan, never_goes_too_far, reboots_in }
+import ./meaning { has_nothing_spare, is_plan, never_goes_too_far, reboots_in, takes_at_least }
 import ./output_meaning { text_for }
 import ./planner
 import ./report
 import ./request { Request }
-import ./verify { takes_at_least }
 
 // Prints the installs, removals and reboots that get a machine to the patches requested with the
 // fewest reboots. Exits with 1 if there's no path, 2 for bad input, 3 if the search gave up, and 4

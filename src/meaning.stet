@@ -1,5 +1,7 @@
 // What the spec's words mean. Nothing here is ever run: the planner's claims are stated in these
-// terms, so this is the file to read to know what's proved.
+// terms, so this is the file to read to know what's proved of a plan. blockage_meaning.stet has the
+// terms for a block's reasons, input_meaning.stet and output_meaning.stet those for what's read and
+// printed, and part_meaning.stet those for looking at just some of the patches.
 import ./catalog { Catalog, Matrix }
 import ./goal { Goal }
 import ./machine { Step }
@@ -10,6 +12,10 @@ pub spec data State { installed: [PatchId], running: [PatchId] }
 
 pub spec fn has_same(left: [PatchId], right: [PatchId]) -> Bool {
   every id: PatchId { left.has(id) == right.has(id) }
+}
+
+pub spec fn is_same(left: State, right: State) -> Bool {
+  has_same(left.installed, right.installed) and has_same(left.running, right.running)
 }
 
 pub spec fn is_listed(catalog: Catalog, id: PatchId) -> Bool { 0 <= Int(id) < catalog.patches.size }
@@ -208,6 +214,17 @@ pub spec fn keeps_in_effect(
 }
 
 pub spec fn reboots_in(steps: [Step]) -> Int { steps.count(step => step is :reboot) }
+
+// Says that every plan takes this many reboots or more. None says that there's no plan.
+pub spec fn takes_at_least(catalog: Catalog, start: State, goal: Goal, bound: Int?) -> Bool {
+  every steps: List<Step> {
+    if is_plan(catalog, start, goal, steps) { not is_below(reboots_in(steps), bound) }
+  }
+}
+
+pub spec fn is_below(reboots: Int, bound: Int?) -> Bool {
+  if bound is some(limit) { reboots < limit } else { true }
+}
 
 // Leaves out the steps at two positions, or one step if they're the same.
 pub spec fn without_steps(steps: [Step], first: Int, second: Int) -> [Step] {

@@ -12,11 +12,12 @@ import ./goal { Goal }
 import ./machine { Machine, Step }
 import ./meaning {
   has_same_end, has_same_stretches, is_in_order, is_lean_plan, reboots_in, resists_order,
+  takes_at_least,
 }
 import ./reorder { Limits, reboots_are_kept, reordered }
 import ./spare { shortcuts_in }
 import ./stretch { hold_back_unsafe }
-import ./verify { takes_at_least }
+import ./verify
 
 // Puts the live steps of each stretch before its deferred ones, unless that would break a rule.
 pub fn put_in_order(catalog: Catalog, start: Machine, goal: Goal, steps: [Step]) -> List<Step> {

@@ -10,10 +10,11 @@ import ./blockage_meaning { explains_block, lacks_only_out_of_reach, spells_out 
 import ./catalog { Catalog }
 import ./demands { Demands, bounds_carry_over, order_carries_over, plan_carries_over }
 import ./goal { Goal }
-import ./machine { Machine, Step, count_reboots, is_same }
+import ./machine { Machine, Step, count_reboots }
 import ./meaning {
   State, after_all, has_in_effect, installs_nothing_withdrawn, is_in_order, is_lean_plan, is_plan,
-  keeps_in_effect, puts_nothing_withdrawn_into_effect, reboots_in, resists_order, stays_supported,
+  is_same, keeps_in_effect, puts_nothing_withdrawn_into_effect, reboots_in, resists_order,
+  stays_supported, takes_at_least,
 }
 import ./order { put_in_order }
 import ./patch_set { PatchSet }
@@ -21,7 +22,7 @@ import ./search { OutOfTries }
 import ./solver { Solver, Stuck }
 import ./spare { without_spare_steps }
 import ./timetable { Timetable, reboots_for, timetable_for }
-import ./verify { confirm, takes_at_least }
+import ./verify { confirm }
 
 pub const default_max_tries = 5_000_000
 

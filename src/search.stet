@@ -2,14 +2,14 @@
 // with their number.
 part proofs/frontier
 
-import ./blockage_meaning { is_view, is_within }
 import ./catalog { Catalog }
 import ./goal { Goal, has_arrived_in }
-import ./machine { Machine, Step, is_allowed_in, is_same }
-import ./meaning { State, after, reboots_in }
+import ./machine { Machine, Step, is_allowed_in }
+import ./meaning { State, after, is_below, is_same, reboots_in }
+import ./part_meaning { is_open, is_view, is_within }
 import ./patch_set { PatchId, PatchSet }
 import ./support { Scope }
-import ./verify { cost, is_below, is_complete, is_expanded, is_open, steps_for }
+import ./verify { cost, is_complete, is_expanded, steps_for }
 
 // How many more steps may be tried. It bounds both time and memory.
 pub data Budget { tries_left: Int }

@@ -5,17 +5,17 @@
 // founder on a few dozen, so just those at fault are searched, in small groups, each of which gives
 // a bound too. If their routes can be interleaved with the rest within the highest bound, that's
 // the plan. If not, groups are added or grow.
-import ./blockage_meaning { is_within }
 import ./catalog { Catalog }
 import ./destination { destination }
 import ./goal { Goal, arrival_ignores_order }
 import ./interleave { Group, Woven, interleave }
 import ./machine { Machine, Step, count_reboots }
-import ./meaning { State, after_all, is_end, is_plan, is_supported, reboots_in }
+import ./meaning { State, after_all, is_end, is_plan, is_supported, reboots_in, takes_at_least }
+import ./part_meaning { is_closed, is_within }
 import ./patch_set { PatchSet }
 import ./search { Budget, OutOfTries, search }
 import ./timetable { Timetable }
-import ./verify { confirm_bound, is_closed, is_exhausted, takes_at_least }
+import ./verify { confirm_bound, is_exhausted }
 
 pub type Solver {
   pub readonly catalog: read Catalog,

@@ -1,7 +1,6 @@
 // Leaves the spare steps out of a plan, and scales back any install that goes too far.
 part proofs/spare
 
-import ./blockage_meaning { is_view }
 import ./catalog { Catalog }
 import ./goal {
   Goal, arrival_ignores_order, arrives_in_part, has_arrived_in, is_barred, is_required,
@@ -10,15 +9,16 @@ import ./impact {
   Impact, shared_step_is_accounted_for, short_plan_arrives, skipped_step_is_accounted_for,
   step_is_allowed, swapped_step_is_accounted_for,
 }
-import ./machine { Machine, Step, can_change, is_allowed_in, is_same }
+import ./machine { Machine, Step, can_change, is_allowed_in }
 import ./meaning {
   State, after, after_all, are_allowed, goes_beyond, goes_too_far, has_nothing_spare, is_allowed,
-  is_plan, is_spare, leaves_alone, never_goes_too_far, reboots_in, satisfies, touches, with_swap,
-  without_steps,
+  is_plan, is_same, is_spare, leaves_alone, never_goes_too_far, reboots_in, satisfies,
+  takes_at_least, touches, with_swap, without_steps,
 }
+import ./part_meaning { concerns, is_closed, is_view }
 import ./patch_set { PatchId, PatchSet }
 import ./support { Scope, is_supported_in }
-import ./verify { concerns, takes_at_least }
+import ./verify
 
 // Reboots are left alone, since a plan with the fewest has none to spare.
 pub fn without_spare_steps(

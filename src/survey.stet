@@ -6,15 +6,16 @@
 part proofs/survey
 
 import ./blockage_meaning {
-  are_refused, covers_replacements, distance, is_always_refused, is_refused, is_view, meets,
+  are_refused, covers_replacements, distance, is_always_refused, is_refused, meets,
 }
 import ./catalog { Catalog }
 import ./goal { Goal, held_against }
 import ./machine { Machine, Refusal, Step, is_allowed_in }
 import ./meaning { State }
+import ./part_meaning { concerns, is_closed, is_open, is_view }
 import ./patch_set { PatchId, PatchSet }
 import ./support { Scope }
-import ./verify { concerns, is_closed }
+import ./verify
 
 pub type Survey {
   pub readonly catalog: read Catalog,
@@ -116,7 +117,7 @@ fn Survey.refusal(self, machine: Machine, step: Step) -> Refusal? {
     is_refused(@catalog, @goal, @patches, machine.state(), step, refusal)
   } else {
     is_allowed_in(@catalog, :part(@patches), machine.state(), step)
-      and verify.is_open(@catalog, @goal, @patches, step)
+      and is_open(@catalog, @goal, @patches, step)
   }
 
   _ = machine.take_step(@catalog, Scope.part(@patches), step) catch refusal {

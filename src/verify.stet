@@ -2,14 +2,17 @@
 // planner is proved to give it nothing that it would fail.
 part proofs/search, proofs/timetable
 
-import ./blockage_meaning { is_out_of_reach, is_part, is_view, lacks_only_out_of_reach, violates }
+import ./blockage_meaning { is_out_of_reach, lacks_only_out_of_reach, violates }
 import ./catalog { Catalog }
 import ./goal {
   Goal, arrival_ignores_order, arrives_in_part, has_arrived_in, held_against, held_patches_stay,
   is_option, is_required,
 }
-import ./machine { Machine, Step, is_allowed_in, is_same, steps_on }
-import ./meaning { State, after, after_all, is_allowed, reboots_in }
+import ./machine { Machine, Step, is_allowed_in, steps_on }
+import ./meaning {
+  State, after, after_all, is_allowed, is_below, is_same, reboots_in, takes_at_least,
+}
+import ./part_meaning { concerns, is_closed, is_open, is_part, is_view }
 import ./patch_set { PatchId, PatchSet }
 import ./support { Scope, Violation }
 import ./timetable { Timetable }
@@ -51,17 +54,6 @@ pub fn violation(catalog: Catalog, set: PatchSet) -> Violation? {
   claim if result is some(found) { violates(catalog, set.ids, found) }
 
   support.violation(catalog, :whole, set)
-}
-
-// Says that every plan takes this many reboots or more. None says that there's no plan.
-pub spec fn takes_at_least(catalog: Catalog, start: State, goal: Goal, bound: Int?) -> Bool {
-  every steps: List<Step> {
-    if meaning.is_plan(catalog, start, goal, steps) { not is_below(reboots_in(steps), bound) }
-  }
-}
-
-pub spec fn is_below(reboots: Int, bound: Int?) -> Bool {
-  if bound is some(limit) { reboots < limit } else { true }
 }
 
 // Checks that a search of some patches shows a bound for the whole catalog.

@@ -1,8 +1,8 @@
 // Builds up a plan by trying steps on the whole machine.
 import ./catalog { Catalog }
 import ./goal { held_against }
-import ./machine { Machine, Step, is_same }
-import ./meaning { after_all, are_allowed, leaves_alone, reboots_in }
+import ./machine { Machine, Step }
+import ./meaning { after_all, are_allowed, is_same, leaves_alone, reboots_in }
 import ./patch_set { PatchId, PatchSet }
 import ./support { Scope }
 import ./verify

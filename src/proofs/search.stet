@@ -53,29 +53,6 @@ pub proof fn unsupported_is_no_end(catalog: Catalog, start: State, goal: Goal) {
   }
 }
 
-// The patches include all that supersede any of them.
-pub spec fn is_closed(catalog: Catalog, patches: PatchSet) -> Bool {
-  every older in patches.ids {
-    every newer: PatchId {
-      if meaning.supersedes(catalog, newer, older) { patches.ids.has(newer) }
-    }
-  }
-}
-
-pub spec fn concerns(patches: PatchSet, step: Step) -> Bool {
-  match step {
-    :install(id) | :remove(id) => patches.ids.has(id)
-    :reboot => true
-  }
-}
-
-// The step concerns these patches, and touches none of them that's held.
-pub spec fn is_open(catalog: Catalog, goal: Goal, patches: PatchSet, step: Step) -> Bool {
-  concerns(patches, step) and every id in goal.hold.ids {
-    if patches.ids.has(id) { not meaning.touches(catalog, step, id) }
-  }
-}
-
 pub spec fn cost(step: Step) -> Int {
   if step is :reboot { 1 } else { 0 }
 }

@@ -464,7 +464,7 @@ proof fn trial_fails(trial: Trial, view: State, at: Int) {
 }
 
 proof fn view_follows(draft: Draft, patches: PatchSet, view: State, at: Int) {
-  require 0 <= at < draft.steps.size, verify.is_closed(draft.catalog, patches)
+  require 0 <= at < draft.steps.size, is_closed(draft.catalog, patches)
   require is_view(patches, view, draft.state_at(at))
 
   spec step = draft.steps[at]

@@ -2,7 +2,7 @@
 part of superseding
 
 // Whatever directly supersedes the older patch, or one that was found, was found too.
-spec fn is_closed(listed: [ListedPatch], older: Int, found: [u32]) -> Bool {
+spec fn misses_no_link(listed: [ListedPatch], older: Int, found: [u32]) -> Bool {
   listed.size <= 1 << 32 and every newer in 0..listed.size {
     if supersedes_directly(listed, newer, older)
         or any between in found { supersedes_directly(listed, newer, Int(between)) } {
@@ -12,7 +12,7 @@ spec fn is_closed(listed: [ListedPatch], older: Int, found: [u32]) -> Bool {
 }
 
 // Each patch that was found directly supersedes the older one, or one that was found before it.
-spec fn is_in_order(listed: [ListedPatch], older: Int, found: [u32]) -> Bool {
+spec fn follows_only_links(listed: [ListedPatch], older: Int, found: [u32]) -> Bool {
   every at, newer in found {
     supersedes_directly(listed, Int(newer), older)
       or any earlier in 0..at { supersedes_directly(listed, Int(newer), Int(found[earlier])) }
@@ -26,7 +26,7 @@ proof fn chained_are_found(
   newer: Int,
   links: Int,
 ) {
-  require is_closed(listed, older, found)
+  require misses_no_link(listed, older, found)
   claim if is_chained(listed, newer, older, links) {
     0 <= newer < listed.size and found.has(u32(newer))
   }
@@ -43,7 +43,7 @@ proof fn chained_are_found(
 }
 
 proof fn found_are_chained(listed: [ListedPatch], older: Int, found: [u32], at: Int) {
-  require is_in_order(listed, older, found), 0 <= at < found.size
+  require follows_only_links(listed, older, found), 0 <= at < found.size
   claim any links in 1..=at + 1 { is_chained(listed, Int(found[at]), older, links) }
   decreases at
 

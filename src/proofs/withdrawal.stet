@@ -86,7 +86,7 @@ proof fn arrivals_are_to_blame(
   blamed: [PatchId],
 ) {
   require has_same_rules(catalog, lenient), meaning.is_plan(lenient, start, goal, steps)
-  require steps.size <= 1 << 48, verify.takes_at_least(catalog, start, goal, none)
+  require steps.size <= 1 << 48, takes_at_least(catalog, start, goal, none)
   require every id: PatchId {
     blamed.has(id)
       == (is_brought_in(lenient, start, steps, steps.size, id)
@@ -104,7 +104,7 @@ proof fn arrivals_are_to_blame(
 
 // Any plan would still be one with no patch withdrawn.
 proof fn none_is_to_blame(catalog: Catalog, lenient: Catalog, start: State, goal: Goal) {
-  require has_same_rules(catalog, lenient), verify.takes_at_least(lenient, start, goal, none)
+  require has_same_rules(catalog, lenient), takes_at_least(lenient, start, goal, none)
   require every patch in lenient.patches { not patch.is_withdrawn }
   claim is_blocked_anyway(catalog, start, goal)
 
