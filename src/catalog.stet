@@ -186,7 +186,7 @@ pub fn Catalog.with_superseders(self, ids: [PatchId]) -> PatchSet {
   claim every id in ids { result.ids.has(id) }
 
   // The oldest go first, so that a long chain of versions is gone through just once.
-  oldest_first = ids.sorted_by(id => -@patch(id).replaced_by.ids.size)
+  oldest_first = ids.sorted_by(id => -@age(id))
   var all = Set<PatchId>()
   for at, id in oldest_first {
     invariant every done in oldest_first[..at] { all.has(done) }
@@ -212,6 +212,17 @@ pub fn Catalog.forms(self, id: PatchId) -> PatchSet {
   forms.add(id)
   forms
 }
+
+// Returns all that the patch supersedes. It looks through the whole catalog.
+internal fn Catalog.older_than(self, id: PatchId) -> List<PatchId> {
+  claim every older: PatchId { result.has(older) == meaning.supersedes(self, id, older) }
+
+  @ids_where(patch => patch.replaced_by.has(id))
+}
+
+// A catalog has no dates, so a patch's age is how many supersede it. That's always more than for
+// any one of those, since whatever supersedes the newer patch supersedes the older one too.
+internal fn Catalog.age(self, id: PatchId) -> Int { @patch(id).replaced_by.ids.size }
 
 // A conflict counts whichever of the two patches lists it.
 pub fn Catalog.are_in_conflict(self, id: PatchId, other: PatchId) -> Bool {

@@ -1,3 +1,5 @@
+import ./helpers { catalog_of, set_of }
+
 const sample = `
   {
     "patches": [
@@ -38,6 +40,12 @@ test "superseding carries through other patches, even withdrawn ones" {
   catalog = Catalog.parse(sample)
   expect catalog.patch(catalog.find("kernel-1")).replaced_by
     == catalog.find_all(["kernel-2", "kernel-3"])
+}
+
+test "a patch is older than each that supersedes it, directly or not" {
+  catalog = catalog_of(["v3 supersedes=v2", "v1", "v2 supersedes=v1", "other"])
+  expect catalog.ids().map(id => catalog.age(id)) == [0, 2, 1, 0]
+  expect catalog.older_than(catalog.find("v3")) == set_of(catalog, "v1 v2").ids
 }
 
 test "an unknown name is refused wherever it's used" {

@@ -16,7 +16,7 @@ pub type Direct {
 pub fn Direct.new(catalog: Catalog, wanted: PatchSet, take reserved: PatchSet) -> Direct {
   stones = catalog.ids()
     .filter(id => is_superseded_in(catalog, wanted, id) and not reserved.has(id))
-    .sorted_by(id => catalog.patch(id).replaced_by.ids.size)
+    .sorted_by(id => catalog.age(id))
   Direct { catalog, wanted, reserved, stones }
 }
 

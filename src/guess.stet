@@ -75,8 +75,8 @@ fn Guess.provide(edit self, need: PatchId) -> Bool {
   if @chosen.has(need) or @is_replaced(need) { return true }
 
   forms = @catalog.forms(need).ids.sorted_by(id => {
-    newer = @catalog.patch(id).replaced_by
-    (newer.first_shared(@start.installed) is not none, -newer.ids.size)
+    is_rollback = @catalog.patch(id).replaced_by.first_shared(@start.installed) is not none
+    (is_rollback, -@catalog.age(id))
   })
 
   for id in forms {
@@ -123,7 +123,7 @@ fn Guess.fit(edit self, matrix: Matrix) {
       ),
       lost.size,
       added.size,
-      -added.sum(id => Int(@catalog.patch(id).replaced_by.ids.size)),
+      -added.sum(id => @catalog.age(id)),
     )
   }) else return
 

@@ -60,7 +60,7 @@ fn needs_met_by(catalog: Catalog, patch: PatchId) -> PatchSet {
     result.ids.has(id) == (id == patch or supersedes(catalog, patch, id))
   }
 
-  PatchSet.of(catalog.ids_where(other => other.replaced_by.has(patch)) + [patch])
+  PatchSet.of(catalog.older_than(patch) + [patch])
 }
 
 fn installed_by(steps: [Step], among: PatchSet) -> PatchSet {

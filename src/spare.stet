@@ -223,9 +223,7 @@ fn lesser_steps(catalog: Catalog, machine: Machine, id: PatchId) -> List<Step> {
     }
   }
 
-  oldest_first = catalog
-    .ids_where(patch => patch.replaced_by.has(id))
-    .sorted_by(older => -catalog.patch(older).replaced_by.ids.size)
+  oldest_first = catalog.older_than(id).sorted_by(older => -catalog.age(older))
   present = oldest_first.filter(older => machine.installed.has(older))
   lacking = oldest_first.filter(older => not support.satisfies(catalog, machine.installed, older))
   prove every older: PatchId {
