@@ -29,8 +29,8 @@ pub fn Impact.new(catalog: Catalog, machine: Machine, rest: [Step], patch: Patch
   met = needs_met_by(catalog, patch)
   providers = catalog.with_superseders(met.ids)
   Machine { installed, running } = machine.limited_to(providers)
-  added = installed_by(rest, met)
-  removed = removed_by(rest, providers)
+  added = patches_of(rest, met, id => Step.install(id))
+  removed = patches_of(rest, providers, id => Step.remove(id))
 
   changed = met.filter(id => id == patch or installed.has(id) or running.has(id) or added.has(id))
   needs_at_risk = met.filter(need => {
@@ -63,23 +63,17 @@ fn needs_met_by(catalog: Catalog, patch: PatchId) -> PatchSet {
   PatchSet.of(catalog.older_than(patch) + [patch])
 }
 
-fn installed_by(steps: [Step], among: PatchSet) -> PatchSet {
-  claim every id in among.ids { result.ids.has(id) == steps.has(:install(id)) }
-
-  var found = List<PatchId>()
-  for step in steps {
-    if step is :install(id) and among.has(id) { found.push(id) }
+// Returns those of the patches that the steps have one kind of step on, such as an install.
+fn patches_of(steps: [Step], among: PatchSet, kind: pure fn(PatchId) -> Step) -> PatchSet {
+  claim every id in among.ids {
+    if kind(id) == :install(id) or kind(id) == :remove(id) {
+      result.ids.has(id) == steps.has(kind(id))
+    }
   }
 
-  PatchSet.of(found)
-}
-
-fn removed_by(steps: [Step], among: PatchSet) -> PatchSet {
-  claim every id in among.ids { result.ids.has(id) == steps.has(:remove(id)) }
-
   var found = List<PatchId>()
   for step in steps {
-    if step is :remove(id) and among.has(id) { found.push(id) }
+    if step is :install(id) | :remove(id) and step == kind(id) and among.has(id) { found.push(id) }
   }
 
   PatchSet.of(found)

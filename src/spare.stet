@@ -203,16 +203,6 @@ fn Draft.candidates(self, machine: Machine, at: Size) -> List<Shortcut> {
   found
 }
 
-fn Draft.works(self, machine: Machine, shortcut: Shortcut) -> Bool {
-  proved require @suits(shortcut), @is_at(machine, shortcut.first)
-  claim result == @allows(shortcut)
-
-  Shortcut { patch, first, second, instead } = shortcut
-  proof revised_is_without(@steps, first, second)
-  proof revised_is_swap(@steps, first, instead else :reboot)
-  @works_without(machine, patch, first, second, instead)
-}
-
 // Returns the steps that the machine could take on the patches that this one supersedes, oldest
 // first.
 fn lesser_steps(catalog: Catalog, machine: Machine, id: PatchId) -> List<Step> {
@@ -265,28 +255,20 @@ fn Draft.is_last_chance(self, at: Size, id: PatchId) -> Bool {
   is_called_for and not @steps[at + 1..].any(step => can_change(@catalog, step, id))
 }
 
-// Replays the plan without one or two steps on a patch, or with another step instead of one, until
-// that breaks a rule, rejoins the full plan or ends. Doing so on the whole machine, for each step,
-// would take cubic time, so it looks only at the patches that could be affected.
-fn Draft.works_without(
-  self,
-  machine: Machine,
-  id: PatchId,
-  first: Size,
-  second: Size,
-  instead: Step? = none,
-) -> Bool {
-  proved require first <= second < @steps.size, @is_at(machine, first)
-  proved require is_on(@steps[first], id), is_on(@steps[second], id)
-  proved require if instead is some(lesser) {
-    first == second and goes_beyond(@catalog, @steps[first], lesser)
-  }
+// Replays the plan with the shortcut, until that breaks a rule, rejoins the full plan or ends.
+// Doing so on the whole machine, for each step, would take cubic time, so it looks only at the
+// patches that could be affected.
+fn Draft.works(self, machine: Machine, shortcut: Shortcut) -> Bool {
+  proved require @suits(shortcut), @is_at(machine, shortcut.first)
+  claim result == @allows(shortcut)
 
-  claim result == is_plan(@catalog, @start.state(), @goal, revised(@steps, first, second, instead))
+  Shortcut { patch, first, second, instead } = shortcut
+  proof revised_is_without(@steps, first, second)
+  proof revised_is_swap(@steps, first, instead else :reboot)
 
   var rest = copy @steps[first..]
   if instead is some(lesser) { rest.push(lesser) }
-  impact = Impact(@catalog, machine, rest, id)
+  impact = Impact(@catalog, machine, rest, patch)
   patches = impact.patches_to_check(@catalog)
   scope = Scope.part(patches)
   var view = machine.limited_to(patches), full_view = view
