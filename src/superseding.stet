@@ -65,6 +65,7 @@ fn superseders_of(listed: [ListedPatch], upward: Graph, older: Size) -> PatchSet
   // allow(slow-guard): it only checks the starting nodes, which the search then visits anyway.
   found = upward.reachable(upward.successors(older).map(newer => Int(newer)))
 
+  // These two facts about the search are all that the rest of the proof uses.
   prove misses_no_link(listed, older, found) and follows_only_links(listed, older, found)
   prove every at in 0..found.size { supersedes(listed, Int(found[at]), older) } by {
     found_are_chained(listed, older, found, at)

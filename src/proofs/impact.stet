@@ -279,15 +279,7 @@ pub proof fn short_plan_arrives(
   set_is_supported(catalog, impact, patches, full.installed, short.installed, view.installed)
   asked_in_part(catalog, start, goal, patches, view.installed, short.installed)
   end_is_by_patch(catalog, start, goal, full.installed)
-  prove every id in short.installed { not is_barred(goal, id) } by {
-    prove is_as_asked(
-      catalog,
-      start,
-      goal,
-      if patches.ids.has(id) { short.installed } else { full.installed },
-      id,
-    )
-  }
+  prove every id in short.installed { not is_barred(goal, id) }
 
   prove every id: PatchId { is_as_asked(catalog, start, goal, short.installed, id) } by {
     if not patches.ids.has(id) {
