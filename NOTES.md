@@ -23,7 +23,7 @@ None.
 - Two patches that are only supported together can't be installed, even if they could share a reboot, since work could stop between the two installs.
 - A conflict or a matrix applies to just the patches that it names, and not to those that supersede them.
 - A patch may need one that it supersedes. That one, or a newer one, has to be both installed and in effect first.
-- Removing a patch doesn't bring back the one that it replaced. So if a matrix demands one of `kernel-1` and `kernel-2`, which supersedes it, there's no path back to `kernel-1`.
+- A replaced patch goes out of effect just when its replacement takes effect, and removing the replacement doesn't bring it back. So if a matrix demands one of `kernel-1` and `kernel-2`, which supersedes it, there's no path back to `kernel-1`.
 - A request's `wanted`, `get` and `drop` are about the end alone. On the way, a plan may remove any patch that isn't held, or install one that's unwanted or dropped. For example, to remove `old` without its reboot, it may install a `hotfix` that supersedes it and takes none, and remove that again.
 - With `get` or `drop`, a patch that only served on the way stays if it can, since removing it would be spare. So to save a reboot, a dropped patch may be replaced by a newer one, which stays.
 - A withdrawn patch that's already installed counts as supported. If it's in effect too, it may stay through any number of reboots, but once it's removed it can't come back. If it's still pending, the plan removes or replaces it before any reboot, and with `get` or `drop` it counts as kept, so it has to be replaced or dropped. If that leaves no path, the explanation names the patch, says that it's withdrawn, and blames it like any other withdrawal.
