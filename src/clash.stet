@@ -48,7 +48,7 @@ fn Clash.limit_for(self, excerpt: Excerpt, limits: Limits, culprit: Size, earlie
   last = Size.of(options.size - 1)
     else panic("putting the culprit back makes a difference, so it passes some related step")
   too_loose =
-    options[..last].partition_point(limit => { @works(excerpt, limits.lowered(culprit, limit)) })
+    options[..last].partition_point(limit => @works(excerpt, limits.lowered(culprit, limit)))
 
   options[too_loose]
 }
